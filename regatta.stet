@@ -1,0 +1,3 @@
+// An arena for byte-programmed model sailboats.
+
+pub module
