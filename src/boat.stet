@@ -1,0 +1,115 @@
+// One boat's servos, sail and hull. Every boat in a race is built alike.
+
+import arrays
+import math { pi }
+import ./geometry { Angle, Point, Vector, direction, half_turn, rounded, turn_between, unit }
+import ./wind { ticks_per_second }
+
+// How far each servo can move in a tick. The winch takes over four seconds from end to end.
+const rudder_rate = 48
+const winch_rate = 6
+
+// A boat that has stopped can still turn slowly, as if it had this many millimeters a second.
+// Otherwise one bad tack would end its race.
+const sculling_speed = 250
+
+// With the rudder hard over, the boat turns on a circle of about 1.5 m in radius.
+const turning_resistance = 183
+
+// A positive rudder turns to starboard. The winch goes from 0, hauled in, to 255, all the way out.
+pub data Helm { rudder: i8 = 0, winch: u8 = 0 }
+
+// The side that the wind comes over.
+pub type Side = port | starboard
+
+pub type Boat {
+  pub readonly position: Point,
+  pub readonly heading: Angle,
+  pub readonly helm: Helm = Helm {},  // where the servos really are
+  pub readonly vane: i16 = 0,  // the turn from the bow to where the apparent wind comes from
+  pub readonly apparent_speed: Int = 0,  // millimeters a second
+
+  // These are in micrometers, so that a slow boat's progress isn't rounded away.
+  fine_position: Vector,
+  step: Int = 0,  // how far it goes in a tick
+}
+
+pub fn Boat.new(position: Point, heading: Angle) -> Boat {
+  Boat { position, heading, fine_position: Vector { x: position.x * 1000, y: position.y * 1000 } }
+}
+
+// Millimeters a second.
+pub fn Boat.speed(self) -> Int { @step * ticks_per_second / 1000 }
+
+pub fn Boat.tack(self) -> Side {
+  if @vane < 0 { :port } else { :starboard }
+}
+
+// The direction in which the air leaves the sail, and so the one in which its shadow lies.
+pub fn Boat.downwind(self) -> Vector { direction(@heading +% u16.wrap(@vane) +% half_turn) }
+
+// Sets the vane and the apparent wind from the true wind at the boat.
+pub fn Boat.feel(edit self, true_wind: Vector) {
+  headwind = direction(@heading).scaled(@speed()).minus(true_wind)
+  from = headwind.bearing()
+  @vane = turn_between(@heading, from)
+  @apparent_speed = headwind.length_along(from)
+}
+
+// Sails for one tick in the wind that was last felt, with the servos moving toward the order.
+pub fn Boat.sail(edit self, order: Helm, far_corner: Point) {
+  @helm = @helm.moved_toward(order)
+  speed = @speed()
+  @step = max(@step + (@drive() - @drag()) / 400, 0)  // A boat stops rather than go astern.
+  @heading +%= u16.wrap(Int(@helm.rudder) * (speed + sculling_speed) / turning_resistance)
+
+  wanted = @fine_position.plus(direction(@heading).scaled(@step))
+  @fine_position = Vector {
+    x: wanted.x.clamp(0, far_corner.x * 1000),
+    y: wanted.y.clamp(0, far_corner.y * 1000),
+  }
+
+  if @fine_position != wanted { @step /= 2 }  // It's scraping along the bank.
+  @position = Point { x: @fine_position.x / 1000, y: @fine_position.y / 1000 }
+}
+
+fn Helm.moved_toward(self, order: Helm) -> Helm {
+  claim (Int(result.winch) - @winch).abs() <= 6 and (Int(result.rudder) - @rudder).abs() <= 48
+
+  Helm {
+    rudder: i8(Int(order.rudder).clamp(Int(@rudder) - rudder_rate, Int(@rudder) + rudder_rate)),
+    winch: u8(Int(order.winch).clamp(Int(@winch) - winch_rate, Int(@winch) + winch_rate)),
+  }
+}
+
+// Drive and drag are both in the units of a speed squared.
+fn Boat.drive(self) -> Int {
+  @apparent_speed * @apparent_speed * drives[Int(@vane).abs() >> 8][@helm.winch >> 3] / unit
+}
+
+// The hull's waves double its drag at 2 m/s, and a rudder that's hard over doubles it again.
+fn Boat.drag(self) -> Int {
+  speed = @speed()
+  hull = speed * speed * (2000 + speed) / 2000
+  hull + hull * Int(@helm.rudder) * Int(@helm.rudder) / (128 * 128)
+}
+
+// The sail's forward force, by the vane's angle from the bow and then by the winch's position.
+const drives: [[i16; 32]; 129] = arrays.filled_by(vane => {
+  arrays.filled_by(winch => {
+    i16(rounded(sail_force(F64(vane) * 180.0 / 128.0, 8.0 + F64(winch) * 82.0 / 31.0) * F64(unit)))
+  })
+})
+
+// The angles are in degrees. The sail flaps below 4° of attack, pulls best at 22°, and then stalls.
+fn sail_force(wind_angle: F64, boom_limit: F64) -> F64 {
+  attack = max(wind_angle - boom_limit, 0.0)
+  lift = if attack <= 22.0 {
+    1.3 * max(attack - 4.0, 0.0) / 18.0
+  } else {
+    1.3 * (min(attack - 22.0, 68.0) / 68.0 * pi / 2.0).cos()
+  }
+
+  drag = 0.1 + 1.2 * attack.to_radians().sin().powi(2) + 0.08 * lift * lift
+  0.2 * (lift * wind_angle.to_radians().sin() - drag * wind_angle.to_radians().cos())
+}
