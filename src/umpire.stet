@@ -1,0 +1,172 @@
+// The umpire follows each pair of boats that are close, and remembers which one has priority.
+
+import ./boat { Side }
+import ./geometry { Angle, Point }
+import ./rules { Rule, Ruling, Situation, Zone, boat_length, right_of_way, tacking_ticks }
+import ./wind { ticks_per_second }
+
+// These distances are between the boats' centers, or from a boat's center to a buoy.
+const contact_distance = 700
+pub const clear_distance = 2 * boat_length  // Boats that have touched are clear again beyond this.
+const zone_radius = 4 * boat_length
+const hailing_distance = 8 * boat_length
+
+// A boat that loses priority keeps it for this long, so that it has time to respond.
+const response_ticks = 2 * ticks_per_second
+
+// The boats are numbered by their places in the list of entries.
+pub type Penalty {
+  pub readonly tick: Int,
+  pub readonly rule: Rule,
+  pub readonly offender: Size,
+  pub readonly priority: Size,
+}
+  claim @offender != @priority
+
+// What the umpire remembers about one pair of boats.
+data Encounter {
+  standing: Ruling? = none,
+  contested_ticks: Int = 0,    // how long the rules have favored the other boat
+  is_penalized: Bool = false,  // whether the contact that they're in has been dealt with
+}
+
+// Takes in what the rules say now.
+fn Encounter.review(edit self, latest: Ruling?) {
+  // A ruling only ever comes from the rules.
+  claim @standing == latest or @standing == old @standing
+  claim if old @standing is none { @standing == latest }
+
+  // Priority is never snatched away. A boat loses it by its own tack, or after time to respond.
+  claim if old @standing is some(before) {
+    @standing is some(after)
+      and (after.priority == before.priority
+        or after.rule is :tacking
+        or old @contested_ticks >= 20)
+  }
+
+  if latest is some(ruling)
+      and @standing is some(held)
+      and ruling.priority != held.priority
+      and ruling.rule is not :tacking
+      and @contested_ticks < response_ticks {
+    @contested_ticks += 1
+    return
+  }
+
+  if latest is not none { @standing = latest }
+  @contested_ticks = 0
+}
+
+// Returns the ruling that was broken, once for each contact.
+fn Encounter.foul(edit self, distance_squared: Int) -> Ruling? {
+  claim result
+    == if distance_squared <= 700 * 700 and not old @is_penalized { @standing } else { none }
+  claim if result is not none { @is_penalized }
+  claim if old @is_penalized and distance_squared <= 2000 * 2000 { @is_penalized }
+  claim @standing == old @standing
+
+  if distance_squared > clear_distance * clear_distance { @is_penalized = false }
+  if @is_penalized or distance_squared > contact_distance * contact_distance { return none }
+  @is_penalized = @standing is not none
+  @standing
+}
+
+fn penalty_for(broken: Ruling, first: Size, second: Size, tick: Int) -> Penalty {
+  proved require first != second
+  claim result.rule == broken.rule and result.tick == tick
+  claim if broken.priority is :first {
+    result.priority == first and result.offender == second
+  } else {
+    result.priority == second and result.offender == first
+  }
+
+  (priority, offender) = if broken.priority is :first { (first, second) } else { (second, first) }
+  Penalty { tick, rule: broken.rule, offender, priority }
+}
+
+// What the umpire sees of a boat in one tick.
+pub data Sighting { position: Point, heading: Angle, tack: Side, next_buoy: Point? = none }
+
+pub type Umpire {
+  situations: List<Situation?>,  // It's none for a boat that isn't racing.
+  encounters: List<Encounter>,   // for the pairs (0, 1), (0, 2), (1, 2), (0, 3) and so on
+  hails: List<Point?>,
+  pub readonly penalties: List<Penalty> = [],
+}
+
+pub fn Umpire.new(fleet_size: Size) -> Umpire {
+  Umpire {
+    situations: List.filled(fleet_size, none),
+    encounters: List.filled(fleet_size * (fleet_size - 1) / 2, Encounter {}),
+    hails: List.filled(fleet_size, none),
+  }
+}
+
+// Call this for each boat that's racing, and then `judge`.
+pub fn Umpire.sight(edit self, boat: Size, seen: Sighting, tick: Int) {
+  var now = Situation { position: seen.position, heading: seen.heading, tack: seen.tack }
+  if @situations[boat] is some(before) {
+    now.unsettled_ticks = if before.tack != seen.tack {
+      tacking_ticks
+    } else {
+      max(before.unsettled_ticks - 1, 0)
+    }
+
+    // A boat keeps its room until it leaves the zone, even once it has rounded the buoy.
+    if before.zone is some(zone) and seen.position.is_within(zone_radius, zone.buoy) {
+      now.zone = zone
+    }
+  }
+
+  if now.zone is none
+      and seen.next_buoy is some(buoy)
+      and seen.position.is_within(zone_radius, buoy) {
+    now.zone = Zone { buoy, entered: tick }
+  }
+
+  @situations[boat] = now
+}
+
+// A boat that has finished leaves the water.
+pub fn Umpire.dismiss(edit self, boat: Size) { @situations[boat] = none }
+
+pub fn Umpire.judge(edit self, tick: Int) {
+  @hails.fill(none)
+  for second in 1..@situations.size {
+    b = @situations[second] else continue
+    for first in 0..second {
+      a = @situations[first] else continue
+      edit encounter = @encounters[second * (second - 1) / 2 + first]
+      distance_squared = a.position.to(b.position).length_squared()
+      if distance_squared > hailing_distance * hailing_distance {
+        encounter = Encounter {}
+        continue
+      }
+
+      encounter.review(right_of_way(a, b))
+      if encounter.foul(distance_squared) is some(broken) {
+        @penalties.push(penalty_for(broken, first, second, tick))
+      }
+
+      ruling = encounter.standing else continue
+      match ruling.priority {
+        :first => keep_nearest(edit @hails[second], b.position, a.position)
+        :second => keep_nearest(edit @hails[first], a.position, b.position)
+      }
+    }
+  }
+}
+
+// A tie goes by position, so that the boats' numbers have no effect on the race.
+fn keep_nearest(edit nearest: Point?, own: Point, other: Point) {
+  if nearest is some(known)
+      and (own.to(known).length_squared(), known.x, known.y)
+        <= (own.to(other).length_squared(), other.x, other.y) {
+    return
+  }
+
+  nearest = other
+}
+
+// Where the nearest boat is that this one has to keep clear of, if any is within hail.
+pub fn Umpire.hail(self, boat: Size) -> Point? { @hails[boat] }

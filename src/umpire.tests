@@ -1,0 +1,81 @@
+import ./geometry { degrees }
+
+// A boat that's sailing east on port tack or west on starboard, in a north wind.
+fn seen(x: Int, y: Int, tack: Side) -> Sighting {
+  heading = degrees(if tack is :port { 90 } else { -90 })
+  Sighting { position: Point { x: 10_000 + x, y: 10_000 + y }, heading, tack }
+}
+
+data Match { umpire: Umpire = Umpire(3), tick: Int = 0 }
+
+fn Match.watch(edit self, fleet: [Sighting], ticks: Int = 1) {
+  for _ in 0..ticks {
+    @tick += 1
+    for boat, sighting in fleet { @umpire.sight(boat, sighting, @tick) }
+    @umpire.judge(@tick)
+  }
+}
+
+// The rule, the offender and the boat with priority.
+fn Match.calls(self) -> List<(Rule, Int, Int)> {
+  @umpire.penalties.map(penalty => (penalty.rule, Int(penalty.offender), Int(penalty.priority)))
+}
+
+test "a contact is penalized once, and again only after the boats have got clear" {
+  var game = Match {}
+  for (gap, count) in [(701, 0), (700, 1), (2000, 1), (100, 1), (2001, 1), (700, 2)] {
+    game.watch([seen(0, 0, :port), seen(gap, 0, :starboard)], 5)
+    expect game.calls() == List.filled(count, (Rule.port_tack, 0, 1))
+  }
+
+  expect game.umpire.penalties[0].tick == 6
+}
+
+test "a boat that gains an overlap has to give the other two seconds to respond" {
+  for (ticks, call) in [(19, (Rule.overtaking, 1, 0)), (20, (Rule.windward_boat, 0, 1))] {
+    var game = Match {}
+    game.watch([seen(2000, 1000, :port), seen(0, 0, :port)])
+    game.watch([seen(500, 1000, :port), seen(0, 0, :port)], ticks)
+    game.watch([seen(0, 500, :port), seen(0, 0, :port)])
+    expect game.calls() == [call]
+  }
+}
+
+test "a boat that tacks loses its priority at once" {
+  var game = Match {}
+  game.watch([seen(0, 0, :starboard), seen(0, 1000, :starboard)], 30)
+  game.watch([seen(0, 500, :port), seen(0, 1000, :starboard)])
+  expect game.calls() == [(:tacking, 0, 1)]
+}
+
+test "room at a buoy lasts until the boat leaves the zone" {
+  buoy = Point { x: 10_000, y: 10_000 }
+  var game = Match {}
+  late = Sighting { ..seen(3000, 0, :starboard), next_buoy: buoy }
+  game.watch([Sighting { ..seen(-3000, 0, :port), next_buoy: buoy }])
+  game.watch([seen(1000, 0, :port), late], 30)
+  game.watch([seen(2500, 0, :port), late])
+  expect game.calls() == [(:buoy_room, 1, 0)]
+
+  game.watch([seen(5100, 0, :port), late], 30)
+  game.watch([seen(3500, 0, :port), late])
+  expect game.calls() == [(:buoy_room, 1, 0), (:port_tack, 0, 1)]
+}
+
+test "a pile-up is judged pair by pair" {
+  var game = Match {}
+  game.watch([seen(0, 0, :port), seen(0, 300, :port), seen(300, 0, :starboard)])
+  expect game.calls() == [(:windward_boat, 1, 0), (:port_tack, 0, 2), (:port_tack, 1, 2)]
+}
+
+test "a boat is hailed by the nearest one that has priority over it" {
+  fleet = [seen(0, 0, :port), seen(7000, 0, :starboard), seen(-5000, 0, :starboard)]
+  var game = Match {}
+  game.watch(fleet)
+  expect game.umpire.hail(0) == fleet[2].position
+  expect game.umpire.hail(1) is none and game.umpire.hail(2) is none
+
+  game.umpire.dismiss(2)
+  game.watch(fleet[..2])
+  expect game.umpire.hail(0) == fleet[1].position
+}
