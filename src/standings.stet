@@ -1,0 +1,57 @@
+// The finishing order.
+
+// The corrected time includes the boat's penalties.
+pub data Finish { elapsed: Duration, corrected: Duration }
+
+// How far a boat had got when time ran out. The distance is in millimeters, to its next target.
+pub data Progress { buoys: Size, distance_left: Int }
+
+pub type Outcome = finished(Finish) | unfinished(Progress)
+
+// Places start at 1. Boats that tie share a place, and the next one is skipped.
+pub data Standing { boat: Size, place: Int, outcome: Outcome }
+
+fn beats(a: Outcome, b: Outcome) -> Bool {
+  // Nobody who failed to finish beats anyone who did, and among finishers only time matters.
+  claim if b is :finished(theirs) {
+    result == (a is :finished(ours) and ours.corrected < theirs.corrected)
+  }
+
+  claim if a is :finished(_) and b is :unfinished(_) { result }
+
+  match (a, b) {
+    (:finished(ours), :finished(theirs)) => ours.corrected < theirs.corrected
+    (:finished(_), :unfinished(_)) => true
+    (:unfinished(_), :finished(_)) => false
+    (:unfinished(ours), :unfinished(theirs)) => {
+      ours.buoys > theirs.buoys
+        or (ours.buoys == theirs.buoys and ours.distance_left < theirs.distance_left)
+    }
+  }
+}
+
+fn place_of(outcome: Outcome, fleet: [Outcome]) -> Int {
+  1 + fleet.count(other => beats(other, outcome))
+}
+
+// Takes each boat's outcome, and returns the boats from first to last.
+pub fn finishing_order(outcomes: [Outcome]) -> List<Standing> {
+  claim result.size == outcomes.size
+  claim every standing in result {
+    standing.boat < outcomes.size
+      and standing.outcome == outcomes[standing.boat]
+      and standing.place == 1 + outcomes.count(other => beats(other, standing.outcome))
+  }
+
+  // Nobody is listed ahead of a boat that did better.
+  claim every later in 0..result.size {
+    every earlier in 0..later { not beats(result[later].outcome, result[earlier].outcome) }
+  }
+
+  var order = List.filled_by(outcomes.size, boat => {
+    Standing { boat, place: place_of(outcomes[boat], outcomes), outcome: outcomes[boat] }
+  })
+
+  order.sort_with((a, b) => beats(a.outcome, b.outcome))
+  order
+}
