@@ -1,3 +1,68 @@
 // An arena for byte-programmed model sailboats.
+//
+// Load each entrant's bytes as a Program, lay out a Course, and call `race`. README.md describes
+// the controller and the club's rules. Distances are in millimeters, with x to the east and y to
+// the north, and a tick is a tenth of a second.
 
 pub module
+
+import ./src/assembler
+import ./src/boat
+import ./src/controller
+import ./src/course as courses
+import ./src/geometry
+import ./src/race as racing
+import ./src/racer
+import ./src/rules
+import ./src/standings
+import ./src/umpire
+import ./src/wind
+
+// What goes into a race.
+pub type Program = controller.Program
+pub type Course = courses.Course
+pub type Buoy = courses.Buoy
+pub type Line = courses.Line
+pub type Point = geometry.Point
+pub type Coordinate = geometry.Coordinate
+pub type Angle = geometry.Angle
+pub type Side = boat.Side
+pub type Weather = wind.Weather
+pub type WindSpeed = wind.WindSpeed
+pub type Settings = racing.Settings
+
+// What comes out of it.
+pub type Report = racing.Report
+pub type Standing = standings.Standing
+pub type Outcome = standings.Outcome
+pub type Finish = standings.Finish
+pub type Progress = standings.Progress
+pub type Penalty = umpire.Penalty
+pub type Rule = rules.Rule
+pub type Fix = racer.Fix
+pub type Helm = boat.Helm
+
+// Why something was refused.
+pub type BadProgram = controller.BadProgram
+pub type BadSource = assembler.BadSource
+pub type SourceProblem = assembler.SourceProblem
+pub type BadCourse = courses.BadCourse
+pub type CrowdedStart = racing.CrowdedStart
+
+pub const tick_length: Duration = racer.tick_length
+
+// Turns a compass angle in degrees into an Angle, which has 65,536 steps to a turn.
+pub fn degrees(count: Int) -> Angle { geometry.degrees(count) }
+
+// Turns a program's text into the bytes that `Program.new` takes.
+pub fn assemble(source: Str) -> List<u8> fails BadSource { assembler.assemble(source) }
+
+// Sails one race, with a boat for each program. They start in that order along the start line.
+pub fn race(
+  course: Course,
+  weather: Weather,
+  programs: [Program],
+  settings: Settings = Settings {},
+) -> Report fails CrowdedStart {
+  racing.race(course, weather, programs, settings)
+}

@@ -68,6 +68,8 @@ pub fn Program.new(bytes: [u8]) -> Program fails BadProgram {
 
 pub type Controller { pub memory: [u8; 256] = [0; 256], accumulator: u8 = 0, counter: u8 = 0 }
 
+pub fn Controller.new() -> Controller { Controller {} }
+
 type Progress = running | waiting
 
 // Runs for one tick, at one instruction to a cycle. The next tick resumes where this one stopped.

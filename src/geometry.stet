@@ -29,9 +29,9 @@ pub fn degrees(count: Int) -> Angle { u16.wrap(count.floor_mod(360) * 0x1_0000 /
 // Returns the shorter turn from one angle to another, which is positive if it's clockwise.
 pub fn turn_between(from: Angle, to: Angle) -> i16 { i16.wrap(to -% from) }
 
-pub fn Point.to(self, other: Point) -> Vector { Vector { x: other.x - @x, y: other.y - @y } }
+internal fn Point.to(self, other: Point) -> Vector { Vector { x: other.x - @x, y: other.y - @y } }
 
-pub fn Point.is_within(self, distance: Int, other: Point) -> Bool {
+internal fn Point.is_within(self, distance: Int, other: Point) -> Bool {
   @to(other).length_squared() <= distance * distance
 }
 

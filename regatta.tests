@@ -1,0 +1,99 @@
+import random
+import ./src/samples { at, buoy, triangle }
+
+fn program(source: Str) -> Program { Program(assemble(source)) }
+
+// It steers straight for its target with the sail out, which is enough on a run.
+const runner = """
+  load 255
+  store winch
+  load [buoy_bearing]
+  scale 64
+  store rudder
+  wait
+  """
+
+const steady = Weather { gusts: 0 }
+
+// A run of 30 m in a north wind.
+fn downwind(buoys: [Buoy] = []) -> Course {
+  start = Line { from: at(40, 80), to: at(60, 80) }
+  Course(at(100, 100), start, buoys, Line { from: at(40, 50), to: at(60, 50) })
+}
+
+fn finish_of(report: Report, number: Int) -> Finish {
+  standing =
+    report.order.first_where(standing => standing.boat == number) else panic("no such boat")
+  :finished(finish) = standing.outcome else panic("boat {number} didn't finish")
+  finish
+}
+
+test "a boat's track runs from its berth to the tick in which it crosses the line" {
+  report = race(downwind(), steady, [program(runner)])
+  track = report.tracks[0]
+  elapsed = finish_of(report, 0).elapsed
+  expect track[0].position == at(50, 80)
+  expect track[track.size - 2].position.y > 50_000 >= track[track.size - 1].position.y
+  expect tick_length * (track.size - 2) < elapsed < tick_length * (track.size - 1)
+}
+
+test "crossing the line doesn't finish a boat that has missed a buoy" {
+  // Neither boat steers, so they pass on opposite sides of the buoy.
+  drifters = List.filled(2, program("load 255\nstore winch"))
+  report = race(downwind([buoy(50, 65, :starboard)]), steady, drifters, Settings { time_limit: 1m })
+  expect report.order[0] is Standing { boat: 1, outcome: :finished(_), .. }
+  expect report.order[1]
+    is Standing { boat: 0, outcome: :unfinished(Progress { buoys: 0, .. }), .. }
+  expect report.tracks[0].size == 601 and report.tracks[0][600].position.y < 45_000
+}
+
+test "boats that meet are penalized, and it's added to the offender's time" {
+  report = race(downwind(), steady, [program(runner), program(runner)], Settings { penalty: 7s })
+  [penalty] = report.penalties else panic("expected one penalty")
+  expect (penalty.rule, penalty.offender, penalty.priority) == (:port_tack, 0, 1)
+  expect finish_of(report, 0).corrected == finish_of(report, 0).elapsed + 7s
+  expect finish_of(report, 1).corrected == finish_of(report, 1).elapsed
+  expect report.order.map(standing => Int(standing.boat)) == [1, 0]
+}
+
+test "a boat in another's shadow is slowed, and the one upwind isn't" {
+  // The start line lies along the wind, so one boat starts 3 m directly behind the other.
+  start = Line { from: at(50, 86), to: at(50, 80) }
+  course = Course(at(100, 100), start, [], Line { from: at(40, 10), to: at(60, 10) })
+  brief = Settings { time_limit: 5s }
+  alone = race(course, steady, [program(runner)], brief).tracks[0]
+  pair = race(course, steady, [program(runner), program(runner)], brief).tracks
+
+  expect run_made(pair[0]) == run_made(alone)
+  expect run_made(pair[1]) < run_made(alone) * 3 / 4
+}
+
+fn run_made(track: [Fix]) -> Int { track[0].position.y - track[track.size - 1].position.y }
+
+test "every boat's controller gets the same cycles in every tick" {
+  // It never waits, and lets the winch out a step in every three cycles.
+  counter = program("add 1\nstore winch")
+  settings = Settings { cycles_per_tick: 9, time_limit: 5s }
+  for track in race(triangle(), steady, List.filled(5, counter), settings).tracks {
+    expect track.map(fix => Int(fix.helm.winch)) == List.filled_by(51, tick => 3 * tick)
+  }
+}
+
+test "random bytes can race in any weather" (seed: u32, weather: Weather) {
+  var rng = random.new(seed), programs = List<Program>()
+  for _ in 0..6 { programs.push(Program(rng.bytes(2 * rng.below(257)))) }
+  report = race(triangle(), weather, programs, Settings { time_limit: 10s })
+  expect report.order.size == 6 and report.tracks.all(track => track.size == 101)
+}
+
+test "a fleet has to fit on the start line, and may be empty" {
+  idle = Program([])
+  instant = Settings { time_limit: 0s }
+  expect race(downwind(), steady, List.filled(10, idle), instant).order.size == 10
+  expect race(downwind(), steady, List.filled(11, idle)) fails CrowdedStart {
+    boats: 11,
+    room_for: 10,
+  }
+
+  expect race(downwind(), steady, []).order.is_empty()
+}
