@@ -1,0 +1,70 @@
+// Whole races between the club's skippers, checked through the package's public face.
+
+import regatta { Fix, Report, Weather }
+
+fn distance_squared(a: Fix, b: Fix) -> Int {
+  (a.position.x - b.position.x).pow(2) + (a.position.y - b.position.y).pow(2)
+}
+
+// How many times a track, closed by a straight line, goes counterclockwise around a point.
+fn windings(track: [Fix], center: Point) -> Int {
+  var total = 0
+  for step, fix in track {
+    (from, to) = (fix.position, track[(step + 1) % track.size].position)
+    if (from.x <= center.x) == (to.x <= center.x) { continue }
+    turn = (from.x - center.x) * (to.y - center.y) - (from.y - center.y) * (to.x - center.x)
+    if to.x <= center.x and turn > 0 { total += 1 }
+    if to.x > center.x and turn < 0 { total -= 1 }
+  }
+
+  total
+}
+
+fn sample_race(wind_from: Int) -> Report {
+  regatta.race(course(), Weather { from: regatta.degrees(wind_from), seed: 1 }, fleet())
+}
+
+test "in any wind, every skipper finishes, on a track that goes around every buoy" {
+  report = sample_race(each(0, 90, 180, 270))
+  expect report.order.all(standing => standing.outcome is :finished(_))
+  for track in report.tracks {
+    expect course().buoys.all(buoy => windings(track, buoy.position) >= 1)
+  }
+}
+
+test "the penalties are exactly the contacts that the tracks show" {
+  report = sample_race(each(0, 90, 180, 270))
+  var contacts = List<(Int, Int, Int)>()
+  for second, b in report.tracks {
+    for first, a in report.tracks[..second] {
+      // A boat's last fix is past the finish, where the umpire has stopped watching it.
+      var is_clear = true
+      for tick in 1..min(a.size, b.size) - 1 {
+        gap = distance_squared(a[tick], b[tick])
+        if is_clear and gap <= 700 * 700 { contacts.push((tick, first, second)) }
+        is_clear = gap > 2000 * 2000 or (is_clear and gap > 700 * 700)
+      }
+    }
+  }
+
+  called = report.penalties.map(foul => {
+    (foul.tick, Int(min(foul.offender, foul.priority)), Int(max(foul.offender, foul.priority)))
+  })
+
+  expect contacts.size > 0 and called.sorted() == contacts.sorted()
+}
+
+test "entering the fleet backward, from the line's other end, gives the same race" {
+  forward = course()
+  start = Line { from: forward.start.to, to: forward.start.from }
+  backward = Course(forward.far_corner, start, forward.buoys, forward.finish)
+  weather = Weather { seed: each(1, 2, 3) }
+  first = regatta.race(forward, weather, fleet())
+  second = regatta.race(backward, weather, fleet().reversed())
+
+  expect first.tracks == second.tracks.reversed()
+  expect first.order.map(standing => standing.outcome)
+    == second.order.map(standing => standing.outcome)
+  expect first.penalties.map(foul => (foul.tick, foul.rule, Int(foul.priority)))
+    == second.penalties.map(foul => (foul.tick, foul.rule, 5 - Int(foul.priority)))
+}
