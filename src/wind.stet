@@ -14,7 +14,7 @@ pub type WindSpeed = Int where 0 <= it <= 10_000
 pub data Weather {
   from: Angle = 0,  // where the breeze comes from
   speed: WindSpeed = 3000,
-  gusts: u8 = 8,  // how many are on the pond at once
+  gusts: u8 = 12,  // how many are on the pond at once
   seed: u64 = 0,
 }
 
@@ -51,7 +51,7 @@ pub fn Wind.new(weather: Weather, far_corner: Point) -> Wind {
 }
 
 fn Wind.new_gust(edit self) -> Gust {
-  toward = @weather.from +% half_turn +% degrees(@rng.between(-60, 60))
+  toward = @weather.from +% half_turn +% degrees(@rng.between(-90, 90))
   Gust {
     center: Vector { x: @rng.between(0, @far_corner.x), y: @rng.between(0, @far_corner.y) },
     radius: @rng.between(12_000, 30_000),
@@ -85,9 +85,8 @@ pub fn Wind.advance(edit self) {
 // A gust's strength in rings of equal area, so that looking one up takes no square root.
 const rings = 64
 
-const falloff: [i16; rings] = arrays.filled_by(ring => {
-  i16(rounded(bell((F64(ring) / F64(rings)).sqrt()) * F64(unit)))
-})
+const falloff: [i16; rings] =
+  arrays.filled_by(ring => { i16(rounded(bell(F64(ring) / F64(rings)) * F64(unit))) })
 
 // Falls smoothly from 1 at 0 to nothing at 1 and beyond.
 fn bell(distance: F64) -> F64 { (1.0 + (min(distance, 1.0) * pi).cos()) / 2.0 }
