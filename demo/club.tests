@@ -68,3 +68,8 @@ test "entering the fleet backward, from the line's other end, gives the same rac
   expect first.penalties.map(foul => (foul.tick, foul.rule, Int(foul.priority)))
     == second.penalties.map(foul => (foul.tick, foul.rule, 5 - Int(foul.priority)))
 }
+
+test "two Grebes that stall side by side get going again" {
+  report = regatta.race(course(), Weather { speed: 10_000, seed: 178 }, fleet())
+  expect report.order.all(standing => standing.outcome is :finished(_))
+}

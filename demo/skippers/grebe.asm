@@ -59,7 +59,11 @@ steer:
   scale 96
   store rudder
 
-  ; If that boat is close and not behind, keeping clear comes first.
+  ; If that boat is close and not behind, keeping clear comes first. But a boat that's nearly
+  ; stopped sails on, or two of them could dodge each other head to wind for the rest of the race.
+  load [boat_speed]
+  sub 6
+  jump_minus trim
   load [hail_range]
   sub too_close
   jump_plus trim
