@@ -14,6 +14,7 @@ import ./src/geometry
 import ./src/race as racing
 import ./src/racer
 import ./src/rules
+import ./src/series as scoring
 import ./src/standings
 import ./src/umpire
 import ./src/wind
@@ -41,6 +42,7 @@ pub type Penalty = umpire.Penalty
 pub type Rule = rules.Rule
 pub type Fix = racer.Fix
 pub type Helm = boat.Helm
+pub type Score = scoring.Score
 
 // Why something was refused.
 pub type BadProgram = controller.BadProgram
@@ -65,4 +67,16 @@ pub fn race(
   settings: Settings = Settings {},
 ) -> Report fails CrowdedStart {
   racing.race(course, weather, programs, settings)
+}
+
+// Sails many races on all cores, and returns each program's score. Every race has new gusts, and
+// the boats move one berth along the line, so a multiple of the fleet's size is fairest.
+pub fn series(
+  course: Course,
+  weather: Weather,
+  programs: [Program],
+  races: Size,
+  settings: Settings = Settings {},
+) -> List<Score> fails CrowdedStart {
+  scoring.series(course, weather, programs, races, settings)
 }

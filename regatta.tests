@@ -97,3 +97,35 @@ test "a fleet has to fit on the start line, and may be empty" {
 
   expect race(downwind(), steady, []).order.is_empty()
 }
+
+test "a series gives each berth to each program in turn, and scores follow the program" {
+  // The two runners always meet, and the one from the western berth is penalized.
+  scores = series(downwind(), steady, [program(runner), program(runner)], 3)
+  expect scores == [
+    Score { points: 5, wins: 1, finishes: 3, penalties: 2 },
+    Score { points: 4, wins: 2, finishes: 3, penalties: 1 },
+  ]
+}
+
+test "a series adds up the races that could be sailed one by one" {
+  (fast, slow, stuck) = (program(runner), Program([]), program("load 127\nstore rudder"))
+  settings = Settings { time_limit: 45s }
+  var points = [0; 3]
+  for number, lineup in [[0, 1, 2], [1, 2, 0], [2, 0, 1], [0, 1, 2]] {
+    programs = lineup.map(entry => [stuck, fast, slow][entry])
+    report = race(downwind(), Weather { seed: u64(70 + number) }, programs, settings)
+    for standing in report.order { points[lineup[standing.boat]] += standing.place }
+  }
+
+  scores = series(downwind(), Weather { seed: 70 }, [stuck, fast, slow], 4, settings)
+  expect scores.map(score => score.points) == points.map(total => total)
+  expect scores[0].finishes == 0 and scores[1].wins == 4
+}
+
+test "nobody wins a race that nobody finishes, and a series may be empty" {
+  idle = Program([])
+  expect series(downwind(), steady, [idle], 2, Settings { time_limit: 1s }) == [Score { points: 2 }]
+  expect series(downwind(), steady, [idle], 0) == [Score {}]
+  expect series(downwind(), steady, [], 2) == []
+  expect series(downwind(), steady, List.filled(11, idle), 2) fails CrowdedStart { .. }
+}
