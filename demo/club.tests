@@ -73,3 +73,19 @@ test "two Grebes that stall side by side get going again" {
   report = regatta.race(course(), Weather { speed: 10_000, seed: 178 }, fleet())
   expect report.order.all(standing => standing.outcome is :finished(_))
 }
+
+test "the skippers can sail a slalom, and two laps with the buoys to starboard" {
+  (top, bottom) = (meters(60, 80), meters(60, 14))
+  slalom: List<Buoy> = [
+    Buoy { position: top, side: :port },
+    Buoy { position: meters(40, 65), side: :port },
+    Buoy { position: meters(50, 50), side: :starboard },
+    Buoy { position: meters(30, 15), side: :port },
+  ]
+
+  laps = [top, bottom, top, bottom].map(position => Buoy { position, side: :starboard })
+  club = course()
+  layout = Course(club.far_corner, club.start, each(slalom, laps), club.finish)
+  report = regatta.race(layout, Weather {}, fleet()[..2])
+  expect report.order.all(standing => standing.outcome is :finished(_))
+}
