@@ -1,6 +1,5 @@
 // One boat's servos, sail and hull. Every boat in a race is built alike.
 
-import arrays
 import math { pi }
 import ./geometry { Angle, Point, Vector, direction, half_turn, rounded, turn_between, unit }
 import ./wind { ticks_per_second }
@@ -95,8 +94,8 @@ fn Boat.drag(self) -> Int {
 }
 
 // The sail's forward force, by the vane's angle from the bow and then by the winch's position.
-const drives: [[i16; 32]; 129] = arrays.filled_by(vane => {
-  arrays.filled_by(winch => {
+const drives: List<List<i16>> = List.filled_by(129, vane => {
+  List.filled_by(32, winch => {
     i16(rounded(sail_force(F64(vane) * 180.0 / 128.0, 8.0 + F64(winch) * 82.0 / 31.0) * F64(unit)))
   })
 })

@@ -2,7 +2,6 @@
 //
 // Floats appear only where a table is filled at build time, so a race is all integer arithmetic.
 
-import arrays
 import math { tau }
 
 // The fixed-point number 1, which is also the length of a direction.
@@ -51,14 +50,14 @@ pub fn Vector.length_squared(self) -> Int { @dot(self) }
 
 const sine_steps = 1024
 
-const sines: [i16; sine_steps] = arrays.filled_by(step => {
+const sines: List<i16> = List.filled_by(sine_steps, step => {
   i16(rounded((F64(step) * tau / F64(sine_steps)).sin() * F64(unit)))
 })
 
 // The angles whose tangents run evenly from 0 to 1.
 const tangent_steps = 512
 
-const arctangents: [Angle; tangent_steps + 1] = arrays.filled_by(step => {
+const arctangents: List<Angle> = List.filled_by(tangent_steps + 1, step => {
   u16(rounded(F64(step).atan2(F64(tangent_steps)) / tau * 65536.0))
 })
 

@@ -1,7 +1,6 @@
 // The air over the pond: a steady breeze, gusts that drift with it, and the shadows of sails.
 // Winds are vectors in millimeters a second, and point where the air is going.
 
-import arrays
 import math { pi }
 import random
 import ./geometry { Angle, Point, Vector, degrees, direction, half_turn, rounded, sine, unit }
@@ -85,8 +84,8 @@ pub fn Wind.advance(edit self) {
 // A gust's strength in rings of equal area, so that looking one up takes no square root.
 const rings = 64
 
-const falloff: [i16; rings] =
-  arrays.filled_by(ring => { i16(rounded(bell(F64(ring) / F64(rings)) * F64(unit))) })
+const falloff: List<i16> =
+  List.filled_by(rings, ring => { i16(rounded(bell(F64(ring) / F64(rings)) * F64(unit))) })
 
 // Falls smoothly from 1 at 0 to nothing at 1 and beyond.
 fn bell(distance: F64) -> F64 { (1.0 + (min(distance, 1.0) * pi).cos()) / 2.0 }
@@ -115,8 +114,8 @@ const cell_size = 256
 const cells_along = 32
 const cells_across = 8
 
-const shadows: [[i16; cells_across]; cells_along] = arrays.filled_by(along => {
-  arrays.filled_by(across => {
+const shadows: List<List<i16>> = List.filled_by(cells_along, along => {
+  List.filled_by(cells_across, across => {
     half_width = 3.0 + 5.0 * F64(along) / F64(cells_along)
     depth = 0.5 * (1.0 - F64(along) / F64(cells_along))
     i16(rounded(depth * bell(F64(across) / half_width) * F64(unit)))
