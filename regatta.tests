@@ -129,3 +129,10 @@ test "nobody wins a race that nobody finishes, and a series may be empty" {
   expect series(downwind(), steady, [], 2) == []
   expect series(downwind(), steady, List.filled(11, idle), 2) fails CrowdedStart { .. }
 }
+
+test "a refusal says what's wrong" {
+  expect "{BadProgram.too_long(600)}" == "the program has 600 bytes, and only 512 fit"
+  expect "{BadCourse.tangled(0, 2)}" == "the gates of buoys 0 and 2 meet"
+  expect "{CrowdedStart { boats: 11, room_for: 10 }}"
+    == "the start line has room for 10 of the 11 boats"
+}

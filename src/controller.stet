@@ -48,6 +48,7 @@ BadProgram is Shown {
 // The space after the given bytes is filled with `jump 0`, so a program that ends starts again.
 pub fn Program.new(bytes: [u8]) -> Program fails BadProgram {
   claim fails == (bytes.size > 512 or bytes.size % 2 == 1)
+  claim never panics
 
   if bytes.size > 2 * max_instructions { fail :too_long(bytes.size) }
   if bytes.size % 2 == 1 { fail :half_an_instruction(bytes.size) }
@@ -77,6 +78,9 @@ pub fn Controller.run(edit self, program: Program, cycles: u16) {
   // A program never gets more than its cycles, and gets them all unless it chooses to wait.
   claim Controller.step.calls.size <= cycles
   claim Controller.step.calls.size == cycles or last Controller.step returned :waiting
+
+  // No bytes can crash or stall it.
+  claim never panics
   claim terminates
   claim never allocates
 

@@ -57,7 +57,13 @@ pub fn Roundings.new(course: Course) -> Roundings {
 // How many buoys count now. This falls again if the boat unwinds one.
 pub fn Roundings.count(self) -> Size { @counted.size }
 
-pub fn Roundings.is_complete(self) -> Bool { @counted.size == @route.size }
+pub fn Roundings.is_complete(self) -> Bool {
+  claim if result {
+    every buoy, needed in @route { @taut[@counted[buoy]] == needed }
+  }
+
+  @counted.size == @route.size
+}
 
 // Extends the track by a straight move of any length.
 pub fn Roundings.follow(edit self, course: Course, from: Point, to: Point) {
