@@ -28,10 +28,13 @@ pub type Operation =
   | jump_minus  // Go there if A is negative.
   | jump_plus   // Go there if A is 0 or positive.
 
-data Instruction { operation: Operation, reads_memory: Bool, operand: u8 }
+pub data Instruction { operation: Operation, reads_memory: Bool, operand: u8 }
 
 // An entrant's bytes, decoded once so that any number of races can use them.
-pub type Program { instructions: [Instruction; max_instructions] }
+pub type Program {
+  internal instructions: [Instruction; max_instructions],
+  internal size: Size where it <= max_instructions,  // how many of them the entrant gave
+}
 
 // Each case has the number of bytes that were given.
 pub type BadProgram = too_long(Size) | half_an_instruction(Size)
@@ -64,10 +67,10 @@ pub fn Program.new(bytes: [u8]) -> Program fails BadProgram {
     }
   }
 
-  Program { instructions }
+  Program { instructions, size: bytes.size / 2 }
 }
 
-pub type Controller { pub memory: [u8; 256] = [0; 256], accumulator: u8 = 0, counter: u8 = 0 }
+pub data Controller { memory: [u8; 256] = [0; 256], accumulator: u8 = 0, counter: u8 = 0 }
 
 pub fn Controller.new() -> Controller { Controller {} }
 

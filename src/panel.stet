@@ -21,6 +21,13 @@ pub table Register | address: u8 {
   winch            | 0xff
 }
 
+// Whether the byte at an address is written before each tick, and whether it's read after it.
+pub fn is_instrument(address: u8) -> Bool {
+  Register.vane.address <= address <= Register.clock.address
+}
+
+pub fn is_order(address: u8) -> Bool { address >= Register.rudder.address }
+
 // What a boat is sailing toward. The finish has no side.
 pub data Target { position: Point, side: Side? }
 

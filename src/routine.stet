@@ -1,0 +1,183 @@
+// Turns a program into a few fused steps, each of which works out a byte and looks it up in a
+// table.
+//
+// However long a run of arithmetic on constants is, it's a function of one byte. So
+// `load [3]; add [4]; scale 8; sub 20; store 5; jump_minus 9` is one addition and one lookup.
+//
+// A tick can end in the middle of a step. That can only be noticed through the panel, so each step
+// has at most one instruction that may touch it. The whole step is done in the tick that reaches
+// that instruction, and any cycles that it overspends come out of the next.
+
+import ./controller { Instruction, Operation, Program }
+import ./liveness { Liveness }
+import ./operations { Condition, calculate_row, condition_of, is_jump }
+import ./panel { is_instrument, is_order }
+
+pub type Table = [u8; 256]
+
+// A step does these things, in order.
+pub data Step {
+  loads: u8? = none,          // an address
+  head: Instruction? = none,  // any instruction, but a wait or a computed jump ends the step here
+  table: Size = 0,            // It replaces the accumulator. Table 0 leaves it as it is.
+  stores: u8? = none,
+  branch: Branch? = none,
+  next: u8,
+
+  cycles: u8 = 0,
+  lead: u8 = 1,  // how many of those the tick has to have left, for the step to be done in it
+}
+
+pub data Branch { condition: Condition, target: u8 }
+
+// The steps are in the program's order, and `next` and `target` are positions among them. If the
+// program has a computed jump, there's a step for each of its 256 instructions.
+pub data Routine { steps: List<Step>, tables: List<Table> }
+
+pub simd fn Routine.new(program: Program) -> Routine {
+  liveness = Liveness(program)
+  var tables: List<Table> = [identity], found = List<(u8, Step)>()
+  var is_start = [false; 256], starts: List<u8> = [0]
+  while starts.pop() is some(start) {
+    if replace(edit is_start[start], true) { continue }
+
+    (fused, table) = fuse(program, liveness, start)
+    step = Step { ..fused, table: tables.find(table) else tables.size }
+    if step.table == tables.size { tables.push(table) }
+    found.push((start, step))
+
+    starts.push(step.next)
+    if step.branch is some(branch) { starts.push(branch.target) }
+    if step.head is some(head) and is_jump(head.operation) { starts.extend(identity) }
+  }
+
+  Routine { steps: renumbered(found), tables }
+}
+
+// Takes each step with the instruction that it starts at, and makes them refer to each other.
+fn renumbered(take found: List<(u8, Step)>) -> List<Step> {
+  found.sort_by(((start, _)) => start)
+  var positions = [u8(0); 256]
+  for position, (start, _) in found { positions[start] = u8(position) }
+
+  found.map(((_, step)) => Step {
+    ..step,
+    branch: step.branch.map(branch => Branch { ..branch, target: positions[branch.target] }),
+    next: positions[step.next],
+  })
+}
+
+const identity: Table = counting()
+
+fn counting() -> Table {
+  var bytes = [u8(0); 256]
+  for byte in 0..256 { bytes[byte] = u8(byte) }
+  bytes
+}
+
+// A loop with no way out would otherwise be fused forever.
+const longest_step = 64
+
+// A step that's still growing. Its tables have an entry for each byte that its head could give.
+data Draft {
+  step: Step,
+  accumulator: Table = identity,
+  stored: Table = identity,
+  touches_panel: Bool = false,
+  has_ended: Bool = false,
+}
+
+// Returns the longest step that starts at an instruction, and its table.
+inline fn fuse(program: Program, liveness: Liveness, start: u8) -> (Step, Table) {
+  var draft = Draft { step: Step { next: start } }
+  var best = draft.step, table = identity
+  while draft.step.cycles < longest_step and not draft.has_ended {
+    at = draft.step.next
+    instruction = program.instructions[at]
+    if not liveness.is_idle(instruction, at) and not draft.absorb(instruction) { break }
+
+    is_followed = instruction.operation is :jump and not instruction.reads_memory
+    draft.step.next = if is_followed { instruction.operand } else { at +% 1 }
+    draft.step.cycles += 1
+
+    // A step has one table, so it can't end while two different values are needed.
+    live = liveness.before(if draft.has_ended { at } else { draft.step.next })
+    if draft.step.stores is some(cell) and not live.has(cell) { draft.step.stores = none }
+    if draft.step.stores is none or draft.stored == draft.accumulator {
+      (best, table) = (draft.step, draft.accumulator)
+    } else if not live.accumulator {
+      (best, table) = (draft.step, draft.stored)
+    }
+  }
+
+  (best, table)
+}
+
+// Adds an instruction to the end of the step, or returns false if it doesn't fit. Any instruction
+// fits a step that has done nothing yet.
+inline fn Draft.absorb(edit self, instruction: Instruction) -> Bool {
+  if may_touch_panel(instruction) {
+    if replace(edit @touches_panel, true) { return false }
+    @step.lead = @step.cycles + 1
+  }
+
+  Instruction { operation, reads_memory, operand } = instruction
+  if operation is :wait or (is_jump(operation) and reads_memory) {
+    @has_ended = true
+    return @take_as_head(instruction)
+  }
+
+  match operation {
+    :wait | :jump => {}
+    :jump_zero | :jump_minus | :jump_plus => {
+      @step.branch = Branch { condition: condition_of(operation), target: operand }
+      @has_ended = true
+    }
+    :store if not reads_memory => {
+      if @step.stores is some(cell) and cell != operand { return false }
+      (@step.stores, @stored) = (operand, @accumulator)
+    }
+    :store | :fetch => return @take_as_head(instruction)
+    :load | :add | :sub | :scale | :mask | :flip | :min | :max | :gap => {
+      var values = identity
+      if not reads_memory {
+        values = [operand; 256]
+      } else if @step.stores == operand {
+        values = @stored
+      } else if @can_load_again(operation) {
+        (@step.loads, @step.head) = (operand, none)
+      } else if @step.loads != operand or @step.head is not none {
+        return @take_as_head(instruction)
+      }
+
+      calculate_row(operation, edit @accumulator, values)
+    }
+  }
+
+  true
+}
+
+// A wait counts, since it matters which tick it's in.
+fn may_touch_panel(instruction: Instruction) -> Bool {
+  Instruction { operation, reads_memory, operand } = instruction
+  match operation {
+    :wait | :fetch => true
+    :store => reads_memory or is_instrument(operand) or is_order(operand)
+    else => reads_memory and is_instrument(operand)
+  }
+}
+
+// Whether nothing would depend on the head's byte after this operation.
+inline fn Draft.can_load_again(self, operation: Operation) -> Bool {
+  @step.head?.operation != :store
+    and (@step.stores is none or is_constant(@stored))
+    and (operation is :load or is_constant(@accumulator))
+}
+
+inline fn is_constant(bytes: Table) -> Bool { bytes == [bytes[0]; 256] }
+
+inline fn Draft.take_as_head(edit self, instruction: Instruction) -> Bool {
+  if @step.head is not none or @step.stores is not none or @accumulator != identity { return false }
+  @step.head = instruction
+  true
+}
