@@ -50,14 +50,14 @@ pub fn Vector.length_squared(self) -> Int { @dot(self) }
 
 const sine_steps = 1024
 
-const sines: List<i16> = List.filled_by(sine_steps, step => {
+pub const sines: List<i16> = List.filled_by(sine_steps, step => {
   i16(rounded((F64(step) * tau / F64(sine_steps)).sin() * F64(unit)))
 })
 
 // The angles whose tangents run evenly from 0 to 1.
-const tangent_steps = 512
+pub const tangent_steps = 512
 
-const arctangents: List<Angle> = List.filled_by(tangent_steps + 1, step => {
+pub const arctangents: List<Angle> = List.filled_by(tangent_steps + 1, step => {
   u16(rounded(F64(step).atan2(F64(tangent_steps)) / tau * 65536.0))
 })
 
