@@ -5,15 +5,15 @@ import ./geometry { Angle, Point, Vector, direction, half_turn, rounded, turn_be
 import ./wind { ticks_per_second }
 
 // How far each servo can move in a tick. The winch takes over four seconds from end to end.
-const rudder_rate = 48
-const winch_rate = 6
+pub const rudder_rate = 48
+pub const winch_rate = 6
 
 // A boat that has stopped can still turn slowly, as if it had this many millimeters a second.
 // Otherwise one bad tack would end its race.
-const sculling_speed = 250
+pub const sculling_speed = 250
 
 // With the rudder hard over, the boat turns on a circle of about 1.5 m in radius.
-const turning_resistance = 183
+pub const turning_resistance = 183
 
 // A positive rudder turns to starboard. The winch goes from 0, hauled in, to 255, all the way out.
 pub data Helm { rudder: i8 = 0, winch: u8 = 0 }
@@ -21,12 +21,12 @@ pub data Helm { rudder: i8 = 0, winch: u8 = 0 }
 // The side that the wind comes over.
 pub type Side = port | starboard
 
-pub type Boat {
-  pub readonly position: Point,
-  pub readonly heading: Angle,
-  pub readonly helm: Helm = Helm {},  // where the servos really are
-  pub readonly vane: i16 = 0,  // the turn from the bow to where the apparent wind comes from
-  pub readonly apparent_speed: Int = 0,  // millimeters a second
+pub data Boat {
+  position: Point,
+  heading: Angle,
+  helm: Helm = Helm {},     // where the servos really are
+  vane: i16 = 0,            // the turn from the bow to where the apparent wind comes from
+  apparent_speed: Int = 0,  // millimeters a second
 
   // These are in micrometers, so that a slow boat's progress isn't rounded away.
   fine_position: Vector,
@@ -94,7 +94,7 @@ fn Boat.drag(self) -> Int {
 }
 
 // The sail's forward force, by the vane's angle from the bow and then by the winch's position.
-const drives: List<List<i16>> = List.filled_by(129, vane => {
+pub const drives: List<List<i16>> = List.filled_by(129, vane => {
   List.filled_by(32, winch => {
     i16(rounded(sail_force(F64(vane) * 180.0 / 128.0, 8.0 + F64(winch) * 82.0 / 31.0) * F64(unit)))
   })

@@ -1,0 +1,142 @@
+// A row of boats, which sail exactly as a Boat does.
+//
+// Everything is kept in 32 bits. Where a Boat's product needs more, one factor is split in two.
+
+import cpu/simd
+import cpu/simd512
+import ./boat { Boat, Helm, drives, rudder_rate, sculling_speed, turning_resistance, winch_rate }
+import ./geometry { Point, Vector, half_turn, unit, unit_bits }
+import ./rows { Fraction, Heading, Lane, Millimeters, Pair, Short }
+import ./rows { direction_of, heading_of, lanes, magnitude, pair, survey_near, x_of, y_of }
+import ./wind { ticks_per_second }
+
+// These are in millimeters a second. The strongest gust is 16 m/s, in which drag keeps a boat under
+// 6 m/s, and so the apparent wind is under 22 m/s.
+pub type Airspeed = i32 where -0x4000 <= it <= 0x4000
+type Speed = i32 where 0 <= it <= 8000
+type ApparentSpeed = i32 where 0 <= it <= 0x7fff
+
+const step_per_speed = 1000 / ticks_per_second
+
+type Step = i32 where 0 <= it <= 8000 * step_per_speed
+type Micrometers = i32 where 0 <= it < 1000
+type Rudder = i32 where -128 <= it <= 127
+type Winch = i32 where 0 <= it <= 255
+type Vane = i32 where -0x8000 <= it <= 0x7fff
+
+// The true wind at each boat.
+pub data Airs { x: [Airspeed; lanes] = [0; lanes], y: [Airspeed; lanes] = [0; lanes] }
+
+pub data Hulls {
+  x: [Millimeters; lanes] = [0; lanes],
+  y: [Millimeters; lanes] = [0; lanes],
+  fine_x: [Micrometers; lanes] = [0; lanes],  // what's left over
+  fine_y: [Micrometers; lanes] = [0; lanes],
+  heading: [Heading; lanes] = [0; lanes],
+  step: [Step; lanes] = [0; lanes],
+  rudder: [Rudder; lanes] = [0; lanes],
+  winch: [Winch; lanes] = [0; lanes],
+  vane: [Vane; lanes] = [0; lanes],
+  apparent_speed: [ApparentSpeed; lanes] = [0; lanes],
+
+  // These follow from the rest, and are kept since each is used several times in a tick.
+  speed: [Speed; lanes] = [0; lanes],
+  bow_x: [Fraction; lanes] = [0; lanes],
+  bow_y: [Fraction; lanes] = [0; lanes],
+}
+
+// Puts a boat that's at rest in a lane.
+pub fn Hulls.launch(edit self, lane: Lane, berth: Point, heading: u16) {
+  bow = direction_of(heading)
+  (@x[lane], @y[lane], @heading[lane]) = (i32(berth.x), i32(berth.y), heading)
+  (@bow_x[lane], @bow_y[lane]) = (bow.x, bow.y)
+}
+
+pub inline fn Hulls.position(self, lane: Lane) -> Point { Point { x: @x[lane], y: @y[lane] } }
+
+pub inline fn Hulls.boat(self, lane: Lane) -> Boat {
+  Boat {
+    position: @position(lane),
+    heading: u16(@heading[lane]),
+    helm: Helm { rudder: i8(@rudder[lane]), winch: u8(@winch[lane]) },
+    vane: i16(@vane[lane]),
+    apparent_speed: @apparent_speed[lane],
+    fine_position: Vector {
+      x: Int(@x[lane]) * 1000 + @fine_x[lane],
+      y: Int(@y[lane]) * 1000 + @fine_y[lane],
+    },
+    step: @step[lane],
+  }
+}
+
+// Sets the vanes and the apparent winds from the true ones.
+pub simd fn Hulls.feel(edit self, airs: Airs) {
+  simd512.enable()
+  for k in 0..lanes {
+    headwind = survey_near(
+      @bow_x[k] * @speed[k] / unit - airs.x[k],
+      @bow_y[k] * @speed[k] / unit - airs.y[k],
+    )
+
+    @vane[k] = i16.wrap(headwind.bearing - @heading[k])
+    @apparent_speed[k] = headwind.length
+  }
+}
+
+type Force = i32 where -unit / 2 <= it <= unit / 2
+
+const forces: List<Force> = drives.flatten().map(force => i32(force))
+
+// Sails for one tick in the winds that were last felt. The orders are the controllers' bytes.
+pub simd fn Hulls.sail(edit self, rudders: [u8; lanes], winches: [u8; lanes], far_corner: Point) {
+  simd512.enable()
+  simd.enable_gathers()
+  (east_bank, north_bank) = (i32(far_corner.x), i32(far_corner.y))
+  for k in 0..lanes {
+    rudder = i32(i8.wrap(rudders[k])).clamp(@rudder[k] - rudder_rate, @rudder[k] + rudder_rate)
+    winch = i32(winches[k]).clamp(@winch[k] - winch_rate, @winch[k] + winch_rate)
+    force = forces[(magnitude(@vane[k]) >> 8) * 32 + (winch >> 3)]
+    drive = scaled(@apparent_speed[k] * @apparent_speed[k], force)
+    step: Step = max(@step[k] + (drive - drag(@speed[k], rudder)) / 400, 0)
+
+    turn = rudder * (@speed[k] + sculling_speed) / turning_resistance
+    heading = heading_of(@heading[k] + turn)
+    bow = direction_of(heading)
+    x = moved(@x[k], @fine_x[k], scaled(step, bow.x), east_bank)
+    y = moved(@y[k], @fine_y[k], scaled(step, bow.y), north_bank)
+    kept = if x.is_stopped or y.is_stopped { step >> 1 } else { step }
+
+    (@rudder[k], @winch[k], @heading[k]) = (rudder, winch, heading)
+    (@x[k], @fine_x[k], @y[k], @fine_y[k]) = (x.whole, x.fine, y.whole, y.fine)
+    (@step[k], @speed[k]) = (kept, i32(u32(kept) / step_per_speed))
+    (@bow_x[k], @bow_y[k]) = (bow.x, bow.y)
+  }
+}
+
+// Returns `amount * factor / unit`.
+inline fn scaled(amount: i32, factor: Fraction) -> i32 {
+  require 0 <= amount <= 1 << 30
+
+  (amount >> unit_bits) * factor + (amount & (unit - 1)) * factor / unit
+}
+
+inline fn drag(speed: Speed, rudder: Rudder) -> i32 {
+  squared = u32(speed * speed)
+  waves = squared / 2000 * u32(speed) + squared % 2000 * u32(speed) / 2000
+  hull = squared + waves
+  effort = u32(rudder * rudder)
+  i32(hull + (hull >> 14) * effort + (((hull & 0x3fff) * effort) >> 14))
+}
+
+data Moved { whole: Millimeters, fine: Micrometers, is_stopped: Bool }
+
+// Moves along one axis by some micrometers, as far as the bank.
+inline fn moved(whole: Millimeters, fine: Micrometers, distance: i32, bank: Millimeters) -> Moved {
+  require -1_000_000 <= distance <= 1_000_000
+
+  // A meter is added, so that the division rounds down.
+  sum = u32(fine + distance + 1_000_000)
+  (wanted, rest) = (whole + i32(sum / 1000) - 1000, i32(sum % 1000))
+  is_stopped = wanted < 0 or wanted + min(rest, 1) > bank
+  Moved { whole: wanted.clamp(0, bank), fine: if is_stopped { 0 } else { rest }, is_stopped }
+}
