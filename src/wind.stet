@@ -18,7 +18,7 @@ pub data Weather {
 }
 
 // A round patch of stronger or weaker air, which builds and then dies away.
-data Gust {
+pub data Gust {
   center: Vector,
   radius: Int,
   peak: Vector,  // what it adds to the breeze at its center, in the middle of its life
@@ -31,8 +31,8 @@ data Gust {
 pub type Wind {
   weather: Weather,
   far_corner: Point,
-  breeze: Vector,
-  gusts: List<Gust>,
+  pub readonly breeze: Vector,
+  pub readonly gusts: List<Gust>,
   rng: random.Rng,
 }
 
@@ -49,7 +49,7 @@ pub fn Wind.new(weather: Weather, far_corner: Point) -> Wind {
   wind
 }
 
-fn Wind.new_gust(edit self) -> Gust {
+pub fn Wind.new_gust(edit self) -> Gust {
   toward = @weather.from +% half_turn +% degrees(@rng.between(-90, 90))
   Gust {
     center: Vector { x: @rng.between(0, @far_corner.x), y: @rng.between(0, @far_corner.y) },
@@ -66,9 +66,12 @@ fn Gust.grow_to(edit self, age: Int) {
   @strength = sine(u16(age * half_turn / @lifetime))
 }
 
-// Moves on by one tick. Gusts drift at half the breeze's speed.
+// How far a gust goes in a tick, which is at half the breeze's speed.
+pub fn Wind.drift(self) -> Vector { @breeze.scaled(unit / 2 / ticks_per_second) }
+
+// Moves on by one tick.
 pub fn Wind.advance(edit self) {
-  drift = @breeze.scaled(unit / 2 / ticks_per_second)
+  drift = @drift()
   for at in 0..@gusts.size {
     if @gusts[at].age == @gusts[at].lifetime {
       fresh = @new_gust()
@@ -82,9 +85,9 @@ pub fn Wind.advance(edit self) {
 }
 
 // A gust's strength in rings of equal area, so that looking one up takes no square root.
-const rings = 64
+pub const rings = 64
 
-const falloff: List<i16> =
+pub const falloff: List<i16> =
   List.filled_by(rings, ring => { i16(rounded(bell(F64(ring) / F64(rings)) * F64(unit))) })
 
 // Falls smoothly from 1 at 0 to nothing at 1 and beyond.
@@ -110,11 +113,11 @@ pub fn Wind.at(self, point: Point) -> Vector {
 }
 
 // A shadow is a cone that widens and fades. The table has one half of it, in square cells.
-const cell_size = 256
-const cells_along = 32
-const cells_across = 8
+pub const cell_size = 256
+pub const cells_along = 32
+pub const cells_across = 8
 
-const shadows: List<List<i16>> = List.filled_by(cells_along, along => {
+pub const shadows: List<List<i16>> = List.filled_by(cells_along, along => {
   List.filled_by(cells_across, across => {
     half_width = 3.0 + 5.0 * F64(along) / F64(cells_along)
     depth = 0.5 * (1.0 - F64(along) / F64(cells_along))
