@@ -5,9 +5,9 @@
 import cpu/simd
 import cpu/simd512
 import ./boat { Boat, Helm, drives, rudder_rate, sculling_speed, turning_resistance, winch_rate }
-import ./geometry { Point, Vector, half_turn, unit, unit_bits }
-import ./rows { Fraction, Heading, Lane, Millimeters, Pair, Short }
-import ./rows { direction_of, heading_of, lanes, magnitude, pair, survey_near, x_of, y_of }
+import ./geometry { Point, Vector, unit, unit_bits }
+import ./rows { Fraction, Heading, Lane, Millimeters, Pair }
+import ./rows { direction_of, heading_of, lanes, magnitude, nearby, pair, survey_near }
 import ./wind { ticks_per_second }
 
 // These are in millimeters a second. The strongest gust is 16 m/s, in which drag keeps a boat under
@@ -67,6 +67,16 @@ pub inline fn Hulls.boat(self, lane: Lane) -> Boat {
     },
     step: @step[lane],
   }
+}
+
+// Returns the offset from each boat to another, which is in the lane of `others` that `pick` gives.
+pub inline fn Hulls.offsets(self, others: Hulls, pick: fn(Lane) -> Lane) -> [Pair; lanes] {
+  var offsets: [Pair; lanes] = [0; lanes]
+  for k in 0..lanes {
+    offsets[k] = pair(nearby(others.x[pick(k)] - @x[k]), nearby(others.y[pick(k)] - @y[k]))
+  }
+
+  offsets
 }
 
 // Sets the vanes and the apparent winds from the true ones.

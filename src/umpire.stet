@@ -6,13 +6,13 @@ import ./rules { Rule, Ruling, Situation, Zone, boat_length, right_of_way, tacki
 import ./wind { ticks_per_second }
 
 // These distances are between the boats' centers, or from a boat's center to a buoy.
-const contact_distance = 700
+pub const contact_distance = 700
 pub const clear_distance = 2 * boat_length  // Boats that have touched are clear again beyond this.
-const zone_radius = 4 * boat_length
-const hailing_distance = 8 * boat_length
+pub const zone_radius = 4 * boat_length
+pub const hailing_distance = 8 * boat_length
 
 // A boat that loses priority keeps it for this long, so that it has time to respond.
-const response_ticks = 2 * ticks_per_second
+pub const response_ticks = 2 * ticks_per_second
 
 // The boats are numbered by their places in the list of entries.
 pub type Penalty {
@@ -71,7 +71,7 @@ fn Encounter.foul(edit self, distance_squared: Int) -> Ruling? {
   @standing
 }
 
-fn penalty_for(broken: Ruling, first: Size, second: Size, tick: Int) -> Penalty {
+pub fn penalty_for(broken: Ruling, first: Size, second: Size, tick: Int) -> Penalty {
   proved require first != second
   claim result.rule == broken.rule and result.tick == tick
   claim if broken.priority is :first {
