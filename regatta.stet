@@ -17,6 +17,7 @@ import ./src/rules
 import ./src/series as scoring
 import ./src/standings
 import ./src/umpire
+import ./src/voyage
 import ./src/wind
 
 // What goes into a race.
@@ -51,7 +52,7 @@ pub type SourceProblem = assembler.SourceProblem
 pub type BadCourse = courses.BadCourse
 pub type CrowdedStart = racing.CrowdedStart
 
-pub const tick_length: Duration = racer.tick_length
+pub const tick_length: Duration = voyage.tick_length
 
 // Turns a compass angle in degrees into an Angle, which has 65,536 steps to a turn.
 pub fn degrees(count: Int) -> Angle { geometry.degrees(count) }

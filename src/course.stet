@@ -141,10 +141,13 @@ internal fn Course.berth(self, slot: Size, fleet_size: Size) -> Point {
 
 internal fn Course.first_heading(self) -> Angle { @leg_start(0).to(@leg_end(0)).bearing() }
 
+// This is 1 if the last leg comes from the finish line's left, and otherwise -1.
+internal fn Course.last_leg_side(self) -> Int { @finish.offset(@leg_start(@buoys.size)).sign() }
+
 // If a move reaches the finish line between its ends, coming from the side of the last leg, this
 // returns how far through the move that was, in thousandths.
 internal fn Course.finish_crossing(self, from: Point, to: Point) -> Int? {
-  course_side = @finish.offset(@leg_start(@buoys.size)).sign()
+  course_side = @last_leg_side()
   (before, after) = (@finish.offset(from) * course_side, @finish.offset(to) * course_side)
   if before <= 0 or after > 0 { return none }
 

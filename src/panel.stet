@@ -31,7 +31,15 @@ pub fn is_order(address: u8) -> Bool { address >= Register.rudder.address }
 // What a boat is sailing toward. The finish has no side.
 pub data Target { position: Point, side: Side? }
 
-const full_scale = 127
+pub fn Target.side_reading(self) -> u8 {
+  match @side {
+    some(:port) => 0xff
+    some(:starboard) => 1
+    none => 0
+  }
+}
+
+pub const full_scale = 127
 
 pub fn show_readings(edit memory: [u8; 256], boat: Boat, target: Target, hail: Point?, tick: Int) {
   memory[Register.vane.address] = angle_byte(u16.wrap(boat.vane))
@@ -44,11 +52,7 @@ pub fn show_readings(edit memory: [u8; 256], boat: Boat, target: Target, hail: P
   (buoy_bearing, buoy_range) = sight(boat, target.position)
   memory[Register.buoy_bearing.address] = buoy_bearing
   memory[Register.buoy_range.address] = dial(buoy_range / 250)
-  memory[Register.buoy_side.address] = match target.side {
-    some(:port) => 0xff
-    some(:starboard) => 1
-    none => 0
-  }
+  memory[Register.buoy_side.address] = target.side_reading()
 
   memory[Register.hail_bearing.address] = 0
   memory[Register.hail_range.address] = full_scale

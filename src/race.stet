@@ -3,9 +3,10 @@
 import ./controller { Controller, Program }
 import ./course { Course }
 import ./geometry { Point, Vector, unit }
-import ./racer { Fix, Racer, tick_length }
+import ./racer { Fix, Racer }
 import ./standings { Standing, finishing_order }
 import ./umpire { Penalty, Umpire, clear_distance }
+import ./voyage { tick_length }
 import ./wind { Weather, Wind, shadow_reach, shelter }
 
 pub data Settings {
@@ -63,7 +64,7 @@ pub fn race(
 
   outcomes = List.filled_by(racers.size, boat => {
     fouls = umpire.penalties.count(penalty => penalty.offender == boat)
-    racers[boat].outcome(course, settings.penalty * fouls)
+    racers[boat].voyage.outcome(course, racers[boat].boat.position, settings.penalty * fouls)
   })
 
   var tracks = List<List<Fix>>()
