@@ -27,13 +27,13 @@ pub inline fn for_each_lane(set: Lanes, f: fn(Lane)) {
 
 pub type Millimeters = i32 where 0 <= it <= max_coordinate
 pub type Heading = i32 where 0 <= it <= 0xffff
-pub type Short = i32 where -0x7fff <= it <= 0x7fff
+pub type Short = i32 where -32_500 <= it <= 32_500
 pub type Fraction = i32 where -unit <= it <= unit
 
 pub inline fn heading_of(angle: i32) -> Heading { angle & 0xffff }
 
 // Two Shorts in one lane, with x in the high half, so that a dot product is one instruction.
-pub type Pair = i32 where it >= -0x7fff_0000
+pub type Pair = i32 where it >= -32_500 * 0x1_0000
 
 pub inline fn pair(x: Short, y: Short) -> Pair { x * 0x1_0000 + (y & 0xffff) }
 pub inline fn x_of(both: Pair) -> Short { both >> 16 }
@@ -41,7 +41,7 @@ pub inline fn y_of(both: Pair) -> i32 { i16.wrap(both) }
 pub inline fn dot(a: Pair, b: Pair) -> i32 { y_of(a) * y_of(b) + x_of(a) * x_of(b) }
 
 // Nothing that's more than 32 m away has any effect on a boat, so such offsets are all alike.
-pub inline fn nearby(distance: i32) -> Short { distance.clamp(-0x7fff, 0x7fff) }
+pub inline fn nearby(distance: i32) -> Short { distance.clamp(-32_500, 32_500) }
 
 // A table of 128 words. Shuffling its eight rows is several times faster than loading from memory.
 pub type Words = [[i32; lanes]; 8]

@@ -12,13 +12,13 @@ fn expect_plain_survey(x: Int, y: Int) {
   length = Vector { x, y }.length_along(bearing)
   far = survey_far(i32(x), i32(y))
   expect far.bearing == bearing and min(Int(far.length), 32_000) == min(length, 32_000)
-  if max(x.abs(), y.abs()) <= 0x7fff {
+  if max(x.abs(), y.abs()) <= 32_500 {
     expect survey_near(i32(x), i32(y)) == Survey { bearing, length: i32(length) }
   }
 }
 
 test "a lane's survey is the plain one, on each side of each step of the table" {
-  for large in [0, 1, 700, 0x7fff, 0x8000, 9_999_999] {
+  for large in [0, 1, 700, 32_499, 32_501, 9_999_999] {
     for step in 0..=tangent_steps {
       small = large * step / tangent_steps
       for (x, y) in [(small, large), (large, small), (min(small + 1, large), large)] {

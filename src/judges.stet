@@ -1,0 +1,218 @@
+// The umpire's work for 16 pairs of boats at once. Each pair is judged from one boat's side, which
+// is called its own, and gets exactly the rulings that an Umpire would give.
+
+import masks
+import cpu/simd512
+import ./geometry { unit }
+import ./hulls { Hulls }
+import ./marks { Targets }
+import ./rows { Lane, Lanes, Millimeters, Pair }
+import ./rows { choose, dot, for_each_lane, is_among, lanes, nearby, pair }
+import ./rules { Rule, Ruling, boat_length, tacking_ticks }
+import ./umpire { clear_distance, contact_distance, hailing_distance, response_ticks, zone_radius }
+
+// A ruling is its rule's number, with `yields` if the pair's own boat has to keep clear. A dead
+// heat is 0.
+const tacking = i32(Int(Rule.tacking) + 1)
+const buoy_room = i32(Int(Rule.buoy_room) + 1)
+const port_tack = i32(Int(Rule.port_tack) + 1)
+const overtaking = i32(Int(Rule.overtaking) + 1)
+const windward_boat = i32(Int(Rule.windward_boat) + 1)
+const rule_bits = 7
+const yields = 8
+
+// An encounter is its standing ruling, this flag, and the ticks for which it has been contested.
+const is_penalized = 16
+const contested_tick = 32
+
+pub type Encounters = [i32; lanes]
+
+type Unsettled = i32 where 0 <= it <= tacking_ticks
+
+// All that the rules need to know about each boat in a row.
+pub type Situations {
+  bow: [Pair; lanes] = [0; lanes],
+  windward_beam: [Pair; lanes] = [0; lanes],
+  tack: [i32; lanes] = [0; lanes],  // its ruling against a boat on the other tack, or 0 if unseen
+  unsettled_ticks: [Unsettled; lanes] = [0; lanes],
+
+  // The zone that it's in, or 0, and that buoy's position.
+  in_zone: Lanes = 0,
+  zone: [i32; lanes] = [0; lanes],
+  buoy_x: [Millimeters; lanes] = [0; lanes],
+  buoy_y: [Millimeters; lanes] = [0; lanes],
+  entered: [Int; lanes] = [0; lanes],
+}
+
+pub fn Situations.new() -> Situations { Situations {} }
+
+pub simd fn Situations.sight(edit self, hulls: Hulls, targets: Targets, racing: Lanes, tick: Int) {
+  simd512.enable()
+  for k in 0..lanes {
+    (x, y, is_on_port) = (hulls.bow_x[k], hulls.bow_y[k], hulls.vane[k] < 0)
+    tack = choose(is_on_port, port_tack | yields, port_tack)
+    has_tacked = tack ^ @tack[k] == yields
+    @unsettled_ticks[k] = choose(has_tacked, tacking_ticks, max(@unsettled_ticks[k] - 1, 0))
+    @tack[k] = tack
+    @bow[k] = pair(x, y)
+    @windward_beam[k] = choose(is_on_port, pair(-y, x), pair(y, -x))
+  }
+
+  // A boat keeps its room until it leaves the zone, even once it has rounded the buoy.
+  left = @in_zone & ~within_zone(hulls, @buoy_x, @buoy_y)
+  for_each_lane(left, lane => { @zone[lane] = 0 })
+  @in_zone &= ~left
+
+  has_buoy = masks.bitmask_x16(k => targets.zone[k] != 0)
+  arrived = within_zone(hulls, targets.x, targets.y) & has_buoy & racing & ~@in_zone
+  for_each_lane(arrived, lane => {
+    (@buoy_x[lane], @buoy_y[lane]) = (targets.x[lane], targets.y[lane])
+    (@zone[lane], @entered[lane]) = (targets.zone[lane], tick)
+  })
+
+  @in_zone |= arrived
+}
+
+inline fn within_zone(hulls: Hulls, x: [Millimeters; lanes], y: [Millimeters; lanes]) -> Lanes {
+  masks.bitmask_x16(k => {
+    offset = pair(nearby(x[k] - hulls.x[k]), nearby(y[k] - hulls.y[k]))
+    dot(offset, offset) <= zone_radius * zone_radius
+  })
+}
+
+// Returns the lanes in which the offset is within hail.
+pub inline fn within_hail(offsets: [Pair; lanes]) -> Lanes {
+  masks.bitmask_x16(k => dot(offsets[k], offsets[k]) <= hailing_distance * hailing_distance)
+}
+
+// What the rules say now. The other boat is in the lane of `others` that `pick` gives.
+inline fn Situations.rulings(
+  self,
+  offsets: [Pair; lanes],
+  others: Situations,
+  pick: fn(Lane) -> Lane,
+) -> [i32; lanes] {
+  // The rules are applied from the last to the first, so that each overrides the ones after it.
+  var rulings = [i32(0); lanes]
+  for k in 0..lanes {
+    offset = offsets[k]
+    (ours, theirs) = (dot(offset, @windward_beam[k]), dot(offset, others.windward_beam[pick(k)]))
+    by_side =
+      choose(ours == -theirs, 0, choose(ours > -theirs, windward_boat, windward_boat | yields))
+
+    is_astern = dot(offset, others.bow[pick(k)]) > boat_length * unit
+    is_ahead = dot(offset, @bow[k]) < -boat_length * unit
+    on_one_tack =
+      choose(is_astern != is_ahead, choose(is_ahead, overtaking, overtaking | yields), by_side)
+    rulings[k] = choose(@tack[k] != others.tack[pick(k)], @tack[k], on_one_tack)
+  }
+
+  at_one_buoy = @in_zone & masks.bitmask_x16(k => @zone[k] == others.zone[pick(k)])
+  if at_one_buoy != 0 {
+    earlier = at_one_buoy & masks.bitmask_x16(k => @entered[k] < others.entered[pick(k)])
+    later = at_one_buoy & masks.bitmask_x16(k => @entered[k] > others.entered[pick(k)])
+    for k in 0..lanes {
+      rulings[k] = choose(
+        is_among(k, earlier),
+        buoy_room,
+        choose(is_among(k, later), buoy_room | yields, rulings[k]),
+      )
+    }
+  }
+
+  for k in 0..lanes {
+    (ours, theirs) = (@unsettled_ticks[k], others.unsettled_ticks[pick(k)])
+    rulings[k] = choose(ours < theirs, tacking, choose(ours > theirs, tacking | yields, rulings[k]))
+  }
+
+  rulings
+}
+
+// Takes in what the rules say now, and returns the encounter.
+inline fn reviewed(encounter: i32, latest: i32, distance_squared: i32) -> i32 {
+  is_clear = distance_squared > clear_distance * clear_distance
+  held = choose(is_clear, encounter & ~is_penalized, encounter)
+  is_contested = (encounter != 0)
+    & ((encounter ^ latest) & yields != 0)
+    & (latest & rule_bits > tacking)
+    & (encounter < response_ticks * contested_tick)
+
+  settled = choose(latest == 0, held & (contested_tick - 1), latest | (held & is_penalized))
+  if is_contested { held + contested_tick } else { settled }
+}
+
+// Judges the pairs that are within hail, and forgets the rest. `foul` is called for each new
+// contact, with the ruling that was broken, in which the pair's own boat is the first.
+pub inline fn judge(
+  edit encounters: Encounters,
+  near: Lanes,
+  offsets: [Pair; lanes],
+  own: Situations,
+  others: Situations,
+  pick: fn(Lane) -> Lane,
+  foul: fn(Lane, Ruling),
+) {
+  latest = own.rulings(offsets, others, pick)
+  for k in 0..lanes {
+    encounter = reviewed(encounters[k], latest[k], dot(offsets[k], offsets[k]))
+    encounters[k] = choose(is_among(k, near), encounter, 0)
+  }
+
+  touching = masks.bitmask_x16(k => {
+    (dot(offsets[k], offsets[k]) <= contact_distance * contact_distance)
+      & (encounters[k] != 0)
+      & (encounters[k] & is_penalized == 0)
+  })
+
+  for_each_lane(touching, lane => {
+    encounters[lane] |= is_penalized
+    foul(lane, Ruling {
+      rule: Rule.all[(encounters[lane] & rule_bits) - 1],
+      priority: if encounters[lane] & yields != 0 { :second } else { :first },
+    })
+  })
+}
+
+// For each boat, the nearest one that it has to keep clear of.
+pub type Hails {
+  distance_squared: [i32; lanes] = [i32.max_value(); lanes],
+
+  // Its offset, with y's sign bit flipped, so that these are in order of x and then of y.
+  key: [i32; lanes] = [y_sign; lanes],
+}
+
+const y_sign = 0x8000
+
+pub fn Hails.new() -> Hails { Hails {} }
+
+pub inline fn Hails.is_hailed(self, lane: Lane) -> Bool {
+  @distance_squared[lane] != i32.max_value()
+}
+
+pub inline fn Hails.offset(self, lane: Lane) -> (i32, i32) {
+  (@key[lane] >> 16, (@key[lane] & 0xffff) - y_sign)
+}
+
+// Hails each pair's own boat, if it has to keep clear.
+pub inline fn Hails.hail_own(edit self, encounters: Encounters, offsets: [Pair; lanes]) {
+  for k in 0..lanes {
+    @keep_nearest(k, encounters[k] & yields != 0, dot(offsets[k], offsets[k]), offsets[k] ^ y_sign)
+  }
+}
+
+// Hails each pair's other boat, which has to be in the same lane, if it has to keep clear.
+pub inline fn Hails.hail_other(edit self, encounters: Encounters, offsets: [Pair; lanes]) {
+  for k in 0..lanes {
+    // Negating a key negates both of its halves, and moves the result by a constant.
+    key = 0x1_0000 - (offsets[k] ^ y_sign)
+    must_yield = (encounters[k] != 0) & (encounters[k] & yields == 0)
+    @keep_nearest(k, must_yield, dot(offsets[k], offsets[k]), key)
+  }
+}
+
+inline fn Hails.keep_nearest(edit self, lane: Lane, must_yield: Bool, squared: i32, key: i32) {
+  known = @distance_squared[lane]
+  is_nearer = must_yield & ((squared < known) | ((squared == known) & (key < @key[lane])))
+  @distance_squared[lane] = choose(is_nearer, squared, known)
+  @key[lane] = choose(is_nearer, key, @key[lane])
+}

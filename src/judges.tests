@@ -1,0 +1,81 @@
+import random
+import ./geometry { Point }
+import ./rows { first_lanes, only }
+import ./umpire { Penalty, Sighting, Umpire, penalty_for }
+
+// The first two buoys are the same one, on different laps.
+const buoys: List<(Point, i32)> = [
+  (Point { x: 3000, y: 3000 }, 1),
+  (Point { x: 3000, y: 3000 }, 1),
+  (Point { x: 6000, y: 4000 }, 2),
+  (Point { x: 5000, y: 0 }, 0),
+]
+
+// Boats hop about on a coarse grid, so that there are many contacts, ties and dead heats.
+fn hop(edit hulls: Hulls, edit targets: Targets, lane: Lane, spacing: Int, edit rng: random.Rng) {
+  position = Point { x: spacing * rng.below(8), y: spacing * rng.below(8) }
+  hulls.launch(lane, position, u16(rng.below(8) * 0x2000))
+  if rng.chance(0.2) { hulls.vane[lane] = i32(rng.between(-1, 0)) }
+
+  (buoy, zone) = buoys[rng.below(buoys.size)]
+  (targets.x[lane], targets.y[lane], targets.zone[lane]) = (i32(buoy.x), i32(buoy.y), zone)
+}
+
+fn sighting(hulls: Hulls, targets: Targets, lane: Lane) -> Sighting {
+  boat = hulls.boat(lane)
+  buoy = Point { x: targets.x[lane], y: targets.y[lane] }
+  next_buoy = if targets.zone[lane] == 0 { none } else { buoy }
+  Sighting { position: boat.position, heading: boat.heading, tack: boat.tack(), next_buoy }
+}
+
+fn Hails.position(self, hulls: Hulls, lane: Lane) -> Point? {
+  if not @is_hailed(lane) { return none }
+  (x, y) = @offset(lane)
+  Point { x: hulls.x[lane] + x, y: hulls.y[lane] + y }
+}
+
+test "a row's penalties and hails are the plain umpire's" (seed: u32) {
+  var rng = random.new(seed), hulls = Hulls {}, targets = Targets {}, situations = Situations()
+  var encounters = List<Encounters>.filled(lanes, [0; lanes]), penalties = List<Penalty>()
+  var plain = Umpire(lanes)
+  spacing = [100, 350, 1000, 2000][rng.below(4)]
+
+  for tick in 1..=80 {
+    for lane in 0..lanes {
+      if tick == 1 or rng.chance(0.05) { hop(edit hulls, edit targets, lane, spacing, edit rng) }
+      plain.sight(lane, sighting(hulls, targets, lane), tick)
+    }
+
+    plain.judge(tick)
+    situations.sight(hulls, targets, first_lanes(lanes), tick)
+    var hails = Hails()
+    for other, edit row in encounters {
+      offsets = hulls.offsets(hulls, _ => other)
+      near = within_hail(offsets) & ~only(other)
+      judge(
+        edit row,
+        near,
+        offsets,
+        situations,
+        situations,
+        _ => other,
+        (own, broken) => {
+          if own < other { penalties.push(penalty_for(broken, own, other, tick)) }
+        },
+      )
+
+      hails.hail_own(row, offsets)
+    }
+
+    for lane in 0..lanes { expect hails.position(hulls, lane) == plain.hail(lane) }
+  }
+
+  expect penalties == plain.penalties
+}
+
+test "the other boat's hail comes from the opposite way" (x: i16, y: i16) {
+  (east, north) = (i32(x) % 8001, i32(y) % 8001)
+  var hails = Hails()
+  hails.hail_other([port_tack; lanes], [pair(east, north); lanes])
+  expect hails.is_hailed(0) and hails.offset(0) == (-east, -north)
+}
