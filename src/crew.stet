@@ -7,16 +7,15 @@ import hint
 import ./controller { Instruction, Program }
 import ./operations { Condition, calculate, condition_of }
 import ./routine { Routine, Step }
-
-pub const crew_size = 16
+import ./rows { Lanes, for_each_lane, lanes }
 
 // The boats' memories are interleaved, so that each instrument is one row of bytes. An extra row
 // takes the results of steps that don't store them.
-const nowhere = 256 * crew_size
+const nowhere = 256 * lanes
 
 type Slot = u16 where it <= nowhere
 
-pub fn row_of(address: u8) -> Slot { u16(address) * crew_size }
+fn row_of(address: u8) -> Slot { u16(address) * lanes }
 
 const loads = 1
 const adds = 2
@@ -59,13 +58,11 @@ data Member {
   accumulator: u8 = 0,
 }
 
-pub type Crew {
-  pub memory: [u8; nowhere + crew_size] = [0; nowhere + crew_size],
-  members: List<Member>,
-} where members.size <= crew_size
+pub type Crew { memory: [u8; nowhere + lanes] = [0; nowhere + lanes], members: List<Member> }
+  where members.size <= lanes
 
 pub fn Crew.new(programs: [Program]) -> Crew {
-  require programs.size <= crew_size
+  require programs.size <= lanes
 
   Crew { members: programs.map(program => Member(Routine(program))) }
 }
@@ -108,11 +105,20 @@ fn Op.new(step: Step, at: Size, starts: [i32]) -> Op {
   }
 }
 
-// Runs one boat's controller for a tick. It gives the same orders as `Controller.run` would.
-pub inline fn Crew.run(edit self, lane: Size, cycles: u16) {
-  require lane < crew_size
+pub inline fn Crew.read(self, address: u8) -> [u8; lanes] {
+  var bytes = [u8(0); lanes]
+  for k in 0..lanes { bytes[k] = @memory[row_of(address) + k] }
+  bytes
+}
 
-  @members[lane].run(edit @memory[lane..][..=nowhere], cycles)
+pub inline fn Crew.write(edit self, address: u8, bytes: [u8; lanes]) {
+  for k in 0..lanes { @memory[row_of(address) + k] = bytes[k] }
+}
+
+// Runs some boats' controllers for a tick. They give the same orders as `Controller.run` would.
+pub fn Crew.run(edit self, boats: Lanes, cycles: u16) {
+  hint.no_inline()
+  for_each_lane(boats, lane => @members[lane].run(edit @memory[lane..][..=nowhere], cycles))
 }
 
 // `scale` is the one common operation that's quicker to look up than to work out.

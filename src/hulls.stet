@@ -82,15 +82,18 @@ pub inline fn Hulls.offsets(self, others: Hulls, pick: fn(Lane) -> Lane) -> [Pai
 // Sets the vanes and the apparent winds from the true ones.
 pub simd fn Hulls.feel(edit self, airs: Airs) {
   simd512.enable()
+  var lengths = [i32(0); lanes]
   for k in 0..lanes {
     headwind = survey_near(
       @bow_x[k] * @speed[k] / unit - airs.x[k],
       @bow_y[k] * @speed[k] / unit - airs.y[k],
     )
 
-    @vane[k] = i16.wrap(headwind.bearing - @heading[k])
-    @apparent_speed[k] = headwind.length
+    (@vane[k], lengths[k]) = (i16.wrap(headwind.bearing - @heading[k]), headwind.length)
   }
+
+  // A guard has a loop of its own, here and below, or it keeps the rest from being vectorized.
+  for k in 0..lanes { @apparent_speed[k] = lengths[k] }
 }
 
 type Force = i32 where -unit / 2 <= it <= unit / 2
@@ -101,25 +104,36 @@ const forces: List<Force> = drives.flatten().map(force => i32(force))
 pub simd fn Hulls.sail(edit self, rudders: [u8; lanes], winches: [u8; lanes], far_corner: Point) {
   simd512.enable()
   simd.enable_gathers()
+  for k in 0..lanes {
+    (rudder, winch) = (@rudder[k], @winch[k])
+    @rudder[k] = i32(i8.wrap(rudders[k])).clamp(rudder - rudder_rate, rudder + rudder_rate)
+    @winch[k] = i32(winches[k]).clamp(winch - winch_rate, winch + winch_rate)
+  }
+
+  var force: [Force; lanes] = [0; lanes], steps = [i32(0); lanes]
+  for k in 0..lanes {
+    force[k] = forces[(magnitude(@vane[k]) >> 8) * 32 + (@winch[k] >> 3)]
+  }
+
+  for k in 0..lanes {
+    turn = @rudder[k] * (@speed[k] + sculling_speed) / turning_resistance
+    @heading[k] = heading_of(@heading[k] + turn)
+    bow = direction_of(@heading[k])
+    (@bow_x[k], @bow_y[k]) = (bow.x, bow.y)
+
+    drive = scaled(@apparent_speed[k] * @apparent_speed[k], force[k])
+    steps[k] = max(@step[k] + (drive - drag(@speed[k], @rudder[k])) / 400, 0)
+  }
+
+  for k in 0..lanes { @step[k] = steps[k] }
+
   (east_bank, north_bank) = (i32(far_corner.x), i32(far_corner.y))
   for k in 0..lanes {
-    rudder = i32(i8.wrap(rudders[k])).clamp(@rudder[k] - rudder_rate, @rudder[k] + rudder_rate)
-    winch = i32(winches[k]).clamp(@winch[k] - winch_rate, @winch[k] + winch_rate)
-    force = forces[(magnitude(@vane[k]) >> 8) * 32 + (winch >> 3)]
-    drive = scaled(@apparent_speed[k] * @apparent_speed[k], force)
-    step: Step = max(@step[k] + (drive - drag(@speed[k], rudder)) / 400, 0)
-
-    turn = rudder * (@speed[k] + sculling_speed) / turning_resistance
-    heading = heading_of(@heading[k] + turn)
-    bow = direction_of(heading)
-    x = moved(@x[k], @fine_x[k], scaled(step, bow.x), east_bank)
-    y = moved(@y[k], @fine_y[k], scaled(step, bow.y), north_bank)
-    kept = if x.is_stopped or y.is_stopped { step >> 1 } else { step }
-
-    (@rudder[k], @winch[k], @heading[k]) = (rudder, winch, heading)
+    x = moved(@x[k], @fine_x[k], scaled(@step[k], @bow_x[k]), east_bank)
+    y = moved(@y[k], @fine_y[k], scaled(@step[k], @bow_y[k]), north_bank)
     (@x[k], @fine_x[k], @y[k], @fine_y[k]) = (x.whole, x.fine, y.whole, y.fine)
-    (@step[k], @speed[k]) = (kept, i32(u32(kept) / step_per_speed))
-    (@bow_x[k], @bow_y[k]) = (bow.x, bow.y)
+    @step[k] = if x.is_stopped | y.is_stopped { @step[k] >> 1 } else { @step[k] }
+    @speed[k] = i32(u32(@step[k]) / step_per_speed)
   }
 }
 
@@ -147,6 +161,6 @@ inline fn moved(whole: Millimeters, fine: Micrometers, distance: i32, bank: Mill
   // A meter is added, so that the division rounds down.
   sum = u32(fine + distance + 1_000_000)
   (wanted, rest) = (whole + i32(sum / 1000) - 1000, i32(sum % 1000))
-  is_stopped = wanted < 0 or wanted + min(rest, 1) > bank
+  is_stopped = (wanted < 0) | (wanted + min(rest, 1) > bank)
   Moved { whole: wanted.clamp(0, bank), fine: if is_stopped { 0 } else { rest }, is_stopped }
 }

@@ -1,13 +1,13 @@
 // Runs a fleet around a course, with boats, wind and umpire advancing together.
 
-import ./controller { Controller, Program }
+import ./controller { Program }
 import ./course { Course }
-import ./geometry { Point, Vector, unit }
-import ./racer { Fix, Racer }
+import ./fleet { Fleet }
+import ./racer { Fix }
 import ./standings { Standing, finishing_order }
-import ./umpire { Penalty, Umpire, clear_distance }
+import ./umpire { Penalty, clear_distance }
 import ./voyage { tick_length }
-import ./wind { Weather, Wind, shadow_reach, shelter }
+import ./wind { Weather }
 
 pub data Settings {
   cycles_per_tick: u16 = 64,
@@ -37,82 +37,27 @@ pub fn race(
   programs: [Program],
   settings: Settings = Settings {},
 ) -> Report fails CrowdedStart {
-  // Every controller is given the same cycles, whichever boat it's in and whatever has happened.
-  claim before Controller.run(_, _, cycles) { cycles == settings.cycles_per_tick }
-
   check_room(course, programs.size)
-  var wind = Wind(weather, course.far_corner), umpire = Umpire(programs.size), sails = List<Sail>()
-  var racers = List.filled_by(programs.size, boat => {
-    berth = course.berth(boat, programs.size)
-    Racer(course, berth, wind.at(berth))
-  })
+  var fleet = Fleet(course, weather, programs)
+  fleet.sail(course, settings.cycles_per_tick, settings.time_limit / tick_length)
 
-  for edit racer in racers { racer.record_fix() }
-  for tick in 1..=settings.time_limit / tick_length {
-    if not racers.any(racer => racer.is_racing()) { break }
+  var fouls = List.filled(programs.size, 0)
+  for penalty in fleet.penalties { fouls[penalty.offender] += 1 }
+  outcomes = List.filled_by(
+    programs.size,
+    boat => fleet.outcome(boat, course, settings.penalty * fouls[boat]),
+  )
 
-    for boat, edit racer in racers {
-      if not racer.is_racing() { continue }
-      racer.sail(programs[boat], settings.cycles_per_tick, course, umpire.hail(boat), tick)
-      racer.record_fix()
-    }
-
-    wind.advance()
-    blow(wind, edit racers, edit sails)
-    watch(edit umpire, racers, course, tick)
+  Report {
+    order: finishing_order(outcomes),
+    penalties: take fleet.penalties,
+    tracks: take fleet.tracks,
   }
-
-  outcomes = List.filled_by(racers.size, boat => {
-    fouls = umpire.penalties.count(penalty => penalty.offender == boat)
-    racers[boat].voyage.outcome(course, racers[boat].boat.position, settings.penalty * fouls)
-  })
-
-  var tracks = List<List<Fix>>()
-  for edit racer in racers { tracks.push(replace(edit racer.track, [])) }
-  Report { order: finishing_order(outcomes), penalties: umpire.penalties, tracks }
 }
 
 // Boats have to start clear of each other, or some would be penalized before they could move.
-fn check_room(course: Course, boats: Size) fails CrowdedStart {
+pub fn check_room(course: Course, boats: Size) fails CrowdedStart {
   line_length = course.start.from.to(course.start.to).length_squared().isqrt()
   room_for = max(line_length / clear_distance, 1)
   if boats > room_for { fail CrowdedStart { boats, room_for } }
-}
-
-data Sail { position: Point, downwind: Vector }
-
-// Gives each boat its wind, less the deepest shadow that it's in. `sails` is scratch space.
-fn blow(wind: Wind, edit racers: List<Racer>, edit sails: List<Sail>) {
-  // All the shadows are cast before any boat feels one, so that no boat goes first.
-  sails.clear()
-  for racer in racers {
-    if racer.is_racing() {
-      sails.push(Sail { position: racer.boat.position, downwind: racer.boat.downwind() })
-    }
-  }
-
-  for edit racer in racers {
-    if not racer.is_racing() { continue }
-    position = racer.boat.position
-    var taken = 0
-    for sail in sails {
-      if position.is_within(shadow_reach, sail.position) {
-        taken = max(taken, shelter(sail.position.to(position), sail.downwind))
-      }
-    }
-
-    racer.boat.feel(wind.at(position).scaled(unit - taken))
-  }
-}
-
-fn watch(edit umpire: Umpire, racers: [Racer], course: Course, tick: Int) {
-  for boat, racer in racers {
-    if racer.is_racing() {
-      umpire.sight(boat, racer.sighting(course), tick)
-    } else {
-      umpire.dismiss(boat)
-    }
-  }
-
-  umpire.judge(tick)
 }

@@ -36,7 +36,7 @@ pub inline fn heading_of(angle: i32) -> Heading { angle & 0xffff }
 pub type Pair = i32 where it >= -32_500 * 0x1_0000
 
 pub inline fn pair(x: Short, y: Short) -> Pair { x * 0x1_0000 + (y & 0xffff) }
-pub inline fn x_of(both: Pair) -> Short { both >> 16 }
+pub inline fn x_of(both: Pair) -> i32 { both >> 16 }
 pub inline fn y_of(both: Pair) -> i32 { i16.wrap(both) }
 pub inline fn dot(a: Pair, b: Pair) -> i32 { y_of(a) * y_of(b) + x_of(a) * x_of(b) }
 

@@ -1,10 +1,13 @@
 // Courses for the tests, laid out in meters, and programs.
 
 import random
+import ./assembler { assemble }
 import ./boat { Side }
 import ./controller { Program }
 import ./course { Buoy, Course, Line }
 import ./geometry { Point }
+import ./race { Settings }
+import ./wind { Weather }
 
 pub fn at(x: Int, y: Int) -> Point { Point { x: x * 1000, y: y * 1000 } }
 
@@ -53,4 +56,43 @@ pub fn any_program(edit rng: random.Rng) -> Program {
 
 pub fn any_cycles(edit rng: random.Rng) -> u16 {
   u16([rng.below(4), rng.below(20), 64, rng.below(300)][rng.below(4)])
+}
+
+const coot: Str = embed "../demo/skippers/coot.asm"
+const grebe: Str = embed "../demo/skippers/grebe.asm"
+
+pub data Contest { course: Course, weather: Weather, programs: List<Program>, settings: Settings }
+
+// A course so small that within seconds the boats are rounding, fouling, scraping and finishing. It
+// may be in the far corner of the largest pond.
+pub fn any_contest(edit rng: random.Rng, boats: Size, ticks: Int) -> Contest {
+  side = 2 * max(boats, 5)
+  corner = [0, 10_000 - side][rng.below(2)]
+  start = Line { from: at(corner, corner + 5), to: at(corner + side, corner + 5) }
+  finish = Line { from: at(corner, corner + 3), to: at(corner + side, corner + 3) }
+  (near, far) =
+    (buoy(corner + side / 2, corner + 7), buoy(corner + side / 2, corner + 1, :starboard))
+  layouts: List<List<Buoy>> = [[], [], [near], [near, far, near]]
+  course = Course(at(corner + side, corner + side), start, layouts[rng.below(4)], finish)
+
+  skippers = [coot, grebe, grebe.replace("  wait", "")].map(source => Program(assemble(source)))
+  var programs = List<Program>()
+  for _ in 0..boats {
+    programs.push(if rng.chance(0.3) { any_program(edit rng) } else { skippers[rng.below(3)] })
+  }
+
+  weather = Weather {
+    from: u16([0, 0x4000, rng.below(0x1_0000)][rng.below(3)]),
+    speed: [0, 3000, 10_000, 10_000, rng.below(10_001)][rng.below(5)],
+    gusts: u8([0, 1, 12, 17][rng.below(4)]),
+    seed: [rng.next(), u64.max_value() - 3][rng.below(2)],
+  }
+
+  cycles_per_tick = if rng.chance(0.7) { 64 } else { any_cycles(edit rng) }
+  Contest {
+    course,
+    weather,
+    programs,
+    settings: Settings { cycles_per_tick, time_limit: 100ms * ticks },
+  }
 }

@@ -1,0 +1,157 @@
+// Sails one race, with 16 of its boats in each row.
+
+import masks
+import cpu/simd512
+import ./boats { Boats }
+import ./controller { Program }
+import ./course { Course }
+import ./crew { Crew }
+import ./gusts { Sky }
+import ./judges { Encounters, Hails, judge, within_hail }
+import ./marks { Chart }
+import ./panel { Register }
+import ./racer { Fix }
+import ./rows { Lane, Lanes, first_lanes, for_each_lane, lanes, only }
+import ./shadows { Shade }
+import ./standings { Outcome }
+import ./umpire { Penalty, penalty_for }
+import ./wind { Weather }
+
+pub type Fleet {
+  chart: Chart,
+  sky: Sky,
+  rows: List<Boats>,
+  crews: List<Crew>,
+  encounters: List<Encounters>,  // for each row, with each boat in the fleet
+  pub penalties: List<Penalty> = [],
+  pub tracks: List<List<Fix>>,
+}
+
+pub fn Fleet.new(course: Course, weather: Weather, programs: [Program]) -> Fleet {
+  (chart, sky) = (Chart(course), Sky(weather, course.far_corner))
+  crews = programs.chunks(lanes).map(entries => Crew(entries))
+  rows = List.filled_by(crews.size, row => {
+    racing = first_lanes(programs.size - row * lanes)
+    var boats =
+      Boats(course, chart, racing, lane => course.berth(row * lanes + lane, programs.size))
+    boats.hulls.feel(sky.at(boats.hulls, racing))
+    boats
+  })
+
+  tracks =
+    List.filled_by(programs.size, boat => List.filled(1, fix_of(rows[boat / lanes], boat % lanes)))
+  encounters = List<Encounters>.filled(rows.size * programs.size, [0; lanes])
+  Fleet { chart, sky, rows, crews, encounters, tracks }
+}
+
+inline fn fix_of(boats: Boats, lane: Lane) -> Fix {
+  boat = boats.hulls.boat(lane)
+  Fix { position: boat.position, heading: boat.heading, vane: boat.vane, helm: boat.helm }
+}
+
+// Sails until every boat has finished, or until the last tick.
+pub simd fn Fleet.sail(edit self, course: Course, cycles: u16, last_tick: Int) {
+  simd512.enable()
+  for tick in 1..=last_tick {
+    if @rows.all(boats => boats.marks.racing == 0) { break }
+
+    for row in 0..@rows.size { @move(row, course, cycles, tick) }
+    @sky.advance()
+    @blow(tick)
+    @watch(tick)
+  }
+}
+
+// Runs a row's controllers, and then moves its boats.
+simd fn Fleet.move(edit self, row: Size, course: Course, cycles: u16, tick: Int) {
+  simd512.enable()
+  edit boats = @rows[row]
+  edit crew = @crews[row]
+  racing = boats.marks.racing
+  if racing == 0 { return }
+
+  boats.read_instruments(tick, (register, readings) => crew.write(register.address, readings))
+  crew.run(racing, cycles)
+  (rudders, winches) = (crew.read(Register.rudder.address), crew.read(Register.winch.address))
+  boats.hulls.sail(rudders, winches, course.far_corner)
+  boats.sails.trim(boats.hulls)
+  boats.marks.follow(course, @chart, boats.hulls, tick)
+
+  edit tracks = @tracks[row * lanes..]
+  for_each_lane(racing, lane => tracks[lane].push(fix_of(boats, lane)))
+}
+
+// Gives each boat its wind, less the deepest shadow that it's in.
+simd fn Fleet.blow(edit self, tick: Int) {
+  simd512.enable()
+  for row in 0..@rows.size {
+    boats = @rows[row]
+    racing = boats.marks.racing
+    if racing == 0 { continue }
+
+    var shade = Shade()
+    airs = @sky.at(boats.hulls, racing)
+    for others in @rows {
+      for_each_lane(others.marks.racing, other => {
+        offsets = boats.hulls.offsets(others.hulls, _ => other)
+        shade.add(racing, offsets, :to_sail, others.sails, _ => other)
+      })
+    }
+
+    edit own = @rows[row]
+    own.hulls.feel(shade.sheltered(airs))
+    own.situations.sight(own.hulls, own.marks.targets, racing, tick)
+  }
+}
+
+// Each pair is judged twice, once from each boat's side, so that no result has to change lanes.
+simd fn Fleet.watch(edit self, tick: Int) {
+  simd512.enable()
+  earlier = @penalties.size
+  edit penalties = @penalties
+  for row in 0..@rows.size {
+    boats = @rows[row]
+    if boats.marks.racing == 0 { continue }
+
+    var hails = Hails()
+    for other_row, others in @rows {
+      edit pairs = @encounters[row * @tracks.size + other_row * lanes..]
+      for_each_lane(others.marks.racing, other => {
+        offsets = boats.hulls.offsets(others.hulls, _ => other)
+        near = within_hail(offsets)
+          & boats.marks.racing
+          & ~(if row == other_row { only(other) } else { 0 })
+        edit encounters = pairs[other]
+        if near | masks.bitmask_x16(k => encounters[k] != 0) == 0 { return }
+
+        judge(
+          edit encounters,
+          near,
+          offsets,
+          boats.situations,
+          others.situations,
+          _ => other,
+          (own, broken) => {
+            (first, second) = (row * lanes + own, other_row * lanes + other)
+            if first < second { penalties.push(penalty_for(broken, first, second, tick)) }
+          },
+        )
+
+        hails.hail_own(encounters, offsets)
+      })
+    }
+
+    @rows[row].hails = hails
+  }
+
+  if penalties.size > earlier + 1 {
+    penalties[earlier..].sort_by(
+      foul => (max(foul.offender, foul.priority), min(foul.offender, foul.priority))
+    )
+  }
+}
+
+pub fn Fleet.outcome(self, boat: Size, course: Course, time_added: Duration) -> Outcome {
+  (boats, lane) = (@rows[boat / lanes], boat % lanes)
+  boats.marks.voyages[lane].outcome(course, boats.hulls.position(lane), time_added)
+}

@@ -1,0 +1,92 @@
+// A race in its plainest form, one boat at a time. This says what a race is, and has the proofs.
+// The package itself sails boats in rows, and the tests check that it gets exactly these results.
+
+import ./controller { Controller, Program }
+import ./course { Course }
+import ./geometry { Point, Vector, unit }
+import ./race { CrowdedStart, Report, Settings, check_room }
+import ./racer { Fix, Racer }
+import ./standings { finishing_order }
+import ./umpire { Umpire }
+import ./voyage { tick_length }
+import ./wind { Weather, Wind, shadow_reach, shelter }
+
+// Sails one race, until every boat has finished or time has run out.
+pub fn race(
+  course: Course,
+  weather: Weather,
+  programs: [Program],
+  settings: Settings = Settings {},
+) -> Report fails CrowdedStart {
+  // Every controller is given the same cycles, whichever boat it's in and whatever has happened.
+  claim before Controller.run(_, _, cycles) { cycles == settings.cycles_per_tick }
+
+  check_room(course, programs.size)
+  var wind = Wind(weather, course.far_corner), umpire = Umpire(programs.size), sails = List<Sail>()
+  var racers = List.filled_by(programs.size, boat => {
+    berth = course.berth(boat, programs.size)
+    Racer(course, berth, wind.at(berth))
+  })
+
+  for edit racer in racers { racer.record_fix() }
+  for tick in 1..=settings.time_limit / tick_length {
+    if not racers.any(racer => racer.is_racing()) { break }
+
+    for boat, edit racer in racers {
+      if not racer.is_racing() { continue }
+      racer.sail(programs[boat], settings.cycles_per_tick, course, umpire.hail(boat), tick)
+      racer.record_fix()
+    }
+
+    wind.advance()
+    blow(wind, edit racers, edit sails)
+    watch(edit umpire, racers, course, tick)
+  }
+
+  outcomes = List.filled_by(racers.size, boat => {
+    fouls = umpire.penalties.count(penalty => penalty.offender == boat)
+    racers[boat].voyage.outcome(course, racers[boat].boat.position, settings.penalty * fouls)
+  })
+
+  var tracks = List<List<Fix>>()
+  for edit racer in racers { tracks.push(replace(edit racer.track, [])) }
+  Report { order: finishing_order(outcomes), penalties: umpire.penalties, tracks }
+}
+
+data Sail { position: Point, downwind: Vector }
+
+// Gives each boat its wind, less the deepest shadow that it's in. `sails` is scratch space.
+fn blow(wind: Wind, edit racers: List<Racer>, edit sails: List<Sail>) {
+  // All the shadows are cast before any boat feels one, so that no boat goes first.
+  sails.clear()
+  for racer in racers {
+    if racer.is_racing() {
+      sails.push(Sail { position: racer.boat.position, downwind: racer.boat.downwind() })
+    }
+  }
+
+  for edit racer in racers {
+    if not racer.is_racing() { continue }
+    position = racer.boat.position
+    var taken = 0
+    for sail in sails {
+      if position.is_within(shadow_reach, sail.position) {
+        taken = max(taken, shelter(sail.position.to(position), sail.downwind))
+      }
+    }
+
+    racer.boat.feel(wind.at(position).scaled(unit - taken))
+  }
+}
+
+fn watch(edit umpire: Umpire, racers: [Racer], course: Course, tick: Int) {
+  for boat, racer in racers {
+    if racer.is_racing() {
+      umpire.sight(boat, racer.sighting(course), tick)
+    } else {
+      umpire.dismiss(boat)
+    }
+  }
+
+  umpire.judge(tick)
+}
