@@ -15,6 +15,11 @@ import ./panel { is_instrument, is_order }
 
 pub type Table = [u8; 256]
 
+// A loop with no way out would otherwise be fused forever.
+pub const longest_step = 64
+
+pub type Cycles = i8 where 0 <= it <= longest_step
+
 // A step does these things, in order.
 pub data Step {
   loads: u8? = none,          // an address
@@ -24,8 +29,8 @@ pub data Step {
   branch: Branch? = none,
   next: u8,
 
-  cycles: u8 = 0,
-  lead: u8 = 1,  // how many of those the tick has to have left, for the step to be done in it
+  cycles: Cycles = 0,
+  lead: Cycles = 1,  // how many of those the tick has to have left, for the step to be done in it
 }
 
 pub data Branch { condition: Condition, target: u8 }
@@ -74,9 +79,6 @@ fn counting() -> Table {
   for byte in 0..256 { bytes[byte] = u8(byte) }
   bytes
 }
-
-// A loop with no way out would otherwise be fused forever.
-const longest_step = 64
 
 // A step that's still growing. Its tables have an entry for each byte that its head could give.
 data Draft {
