@@ -9,6 +9,7 @@ import ./marks { Chart, Marks }
 import ./panel { Register, full_scale }
 import ./rows { Lane, Lanes, choose, for_each_lane, lanes, nearby, survey_far, survey_near }
 import ./shadows { Sails, Shade }
+import ./standings { Outcome }
 
 pub data Boats {
   hulls: Hulls,
@@ -24,6 +25,10 @@ pub fn Boats.new(course: Course, chart: Chart, racing: Lanes, berth: fn(Lane) ->
   heading = course.first_heading()
   for_each_lane(racing, lane => hulls.launch(lane, berth(lane), heading))
   Boats { hulls, marks: Marks(course, chart, hulls, racing) }
+}
+
+pub fn Boats.outcome(self, lane: Lane, course: Course, time_added: Duration) -> Outcome {
+  @marks.voyages[lane].outcome(course, @hulls.position(lane), time_added)
 }
 
 // Calls `show` with each instrument's row of readings, which are what `show_readings` would write.

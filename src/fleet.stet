@@ -152,6 +152,5 @@ simd fn Fleet.watch(edit self, tick: Int) {
 }
 
 pub fn Fleet.outcome(self, boat: Size, course: Course, time_added: Duration) -> Outcome {
-  (boats, lane) = (@rows[boat / lanes], boat % lanes)
-  boats.marks.voyages[lane].outcome(course, boats.hulls.position(lane), time_added)
+  @rows[boat / lanes].outcome(boat % lanes, course, time_added)
 }

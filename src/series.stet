@@ -3,11 +3,35 @@
 import parallel
 import ./controller { Program }
 import ./course { Course }
-import ./race { CrowdedStart, Report, Settings, race }
+import ./heat { Heat }
+import ./marks { Chart }
+import ./race { CrowdedStart, Settings, check_room, race }
+import ./routine { Routine }
+import ./rows { lanes }
+import ./squad { Squad, squad_size }
+import ./standings { Standing, finishing_order }
+import ./voyage { tick_length }
 import ./wind { Weather }
 
 // The points are the sum of a boat's places, so fewer is better.
 pub data Score { points: Int = 0, wins: Int = 0, finishes: Int = 0, penalties: Int = 0 }
+
+fn Score.of(standing: Standing, penalties: Int) -> Score {
+  has_finished = standing.outcome is :finished(_)
+  Score {
+    points: standing.place,
+    wins: Int(has_finished and standing.place == 1),
+    finishes: Int(has_finished),
+    penalties,
+  }
+}
+
+fn Score.add(edit self, more: Score) {
+  @points += more.points
+  @wins += more.wins
+  @finishes += more.finishes
+  @penalties += more.penalties
+}
 
 // Race n uses the weather's seed plus n, and moves the first n programs to the end of the line.
 // Returns a score for each program, in the order that they were given.
@@ -18,35 +42,96 @@ pub fn series(
   races: Size,
   settings: Settings = Settings {},
 ) -> List<Score> fails CrowdedStart {
-  if programs.is_empty() { return [] }
+  if programs.is_empty() or races == 0 { return List.filled(programs.size, Score {}) }
+  check_room(course, programs.size)
 
-  // Each race is boiled down to its scores at once, so that only a few have tracks in memory.
-  results = parallel.map(List.filled_by(races, number => number), number => {
-    shift = number % programs.size
-    lineup = programs[shift..] + programs[..shift]
-    report =
-      race(course, Weather { ..weather, seed: weather.seed +% u64(number) }, lineup, settings)
-    scores_of(report, shift)
-  })
+  // Heats don't pay if they'd be mostly empty, or if one race's boats would fill several rows.
+  parts = if races < lanes or programs.size > 4 * lanes {
+    parallel.filled_by(races, number => sail_alone(course, weather, programs, number, settings))
+  } else {
+    routines = programs.map(program => Routine(program))
+    parallel.map(flights(races), flight => flight.sail(course, weather, routines, settings))
+  }
 
-  List.filled_by(programs.size, program => Score {
-    points: results.sum(scores => scores[program].points),
-    wins: results.sum(scores => scores[program].wins),
-    finishes: results.sum(scores => scores[program].finishes),
-    penalties: results.sum(scores => scores[program].penalties),
-  })
+  var totals = List.filled(programs.size, Score {})
+  for scores in parts {
+    for entry, score in scores { totals[entry].add(score) }
+  }
+
+  totals
 }
 
-// Undoes the lineup's shift, so that the scores are in the programs' own order.
-fn scores_of(report: Report, shift: Size) -> List<Score> {
-  var scores = List.filled(report.order.size, Score {})
+fn sail_alone(
+  course: Course,
+  weather: Weather,
+  programs: [Program],
+  number: Size,
+  settings: Settings,
+) -> List<Score> fails CrowdedStart {
+  shift = number % programs.size
+  lineup = programs[shift..] + programs[..shift]
+  report = race(course, Weather { ..weather, seed: weather.seed +% u64(number) }, lineup, settings)
+
+  // The scores are in the programs' own order, and not the lineup's.
+  var scores = List.filled(programs.size, Score {})
   for standing in report.order {
-    has_finished = standing.outcome is :finished(_)
-    scores[(standing.boat + shift) % report.order.size] = Score {
-      points: standing.place,
-      wins: Int(has_finished and standing.place == 1),
-      finishes: Int(has_finished),
-      penalties: report.penalties.count(penalty => penalty.offender == standing.boat),
+    penalties = report.penalties.count(penalty => penalty.offender == standing.boat)
+    scores[(standing.boat + shift) % programs.size] = Score.of(standing, penalties)
+  }
+
+  scores
+}
+
+// Up to four heats, whose controllers are run together. It's one core's work.
+data Flight { first: Size, races: Size }
+
+// Shares the heats evenly among a number of flights that four cores can share evenly in turn.
+fn flights(races: Size) -> List<Flight> {
+  heats = races.ceil_div(lanes)
+  count = min(races.ceil_div(squad_size).round_up(4), heats)
+  start = List.filled_by(count + 1, at => {
+    min((heats / count * at + min(at, heats % count)) * lanes, races)
+  })
+
+  List.filled_by(count, at => Flight { first: start[at], races: start[at + 1] - start[at] })
+}
+
+fn Flight.sail(
+  self,
+  course: Course,
+  weather: Weather,
+  routines: [Routine],
+  settings: Settings,
+) -> List<Score> {
+  chart = Chart(course)
+  var squads = routines.map(routine => Squad(routine)), heats = List<Heat>()
+  for done in 0..@races by lanes {
+    heats.push(Heat(course, chart, weather, routines.size, @first + done, @races - done))
+  }
+
+  for tick in 1..=settings.time_limit / tick_length {
+    for quarter, one in heats { one.show_readings(edit squads, quarter, tick) }
+
+    var is_over = true
+    for entry, edit crew in squads {
+      var racing: u64 = 0
+      for quarter, one in heats { racing |= u64(one.racing(entry)) << (quarter * lanes) }
+      if racing == 0 { continue }
+
+      crew.run(routines[entry], racing, settings.cycles_per_tick)
+      is_over = false
+    }
+
+    if is_over { break }
+    for quarter, edit one in heats { one.sail(course, chart, squads, quarter, tick) }
+  }
+
+  var scores = List.filled(routines.size, Score {})
+  for one in heats {
+    for lane in 0..one.races {
+      for standing in finishing_order(one.outcomes(lane, course, settings.penalty)) {
+        scores[standing.boat].add(Score.of(standing, one.penalties(lane, standing.boat)))
+      }
     }
   }
 

@@ -1,0 +1,171 @@
+// Sixteen races of a series, sailed together. Each race is a lane, and each entry has a row.
+
+import masks
+import cpu/simd512
+import ./boats { Boats }
+import ./course { Course }
+import ./gusts { Skies }
+import ./judges { Encounters, Hails, judge, within_hail }
+import ./marks { Chart }
+import ./panel { Register }
+import ./rows { Lane, Lanes, first_lanes, lanes }
+import ./shadows { Shade }
+import ./squad { Quarter, Squad }
+import ./standings { Outcome }
+import ./wind { Weather }
+
+pub type Heat {
+  pub readonly races: Size,
+  skies: Skies,
+  rows: List<Boats>,
+  encounters: List<Encounters>,  // for the pairs (0, 1), (0, 2), (1, 2), (0, 3) and so on
+  fouls: List<[Int; lanes]>,
+}
+
+// Makes the heat that starts with race number `first`, and has up to 16 of the `races` that are
+// left.
+pub fn Heat.new(
+  course: Course,
+  chart: Chart,
+  weather: Weather,
+  entries: Size,
+  first: Size,
+  races: Size,
+) -> Heat {
+  skies = Skies(Weather { ..weather, seed: weather.seed +% u64(first) }, course.far_corner)
+  racing = first_lanes(races)
+  rows = List.filled_by(entries, entry => {
+    var boats = Boats(course, chart, racing, lane => {
+      course.berth((entry - (first + lane)).floor_mod(entries), entries)
+    })
+
+    boats.hulls.feel(skies.at(boats.hulls, racing))
+    boats
+  })
+
+  Heat {
+    races: min(races, lanes),
+    skies,
+    rows,
+    encounters: List.filled(entries * (entries - 1) / 2, [0; lanes]),
+    fouls: List.filled(entries, [0; lanes]),
+  }
+}
+
+// The races in which an entry is still on the water.
+pub fn Heat.racing(self, entry: Size) -> Lanes { @rows[entry].marks.racing }
+
+// Writes each entry's instruments to this heat's quarter of its squad.
+pub simd fn Heat.show_readings(self, edit squads: [Squad], quarter: Quarter, tick: Int) {
+  simd512.enable()
+  for entry, boats in @rows {
+    if boats.marks.racing == 0 { continue }
+
+    edit crew = squads[entry]
+    boats.read_instruments(
+      tick,
+      (register, readings) => crew.write(register.address, quarter, readings),
+    )
+  }
+}
+
+// Does the rest of a tick, once the controllers have run.
+pub simd fn Heat.sail(
+  edit self,
+  course: Course,
+  chart: Chart,
+  squads: [Squad],
+  quarter: Quarter,
+  tick: Int,
+) {
+  simd512.enable()
+  if @rows.all(boats => boats.marks.racing == 0) { return }
+
+  for entry, edit boats in @rows {
+    if boats.marks.racing == 0 { continue }
+
+    rudders = squads[entry].read(Register.rudder.address, quarter)
+    boats.hulls.sail(
+      rudders,
+      squads[entry].read(Register.winch.address, quarter),
+      course.far_corner,
+    )
+    boats.sails.trim(boats.hulls)
+    boats.marks.follow(course, chart, boats.hulls, tick)
+    (boats.shade, boats.hails) = (Shade(), Hails())
+  }
+
+  @skies.advance()
+  @cast_shadows()
+  for edit boats in @rows {
+    racing = boats.marks.racing
+    if racing == 0 { continue }
+
+    boats.hulls.feel(boats.shade.sheltered(@skies.at(boats.hulls, racing)))
+    boats.situations.sight(boats.hulls, boats.marks.targets, racing, tick)
+  }
+
+  @watch()
+}
+
+simd fn Heat.cast_shadows(edit self) {
+  simd512.enable()
+  for second in 1..@rows.size {
+    if @rows[second].marks.racing == 0 { continue }
+
+    for first in 0..second {
+      @rows.edit_two(first, second, (edit a, edit b) => {
+        both = a.marks.racing & b.marks.racing
+        if both == 0 { return }
+
+        offsets = a.hulls.offsets(b.hulls, lane => lane)
+        b.shade.add(both, offsets, :from_sail, a.sails, lane => lane)
+        a.shade.add(both, offsets, :to_sail, b.sails, lane => lane)
+      })
+    }
+  }
+}
+
+simd fn Heat.watch(edit self) {
+  simd512.enable()
+  edit fouls = @fouls
+  for second in 1..@rows.size {
+    if @rows[second].marks.racing == 0 { continue }
+
+    for first in 0..second {
+      edit encounters = @encounters[second * (second - 1) / 2 + first]
+      @rows.edit_two(first, second, (edit a, edit b) => {
+        both = a.marks.racing & b.marks.racing
+        if both == 0 { return }
+
+        offsets = a.hulls.offsets(b.hulls, lane => lane)
+        near = within_hail(offsets) & both
+        if near | masks.bitmask_x16(k => encounters[k] != 0) == 0 { return }
+
+        judge(
+          edit encounters,
+          near,
+          offsets,
+          a.situations,
+          b.situations,
+          lane => lane,
+          (lane, broken) => {
+            fouls[if broken.priority is :first { second } else { first }][lane] += 1
+          },
+        )
+
+        a.hails.hail_own(encounters, offsets)
+        b.hails.hail_other(encounters, offsets)
+      })
+    }
+  }
+}
+
+pub fn Heat.penalties(self, race: Lane, entry: Size) -> Int { @fouls[entry][race] }
+
+// Returns each entry's outcome in one race.
+pub fn Heat.outcomes(self, race: Lane, course: Course, penalty: Duration) -> List<Outcome> {
+  List.filled_by(@rows.size, entry => {
+    @rows[entry].outcome(race, course, penalty * @penalties(race, entry))
+  })
+}

@@ -1,0 +1,51 @@
+import random
+import ./plain
+import ./samples { Contest, any_contest }
+
+fn plain_series(contest: Contest, races: Size) -> List<Score> {
+  Contest { course, weather, programs, settings } = contest
+  var scores = List.filled(programs.size, Score {})
+  for number in 0..races {
+    lineup = List.filled_by(programs.size, berth => (berth + number) % programs.size)
+    gusts = Weather { ..weather, seed: weather.seed +% u64(number) }
+    report = plain.race(course, gusts, lineup.map(entry => programs[entry]), settings)
+    for penalty in report.penalties { scores[lineup[penalty.offender]].penalties += 1 }
+    for standing in report.order {
+      edit score = scores[lineup[standing.boat]]
+      score.points += standing.place
+      if standing.outcome is :finished(_) {
+        score.finishes += 1
+        if standing.place == 1 { score.wins += 1 }
+      }
+    }
+  }
+
+  scores
+}
+
+test "a series adds up the plain races" (seed: u32) {
+  var rng = random.new(seed)
+  (boats, ticks, races) = (rng.below(6), rng.below(120), rng.below(40))
+  contest = any_contest(edit rng, boats, ticks)
+  Contest { course, weather, programs, settings } = contest
+  expect series(course, weather, programs, races, settings) == plain_series(contest, races)
+}
+
+test "a flight of several heats adds up the plain races" (seed: u32) {
+  var rng = random.new(seed)
+  contest = any_contest(edit rng, 3, 60)
+  Contest { course, weather, programs, settings } = contest
+  flight = Flight { first: 0, races: rng.between(40, squad_size) }
+  expect flight.sail(course, weather, programs.map(program => Routine(program)), settings)
+    == plain_series(contest, flight.races)
+}
+
+test "the flights have each race once, and none has more than a squad holds" (extra: u16) {
+  var next = 0
+  for flight in flights(1 + Int(extra)) {
+    expect flight.first == next and 0 < flight.races <= squad_size
+    next += flight.races
+  }
+
+  expect next == 1 + Int(extra)
+}
