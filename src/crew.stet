@@ -7,7 +7,7 @@ import hint
 import ./controller { Instruction, Program }
 import ./operations { Condition, calculate, condition_of }
 import ./routine { Routine, Step }
-import ./rows { Lanes, for_each_lane, lanes }
+import ./rows { Lane, Lanes, for_each_lane, lanes }
 
 // The boats' memories are interleaved, so that each instrument is one row of bytes. An extra row
 // takes the results of steps that don't store them.
@@ -113,6 +113,10 @@ pub inline fn Crew.read(self, address: u8) -> [u8; lanes] {
 
 pub inline fn Crew.write(edit self, address: u8, bytes: [u8; lanes]) {
   for k in 0..lanes { @memory[row_of(address) + k] = bytes[k] }
+}
+
+pub inline fn Crew.cell(self, lane: Lane, address: u8) -> edit u8 {
+  @memory[row_of(address) + lane]
 }
 
 // Runs some boats' controllers for a tick. They give the same orders as `Controller.run` would.

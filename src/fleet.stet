@@ -2,6 +2,7 @@
 
 import masks
 import cpu/simd512
+import ./boat { Helm }
 import ./boats { Boats }
 import ./controller { Program }
 import ./course { Course }
@@ -9,7 +10,7 @@ import ./crew { Crew }
 import ./gusts { Sky }
 import ./judges { Encounters, Hails, judge, within_hail }
 import ./marks { Chart }
-import ./panel { Register }
+import ./panel { Register, show_readings }
 import ./racer { Fix }
 import ./rows { Lane, Lanes, first_lanes, for_each_lane, lanes, only }
 import ./shadows { Shade }
@@ -38,27 +39,66 @@ pub fn Fleet.new(course: Course, weather: Weather, programs: [Program]) -> Fleet
     boats
   })
 
-  tracks =
-    List.filled_by(programs.size, boat => List.filled(1, fix_of(rows[boat / lanes], boat % lanes)))
+  tracks = List.filled_by(
+    programs.size,
+    boat => List.filled(1, Fix.of(rows[boat / lanes].hulls.boat(boat % lanes))),
+  )
   encounters = List<Encounters>.filled(rows.size * programs.size, [0; lanes])
   Fleet { chart, sky, rows, crews, encounters, tracks }
-}
-
-inline fn fix_of(boats: Boats, lane: Lane) -> Fix {
-  boat = boats.hulls.boat(lane)
-  Fix { position: boat.position, heading: boat.heading, vane: boat.vane, helm: boat.helm }
 }
 
 // Sails until every boat has finished, or until the last tick.
 pub simd fn Fleet.sail(edit self, course: Course, cycles: u16, last_tick: Int) {
   simd512.enable()
   for tick in 1..=last_tick {
-    if @rows.all(boats => boats.marks.racing == 0) { break }
+    if @rows.sum(boats => boats.marks.racing.count_ones()) <= 1 {
+      if @rows.find_where(boats => boats.marks.racing != 0) is some(row) {
+        @sail_alone(row, course, cycles, tick, last_tick)
+      }
 
-    for row in 0..@rows.size { @move(row, course, cycles, tick) }
+      return
+    }
+
     @sky.advance()
+    for row in 0..@rows.size { @move(row, course, cycles, tick) }
     @blow(tick)
     @watch(tick)
+  }
+}
+
+// Sails the last boat on the water. With no shadows and no umpire, plain numbers are faster than
+// rows.
+simd fn Fleet.sail_alone(
+  edit self,
+  row: Size,
+  course: Course,
+  cycles: u16,
+  first_tick: Int,
+  last_tick: Int,
+) {
+  simd512.enable()
+  lane: Lane = @rows[row].marks.racing.trailing_zeros()
+  var boat = @rows[row].hulls.boat(lane), panel = [u8(0); 256]
+  edit voyage = @rows[row].marks.voyages[lane]
+  edit crew = @crews[row]
+  edit track = @tracks[row * lanes + lane]
+
+  for tick in first_tick..=last_tick {
+    @sky.advance()
+    show_readings(edit panel, boat, voyage.target(course), none, tick)
+    for address in Register.vane.address..=Register.clock.address {
+      crew.cell(lane, address) = panel[address]
+    }
+
+    crew.run(only(lane), cycles)
+    rudder = i8.wrap(crew.cell(lane, Register.rudder.address))
+    from = boat.position
+    boat.sail(Helm { rudder, winch: crew.cell(lane, Register.winch.address) }, course.far_corner)
+    voyage.follow(course, from, boat.position, tick)
+    track.push(Fix.of(boat))
+    if not voyage.is_racing() { return }
+
+    boat.feel(@sky.at_point(boat.position))
   }
 }
 
@@ -78,7 +118,7 @@ simd fn Fleet.move(edit self, row: Size, course: Course, cycles: u16, tick: Int)
   boats.marks.follow(course, @chart, boats.hulls, tick)
 
   edit tracks = @tracks[row * lanes..]
-  for_each_lane(racing, lane => tracks[lane].push(fix_of(boats, lane)))
+  for_each_lane(racing, lane => tracks[lane].push(Fix.of(boats.hulls.boat(lane))))
 }
 
 // Gives each boat its wind, less the deepest shadow that it's in.
@@ -152,5 +192,6 @@ simd fn Fleet.watch(edit self, tick: Int) {
 }
 
 pub fn Fleet.outcome(self, boat: Size, course: Course, time_added: Duration) -> Outcome {
-  @rows[boat / lanes].outcome(boat % lanes, course, time_added)
+  fix = @tracks[boat].last() else panic("a track starts at its berth")
+  @rows[boat / lanes].marks.voyages[boat % lanes].outcome(course, fix.position, time_added)
 }

@@ -10,6 +10,7 @@ import ./wind { Gust, Weather, Wind, falloff, rings }
 
 // A gust lives for a minute, in which it can drift 300 m beyond the bank.
 type Drifted = i32 where -1_000_000 <= it <= max_coordinate + 1_000_000
+type Peak = i32 where -6000 <= it <= 6000  // 60% of the strongest breeze
 type Ticks = i32 where 0 <= it <= 1000
 type Strength = i32 where 0 <= it <= unit
 
@@ -21,8 +22,8 @@ data Gusts {
   strength: [Strength; lanes] = [0; lanes],
   age: [Ticks; lanes] = [0; lanes],
   lifetime: [Ticks; lanes] = [0; lanes],
-  peak_x: [F64; lanes] = [0.0; lanes],
-  peak_y: [F64; lanes] = [0.0; lanes],
+  peak_x: [Peak; lanes] = [0; lanes],
+  peak_y: [Peak; lanes] = [0; lanes],
 }
 
 fn Gusts.put(edit self, lane: Lane, gust: Gust) {
@@ -31,7 +32,7 @@ fn Gusts.put(edit self, lane: Lane, gust: Gust) {
   @ring_scale[lane] = F32(rings) / F32(gust.radius * gust.radius) * 0.9999
   (@age[lane], @lifetime[lane]) = (i32(gust.age), i32(gust.lifetime))
   @strength[lane] = i32(gust.strength)
-  (@peak_x[lane], @peak_y[lane]) = (F64(gust.peak.x), F64(gust.peak.y))
+  (@peak_x[lane], @peak_y[lane]) = (i32(gust.peak.x), i32(gust.peak.y))
 }
 
 // Moves on by one tick, and first replaces each gust that has died with the one that `renew` gives.
@@ -91,13 +92,12 @@ inline fn Blend.add(edit self, hulls: Hulls, afloat: Lanes, gusts: Gusts, pick: 
 
   if masks.bitmask_x16(k => squared[k] < gusts.radius_squared[pick(k)]) & afloat == 0 { return }
 
-  var weights = [i32(0); lanes]
+  var weights: [Strength; lanes] = [0; lanes]
   for k in 0..lanes { weights[k] = gusts.weight(pick(k), squared[k]) }
   for k in 0..lanes {
-    weight = F64(weights[k])
-    @x[k] = weight.mul_add(gusts.peak_x[pick(k)], @x[k])
-    @y[k] = weight.mul_add(gusts.peak_y[pick(k)], @y[k])
-    @weight[k] += weight
+    @x[k] += F64(weights[k] * gusts.peak_x[pick(k)])
+    @y[k] += F64(weights[k] * gusts.peak_y[pick(k)])
+    @weight[k] += F64(weights[k])
   }
 }
 
@@ -151,6 +151,30 @@ pub simd fn Sky.at(self, hulls: Hulls, afloat: Lanes) -> Airs {
   var blend = Blend {}
   for at in 0..@wind.gusts.size { blend.add(hulls, afloat, @rows[at / lanes], _ => at % lanes) }
   blend.airs(@wind.breeze)
+}
+
+// Returns the wind at one point. It's in few gusts, so only finding those is done in lanes.
+pub inline fn Sky.at_point(self, point: Point) -> Vector {
+  (east, north) = (i32(point.x), i32(point.y))
+  var x = 0, y = 0, total_weight = 0
+  for gusts in @rows {
+    around = masks.bitmask_x16(k => {
+      offset = pair(nearby(east - gusts.x[k]), nearby(north - gusts.y[k]))
+      dot(offset, offset) < gusts.radius_squared[k]
+    })
+
+    for_each_lane(around, lane => {
+      offset = Vector { x: east - gusts.x[lane], y: north - gusts.y[lane] }
+      ring = offset.length_squared() * rings / gusts.radius_squared[lane]
+      weight = (Int(gusts.strength[lane]) * falloff[ring]) >> unit_bits
+      x += gusts.peak_x[lane] * weight
+      y += gusts.peak_y[lane] * weight
+      total_weight += weight
+    })
+  }
+
+  divisor = max(total_weight, unit)
+  @wind.breeze.plus(Vector { x: x / divisor, y: y / divisor })
 }
 
 // The air over 16 races, with a race in each lane and a row for each of their gusts.

@@ -29,6 +29,7 @@ test "a sky's winds are the plain ones" (weather: Weather, seed: u32) {
       airs = sky.at(hulls, first_lanes(lanes))
       for k in 0..lanes {
         expect Vector { x: airs.x[k], y: airs.y[k] } == plain.at(hulls.position(k))
+        expect sky.at_point(hulls.position(k)) == plain.at(hulls.position(k))
       }
     }
 

@@ -52,7 +52,7 @@ pub data Targets {
 pub type Marks {
   pub readonly racing: Lanes = 0,
   pub readonly targets: Targets = Targets {},
-  pub readonly voyages: List<Voyage>,
+  pub voyages: List<Voyage>,
   on_left: List<Lanes>,  // for each divide
 
   // Where the boats were at the end of the last tick.

@@ -11,6 +11,10 @@ import ./voyage { Voyage }
 // A boat at the end of a tick.
 pub data Fix { position: Point, heading: Angle, vane: i16, helm: Helm }
 
+internal inline fn Fix.of(boat: Boat) -> Fix {
+  Fix { position: boat.position, heading: boat.heading, vane: boat.vane, helm: boat.helm }
+}
+
 pub type Racer {
   pub boat: Boat,
   pub track: List<Fix> = [],
@@ -47,14 +51,7 @@ pub fn Racer.sail(
   @voyage.follow(course, from, @boat.position, tick)
 }
 
-pub fn Racer.record_fix(edit self) {
-  @track.push(Fix {
-    position: @boat.position,
-    heading: @boat.heading,
-    vane: @boat.vane,
-    helm: @boat.helm,
-  })
-}
+pub fn Racer.record_fix(edit self) { @track.push(Fix.of(@boat)) }
 
 pub fn Racer.sighting(self, course: Course) -> Sighting {
   Sighting {
