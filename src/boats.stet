@@ -1,5 +1,5 @@
 // A row of boats with all that a race keeps for each, apart from its controller. In one race
-// they're 16 of the fleet, and in a series they're the same entry in 16 races.
+// they're 16 of the fleet, and in a series they're the same entry in each of a heat's races.
 
 import ./course { Course }
 import ./geometry { Point }
@@ -7,24 +7,29 @@ import ./hulls { Hulls }
 import ./judges { Hails, Situations }
 import ./marks { Chart, Marks }
 import ./panel { Register, full_scale }
-import ./rows { Lane, Lanes, choose, for_each_lane, lanes, nearby, survey_far, survey_near }
+import ./rows { Lane, Lanes, choose, for_each_lane, nearby, survey_far, survey_near }
 import ./shadows { Sails, Shade }
 import ./standings { Outcome }
 
-pub data Boats {
-  hulls: Hulls,
-  sails: Sails = Sails(),
-  shade: Shade = Shade(),
-  hails: Hails = Hails(),
-  situations: Situations = Situations(),
-  marks: Marks,
+pub data Boats<n> {
+  hulls: Hulls<n>,
+  sails: Sails<n> = Sails<n>(),
+  shade: Shade<n> = Shade<n>(),
+  hails: Hails<n> = Hails<n>(),
+  situations: Situations<n> = Situations<n>(),
+  marks: Marks<n>,
 }
 
-pub fn Boats.new(course: Course, chart: Chart, racing: Lanes, berth: fn(Lane) -> Point) -> Boats {
-  var hulls = Hulls {}
+pub fn Boats.new(
+  course: Course,
+  chart: Chart,
+  racing: Lanes,
+  berth: fn(Lane) -> Point,
+) -> Boats<n> {
+  var hulls = Hulls<n> {}
   heading = course.first_heading()
   for_each_lane(racing, lane => hulls.launch(lane, berth(lane), heading))
-  Boats { hulls, marks: Marks(course, chart, hulls, racing) }
+  Boats<n> { hulls, marks: Marks<n>(course, chart, hulls, racing) }
 }
 
 pub fn Boats.outcome(self, lane: Lane, course: Course, time_added: Duration) -> Outcome {
@@ -32,44 +37,50 @@ pub fn Boats.outcome(self, lane: Lane, course: Course, time_added: Duration) -> 
 }
 
 // Calls `show` with each instrument's row of readings, which are what `show_readings` would write.
-pub inline fn Boats.read_instruments(self, tick: Int, show: fn(Register, [u8; lanes])) {
+pub inline fn Boats.read_instruments(self, tick: Int, show: fn(Register, [u8; n])) {
   hulls = @hulls
-  show(:vane, bytes(k => angle_byte(hulls.vane[k])))
-  show(:wind_speed, bytes(k => dial(hulls.apparent_speed[k], 100)))
-  show(:compass, bytes(k => angle_byte(hulls.heading[k])))
-  show(:boat_speed, bytes(k => dial(hulls.speed[k], 40)))
-  show(:winch_at, bytes(k => hulls.winch[k]))
-  show(:clock, [u8.wrap(tick); lanes])
+  show(:vane, bytes<n>(k => angle_byte(hulls.vane[k])))
+  show(:wind_speed, bytes<n>(k => dial(hulls.apparent_speed[k], 100)))
+  show(:compass, bytes<n>(k => angle_byte(hulls.heading[k])))
+  show(:boat_speed, bytes<n>(k => dial(hulls.speed[k], 40)))
+  show(:winch_at, bytes<n>(k => hulls.winch[k]))
+  show(:clock, [u8.wrap(tick); n])
 
-  var bearings = [i32(0); lanes], ranges = [i32(0); lanes]
+  var bearings = [i32(0); n], ranges = [i32(0); n]
   targets = @marks.targets
-  for k in 0..lanes {
+  for k in 0..n {
     buoy = survey_far(targets.x[k] - hulls.x[k], targets.y[k] - hulls.y[k])
     (bearings[k], ranges[k]) = (angle_byte(buoy.bearing - hulls.heading[k]), dial(buoy.length, 250))
   }
 
-  show(:buoy_bearing, bytes(k => bearings[k]))
-  show(:buoy_range, bytes(k => ranges[k]))
+  show(:buoy_bearing, bytes<n>(k => bearings[k]))
+  show(:buoy_range, bytes<n>(k => ranges[k]))
   show(:buoy_side, targets.side)
 
-  for k in 0..lanes {
+  for k in 0..n {
     (x, y) = @hails.offset(k)
     hail = survey_near(nearby(x), nearby(y))
     bearings[k] = choose(@hails.is_hailed(k), angle_byte(hail.bearing - hulls.heading[k]), 0)
     ranges[k] = choose(@hails.is_hailed(k), dial(hail.length, 100), full_scale)
   }
 
-  show(:hail_bearing, bytes(k => bearings[k]))
-  show(:hail_range, bytes(k => ranges[k]))
+  show(:hail_bearing, bytes<n>(k => bearings[k]))
+  show(:hail_range, bytes<n>(k => ranges[k]))
 }
 
 // Keeps the low byte of each reading.
-inline fn bytes(reading: fn(Lane) -> i32) -> [u8; lanes] {
-  var row = [u8(0); lanes]
-  for k in 0..lanes { row[k] = u8.wrap(reading(k)) }
+inline fn bytes<n>(reading: fn(Lane) -> i32) -> [u8; n] {
+  var row = [u8(0); n]
+  for k in 0..n { row[k] = u8.wrap(reading(k)) }
   row
 }
 
 inline fn angle_byte(angle: i32) -> i32 { (angle + 0x80) >> 8 }
 
-inline fn dial(reading: i32, step: i32) -> i32 { min(reading, full_scale * step) / step }
+// Multiplying is faster than dividing, and is exact for readings that are this small.
+inline fn dial(reading: i32, step: i32) -> i32 {
+  require reading >= 0, step == 40 or step == 100 or step == 250
+  claim result == min(reading / step, full_scale)
+
+  (min(reading, full_scale * step) * (((1 << 23) + step - 1) / step)) >> 23
+}

@@ -1,6 +1,5 @@
 // Sails one race, with 16 of its boats in each row.
 
-import masks
 import cpu/simd512
 import ./boat { Helm }
 import ./boats { Boats }
@@ -12,7 +11,7 @@ import ./judges { Encounters, Hails, judge, within_hail }
 import ./marks { Chart }
 import ./panel { Register, show_readings }
 import ./racer { Fix }
-import ./rows { Lane, Lanes, first_lanes, for_each_lane, lanes, only }
+import ./rows { Lane, Lanes, first_lanes, for_each_lane, lanes, lanes_where, only }
 import ./shadows { Shade }
 import ./standings { Outcome }
 import ./umpire { Penalty, penalty_for }
@@ -21,9 +20,9 @@ import ./wind { Weather }
 pub type Fleet {
   chart: Chart,
   sky: Sky,
-  rows: List<Boats>,
+  rows: List<Boats<lanes>>,
   crews: List<Crew>,
-  encounters: List<Encounters>,  // for each row, with each boat in the fleet
+  encounters: List<Encounters<lanes>>,  // for each row, with each boat in the fleet
   pub penalties: List<Penalty> = [],
   pub tracks: List<List<Fix>>,
 }
@@ -32,9 +31,9 @@ pub fn Fleet.new(course: Course, weather: Weather, programs: [Program]) -> Fleet
   (chart, sky) = (Chart(course), Sky(weather, course.far_corner))
   crews = programs.chunks(lanes).map(entries => Crew(entries))
   rows = List.filled_by(crews.size, row => {
-    racing = first_lanes(programs.size - row * lanes)
+    racing = first_lanes(min(programs.size - row * lanes, lanes))
     var boats =
-      Boats(course, chart, racing, lane => course.berth(row * lanes + lane, programs.size))
+      Boats<lanes>(course, chart, racing, lane => course.berth(row * lanes + lane, programs.size))
     boats.hulls.feel(sky.at(boats.hulls, racing))
     boats
   })
@@ -43,7 +42,7 @@ pub fn Fleet.new(course: Course, weather: Weather, programs: [Program]) -> Fleet
     programs.size,
     boat => List.filled(1, Fix.of(rows[boat / lanes].hulls.boat(boat % lanes))),
   )
-  encounters = List<Encounters>.filled(rows.size * programs.size, [0; lanes])
+  encounters = List<Encounters<lanes>>.filled(rows.size * programs.size, [0; lanes])
   Fleet { chart, sky, rows, crews, encounters, tracks }
 }
 
@@ -129,7 +128,7 @@ simd fn Fleet.blow(edit self, tick: Int) {
     racing = boats.marks.racing
     if racing == 0 { continue }
 
-    var shade = Shade()
+    var shade = Shade<lanes>()
     airs = @sky.at(boats.hulls, racing)
     for others in @rows {
       for_each_lane(others.marks.racing, other => {
@@ -153,7 +152,7 @@ simd fn Fleet.watch(edit self, tick: Int) {
     boats = @rows[row]
     if boats.marks.racing == 0 { continue }
 
-    var hails = Hails()
+    var hails = Hails<lanes>()
     for other_row, others in @rows {
       edit pairs = @encounters[row * @tracks.size + other_row * lanes..]
       for_each_lane(others.marks.racing, other => {
@@ -162,7 +161,7 @@ simd fn Fleet.watch(edit self, tick: Int) {
           & boats.marks.racing
           & ~(if row == other_row { only(other) } else { 0 })
         edit encounters = pairs[other]
-        if near | masks.bitmask_x16(k => encounters[k] != 0) == 0 { return }
+        if near | lanes_where<lanes>(k => encounters[k] != 0) == 0 { return }
 
         judge(
           edit encounters,

@@ -1,29 +1,31 @@
 // Gusts in rows, which give a row of boats exactly the winds that `Wind.at` would.
 
-import masks
 import cpu/simd512
 import ./geometry { Point, Vector, half_turn, max_coordinate, unit, unit_bits }
 import ./hulls { Airs, Hulls }
 import ./rows { Fraction, Lane, Lanes, Pair }
-import ./rows { choose, direction_of, dot, for_each_lane, lanes, nearby, pair }
+import ./rows {
+  choose, direction_of, dot, for_each_lane, heat_size, lanes, lanes_where, nearby, offsets_of, pair,
+}
 import ./wind { Gust, Weather, Wind, falloff, rings }
 
 // A gust lives for a minute, in which it can drift 300 m beyond the bank.
 type Drifted = i32 where -1_000_000 <= it <= max_coordinate + 1_000_000
+type Breeze = i32 where -10_000 <= it <= 10_000
 type Peak = i32 where -6000 <= it <= 6000  // 60% of the strongest breeze
 type Ticks = i32 where 0 <= it <= 1000
 type Strength = i32 where 0 <= it <= unit
 
-data Gusts {
-  x: [Drifted; lanes] = [0; lanes],
-  y: [Drifted; lanes] = [0; lanes],
-  radius_squared: [i32; lanes] = [0; lanes],
-  ring_scale: [F32; lanes] = [0.0; lanes],  // a little less than `rings / radius_squared`
-  strength: [Strength; lanes] = [0; lanes],
-  age: [Ticks; lanes] = [0; lanes],
-  lifetime: [Ticks; lanes] = [0; lanes],
-  peak_x: [Peak; lanes] = [0; lanes],
-  peak_y: [Peak; lanes] = [0; lanes],
+data Gusts<n> {
+  x: [Drifted; n] = [0; n],
+  y: [Drifted; n] = [0; n],
+  radius_squared: [i32; n] = [0; n],
+  ring_scale: [F32; n] = [0.0; n],  // a little less than `rings / radius_squared`
+  strength: [Strength; n] = [0; n],
+  age: [Ticks; n] = [0; n],
+  lifetime: [Ticks; n] = [0; n],
+  peak_x: [Peak; n] = [0; n],
+  peak_y: [Peak; n] = [0; n],
 }
 
 fn Gusts.put(edit self, lane: Lane, gust: Gust) {
@@ -37,10 +39,10 @@ fn Gusts.put(edit self, lane: Lane, gust: Gust) {
 
 // Moves on by one tick, and first replaces each gust that has died with the one that `renew` gives.
 inline fn Gusts.advance(edit self, drift: Vector, renew: fn(Lane) -> Gust) {
-  for_each_lane(masks.bitmask_x16(k => @age[k] == @lifetime[k]), lane => @put(lane, renew(lane)))
+  for_each_lane(lanes_where<n>(k => @age[k] == @lifetime[k]), lane => @put(lane, renew(lane)))
 
   (east, north) = (i16(drift.x), i16(drift.y))
-  for k in 0..lanes {
+  for k in 0..n {
     (@x[k], @y[k], @age[k]) = (@x[k] + east, @y[k] + north, @age[k] + 1)
 
     // A quotient that isn't whole is 1/1000 or more from being so, which an F32 can tell.
@@ -75,46 +77,73 @@ inline fn Gusts.weight(self, lane: Lane, distance_squared: i32) -> Strength {
   choose(distance_squared < @radius_squared[lane], weight, 0)
 }
 
-// The sums are whole numbers that can pass 2^32, and an F64 holds them exactly.
-data Blend {
-  x: [F64; lanes] = [0.0; lanes],
-  y: [F64; lanes] = [0.0; lanes],
-  weight: [F64; lanes] = [0.0; lanes],
-}
+// The gusts at each boat. The sums are whole numbers that can pass 2^32, which an F64 holds
+// exactly.
+data Blend<n> { x: [F64; n] = [0.0; n], y: [F64; n] = [0.0; n], weight: [F64; n] = [0.0; n] }
 
-// Adds one gust for each boat, which is in the lane of `gusts` that `pick` gives.
-inline fn Blend.add(edit self, hulls: Hulls, afloat: Lanes, gusts: Gusts, pick: fn(Lane) -> Lane) {
-  var squared = [i32(0); lanes]
-  for k in 0..lanes {
-    offset = pair(nearby(hulls.x[k] - gusts.x[pick(k)]), nearby(hulls.y[k] - gusts.y[pick(k)]))
-    squared[k] = dot(offset, offset)
+// Adds up to 16 gusts, which is few enough to sum in 32 bits. A boat's gust number `at` is in
+// `rows[row_of(at)]`, in the lane that `lane_of` gives for `at` and the boat's own lane.
+inline fn Blend.add(
+  edit self,
+  hulls: Hulls<n>,
+  afloat: Lanes,
+  count: Size,
+  rows: [Gusts<n>],
+  row_of: fn(Size) -> Size,
+  lane_of: fn(Lane, Lane) -> Lane,
+) {
+  require count <= lanes
+
+  var x = [i32(0); n], y = [i32(0); n], total = [i32(0); n]
+  for at in 0..count {
+    invariant every k in 0..n {
+      -at * 6000 * unit <= x[k] <= at * 6000 * unit
+        and -at * 6000 * unit <= y[k] <= at * 6000 * unit
+        and 0 <= total[k] <= at * unit
+    }
+
+    gusts = rows[row_of(at)]
+    offsets = offsets_of<n>(k => {
+      (hulls.x[k] - gusts.x[lane_of(at, k)], hulls.y[k] - gusts.y[lane_of(at, k)])
+    })
+
+    // Boats in different races are seldom all outside their gusts.
+    if n == lanes {
+      inside =
+        lanes_where<n>(k => dot(offsets[k], offsets[k]) < gusts.radius_squared[lane_of(at, k)])
+      if inside & afloat == 0 { continue }
+    }
+
+    for k in 0..n {
+      lane = lane_of(at, k)
+      weight = gusts.weight(lane, dot(offsets[k], offsets[k]))
+      x[k] += weight * gusts.peak_x[lane]
+      y[k] += weight * gusts.peak_y[lane]
+      total[k] += weight
+    }
   }
 
-  if masks.bitmask_x16(k => squared[k] < gusts.radius_squared[pick(k)]) & afloat == 0 { return }
-
-  var weights: [Strength; lanes] = [0; lanes]
-  for k in 0..lanes { weights[k] = gusts.weight(pick(k), squared[k]) }
-  for k in 0..lanes {
-    @x[k] += F64(weights[k] * gusts.peak_x[pick(k)])
-    @y[k] += F64(weights[k] * gusts.peak_y[pick(k)])
-    @weight[k] += F64(weights[k])
+  for k in 0..n {
+    @x[k] += F64(x[k])
+    @y[k] += F64(y[k])
+    @weight[k] += F64(total[k])
   }
 }
 
-inline fn Blend.airs(self, breeze: Vector) -> Airs {
-  var airs = Airs {}
-  (east, north) = (i16(breeze.x), i16(breeze.y))
-  for k in 0..lanes {
-    divisor = max(@weight[k], F64(unit))
-    airs.x[k] = east + i32((@x[k] / divisor).to_int_clamped(-unit, unit))
-    airs.y[k] = north + i32((@y[k] / divisor).to_int_clamped(-unit, unit))
+inline fn Blend.airs(self, breeze: Vector) -> Airs<n> {
+  var airs = Airs<n> {}
+  (east, north): (Breeze, Breeze) = (i32(breeze.x), i32(breeze.y))
+  for k in 0..n {
+    divisor = if @weight[k] > F64(unit) { @weight[k] } else { F64(unit) }
+    airs.x[k] = east + i32((@x[k] / divisor).to_int_clamped(-6000, 6000))
+    airs.y[k] = north + i32((@y[k] / divisor).to_int_clamped(-6000, 6000))
   }
 
   airs
 }
 
 // The air over one race, with a gust in each lane.
-pub type Sky { wind: Wind, rows: List<Gusts> }
+pub type Sky { wind: Wind, rows: List<Gusts<lanes>> }
 
 // This fills the lanes that are left over.
 const no_gust = Gust {
@@ -128,7 +157,7 @@ const no_gust = Gust {
 
 pub fn Sky.new(weather: Weather, far_corner: Point) -> Sky {
   wind = Wind(weather, far_corner)
-  var rows = List.filled(wind.gusts.size.ceil_div(lanes), Gusts {})
+  var rows = List.filled(wind.gusts.size.ceil_div(lanes), Gusts<lanes> {})
   for at in 0..rows.size * lanes {
     rows[at / lanes].put(at % lanes, wind.gusts.get(at) else no_gust)
   }
@@ -146,10 +175,14 @@ pub simd fn Sky.advance(edit self) {
 }
 
 // Returns the winds at a row of boats. Only the lanes that are afloat are right.
-pub simd fn Sky.at(self, hulls: Hulls, afloat: Lanes) -> Airs {
+pub simd fn Sky.at(self, hulls: Hulls<lanes>, afloat: Lanes) -> Airs<lanes> {
   simd512.enable()
-  var blend = Blend {}
-  for at in 0..@wind.gusts.size { blend.add(hulls, afloat, @rows[at / lanes], _ => at % lanes) }
+  var blend = Blend<lanes> {}
+  for row in 0..@rows.size {
+    count = min(@wind.gusts.size - row * lanes, lanes)
+    blend.add(hulls, afloat, count, @rows, _ => row, (at, _) => at)
+  }
+
   blend.airs(@wind.breeze)
 }
 
@@ -158,7 +191,7 @@ pub inline fn Sky.at_point(self, point: Point) -> Vector {
   (east, north) = (i32(point.x), i32(point.y))
   var x = 0, y = 0, total_weight = 0
   for gusts in @rows {
-    around = masks.bitmask_x16(k => {
+    around = lanes_where<lanes>(k => {
       offset = pair(nearby(east - gusts.x[k]), nearby(north - gusts.y[k]))
       dot(offset, offset) < gusts.radius_squared[k]
     })
@@ -177,16 +210,16 @@ pub inline fn Sky.at_point(self, point: Point) -> Vector {
   @wind.breeze.plus(Vector { x: x / divisor, y: y / divisor })
 }
 
-// The air over 16 races, with a race in each lane and a row for each of their gusts.
-pub type Skies { winds: List<Wind>, rows: List<Gusts> } where winds.size == lanes
+// The air over a heat's races, with a race in each lane and a row for each of their gusts.
+pub type Skies { winds: List<Wind>, rows: List<Gusts<heat_size>> } where winds.size == heat_size
 
 // The first race has the weather's seed, and each of the others has the next one.
 pub fn Skies.new(weather: Weather, far_corner: Point) -> Skies {
-  winds = List.filled_by(lanes, lane => {
+  winds = List.filled_by(heat_size, lane => {
     Wind(Weather { ..weather, seed: weather.seed +% u64(lane) }, far_corner)
   })
 
-  var rows = List.filled(weather.gusts, Gusts {})
+  var rows = List.filled(weather.gusts, Gusts<heat_size> {})
   for lane, race in winds {
     for at, gust in race.gusts { rows[at].put(lane, gust) }
   }
@@ -202,9 +235,12 @@ pub simd fn Skies.advance(edit self) {
 }
 
 // Returns the winds at one boat in each race. Only the lanes that are afloat are right.
-pub simd fn Skies.at(self, hulls: Hulls, afloat: Lanes) -> Airs {
+pub simd fn Skies.at(self, hulls: Hulls<heat_size>, afloat: Lanes) -> Airs<heat_size> {
   simd512.enable()
-  var blend = Blend {}
-  for gusts in @rows { blend.add(hulls, afloat, gusts, lane => lane) }
+  var blend = Blend<heat_size> {}
+  for group in @rows.chunks(lanes) {
+    blend.add(hulls, afloat, group.size, group, at => at, (_, lane) => lane)
+  }
+
   blend.airs(@winds[0].breeze)
 }

@@ -1,6 +1,5 @@
-// Sixteen races of a series, sailed together. Each race is a lane, and each entry has a row.
+// Up to 32 races of a series, sailed together. Each race is a lane, and each entry has a row.
 
-import masks
 import cpu/simd512
 import ./boats { Boats }
 import ./course { Course }
@@ -8,21 +7,22 @@ import ./gusts { Skies }
 import ./judges { Encounters, Hails, judge, within_hail }
 import ./marks { Chart }
 import ./panel { Register }
-import ./rows { Lane, Lanes, first_lanes, lanes }
+import ./rows { Lane, Lanes, first_lanes, heat_size, lanes_where }
 import ./shadows { Shade }
-import ./squad { Quarter, Squad }
+import ./squad { Half, Squad }
 import ./standings { Outcome }
 import ./wind { Weather }
 
 pub type Heat {
   pub readonly races: Size,
   skies: Skies,
-  rows: List<Boats>,
-  encounters: List<Encounters>,  // for the pairs (0, 1), (0, 2), (1, 2), (0, 3) and so on
-  fouls: List<[Int; lanes]>,
+  rows: List<Boats<heat_size>>,
+  // for the pairs (0, 1), (0, 2), (1, 2), (0, 3) and so on
+  encounters: List<Encounters<heat_size>>,
+  fouls: List<[Int; heat_size]>,
 }
 
-// Makes the heat that starts with race number `first`, and has up to 16 of the `races` that are
+// Makes the heat that starts with race number `first`, and has up to 32 of the `races` that are
 // left.
 pub fn Heat.new(
   course: Course,
@@ -33,9 +33,9 @@ pub fn Heat.new(
   races: Size,
 ) -> Heat {
   skies = Skies(Weather { ..weather, seed: weather.seed +% u64(first) }, course.far_corner)
-  racing = first_lanes(races)
+  racing = first_lanes(min(races, heat_size))
   rows = List.filled_by(entries, entry => {
-    var boats = Boats(course, chart, racing, lane => {
+    var boats = Boats<heat_size>(course, chart, racing, lane => {
       course.berth((entry - (first + lane)).floor_mod(entries), entries)
     })
 
@@ -44,19 +44,19 @@ pub fn Heat.new(
   })
 
   Heat {
-    races: min(races, lanes),
+    races: min(races, heat_size),
     skies,
     rows,
-    encounters: List.filled(entries * (entries - 1) / 2, [0; lanes]),
-    fouls: List.filled(entries, [0; lanes]),
+    encounters: List.filled(entries * (entries - 1) / 2, [0; heat_size]),
+    fouls: List.filled(entries, [0; heat_size]),
   }
 }
 
 // The races in which an entry is still on the water.
 pub fn Heat.racing(self, entry: Size) -> Lanes { @rows[entry].marks.racing }
 
-// Writes each entry's instruments to this heat's quarter of its squad.
-pub simd fn Heat.show_readings(self, edit squads: [Squad], quarter: Quarter, tick: Int) {
+// Writes each entry's instruments to this heat's half of its squad.
+pub simd fn Heat.show_readings(self, edit squads: [Squad], half: Half, tick: Int) {
   simd512.enable()
   for entry, boats in @rows {
     if boats.marks.racing == 0 { continue }
@@ -64,7 +64,7 @@ pub simd fn Heat.show_readings(self, edit squads: [Squad], quarter: Quarter, tic
     edit crew = squads[entry]
     boats.read_instruments(
       tick,
-      (register, readings) => crew.write(register.address, quarter, readings),
+      (register, readings) => crew.write(register.address, half, readings),
     )
   }
 }
@@ -75,7 +75,7 @@ pub simd fn Heat.sail(
   course: Course,
   chart: Chart,
   squads: [Squad],
-  quarter: Quarter,
+  half: Half,
   tick: Int,
 ) {
   simd512.enable()
@@ -84,15 +84,11 @@ pub simd fn Heat.sail(
   for entry, edit boats in @rows {
     if boats.marks.racing == 0 { continue }
 
-    rudders = squads[entry].read(Register.rudder.address, quarter)
-    boats.hulls.sail(
-      rudders,
-      squads[entry].read(Register.winch.address, quarter),
-      course.far_corner,
-    )
+    rudders = squads[entry].read(Register.rudder.address, half)
+    boats.hulls.sail(rudders, squads[entry].read(Register.winch.address, half), course.far_corner)
     boats.sails.trim(boats.hulls)
     boats.marks.follow(course, chart, boats.hulls, tick)
-    (boats.shade, boats.hails) = (Shade(), Hails())
+    (boats.shade, boats.hails) = (Shade<heat_size>(), Hails<heat_size>())
   }
 
   @skies.advance()
@@ -140,7 +136,7 @@ simd fn Heat.watch(edit self) {
 
         offsets = a.hulls.offsets(b.hulls, lane => lane)
         near = within_hail(offsets) & both
-        if near | masks.bitmask_x16(k => encounters[k] != 0) == 0 { return }
+        if near | lanes_where<heat_size>(k => encounters[k] != 0) == 0 { return }
 
         judge(
           edit encounters,

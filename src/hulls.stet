@@ -7,7 +7,7 @@ import cpu/simd512
 import ./boat { Boat, Helm, drives, rudder_rate, sculling_speed, turning_resistance, winch_rate }
 import ./geometry { Point, Vector, unit, unit_bits }
 import ./rows { Fraction, Heading, Lane, Millimeters, Pair }
-import ./rows { direction_of, heading_of, lanes, magnitude, nearby, pair, survey_near }
+import ./rows { direction_of, heading_of, magnitude, offsets_of, survey_near }
 import ./wind { ticks_per_second }
 
 // These are in millimeters a second. The strongest gust is 16 m/s, in which drag keeps a boat under
@@ -25,24 +25,24 @@ type Winch = i32 where 0 <= it <= 255
 type Vane = i32 where -0x8000 <= it <= 0x7fff
 
 // The true wind at each boat.
-pub data Airs { x: [Airspeed; lanes] = [0; lanes], y: [Airspeed; lanes] = [0; lanes] }
+pub data Airs<n> { x: [Airspeed; n] = [0; n], y: [Airspeed; n] = [0; n] }
 
-pub data Hulls {
-  x: [Millimeters; lanes] = [0; lanes],
-  y: [Millimeters; lanes] = [0; lanes],
-  fine_x: [Micrometers; lanes] = [0; lanes],  // what's left over
-  fine_y: [Micrometers; lanes] = [0; lanes],
-  heading: [Heading; lanes] = [0; lanes],
-  step: [Step; lanes] = [0; lanes],
-  rudder: [Rudder; lanes] = [0; lanes],
-  winch: [Winch; lanes] = [0; lanes],
-  vane: [Vane; lanes] = [0; lanes],
-  apparent_speed: [ApparentSpeed; lanes] = [0; lanes],
+pub data Hulls<n> {
+  x: [Millimeters; n] = [0; n],
+  y: [Millimeters; n] = [0; n],
+  fine_x: [Micrometers; n] = [0; n],  // what's left over
+  fine_y: [Micrometers; n] = [0; n],
+  heading: [Heading; n] = [0; n],
+  step: [Step; n] = [0; n],
+  rudder: [Rudder; n] = [0; n],
+  winch: [Winch; n] = [0; n],
+  vane: [Vane; n] = [0; n],
+  apparent_speed: [ApparentSpeed; n] = [0; n],
 
   // These follow from the rest, and are kept since each is used several times in a tick.
-  speed: [Speed; lanes] = [0; lanes],
-  bow_x: [Fraction; lanes] = [0; lanes],
-  bow_y: [Fraction; lanes] = [0; lanes],
+  speed: [Speed; n] = [0; n],
+  bow_x: [Fraction; n] = [0; n],
+  bow_y: [Fraction; n] = [0; n],
 }
 
 // Puts a boat that's at rest in a lane.
@@ -70,20 +70,15 @@ pub inline fn Hulls.boat(self, lane: Lane) -> Boat {
 }
 
 // Returns the offset from each boat to another, which is in the lane of `others` that `pick` gives.
-pub inline fn Hulls.offsets(self, others: Hulls, pick: fn(Lane) -> Lane) -> [Pair; lanes] {
-  var offsets: [Pair; lanes] = [0; lanes]
-  for k in 0..lanes {
-    offsets[k] = pair(nearby(others.x[pick(k)] - @x[k]), nearby(others.y[pick(k)] - @y[k]))
-  }
-
-  offsets
+pub inline fn Hulls.offsets(self, others: Hulls<n>, pick: fn(Lane) -> Lane) -> [Pair; n] {
+  offsets_of<n>(k => (others.x[pick(k)] - @x[k], others.y[pick(k)] - @y[k]))
 }
 
 // Sets the vanes and the apparent winds from the true ones.
-pub simd fn Hulls.feel(edit self, airs: Airs) {
+pub simd fn Hulls.feel(edit self, airs: Airs<n>) {
   simd512.enable()
-  var lengths = [i32(0); lanes]
-  for k in 0..lanes {
+  var lengths = [i32(0); n]
+  for k in 0..n {
     headwind = survey_near(
       @bow_x[k] * @speed[k] / unit - airs.x[k],
       @bow_y[k] * @speed[k] / unit - airs.y[k],
@@ -93,7 +88,7 @@ pub simd fn Hulls.feel(edit self, airs: Airs) {
   }
 
   // A guard has a loop of its own, here and below, or it keeps the rest from being vectorized.
-  for k in 0..lanes { @apparent_speed[k] = lengths[k] }
+  for k in 0..n { @apparent_speed[k] = lengths[k] }
 }
 
 type Force = i32 where -unit / 2 <= it <= unit / 2
@@ -101,21 +96,21 @@ type Force = i32 where -unit / 2 <= it <= unit / 2
 const forces: List<Force> = drives.flatten().map(force => i32(force))
 
 // Sails for one tick in the winds that were last felt. The orders are the controllers' bytes.
-pub simd fn Hulls.sail(edit self, rudders: [u8; lanes], winches: [u8; lanes], far_corner: Point) {
+pub simd fn Hulls.sail(edit self, rudders: [u8; n], winches: [u8; n], far_corner: Point) {
   simd512.enable()
   simd.enable_gathers()
-  for k in 0..lanes {
+  for k in 0..n {
     (rudder, winch) = (@rudder[k], @winch[k])
     @rudder[k] = i32(i8.wrap(rudders[k])).clamp(rudder - rudder_rate, rudder + rudder_rate)
     @winch[k] = i32(winches[k]).clamp(winch - winch_rate, winch + winch_rate)
   }
 
-  var force: [Force; lanes] = [0; lanes], steps = [i32(0); lanes]
-  for k in 0..lanes {
+  var force: [Force; n] = [0; n], steps = [i32(0); n]
+  for k in 0..n {
     force[k] = forces[(magnitude(@vane[k]) >> 8) * 32 + (@winch[k] >> 3)]
   }
 
-  for k in 0..lanes {
+  for k in 0..n {
     turn = @rudder[k] * (@speed[k] + sculling_speed) / turning_resistance
     @heading[k] = heading_of(@heading[k] + turn)
     bow = direction_of(@heading[k])
@@ -125,10 +120,10 @@ pub simd fn Hulls.sail(edit self, rudders: [u8; lanes], winches: [u8; lanes], fa
     steps[k] = max(@step[k] + (drive - drag(@speed[k], @rudder[k])) / 400, 0)
   }
 
-  for k in 0..lanes { @step[k] = steps[k] }
+  for k in 0..n { @step[k] = steps[k] }
 
   (east_bank, north_bank) = (i32(far_corner.x), i32(far_corner.y))
-  for k in 0..lanes {
+  for k in 0..n {
     x = moved(@x[k], @fine_x[k], scaled(@step[k], @bow_x[k]), east_bank)
     y = moved(@y[k], @fine_y[k], scaled(@step[k], @bow_y[k]), north_bank)
     (@x[k], @fine_x[k], @y[k], @fine_y[k]) = (x.whole, x.fine, y.whole, y.fine)

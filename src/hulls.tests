@@ -1,8 +1,9 @@
 import random
-import ./geometry { Angle, direction }
+import ./geometry { direction }
+import ./rows { lanes }
 
 test "a row of hulls sails as its boats would alone" (seed: u32, corner: Point) {
-  var rng = random.new(seed), hulls = Hulls {}, boats = List<Boat>()
+  var rng = random.new(seed), hulls = Hulls<lanes> {}, boats = List<Boat>()
   for lane in 0..lanes {
     // Most start beside a bank.
     (x, y) = ([0, corner.x, corner.x / 2][rng.below(3)], [0, corner.y, corner.y / 2][rng.below(3)])
@@ -11,7 +12,7 @@ test "a row of hulls sails as its boats would alone" (seed: u32, corner: Point) 
     hulls.launch(lane, Point { x, y }, heading)
   }
 
-  var airs = Airs {}, rudders = [u8(0); lanes], winches = [u8(0); lanes]
+  var airs = Airs<lanes> {}, rudders = [u8(0); lanes], winches = [u8(0); lanes]
   for tick in 0..100 {
     for lane in 0..lanes {
       if tick > 0 and not rng.chance(0.05) { continue }

@@ -1,13 +1,12 @@
-// The umpire's work for 16 pairs of boats at once. Each pair is judged from one boat's side, which
-// is called its own, and gets exactly the rulings that an Umpire would give.
+// The umpire's work for a row of pairs of boats at once. Each pair is judged from one boat's side,
+// which is called its own, and gets exactly the rulings that an Umpire would give.
 
-import masks
 import cpu/simd512
 import ./geometry { unit }
 import ./hulls { Hulls }
 import ./marks { Targets }
 import ./rows { Lane, Lanes, Millimeters, Pair }
-import ./rows { choose, dot, for_each_lane, is_among, lanes, nearby, pair }
+import ./rows { choose, dot, for_each_lane, is_among, lanes_where, nearby, pair }
 import ./rules { Rule, Ruling, boat_length, tacking_ticks }
 import ./umpire { clear_distance, contact_distance, hailing_distance, response_ticks, zone_radius }
 
@@ -25,30 +24,36 @@ const yields = 8
 const is_penalized = 16
 const contested_tick = 32
 
-pub type Encounters = [i32; lanes]
+pub type Encounters<n> = [i32; n]
 
 type Unsettled = i32 where 0 <= it <= tacking_ticks
 
 // All that the rules need to know about each boat in a row.
-pub type Situations {
-  bow: [Pair; lanes] = [0; lanes],
-  windward_beam: [Pair; lanes] = [0; lanes],
-  tack: [i32; lanes] = [0; lanes],  // its ruling against a boat on the other tack, or 0 if unseen
-  unsettled_ticks: [Unsettled; lanes] = [0; lanes],
+pub type Situations<n> {
+  bow: [Pair; n] = [0; n],
+  windward_beam: [Pair; n] = [0; n],
+  tack: [i32; n] = [0; n],  // its ruling against a boat on the other tack, or 0 if unseen
+  unsettled_ticks: [Unsettled; n] = [0; n],
 
   // The zone that it's in, or 0, and that buoy's position.
   in_zone: Lanes = 0,
-  zone: [i32; lanes] = [0; lanes],
-  buoy_x: [Millimeters; lanes] = [0; lanes],
-  buoy_y: [Millimeters; lanes] = [0; lanes],
-  entered: [Int; lanes] = [0; lanes],
+  zone: [i32; n] = [0; n],
+  buoy_x: [Millimeters; n] = [0; n],
+  buoy_y: [Millimeters; n] = [0; n],
+  entered: [Int; n] = [0; n],
 }
 
-pub fn Situations.new() -> Situations { Situations {} }
+pub fn Situations.new() -> Situations<n> { Situations<n> {} }
 
-pub simd fn Situations.sight(edit self, hulls: Hulls, targets: Targets, racing: Lanes, tick: Int) {
+pub simd fn Situations.sight(
+  edit self,
+  hulls: Hulls<n>,
+  targets: Targets<n>,
+  racing: Lanes,
+  tick: Int,
+) {
   simd512.enable()
-  for k in 0..lanes {
+  for k in 0..n {
     (x, y, is_on_port) = (hulls.bow_x[k], hulls.bow_y[k], hulls.vane[k] < 0)
     tack = choose(is_on_port, port_tack | yields, port_tack)
     has_tacked = tack ^ @tack[k] == yields
@@ -63,7 +68,7 @@ pub simd fn Situations.sight(edit self, hulls: Hulls, targets: Targets, racing: 
   for_each_lane(left, lane => { @zone[lane] = 0 })
   @in_zone &= ~left
 
-  has_buoy = masks.bitmask_x16(k => targets.zone[k] != 0)
+  has_buoy = lanes_where<n>(k => targets.zone[k] != 0)
   arrived = within_zone(hulls, targets.x, targets.y) & has_buoy & racing & ~@in_zone
   for_each_lane(arrived, lane => {
     (@buoy_x[lane], @buoy_y[lane]) = (targets.x[lane], targets.y[lane])
@@ -73,28 +78,28 @@ pub simd fn Situations.sight(edit self, hulls: Hulls, targets: Targets, racing: 
   @in_zone |= arrived
 }
 
-inline fn within_zone(hulls: Hulls, x: [Millimeters; lanes], y: [Millimeters; lanes]) -> Lanes {
-  masks.bitmask_x16(k => {
+inline fn within_zone<n>(hulls: Hulls<n>, x: [Millimeters; n], y: [Millimeters; n]) -> Lanes {
+  lanes_where<n>(k => {
     offset = pair(nearby(x[k] - hulls.x[k]), nearby(y[k] - hulls.y[k]))
     dot(offset, offset) <= zone_radius * zone_radius
   })
 }
 
 // Returns the lanes in which the offset is within hail.
-pub inline fn within_hail(offsets: [Pair; lanes]) -> Lanes {
-  masks.bitmask_x16(k => dot(offsets[k], offsets[k]) <= hailing_distance * hailing_distance)
+pub inline fn within_hail<n>(offsets: [Pair; n]) -> Lanes {
+  lanes_where<n>(k => dot(offsets[k], offsets[k]) <= hailing_distance * hailing_distance)
 }
 
 // What the rules say now. The other boat is in the lane of `others` that `pick` gives.
 inline fn Situations.rulings(
   self,
-  offsets: [Pair; lanes],
-  others: Situations,
+  offsets: [Pair; n],
+  others: Situations<n>,
   pick: fn(Lane) -> Lane,
-) -> [i32; lanes] {
+) -> [i32; n] {
   // The rules are applied from the last to the first, so that each overrides the ones after it.
-  var rulings = [i32(0); lanes]
-  for k in 0..lanes {
+  var rulings = [i32(0); n]
+  for k in 0..n {
     offset = offsets[k]
     (ours, theirs) = (dot(offset, @windward_beam[k]), dot(offset, others.windward_beam[pick(k)]))
     by_side =
@@ -107,11 +112,11 @@ inline fn Situations.rulings(
     rulings[k] = choose(@tack[k] != others.tack[pick(k)], @tack[k], on_one_tack)
   }
 
-  at_one_buoy = @in_zone & masks.bitmask_x16(k => @zone[k] == others.zone[pick(k)])
+  at_one_buoy = @in_zone & lanes_where<n>(k => @zone[k] == others.zone[pick(k)])
   if at_one_buoy != 0 {
-    earlier = at_one_buoy & masks.bitmask_x16(k => @entered[k] < others.entered[pick(k)])
-    later = at_one_buoy & masks.bitmask_x16(k => @entered[k] > others.entered[pick(k)])
-    for k in 0..lanes {
+    earlier = at_one_buoy & lanes_where<n>(k => @entered[k] < others.entered[pick(k)])
+    later = at_one_buoy & lanes_where<n>(k => @entered[k] > others.entered[pick(k)])
+    for k in 0..n {
       rulings[k] = choose(
         is_among(k, earlier),
         buoy_room,
@@ -120,7 +125,7 @@ inline fn Situations.rulings(
     }
   }
 
-  for k in 0..lanes {
+  for k in 0..n {
     (ours, theirs) = (@unsettled_ticks[k], others.unsettled_ticks[pick(k)])
     rulings[k] = choose(ours < theirs, tacking, choose(ours > theirs, tacking | yields, rulings[k]))
   }
@@ -143,22 +148,22 @@ inline fn reviewed(encounter: i32, latest: i32, distance_squared: i32) -> i32 {
 
 // Judges the pairs that are within hail, and forgets the rest. `foul` is called for each new
 // contact, with the ruling that was broken, in which the pair's own boat is the first.
-pub inline fn judge(
-  edit encounters: Encounters,
+pub inline fn judge<n>(
+  edit encounters: Encounters<n>,
   near: Lanes,
-  offsets: [Pair; lanes],
-  own: Situations,
-  others: Situations,
+  offsets: [Pair; n],
+  own: Situations<n>,
+  others: Situations<n>,
   pick: fn(Lane) -> Lane,
   foul: fn(Lane, Ruling),
 ) {
   latest = own.rulings(offsets, others, pick)
-  for k in 0..lanes {
+  for k in 0..n {
     encounter = reviewed(encounters[k], latest[k], dot(offsets[k], offsets[k]))
     encounters[k] = choose(is_among(k, near), encounter, 0)
   }
 
-  touching = masks.bitmask_x16(k => {
+  touching = lanes_where<n>(k => {
     (dot(offsets[k], offsets[k]) <= contact_distance * contact_distance)
       & (encounters[k] != 0)
       & (encounters[k] & is_penalized == 0)
@@ -174,16 +179,16 @@ pub inline fn judge(
 }
 
 // For each boat, the nearest one that it has to keep clear of.
-pub type Hails {
-  distance_squared: [i32; lanes] = [i32.max_value(); lanes],
+pub type Hails<n> {
+  distance_squared: [i32; n] = [i32.max_value(); n],
 
   // Its offset, with y's sign bit flipped, so that these are in order of x and then of y.
-  key: [i32; lanes] = [y_sign; lanes],
+  key: [i32; n] = [y_sign; n],
 }
 
 const y_sign = 0x8000
 
-pub fn Hails.new() -> Hails { Hails {} }
+pub fn Hails.new() -> Hails<n> { Hails<n> {} }
 
 pub inline fn Hails.is_hailed(self, lane: Lane) -> Bool {
   @distance_squared[lane] != i32.max_value()
@@ -194,15 +199,15 @@ pub inline fn Hails.offset(self, lane: Lane) -> (i32, i32) {
 }
 
 // Hails each pair's own boat, if it has to keep clear.
-pub inline fn Hails.hail_own(edit self, encounters: Encounters, offsets: [Pair; lanes]) {
-  for k in 0..lanes {
+pub inline fn Hails.hail_own(edit self, encounters: Encounters<n>, offsets: [Pair; n]) {
+  for k in 0..n {
     @keep_nearest(k, encounters[k] & yields != 0, dot(offsets[k], offsets[k]), offsets[k] ^ y_sign)
   }
 }
 
 // Hails each pair's other boat, which has to be in the same lane, if it has to keep clear.
-pub inline fn Hails.hail_other(edit self, encounters: Encounters, offsets: [Pair; lanes]) {
-  for k in 0..lanes {
+pub inline fn Hails.hail_other(edit self, encounters: Encounters<n>, offsets: [Pair; n]) {
+  for k in 0..n {
     // Negating a key negates both of its halves, and moves the result by a constant.
     key = 0x1_0000 - (offsets[k] ^ y_sign)
     must_yield = (encounters[k] != 0) & (encounters[k] & yields == 0)

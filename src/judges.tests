@@ -1,6 +1,6 @@
 import random
 import ./geometry { Point }
-import ./rows { first_lanes, only }
+import ./rows { first_lanes, lanes, only }
 import ./umpire { Penalty, Sighting, Umpire, penalty_for }
 
 // The first two buoys are the same one, on different laps.
@@ -11,8 +11,14 @@ const buoys: List<(Point, i32)> = [
   (Point { x: 5000, y: 0 }, 0),
 ]
 
-// Boats hop about on a coarse grid, so that there are many contacts, ties and dead heats.
-fn hop(edit hulls: Hulls, edit targets: Targets, lane: Lane, spacing: Int, edit rng: random.Rng) {
+// Boats<lanes> hop about on a coarse grid, so that there are many contacts, ties and dead heats.
+fn hop(
+  edit hulls: Hulls<lanes>,
+  edit targets: Targets<lanes>,
+  lane: Lane,
+  spacing: Int,
+  edit rng: random.Rng,
+) {
   position = Point { x: spacing * rng.below(8), y: spacing * rng.below(8) }
   hulls.launch(lane, position, u16(rng.below(8) * 0x2000))
   if rng.chance(0.2) { hulls.vane[lane] = i32(rng.between(-1, 0)) }
@@ -21,22 +27,25 @@ fn hop(edit hulls: Hulls, edit targets: Targets, lane: Lane, spacing: Int, edit 
   (targets.x[lane], targets.y[lane], targets.zone[lane]) = (i32(buoy.x), i32(buoy.y), zone)
 }
 
-fn sighting(hulls: Hulls, targets: Targets, lane: Lane) -> Sighting {
+fn sighting(hulls: Hulls<lanes>, targets: Targets<lanes>, lane: Lane) -> Sighting {
   boat = hulls.boat(lane)
   buoy = Point { x: targets.x[lane], y: targets.y[lane] }
   next_buoy = if targets.zone[lane] == 0 { none } else { buoy }
   Sighting { position: boat.position, heading: boat.heading, tack: boat.tack(), next_buoy }
 }
 
-fn Hails.position(self, hulls: Hulls, lane: Lane) -> Point? {
+fn Hails.position(self, hulls: Hulls<lanes>, lane: Lane) -> Point? {
   if not @is_hailed(lane) { return none }
   (x, y) = @offset(lane)
   Point { x: hulls.x[lane] + x, y: hulls.y[lane] + y }
 }
 
 test "a row's penalties and hails are the plain umpire's" (seed: u32) {
-  var rng = random.new(seed), hulls = Hulls {}, targets = Targets {}, situations = Situations()
-  var encounters = List<Encounters>.filled(lanes, [0; lanes]), penalties = List<Penalty>()
+  var rng = random.new(seed)
+  var hulls = Hulls<lanes> {}
+  var targets = Targets<lanes> {}
+  var situations = Situations<lanes>()
+  var encounters = List<Encounters<lanes>>.filled(lanes, [0; lanes]), penalties = List<Penalty>()
   var plain = Umpire(lanes)
   spacing = [100, 350, 1000, 2000][rng.below(4)]
 
@@ -48,7 +57,7 @@ test "a row's penalties and hails are the plain umpire's" (seed: u32) {
 
     plain.judge(tick)
     situations.sight(hulls, targets, first_lanes(lanes), tick)
-    var hails = Hails()
+    var hails = Hails<lanes>()
     for other, edit row in encounters {
       offsets = hulls.offsets(hulls, _ => other)
       near = within_hail(offsets) & ~only(other)
@@ -75,7 +84,7 @@ test "a row's penalties and hails are the plain umpire's" (seed: u32) {
 
 test "the other boat's hail comes from the opposite way" (x: i16, y: i16) {
   (east, north) = (i32(x) % 8001, i32(y) % 8001)
-  var hails = Hails()
+  var hails = Hails<lanes>()
   hails.hail_other([port_tack; lanes], [pair(east, north); lanes])
   expect hails.is_hailed(0) and hails.offset(0) == (-east, -north)
 }

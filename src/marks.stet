@@ -4,12 +4,11 @@
 // So the rows only watch which side of each line their boats are on, and leave the rest to a
 // Voyage.
 
-import masks
 import cpu/simd512
 import ./course { Course }
 import ./geometry { Point, Vector }
 import ./hulls { Hulls }
-import ./rows { Lane, Lanes, Millimeters, for_each_lane, lanes }
+import ./rows { Lane, Lanes, Millimeters, for_each_lane, lanes_where }
 import ./voyage { Voyage }
 
 // A point is on a line's left if `x * along_x + y * along_y > limit`. Those are whole numbers of
@@ -42,26 +41,26 @@ pub fn Chart.new(course: Course) -> Chart {
 }
 
 // What each boat is sailing toward.
-pub data Targets {
-  x: [Millimeters; lanes] = [0; lanes],
-  y: [Millimeters; lanes] = [0; lanes],
-  side: [u8; lanes] = [0; lanes],   // as the panel shows it
-  zone: [i32; lanes] = [0; lanes],  // Each buoy's position has a number, and the finish has 0.
+pub data Targets<n> {
+  x: [Millimeters; n] = [0; n],
+  y: [Millimeters; n] = [0; n],
+  side: [u8; n] = [0; n],   // as the panel shows it
+  zone: [i32; n] = [0; n],  // Each buoy's position has a number, and the finish has 0.
 }
 
-pub type Marks {
+pub type Marks<n> {
   pub readonly racing: Lanes = 0,
-  pub readonly targets: Targets = Targets {},
+  pub readonly targets: Targets<n> = Targets<n> {},
   pub voyages: List<Voyage>,
   on_left: List<Lanes>,  // for each divide
 
   // Where the boats were at the end of the last tick.
-  x: [Millimeters; lanes],
-  y: [Millimeters; lanes],
+  x: [Millimeters; n],
+  y: [Millimeters; n],
 }
 
-pub fn Marks.new(course: Course, chart: Chart, hulls: Hulls, racing: Lanes) -> Marks {
-  var marks = Marks {
+pub fn Marks.new(course: Course, chart: Chart, hulls: Hulls<n>, racing: Lanes) -> Marks<n> {
+  var marks = Marks<n> {
     racing,
     voyages: List.filled(racing.bit_width(), Voyage(course)),
     on_left: List.filled(chart.divides.size, 0),
@@ -75,19 +74,19 @@ pub fn Marks.new(course: Course, chart: Chart, hulls: Hulls, racing: Lanes) -> M
 }
 
 // Extends each track to where its boat is now.
-pub inline fn Marks.follow(edit self, course: Course, chart: Chart, hulls: Hulls, tick: Int) {
+pub inline fn Marks.follow(edit self, course: Course, chart: Chart, hulls: Hulls<n>, tick: Int) {
   crossed = @change_sides(chart, hulls) & @racing
   if crossed != 0 { @follow_closely(crossed, course, chart, hulls, tick) }
   (@x, @y) = (hulls.x, hulls.y)
 }
 
 // Returns the boats that have crossed any line.
-simd fn Marks.change_sides(edit self, chart: Chart, hulls: Hulls) -> Lanes {
+simd fn Marks.change_sides(edit self, chart: Chart, hulls: Hulls<n>) -> Lanes {
   simd512.enable()
-  var x = [0.0; lanes], y = [0.0; lanes], crossed: Lanes = 0
-  for k in 0..lanes { (x[k], y[k]) = (F64(hulls.x[k]), F64(hulls.y[k])) }
+  var x = [0.0; n], y = [0.0; n], crossed: Lanes = 0
+  for k in 0..n { (x[k], y[k]) = (F64(hulls.x[k]), F64(hulls.y[k])) }
   for at, line in chart.divides {
-    on_left = masks.bitmask_x16(k => x[k].mul_add(line.along_x, y[k] * line.along_y) > line.limit)
+    on_left = lanes_where<n>(k => x[k].mul_add(line.along_x, y[k] * line.along_y) > line.limit)
     crossed |= on_left ^ replace(edit @on_left[at], on_left)
   }
 
@@ -99,7 +98,7 @@ fn Marks.follow_closely(
   crossed: Lanes,
   course: Course,
   chart: Chart,
-  hulls: Hulls,
+  hulls: Hulls<n>,
   tick: Int,
 ) {
   for_each_lane(crossed, lane => {

@@ -1,15 +1,15 @@
 import random
-import ./rows { first_lanes, is_among }
+import ./rows { first_lanes, lanes, is_among }
 import ./samples { at, triangle, two_laps }
 
 // On this grid, boats often land exactly on a gate or on the finish line.
 test "watching the lines misses nothing that following every move would find" (seed: u32) {
-  var rng = random.new(seed), hulls = Hulls {}
+  var rng = random.new(seed), hulls = Hulls<lanes> {}
   course = if rng.chance(0.5) { triangle() } else { two_laps() }
   chart = Chart(course)
   for lane in 0..lanes { hulls.launch(lane, at(60, 30), 0) }
 
-  var marks = Marks(course, chart, hulls, first_lanes(lanes))
+  var marks = Marks<lanes>(course, chart, hulls, first_lanes(lanes))
   var plain = List.filled(lanes, Voyage(course))
   for tick in 1..=100 {
     for lane, edit one in plain {

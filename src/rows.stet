@@ -1,4 +1,5 @@
-// Geometry for 16 boats at once. A row is a vector register's worth of numbers, one in each lane.
+// Geometry for many boats at once. A row is an array that's kept in vector registers, and has a
+// number in each lane.
 //
 // The functions here are for one lane, and have no branches or loads that would keep a loop over a
 // row from being vectorized. They give exactly the answers that geometry.stet does.
@@ -6,16 +7,29 @@
 import ./geometry { Angle, Vector, arctangents, half_turn, max_coordinate, quarter_turn, sines }
 import ./geometry { tangent_steps, unit, unit_bits }
 
+// One register holds this many.
 pub const lanes = 16
 
-pub type Lane = Int where 0 <= it < lanes
+// A series uses rows of two registers, since the processor can work on one while the other waits.
+pub const heat_size = 2 * lanes
+
+pub type Lane = Int where 0 <= it < heat_size
 
 // A set of lanes, with a bit for each.
-pub type Lanes = u16
+pub type Lanes = u32
 
-pub inline fn only(lane: Lane) -> Lanes { u16(1) << lane }
-pub fn first_lanes(count: Size) -> Lanes { u16((1 << min(count, lanes)) - 1) }
+pub inline fn only(lane: Lane) -> Lanes { u32(1) << lane }
+pub fn first_lanes(count: Size) -> Lanes { u32((1 << count) - 1) }
 pub inline fn is_among(lane: Lane, set: Lanes) -> Bool { (set >> lane) & 1 != 0 }
+
+pub inline fn lanes_where<n>(is_in: fn(Lane) -> Bool) -> Lanes {
+  var set: Lanes = 0
+  for k in 0..n {
+    set |= if is_in(k) { only(k) } else { 0 }
+  }
+
+  set
+}
 
 pub inline fn for_each_lane(set: Lanes, f: fn(Lane)) {
   var left = set
@@ -42,6 +56,24 @@ pub inline fn dot(a: Pair, b: Pair) -> i32 { y_of(a) * y_of(b) + x_of(a) * x_of(
 
 // Nothing that's more than 32 m away has any effect on a boat, so such offsets are all alike.
 pub inline fn nearby(distance: i32) -> Short { distance.clamp(-32_500, 32_500) }
+
+// Returns a row of offsets that are held to what's nearby.
+pub inline fn offsets_of<n>(offset: fn(Lane) -> (i32, i32)) -> [Pair; n] {
+  // One instruction narrows two rows to an i16's range, so that's done first.
+  var halves = [i16(0); 2 * n], offsets: [Pair; n] = [0; n]
+  for k in 0..n {
+    (x, y) = offset(k)
+    halves[2 * k] = i16(y.clamp(-0x8000, 0x7fff))
+    halves[2 * k + 1] = i16(x.clamp(-0x8000, 0x7fff))
+  }
+
+  for k in 0..2 * n { halves[k] = max(halves[k], -32_500) }
+  for k in 0..n {
+    offsets[k] = (i32(halves[2 * k + 1]) << 16) | i32(u16.wrap(halves[2 * k]))
+  }
+
+  offsets
+}
 
 // A table of 128 words. Shuffling its eight rows is several times faster than loading from memory.
 pub type Words = [[i32; lanes]; 8]

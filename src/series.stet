@@ -7,7 +7,7 @@ import ./heat { Heat }
 import ./marks { Chart }
 import ./race { CrowdedStart, Settings, check_room, race }
 import ./routine { Routine }
-import ./rows { lanes }
+import ./rows { heat_size, lanes }
 import ./squad { Squad, squad_size }
 import ./standings { Standing, finishing_order }
 import ./voyage { tick_length }
@@ -82,15 +82,15 @@ fn sail_alone(
   scores
 }
 
-// Up to four heats, whose controllers are run together. It's one core's work.
+// One or two heats, whose controllers are run together. It's one core's work.
 data Flight { first: Size, races: Size }
 
 // Shares the heats evenly among a number of flights that four cores can share evenly in turn.
 fn flights(races: Size) -> List<Flight> {
-  heats = races.ceil_div(lanes)
+  heats = races.ceil_div(heat_size)
   count = min(races.ceil_div(squad_size).round_up(4), heats)
   start = List.filled_by(count + 1, at => {
-    min((heats / count * at + min(at, heats % count)) * lanes, races)
+    min((heats / count * at + min(at, heats % count)) * heat_size, races)
   })
 
   List.filled_by(count, at => Flight { first: start[at], races: start[at + 1] - start[at] })
@@ -105,17 +105,17 @@ fn Flight.sail(
 ) -> List<Score> {
   chart = Chart(course)
   var squads = routines.map(routine => Squad(routine)), heats = List<Heat>()
-  for done in 0..@races by lanes {
+  for done in 0..@races by heat_size {
     heats.push(Heat(course, chart, weather, routines.size, @first + done, @races - done))
   }
 
   for tick in 1..=settings.time_limit / tick_length {
-    for quarter, one in heats { one.show_readings(edit squads, quarter, tick) }
+    for half, one in heats { one.show_readings(edit squads, half, tick) }
 
     var is_over = true
     for entry, edit crew in squads {
       var racing: u64 = 0
-      for quarter, one in heats { racing |= u64(one.racing(entry)) << (quarter * lanes) }
+      for half, one in heats { racing |= u64(one.racing(entry)) << (half * heat_size) }
       if racing == 0 { continue }
 
       crew.run(routines[entry], racing, settings.cycles_per_tick)
@@ -123,7 +123,7 @@ fn Flight.sail(
     }
 
     if is_over { break }
-    for quarter, edit one in heats { one.sail(course, chart, squads, quarter, tick) }
+    for half, edit one in heats { one.sail(course, chart, squads, half, tick) }
   }
 
   var scores = List.filled(routines.size, Score {})

@@ -1,10 +1,10 @@
 import random
 import ./geometry { Point, Vector }
-import ./rows { first_lanes }
+import ./rows { first_lanes, lanes }
 import ./wind { shadow_reach, shelter }
 
 test "a row of boats keeps what the plain shadows leave of its wind" (seed: u32) {
-  var rng = random.new(seed), hulls = Hulls {}, sails = Sails()
+  var rng = random.new(seed), hulls = Hulls<lanes> {}, sails = Sails<lanes>()
   side = [300, 6000, 20_000, 200_000][rng.below(4)]
   for lane in 0..lanes {
     hulls.launch(lane, Point { x: rng.below(side), y: rng.below(side) }, u16(rng.below(0x1_0000)))
@@ -12,12 +12,12 @@ test "a row of boats keeps what the plain shadows leave of its wind" (seed: u32)
   }
 
   sails.trim(hulls)
-  var shade = Shade()
+  var shade = Shade<lanes>()
   for other in 0..lanes {
     shade.add(first_lanes(lanes), hulls.offsets(hulls, _ => other), :to_sail, sails, _ => other)
   }
 
-  airs = shade.sheltered(Airs { x: [-16_000; lanes], y: [777; lanes] })
+  airs = shade.sheltered(Airs<lanes> { x: [-16_000; lanes], y: [777; lanes] })
   for lane in 0..lanes {
     var taken = 0
     for other in 0..lanes {

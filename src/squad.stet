@@ -9,12 +9,12 @@ import cpu/simd512
 import ./controller { Instruction }
 import ./operations { calculate_row, condition_of, is_jump }
 import ./routine { Routine, Step, Table, longest_step }
-import ./rows { lanes }
+import ./rows { heat_size }
 
 pub const squad_size = 64
 
-// A squad's lanes are taken 16 at a time, to match the rows of boats.
-pub type Quarter = Int where 0 <= it < squad_size / lanes
+// Each half of a squad is in one heat.
+pub type Half = Int where 0 <= it < squad_size / heat_size
 
 type Bytes = [u8; squad_size]
 
@@ -36,14 +36,14 @@ pub fn Squad.new(routine: Routine) -> Squad {
   }
 }
 
-pub inline fn Squad.read(self, address: u8, quarter: Quarter) -> [u8; lanes] {
-  var bytes = [u8(0); lanes]
-  for k in 0..lanes { bytes[k] = @memory[address][quarter * lanes + k] }
+pub inline fn Squad.read(self, address: u8, half: Half) -> [u8; heat_size] {
+  var bytes = [u8(0); heat_size]
+  for k in 0..heat_size { bytes[k] = @memory[address][half * heat_size + k] }
   bytes
 }
 
-pub inline fn Squad.write(edit self, address: u8, quarter: Quarter, bytes: [u8; lanes]) {
-  for k in 0..lanes { @memory[address][quarter * lanes + k] = bytes[k] }
+pub inline fn Squad.write(edit self, address: u8, half: Half, bytes: [u8; heat_size]) {
+  for k in 0..heat_size { @memory[address][half * heat_size + k] = bytes[k] }
 }
 
 // Runs some of the controllers for a tick. They give the same orders as `Controller.run` would.

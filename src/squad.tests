@@ -23,8 +23,8 @@ test "a squad gives the plain controllers' orders, in every tick" (seed: u32) {
     squad.run(routine, racing, cycles)
     for lane, edit controller in controllers {
       if has(racing, lane) { controller.run(program, cycles) }
-      expect squad.read(0xfe, lane / lanes)[lane % lanes] == controller.memory[0xfe]
-      expect squad.read(0xff, lane / lanes)[lane % lanes] == controller.memory[0xff]
+      expect squad.read(0xfe, lane / heat_size)[lane % heat_size] == controller.memory[0xfe]
+      expect squad.read(0xff, lane / heat_size)[lane % heat_size] == controller.memory[0xff]
     }
   }
 }
