@@ -1,12 +1,12 @@
 // Runs the controllers of up to 16 boats in one race, each with a program of its own.
 //
-// The loop is limited by loads and jumps. So a step's parts are flags in one word, as a few tests
-// of those are faster than a `match`, and steps that follow each other need no count of cycles.
+// Most of a race's time is spent in this loop. So each common kind of step has code of its own, and
+// steps that follow each other need no count of cycles.
 
 import hint
-import ./controller { Instruction, Program }
+import ./controller { Program }
 import ./operations { Condition, calculate, condition_of }
-import ./routine { Routine, Step }
+import ./routine { Branch, Routine, Step }
 import ./rows { Lane, Lanes, for_each_lane, lanes }
 
 // The boats' memories are interleaved, so that each instrument is one row of bytes. An extra row
@@ -17,45 +17,46 @@ type Slot = u16 where it <= nowhere
 
 fn row_of(address: u8) -> Slot { u16(address) * lanes }
 
+// A common step's kind is a sum of these, with at most one of the three heads.
 const loads = 1
-const adds = 2
-const subtracts = 4
-const scales = 8
-const has_rare_head = 16
-const has_head = adds | subtracts | scales | has_rare_head
-const looks_up = 32
-const branches = 64
-const leaps = 128  // The next step isn't the one that's listed next.
+const looks_up = 2
+const adds = 4
+const subtracts = 8
+const scales = 12
+const head_bits = 12
+const may_leap = 16  // Otherwise the next step is the one that's listed next.
+const waits = 32
+const rare = 33
 
-// A time is a count of cycles from the first step, as if the program ran straight through. It's
-// kept above the flags, so that it can be compared with a word that has them.
-const cycle = 256
-const any_flags = cycle - 1
-
-// The step to go on to, and how much that moves the time.
-data Leap { to: u8, shift: i32 }
-
-// A Step, packed for the loop.
+// A Step, packed for the loop. A time is a count of cycles from the first step, as if the program
+// ran straight through, so a leap has to shift it.
 data Op {
-  word: u32,  // the time at which it's done, and its flags
+  due: i32,  // the time at which it's done
+  kind: u8,
   left: Slot,
   right: Slot,
   destination: Slot,
   table: u16,
   condition: Condition,
-  head: Instruction,
-  taken: Leap,
-  next: Leap,
+  target: u8,
+  target_shift: i16,
+  next: u8,
+  next_shift: i16,
+  end: i16,
+}
+
+data Place {
+  at: Size = 0,
+  deadline: Int = 0,  // the time up to which it has been given cycles
+  accumulator: u8 = 0,
 }
 
 data Member {
   ops: List<Op>,
-  starts: List<i32>,  // each step's time, and then the last one's end
-  tables: List<u8>,
-
-  at: Size = 0,
-  deadline: Int = any_flags,  // the time up to which it has been given cycles
-  accumulator: u8 = 0,
+  tables: List<u8>,  // all but the first, end to end
+  place: Place = Place {},
+  steps: List<Step>,
+  starts: List<i16>,  // each step's time, and then the last one's end
 }
 
 pub type Crew { memory: [u8; nowhere + lanes] = [0; nowhere + lanes], members: List<Member> }
@@ -67,41 +68,44 @@ pub fn Crew.new(programs: [Program]) -> Crew {
   Crew { members: programs.map(program => Member(Routine(program))) }
 }
 
-fn Member.new(routine: Routine) -> Member {
-  var starts: List<i32> = [0], tables = List<u8>()
-  for at, step in routine.steps { starts.push(starts[at] + i32(step.cycles) * cycle) }
+fn Member.new(take routine: Routine) -> Member {
+  var starts: List<i16> = [0], tables = List<u8>()
+  for at, step in routine.steps { starts.push(starts[at] + step.cycles) }
   for table in routine.tables[1..] { tables.extend(table) }
 
   ops = List.filled_by(routine.steps.size, at => Op(routine.steps[at], at, starts))
-  Member { ops, starts, tables }
+  Member { steps: routine.steps, ops, starts, tables }
 }
 
-fn Op.new(step: Step, at: Size, starts: [i32]) -> Op {
-  var flags = match step.head?.operation {
-    none => 0
-    some(:add) => adds
-    some(:sub) => subtracts
-    some(:scale) => scales
-    some(_) => has_rare_head
+fn Op.new(step: Step, at: Size, starts: [i16]) -> Op {
+  var parts = 0
+  if step.loads is not none { parts += loads }
+  if step.table != 0 { parts += looks_up }
+  if step.branch is not none or step.next != at + 1 { parts += may_leap }
+
+  kind = match step.head?.operation {
+    some(:wait) if step.loads is none => waits
+    none => parts
+    some(:add) => parts + adds
+    some(:sub) => parts + subtracts
+    some(:scale) => parts + scales
+    some(_) => rare
   }
 
-  if step.loads is not none { flags |= loads }
-  if step.table != 0 { flags |= looks_up }
-  if step.branch is not none { flags |= branches }
-  if step.next != at + 1 { flags |= leaps }
-
-  head = step.head else Instruction { operation: :add, reads_memory: false, operand: 0 }
-  target = step.branch?.target else 0
+  branch = step.branch else Branch { condition: condition_of(:jump), target: step.next }
   Op {
-    word: u32(starts[at] + Int(step.lead) * cycle + flags),
+    due: starts[at] + step.lead,
+    kind: u8(kind),
     left: row_of(step.loads else 0),
-    right: row_of(head.operand),
+    right: row_of(step.head?.operand else 0),
     destination: step.stores.map(row_of) else nowhere,
     table: if step.table == 0 { 0 } else { u16((step.table - 1) * 256) },
-    condition: step.branch?.condition else condition_of(:jump),
-    head,
-    taken: Leap { to: target, shift: starts[target] - starts[at + 1] },
-    next: Leap { to: step.next, shift: starts[step.next] - starts[at + 1] },
+    condition: branch.condition,
+    target: branch.target,
+    target_shift: starts[branch.target] - starts[at + 1],
+    next: step.next,
+    next_shift: starts[step.next] - starts[at + 1],
+    end: starts[at + 1],
   }
 }
 
@@ -132,55 +136,116 @@ const products: List<u8> =
 inline fn Member.run(edit self, edit memory: [u8], cycles: u16) {
   require memory.size == nowhere + 1
 
-  var at = @at, deadline = @deadline + Int(cycles) * cycle, a = @accumulator
+  var place = Place { ..@place, deadline: @place.deadline + cycles }
   loop {
-    op = @ops[at]
-    word = op.word
-    if word > deadline { break }
+    op = @ops[place.at]
+    if op.due > place.deadline { break }
 
-    at += 1
-    if word & loads != 0 {
-      hint.cold_path()  // This keeps it a branch, so that the load doesn't wait for the old value.
-      a = memory[op.left]
-    }
-
-    if word & has_head != 0 {
-      value = memory[op.right]
-      if word & scales != 0 {
-        a = products[Int(value) * 256 + a]
-      } else if word & adds != 0 {
-        a +%= value
-      } else if word & subtracts != 0 {
-        a -%= value
-      } else if op.head.operation is :wait {
-        (at, deadline) = (op.next.to, @starts[op.next.to] + any_flags)
+    // The kind is a literal in each arm, so that the arm has only the parts that it needs.
+    match op.kind {
+      0 => place.step(0, op, @tables, edit memory)
+      1 => place.step(1, op, @tables, edit memory)
+      2 => place.step(2, op, @tables, edit memory)
+      3 => place.step(3, op, @tables, edit memory)
+      4 => place.step(4, op, @tables, edit memory)
+      5 => place.step(5, op, @tables, edit memory)
+      6 => place.step(6, op, @tables, edit memory)
+      7 => place.step(7, op, @tables, edit memory)
+      8 => place.step(8, op, @tables, edit memory)
+      9 => place.step(9, op, @tables, edit memory)
+      10 => place.step(10, op, @tables, edit memory)
+      11 => place.step(11, op, @tables, edit memory)
+      12 => place.step(12, op, @tables, edit memory)
+      13 => place.step(13, op, @tables, edit memory)
+      14 => place.step(14, op, @tables, edit memory)
+      15 => place.step(15, op, @tables, edit memory)
+      16 => place.step(16, op, @tables, edit memory)
+      17 => place.step(17, op, @tables, edit memory)
+      18 => place.step(18, op, @tables, edit memory)
+      19 => place.step(19, op, @tables, edit memory)
+      20 => place.step(20, op, @tables, edit memory)
+      21 => place.step(21, op, @tables, edit memory)
+      22 => place.step(22, op, @tables, edit memory)
+      23 => place.step(23, op, @tables, edit memory)
+      24 => place.step(24, op, @tables, edit memory)
+      25 => place.step(25, op, @tables, edit memory)
+      26 => place.step(26, op, @tables, edit memory)
+      27 => place.step(27, op, @tables, edit memory)
+      28 => place.step(28, op, @tables, edit memory)
+      29 => place.step(29, op, @tables, edit memory)
+      30 => place.step(30, op, @tables, edit memory)
+      31 => place.step(31, op, @tables, edit memory)
+      crew.waits => {
+        place.wait(op)
         break
-      } else {
-        match op.head.operation {
-          :fetch =>
-            a = memory[row_of(a +% if op.head.reads_memory { value } else { op.head.operand })]
-          :store => memory[row_of(value)] = a
-          :jump | :jump_zero | :jump_minus | :jump_plus => {
-            if condition_of(op.head.operation).holds(a) {
-              (at, deadline) = (value, deadline + (@starts[value] - @starts[at]))
-              continue
-            }
-          }
-          else => a = calculate(op.head.operation, a, value)
-        }
       }
-    }
-
-    if word & looks_up != 0 { a = @tables[Int(op.table) + a] }
-    memory[op.destination] = a
-    if word & (branches | leaps) != 0 {
-      if word & branches != 0 and op.condition.holds(a) {
-        (at, deadline) = (op.taken.to, deadline + op.taken.shift)
-      } else if word & leaps != 0 {
-        (at, deadline) = (op.next.to, deadline + op.next.shift)
-      }
+      else => if @rare_step(edit place, op, edit memory) { break }
     }
   }
 
-  (@at, @deadline, @accumulator) = (at, deadline, a)
+  @place = place
+}
+
+inline fn Place.step(edit self, kind: Int, op: Op, tables: [u8], edit memory: [u8]) {
+  require memory.size == nowhere + 1
+
+  left = if kind & loads != 0 { memory[op.left] } else { @accumulator }
+  byte = match kind & head_bits {
+    crew.adds => left +% memory[op.right]
+    crew.subtracts => left -% memory[op.right]
+    crew.scales => products[Int(memory[op.right]) * 256 + left]
+    else => left
+  }
+
+  @accumulator = if kind & looks_up != 0 { tables[Int(op.table) + byte] } else { byte }
+  memory[op.destination] = @accumulator
+  if kind & may_leap != 0 { @leap(op) } else { @at += 1 }
+}
+
+inline fn Place.leap(edit self, op: Op) {
+  // These stay branches, which the processor can guess. A choice of values would make it wait.
+  @at += 1
+  if op.condition.holds(@accumulator) {
+    (@at, @deadline) = (op.target, @deadline + op.target_shift)
+  } else if op.next != @at {
+    hint.cold_path()
+    (@at, @deadline) = (op.next, @deadline + op.next_shift)
+  }
+}
+
+// The cycles that are left are lost.
+inline fn Place.wait(edit self, op: Op) {
+  (@at, @deadline) = (op.next, Int(op.end) + op.next_shift)
+}
+
+// Returns whether it waits.
+inline fn Member.rare_step(self, edit place: Place, op: Op, edit memory: [u8]) -> Bool {
+  require memory.size == nowhere + 1
+
+  step = @steps[place.at]
+  head = step.head else panic("a step with no head is a common one")
+  edit a = place.accumulator
+  if step.loads is not none { a = memory[op.left] }
+
+  value = if head.reads_memory { memory[op.right] } else { head.operand }
+  match head.operation {
+    :wait => {
+      place.wait(op)
+      return true
+    }
+    :fetch => a = memory[row_of(a +% value)]
+    :store => memory[row_of(value)] = a
+    :jump | :jump_zero | :jump_minus | :jump_plus => {
+      if condition_of(head.operation).holds(a) {
+        (place.at, place.deadline) = (value, place.deadline + @starts[value] - op.end)
+        return false
+      }
+    }
+    else => a = calculate(head.operation, a, value)
+  }
+
+  if step.table != 0 { a = @tables[Int(op.table) + a] }
+  memory[op.destination] = a
+  place.leap(op)
+  false
 }
