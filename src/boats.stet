@@ -18,18 +18,20 @@ pub data Boats<n> {
   hails: Hails<n> = Hails<n>(),
   situations: Situations<n> = Situations<n>(),
   marks: Marks<n>,
+  heeds_hails: Bool,  // If no program in the row reads them, they aren't worked out.
 }
 
 pub fn Boats.new(
   course: Course,
   chart: Chart,
   racing: Lanes,
+  heeds_hails: Bool,
   berth: fn(Lane) -> Point,
 ) -> Boats<n> {
   var hulls = Hulls<n> {}
   heading = course.first_heading()
   for_each_lane(racing, lane => hulls.launch(lane, berth(lane), heading))
-  Boats<n> { hulls, marks: Marks<n>(course, chart, hulls, racing) }
+  Boats<n> { hulls, marks: Marks<n>(course, chart, hulls, racing), heeds_hails }
 }
 
 pub fn Boats.outcome(self, lane: Lane, course: Course, time_added: Duration) -> Outcome {
@@ -56,6 +58,7 @@ pub inline fn Boats.read_instruments(self, tick: Int, show: fn(Register, [u8; n]
   show(:buoy_bearing, bytes<n>(k => bearings[k]))
   show(:buoy_range, bytes<n>(k => ranges[k]))
   show(:buoy_side, targets.side)
+  if not @heeds_hails { return }
 
   for k in 0..n {
     (x, y) = @hails.offset(k)

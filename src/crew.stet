@@ -59,13 +59,23 @@ data Member {
   starts: List<i16>,  // each step's time, and then the last one's end
 }
 
-pub type Crew { memory: [u8; nowhere + lanes] = [0; nowhere + lanes], members: List<Member> }
-  where members.size <= lanes
+pub type Crew {
+  memory: [u8; nowhere + lanes] = [0; nowhere + lanes],
+  members: List<Member>,
+  pub readonly heeds_hails: Bool,
+} where members.size <= lanes
 
 pub fn Crew.new(programs: [Program]) -> Crew {
   require programs.size <= lanes
 
-  Crew { members: programs.map(program => Member(Routine(program))) }
+  var members = List<Member>(), heeds_hails = false
+  for program in programs {
+    routine = Routine(program)
+    heeds_hails = heeds_hails or routine.heeds_hails()
+    members.push(Member(routine))
+  }
+
+  Crew { members, heeds_hails }
 }
 
 fn Member.new(take routine: Routine) -> Member {

@@ -32,8 +32,13 @@ pub fn Fleet.new(course: Course, weather: Weather, programs: [Program]) -> Fleet
   crews = programs.chunks(lanes).map(entries => Crew(entries))
   rows = List.filled_by(crews.size, row => {
     racing = first_lanes(min(programs.size - row * lanes, lanes))
-    var boats =
-      Boats<lanes>(course, chart, racing, lane => course.berth(row * lanes + lane, programs.size))
+    var boats = Boats<lanes>(
+      course,
+      chart,
+      racing,
+      crews[row].heeds_hails,
+      lane => course.berth(row * lanes + lane, programs.size),
+    )
     boats.hulls.feel(sky.at(boats.hulls, racing))
     boats
   })

@@ -7,6 +7,7 @@ import ./gusts { Skies }
 import ./judges { Encounters, Hails, judge, within_hail }
 import ./marks { Chart }
 import ./panel { Register }
+import ./routine { Routine }
 import ./rows { Lane, Lanes, first_lanes, heat_size, lanes_where }
 import ./shadows { Shade }
 import ./squad { Half, Squad }
@@ -28,14 +29,15 @@ pub fn Heat.new(
   course: Course,
   chart: Chart,
   weather: Weather,
-  entries: Size,
+  routines: [Routine],
   first: Size,
   races: Size,
 ) -> Heat {
+  entries = routines.size
   skies = Skies(Weather { ..weather, seed: weather.seed +% u64(first) }, course.far_corner)
   racing = first_lanes(min(races, heat_size))
   rows = List.filled_by(entries, entry => {
-    var boats = Boats<heat_size>(course, chart, racing, lane => {
+    var boats = Boats<heat_size>(course, chart, racing, routines[entry].heeds_hails(), lane => {
       course.berth((entry - (first + lane)).floor_mod(entries), entries)
     })
 
@@ -150,8 +152,8 @@ simd fn Heat.watch(edit self) {
           },
         )
 
-        a.hails.hail_own(encounters, offsets)
-        b.hails.hail_other(encounters, offsets)
+        if a.heeds_hails { a.hails.hail_own(encounters, offsets) }
+        if b.heeds_hails { b.hails.hail_other(encounters, offsets) }
       })
     }
   }

@@ -6,8 +6,10 @@ import cpu/simd
 import cpu/simd512
 import ./boat { Boat, Helm, drives, rudder_rate, sculling_speed, turning_resistance, winch_rate }
 import ./geometry { Point, Vector, unit, unit_bits }
-import ./rows { Fraction, Heading, Lane, Millimeters, Pair }
-import ./rows { direction_of, heading_of, magnitude, offsets_of, survey_near }
+import ./rows { Fraction, Heading, Lane, Lanes, Millimeters, Pair }
+import ./rows {
+  direction_of, heading_of, is_among, lanes_where, magnitude, offsets_of, survey_near,
+}
 import ./wind { ticks_per_second }
 
 // These are in millimeters a second. The strongest gust is 16 m/s, in which drag keeps a boat under
@@ -122,14 +124,15 @@ pub simd fn Hulls.sail(edit self, rudders: [u8; n], winches: [u8; n], far_corner
 
   for k in 0..n { @step[k] = steps[k] }
 
-  (east_bank, north_bank) = (i32(far_corner.x), i32(far_corner.y))
-  for k in 0..n {
-    x = moved(@x[k], @fine_x[k], scaled(@step[k], @bow_x[k]), east_bank)
-    y = moved(@y[k], @fine_y[k], scaled(@step[k], @bow_y[k]), north_bank)
-    (@x[k], @fine_x[k], @y[k], @fine_y[k]) = (x.whole, x.fine, y.whole, y.fine)
-    @step[k] = if x.is_stopped | y.is_stopped { @step[k] >> 1 } else { @step[k] }
-    @speed[k] = i32(u32(@step[k]) / step_per_speed)
+  scraping = move(edit @x, edit @fine_x, @step, @bow_x, i32(far_corner.x))
+    | move(edit @y, edit @fine_y, @step, @bow_y, i32(far_corner.y))
+  if scraping != 0 {
+    for k in 0..n {
+      @step[k] = if is_among(k, scraping) { @step[k] >> 1 } else { @step[k] }
+    }
   }
+
+  for k in 0..n { @speed[k] = i32(u32(@step[k]) / step_per_speed) }
 }
 
 // Returns `amount * factor / unit`.
@@ -147,15 +150,26 @@ inline fn drag(speed: Speed, rudder: Rudder) -> i32 {
   i32(hull + (hull >> 14) * effort + (((hull & 0x3fff) * effort) >> 14))
 }
 
-data Moved { whole: Millimeters, fine: Micrometers, is_stopped: Bool }
+// Moves the boats along one axis, as far as the bank. Returns those that it stopped.
+inline fn move<n>(
+  edit whole: [Millimeters; n],
+  edit fine: [Micrometers; n],
+  steps: [Step; n],
+  bows: [Fraction; n],
+  bank: Millimeters,
+) -> Lanes {
+  var wanted = [i32(0); n], rest: [Micrometers; n] = [0; n]
+  for k in 0..n {
+    // A meter is added, so that the division rounds down.
+    sum = u32(fine[k] + scaled(steps[k], bows[k]) + 1_000_000)
+    (wanted[k], rest[k]) = (whole[k] + i32(sum / 1000) - 1000, i32(sum % 1000))
+  }
 
-// Moves along one axis by some micrometers, as far as the bank.
-inline fn moved(whole: Millimeters, fine: Micrometers, distance: i32, bank: Millimeters) -> Moved {
-  require -1_000_000 <= distance <= 1_000_000
+  stopped =
+    lanes_where<n>(k => (wanted[k] < 0) | (wanted[k] > if rest[k] == 0 { bank } else { bank - 1 }))
+  for k in 0..n {
+    (whole[k], fine[k]) = (wanted[k].clamp(0, bank), if is_among(k, stopped) { 0 } else { rest[k] })
+  }
 
-  // A meter is added, so that the division rounds down.
-  sum = u32(fine + distance + 1_000_000)
-  (wanted, rest) = (whole + i32(sum / 1000) - 1000, i32(sum % 1000))
-  is_stopped = (wanted < 0) | (wanted + min(rest, 1) > bank)
-  Moved { whole: wanted.clamp(0, bank), fine: if is_stopped { 0 } else { rest }, is_stopped }
+  stopped
 }

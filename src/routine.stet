@@ -11,7 +11,7 @@
 import ./controller { Instruction, Operation, Program }
 import ./liveness { Liveness }
 import ./operations { Condition, calculate_row, condition_of, is_jump }
-import ./panel { is_instrument, is_order }
+import ./panel { Register, is_instrument, is_order }
 
 pub type Table = [u8; 256]
 
@@ -57,6 +57,19 @@ pub simd fn Routine.new(program: Program) -> Routine {
   }
 
   Routine { steps: renumbered(found), tables }
+}
+
+// Whether anything that it does may depend on the byte at an address.
+fn Routine.may_read(self, address: u8) -> Bool {
+  @steps.any(step => {
+    step.loads == address
+      or (step.head is some(head)
+        and (head.operation is :fetch or (head.reads_memory and head.operand == address)))
+  })
+}
+
+pub fn Routine.heeds_hails(self) -> Bool {
+  @may_read(Register.hail_bearing.address) or @may_read(Register.hail_range.address)
 }
 
 // Takes each step with the instruction that it starts at, and makes them refer to each other.

@@ -20,3 +20,15 @@ test "a step touches the panel once, and is done in the tick that reaches that i
 test "a computed jump may land on any instruction" {
   expect routine("jump [vane]").steps.size == 256
 }
+
+fn heeds_hails(source: Str) -> Bool { routine(source).heeds_hails() }
+
+test heeds_hails {
+  "load [vane]; store rudder"                        => false
+  "load [hail_range]; store 0"                       => false
+  "load [hail_range]; store rudder"                  => true
+  "load 9; sub [hail_bearing]; store rudder"         => true
+  "load [vane]; add [0]; min [hail_range]; store -1" => true
+  "load [vane]; fetch 0; store rudder"               => true
+  "jump [hail_range]"                                => true
+}

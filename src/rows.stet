@@ -120,9 +120,12 @@ inline fn near_north(step: i32) -> Direction {
   Direction { x: half_of(word, false), y: unit - half_of(word, true) }
 }
 
+// Turns a step within a quadrant into the steps from the nearer axis.
+inline fn folded(step: i32) -> i32 { 128 - magnitude(step - 128) }
+
 pub inline fn direction_of(heading: Heading) -> Direction {
   step = (heading + 32) >> 6
-  Direction { x: across, y: along } = near_north(min(step & 255, 256 - (step & 255)))
+  Direction { x: across, y: along } = near_north(folded(step & 255))
   is_east_west = (step + 128) & 256 != 0
   (x, y) = (if is_east_west { along } else { across }, if is_east_west { across } else { along })
   Direction {
@@ -176,7 +179,7 @@ inline fn survey(x: i32, y: i32, tangent: i32) -> Survey {
 
   // The length is the same in any octant, as long as the sine table's step is rounded the same way.
   rounded_step = (in_quadrant + if (x ^ y) < 0 { 31 } else { 32 }) >> 6
-  along = near_north(min(rounded_step, 256 - rounded_step))
+  along = near_north(folded(rounded_step))
   (small, large) = (nearby(min(east, north)), nearby(max(east, north)))
   Survey { bearing, length: (small * along.x + large * along.y) >> unit_bits }
 }

@@ -106,7 +106,7 @@ fn Flight.sail(
   chart = Chart(course)
   var squads = routines.map(routine => Squad(routine)), heats = List<Heat>()
   for done in 0..@races by heat_size {
-    heats.push(Heat(course, chart, weather, routines.size, @first + done, @races - done))
+    heats.push(Heat(course, chart, weather, routines, @first + done, @races - done))
   }
 
   for tick in 1..=settings.time_limit / tick_length {

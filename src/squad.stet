@@ -4,6 +4,7 @@
 // The controllers may be at different steps. The squad sweeps down the program, and does each step
 // for those that are there, so the ones that took different branches soon come together again.
 
+import hint
 import masks
 import cpu/simd512
 import ./controller { Instruction }
@@ -67,23 +68,34 @@ inline fn Squad.spend(edit self, routine: Routine, awake: u64) -> u64 {
   var running = awake, waited: u64 = 0, at = @sweep
   var accumulators = @accumulators, balances = @balances
   while running != 0 {
-    if at == @gathered.size { at = 0 }
-    here = @gathered[at] & running
-    if here == 0 {
+    // What's rare is under `cold_path`, so that the processor guesses it and needn't wait for the
+    // rows to know where the sweep goes next.
+    if at == @gathered.size {
+      hint.cold_path()
+      at = 0
+    }
+
+    var going = @gathered[at] & running
+    if going == 0 {
       at += 1
       continue
     }
 
     step = routine.steps[at]
-    going = here & masks.bitmask_x64(k => balances[k] >= step.lead)
-    running &= ~here | going
+    stalled = going & masks.bitmask_x64(k => balances[k] < step.lead)
+    if stalled != 0 {
+      hint.cold_path()
+      (going, running) = (going & ~stalled, running & ~stalled)
+    }
+
     @gathered[at] &= ~going
     for k in 0..squad_size {
-      can_afford = has(here, k) & (balances[k] >= step.lead)
+      can_afford = has(going, k) & (balances[k] >= step.lead)
       balances[k] = if can_afford { balances[k] - step.cycles } else { balances[k] }
     }
 
-    var a = if step.loads is some(address) { copy @memory[address] } else { copy accumulators }
+    var a = copy accumulators
+    if step.loads is some(address) { a = copy @memory[address] }
     var staying = going, earliest = at + 1
     if step.head is some(head) {
       match head.operation {
@@ -95,7 +107,7 @@ inline fn Squad.spend(edit self, routine: Routine, awake: u64) -> u64 {
           running &= ~going
           waited |= going
         }
-        :fetch => a = @fetch(a, head)
+        :fetch => a = @fetch(a, head, going)
         :store => @scatter(a, head.operand, going)
         :jump | :jump_zero | :jump_minus | :jump_plus => {
           condition = condition_of(head.operation)
@@ -120,11 +132,18 @@ inline fn Squad.spend(edit self, routine: Routine, awake: u64) -> u64 {
       leaving = going & masks.bitmask_x64(k => branch.condition.holds(a[k]))
       staying &= ~leaving
       @gathered[branch.target] |= leaving
-      if branch.target < earliest and leaving != 0 { earliest = branch.target }
+      if branch.target < earliest and leaving != 0 {
+        hint.cold_path()
+        earliest = branch.target
+      }
     }
 
     @gathered[step.next] |= staying
-    if step.next < earliest and staying & running != 0 { earliest = step.next }
+    if step.next < earliest and staying & running != 0 {
+      hint.cold_path()
+      earliest = step.next
+    }
+
     at = earliest
   }
 
@@ -161,24 +180,36 @@ inline fn looked_up(table: Table, bytes: Bytes) -> Bytes {
   found
 }
 
-inline fn Squad.fetch(self, a: Bytes, head: Instruction) -> Bytes {
-  var addresses = if head.reads_memory {
-    copy @memory[head.operand]
-  } else {
-    [head.operand; squad_size]
-  }
-
-  var found = [u8(0); squad_size]
+inline fn Squad.fetch(self, a: Bytes, head: Instruction, going: u64) -> Bytes {
+  var addresses = [head.operand; squad_size], found = [u8(0); squad_size]
+  if head.reads_memory { addresses = copy @memory[head.operand] }
   for k in 0..squad_size { addresses[k] +%= a[k] }
-  for k in 0..squad_size { found[k] = @memory[addresses[k]][k] }
+
+  for_each_address(addresses, going, address => {
+    row = @memory[address]
+    for k in 0..squad_size {
+      found[k] = if addresses[k] == address { row[k] } else { found[k] }
+    }
+  })
+
   found
 }
 
 inline fn Squad.scatter(edit self, a: Bytes, pointer: u8, going: u64) {
-  var left = going
-  while left != 0 {
-    lane = left.trailing_zeros()
-    @memory[@memory[pointer][lane]][lane] = a[lane]
-    left &= left - 1
+  addresses = copy @memory[pointer]
+  for_each_address(addresses, going, address => {
+    overwrite(edit @memory[address], a, going & masks.bitmask_x64(k => addresses[k] == address))
+  })
+}
+
+// Visits every address from the lowest in the set to the highest. They're usually in one small
+// table, and a whole row costs no more than one of its bytes.
+inline fn for_each_address(addresses: Bytes, set: u64, visit: fn(u8)) {
+  var lowest: u8 = 255, highest: u8 = 0
+  for k in 0..squad_size {
+    lowest = min(lowest, if has(set, k) { addresses[k] } else { 255 })
+    highest = max(highest, if has(set, k) { addresses[k] } else { 0 })
   }
+
+  for address in lowest..=highest { visit(address) }
 }
