@@ -51,9 +51,13 @@ pub fn Fleet.new(course: Course, weather: Weather, programs: [Program]) -> Fleet
   Fleet { chart, sky, rows, crews, encounters, tracks }
 }
 
+// Tracks start with room for ten minutes, so that they're seldom moved. Unused room isn't touched.
+const usual_ticks = 6000
+
 // Sails until every boat has finished, or until the last tick.
 pub simd fn Fleet.sail(edit self, course: Course, cycles: u16, last_tick: Int) {
   simd512.enable()
+  for edit track in @tracks { track.reserve_exact(min(last_tick, usual_ticks)) }
   for tick in 1..=last_tick {
     if @rows.sum(boats => boats.marks.racing.count_ones()) <= 1 {
       if @rows.find_where(boats => boats.marks.racing != 0) is some(row) {

@@ -163,13 +163,12 @@ pub inline fn judge<n>(
     encounters[k] = choose(is_among(k, near), encounter, 0)
   }
 
-  touching = lanes_where<n>(k => {
-    (dot(offsets[k], offsets[k]) <= contact_distance * contact_distance)
-      & (encounters[k] != 0)
-      & (encounters[k] & is_penalized == 0)
-  })
+  touching =
+    near & lanes_where<n>(k => dot(offsets[k], offsets[k]) <= contact_distance * contact_distance)
+  if touching == 0 { return }
 
-  for_each_lane(touching, lane => {
+  is_new = lanes_where<n>(k => (encounters[k] != 0) & (encounters[k] & is_penalized == 0))
+  for_each_lane(touching & is_new, lane => {
     encounters[lane] |= is_penalized
     foul(lane, Ruling {
       rule: Rule.all[(encounters[lane] & rule_bits) - 1],

@@ -3,7 +3,9 @@
 import ./controller { Program }
 import ./course { Course }
 import ./fleet { Fleet }
+import ./plain
 import ./racer { Fix }
+import ./rows { lanes }
 import ./standings { Standing, finishing_order }
 import ./umpire { Penalty, clear_distance }
 import ./voyage { tick_length }
@@ -37,6 +39,16 @@ pub fn race(
   programs: [Program],
   settings: Settings = Settings {},
 ) -> Report fails CrowdedStart {
+  // Fusing a program takes as long as running it plainly for 50 ticks.
+  if settings.time_limit < 5s and programs.size <= lanes {
+    plain.race(course, weather, programs, settings)
+  } else {
+    race_in_rows(course, weather, programs, settings)
+  }
+}
+
+fn race_in_rows(course: Course, weather: Weather, programs: [Program], settings: Settings) -> Report
+    fails CrowdedStart {
   check_room(course, programs.size)
   var fleet = Fleet(course, weather, programs)
   fleet.sail(course, settings.cycles_per_tick, settings.time_limit / tick_length)

@@ -1,10 +1,9 @@
 import random
-import ./plain
 import ./samples { Contest, any_contest }
 
 fn expect_plain_race(contest: Contest) {
   Contest { course, weather, programs, settings } = contest
-  expect race(course, weather, programs, settings)
+  expect race_in_rows(course, weather, programs, settings)
     == plain.race(course, weather, programs, settings)
 }
 

@@ -45,8 +45,8 @@ pub fn series(
   if programs.is_empty() or races == 0 { return List.filled(programs.size, Score {}) }
   check_room(course, programs.size)
 
-  // Heats don't pay if they'd be mostly empty, or if one race's boats would fill several rows.
-  parts = if races < lanes or programs.size > 4 * lanes {
+  // A single heat would leave all but one core idle, and a large fleet fills rows by itself.
+  parts = if races <= heat_size or programs.size > 4 * lanes {
     parallel.filled_by(races, number => sail_alone(course, weather, programs, number, settings))
   } else {
     routines = programs.map(program => Routine(program))

@@ -25,7 +25,7 @@ fn plain_series(contest: Contest, races: Size) -> List<Score> {
 
 test "a series adds up the plain races" (seed: u32) {
   var rng = random.new(seed)
-  (boats, ticks, races) = (rng.below(6), rng.below(120), rng.below(40))
+  (boats, ticks, races) = (rng.below(6), rng.below(120), rng.below(70))
   contest = any_contest(edit rng, boats, ticks)
   Contest { course, weather, programs, settings } = contest
   expect series(course, weather, programs, races, settings) == plain_series(contest, races)
