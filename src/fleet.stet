@@ -11,7 +11,7 @@ import ./judges { Encounters, Hails, judge, within_hail }
 import ./marks { Chart }
 import ./panel { Register, show_readings }
 import ./racer { Fix }
-import ./rows { Lane, Lanes, first_lanes, for_each_lane, lanes, lanes_where, only }
+import ./rows { Lane, first_lanes, for_each_lane, lanes, lanes_where, only }
 import ./shadows { Shade }
 import ./standings { Outcome }
 import ./umpire { Penalty, penalty_for }

@@ -3,16 +3,18 @@
 import cpu/simd512
 import ./geometry { Point, Vector, half_turn, max_coordinate, unit, unit_bits }
 import ./hulls { Airs, Hulls }
-import ./rows { Fraction, Lane, Lanes, Pair }
 import ./rows {
-  choose, direction_of, dot, for_each_lane, heat_size, lanes, lanes_where, nearby, offsets_of, pair,
+  Lane, Lanes, choose, direction_of, dot, for_each_lane, heat_size, lanes, lanes_where, nearby,
+  offsets_of, pair, truncated,
 }
 import ./wind { Gust, Weather, Wind, falloff, rings }
+
+const max_peak = 6000  // 60% of the strongest breeze
 
 // A gust lives for a minute, in which it can drift 300 m beyond the bank.
 type Drifted = i32 where -1_000_000 <= it <= max_coordinate + 1_000_000
 type Breeze = i32 where -10_000 <= it <= 10_000
-type Peak = i32 where -6000 <= it <= 6000  // 60% of the strongest breeze
+type Peak = i32 where -max_peak <= it <= max_peak
 type Ticks = i32 where 0 <= it <= 1000
 type Strength = i32 where 0 <= it <= unit
 
@@ -49,6 +51,9 @@ inline fn Gusts.advance(edit self, drift: Vector, renew: fn(Lane) -> Gust) {
     phase = F32(@age[k] * i32(half_turn)) / F32(@lifetime[k])
     @strength[k] = direction_of(i32(phase.to_int_clamped(0, half_turn))).x
   }
+
+  // This checks that no phase had to be clamped.
+  if lanes_where<n>(k => @age[k] > @lifetime[k]) != 0 { panic("a gust outlived its lifetime") }
 }
 
 const falloffs: [[Strength; lanes]; 4] = falloff_rows()
@@ -67,8 +72,8 @@ inline fn falloff_at(ring: i32) -> Strength {
 
 // The fraction of its peak that a gust gives at this squared distance from its center.
 inline fn Gusts.weight(self, lane: Lane, distance_squared: i32) -> Strength {
-  // The estimate is the ring or the one before. So the true remainder is under twice the divisor,
-  // and its low 32 bits are all of it.
+  // Inside the gust, the estimate is the ring or the one before. So the true remainder is under
+  // twice the divisor, and its low 32 bits are all of it. Outside, the ring isn't used.
   estimate = i32((F32(distance_squared) * @ring_scale[lane]).to_int_clamped(0, rings - 1))
   remainder = distance_squared *% rings -% estimate *% @radius_squared[lane]
   ring = if remainder >= @radius_squared[lane] { estimate + 1 } else { estimate }
@@ -96,9 +101,10 @@ inline fn Blend.add(
 
   var x = [i32(0); n], y = [i32(0); n], total = [i32(0); n]
   for at in 0..count {
+    // This spares the sums their checks for overflow.
     invariant every k in 0..n {
-      -at * 6000 * unit <= x[k] <= at * 6000 * unit
-        and -at * 6000 * unit <= y[k] <= at * 6000 * unit
+      -at * max_peak * unit <= x[k] <= at * max_peak * unit
+        and -at * max_peak * unit <= y[k] <= at * max_peak * unit
         and 0 <= total[k] <= at * unit
     }
 
@@ -131,14 +137,17 @@ inline fn Blend.add(
 }
 
 inline fn Blend.airs(self, breeze: Vector) -> Airs<n> {
-  var airs = Airs<n> {}
+  var x = [i32(0); n], y = [i32(0); n]
   (east, north): (Breeze, Breeze) = (i32(breeze.x), i32(breeze.y))
   for k in 0..n {
     divisor = if @weight[k] > F64(unit) { @weight[k] } else { F64(unit) }
-    airs.x[k] = east + i32((@x[k] / divisor).to_int_clamped(-6000, 6000))
-    airs.y[k] = north + i32((@y[k] / divisor).to_int_clamped(-6000, 6000))
+    x[k] = east + truncated(F32((@x[k] / divisor).trunc()))
+    y[k] = north + truncated(F32((@y[k] / divisor).trunc()))
   }
 
+  var airs = Airs<n> {}
+  for k in 0..n { airs.x[k] = x[k] }
+  for k in 0..n { airs.y[k] = y[k] }
   airs
 }
 

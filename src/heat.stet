@@ -18,8 +18,7 @@ pub type Heat {
   pub readonly races: Size,
   skies: Skies,
   rows: List<Boats<heat_size>>,
-  // for the pairs (0, 1), (0, 2), (1, 2), (0, 3) and so on
-  encounters: List<Encounters<heat_size>>,
+  encounters: List<Encounters<heat_size>>,  // for the pairs (0, 1), (0, 2), (1, 2) and so on
   fouls: List<[Int; heat_size]>,
 }
 

@@ -6,9 +6,9 @@ import cpu/simd
 import cpu/simd512
 import ./boat { Boat, Helm, drives, rudder_rate, sculling_speed, turning_resistance, winch_rate }
 import ./geometry { Point, Vector, unit, unit_bits }
-import ./rows { Fraction, Heading, Lane, Lanes, Millimeters, Pair }
 import ./rows {
-  direction_of, heading_of, is_among, lanes_where, magnitude, offsets_of, survey_near,
+  Fraction, Heading, Lane, Lanes, Millimeters, Pair, direction_of, heading_of, is_among,
+  lanes_where, magnitude, offsets_of, survey_near,
 }
 import ./wind { ticks_per_second }
 

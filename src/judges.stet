@@ -5,8 +5,9 @@ import cpu/simd512
 import ./geometry { unit }
 import ./hulls { Hulls }
 import ./marks { Targets }
-import ./rows { Lane, Lanes, Millimeters, Pair }
-import ./rows { choose, dot, for_each_lane, is_among, lanes_where, nearby, pair }
+import ./rows {
+  Lane, Lanes, Millimeters, Pair, choose, dot, for_each_lane, is_among, lanes_where, nearby, pair,
+}
 import ./rules { Rule, Ruling, boat_length, tacking_ticks }
 import ./umpire { clear_distance, contact_distance, hailing_distance, response_ticks, zone_radius }
 

@@ -3,7 +3,7 @@
 // A value is live if it can affect the rudder, the winch or a jump. An instruction that only makes
 // a value that isn't live still takes its cycle, but nothing else about it can be seen in a race.
 
-import ./controller { Instruction, Program, max_instructions }
+import ./controller { Instruction, Program }
 import ./panel { Register }
 
 // The values that are live at some point in a program.

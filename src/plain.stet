@@ -1,5 +1,6 @@
 // A race in its plainest form, one boat at a time. This says what a race is, and has the proofs.
-// The package itself sails boats in rows, and the tests check that it gets exactly these results.
+// The package sails all but the briefest races in rows, and the tests check that it gets exactly
+// these results.
 
 import ./controller { Controller, Program }
 import ./course { Course }

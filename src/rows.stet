@@ -1,11 +1,12 @@
 // Geometry for many boats at once. A row is an array that's kept in vector registers, and has a
 // number in each lane.
 //
-// The functions here are for one lane, and have no branches or loads that would keep a loop over a
+// Most functions here are for one lane, and have no branches or loads that would keep a loop over a
 // row from being vectorized. They give exactly the answers that geometry.stet does.
 
-import ./geometry { Angle, Vector, arctangents, half_turn, max_coordinate, quarter_turn, sines }
-import ./geometry { tangent_steps, unit, unit_bits }
+import ./geometry {
+  arctangents, half_turn, max_coordinate, quarter_turn, sines, tangent_steps, unit, unit_bits,
+}
 
 // One register holds this many.
 pub const lanes = 16
@@ -101,6 +102,14 @@ pub inline fn choose(condition: Bool, if_true: i32, if_false: i32) -> i32 {
   if condition { if_true } else { if_false }
 }
 
+// Drops the fraction. The bounds only say that 32 bits will do, and are far outside every caller's
+// range, so a number that's out of that range still fails the caller's own check.
+pub inline fn truncated(number: F32) -> i32 {
+  claim -1 << 20 <= result <= 1 << 20
+
+  i32(number.to_int_clamped(-1 << 20, 1 << 20))
+}
+
 // The entries of these tables all have 14 bits.
 pub inline fn half_of(word: i32, is_high: Bool) -> i32 {
   claim 0 <= result < unit
@@ -146,7 +155,7 @@ pub inline fn survey_near(x: Short, y: Short) -> Survey {
   // A quotient that isn't whole is at least 2^-15 from being so, and an F32 is twice that exact.
   (small, large) = (min(magnitude(x), magnitude(y)), max(magnitude(x), magnitude(y)))
   tangent = F32(small * tangent_steps) / F32(max(large, 1))
-  survey(x, y, i32(tangent.to_int_clamped(0, tangent_steps)))
+  survey(x, y, truncated(tangent))
 }
 
 // A length of more than 32 m is only known to be more than 32 m.
@@ -155,7 +164,7 @@ pub inline fn survey_far(x: i32, y: i32) -> Survey {
 
   (small, large) = (min(magnitude(x), magnitude(y)), max(magnitude(x), magnitude(y)))
   tangent = F64(small) * F64(tangent_steps) / F64(max(large, 1))
-  survey(x, y, i32(tangent.to_int_clamped(0, tangent_steps)))
+  survey(x, y, truncated(F32(tangent.trunc())))
 }
 
 pub inline fn magnitude(n: i32) -> i32 {

@@ -1,4 +1,4 @@
-import ./geometry { Point, direction }
+import ./geometry { Point, Vector, direction }
 
 test "a lane's direction is the plain one, at every angle" {
   for angle in 0..=0xffff {

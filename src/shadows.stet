@@ -3,9 +3,10 @@
 import cpu/simd512
 import ./geometry { half_turn, unit }
 import ./hulls { Airs, Hulls }
-import ./rows { Lane, Lanes, Pair, Words }
-import ./rows { direction_of, dot, half_of, heading_of, is_among, lanes_where, magnitude, pair }
-import ./rows { word_at, words_of }
+import ./rows {
+  Lane, Lanes, Pair, Words, direction_of, dot, half_of, heading_of, is_among, lanes_where,
+  magnitude, pair, word_at, words_of,
+}
 import ./wind { cell_size, cells_across, cells_along }
 
 // The directions along and across each sail's shadow.

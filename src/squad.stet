@@ -8,8 +8,8 @@ import hint
 import masks
 import cpu/simd512
 import ./controller { Instruction }
-import ./operations { calculate_row, condition_of, is_jump }
-import ./routine { Routine, Step, Table, longest_step }
+import ./operations { calculate_row, condition_of }
+import ./routine { Routine, Table, longest_step }
 import ./rows { heat_size }
 
 pub const squad_size = 64
