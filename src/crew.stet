@@ -3,7 +3,6 @@
 // Most of a race's time is spent in this loop. So each common kind of step has code of its own, and
 // steps that follow each other need no count of cycles.
 
-import hint
 import ./controller { Program }
 import ./operations { Condition, calculate, condition_of }
 import ./routine { Branch, Routine, Step }
@@ -135,7 +134,6 @@ pub inline fn Crew.cell(self, lane: Lane, address: u8) -> edit u8 {
 
 // Runs some boats' controllers for a tick. They give the same orders as `Controller.run` would.
 pub fn Crew.run(edit self, boats: Lanes, cycles: u16) {
-  hint.no_inline()
   for_each_lane(boats, lane => @members[lane].run(edit @memory[lane..][..=nowhere], cycles))
 }
 
@@ -218,7 +216,6 @@ inline fn Place.leap(edit self, op: Op) {
   if op.condition.holds(@accumulator) {
     (@at, @deadline) = (op.target, @deadline + op.target_shift)
   } else if op.next != @at {
-    hint.cold_path()
     (@at, @deadline) = (op.next, @deadline + op.next_shift)
   }
 }

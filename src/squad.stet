@@ -4,7 +4,6 @@
 // The controllers may be at different steps. The squad sweeps down the program, and does each step
 // for those that are there, so the ones that took different branches soon come together again.
 
-import hint
 import masks
 import cpu/simd512
 import ./controller { Instruction }
@@ -68,12 +67,7 @@ inline fn Squad.spend(edit self, routine: Routine, awake: u64) -> u64 {
   var running = awake, waited: u64 = 0, at = @sweep
   var accumulators = @accumulators, balances = @balances
   while running != 0 {
-    // What's rare is under `cold_path`, so that the processor guesses it and needn't wait for the
-    // rows to know where the sweep goes next.
-    if at == @gathered.size {
-      hint.cold_path()
-      at = 0
-    }
+    if at == @gathered.size { at = 0 }
 
     var going = @gathered[at] & running
     if going == 0 {
@@ -83,10 +77,7 @@ inline fn Squad.spend(edit self, routine: Routine, awake: u64) -> u64 {
 
     step = routine.steps[at]
     stalled = going & masks.bitmask_x64(k => balances[k] < step.lead)
-    if stalled != 0 {
-      hint.cold_path()
-      (going, running) = (going & ~stalled, running & ~stalled)
-    }
+    (going, running) = (going & ~stalled, running & ~stalled)
 
     @gathered[at] &= ~going
     for k in 0..squad_size {
@@ -132,17 +123,11 @@ inline fn Squad.spend(edit self, routine: Routine, awake: u64) -> u64 {
       leaving = going & masks.bitmask_x64(k => branch.condition.holds(a[k]))
       staying &= ~leaving
       @gathered[branch.target] |= leaving
-      if branch.target < earliest and leaving != 0 {
-        hint.cold_path()
-        earliest = branch.target
-      }
+      if branch.target < earliest and leaving != 0 { earliest = branch.target }
     }
 
     @gathered[step.next] |= staying
-    if step.next < earliest and staying & running != 0 {
-      hint.cold_path()
-      earliest = step.next
-    }
+    if step.next < earliest and staying & running != 0 { earliest = step.next }
 
     at = earliest
   }
