@@ -55,6 +55,7 @@ pub fn any_program(edit rng: random.Rng) -> Program {
 }
 
 pub fn any_cycles(edit rng: random.Rng) -> u16 {
+  if rng.chance(0.1) { return u16(rng.between(300, 600)) }
   u16([rng.below(4), rng.below(20), 64, rng.below(300)][rng.below(4)])
 }
 
@@ -89,10 +90,7 @@ pub fn any_contest(edit rng: random.Rng, boats: Size, ticks: Int) -> Contest {
   }
 
   cycles_per_tick = if rng.chance(0.7) { 64 } else { any_cycles(edit rng) }
-  Contest {
-    course,
-    weather,
-    programs,
-    settings: Settings { cycles_per_tick, time_limit: 100ms * ticks },
-  }
+  penalty = [0s, 10s, 1ms * rng.below(1000), 1h][rng.below(4)]
+  settings = Settings { cycles_per_tick, time_limit: 100ms * ticks, penalty }
+  Contest { course, weather, programs, settings }
 }

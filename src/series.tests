@@ -40,6 +40,16 @@ test "a flight of several heats adds up the plain races" (seed: u32) {
     == plain_series(contest, flight.races)
 }
 
+test "a flight of a large fleet adds up the plain races" (seed: u32) {
+  var rng = random.new(seed)
+  boats = rng.between(13, 20)
+  contest = any_contest(edit rng, boats, 40)
+  Contest { course, weather, programs, settings } = contest
+  flight = Flight { first: 0, races: 2 }
+  expect flight.sail(course, weather, programs.map(program => Routine(program)), settings)
+    == plain_series(contest, flight.races)
+}
+
 test "the flights have each race once, and none has more than a squad holds" (extra: u16) {
   var next = 0
   for flight in flights(1 + Int(extra)) {

@@ -1,7 +1,7 @@
 // Compares whole races and series with the plain race. Unlike a test, a script runs the processor's
 // vector instructions. A panic fails it.
 
-import regatta { Weather }
+import regatta { Course, Line, Point, Settings, Weather }
 import ../bench/entries
 import ../src/plain
 
@@ -14,17 +14,37 @@ fn main() {
     (4, Weather { from: regatta.degrees(200), speed: 10_000, gusts: 40 }),
     (5, Weather { from: regatta.degrees(75), speed: 2000, gusts: 3 }),
   ] {
-    compare(entries.course(buoys), weather, fleet)
+    compare(entries.course(buoys), weather, fleet, Settings {})
+  }
+
+  // These fleets take several rows, and the last is too large for a heat.
+  for (boats, settings) in [
+    (17, Settings { cycles_per_tick: 350, time_limit: 1m, penalty: 0s }),
+    (40, Settings { cycles_per_tick: 23, time_limit: 45.05s, penalty: 1.7s }),
+    (65, Settings { time_limit: 30s, penalty: 1h }),
+  ] {
+    crowd = List.filled_by(boats, boat => fleet[boat % fleet.size])
+    compare(sprint(boats), Weather { speed: 8000 }, crowd, settings)
   }
 }
 
-fn compare(course: regatta.Course, weather: Weather, fleet: [regatta.Program]) {
+// A run of 30 m from a full start line, on which the boats close in on each other.
+fn sprint(boats: Size) -> Course {
+  width = 2000 * boats
+  start = Line { from: Point { x: 0, y: 40_000 }, to: Point { x: width, y: 40_000 } }
+  finish = Line { from: Point { x: 0, y: 10_000 }, to: Point { x: width, y: 10_000 } }
+  Course(Point { x: width, y: 50_000 }, start, [], finish)
+}
+
+fn compare(course: Course, weather: Weather, fleet: [regatta.Program], settings: Settings) {
   var scores = List.filled(fleet.size, regatta.Score {})
   for number in 0..races {
     shift = number % fleet.size
     (lineup, gusts) = (fleet[shift..] + fleet[..shift], Weather { ..weather, seed: u64(number) })
-    report = plain.race(course, gusts, lineup)
-    if regatta.race(course, gusts, lineup) != report { panic("race {number} isn't the plain one") }
+    report = plain.race(course, gusts, lineup, settings)
+    if regatta.race(course, gusts, lineup, settings) != report {
+      panic("race {number} isn't the plain one")
+    }
 
     for foul in report.penalties { scores[(foul.offender + shift) % fleet.size].penalties += 1 }
     for standing in report.order {
@@ -37,5 +57,11 @@ fn compare(course: regatta.Course, weather: Weather, fleet: [regatta.Program]) {
     }
   }
 
-  if regatta.series(course, weather, fleet, races) != scores { panic("the series isn't their sum") }
+  if scores.sum(score => score.finishes) == 0 or scores.sum(score => score.penalties) == 0 {
+    panic("these races don't try the scoring")
+  }
+
+  if regatta.series(course, weather, fleet, races, settings) != scores {
+    panic("the series isn't their sum")
+  }
 }
