@@ -1,5 +1,9 @@
 import random
-import ./samples { Contest, any_contest }
+import ./course { Line }
+import ./referee { Call, calls_from_tracks }
+import ./rules { Rule }
+import ./samples { Contest, any_contest, two_laps }
+import ./voyage { Voyage }
 
 fn expect_plain_race(contest: Contest) {
   Contest { course, weather, programs, settings } = contest
@@ -17,4 +21,69 @@ test "a fleet of several rows has the plain race" (seed: u32) {
   var rng = random.new(seed)
   boats = rng.between(15, 35)
   expect_plain_race(any_contest(edit rng, boats, 60))
+}
+
+// Returns the race's penalties, once it has checked all that the tracks can show.
+fn expect_true_to_its_tracks(contest: Contest) -> List<Call> {
+  Contest { course, weather, programs, settings } = contest
+  report = race(course, weather, programs, settings)
+  calls = report.penalties.map(foul => {
+    Call { tick: foul.tick, rule: foul.rule, offender: foul.offender, priority: foul.priority }
+  })
+
+  last_tick = settings.time_limit / 100ms
+  expect calls.filter(call => call.tick < last_tick) == calls_from_tracks(course, report)
+
+  for standing in report.order {
+    track = report.tracks[standing.boat]
+    var voyage = Voyage(course)
+    for tick in 1..track.size {
+      expect voyage.is_racing()
+      voyage.follow(course, track[tick - 1].position, track[tick].position, tick)
+      expect (Int(track[tick].helm.rudder) - track[tick - 1].helm.rudder).abs() <= 48
+      expect (Int(track[tick].helm.winch) - track[tick - 1].helm.winch).abs() <= 6
+    }
+
+    time_added = settings.penalty * calls.count(call => call.offender == standing.boat)
+    expect standing.outcome == voyage.outcome(course, track[track.size - 1].position, time_added)
+    expect not voyage.is_racing() or track.size == last_tick + 1
+  }
+
+  calls
+}
+
+test "a race's penalties and outcomes are those that its tracks call for" (seed: u32) {
+  var rng = random.new(seed)
+  boats = [rng.below(7), rng.between(15, 20)][Int(rng.chance(0.2))]
+  ticks = rng.below(if boats < 7 { 300 } else { 80 })
+  _ = expect_true_to_its_tracks(any_contest(edit rng, boats, ticks))
+}
+
+test "each of the five rules is checked against some race's tracks" {
+  var rng = random.new(1), calls = List<Call>()
+  for _ in 0..24 {
+    // Boats need a longer course to overtake each other.
+    contest = Contest { ..any_contest(edit rng, 15, 1200), course: two_laps() }
+    calls.append(expect_true_to_its_tracks(contest))
+  }
+
+  for rule in Rule.all { expect calls.count(call => call.rule == rule) >= 5 }
+}
+
+test "any fleet that's entered backward, from the line's other end, has the same race" (seed: u32) {
+  var rng = random.new(seed)
+  boats = rng.between(1, 20)
+  Contest { course, weather, programs, settings } = any_contest(edit rng, boats, rng.below(120))
+  start = Line { from: course.start.to, to: course.start.from }
+  backward = Course(course.far_corner, start, course.buoys, course.finish)
+  first = race(course, weather, programs, settings)
+  second = race(backward, weather, programs.reversed(), settings)
+
+  expect first.tracks == second.tracks.reversed()
+  expect first.order.sorted_by(standing => Int(standing.boat)).map(standing => standing.place)
+    == second.order.sorted_by(standing => -standing.boat).map(standing => standing.place)
+
+  last = boats - 1
+  expect first.penalties.map(foul => (foul.tick, foul.rule.name, Int(foul.offender))).sorted()
+    == second.penalties.map(foul => (foul.tick, foul.rule.name, last - foul.offender)).sorted()
 }

@@ -1,0 +1,131 @@
+// A second opinion on a race, which is worked out from README.md's rules and the tracks alone.
+//
+// It shares no code with the umpire or the rules, and looks back over each track where they keep a
+// running state. It does take the directions from `geometry`, and the roundings from a Voyage.
+
+import ./course { Course }
+import ./geometry { Point, direction }
+import ./race { Report }
+import ./racer { Fix }
+import ./rules { Rule }
+import ./voyage { Voyage }
+
+pub data Call { tick: Int, rule: Rule, offender: Int, priority: Int }
+
+// A boat at the end of a tick.
+data Seen {
+  boat: Int,
+  fix: Fix,
+  is_on_port: Bool,
+  tacked_at: Int?,      // the tick of its last tack, if that was in the last 2 s
+  room: (Point, Int)?,  // the buoy whose zone it's in, and the tick in which it got there
+}
+
+fn squared_gap(a: Point, b: Point) -> Int { (a.x - b.x).pow(2) + (a.y - b.y).pow(2) }
+
+// A fix has the vane that the boat sailed by, so the wind at the end of a tick is in the next one.
+// Item n is for tick n + 1.
+fn sightings(course: Course, boat: Int, track: [Fix]) -> List<Seen> {
+  var seen = List<Seen>(), voyage = Voyage(course), room: (Point, Int)? = none
+  for tick in 1..track.size - 1 {
+    position = track[tick].position
+    voyage.follow(course, track[tick - 1].position, position, tick)
+    if room is some((buoy, _)) and squared_gap(position, buoy) > 4000 * 4000 { room = none }
+    if room is none
+        and course.buoys.get(voyage.buoys()) is some(buoy)
+        and squared_gap(position, buoy.position) <= 4000 * 4000 {
+      room = (buoy.position, tick)
+    }
+
+    var tacked_at: Int? = none
+    for earlier in max(tick - 19, 2)..=tick {
+      if (track[earlier].vane < 0) != (track[earlier + 1].vane < 0) { tacked_at = earlier }
+    }
+
+    seen.push(Seen {
+      boat,
+      fix: track[tick],
+      is_on_port: track[tick + 1].vane < 0,
+      tacked_at,
+      room,
+    })
+  }
+
+  seen
+}
+
+// How far the other boat is ahead of this one and to its windward, in 16,384ths of a millimeter.
+fn Seen.view_of(self, other: Seen) -> (Int, Int) {
+  bow = direction(@fix.heading)
+  (x, y) = (other.fix.position.x - @fix.position.x, other.fix.position.y - @fix.position.y)
+  to_starboard = bow.y * x - bow.x * y
+  (bow.x * x + bow.y * y, if @is_on_port { -to_starboard } else { to_starboard })
+}
+
+// Each rule in its order, with whether it tells this boat to keep clear of the other.
+fn Seen.duties(self, other: Seen) -> List<(Rule, Bool)> {
+  came_second = match (@room, other.room) {
+    (some((buoy, tick)), some((theirs, their_tick))) => buoy == theirs and tick > their_tick
+    else => false
+  }
+
+  [
+    (:tacking, (@tacked_at else 0) > (other.tacked_at else 0)),
+    (:buoy_room, came_second),
+    (:port_tack, @is_on_port and not other.is_on_port),
+    (:overtaking, other.view_of(self).0 < -1000 * 16_384),
+    (:windward_boat, other.view_of(self).1 > @view_of(other).1),
+  ]
+}
+
+fn verdict(a: Seen, b: Seen, tick: Int) -> Call? {
+  theirs = b.duties(a)
+  for at, (rule, keeps_clear) in a.duties(b) {
+    if keeps_clear == theirs[at].1 { continue }
+    (offender, priority) = if keeps_clear { (a.boat, b.boat) } else { (b.boat, a.boat) }
+    return Call { tick, rule, offender, priority }
+  }
+
+  none
+}
+
+fn calls_between(a: [Seen], b: [Seen]) -> List<Call> {
+  var calls = List<Call>(), held: Call? = none, is_clear = true
+  for at in 0..min(a.size, b.size) {
+    (tick, gap) = (at + 1, squared_gap(a[at].fix.position, b[at].fix.position))
+    if gap > 2000 * 2000 { is_clear = true }
+    if gap > 8000 * 8000 {
+      held = none
+      continue
+    }
+
+    // The call that's held has the last tick in which the rules weren't against it.
+    match (held, verdict(a[at], b[at], tick)) {
+      (some(standing), some(latest)) => {
+        has_had_time = latest.rule is :tacking or tick - standing.tick > 20
+        if latest.priority == standing.priority or has_had_time { held = latest }
+      }
+      (some(standing), none) => held = Call { ..standing, tick }
+      (none, latest) => held = latest
+    }
+
+    if is_clear and gap <= 700 * 700 and held is some(standing) {
+      calls.push(Call { ..standing, tick })
+      is_clear = false
+    }
+  }
+
+  calls
+}
+
+// The penalties that a race's tracks call for, in order. They can't show the tacks at the time
+// limit, so that tick is left out.
+pub fn calls_from_tracks(course: Course, report: Report) -> List<Call> {
+  seen = List.filled_by(report.tracks.size, boat => sightings(course, boat, report.tracks[boat]))
+  var calls = List<Call>()
+  for second in 0..seen.size {
+    for first in 0..second { calls.append(calls_between(seen[first], seen[second])) }
+  }
+
+  calls.sorted_by(call => call.tick)
+}
