@@ -67,6 +67,9 @@ pub fn race(
   programs: [Program],
   settings: Settings = Settings {},
 ) -> Report fails CrowdedStart {
+  claim fails == racing.is_crowded(course, programs.size)
+  claim if succeeds { result.is_scored_fairly(programs.size, settings.penalty) }
+
   racing.race(course, weather, programs, settings)
 }
 

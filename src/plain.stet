@@ -5,7 +5,7 @@
 import ./controller { Controller, Program }
 import ./course { Course }
 import ./geometry { Point, Vector, unit }
-import ./race { CrowdedStart, Report, Settings, check_room }
+import ./race { CrowdedStart, Report, Settings, check_room, is_crowded }
 import ./racer { Fix, Racer }
 import ./standings { finishing_order }
 import ./umpire { Umpire }
@@ -21,6 +21,8 @@ pub fn race(
 ) -> Report fails CrowdedStart {
   // Every controller is given the same cycles, whichever boat it's in and whatever has happened.
   claim before Controller.run(_, _, cycles) { cycles == settings.cycles_per_tick }
+  claim fails == is_crowded(course, programs.size)
+  claim if succeeds { result.is_scored_fairly(programs.size, settings.penalty) }
 
   check_room(course, programs.size)
   var wind = Wind(weather, course.far_corner), umpire = Umpire(programs.size), sails = List<Sail>()

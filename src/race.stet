@@ -6,7 +6,7 @@ import ./fleet { Fleet }
 import ./plain
 import ./racer { Fix }
 import ./rows { lanes }
-import ./standings { Standing, finishing_order }
+import ./standings { Standing, finishing_order, is_ranked, lists_each_once }
 import ./umpire { Penalty, clear_distance }
 import ./voyage { tick_length }
 import ./wind { Weather }
@@ -24,6 +24,16 @@ pub data Report {
   tracks: List<List<Fix>>,  // Fix n is from tick n, and fix 0 is the start.
 }
 
+// Each boat is listed once and in its place, and only its own penalties are added to its time.
+pub spec fn Report.is_scored_fairly(self, boats: Int, penalty: Duration) -> Bool {
+  lists_each_once(@order, boats) and is_ranked(@order) and every standing in @order {
+    if standing.outcome is :finished(time) {
+      time.corrected
+        == time.elapsed + penalty * @penalties.count(foul => foul.offender == standing.boat)
+    }
+  }
+}
+
 pub data CrowdedStart { boats: Size, room_for: Int }
 
 CrowdedStart is Shown {
@@ -39,6 +49,9 @@ pub fn race(
   programs: [Program],
   settings: Settings = Settings {},
 ) -> Report fails CrowdedStart {
+  claim fails == is_crowded(course, programs.size)
+  claim if succeeds { result.is_scored_fairly(programs.size, settings.penalty) }
+
   // Fusing a program takes as long as running it plainly for 50 ticks.
   if settings.time_limit < 5s and programs.size <= lanes {
     plain.race(course, weather, programs, settings)
@@ -49,12 +62,22 @@ pub fn race(
 
 fn race_in_rows(course: Course, weather: Weather, programs: [Program], settings: Settings) -> Report
     fails CrowdedStart {
+  claim fails == is_crowded(course, programs.size)
+  claim if succeeds { result.is_scored_fairly(programs.size, settings.penalty) }
+
   check_room(course, programs.size)
   var fleet = Fleet(course, weather, programs)
   fleet.sail(course, settings.cycles_per_tick, settings.time_limit / tick_length)
 
   var fouls = List.filled(programs.size, 0)
-  for penalty in fleet.penalties { fouls[penalty.offender] += 1 }
+  for at, penalty in fleet.penalties {
+    invariant every boat, count in fouls {
+      count == fleet.penalties[..at].count(foul => foul.offender == boat)
+    }
+
+    fouls[penalty.offender] += 1
+  }
+
   outcomes = List.filled_by(
     programs.size,
     boat => fleet.outcome(boat, course, settings.penalty * fouls[boat]),
@@ -67,8 +90,17 @@ fn race_in_rows(course: Course, weather: Weather, programs: [Program], settings:
   }
 }
 
+// The start line needs 2 m for each boat, unless there's only one.
+pub spec fn is_crowded(course: Course, boats: Int) -> Bool {
+  (from, to) = (course.start.from, course.start.to)
+  length_squared = (to.x - from.x) * (to.x - from.x) + (to.y - from.y) * (to.y - from.y)
+  boats > 1 and 2000 * boats * 2000 * boats > length_squared
+}
+
 // Boats have to start clear of each other, or some would be penalized before they could move.
 pub fn check_room(course: Course, boats: Size) fails CrowdedStart {
+  claim fails == is_crowded(course, boats)
+
   line_length = course.start.from.to(course.start.to).length_squared().isqrt()
   room_for = max(line_length / clear_distance, 1)
   if boats > room_for { fail CrowdedStart { boats, room_for } }

@@ -18,6 +18,7 @@ fn beats(a: Outcome, b: Outcome) -> Bool {
   }
 
   claim if a is :finished(_) and b is :unfinished(_) { result }
+  claim result == did_better(a, b)
 
   match (a, b) {
     (:finished(ours), :finished(theirs)) => ours.corrected < theirs.corrected
@@ -34,9 +35,37 @@ fn place_of(outcome: Outcome, fleet: [Outcome]) -> Int {
   1 + fleet.count(other => beats(other, outcome))
 }
 
+pub spec fn lists_each_once(order: [Standing], boats: Int) -> Bool {
+  order.size == boats
+    and order.all_distinct(standing => standing.boat)
+    and every standing in order { standing.boat < boats }
+}
+
+// Whether one outcome is better than another. It's the rule in NOTES.md, apart from the code.
+pub spec fn did_better(a: Outcome, b: Outcome) -> Bool {
+  match a {
+    :finished(ours) => if b is :finished(theirs) { ours.corrected < theirs.corrected } else { true }
+    :unfinished(ours) => b is :unfinished(theirs)
+      and if ours.buoys == theirs.buoys {
+        ours.distance_left < theirs.distance_left
+      } else {
+        ours.buoys > theirs.buoys
+      }
+  }
+}
+
+// Nobody is listed ahead of a boat that did better, and a place counts just the boats that did.
+pub spec fn is_ranked(order: [Standing]) -> Bool {
+  every at, standing in order {
+    standing.place == 1 + order.count(other => did_better(other.outcome, standing.outcome))
+      and every earlier in 0..at { not did_better(standing.outcome, order[earlier].outcome) }
+  }
+}
+
 // Takes each boat's outcome, and returns the boats from first to last.
 pub fn finishing_order(outcomes: [Outcome]) -> List<Standing> {
-  claim result.size == outcomes.size
+  claim lists_each_once(result, outcomes.size)
+  claim is_ranked(result)
   claim every standing in result {
     standing.boat < outcomes.size
       and standing.outcome == outcomes[standing.boat]

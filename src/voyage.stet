@@ -43,6 +43,11 @@ pub fn Voyage.target(self, course: Course) -> Target {
 
 pub fn Voyage.outcome(self, course: Course, position: Point, time_added: Duration) -> Outcome {
   claim if result is :finished(_) { @roundings.is_complete() }
+  claim match result {
+    :finished(time) => @finished_after == time.elapsed
+      and time.corrected == time.elapsed + time_added
+    :unfinished(progress) => @is_racing() and progress.buoys == @buoys()
+  }
 
   if @finished_after is some(elapsed) {
     return :finished(Finish { elapsed, corrected: elapsed + time_added })
