@@ -30,7 +30,16 @@ inline fn Live.without_cell(self, cell: u8) -> Live {
 
 inline fn bit_of(cell: u8, word: Int) -> u64 { u64(Int(cell >> 6 == word)) << (cell & 63) }
 
+// A number that gets smaller whenever another value becomes live.
+spec fn Live.room(self) -> Int {
+  claim result >= 0
+
+  Int(not @accumulator) + ~@cells[0] + ~@cells[1] + ~@cells[2] + ~@cells[3]
+}
+
 inline fn Live.union(self, other: Live) -> Live {
+  claim result == self or result.room() < @room()
+
   var live = Live { accumulator: @accumulator | other.accumulator, cells: @cells }
   for word in 0..4 { live.cells[word] |= other.cells[word] }
   live
@@ -40,11 +49,19 @@ inline fn Live.union(self, other: Live) -> Live {
 pub type Liveness { entries: List<Live> } where entries.size > 0
 
 pub fn Liveness.new(program: Program) -> Liveness {
+  claim never panics
+  claim terminates
+
   var liveness = Liveness { entries: List.filled(max(program.size, 1), orders) }
   loop {
+    decreases liveness.entries.sum(live => live.room())
+
+    spec room = liveness.entries.sum(live => live.room())
     var is_settled = true
     for at in reverse 0..program.size {
-      live = liveness.needed_by(program.instructions[at], u8(at))
+      invariant liveness.entries.sum(live => live.room()) + Int(not is_settled) <= room
+
+      live = liveness.entries[at].union(liveness.needed_by(program.instructions[at], u8(at)))
       if live != liveness.entries[at] {
         liveness.entries[at] = live
         is_settled = false

@@ -22,6 +22,8 @@ pub type Cycles = i8 where 0 <= it <= longest_step
 
 // A step does these things, in order.
 pub data Step {
+  start: u8,  // its first instruction
+
   loads: u8? = none,          // an address
   head: Instruction? = none,  // any instruction, but a wait or a computed jump ends the step here
   table: Size = 0,            // It replaces the accumulator. Table 0 leaves it as it is.
@@ -37,23 +39,56 @@ pub data Branch { condition: Condition, target: u8 }
 
 // The steps are in the program's order, and `next` and `target` are positions among them. If the
 // program has a computed jump, there's a step for each of its 256 instructions.
-pub data Routine { steps: List<Step>, tables: List<Table> }
+pub type Routine { pub readonly steps: List<Step>, pub readonly tables: List<Table> }
+  claim 1 <= @steps.size <= 256 and 1 <= @tables.size <= 257
+  claim every step in @steps { step.is_sound() and step.fits(@steps.size, @tables.size) }
+
+// It takes at least one cycle, and a wait is the last thing that it does.
+pub spec fn Step.is_sound(self) -> Bool {
+  1 <= @lead <= @cycles and if @waits() { @lead == @cycles and @branch is none }
+}
+
+pub spec fn Step.waits(self) -> Bool { @head is some(head) and head.operation is :wait }
+pub spec fn Step.computes_a_jump(self) -> Bool { @head is some(head) and is_jump(head.operation) }
+
+// It only refers to steps and tables that there are.
+pub spec fn Step.fits(self, steps: Int, tables: Int) -> Bool {
+  @next < steps
+    and @table < tables
+    and (if @branch is some(branch) { branch.target < steps })
+    and (if @computes_a_jump() { steps == 256 })
+}
 
 pub simd fn Routine.new(program: Program) -> Routine {
+  claim never panics
+  claim terminates
+
   liveness = Liveness(program)
-  var tables: List<Table> = [identity], found = List<(u8, Step)>()
+  var tables: List<Table> = [identity], found = List<Step>()
   var is_start = [false; 256], starts: List<u8> = [0]
   while starts.pop() is some(start) {
+    decreases (is_start.count(is_found => not is_found), starts.size)
+    invariant found.size == is_start.count(is_found => is_found)
+    invariant 1 <= tables.size <= found.size + 1 and starts.size <= 1 + 258 * found.size
+    invariant is_start[0] or starts.has(0)
+    invariant every step in found { step.is_sound() and step.table < tables.size }
+    invariant if found.any(step => step.computes_a_jump()) {
+      every at: u8 { is_start[at] or starts.has(at) }
+    }
+
     if replace(edit is_start[start], true) { continue }
 
     (fused, table) = fuse(program, liveness, start)
     step = Step { ..fused, table: tables.find(table) else tables.size }
     if step.table == tables.size { tables.push(table) }
-    found.push((start, step))
+    found.push(step)
 
     starts.push(step.next)
     if step.branch is some(branch) { starts.push(branch.target) }
-    if step.head is some(head) and is_jump(head.operation) { starts.extend(identity) }
+    if step.head is some(head) and is_jump(head.operation) {
+      starts.extend(identity)
+      prove every at: u8 { starts[starts.size - 256 + at] == at }
+    }
   }
 
   Routine { steps: renumbered(found), tables }
@@ -72,13 +107,27 @@ pub fn Routine.heeds_hails(self) -> Bool {
   @may_read(Register.hail_bearing.address) or @may_read(Register.hail_range.address)
 }
 
-// Takes each step with the instruction that it starts at, and makes them refer to each other.
-fn renumbered(take found: List<(u8, Step)>) -> List<Step> {
-  found.sort_by(((start, _)) => start)
-  var positions = [u8(0); 256]
-  for position, (start, _) in found { positions[start] = u8(position) }
+// They differ only in where they go next.
+spec fn Step.is_like(self, other: Step) -> Bool {
+  self == Step { ..other, next: @next, branch: @branch }
+    and @branch?.condition == other.branch?.condition
+}
 
-  found.map(((_, step)) => Step {
+// Takes steps that refer to instructions, and makes them refer to each other.
+fn renumbered(take found: List<Step>) -> List<Step> {
+  require 1 <= found.size <= 256
+  claim result.size == old found.size
+  claim every step in result {
+    step.next < result.size
+      and (if step.branch is some(branch) { branch.target < result.size })
+      and any original in old found { step.is_like(original) }
+  }
+
+  found.sort_by(step => step.start)
+  var positions = [u8(0); 256]
+  for position, step in found { positions[step.start] = u8(position) }
+
+  found.map(step => Step {
     ..step,
     branch: step.branch.map(branch => Branch { ..branch, target: positions[branch.target] }),
     next: positions[step.next],
@@ -88,6 +137,8 @@ fn renumbered(take found: List<(u8, Step)>) -> List<Step> {
 const identity: Table = counting()
 
 fn counting() -> Table {
+  claim every byte in 0..256 { result[byte] == byte }
+
   var bytes = [u8(0); 256]
   for byte in 0..256 { bytes[byte] = u8(byte) }
   bytes
@@ -102,11 +153,25 @@ data Draft {
   has_ended: Bool = false,
 }
 
+spec fn Draft.is_blank(self) -> Bool {
+  @step.head is none
+    and @step.stores is none
+    and @accumulator == identity
+    and not @touches_panel
+    and not @has_ended
+}
+
 // Returns the longest step that starts at an instruction, and its table.
 inline fn fuse(program: Program, liveness: Liveness, start: u8) -> (Step, Table) {
-  var draft = Draft { step: Step { next: start } }
+  claim result.0.is_sound()
+
+  var draft = Draft { step: Step { start, next: start } }
   var best = draft.step, table = identity
   while draft.step.cycles < longest_step and not draft.has_ended {
+    invariant if draft.step.cycles == 0 { draft.is_blank() } else { best.is_sound() }
+    invariant 1 <= draft.step.lead <= max(draft.step.cycles, 1)
+    invariant draft.has_ended or (not draft.step.waits() and draft.step.branch is none)
+
     at = draft.step.next
     instruction = program.instructions[at]
     if not liveness.is_idle(instruction, at) and not draft.absorb(instruction) { break }

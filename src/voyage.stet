@@ -44,8 +44,8 @@ pub fn Voyage.target(self, course: Course) -> Target {
 pub fn Voyage.outcome(self, course: Course, position: Point, time_added: Duration) -> Outcome {
   claim if result is :finished(_) { @roundings.is_complete() }
   claim match result {
-    :finished(time) => @finished_after == time.elapsed
-      and time.corrected == time.elapsed + time_added
+    :finished(time) =>
+      @finished_after == time.elapsed and time.corrected == time.elapsed + time_added
     :unfinished(progress) => @is_racing() and progress.buoys == @buoys()
   }
 
