@@ -8,6 +8,8 @@
 // has at most one instruction that may touch it. The whole step is done in the tick that reaches
 // that instruction, and any cycles that it overspends come out of the next.
 
+part proofs/routine
+
 import ./controller { Instruction, Operation, Program }
 import ./liveness { Liveness }
 import ./operations { Condition, calculate_row, condition_of, is_jump }
@@ -60,6 +62,13 @@ pub spec fn Step.fits(self, steps: Int, tables: Int) -> Bool {
 }
 
 pub simd fn Routine.new(program: Program) -> Routine {
+  // Every way through the steps is a way through the program, and takes the same cycles.
+  claim result.steps[0].start == 0
+  claim every step in result.steps { step.among(result.steps).is_run_of(program) }
+  claim if result.steps.size == 256 {
+    every at, step in result.steps { step.start == at }
+  }
+
   claim never panics
   claim terminates
 
@@ -71,6 +80,14 @@ pub simd fn Routine.new(program: Program) -> Routine {
     invariant found.size == is_start.count(is_found => is_found)
     invariant 1 <= tables.size <= found.size + 1 and starts.size <= 1 + 258 * found.size
     invariant is_start[0] or starts.has(0)
+    invariant found.all_distinct(step => step.start)
+    invariant every at: u8 { is_start[at] == has_start(found, at) }
+    invariant every step in found { step.is_run_of(program) }
+    invariant every step in found {
+      (is_start[step.next] or starts.has(step.next))
+        and if step.branch is some(branch) { is_start[branch.target] or starts.has(branch.target) }
+    }
+
     invariant every step in found { step.is_sound() and step.table < tables.size }
     invariant if found.any(step => step.computes_a_jump()) {
       every at: u8 { is_start[at] or starts.has(at) }
@@ -107,25 +124,49 @@ pub fn Routine.heeds_hails(self) -> Bool {
   @may_read(Register.hail_bearing.address) or @may_read(Register.hail_range.address)
 }
 
-// They differ only in where they go next.
-spec fn Step.is_like(self, other: Step) -> Bool {
-  self == Step { ..other, next: @next, branch: @branch }
-    and @branch?.condition == other.branch?.condition
-}
-
 // Takes steps that refer to instructions, and makes them refer to each other.
 fn renumbered(take found: List<Step>) -> List<Step> {
   require 1 <= found.size <= 256
+  proved require found.all_distinct(step => step.start) and has_start(found, 0)
+  proved require every step in found {
+    has_start(found, step.next) and if step.branch is some(way) { has_start(found, way.target) }
+  }
+
   claim result.size == old found.size
   claim every step in result {
     step.next < result.size
       and (if step.branch is some(branch) { branch.target < result.size })
-      and any original in old found { step.is_like(original) }
+      and (old found).has(step.among(result))
+  }
+
+  claim result[0].start == 0
+  claim if result.size == 256 {
+    every at, step in result { step.start == at }
   }
 
   found.sort_by(step => step.start)
   var positions = [u8(0); 256]
-  for position, step in found { positions[step.start] = u8(position) }
+  prove every later in 0..found.size {
+    every earlier in 0..later { found[earlier].start < found[later].start }
+  }
+
+  prove every at in 0..found.size { found[at].start >= at }
+  prove every at in 0..found.size { found[found.size - 1 - at].start <= 255 - at }
+  prove if found.size == 256 {
+    every at in 0..256 { found[255 - (255 - at)].start == at }
+  }
+
+  for position, step in found {
+    invariant every at in 0..position { positions[found[at].start] == at }
+
+    positions[step.start] = u8(position)
+  }
+
+  prove every at: u8 {
+    if has_start(old found, at) {
+      positions[at] < found.size and found[positions[at]].start == at
+    }
+  }
 
   found.map(step => Step {
     ..step,
@@ -153,24 +194,25 @@ data Draft {
   has_ended: Bool = false,
 }
 
-spec fn Draft.is_blank(self) -> Bool {
-  @step.head is none
-    and @step.stores is none
-    and @accumulator == identity
-    and not @touches_panel
-    and not @has_ended
-}
-
 // Returns the longest step that starts at an instruction, and its table.
 inline fn fuse(program: Program, liveness: Liveness, start: u8) -> (Step, Table) {
-  claim result.0.is_sound()
+  claim result.0.is_sound() and result.0.start == start and result.0.is_run_of(program)
 
   var draft = Draft { step: Step { start, next: start } }
   var best = draft.step, table = identity
   while draft.step.cycles < longest_step and not draft.has_ended {
-    invariant if draft.step.cycles == 0 { draft.is_blank() } else { best.is_sound() }
+    invariant if draft.step.cycles == 0 {
+      draft.is_blank()
+    } else {
+      best.is_sound() and best.is_run_of(program)
+    }
+
+    invariant best.start == start and draft.step.start == start
+    invariant draft.step.next == reached(program, start, draft.step.cycles)
+    invariant draft.has_ended or runs_straight(program, start, draft.step.cycles)
     invariant 1 <= draft.step.lead <= max(draft.step.cycles, 1)
-    invariant draft.has_ended or (not draft.step.waits() and draft.step.branch is none)
+    invariant draft.has_ended
+      or (not draft.step.waits() and not draft.step.computes_a_jump() and draft.step.branch is none)
 
     at = draft.step.next
     instruction = program.instructions[at]
