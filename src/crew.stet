@@ -3,10 +3,13 @@
 // Most of a race's time is spent in this loop. So each common kind of step has code of its own, and
 // steps that follow each other need no count of cycles.
 
+part proofs/crew
+
+import ./account { Account, Log }
 import ./controller { Program }
 import ./operations { Condition, calculate, condition_of }
 import ./routine { Branch, Routine, Step }
-import ./rows { Lane, Lanes, for_each_lane, lanes }
+import ./rows { Lane, Lanes, for_each_lane, is_among, lanes }
 
 // The boats' memories are interleaved, so that each instrument is one row of bytes. An extra row
 // takes the results of steps that don't store them.
@@ -50,13 +53,23 @@ data Place {
   accumulator: u8 = 0,
 }
 
-data Member {
+type Member {
   ops: List<Op>,
   tables: List<u8>,  // all but the first, end to end
   place: Place = Place {},
   steps: List<Step>,
   starts: List<i16>,  // each step's time, and then the last one's end
+  log: ProofOnly<Log> = proof_only(Log {}),
 }
+  claim @ops.size == @steps.size and is_timetable(@starts, @steps)
+  claim every at, step in @steps {
+    step.is_sound()
+      and step.fits(@steps.size, @tables.size / 256 + 1)
+      and @ops[at].packs(step, at, @starts)
+  }
+
+  claim @place.at < @steps.size
+  claim -routine.longest_step < @place.deadline - @starts[@place.at] < @steps[@place.at].lead
 
 pub type Crew {
   memory: [u8; nowhere + lanes] = [0; nowhere + lanes],
@@ -64,8 +77,23 @@ pub type Crew {
   pub readonly heeds_hails: Bool,
 } where members.size <= lanes
 
+pub spec fn Crew.size(self) -> Int { @members.size }
+
+pub spec fn Crew.account(self, lane: Int) -> Account {
+  require 0 <= lane < @size()
+
+  @members[lane].account()
+}
+
 pub fn Crew.new(programs: [Program]) -> Crew {
   require programs.size <= lanes
+  claim result.size() == programs.size
+  claim every lane in 0..programs.size {
+    result.account(lane).log == Log {} and result.account(lane).balance == 0
+  }
+
+  claim never panics
+  claim terminates
 
   var members = List<Member>(), heeds_hails = false
   for program in programs {
@@ -78,15 +106,30 @@ pub fn Crew.new(programs: [Program]) -> Crew {
 }
 
 fn Member.new(take routine: Routine) -> Member {
+  claim result.log == Log {} and result.account().balance == 0
+
   var starts: List<i16> = [0], tables = List<u8>()
-  for at, step in routine.steps { starts.push(starts[at] + step.cycles) }
-  for table in routine.tables[1..] { tables.extend(table) }
+  for at, step in routine.steps {
+    invariant is_timetable(starts, routine.steps[..at])
+
+    starts.push(starts[at] + step.cycles)
+  }
+
+  for at, table in routine.tables[1..] {
+    invariant tables.size == 256 * at
+
+    tables.extend(table)
+  }
 
   ops = List.filled_by(routine.steps.size, at => Op(routine.steps[at], at, starts))
   Member { steps: routine.steps, ops, starts, tables }
 }
 
 fn Op.new(step: Step, at: Size, starts: [i16]) -> Op {
+  proved require at + 1 < starts.size and step.fits(starts.size - 1, 257)
+  proved require every start in starts { 0 <= start <= 256 * routine.longest_step }
+  claim result.packs(step, at, starts)
+
   var parts = 0
   if step.loads is not none { parts += loads }
   if step.table != 0 { parts += looks_up }
@@ -134,7 +177,34 @@ pub inline fn Crew.cell(self, lane: Lane, address: u8) -> edit u8 {
 
 // Runs some boats' controllers for a tick. They give the same orders as `Controller.run` would.
 pub fn Crew.run(edit self, boats: Lanes, cycles: u16) {
-  for_each_lane(boats, lane => @members[lane].run(edit @memory[lane..][..=nowhere], cycles))
+  require boats >> @members.size == 0
+
+  // Each of them has one run on these cycles, and the others have none.
+  claim @size() == (old self).size()
+  claim every lane in 0..@size() {
+    if is_among(lane, boats) {
+      @account(lane).has_run((old self).account(lane), cycles)
+    } else {
+      @account(lane) == (old self).account(lane)
+    }
+  }
+
+  // No bytes can crash or stall it.
+  claim never panics
+  claim terminates
+
+  for_each_lane(boats, lane => {
+    invariant @size() == (old self).size()
+    invariant every k in 0..@size() {
+      if is_among(k, boats) and k < lane {
+        @account(k).has_run((old self).account(k), cycles)
+      } else {
+        @account(k) == (old self).account(k)
+      }
+    }
+
+    @members[lane].run(edit @memory[lane..][..=nowhere], cycles)
+  })
 }
 
 // `scale` is the one common operation that's quicker to look up than to work out.
@@ -143,11 +213,23 @@ const products: List<u8> =
 
 inline fn Member.run(edit self, edit memory: [u8], cycles: u16) {
   require memory.size == nowhere + 1
+  claim @account().has_run((old self).account(), cycles)
+  claim never panics
+  claim terminates
 
   var place = Place { ..@place, deadline: @place.deadline + cycles }
+  spec given = @account().balance + cycles
+  spec var spent = 0
+  spec var has_waited = false
   loop {
+    invariant place.at < @steps.size and place.balance(@starts) == given - spent
+    invariant spent >= 0 and place.balance(@starts) > -routine.longest_step and not has_waited
+    decreases given - spent + routine.longest_step
+
     op = @ops[place.at]
     if op.due > place.deadline { break }
+    spec spent += @steps[place.at].cycles
+    spec has_waited = @steps[place.at].waits()
 
     // The kind is a literal in each arm, so that the arm has only the parts that it needs.
     match op.kind {
@@ -192,6 +274,7 @@ inline fn Member.run(edit self, edit memory: [u8], cycles: u16) {
   }
 
   @place = place
+  @log = proof_only(Log { runs: @log.runs + 1, spent: @log.spent + spent, has_waited })
 }
 
 inline fn Place.step(edit self, kind: Int, op: Op, tables: [u8], edit memory: [u8]) {

@@ -32,9 +32,13 @@ pub inline fn lanes_where<n>(is_in: fn(Lane) -> Bool) -> Lanes {
   set
 }
 
-pub inline fn for_each_lane(set: Lanes, f: fn(Lane)) {
+pub inline fn for_each_lane(set: Lanes, f: fn(Int)) {
   var left = set
   while left != 0 {
+    invariant every k: Lane {
+      is_among(k, left) == (k >= left.trailing_zeros() and is_among(k, set))
+    }
+
     f(left.trailing_zeros())
     left &= left - 1
   }
