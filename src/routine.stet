@@ -45,9 +45,10 @@ pub type Routine { pub readonly steps: List<Step>, pub readonly tables: List<Tab
   claim 1 <= @steps.size <= 256 and 1 <= @tables.size <= 257
   claim every step in @steps { step.is_sound() and step.fits(@steps.size, @tables.size) }
 
-// It takes at least one cycle, and a wait is the last thing that it does.
+// It takes at least one cycle, and a wait or a computed jump is the last thing that it does.
 pub spec fn Step.is_sound(self) -> Bool {
-  1 <= @lead <= @cycles and if @waits() { @lead == @cycles and @branch is none }
+  1 <= @lead <= @cycles
+    and if @waits() or @computes_a_jump() { (@lead == @cycles or not @waits()) and @branch is none }
 }
 
 pub spec fn Step.waits(self) -> Bool { @head is some(head) and head.operation is :wait }

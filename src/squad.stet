@@ -4,8 +4,11 @@
 // The controllers may be at different steps. The squad sweeps down the program, and does each step
 // for those that are there, so the ones that took different branches soon come together again.
 
+part proofs/squad
+
 import masks
 import cpu/simd512
+import ./account { Account, Log }
 import ./controller { Instruction }
 import ./operations { calculate_row, condition_of }
 import ./routine { Routine, Table, longest_step }
@@ -28,9 +31,33 @@ pub type Squad {
   balances: [i8; squad_size] = [0; squad_size],
   gathered: List<u64>,  // the controllers that are at each step
   sweep: Size = 0,      // the step where the last sweep ended
+
+  // For each controller, the step that it's at and what it has done.
+  places: ProofOnly<List<Int>> = proof_only(range_list(0, squad_size).map(_ => 0)),
+  logs: ProofOnly<List<Log>> = proof_only(range_list(0, squad_size).map(_ => Log {})),
+}
+
+// Whether it's between ticks, and each controller is at one of this routine's steps.
+pub spec fn Squad.is_ready_for(self, routine: Routine) -> Bool {
+  @is_placed_in(routine) and every k in 0..squad_size { @account(routine, k).is_settled() }
+}
+
+pub spec fn Squad.account(self, routine: Routine, lane: Int) -> Account {
+  Account {
+    log: @logs.get(lane) else Log {},
+    balance: @balances.get(lane) else 0,
+    needs: routine.steps.get(@places.get(lane) else 0)?.lead else 0,
+  }
 }
 
 pub fn Squad.new(routine: Routine) -> Squad {
+  claim result.is_ready_for(routine)
+  claim every k in 0..squad_size {
+    result.account(routine, k).log == Log {} and result.account(routine, k).balance == 0
+  }
+
+  claim never panics
+
   Squad {
     gathered: List.filled_by(routine.steps.size, at => if at == 0 { u64.max_value() } else { 0 }),
   }
@@ -48,9 +75,39 @@ pub inline fn Squad.write(edit self, address: u8, half: Half, bytes: [u8; heat_s
 
 // Runs some of the controllers for a tick. They give the same orders as `Controller.run` would.
 pub simd fn Squad.run(edit self, routine: Routine, racing: u64, cycles: u16) {
+  proved require @is_ready_for(routine)
+
+  // Each of them has one run on these cycles, and the others have none.
+  spec before = old self
+  claim @is_ready_for(routine)
+  claim every k in 0..squad_size {
+    if has(racing, k) {
+      @account(routine, k).has_run(before.account(routine, k), cycles)
+    } else {
+      @account(routine, k) == before.account(routine, k)
+    }
+  }
+
+  // No bytes can crash or stall it.
+  claim never panics
+  claim terminates
+
   simd512.enable()
   var awake = racing, unspent: Int = cycles
   while awake != 0 and unspent > 0 {
+    invariant 0 <= unspent <= cycles and @is_ready_for(routine)
+    invariant every k in 0..squad_size {
+      left = before.balances[k] + cycles - unspent - (@logs[k].spent - before.logs[k].spent)
+      @logs[k].runs == before.logs[k].runs
+        and if has(awake, k) {
+          has(racing, k) and @balances[k] == left
+        } else if has(racing, k) {
+          left >= 0 and @balances[k] == 0
+        } else {
+          @account(routine, k) == before.account(routine, k)
+        }
+    }
+
     given = i8(min(unspent, ration))
     unspent -= given
     for k in 0..squad_size {
@@ -59,14 +116,40 @@ pub simd fn Squad.run(edit self, routine: Routine, racing: u64, cycles: u16) {
 
     awake &= ~@spend(routine, awake)
   }
+
+  @logs = proof_only(
+    range_list(0, squad_size).map(k => {
+      ran = Log { ..@logs[k], runs: @logs[k].runs + 1, has_waited: not has(awake, k) }
+      if has(racing, k) { ran } else { @logs[k] }
+    })
+  )
 }
 
 // Runs until each of these controllers has waited or can't afford its step. Returns those that
 // waited.
 inline fn Squad.spend(edit self, routine: Routine, awake: u64) -> u64 {
+  proved require @is_placed_in(routine)
+  proved require every k in 0..squad_size { @balances[k] > -longest_step }
+
+  spec before = old self
+  claim @is_placed_in(routine)
+  claim every k in 0..squad_size {
+    @has_spent(before, routine, k, @balances[k], has(awake, k), false, has(result, k))
+  }
+
+  claim never panics
+  claim terminates
+
   var running = awake, waited: u64 = 0, at = @sweep
   var accumulators = @accumulators, balances = @balances
   while running != 0 {
+    invariant @is_placed_in(routine) and at <= @gathered.size
+    invariant every k in 0..squad_size {
+      @has_spent(before, routine, k, balances[k], has(awake, k), has(running, k), has(waited, k))
+    }
+
+    decreases (funds(balances, running), @distance(at, running))
+
     if at == @gathered.size { at = 0 }
 
     var going = @gathered[at] & running
@@ -75,6 +158,7 @@ inline fn Squad.spend(edit self, routine: Routine, awake: u64) -> u64 {
       continue
     }
 
+    spec (had, were_running, first) = (balances, running, going.trailing_zeros())
     step = routine.steps[at]
     stalled = going & masks.bitmask_x64(k => balances[k] < step.lead)
     (going, running) = (going & ~stalled, running & ~stalled)
@@ -85,6 +169,19 @@ inline fn Squad.spend(edit self, routine: Routine, awake: u64) -> u64 {
       balances[k] = if can_afford { balances[k] - step.cycles } else { balances[k] }
     }
 
+    @logs = proof_only(
+      range_list(0, squad_size).map(k => {
+        Log { ..@logs[k], spent: @logs[k].spent + if has(going, k) { step.cycles } else { 0 } }
+      })
+    )
+
+    prove every place in 0..@gathered.size {
+      every k in 0..squad_size {
+        has(@gathered[place], k) == (@places[k] == place and not has(going, k))
+      }
+    }
+
+    spec targets = @memory[step.head?.operand else 0]
     var a = copy accumulators
     if step.loads is some(address) { a = copy @memory[address] }
     var staying = going, earliest = at + 1
@@ -102,16 +199,24 @@ inline fn Squad.spend(edit self, routine: Routine, awake: u64) -> u64 {
         :store => @scatter(a, head.operand, going)
         :jump | :jump_zero | :jump_minus | :jump_plus => {
           condition = condition_of(head.operation)
-          var leaving = going & masks.bitmask_x64(k => condition.holds(a[k]))
+          leaving = going & masks.bitmask_x64(k => condition.holds(a[k]))
           staying &= ~leaving
-          while leaving != 0 {
-            target = @memory[head.operand][leaving.trailing_zeros()]
-            @gathered[target] |= u64(1) << leaving.trailing_zeros()
-            earliest = min(earliest, target)
-            leaving &= leaving - 1
-          }
+          earliest = min(earliest, disperse(edit @gathered, leaving, @memory[head.operand]))
         }
         else => calculate_row(head.operation, edit a, @memory[head.operand])
+      }
+    }
+
+    prove every k in 0..squad_size { has(going, k) or not has(staying, k) }
+    prove staying == going or step.computes_a_jump()
+    prove every place in 0..@gathered.size {
+      every k in 0..squad_size {
+        has(@gathered[place], k)
+          == if has(going, k) {
+            not has(staying, k) and targets[k] == place
+          } else {
+            @places[k] == place
+          }
       }
     }
 
@@ -126,14 +231,65 @@ inline fn Squad.spend(edit self, routine: Routine, awake: u64) -> u64 {
       if branch.target < earliest and leaving != 0 { earliest = branch.target }
     }
 
+    spec leaps = range_list(0, squad_size).map(k => Int(step.branch?.target else targets[k]))
+    prove every k in 0..squad_size { has(going, k) or not has(staying, k) }
+    prove every place in 0..@gathered.size {
+      every k in 0..squad_size {
+        has(@gathered[place], k)
+          == if has(going, k) {
+            not has(staying, k) and leaps[k] == place
+          } else {
+            @places[k] == place
+          }
+      }
+    }
+
     @gathered[step.next] |= staying
     if step.next < earliest and staying & running != 0 { earliest = step.next }
 
+    @places = proof_only(
+      range_list(0, squad_size).map(k => {
+        if has(staying, k) { Int(step.next) } else if has(going, k) { leaps[k] } else { @places[k] }
+      })
+    )
+
+    proof funds_fall(had, were_running, balances, running, first)
     at = earliest
   }
 
   (@accumulators, @balances, @sweep) = (accumulators, balances, at)
   waited
+}
+
+// Gathers each of these controllers at its own target, and returns the earliest of those steps.
+inline fn disperse(edit gathered: [u64], leaving: u64, targets: Bytes) -> Size {
+  proved require gathered.size == 256
+  claim every at in 0..256 {
+    every k in 0..squad_size {
+      has(gathered[at], k) == (has((old gathered)[at], k) or (has(leaving, k) and targets[k] == at))
+    }
+  }
+
+  var left = leaving, earliest: Size = 256
+  while left != 0 {
+    invariant every k in 0..squad_size { has(leaving, k) or not has(left, k) }
+    invariant every at in 0..256 {
+      every k in 0..squad_size {
+        has_left = has(leaving, k) and not has(left, k)
+        has(gathered[at], k) == (has((old gathered)[at], k) or (has_left and targets[k] == at))
+      }
+    }
+
+    lane = left.trailing_zeros()
+    prove every k in 0..squad_size { has(left & (left - 1), k) == (has(left, k) and k != lane) }
+    prove every k in 0..squad_size { has(u64(1) << lane, k) == (k == lane) }
+    prove has(left, lane)
+    gathered[targets[lane]] |= u64(1) << lane
+    earliest = min(earliest, targets[lane])
+    left &= left - 1
+  }
+
+  earliest
 }
 
 inline fn has(set: u64, lane: Int) -> Bool {
