@@ -12,6 +12,7 @@ pub data Line { from: Point, to: Point }
 pub data Buoy { position: Point, side: Side }
 
 pub data Gate { origin: Point, outward: Vector }
+  where -0x8000 <= outward.x <= 0x8000 and -0x8000 <= outward.y <= 0x8000
 
 // A passage through a gate, with the side on which that left the gate's buoy.
 pub data Crossing { gate: Size, side: Side }

@@ -4,15 +4,17 @@
 // then straight back, the string slips off, and both crossings vanish. A buoy counts if its
 // crossing is still there, on the required side, after those of all the earlier buoys.
 
+part proofs/rounding
+
 import ./course { Course, Crossing, Gate }
 import ./boat { Side }
 import ./geometry { Point }
 
 pub type Roundings {
-  route: List<Crossing>,
+  pub readonly route: List<Crossing>,
   taut: List<Crossing> = [],
   counted: List<Size> = [],  // for each buoy that counts, where its crossing is in `taut`
-  history: ProofOnly<List<Crossing>> = proof_only([]),
+  pub readonly history: ProofOnly<List<Crossing>> = proof_only([]),
 }
   // The string is the whole track's, and has no slack.
   claim @taut == pulled_tight(@history)
@@ -36,9 +38,20 @@ pub type Roundings {
     }
   }
 
+  claim every end in 0..=@taut.size {
+    matched(@route, @taut[..end]) == @counted.count(at => at < end)
+  }
+
 spec fn undoes(a: Crossing, b: Crossing) -> Bool { a.gate == b.gate and a.side != b.side }
 
-spec fn pulled_tight(crossings: [Crossing]) -> [Crossing] {
+// How many of a route's crossings a string has, in their order.
+pub spec fn matched(route: [Crossing], string: [Crossing]) -> Int {
+  newest = string.last() else return 0
+  earlier = matched(route, string[..string.size - 1])
+  if route.get(earlier) == newest { earlier + 1 } else { earlier }
+}
+
+pub spec fn pulled_tight(crossings: [Crossing]) -> [Crossing] {
   newest = crossings.last() else return []
   rest = pulled_tight(crossings[..crossings.size - 1])
   if rest.size > 0 and undoes(newest, rest[rest.size - 1]) {
@@ -49,15 +62,20 @@ spec fn pulled_tight(crossings: [Crossing]) -> [Crossing] {
 }
 
 pub fn Roundings.new(course: Course) -> Roundings {
-  claim result.count() == 0 and result.route == course.route
+  claim result.count() == 0 and result.route == course.route and result.history == []
 
   Roundings { route: course.route }
 }
 
 // How many buoys count now. This falls again if the boat unwinds one.
-pub fn Roundings.count(self) -> Size { @counted.size }
+pub fn Roundings.count(self) -> Size {
+  claim result == matched(@route, pulled_tight(@history))
+
+  @counted.size
+}
 
 pub fn Roundings.is_complete(self) -> Bool {
+  claim result == (@count() == @route.size)
   claim if result {
     every buoy, needed in @route { @taut[@counted[buoy]] == needed }
   }
@@ -67,17 +85,24 @@ pub fn Roundings.is_complete(self) -> Bool {
 
 // Extends the track by a straight move of any length.
 pub fn Roundings.follow(edit self, course: Course, from: Point, to: Point) {
+  claim @history == old @history + crossings(course.gates, from, to) and @route == old @route
+
   var met = List<Crossing>()
   for index, gate in course.gates {
-    if passage(gate, from, to) is some(side) { met.push(Crossing { gate: index, side }) }
+    invariant met == crossings(course.gates[..index], from, to)
+
+    side = passage(gate, from, to) else continue
+
+    // One move can pass several gates, and only in their true order will the way back undo them.
+    later = met.find_where(other => is_met_first(gate, course.gates[other.gate], from, to))
+    met.insert(later else met.size, Crossing { gate: index, side })
   }
 
-  // One move can pass several gates, and only in their true order will the way back undo them.
-  if met.size > 1 {
-    met.sort_with((a, b) => is_met_first(course.gates[a.gate], course.gates[b.gate], from, to))
-  }
+  for at, crossing in met {
+    invariant @history == old @history + met[..at] and @route == old @route
 
-  for crossing in met { @cross(crossing) }
+    @cross(crossing)
+  }
 }
 
 fn Roundings.cross(edit self, crossing: Crossing) {
@@ -101,11 +126,14 @@ fn offset(gate: Gate, point: Point) -> Int { gate.outward.cross(gate.origin.to(p
 // If the move goes through the gate, this returns the side on which it leaves the buoy. A move over
 // the buoy's very center passes inside it.
 fn passage(gate: Gate, from: Point, to: Point) -> Side? {
+  claim result == side_passed(gate, from, to)
+
   ends_left = offset(gate, to) > 0
   if (offset(gate, from) > 0) == ends_left { return none }
 
   // The sweep tells the gate from the other half of its line, behind the buoy.
   sweep = gate.origin.to(from).cross(gate.origin.to(to))
+  proof sweep_tells_the_halves_apart(gate, from, to, sweep)
   if ends_left and sweep > 0 {
     :port
   } else if not ends_left and sweep < 0 {
@@ -122,6 +150,8 @@ pub proof fn going_back_undoes_a_passage(gate: Gate, from: Point, to: Point) {
 
 // Compares the fractions of the move at which it meets two gates.
 fn is_met_first(a: Gate, b: Gate, from: Point, to: Point) -> Bool {
+  claim result == comes_first(a, b, from, to)
+
   i128(offset(a, from).abs()) * offset(b, to).abs()
     < i128(offset(b, from).abs()) * offset(a, to).abs()
 }
