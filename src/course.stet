@@ -54,6 +54,11 @@ fn Line.offset(self, point: Point) -> Int { @from.to(@to).cross(@from.to(point))
 // A buoy that's rounded on each lap is listed once for each.
 pub fn Course.new(far_corner: Point, start: Line, buoys: [Buoy], finish: Line) -> Course
     fails BadCourse {
+  // The route has a crossing for each buoy, of a gate that starts there, on the required side.
+  claim if succeeds {
+    result.buoys == buoys and result.route.size == buoys.size and result.has_a_gate_for(buoys)
+  }
+
   for end in [start.from, start.to, finish.from, finish.to] {
     if end.x > far_corner.x or end.y > far_corner.y { fail :line_ashore }
   }
@@ -68,10 +73,22 @@ pub fn Course.new(far_corner: Point, start: Line, buoys: [Buoy], finish: Line) -
   }
 
   for at, buoy in buoys {
+    invariant course.buoys == buoys
+      and course.route.size == at
+      and course.has_a_gate_for(buoys[..at])
+
     course.add_gate(gate_of(course.leg_start(at), buoy, course.leg_end(at + 1)), buoy.side)
   }
 
   course
+}
+
+spec fn Course.has_a_gate_for(self, buoys: [Buoy]) -> Bool {
+  every at, buoy in buoys {
+    @route.get(at) is some(crossing)
+      and crossing.side == buoy.side
+      and @gates.get(crossing.gate)?.origin == buoy.position
+  }
 }
 
 // Leg n ends at buoy n, and the last one at the finish.

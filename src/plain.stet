@@ -8,8 +8,9 @@ import ./geometry { Point, Vector, unit }
 import ./race { CrowdedStart, Report, Settings, check_room, is_crowded }
 import ./racer { Fix, Racer }
 import ./standings { finishing_order }
+import ./tracks { has_earned }
 import ./umpire { Umpire }
-import ./voyage { tick_length }
+import ./voyage { a_move_extends_a_track, tick_length }
 import ./wind { Weather, Wind, shadow_reach, shelter }
 
 // Sails one race, until every boat has finished or time has run out.
@@ -23,6 +24,7 @@ pub fn race(
   claim before Controller.run(_, _, cycles) { cycles == settings.cycles_per_tick }
   claim fails == is_crowded(course, programs.size)
   claim if succeeds { result.is_scored_fairly(programs.size, settings.penalty) }
+  claim if succeeds { result.is_true_to_its_tracks(course, settings.time_limit) }
 
   check_room(course, programs.size)
   var wind = Wind(weather, course.far_corner), umpire = Umpire(programs.size), sails = List<Sail>()
@@ -32,12 +34,22 @@ pub fn race(
   })
 
   for edit racer in racers { racer.record_fix() }
-  for tick in 1..=settings.time_limit / tick_length {
+  last_tick = settings.time_limit / tick_length
+  for tick in 1..last_tick + 1 {
+    invariant racers.size == programs.size
+      and every racer in racers { racer.is_at(course, tick - 1) }
+
     if not racers.any(racer => racer.is_racing()) { break }
 
     for boat, edit racer in racers {
+      invariant every at, one in racers {
+        one.is_at(course, if at < boat { tick } else { tick - 1 })
+      }
+
       if not racer.is_racing() { continue }
+      spec before = racer.voyage
       racer.sail(programs[boat], settings.cycles_per_tick, course, umpire.hail(boat), tick)
+      proof a_move_extends_a_track(before, racer.voyage, course, racer.track, Fix.of(racer.boat))
       racer.record_fix()
     }
 
@@ -52,7 +64,16 @@ pub fn race(
   })
 
   var tracks = List<List<Fix>>()
-  for edit racer in racers { tracks.push(replace(edit racer.track, [])) }
+  spec sailed = racers
+  prove every boat, racer in sailed { has_earned(course, racer.track, last_tick, outcomes[boat]) }
+  for boat, edit racer in racers {
+    invariant tracks.size == boat and every at, one in sailed {
+      one.track == if at < boat { tracks[at] } else { racers[at].track }
+    }
+
+    tracks.push(replace(edit racer.track, []))
+  }
+
   Report { order: finishing_order(outcomes), penalties: umpire.penalties, tracks }
 }
 
@@ -60,6 +81,14 @@ data Sail { position: Point, downwind: Vector }
 
 // Gives each boat its wind, less the deepest shadow that it's in. `sails` is scratch space.
 fn blow(wind: Wind, edit racers: List<Racer>, edit sails: List<Sail>) {
+  claim racers.size == old racers.size
+  claim every at, racer in racers {
+    before = (old racers)[at]
+    racer.boat.position == before.boat.position
+      and racer.track == before.track
+      and identical(racer.voyage, before.voyage)
+  }
+
   // All the shadows are cast before any boat feels one, so that no boat goes first.
   sails.clear()
   for racer in racers {

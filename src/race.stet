@@ -7,6 +7,7 @@ import ./plain
 import ./racer { Fix }
 import ./rows { lanes }
 import ./standings { Standing, finishing_order, is_ranked, lists_each_once }
+import ./tracks { has_earned }
 import ./umpire { Penalty, clear_distance }
 import ./voyage { tick_length }
 import ./wind { Weather }
@@ -31,6 +32,14 @@ pub spec fn Report.is_scored_fairly(self, boats: Int, penalty: Duration) -> Bool
       time.corrected
         == time.elapsed + penalty * @penalties.count(foul => foul.offender == standing.boat)
     }
+  }
+}
+
+// Each boat's outcome is the one that its whole track has earned.
+pub spec fn Report.is_true_to_its_tracks(self, course: Course, time_limit: Duration) -> Bool {
+  @tracks.size == @order.size and every standing in @order {
+    standing.boat < @tracks.size
+      and has_earned(course, @tracks[standing.boat], time_limit / tick_length, standing.outcome)
   }
 }
 

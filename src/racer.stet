@@ -23,9 +23,19 @@ pub type Racer {
 }
 
 pub fn Racer.new(course: Course, berth: Point, wind: Vector) -> Racer {
+  claim result.is_racing() and result.track.is_empty()
+  claim every start: Fix { result.voyage.has_followed(course, [start]) }
+
   var boat = Boat(berth, course.first_heading())
   boat.feel(wind)
   Racer { boat, voyage: Voyage(course) }
+}
+
+// Its voyage has followed its track, which runs up to this tick unless it has finished.
+pub spec fn Racer.is_at(self, course: Course, tick: Int) -> Bool {
+  @voyage.has_followed(course, @track)
+    and @track.last()?.position == @boat.position
+    and if @is_racing() { @track.size == tick + 1 } else { @track.size <= tick + 1 }
 }
 
 pub fn Racer.is_racing(self) -> Bool { @voyage.is_racing() }
@@ -42,6 +52,7 @@ pub fn Racer.sail(
   require @is_racing()
   claim Controller.run.calls.size == 1
   claim before Controller.run(_, _, given) { given == cycles }
+  claim @voyage.is_after(old @voyage, course, old @boat.position, @boat.position, tick)
 
   show_readings(edit @controller.memory, @boat, @voyage.target(course), hail, tick)
   @controller.run(program, cycles)

@@ -3,8 +3,10 @@
 import ./course { Course }
 import ./geometry { Point }
 import ./panel { Target }
-import ./rounding { Roundings }
+import ./racer { Fix }
+import ./rounding { Roundings, crossings, matched, pulled_tight }
 import ./standings { Finish, Outcome, Progress }
+import ./tracks { crossings_along, finish_of, goes_on_after_finishing, has_earned }
 import ./wind { ticks_per_second }
 
 pub const tick_length = 1s / ticks_per_second
@@ -13,7 +15,64 @@ pub type Voyage { roundings: Roundings, finished_after: Duration? = none }
   // Nobody finishes without every buoy.
   claim if @finished_after is not none { @roundings.is_complete() }
 
-pub fn Voyage.new(course: Course) -> Voyage { Voyage { roundings: Roundings(course) } }
+pub fn Voyage.new(course: Course) -> Voyage {
+  claim result.is_racing()
+  claim every start: Fix { result.has_followed(course, [start]) }
+
+  Voyage { roundings: Roundings(course) }
+}
+
+// It has been told of every move in this track, and of no others.
+pub spec fn Voyage.has_followed(self, course: Course, track: [Fix]) -> Bool {
+  opaque
+
+  track.size > 0
+    and @roundings.route == course.route
+    and @roundings.history == crossings_along(course, track)
+    and @finished_after == finish_of(course, track)
+    and not goes_on_after_finishing(course, track)
+}
+
+// It's what an earlier voyage becomes by one more move.
+pub spec fn Voyage.is_after(
+  self,
+  before: Voyage,
+  course: Course,
+  from: Point,
+  to: Point,
+  tick: Int,
+) -> Bool {
+  may_finish = before.roundings.is_complete() and @roundings.is_complete()
+  before.is_racing()
+    and @roundings.route == before.roundings.route
+    and @roundings.history == before.roundings.history + crossings(course.gates, from, to)
+    and if may_finish {
+      @finished_after == finishing_time(course, from, to, tick)
+    } else {
+      @is_racing()
+    }
+}
+
+pub proof fn a_move_extends_a_track(
+  before: Voyage,
+  after: Voyage,
+  course: Course,
+  track: [Fix],
+  fix: Fix,
+) {
+  require before.has_followed(course, track), 0 < track.size < 1 << 48
+  require after.is_after(before, course, track[track.size - 1].position, fix.position, track.size)
+  claim after.has_followed(course, track + [fix])
+
+  prove (track + [fix])[..track.size] == track
+  prove every end in 0..=track.size { (track + [fix])[..end] == track[..end] }
+}
+
+// When a move crosses the finish line the right way, if it does.
+pub fn finishing_time(course: Course, from: Point, to: Point, tick: Int) -> Duration? {
+  thousandths = try course.finish_crossing(from, to)
+  tick_length * (tick - 1) + tick_length * thousandths / 1000
+}
 
 pub fn Voyage.is_racing(self) -> Bool { @finished_after is none }
 
@@ -23,16 +82,15 @@ pub fn Voyage.buoys(self) -> Size { @roundings.count() }
 // Extends the track by the move that the boat made in a tick. The first tick is 1.
 pub fn Voyage.follow(edit self, course: Course, from: Point, to: Point, tick: Int) {
   require @finished_after is none
+  claim @is_after(old self, course, from, to, tick)
 
   had_every_buoy = @roundings.is_complete()
   @roundings.follow(course, from, to)
 
   // A move can cross both the last gate and the line, perhaps in the wrong order, so the buoys have
   // to count at both of its ends.
-  if had_every_buoy
-      and @roundings.is_complete()
-      and course.finish_crossing(from, to) is some(thousandths) {
-    @finished_after = tick_length * (tick - 1) + tick_length * thousandths / 1000
+  if had_every_buoy and @roundings.is_complete() {
+    @finished_after = finishing_time(course, from, to, tick)
   }
 }
 
@@ -42,6 +100,15 @@ pub fn Voyage.target(self, course: Course) -> Target {
 }
 
 pub fn Voyage.outcome(self, course: Course, position: Point, time_added: Duration) -> Outcome {
+  claim every track: List<Fix> {
+    every last_tick: Int {
+      if @has_followed(course, track)
+          and (track.size == last_tick + 1 or (track.size <= last_tick and not @is_racing())) {
+        has_earned(course, track, last_tick, result)
+      }
+    }
+  }
+
   claim if result is :finished(_) { @roundings.is_complete() }
   claim match result {
     :finished(time) =>

@@ -1,0 +1,45 @@
+// What a whole track has achieved, by the club's rules. Only claims use these.
+
+import ./course { Course, Crossing }
+import ./racer { Fix }
+import ./rounding { crossings, matched, pulled_tight }
+import ./standings { Outcome }
+import ./voyage { finishing_time }
+
+// All the gates that it goes through, in order.
+pub spec fn crossings_along(course: Course, track: [Fix]) -> [Crossing] {
+  if track.size < 2 { return [] }
+  (from, to) = (track[track.size - 2].position, track[track.size - 1].position)
+  crossings_along(course, track[..track.size - 1]) + crossings(course.gates, from, to)
+}
+
+// How many of the buoys are on the taut string, on their required sides and in order.
+pub spec fn buoys_rounded(course: Course, track: [Fix]) -> Int {
+  matched(course.route, pulled_tight(crossings_along(course, track)))
+}
+
+// When it finished, if its last move crosses the line with every buoy rounded at both of its ends.
+pub spec fn finish_of(course: Course, track: [Fix]) -> Duration? {
+  if not 2 <= track.size <= 1 << 48
+      or buoys_rounded(course, track[..track.size - 1]) != course.route.size
+      or buoys_rounded(course, track) != course.route.size {
+    return none
+  }
+
+  (from, to) = (track[track.size - 2].position, track[track.size - 1].position)
+  finishing_time(course, from, to, track.size - 1)
+}
+
+pub spec fn goes_on_after_finishing(course: Course, track: [Fix]) -> Bool {
+  any end in 0..track.size { finish_of(course, track[..end]) is not none }
+}
+
+// The track runs until the boat finishes or time runs out, and the outcome is what it has earned.
+pub spec fn has_earned(course: Course, track: [Fix], last_tick: Int, outcome: Outcome) -> Bool {
+  not goes_on_after_finishing(course, track) and match outcome {
+    :finished(time) => finish_of(course, track) == time.elapsed and track.size <= last_tick + 1
+    :unfinished(progress) => finish_of(course, track) is none
+      and track.size == last_tick + 1
+      and progress.buoys == buoys_rounded(course, track)
+  }
+}
