@@ -69,6 +69,7 @@ pub fn race(
 ) -> Report fails CrowdedStart {
   claim fails == racing.is_crowded(course, programs.size)
   claim if succeeds { result.is_scored_fairly(programs.size, settings.penalty) }
+  claim if succeeds { result.is_true_to_its_tracks(course, settings.time_limit) }
 
   racing.race(course, weather, programs, settings)
 }

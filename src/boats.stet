@@ -7,7 +7,8 @@ import ./hulls { Hulls }
 import ./judges { Hails, Situations }
 import ./marks { Chart, Marks }
 import ./panel { Register, full_scale }
-import ./rows { Lane, Lanes, choose, for_each_lane, nearby, survey_far, survey_near }
+import ./racer { Fix }
+import ./rows { Lane, Lanes, are_first, choose, for_each_lane, nearby, survey_far, survey_near }
 import ./shadows { Sails, Shade }
 import ./standings { Outcome }
 
@@ -28,10 +29,30 @@ pub fn Boats.new(
   heeds_hails: Bool,
   berth: fn(Lane) -> Point,
 ) -> Boats<n> {
+  proved require are_first(racing, racing.bit_width()) and racing.bit_width() <= n
+  claim result.is_ready(chart)
+  claim result.marks.racing == racing and result.marks.voyages.size == racing.bit_width()
+  claim every voyage in result.marks.voyages {
+    every start: Fix { voyage.has_followed(course, [start]) }
+  }
+
   var hulls = Hulls<n> {}
   heading = course.first_heading()
   for_each_lane(racing, lane => hulls.launch(lane, berth(lane), heading))
   Boats<n> { hulls, marks: Marks<n>(course, chart, hulls, racing), heeds_hails }
+}
+
+// Whether the marks have seen the hulls' last moves.
+pub spec fn Boats.is_ready(self, chart: Chart) -> Bool {
+  @marks.is_watching(chart) and @marks.x == @hulls.x and @marks.y == @hulls.y
+}
+
+pub spec fn are_unmoved<n>(rows: [Boats<n>], before: [Boats<n>]) -> Bool {
+  rows.size == before.size and every row, boats in rows {
+    identical(boats.marks, before[row].marks)
+      and boats.hulls.x == before[row].hulls.x
+      and boats.hulls.y == before[row].hulls.y
+  }
 }
 
 pub fn Boats.outcome(self, lane: Lane, course: Course, time_added: Duration) -> Outcome {

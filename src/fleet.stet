@@ -1,8 +1,10 @@
 // Sails one race, with 16 of its boats in each row.
 
+part proofs/fleet
+
 import cpu/simd512
-import ./boat { Helm }
-import ./boats { Boats }
+import ./boat { Boat, Helm }
+import ./boats { Boats, are_unmoved }
 import ./controller { Program }
 import ./course { Course }
 import ./crew { Crew }
@@ -11,10 +13,12 @@ import ./judges { Encounters, Hails, judge, within_hail }
 import ./marks { Chart }
 import ./panel { Register, show_readings }
 import ./racer { Fix }
-import ./rows { Lane, first_lanes, for_each_lane, lanes, lanes_where, only }
+import ./rows { Lane, first_lanes, for_each_lane, is_among, lanes, lanes_where, only }
 import ./shadows { Shade }
 import ./standings { Outcome }
+import ./tracks { has_earned }
 import ./umpire { Penalty, penalty_for }
+import ./voyage { Voyage, a_move_extends_a_track }
 import ./wind { Weather }
 
 pub type Fleet {
@@ -28,8 +32,13 @@ pub type Fleet {
 }
 
 pub fn Fleet.new(course: Course, weather: Weather, programs: [Program]) -> Fleet {
+  claim result.tracks.size == programs.size and result.is_at(course, 0)
+
   (chart, sky) = (Chart(course), Sky(weather, course.far_corner))
-  crews = programs.chunks(lanes).map(entries => Crew(entries))
+  crews = List.filled_by(programs.size.ceil_div(lanes), row => {
+    Crew(programs[row * lanes..min((row + 1) * lanes, programs.size)])
+  })
+
   rows = List.filled_by(crews.size, row => {
     racing = first_lanes(min(programs.size - row * lanes, lanes))
     var boats = Boats<lanes>(
@@ -43,12 +52,27 @@ pub fn Fleet.new(course: Course, weather: Weather, programs: [Program]) -> Fleet
     boats
   })
 
+  prove every row, boats in rows {
+    boats.is_ready(chart) and boats.marks.voyages.size == min(programs.size - row * lanes, lanes)
+  }
+
   tracks = List.filled_by(
     programs.size,
     boat => List.filled(1, Fix.of(rows[boat / lanes].hulls.boat(boat % lanes))),
   )
   encounters = List<Encounters<lanes>>.filled(rows.size * programs.size, [0; lanes])
-  Fleet { chart, sky, rows, crews, encounters, tracks }
+  fleet = Fleet { chart, sky, rows, crews, encounters, tracks }
+  prove fleet.has_every_boat()
+  prove every row, boats in fleet.rows {
+    every lane, voyage in boats.marks.voyages {
+      start = Fix.of(boats.hulls.boat(lane))
+      fleet.tracks[row * lanes + lane] == [start]
+        and voyage.has_followed(course, [start])
+        and voyage.is_racing()
+    }
+  }
+
+  fleet
 }
 
 // Tracks start with room for ten minutes, so that they're seldom moved. Unused room isn't touched.
@@ -56,11 +80,18 @@ const usual_ticks = 6000
 
 // Sails until every boat has finished, or until the last tick.
 pub simd fn Fleet.sail(edit self, course: Course, cycles: u16, last_tick: Int) {
+  proved require @is_at(course, 0) and 0 <= last_tick < 1 << 47
+  claim @tracks.size == old @tracks.size and @has_sailed(course, last_tick)
+
   simd512.enable()
   for edit track in @tracks { track.reserve_exact(min(last_tick, usual_ticks)) }
-  for tick in 1..=last_tick {
+  prove @tracks == old @tracks
+  for tick in 1..last_tick + 1 {
+    invariant @tracks.size == old @tracks.size and @is_at(course, tick - 1)
+
     if @rows.sum(boats => boats.marks.racing.count_ones()) <= 1 {
       if @rows.find_where(boats => boats.marks.racing != 0) is some(row) {
+        proof only_one_is_racing(@rows, row)
         @sail_alone(row, course, cycles, tick, last_tick)
       }
 
@@ -68,7 +99,12 @@ pub simd fn Fleet.sail(edit self, course: Course, cycles: u16, last_tick: Int) {
     }
 
     @sky.advance()
-    for row in 0..@rows.size { @move(row, course, cycles, tick) }
+    for row in 0..@rows.size {
+      invariant @tracks.size == old @tracks.size and @is_moving(course, row, tick)
+
+      @move(row, course, cycles, tick)
+    }
+
     @blow(tick)
     @watch(tick)
   }
@@ -84,15 +120,53 @@ simd fn Fleet.sail_alone(
   first_tick: Int,
   last_tick: Int,
 ) {
+  proved require @is_at(course, first_tick - 1) and 1 <= first_tick <= last_tick < 1 << 47
+  proved require is_alone(@rows, row)
+  claim @tracks.size == old @tracks.size and @has_sailed(course, last_tick)
+
   simd512.enable()
   lane: Lane = @rows[row].marks.racing.trailing_zeros()
-  var boat = @rows[row].hulls.boat(lane), panel = [u8(0); 256]
-  edit voyage = @rows[row].marks.voyages[lane]
-  edit crew = @crews[row]
-  edit track = @tracks[row * lanes + lane]
+  sail_on(
+    @rows[row].hulls.boat(lane),
+    edit @rows[row].marks.voyages[lane],
+    edit @tracks[row * lanes + lane],
+    edit @crews[row],
+    lane,
+    edit @sky,
+    course,
+    cycles,
+    first_tick,
+    last_tick,
+  )
+}
 
-  for tick in first_tick..=last_tick {
-    @sky.advance()
+inline fn sail_on(
+  start: Boat,
+  edit voyage: Voyage,
+  edit track: List<Fix>,
+  edit crew: Crew,
+  lane: Lane,
+  edit sky: Sky,
+  course: Course,
+  cycles: u16,
+  first_tick: Int,
+  last_tick: Int,
+) {
+  proved require voyage.is_racing() and voyage.has_followed(course, track)
+  proved require 1 <= first_tick <= last_tick < 1 << 47
+  proved require track.size == first_tick and track[track.size - 1].position == start.position
+  proved require lane < crew.size() and crew.account(lane).log.runs == track.size - 1
+  claim voyage.has_followed(course, track) and 1 <= track.size <= last_tick + 1
+  claim if voyage.is_racing() { track.size == last_tick + 1 }
+  claim has_only_run(crew, old crew, lane, track.size - 1)
+
+  var boat = start, panel = [u8(0); 256]
+  for tick in first_tick..last_tick + 1 {
+    invariant voyage.is_racing() and voyage.has_followed(course, track)
+    invariant track.size == tick and track[tick - 1].position == boat.position
+    invariant has_only_run(crew, old crew, lane, tick - 1)
+
+    sky.advance()
     show_readings(edit panel, boat, voyage.target(course), none, tick)
     for address in Register.vane.address..=Register.clock.address {
       crew.cell(lane, address) = panel[address]
@@ -102,16 +176,22 @@ simd fn Fleet.sail_alone(
     rudder = i8.wrap(crew.cell(lane, Register.rudder.address))
     from = boat.position
     boat.sail(Helm { rudder, winch: crew.cell(lane, Register.winch.address) }, course.far_corner)
+    spec earlier = voyage
     voyage.follow(course, from, boat.position, tick)
+    proof a_move_extends_a_track(earlier, voyage, course, track, Fix.of(boat))
     track.push(Fix.of(boat))
     if not voyage.is_racing() { return }
 
-    boat.feel(@sky.at_point(boat.position))
+    boat.feel(sky.at_point(boat.position))
   }
 }
 
 // Runs a row's controllers, and then moves its boats.
 simd fn Fleet.move(edit self, row: Size, course: Course, cycles: u16, tick: Int) {
+  proved require row < @rows.size and @is_moving(course, row, tick) and 1 <= tick < 1 << 47
+  claim @tracks.size == old @tracks.size and @is_moving(course, row + 1, tick)
+
+  spec before = old self
   simd512.enable()
   edit boats = @rows[row]
   edit crew = @crews[row]
@@ -125,12 +205,44 @@ simd fn Fleet.move(edit self, row: Size, course: Course, cycles: u16, tick: Int)
   boats.sails.trim(boats.hulls)
   boats.marks.follow(course, @chart, boats.hulls, tick)
 
-  edit tracks = @tracks[row * lanes..]
-  for_each_lane(racing, lane => tracks[lane].push(Fix.of(boats.hulls.boat(lane))))
+  edit tracks = @tracks
+  for_each_lane(racing, lane => {
+    invariant tracks.size == before.tracks.size and every boat, track in tracks {
+      k = boat - row * lanes
+      if 0 <= k < min(lane, lanes) and is_among(k, racing) {
+        track == before.tracks[boat] + [Fix.of(boats.hulls.boat(k))]
+      } else {
+        track == before.tracks[boat]
+      }
+    }
+
+    tracks[row * lanes + lane].push(Fix.of(boats.hulls.boat(lane)))
+  })
+
+  prove every lane, voyage in boats.marks.voyages {
+    if is_among(lane, racing) { voyage.has_followed(course, tracks[row * lanes + lane]) }
+  } by {
+    a_move_extends_a_track(
+      before.rows[row].marks.voyages[lane],
+      voyage,
+      course,
+      before.tracks[row * lanes + lane],
+      Fix.of(boats.hulls.boat(lane)),
+    )
+  }
+
+  prove @row_is_at(course, row, tick)
+  prove every other in 0..@rows.size {
+    if other != row {
+      @row_is_at(course, other, if other < row { tick } else { tick - 1 })
+    }
+  }
 }
 
 // Gives each boat its wind, less the deepest shadow that it's in.
 simd fn Fleet.blow(edit self, tick: Int) {
+  claim are_unmoved<lanes>(@rows, old @rows)
+
   simd512.enable()
   for row in 0..@rows.size {
     boats = @rows[row]
@@ -154,6 +266,8 @@ simd fn Fleet.blow(edit self, tick: Int) {
 
 // Each pair is judged twice, once from each boat's side, so that no result has to change lanes.
 simd fn Fleet.watch(edit self, tick: Int) {
+  claim are_unmoved<lanes>(@rows, old @rows)
+
   simd512.enable()
   earlier = @penalties.size
   edit penalties = @penalties
@@ -200,6 +314,11 @@ simd fn Fleet.watch(edit self, tick: Int) {
 }
 
 pub fn Fleet.outcome(self, boat: Size, course: Course, time_added: Duration) -> Outcome {
+  claim if result is :finished(time) { time.corrected == time.elapsed + time_added }
+  claim every last_tick: Int {
+    if @has_sailed(course, last_tick) { has_earned(course, @tracks[boat], last_tick, result) }
+  }
+
   fix = @tracks[boat].last() else panic("a track starts at its berth")
   @rows[boat / lanes].marks.voyages[boat % lanes].outcome(course, fix.position, time_added)
 }

@@ -1,7 +1,7 @@
 // Up to 32 races of a series, sailed together. Each race is a lane, and each entry has a row.
 
 import cpu/simd512
-import ./boats { Boats }
+import ./boats { Boats, are_unmoved }
 import ./course { Course }
 import ./gusts { Skies }
 import ./judges { Encounters, Hails, judge, within_hail }
@@ -32,6 +32,8 @@ pub fn Heat.new(
   first: Size,
   races: Size,
 ) -> Heat {
+  claim result.is_ready(chart, routines.size)
+
   entries = routines.size
   skies = Skies(Weather { ..weather, seed: weather.seed +% u64(first) }, course.far_corner)
   racing = first_lanes(min(races, heat_size))
@@ -51,6 +53,10 @@ pub fn Heat.new(
     encounters: List.filled(entries * (entries - 1) / 2, [0; heat_size]),
     fouls: List.filled(entries, [0; heat_size]),
   }
+}
+
+pub spec fn Heat.is_ready(self, chart: Chart, entries: Int) -> Bool {
+  @rows.size == entries and every boats in @rows { boats.is_ready(chart) }
 }
 
 // The races in which an entry is still on the water.
@@ -79,10 +85,25 @@ pub simd fn Heat.sail(
   half: Half,
   tick: Int,
 ) {
+  proved require chart.is_of(course) and @is_ready(chart, squads.size)
+
+  // Each boat's move reaches its voyage, and no boat comes back once it has finished.
+  claim @is_ready(chart, squads.size)
+  claim every entry, boats in @rows { has_moved(boats, (old @rows)[entry], course, tick) }
+
   simd512.enable()
   if @rows.all(boats => boats.marks.racing == 0) { return }
 
   for entry, edit boats in @rows {
+    invariant every at, one in @rows {
+      one.is_ready(chart)
+        and if at < entry {
+          has_moved(one, (old @rows)[at], course, tick)
+        } else {
+          identical(one, (old @rows)[at])
+        }
+    }
+
     if boats.marks.racing == 0 { continue }
 
     rudders = squads[entry].read(Register.rudder.address, half)
@@ -92,9 +113,12 @@ pub simd fn Heat.sail(
     (boats.shade, boats.hails) = (Shade<heat_size>(), Hails<heat_size>())
   }
 
+  spec moved = @rows
   @skies.advance()
   @cast_shadows()
   for edit boats in @rows {
+    invariant are_unmoved<heat_size>(@rows, moved)
+
     racing = boats.marks.racing
     if racing == 0 { continue }
 
@@ -105,7 +129,19 @@ pub simd fn Heat.sail(
   @watch()
 }
 
+spec fn has_moved(
+  boats: Boats<heat_size>,
+  before: Boats<heat_size>,
+  course: Course,
+  tick: Int,
+) -> Bool {
+  boats.marks.racing & ~before.marks.racing == 0
+    and boats.marks.has_told(before.marks, before.marks.racing, course, boats.hulls, tick)
+}
+
 simd fn Heat.cast_shadows(edit self) {
+  claim are_unmoved<heat_size>(@rows, old @rows)
+
   simd512.enable()
   for second in 1..@rows.size {
     if @rows[second].marks.racing == 0 { continue }
@@ -124,6 +160,8 @@ simd fn Heat.cast_shadows(edit self) {
 }
 
 simd fn Heat.watch(edit self) {
+  claim are_unmoved<heat_size>(@rows, old @rows)
+
   simd512.enable()
   edit fouls = @fouls
   for second in 1..@rows.size {

@@ -4,29 +4,38 @@
 // So the rows only watch which side of each line their boats are on, and leave the rest to a
 // Voyage.
 
+part proofs/marks
+
 import cpu/simd512
 import ./course { Course }
 import ./geometry { Point, Vector }
 import ./hulls { Hulls }
-import ./rows { Lane, Lanes, Millimeters, for_each_lane, lanes_where }
+import ./racer { Fix }
+import ./rounding { crossings, left_of }
+import ./rows { Lane, Lanes, Millimeters, are_first, for_each_lane, is_among, lanes_where }
 import ./voyage { Voyage }
 
-// A point is on a line's left if `x * along_x + y * along_y > limit`. Those are whole numbers of
-// under 2^48, so an F64 holds them exactly.
-data Divide { along_x: F64, along_y: F64, limit: F64 }
+// The line of a gate or of the finish.
+data Divide { along_x: i32, along_y: i32, limit: Int }
 
 fn Divide.new(origin: Point, direction: Vector) -> Divide {
   Divide {
-    along_x: F64(-direction.y),
-    along_y: F64(direction.x),
-    limit: F64(direction.cross(Vector { x: origin.x, y: origin.y })),
+    along_x: i32(-direction.y),
+    along_y: i32(direction.x),
+    limit: direction.cross(Vector { x: origin.x, y: origin.y }),
   }
+}
+
+inline fn Divide.has_on_left(self, x: Millimeters, y: Millimeters) -> Bool {
+  Int(x) * @along_x + Int(y) * @along_y > @limit
 }
 
 // What all the rows in a race need to know about its course.
 pub type Chart { divides: List<Divide>, zones: List<i32> }
 
 pub fn Chart.new(course: Course) -> Chart {
+  claim result.is_of(course)
+
   var divides = course.gates.map(gate => Divide(gate.origin, gate.outward))
   finish = course.finish.from.to(course.finish.to)
   side = course.last_leg_side()
@@ -55,11 +64,18 @@ pub type Marks<n> {
   on_left: List<Lanes>,  // for each divide
 
   // Where the boats were at the end of the last tick.
-  x: [Millimeters; n],
-  y: [Millimeters; n],
+  pub readonly x: [Millimeters; n],
+  pub readonly y: [Millimeters; n],
 }
 
 pub fn Marks.new(course: Course, chart: Chart, hulls: Hulls<n>, racing: Lanes) -> Marks<n> {
+  proved require are_first(racing, racing.bit_width()) and racing.bit_width() <= n
+  claim result.is_watching(chart) and result.x == hulls.x and result.y == hulls.y
+  claim result.racing == racing and result.voyages.size == racing.bit_width()
+  claim every voyage in result.voyages {
+    every start: Fix { voyage.has_followed(course, [start]) }
+  }
+
   var marks = Marks<n> {
     racing,
     voyages: List.filled(racing.bit_width(), Voyage(course)),
@@ -75,18 +91,52 @@ pub fn Marks.new(course: Course, chart: Chart, hulls: Hulls<n>, racing: Lanes) -
 
 // Extends each track to where its boat is now.
 pub inline fn Marks.follow(edit self, course: Course, chart: Chart, hulls: Hulls<n>, tick: Int) {
+  proved require chart.is_of(course) and @is_watching(chart)
+
+  // Each voyage is as if it had been told of its boat's move, even if the move crossed no line.
+  spec before = old self
+  claim @is_watching(chart) and @x == hulls.x and @y == hulls.y
+  claim @voyages.size == before.voyages.size and @racing & ~before.racing == 0
+  claim @has_told(before, before.racing, course, hulls, tick)
+
   crossed = @change_sides(chart, hulls) & @racing
+  prove every lane in 0..@voyages.size {
+    if is_among(lane, @racing) and not is_among(lane, crossed) {
+      @voyages[lane].is_after(@voyages[lane], course, @position(lane), hulls.position(lane), tick)
+    }
+  } by {
+    a_quiet_move_changes_nothing(
+      @voyages[lane],
+      course,
+      chart,
+      @position(lane),
+      hulls.position(lane),
+      tick,
+    )
+  }
+
   if crossed != 0 { @follow_closely(crossed, course, chart, hulls, tick) }
   (@x, @y) = (hulls.x, hulls.y)
 }
 
 // Returns the boats that have crossed any line.
 simd fn Marks.change_sides(edit self, chart: Chart, hulls: Hulls<n>) -> Lanes {
+  proved require @on_left.size == chart.divides.size
+  claim are_sides(@on_left, chart, hulls.x, hulls.y)
+  claim every at, sides in @on_left { (sides ^ (old @on_left)[at]) & ~result == 0 }
+
   simd512.enable()
-  var x = [0.0; n], y = [0.0; n], crossed: Lanes = 0
-  for k in 0..n { (x[k], y[k]) = (F64(hulls.x[k]), F64(hulls.y[k])) }
+  var crossed: Lanes = 0
   for at, line in chart.divides {
-    on_left = lanes_where<n>(k => x[k].mul_add(line.along_x, y[k] * line.along_y) > line.limit)
+    invariant every done in 0..at {
+      (@on_left[done] ^ (old @on_left)[done]) & ~crossed == 0 and every k in 0..n {
+        is_among(k, @on_left[done]) == chart.divides[done].has_on_left(hulls.x[k], hulls.y[k])
+      }
+    }
+
+    invariant every later in at..@on_left.size { @on_left[later] == (old @on_left)[later] }
+
+    on_left = lanes_where<n>(k => line.has_on_left(hulls.x[k], hulls.y[k]))
     crossed |= on_left ^ replace(edit @on_left[at], on_left)
   }
 
@@ -101,12 +151,31 @@ fn Marks.follow_closely(
   hulls: Hulls<n>,
   tick: Int,
 ) {
+  proved require @knows_who_is_racing() and crossed & ~@racing == 0
+
+  spec before = old self
+  claim @knows_who_is_racing() and @voyages.size == before.voyages.size
+  claim @racing & ~before.racing == 0
+  claim @has_told(before, crossed, course, hulls, tick)
+
   for_each_lane(crossed, lane => {
-    @voyages[lane].follow(course, Point { x: @x[lane], y: @y[lane] }, hulls.position(lane), tick)
+    invariant @knows_who_is_racing() and @voyages.size == before.voyages.size
+    invariant @racing & ~before.racing == 0
+    invariant every k, voyage in @voyages {
+      if is_among(k, crossed) and k < lane {
+        voyage.is_after(before.voyages[k], course, before.position(k), hulls.position(k), tick)
+      } else {
+        identical(voyage, before.voyages[k])
+      }
+    }
+
+    @voyages[lane].follow(course, @position(lane), hulls.position(lane), tick)
     @aim(lane, course, chart)
     if not @voyages[lane].is_racing() { @racing &= ~rows.only(lane) }
   })
 }
+
+pub fn Marks.position(self, lane: Lane) -> Point { Point { x: @x[lane], y: @y[lane] } }
 
 fn Marks.aim(edit self, lane: Lane, course: Course, chart: Chart) {
   target = @voyages[lane].target(course)

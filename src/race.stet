@@ -60,6 +60,7 @@ pub fn race(
 ) -> Report fails CrowdedStart {
   claim fails == is_crowded(course, programs.size)
   claim if succeeds { result.is_scored_fairly(programs.size, settings.penalty) }
+  claim if succeeds { result.is_true_to_its_tracks(course, settings.time_limit) }
 
   // Fusing a program takes as long as running it plainly for 50 ticks.
   if settings.time_limit < 5s and programs.size <= lanes {
@@ -73,6 +74,7 @@ fn race_in_rows(course: Course, weather: Weather, programs: [Program], settings:
     fails CrowdedStart {
   claim fails == is_crowded(course, programs.size)
   claim if succeeds { result.is_scored_fairly(programs.size, settings.penalty) }
+  claim if succeeds { result.is_true_to_its_tracks(course, settings.time_limit) }
 
   check_room(course, programs.size)
   var fleet = Fleet(course, weather, programs)

@@ -20,8 +20,18 @@ pub type Lane = Int where 0 <= it < heat_size
 pub type Lanes = u32
 
 pub inline fn only(lane: Lane) -> Lanes { u32(1) << lane }
-pub fn first_lanes(count: Size) -> Lanes { u32((1 << count) - 1) }
 pub inline fn is_among(lane: Lane, set: Lanes) -> Bool { (set >> lane) & 1 != 0 }
+
+pub fn first_lanes(count: Size) -> Lanes {
+  require count <= heat_size
+  claim are_first(result, count) and result.bit_width() == count
+
+  u32((1 << count) - 1)
+}
+
+pub spec fn are_first(set: Lanes, count: Int) -> Bool {
+  every lane: Lane { is_among(lane, set) == (lane < count) }
+}
 
 pub inline fn lanes_where<n>(is_in: fn(Lane) -> Bool) -> Lanes {
   var set: Lanes = 0

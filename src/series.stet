@@ -110,6 +110,9 @@ fn Flight.sail(
   }
 
   for tick in 1..=settings.time_limit / tick_length {
+    invariant squads.size == routines.size
+    invariant every one in heats { one.is_ready(chart, routines.size) }
+
     for half, one in heats { one.show_readings(edit squads, half, tick) }
 
     var is_over = true

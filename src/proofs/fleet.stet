@@ -1,0 +1,78 @@
+// What ties a fleet's voyages and controllers to its tracks.
+
+part of fleet
+
+// Each boat has a lane, a voyage, a controller and a track.
+spec fn Fleet.has_every_boat(self) -> Bool {
+  @rows.size == (@tracks.size + lanes - 1) / lanes
+    and @crews.size == @rows.size
+    and every row, boats in @rows {
+      boats.marks.voyages.size == min(@tracks.size - row * lanes, lanes)
+        and @crews[row].size() == boats.marks.voyages.size
+    }
+}
+
+// A boat has made one move in each tick until it finished. Its voyage has followed them all, and
+// its controller has had one run for each.
+spec fn Fleet.boat_is_at(self, course: Course, row: Int, lane: Int, tick: Int) -> Bool {
+  require @has_every_boat(), 0 <= row < @rows.size, 0 <= lane < @crews[row].size()
+
+  (voyage, track) = (@rows[row].marks.voyages[lane], @tracks[row * lanes + lane])
+  voyage.has_followed(course, track)
+    and @crews[row].account(lane).log.runs == track.size - 1
+    and if voyage.is_racing() { track.size == tick + 1 } else { 1 <= track.size <= tick + 1 }
+}
+
+spec fn Fleet.row_is_at(self, course: Course, row: Int, tick: Int) -> Bool {
+  require @has_every_boat(), 0 <= row < @rows.size
+
+  @rows[row].is_ready(@chart) and every lane, voyage in @rows[row].marks.voyages {
+    @boat_is_at(course, row, lane, tick)
+      and if voyage.is_racing() {
+        @tracks[row * lanes + lane][tick].position == @rows[row].marks.position(lane)
+      }
+  }
+}
+
+// The first rows have moved in this tick, and the rest have yet to.
+spec fn Fleet.is_moving(self, course: Course, moved: Int, tick: Int) -> Bool {
+  @chart.is_of(course) and @has_every_boat() and every row in 0..@rows.size {
+    @row_is_at(course, row, if row < moved { tick } else { tick - 1 })
+  }
+}
+
+pub spec fn Fleet.is_at(self, course: Course, tick: Int) -> Bool {
+  @is_moving(course, @rows.size, tick)
+}
+
+pub spec fn Fleet.has_sailed(self, course: Course, last_tick: Int) -> Bool {
+  @has_every_boat() and every row, boats in @rows {
+    every lane in 0..boats.marks.voyages.size { @boat_is_at(course, row, lane, last_tick) }
+  }
+}
+
+// Only one boat is racing, and it's in this row.
+spec fn is_alone(rows: [Boats<lanes>], row: Int) -> Bool {
+  0 <= row < rows.size and rows[row].marks.racing != 0 and every other, boats in rows {
+    every lane: Lane {
+      is_among(lane, boats.marks.racing)
+        == (other == row and lane == boats.marks.racing.trailing_zeros())
+    }
+  }
+}
+
+proof fn only_one_is_racing(rows: [Boats<lanes>], row: Int) {
+  require rows.sum(boats => boats.marks.racing.count_ones()) <= 1
+  require 0 <= row < rows.size, rows[row].marks.racing != 0
+  claim is_alone(rows, row)
+
+  prove rows[row].marks.racing.count_ones() == 1
+  prove every other, boats in rows { other == row or boats.marks.racing.count_ones() == 0 }
+}
+
+// One controller has now had this many runs, and the others have had no more.
+spec fn has_only_run(crew: Crew, before: Crew, lane: Int, runs: Int) -> Bool {
+  crew.size() == before.size() and every k in 0..crew.size() {
+    crew.account(k).log.runs == if k == lane { runs } else { before.account(k).log.runs }
+  }
+}
