@@ -313,6 +313,12 @@ simd fn Fleet.watch(edit self, tick: Int) {
   }
 }
 
+pub spec fn Fleet.has_had_a_run_for_each_move(self) -> Bool {
+  @has_every_boat() and every boat, track in @tracks {
+    @crews[boat / lanes].account(boat % lanes).log.runs == track.size - 1
+  }
+}
+
 pub fn Fleet.outcome(self, boat: Size, course: Course, time_added: Duration) -> Outcome {
   claim if result is :finished(time) { time.corrected == time.elapsed + time_added }
   claim every last_tick: Int {

@@ -8,7 +8,7 @@ import ./judges { Encounters, Hails, judge, within_hail }
 import ./marks { Chart }
 import ./panel { Register }
 import ./routine { Routine }
-import ./rows { Lane, Lanes, first_lanes, heat_size, lanes_where }
+import ./rows { Lane, Lanes, first_lanes, heat_size, is_among, lanes_where }
 import ./shadows { Shade }
 import ./squad { Half, Squad }
 import ./standings { Outcome }
@@ -17,7 +17,7 @@ import ./wind { Weather }
 pub type Heat {
   pub readonly races: Size,
   skies: Skies,
-  rows: List<Boats<heat_size>>,
+  pub readonly rows: List<Boats<heat_size>>,
   encounters: List<Encounters<heat_size>>,  // for the pairs (0, 1), (0, 2), (1, 2) and so on
   fouls: List<[Int; heat_size]>,
 }
@@ -59,11 +59,22 @@ pub spec fn Heat.is_ready(self, chart: Chart, entries: Int) -> Bool {
   @rows.size == entries and every boats in @rows { boats.is_ready(chart) }
 }
 
+// Each of its boats that's still racing has a controller that has had this many runs.
+pub spec fn Heat.has_had_runs(self, squads: [Squad], half: Int, runs: Int) -> Bool {
+  @rows.size == squads.size and every entry, boats in @rows {
+    every lane: Lane {
+      if is_among(lane, boats.marks.racing) { squads[entry].runs(half * heat_size + lane) == runs }
+    }
+  }
+}
+
 // The races in which an entry is still on the water.
 pub fn Heat.racing(self, entry: Size) -> Lanes { @rows[entry].marks.racing }
 
 // Writes each entry's instruments to this heat's half of its squad.
 pub simd fn Heat.show_readings(self, edit squads: [Squad], half: Half, tick: Int) {
+  claim every entry, one in squads { one.is_only_written_since((old squads)[entry]) }
+
   simd512.enable()
   for entry, boats in @rows {
     if boats.marks.racing == 0 { continue }
@@ -86,6 +97,9 @@ pub simd fn Heat.sail(
   tick: Int,
 ) {
   proved require chart.is_of(course) and @is_ready(chart, squads.size)
+
+  // No boat moves unless its controller has had exactly one run in each tick so far.
+  proved require @has_had_runs(squads, half, tick)
 
   // Each boat's move reaches its voyage, and no boat comes back once it has finished.
   claim @is_ready(chart, squads.size)
@@ -200,6 +214,13 @@ pub fn Heat.penalties(self, race: Lane, entry: Size) -> Int { @fouls[entry][race
 
 // Returns each entry's outcome in one race.
 pub fn Heat.outcomes(self, race: Lane, course: Course, penalty: Duration) -> List<Outcome> {
+  claim result.size == @rows.size
+  claim every entry, outcome in result {
+    if outcome is :finished(time) {
+      time.corrected == time.elapsed + penalty * @penalties(race, entry)
+    }
+  }
+
   List.filled_by(@rows.size, entry => {
     @rows[entry].outcome(race, course, penalty * @penalties(race, entry))
   })

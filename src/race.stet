@@ -1,7 +1,8 @@
 // Runs a fleet around a course, with boats, wind and umpire advancing together.
 
-import ./controller { Program }
+import ./controller { Controller, Program }
 import ./course { Course }
+import ./crew { Crew }
 import ./fleet { Fleet }
 import ./plain
 import ./racer { Fix }
@@ -61,6 +62,11 @@ pub fn race(
   claim fails == is_crowded(course, programs.size)
   claim if succeeds { result.is_scored_fairly(programs.size, settings.penalty) }
   claim if succeeds { result.is_true_to_its_tracks(course, settings.time_limit) }
+
+  // Every run of a controller is given the same cycles, and each boat has had one for each move.
+  claim before Controller.run(_, _, cycles) { cycles == settings.cycles_per_tick }
+  claim before Crew.run(_, _, cycles) { cycles == settings.cycles_per_tick }
+  claim before Fleet.outcome(fleet, _, _, _) { fleet.has_had_a_run_for_each_move() }
 
   // Fusing a program takes as long as running it plainly for 50 ticks.
   if settings.time_limit < 5s and programs.size <= lanes {

@@ -1,5 +1,6 @@
 // One entry in one race: its boat, its controller and its way around the course.
 
+import ./account { Log }
 import ./boat { Boat, Helm }
 import ./controller { Controller, Program }
 import ./course { Course }
@@ -20,10 +21,11 @@ pub type Racer {
   pub track: List<Fix> = [],
   pub readonly voyage: Voyage,
   controller: Controller = Controller(),
+  pub readonly log: ProofOnly<Log> = proof_only(Log {}),  // Only its runs are counted.
 }
 
 pub fn Racer.new(course: Course, berth: Point, wind: Vector) -> Racer {
-  claim result.is_racing() and result.track.is_empty()
+  claim result.is_racing() and result.track.is_empty() and result.log.runs == 0
   claim every start: Fix { result.voyage.has_followed(course, [start]) }
 
   var boat = Boat(berth, course.first_heading())
@@ -31,9 +33,11 @@ pub fn Racer.new(course: Course, berth: Point, wind: Vector) -> Racer {
   Racer { boat, voyage: Voyage(course) }
 }
 
-// Its voyage has followed its track, which runs up to this tick unless it has finished.
+// Its voyage has followed its track, which runs up to this tick unless it has finished. Its
+// controller has had one run for each move.
 pub spec fn Racer.is_at(self, course: Course, tick: Int) -> Bool {
   @voyage.has_followed(course, @track)
+    and @log.runs == @track.size - 1
     and @track.last()?.position == @boat.position
     and if @is_racing() { @track.size == tick + 1 } else { @track.size <= tick + 1 }
 }
@@ -50,12 +54,13 @@ pub fn Racer.sail(
   tick: Int,
 ) {
   require @is_racing()
-  claim Controller.run.calls.size == 1
+  claim Controller.run.calls.size == 1 and @log.runs == old @log.runs + 1
   claim before Controller.run(_, _, given) { given == cycles }
   claim @voyage.is_after(old @voyage, course, old @boat.position, @boat.position, tick)
 
   show_readings(edit @controller.memory, @boat, @voyage.target(course), hail, tick)
   @controller.run(program, cycles)
+  @log = proof_only(Log { runs: @log.runs + 1 })
 
   from = @boat.position
   @boat.sail(read_order(@controller.memory), course.far_corner)

@@ -7,7 +7,7 @@ import ./heat { Heat }
 import ./marks { Chart }
 import ./race { CrowdedStart, Settings, check_room, race }
 import ./routine { Routine }
-import ./rows { heat_size, lanes }
+import ./rows { Lane, heat_size, is_among, lanes }
 import ./squad { Squad, squad_size }
 import ./standings { Standing, finishing_order }
 import ./voyage { tick_length }
@@ -103,22 +103,41 @@ fn Flight.sail(
   routines: [Routine],
   settings: Settings,
 ) -> List<Score> {
+  require @races <= squad_size
+
+  // Each race is sailed and scored by the settings.
+  claim before Squad.run(_, _, _, cycles) { cycles == settings.cycles_per_tick }
+  claim before Heat.outcomes(_, _, _, penalty) { penalty == settings.penalty }
+
   chart = Chart(course)
   var squads = routines.map(routine => Squad(routine)), heats = List<Heat>()
   for done in 0..@races by heat_size {
     heats.push(Heat(course, chart, weather, routines, @first + done, @races - done))
   }
 
-  for tick in 1..=settings.time_limit / tick_length {
-    invariant squads.size == routines.size
-    invariant every one in heats { one.is_ready(chart, routines.size) }
+  for tick in 1..settings.time_limit / tick_length + 1 {
+    invariant squads.size == routines.size and heats.size <= 2
+    invariant every entry, crew in squads { crew.is_ready_for(routines[entry]) }
+    invariant every half, one in heats {
+      one.is_ready(chart, routines.size) and one.has_had_runs(squads, half, tick - 1)
+    }
 
     for half, one in heats { one.show_readings(edit squads, half, tick) }
 
     var is_over = true
     for entry, edit crew in squads {
-      var racing: u64 = 0
-      for half, one in heats { racing |= u64(one.racing(entry)) << (half * heat_size) }
+      invariant every at, one in squads { one.is_ready_for(routines[at]) }
+      invariant every half, one in heats {
+        every at in 0..squads.size {
+          every lane: Lane {
+            if is_among(lane, one.racing(at)) {
+              squads[at].runs(half * heat_size + lane) == if at < entry { tick } else { tick - 1 }
+            }
+          }
+        }
+      }
+
+      racing = still_racing(heats, entry)
       if racing == 0 { continue }
 
       crew.run(routines[entry], racing, settings.cycles_per_tick)
@@ -126,7 +145,13 @@ fn Flight.sail(
     }
 
     if is_over { break }
-    for half, edit one in heats { one.sail(course, chart, squads, half, tick) }
+    for half, edit one in heats {
+      invariant every at, other in heats {
+        other.is_ready(chart, routines.size) and other.has_had_runs(squads, at, tick)
+      }
+
+      one.sail(course, chart, squads, half, tick)
+    }
   }
 
   var scores = List.filled(routines.size, Score {})
@@ -139,4 +164,18 @@ fn Flight.sail(
   }
 
   scores
+}
+
+// The lanes of an entry's squad whose boats are on the water.
+inline fn still_racing(heats: [Heat], entry: Size) -> u64 {
+  proved require heats.size <= 2 and every one in heats { entry < one.rows.size }
+  claim every half, one in heats {
+    every lane: Lane {
+      squad.has(result, half * heat_size + lane) == is_among(lane, one.racing(entry))
+    }
+  }
+
+  var racing: u64 = 0
+  for half, one in heats { racing |= u64(one.racing(entry)) << (half * heat_size) }
+  racing
 }

@@ -50,6 +50,13 @@ pub spec fn Squad.account(self, routine: Routine, lane: Int) -> Account {
   }
 }
 
+pub spec fn Squad.runs(self, lane: Int) -> Int { @logs.get(lane)?.runs else 0 }
+
+// Nothing but its memory has changed.
+pub spec fn Squad.is_only_written_since(self, before: Squad) -> Bool {
+  identical(self, Squad { ..before, memory: @memory })
+}
+
 pub fn Squad.new(routine: Routine) -> Squad {
   claim result.is_ready_for(routine)
   claim every k in 0..squad_size {
@@ -292,7 +299,7 @@ inline fn disperse(edit gathered: [u64], leaving: u64, targets: Bytes) -> Size {
   earliest
 }
 
-inline fn has(set: u64, lane: Int) -> Bool {
+pub inline fn has(set: u64, lane: Int) -> Bool {
   require 0 <= lane < squad_size
 
   (set >> lane) & 1 != 0
