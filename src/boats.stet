@@ -47,6 +47,10 @@ pub spec fn Boats.is_ready(self, chart: Chart) -> Bool {
   @marks.is_watching(chart) and @marks.x == @hulls.x and @marks.y == @hulls.y
 }
 
+pub spec fn are_sighted<n>(rows: [Boats<n>]) -> Bool {
+  every boats in rows { boats.marks.racing == 0 or boats.situations.has_sighted() }
+}
+
 pub spec fn are_unmoved<n>(rows: [Boats<n>], before: [Boats<n>]) -> Bool {
   rows.size == before.size and every row, boats in rows {
     identical(boats.marks, before[row].marks)

@@ -4,7 +4,7 @@ part proofs/fleet
 
 import cpu/simd512
 import ./boat { Boat, Helm }
-import ./boats { Boats, are_unmoved }
+import ./boats { Boats, are_sighted, are_unmoved }
 import ./controller { Program }
 import ./course { Course }
 import ./crew { Crew }
@@ -241,7 +241,7 @@ simd fn Fleet.move(edit self, row: Size, course: Course, cycles: u16, tick: Int)
 
 // Gives each boat its wind, less the deepest shadow that it's in.
 simd fn Fleet.blow(edit self, tick: Int) {
-  claim are_unmoved<lanes>(@rows, old @rows)
+  claim are_unmoved<lanes>(@rows, old @rows) and are_sighted<lanes>(@rows)
 
   simd512.enable()
   for row in 0..@rows.size {
@@ -266,25 +266,30 @@ simd fn Fleet.blow(edit self, tick: Int) {
 
 // Each pair is judged twice, once from each boat's side, so that no result has to change lanes.
 simd fn Fleet.watch(edit self, tick: Int) {
+  proved require are_sighted<lanes>(@rows)
   claim are_unmoved<lanes>(@rows, old @rows)
 
   simd512.enable()
   earlier = @penalties.size
   edit penalties = @penalties
   for row in 0..@rows.size {
+    invariant are_sighted<lanes>(@rows)
+
     boats = @rows[row]
     if boats.marks.racing == 0 { continue }
 
     var hails = Hails<lanes>()
     for other_row, others in @rows {
       edit pairs = @encounters[row * @tracks.size + other_row * lanes..]
-      for_each_lane(others.marks.racing, other => {
+      for other in 0..lanes {
+        if not is_among(other, others.marks.racing) { continue }
+
         offsets = boats.hulls.offsets(others.hulls, _ => other)
         near = within_hail(offsets)
           & boats.marks.racing
           & ~(if row == other_row { only(other) } else { 0 })
         edit encounters = pairs[other]
-        if near | lanes_where<lanes>(k => encounters[k] != 0) == 0 { return }
+        if near | lanes_where<lanes>(k => encounters[k] != 0) == 0 { continue }
 
         judge(
           edit encounters,
@@ -300,7 +305,7 @@ simd fn Fleet.watch(edit self, tick: Int) {
         )
 
         hails.hail_own(encounters, offsets)
-      })
+      }
     }
 
     @rows[row].hails = hails

@@ -1,7 +1,7 @@
 // Up to 32 races of a series, sailed together. Each race is a lane, and each entry has a row.
 
 import cpu/simd512
-import ./boats { Boats, are_unmoved }
+import ./boats { Boats, are_sighted, are_unmoved }
 import ./course { Course }
 import ./gusts { Skies }
 import ./judges { Encounters, Hails, judge, within_hail }
@@ -130,8 +130,8 @@ pub simd fn Heat.sail(
   spec moved = @rows
   @skies.advance()
   @cast_shadows()
-  for edit boats in @rows {
-    invariant are_unmoved<heat_size>(@rows, moved)
+  for entry, edit boats in @rows {
+    invariant are_unmoved<heat_size>(@rows, moved) and are_sighted<heat_size>(@rows[..entry])
 
     racing = boats.marks.racing
     if racing == 0 { continue }
@@ -174,6 +174,7 @@ simd fn Heat.cast_shadows(edit self) {
 }
 
 simd fn Heat.watch(edit self) {
+  proved require are_sighted<heat_size>(@rows)
   claim are_unmoved<heat_size>(@rows, old @rows)
 
   simd512.enable()

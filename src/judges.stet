@@ -1,14 +1,17 @@
 // The umpire's work for a row of pairs of boats at once. Each pair is judged from one boat's side,
 // which is called its own, and gets exactly the rulings that an Umpire would give.
 
+part proofs/judges
+
 import cpu/simd512
 import ./geometry { unit }
 import ./hulls { Hulls }
 import ./marks { Targets }
 import ./rows {
   Lane, Lanes, Millimeters, Pair, choose, dot, for_each_lane, is_among, lanes_where, nearby, pair,
+  x_of, y_of,
 }
-import ./rules { Rule, Ruling, boat_length, tacking_ticks }
+import ./rules { Rule, Ruling, View, along, boat_length, club_ruling, tacking_ticks }
 import ./umpire { clear_distance, contact_distance, hailing_distance, response_ticks, zone_radius }
 
 // A ruling is its rule's number, with `yields` if the pair's own boat has to keep clear. A dead
@@ -43,6 +46,7 @@ pub type Situations<n> {
   buoy_y: [Millimeters; n] = [0; n],
   entered: [Int; n] = [0; n],
 }
+  claim every k in 0..n { is_among(k, @in_zone) == (@zone[k] != 0) }
 
 pub fn Situations.new() -> Situations<n> { Situations<n> {} }
 
@@ -53,6 +57,8 @@ pub simd fn Situations.sight(
   racing: Lanes,
   tick: Int,
 ) {
+  claim @has_sighted()
+
   simd512.enable()
   for k in 0..n {
     (x, y, is_on_port) = (hulls.bow_x[k], hulls.bow_y[k], hulls.vane[k] < 0)
@@ -66,12 +72,28 @@ pub simd fn Situations.sight(
 
   // A boat keeps its room until it leaves the zone, even once it has rounded the buoy.
   left = @in_zone & ~within_zone(hulls, @buoy_x, @buoy_y)
-  for_each_lane(left, lane => { @zone[lane] = 0 })
+  spec zones = @zone
+  for_each_lane(left, lane => {
+    invariant every k in 0..n {
+      @zone[k] == if is_among(k, left) and k < lane { 0 } else { zones[k] }
+    }
+
+    @zone[lane] = 0
+  })
+
   @in_zone &= ~left
 
   has_buoy = lanes_where<n>(k => targets.zone[k] != 0)
   arrived = within_zone(hulls, targets.x, targets.y) & has_buoy & racing & ~@in_zone
+  prove every k: Lane {
+    if is_among(k, arrived) { k < n and targets.zone[k] != 0 }
+  }
+
   for_each_lane(arrived, lane => {
+    invariant every k in 0..n {
+      (@zone[k] != 0) == (is_among(k, @in_zone) or (is_among(k, arrived) and k < lane))
+    }
+
     (@buoy_x[lane], @buoy_y[lane]) = (targets.x[lane], targets.y[lane])
     (@zone[lane], @entered[lane]) = (targets.zone[lane], tick)
   })
@@ -96,8 +118,16 @@ inline fn Situations.rulings(
   self,
   offsets: [Pair; n],
   others: Situations<n>,
-  pick: fn(Lane) -> Lane,
+  pick: pure fn(Lane) -> Lane,
 ) -> [i32; n] {
+  proved require @has_sighted() and others.has_sighted()
+  proved require every k in 0..n { 0 <= pick(k) < n }
+  claim every k in 0..n {
+    is_ruling(result[k])
+      and ruling_in(result[k])
+        == club_ruling(@view(k), others.view(pick(k)), x_of(offsets[k]), y_of(offsets[k]))
+  }
+
   // The rules are applied from the last to the first, so that each overrides the ones after it.
   var rulings = [i32(0); n]
   for k in 0..n {
@@ -113,10 +143,28 @@ inline fn Situations.rulings(
     rulings[k] = choose(@tack[k] != others.tack[pick(k)], @tack[k], on_one_tack)
   }
 
+  spec open_water = rulings
+  prove every k in 0..n {
+    open_water[k]
+      == code_in_open_water(@view(k), others.view(pick(k)), x_of(offsets[k]), y_of(offsets[k]))
+  }
+
   at_one_buoy = @in_zone & lanes_where<n>(k => @zone[k] == others.zone[pick(k)])
+  prove every k in 0..n {
+    is_among(k, at_one_buoy) == (@zone[k] != 0 and @zone[k] == others.zone[pick(k)])
+  }
+
   if at_one_buoy != 0 {
     earlier = at_one_buoy & lanes_where<n>(k => @entered[k] < others.entered[pick(k)])
     later = at_one_buoy & lanes_where<n>(k => @entered[k] > others.entered[pick(k)])
+    prove every k in 0..n {
+      is_among(k, earlier) == (is_among(k, at_one_buoy) and @entered[k] < others.entered[pick(k)])
+    }
+
+    prove every k in 0..n {
+      is_among(k, later) == (is_among(k, at_one_buoy) and @entered[k] > others.entered[pick(k)])
+    }
+
     for k in 0..n {
       rulings[k] = choose(
         is_among(k, earlier),
@@ -126,9 +174,33 @@ inline fn Situations.rulings(
     }
   }
 
+  prove every k in 0..n {
+    rulings[k] == code_at_buoy(@view(k), others.view(pick(k)), open_water[k])
+  } by {
+    prove is_among(k, at_one_buoy) == (@zone[k] != 0 and @zone[k] == others.zone[pick(k)])
+    prove @view(k).zone == @zone[k] and others.view(pick(k)).zone == others.zone[pick(k)]
+    prove @view(k).entered == @entered[k]
+      and others.view(pick(k)).entered == others.entered[pick(k)]
+    prove is_among(k, at_one_buoy) or rulings[k] == open_water[k]
+  }
+
   for k in 0..n {
     (ours, theirs) = (@unsettled_ticks[k], others.unsettled_ticks[pick(k)])
     rulings[k] = choose(ours < theirs, tacking, choose(ours > theirs, tacking | yields, rulings[k]))
+  }
+
+  prove every k in 0..n {
+    is_ruling(rulings[k])
+      and ruling_in(rulings[k])
+        == club_ruling(@view(k), others.view(pick(k)), x_of(offsets[k]), y_of(offsets[k]))
+  } by {
+    the_code_is_the_ruling(
+      @view(k),
+      others.view(pick(k)),
+      x_of(offsets[k]),
+      y_of(offsets[k]),
+      rulings[k],
+    )
   }
 
   rulings
@@ -155,9 +227,12 @@ pub inline fn judge<n>(
   offsets: [Pair; n],
   own: Situations<n>,
   others: Situations<n>,
-  pick: fn(Lane) -> Lane,
+  pick: pure fn(Lane) -> Lane,
   foul: fn(Lane, Ruling),
 ) {
+  proved require own.has_sighted() and others.has_sighted()
+  proved require every k in 0..n { 0 <= pick(k) < n }
+
   latest = own.rulings(offsets, others, pick)
   for k in 0..n {
     encounter = reviewed(encounters[k], latest[k], dot(offsets[k], offsets[k]))

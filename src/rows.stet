@@ -33,9 +33,11 @@ pub spec fn are_first(set: Lanes, count: Int) -> Bool {
   every lane: Lane { is_among(lane, set) == (lane < count) }
 }
 
-pub inline fn lanes_where<n>(is_in: fn(Lane) -> Bool) -> Lanes {
+pub inline fn lanes_where<n>(is_in: pure fn(Lane) -> Bool) -> Lanes {
   var set: Lanes = 0
   for k in 0..n {
+    invariant every lane: Lane { is_among(lane, set) == (lane < k and is_in(lane)) }
+
     set |= if is_in(k) { only(k) } else { 0 }
   }
 

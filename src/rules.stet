@@ -33,8 +33,66 @@ pub type Party = first | second
 
 pub data Ruling { rule: Rule, priority: Party }
 
+// A boat as the rules see it, however the code keeps it. Directions have the length `unit`.
+pub spec data View {
+  bow: (Int, Int),
+  windward_beam: (Int, Int),
+  is_on_port: Bool,
+  unsettled_ticks: Int,
+  zone: Int,  // a number for the buoy whose zone it's in, or 0
+  entered: Int,
+}
+
+pub spec fn along(direction: (Int, Int), x: Int, y: Int) -> Int {
+  direction.0 * x + direction.1 * y
+}
+
+// Whether a rule tells a boat to keep clear of another, which is at this offset from it.
+spec fn keeps_clear(rule: Rule, own: View, other: View, x: Int, y: Int) -> Bool {
+  match rule {
+    :tacking => own.unsettled_ticks > other.unsettled_ticks
+    :buoy_room => own.zone != 0 and own.zone == other.zone and own.entered > other.entered
+    :port_tack => own.is_on_port and not other.is_on_port
+    :overtaking => along(other.bow, x, y) > 1000 * unit
+    :windward_boat => along(own.windward_beam, x, y) + along(other.windward_beam, x, y) < 0
+  }
+}
+
+// A rule decides if it tells just one of the boats to keep clear.
+spec fn ruling_by(rule: Rule, first: View, second: View, x: Int, y: Int) -> Ruling? {
+  first_yields = keeps_clear(rule, first, second, x, y)
+  if first_yields == keeps_clear(rule, second, first, -x, -y) { return none }
+  Ruling { rule, priority: if first_yields { :second } else { :first } }
+}
+
+// The rules as README.md has them. The second boat is at this offset from the first.
+pub spec fn club_ruling(first: View, second: View, x: Int, y: Int) -> Ruling? {
+  opaque
+
+  ruling_by(:tacking, first, second, x, y)
+    else ruling_by(:buoy_room, first, second, x, y)
+    else ruling_by(:port_tack, first, second, x, y)
+    else ruling_by(:overtaking, first, second, x, y)
+    else ruling_by(:windward_boat, first, second, x, y)
+}
+
+spec fn Situation.view(self) -> View {
+  (bow, beam) = (direction(@heading), @windward_beam())
+  View {
+    bow: (bow.x, bow.y),
+    windward_beam: (beam.x, beam.y),
+    is_on_port: @tack is :port,
+    unsettled_ticks: @unsettled_ticks,
+    zone: if @zone is some(zone) { 1 + (zone.buoy.x << 24) + zone.buoy.y } else { 0 },
+    entered: @zone?.entered else 0,
+  }
+}
+
 // Returns none only in a dead heat, where no rule can tell the boats apart.
 pub fn right_of_way(first: Situation, second: Situation) -> Ruling? {
+  spec offset = first.position.to(second.position)
+  claim result == club_ruling(first.view(), second.view(), offset.x, offset.y)
+
   // Away from tacks and buoys, starboard tack always has priority over port.
   claim if first.tack != second.tack
       and first.unsettled_ticks == second.unsettled_ticks
@@ -87,5 +145,15 @@ pub proof fn the_rules_have_no_favorite(a: Situation, b: Situation) {
       and swapped.rule == ruling.rule
       and swapped.priority != ruling.priority
     none => right_of_way(b, a) is none
+  }
+}
+
+// The same is true wherever the rules are applied, which includes the rows of judges.
+pub proof fn no_view_has_a_favorite(a: View, b: View, x: Int, y: Int) {
+  claim match club_ruling(a, b, x, y) {
+    some(ruling) => club_ruling(b, a, -x, -y) is some(swapped)
+      and swapped.rule == ruling.rule
+      and swapped.priority != ruling.priority
+    none => club_ruling(b, a, -x, -y) is none
   }
 }

@@ -1,0 +1,64 @@
+// What the judges' packed numbers stand for.
+
+part of judges
+
+pub spec fn Situations.has_sighted(self) -> Bool {
+  every tack in @tack { tack == port_tack or tack == port_tack | yields }
+}
+
+spec fn Situations.view(self, number: Int) -> View {
+  lane = number.clamp(0, n - 1)
+  View {
+    bow: (x_of(@bow[lane]), y_of(@bow[lane])),
+    windward_beam: (x_of(@windward_beam[lane]), y_of(@windward_beam[lane])),
+    is_on_port: @tack[lane] != port_tack,
+    unsettled_ticks: @unsettled_ticks[lane],
+    zone: @zone[lane],
+    entered: @entered[lane],
+  }
+}
+
+spec fn is_ruling(code: i32) -> Bool { code == 0 or (0 < code < 16 and 1 <= code & rule_bits <= 5) }
+
+pub spec fn ruling_in(code: i32) -> Ruling? {
+  rule: Rule = match code & rule_bits {
+    1 => :tacking
+    2 => :buoy_room
+    3 => :port_tack
+    4 => :overtaking
+    5 => :windward_boat
+    else => return none
+  }
+
+  Ruling { rule, priority: if code & yields != 0 { :second } else { :first } }
+}
+
+// A lane's ruling, after the last three rules and then after the one before them.
+spec fn code_in_open_water(own: View, other: View, x: Int, y: Int) -> i32 {
+  to_windward = along(own.windward_beam, x, y) + along(other.windward_beam, x, y)
+  is_astern = along(other.bow, x, y) > boat_length * unit
+  is_ahead = along(own.bow, x, y) < -boat_length * unit
+  if own.is_on_port != other.is_on_port { return code_of(port_tack, own.is_on_port) }
+  if is_astern != is_ahead { return code_of(overtaking, is_astern) }
+  if to_windward == 0 { 0 } else { code_of(windward_boat, to_windward < 0) }
+}
+
+spec fn code_at_buoy(own: View, other: View, otherwise: i32) -> i32 {
+  if own.zone == 0 or own.zone != other.zone or own.entered == other.entered { return otherwise }
+  code_of(buoy_room, own.entered > other.entered)
+}
+
+spec fn code_of(rule: i32, must_yield: Bool) -> i32 {
+  if must_yield { rule | yields } else { rule }
+}
+
+proof fn the_code_is_the_ruling(own: View, other: View, x: Int, y: Int, code: i32) {
+  require code
+    == if own.unsettled_ticks == other.unsettled_ticks {
+      code_at_buoy(own, other, code_in_open_water(own, other, x, y))
+    } else {
+      code_of(tacking, own.unsettled_ticks > other.unsettled_ticks)
+    }
+
+  claim is_ruling(code) and ruling_in(code) == club_ruling(own, other, x, y)
+}
