@@ -9,7 +9,9 @@ import ./controller { Program }
 import ./course { Course }
 import ./crew { Crew }
 import ./gusts { Sky }
-import ./judges { Encounters, Hails, judge, within_hail }
+import ./judges {
+  Encounters, Hails, are_encounters, is_contact, judge, ruling_in, standing_ruling, within_hail,
+}
 import ./marks { Chart }
 import ./panel { Register, show_readings }
 import ./racer { Fix }
@@ -26,10 +28,13 @@ pub type Fleet {
   sky: Sky,
   rows: List<Boats<lanes>>,
   crews: List<Crew>,
-  encounters: List<Encounters<lanes>>,  // for each row, with each boat in the fleet
+  encounters: List<List<Encounters<lanes>>>,  // for each row, with each boat in the fleet
   pub penalties: List<Penalty> = [],
   pub tracks: List<List<Fix>>,
 }
+  claim every pairs in @encounters {
+    every row in pairs { are_encounters<lanes>(row) }
+  }
 
 pub fn Fleet.new(course: Course, weather: Weather, programs: [Program]) -> Fleet {
   claim result.tracks.size == programs.size and result.is_at(course, 0)
@@ -60,7 +65,7 @@ pub fn Fleet.new(course: Course, weather: Weather, programs: [Program]) -> Fleet
     programs.size,
     boat => List.filled(1, Fix.of(rows[boat / lanes].hulls.boat(boat % lanes))),
   )
-  encounters = List<Encounters<lanes>>.filled(rows.size * programs.size, [0; lanes])
+  encounters = List.filled(rows.size, List<Encounters<lanes>>.filled(programs.size, [0; lanes]))
   fleet = Fleet { chart, sky, rows, crews, encounters, tracks }
   prove fleet.has_every_boat()
   prove every row, boats in fleet.rows {
@@ -269,45 +274,31 @@ simd fn Fleet.watch(edit self, tick: Int) {
   proved require are_sighted<lanes>(@rows)
   claim are_unmoved<lanes>(@rows, old @rows)
 
+  // Each new penalty is for a contact, and has the rule and the priority of the standing ruling.
+  spec before = old self
+  claim before.penalties.is_prefix_of(@penalties)
+  claim every at in before.penalties.size..@penalties.size {
+    is_upheld(@penalties[at], before.rows, @encounters, tick)
+  }
+
   simd512.enable()
   earlier = @penalties.size
   edit penalties = @penalties
   for row in 0..@rows.size {
-    invariant are_sighted<lanes>(@rows)
-
-    boats = @rows[row]
-    if boats.marks.racing == 0 { continue }
-
-    var hails = Hails<lanes>()
-    for other_row, others in @rows {
-      edit pairs = @encounters[row * @tracks.size + other_row * lanes..]
-      for other in 0..lanes {
-        if not is_among(other, others.marks.racing) { continue }
-
-        offsets = boats.hulls.offsets(others.hulls, _ => other)
-        near = within_hail(offsets)
-          & boats.marks.racing
-          & ~(if row == other_row { only(other) } else { 0 })
-        edit encounters = pairs[other]
-        if near | lanes_where<lanes>(k => encounters[k] != 0) == 0 { continue }
-
-        judge(
-          edit encounters,
-          near,
-          offsets,
-          boats.situations,
-          others.situations,
-          _ => other,
-          (own, broken) => {
-            (first, second) = (row * lanes + own, other_row * lanes + other)
-            if first < second { penalties.push(penalty_for(broken, first, second, tick)) }
-          },
-        )
-
-        hails.hail_own(encounters, offsets)
-      }
+    invariant are_sighted<lanes>(@rows) and are_unmoved<lanes>(@rows, before.rows)
+    invariant every pairs in @encounters {
+      every one in pairs { are_encounters<lanes>(one) }
     }
 
+    invariant before.penalties.is_prefix_of(penalties)
+    invariant every at in earlier..penalties.size {
+      first_of(penalties[at]) < row * lanes
+        and is_upheld(penalties[at], before.rows, @encounters, tick)
+    }
+
+    if @rows[row].marks.racing == 0 { continue }
+
+    hails = watch_row(@rows, row, edit @encounters[row], edit penalties, tick)
     @rows[row].hails = hails
   }
 
@@ -316,6 +307,65 @@ simd fn Fleet.watch(edit self, tick: Int) {
       foul => (max(foul.offender, foul.priority), min(foul.offender, foul.priority))
     )
   }
+}
+
+// Judges one row against each boat in the fleet, and returns its hails.
+inline fn watch_row(
+  rows: [Boats<lanes>],
+  row: Size,
+  edit pairs: [Encounters<lanes>],
+  edit penalties: List<Penalty>,
+  tick: Int,
+) -> Hails<lanes> {
+  proved require row < rows.size and rows[row].marks.racing != 0 and are_sighted<lanes>(rows)
+  proved require every one in pairs { are_encounters<lanes>(one) }
+  claim every one in pairs { are_encounters<lanes>(one) }
+  claim (old penalties).is_prefix_of(penalties)
+  claim every at in old penalties.size..penalties.size {
+    first_of(penalties[at]) / lanes == row and is_upheld_by(penalties[at], rows, pairs, tick)
+  }
+
+  boats = rows[row]
+  var hails = Hails<lanes>()
+  for second in 0..pairs.size {
+    invariant every one in pairs { are_encounters<lanes>(one) }
+    invariant (old penalties).is_prefix_of(penalties)
+    invariant every at in old penalties.size..penalties.size {
+      first_of(penalties[at]) / lanes == row
+        and second_of(penalties[at]) < second
+        and is_upheld_by(penalties[at], rows, pairs, tick)
+    }
+
+    others = rows[second / lanes]
+    other = second % lanes
+    if not is_among(other, others.marks.racing) { continue }
+
+    offsets = boats.hulls.offsets(others.hulls, _ => other)
+    near = within_hail(offsets)
+      & boats.marks.racing
+      & ~(if row == second / lanes { only(other) } else { 0 })
+    if near | lanes_where<lanes>(k => pairs[second][k] != 0) == 0 { continue }
+
+    fouls =
+      judge(edit pairs[second], near, offsets, boats.situations, others.situations, _ => other)
+    for_each_lane(fouls, own => {
+      invariant (old penalties).is_prefix_of(penalties)
+      invariant every at in old penalties.size..penalties.size {
+        first_of(penalties[at]) / lanes == row
+          and second_of(penalties[at]) <= second
+          and is_upheld_by(penalties[at], rows, pairs, tick)
+      }
+
+      first = row * lanes + own
+      if first < second {
+        penalties.push(penalty_for(standing_ruling(pairs[second][own]), first, second, tick))
+      }
+    })
+
+    hails.hail_own(pairs[second], offsets)
+  }
+
+  hails
 }
 
 pub spec fn Fleet.has_had_a_run_for_each_move(self) -> Bool {

@@ -4,11 +4,11 @@ import cpu/simd512
 import ./boats { Boats, are_sighted, are_unmoved }
 import ./course { Course }
 import ./gusts { Skies }
-import ./judges { Encounters, Hails, judge, within_hail }
+import ./judges { Encounters, Hails, are_encounters, judge, standing_ruling, within_hail }
 import ./marks { Chart }
 import ./panel { Register }
 import ./routine { Routine }
-import ./rows { Lane, Lanes, first_lanes, heat_size, is_among, lanes_where }
+import ./rows { Lane, Lanes, first_lanes, for_each_lane, heat_size, is_among, lanes_where }
 import ./shadows { Shade }
 import ./squad { Half, Squad }
 import ./standings { Outcome }
@@ -21,6 +21,7 @@ pub type Heat {
   encounters: List<Encounters<heat_size>>,  // for the pairs (0, 1), (0, 2), (1, 2) and so on
   fouls: List<[Int; heat_size]>,
 }
+  claim every row in @encounters { are_encounters<heat_size>(row) }
 
 // Makes the heat that starts with race number `first`, and has up to 32 of the `races` that are
 // left.
@@ -192,17 +193,11 @@ simd fn Heat.watch(edit self) {
         near = within_hail(offsets) & both
         if near | lanes_where<heat_size>(k => encounters[k] != 0) == 0 { return }
 
-        judge(
-          edit encounters,
-          near,
-          offsets,
-          a.situations,
-          b.situations,
-          lane => lane,
-          (lane, broken) => {
-            fouls[if broken.priority is :first { second } else { first }][lane] += 1
-          },
-        )
+        broken = judge(edit encounters, near, offsets, a.situations, b.situations, lane => lane)
+        for_each_lane(broken, lane => {
+          is_on_second = standing_ruling(encounters[lane]).priority is :first
+          fouls[if is_on_second { second } else { first }][lane] += 1
+        })
 
         if a.heeds_hails { a.hails.hail_own(encounters, offsets) }
         if b.heeds_hails { b.hails.hail_other(encounters, offsets) }

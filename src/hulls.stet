@@ -8,7 +8,7 @@ import ./boat { Boat, Helm, drives, rudder_rate, sculling_speed, turning_resista
 import ./geometry { Point, Vector, unit, unit_bits }
 import ./rows {
   Fraction, Heading, Lane, Lanes, Millimeters, Pair, direction_of, heading_of, is_among,
-  lanes_where, magnitude, offsets_of, survey_near,
+  lanes_where, magnitude, offsets_of, survey_near, x_of, y_of,
 }
 import ./wind { ticks_per_second }
 
@@ -72,7 +72,12 @@ pub inline fn Hulls.boat(self, lane: Lane) -> Boat {
 }
 
 // Returns the offset from each boat to another, which is in the lane of `others` that `pick` gives.
-pub inline fn Hulls.offsets(self, others: Hulls<n>, pick: fn(Lane) -> Lane) -> [Pair; n] {
+pub inline fn Hulls.offsets(self, others: Hulls<n>, pick: pure fn(Lane) -> Lane) -> [Pair; n] {
+  claim every k in 0..n {
+    x_of(result[k]) == (others.x[pick(k)] - @x[k]).clamp(-32_500, 0x7fff)
+      and y_of(result[k]) == (others.y[pick(k)] - @y[k]).clamp(-32_500, 0x7fff)
+  }
+
   offsets_of<n>(k => (others.x[pick(k)] - @x[k], others.y[pick(k)] - @y[k]))
 }
 

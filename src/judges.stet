@@ -12,7 +12,9 @@ import ./rows {
   x_of, y_of,
 }
 import ./rules { Rule, Ruling, View, along, boat_length, club_ruling, tacking_ticks }
-import ./umpire { clear_distance, contact_distance, hailing_distance, response_ticks, zone_radius }
+import ./umpire {
+  Encounter, clear_distance, contact_distance, hailing_distance, response_ticks, zone_radius,
+}
 
 // A ruling is its rule's number, with `yields` if the pair's own boat has to keep clear. A dead
 // heat is 0.
@@ -208,6 +210,9 @@ inline fn Situations.rulings(
 
 // Takes in what the rules say now, and returns the encounter.
 inline fn reviewed(encounter: i32, latest: i32, distance_squared: i32) -> i32 {
+  proved require is_encounter(encounter) and is_ruling(latest)
+  claim is_review(result, encounter, latest, distance_squared)
+
   is_clear = distance_squared > clear_distance * clear_distance
   held = choose(is_clear, encounter & ~is_penalized, encounter)
   is_contested = (encounter != 0)
@@ -219,8 +224,8 @@ inline fn reviewed(encounter: i32, latest: i32, distance_squared: i32) -> i32 {
   if is_contested { held + contested_tick } else { settled }
 }
 
-// Judges the pairs that are within hail, and forgets the rest. `foul` is called for each new
-// contact, with the ruling that was broken, in which the pair's own boat is the first.
+// Judges the pairs that are within hail, and forgets the rest. Returns those that have a new
+// contact, each of which has broken its standing ruling.
 pub inline fn judge<n>(
   edit encounters: Encounters<n>,
   near: Lanes,
@@ -228,29 +233,68 @@ pub inline fn judge<n>(
   own: Situations<n>,
   others: Situations<n>,
   pick: pure fn(Lane) -> Lane,
-  foul: fn(Lane, Ruling),
-) {
+) -> Lanes {
   proved require own.has_sighted() and others.has_sighted()
   proved require every k in 0..n { 0 <= pick(k) < n }
+  proved require are_encounters<n>(encounters)
+  claim are_encounters<n>(encounters)
+  claim every k: Lane {
+    if is_among(k, result) {
+      k < n and is_among(k, near) and is_foul(encounters[k], offsets[k])
+    }
+  }
+
+  // Each pair is treated exactly as the plain umpire would treat it.
+  claim every k in 0..n {
+    (x, y) = (x_of(offsets[k]), y_of(offsets[k]))
+    latest = club_ruling(own.view(k), others.view(pick(k)), x, y)
+    broken = if is_among(k, result) { ruling_in(encounters[k]) } else { none }
+    if is_among(k, near) {
+      (encounter_in(encounters[k]), broken)
+        == encounter_in((old encounters)[k]).judged(latest, dot(offsets[k], offsets[k]))
+    } else {
+      encounter_in(encounters[k]) == Encounter {}
+    }
+  }
 
   latest = own.rulings(offsets, others, pick)
   for k in 0..n {
+    invariant every lane in 0..n {
+      was = (old encounters)[lane]
+      if lane >= k {
+        encounters[lane] == was
+      } else if is_among(lane, near) {
+        is_review(encounters[lane], was, latest[lane], dot(offsets[lane], offsets[lane]))
+      } else {
+        encounters[lane] == 0
+      }
+    }
+
     encounter = reviewed(encounters[k], latest[k], dot(offsets[k], offsets[k]))
     encounters[k] = choose(is_among(k, near), encounter, 0)
   }
 
   touching =
     near & lanes_where<n>(k => dot(offsets[k], offsets[k]) <= contact_distance * contact_distance)
-  if touching == 0 { return }
+  if touching == 0 { return 0 }
 
-  is_new = lanes_where<n>(k => (encounters[k] != 0) & (encounters[k] & is_penalized == 0))
-  for_each_lane(touching & is_new, lane => {
-    encounters[lane] |= is_penalized
-    foul(lane, Ruling {
-      rule: Rule.all[(encounters[lane] & rule_bits) - 1],
-      priority: if encounters[lane] & yields != 0 { :second } else { :first },
-    })
-  })
+  fouls = touching & lanes_where<n>(k => is_unpenalized(encounters[k]))
+  for k in 0..n { encounters[k] |= choose(is_among(k, fouls), is_penalized, 0) }
+  fouls
+}
+
+inline fn is_unpenalized(encounter: i32) -> Bool {
+  (encounter != 0) & (encounter & is_penalized == 0)
+}
+
+// The pair's own boat is the first.
+pub inline fn standing_ruling(encounter: i32) -> Ruling {
+  claim if ruling_in(encounter) is some(ruling) { result == ruling }
+
+  Ruling {
+    rule: Rule.all[(encounter & rule_bits) - 1],
+    priority: if encounter & yields != 0 { :second } else { :first },
+  }
 }
 
 // For each boat, the nearest one that it has to keep clear of.

@@ -61,17 +61,11 @@ test "a row's penalties and hails are the plain umpire's" (seed: u32) {
     for other, edit row in encounters {
       offsets = hulls.offsets(hulls, _ => other)
       near = within_hail(offsets) & ~only(other)
-      judge(
-        edit row,
-        near,
-        offsets,
-        situations,
-        situations,
-        _ => other,
-        (own, broken) => {
-          if own < other { penalties.push(penalty_for(broken, own, other, tick)) }
-        },
-      )
+      for_each_lane(judge(edit row, near, offsets, situations, situations, _ => other), own => {
+        if own < other {
+          penalties.push(penalty_for(standing_ruling(row[own]), own, other, tick))
+        }
+      })
 
       hails.hail_own(row, offsets)
     }

@@ -24,7 +24,7 @@ pub type Penalty {
   claim @offender != @priority
 
 // What the umpire remembers about one pair of boats.
-data Encounter {
+pub data Encounter {
   standing: Ruling? = none,
   contested_ticks: Int = 0,    // how long the rules have favored the other boat
   is_penalized: Bool = false,  // whether the contact that they're in has been dealt with
@@ -69,6 +69,15 @@ fn Encounter.foul(edit self, distance_squared: Int) -> Ruling? {
   if @is_penalized or distance_squared > contact_distance * contact_distance { return none }
   @is_penalized = @standing is not none
   @standing
+}
+
+// What a tick makes of a pair that's within hail, and the ruling that it breaks, if any. The
+// judges' rows are proved to agree with this.
+pub fn Encounter.judged(self, latest: Ruling?, distance_squared: Int) -> (Encounter, Ruling?) {
+  var encounter = self
+  encounter.review(latest)
+  broken = encounter.foul(distance_squared)
+  (encounter, broken)
 }
 
 pub fn penalty_for(broken: Ruling, first: Size, second: Size, tick: Int) -> Penalty {
@@ -143,10 +152,9 @@ pub fn Umpire.judge(edit self, tick: Int) {
         continue
       }
 
-      encounter.review(right_of_way(a, b))
-      if encounter.foul(distance_squared) is some(broken) {
-        @penalties.push(penalty_for(broken, first, second, tick))
-      }
+      (now, foul) = encounter.judged(right_of_way(a, b), distance_squared)
+      encounter = now
+      if foul is some(broken) { @penalties.push(penalty_for(broken, first, second, tick)) }
 
       ruling = encounter.standing else continue
       match ruling.priority {

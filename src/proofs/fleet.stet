@@ -76,3 +76,38 @@ spec fn has_only_run(crew: Crew, before: Crew, lane: Int, runs: Int) -> Bool {
     crew.account(k).log.runs == if k == lane { runs } else { before.account(k).log.runs }
   }
 }
+
+// The lower and the higher of a penalty's two boats.
+spec fn first_of(foul: Penalty) -> Int { min(foul.offender, foul.priority) }
+spec fn second_of(foul: Penalty) -> Int { max(foul.offender, foul.priority) }
+
+spec fn is_upheld(
+  foul: Penalty,
+  rows: [Boats<lanes>],
+  encounters: [List<Encounters<lanes>>],
+  tick: Int,
+) -> Bool {
+  encounters.get(first_of(foul) / lanes) is some(pairs) and is_upheld_by(foul, rows, pairs, tick)
+}
+
+// Both boats are racing and within 70 cm, and the pair's ruling has this rule and this priority.
+spec fn is_upheld_by(
+  foul: Penalty,
+  rows: [Boats<lanes>],
+  pairs: [Encounters<lanes>],
+  tick: Int,
+) -> Bool {
+  (first, second) = (first_of(foul), second_of(foul))
+  if second >= pairs.size or second / lanes >= rows.size { return false }
+
+  (a, b) = (rows[first / lanes], rows[second / lanes])
+  x = b.hulls.x[second % lanes] - a.hulls.x[first % lanes]
+  y = b.hulls.y[second % lanes] - a.hulls.y[first % lanes]
+  foul.tick == tick
+    and is_among(first % lanes, a.marks.racing)
+    and is_among(second % lanes, b.marks.racing)
+    and is_contact(x, y)
+    and ruling_in(pairs[second][first % lanes]) is some(ruling)
+    and ruling.rule == foul.rule
+    and (ruling.priority is :first) == (foul.priority == first)
+}

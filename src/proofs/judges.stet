@@ -62,3 +62,49 @@ proof fn the_code_is_the_ruling(own: View, other: View, x: Int, y: Int, code: i3
 
   claim is_ruling(code) and ruling_in(code) == club_ruling(own, other, x, y)
 }
+
+// One with no ruling has nothing else either.
+spec fn is_encounter(code: i32) -> Bool {
+  code == 0 or (0 < code < (response_ticks + 1) * contested_tick and 1 <= code & rule_bits <= 5)
+}
+
+pub spec fn are_encounters<n>(codes: Encounters<n>) -> Bool {
+  every code in codes { is_encounter(code) }
+}
+
+spec fn encounter_in(code: i32) -> Encounter {
+  Encounter {
+    standing: ruling_in(code),
+    contested_ticks: code / contested_tick,
+    is_penalized: code & is_penalized != 0,
+  }
+}
+
+// The plain umpire makes the same of the encounter, once any new contact has been marked.
+spec fn is_review(code: i32, was: i32, latest: i32, distance_squared: i32) -> Bool {
+  opaque
+
+  (plain, broken) = encounter_in(was).judged(ruling_in(latest), distance_squared)
+  is_encounter(code)
+    and if distance_squared <= contact_distance * contact_distance and is_unpenalized(code) {
+      plain == encounter_in(code | is_penalized)
+        and broken == ruling_in(code | is_penalized)
+        and broken is not none
+        and is_encounter(code | is_penalized)
+    } else {
+      plain == encounter_in(code) and broken is none
+    }
+}
+
+// The boats are touching, and the pair has a ruling to be judged by.
+pub spec fn is_foul(code: i32, offset: Pair) -> Bool {
+  ruling_in(code) is not none and is_contact(x_of(offset), y_of(offset))
+}
+
+pub spec fn is_contact(x: Int, y: Int) -> Bool {
+  opaque
+
+  claim if result { x.abs() <= 700 and y.abs() <= 700 }
+
+  x * x + y * y <= 700 * 700
+}
