@@ -57,6 +57,8 @@ pub fn Boat.feel(edit self, true_wind: Vector) {
 
 // Sails for one tick in the wind that was last felt, with the servos moving toward the order.
 pub fn Boat.sail(edit self, order: Helm, far_corner: Point) {
+  claim @helm.follows(old @helm, order)
+
   @helm = @helm.moved_toward(order)
   speed = @speed()
   @step = max(@step + (@drive() - @drag()) / 400, 0)  // A boat stops rather than go astern.
@@ -70,6 +72,12 @@ pub fn Boat.sail(edit self, order: Helm, far_corner: Point) {
 
   if @fine_position != wanted { @step /= 2 }  // It's scraping along the bank.
   @position = Point { x: @fine_position.x / 1000, y: @fine_position.y / 1000 }
+}
+
+// Each servo has gone as far toward its order as its rate allows, and no farther.
+pub spec fn Helm.follows(self, before: Helm, order: Helm) -> Bool {
+  @rudder - before.rudder == (Int(order.rudder) - before.rudder).clamp(-48, 48)
+    and @winch - before.winch == (Int(order.winch) - before.winch).clamp(-6, 6)
 }
 
 fn Helm.moved_toward(self, order: Helm) -> Helm {

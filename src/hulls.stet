@@ -104,6 +104,14 @@ const forces: List<Force> = drives.flatten().map(force => i32(force))
 
 // Sails for one tick in the winds that were last felt. The orders are the controllers' bytes.
 pub simd fn Hulls.sail(edit self, rudders: [u8; n], winches: [u8; n], far_corner: Point) {
+  claim every k in 0..n {
+    before = Helm { rudder: i8((old @rudder)[k]), winch: u8((old @winch)[k]) }
+    Helm { rudder: i8(@rudder[k]), winch: u8(@winch[k]) }.follows(before, Helm {
+      rudder: i8.wrap(rudders[k]),
+      winch: winches[k],
+    })
+  }
+
   simd512.enable()
   simd.enable_gathers()
   for k in 0..n {
