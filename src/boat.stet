@@ -1,7 +1,11 @@
 // One boat's servos, sail and hull. Every boat in a race is built alike.
 
+part proofs/boat
+
 import math { pi }
-import ./geometry { Angle, Point, Vector, direction, half_turn, rounded, turn_between, unit }
+import ./geometry {
+  Angle, Point, Vector, diagonal_reach, direction, half_turn, rounded, turn_between, unit,
+}
 import ./wind { ticks_per_second }
 
 // How far each servo can move in a tick. The winch takes over four seconds from end to end.
@@ -14,6 +18,11 @@ pub const sculling_speed = 250
 
 // With the rudder hard over, the boat turns on a circle of about 1.5 m in radius.
 pub const turning_resistance = 183
+
+// No wind has more than this toward the east or the north, and in none can a boat pass this speed.
+// They're in millimeters a second, and leave room for the proofs: a real boat stays under 6 m/s.
+pub const strongest_air = 0x4000
+pub const top_speed = 10_000
 
 // A positive rudder turns to starboard. The winch goes from 0, hauled in, to 255, all the way out.
 pub data Helm { rudder: i8 = 0, winch: u8 = 0 }
@@ -34,6 +43,8 @@ pub data Boat {
 }
 
 pub fn Boat.new(position: Point, heading: Angle) -> Boat {
+  claim result.is_seaworthy()
+
   Boat { position, heading, fine_position: Vector { x: position.x * 1000, y: position.y * 1000 } }
 }
 
@@ -49,18 +60,35 @@ pub fn Boat.downwind(self) -> Vector { direction(@heading +% u16.wrap(@vane) +% 
 
 // Sets the vane and the apparent wind from the true wind at the boat.
 pub fn Boat.feel(edit self, true_wind: Vector) {
+  proved require @is_seaworthy() and is_air(true_wind.x, true_wind.y)
+  claim @is_ready_to_sail()
+  claim never panics
+
   headwind = direction(@heading).scaled(@speed()).minus(true_wind)
   from = headwind.bearing()
   @vane = turn_between(@heading, from)
+  proof a_length_is_bounded(
+    headwind.x,
+    headwind.y,
+    direction(from).x,
+    direction(from).y,
+    strongest_air + @speed(),
+  )
   @apparent_speed = headwind.length_along(from)
 }
 
 // Sails for one tick in the wind that was last felt, with the servos moving toward the order.
 pub fn Boat.sail(edit self, order: Helm, far_corner: Point) {
+  proved require @is_ready_to_sail()
   claim @helm.follows(old @helm, order)
+
+  // No steering can take it past the top speed, or crash a race.
+  claim @is_seaworthy()
+  claim never panics
 
   @helm = @helm.moved_toward(order)
   speed = @speed()
+  proof drag_wins(@step, @apparent_speed, @drive(), @drag())
   @step = max(@step + (@drive() - @drag()) / 400, 0)  // A boat stops rather than go astern.
   @heading +%= u16.wrap(Int(@helm.rudder) * (speed + sculling_speed) / turning_resistance)
 
@@ -91,11 +119,23 @@ fn Helm.moved_toward(self, order: Helm) -> Helm {
 
 // Drive and drag are both in the units of a speed squared.
 fn Boat.drive(self) -> Int {
-  @apparent_speed * @apparent_speed * drives[Int(@vane).abs() >> 8][@helm.winch >> 3] / unit
+  proved require @is_ready_to_sail()
+  claim is_drive(result, @apparent_speed)
+  claim never panics
+
+  force = drives[Int(@vane).abs() >> 8][@helm.winch >> 3]
+  squared = @apparent_speed * @apparent_speed
+  prove -4600 <= force <= 4600 and 0 <= squared <= 37_400 * 37_400
+  prove -squared * 4600 <= squared * force <= squared * 4600
+  squared * force / unit
 }
 
 // The hull's waves double its drag at 2 m/s, and a rudder that's hard over doubles it again.
 fn Boat.drag(self) -> Int {
+  proved require @is_seaworthy()
+  claim is_drag(result, @speed())
+  claim never panics
+
   speed = @speed()
   hull = speed * speed * (2000 + speed) / 2000
   hull + hull * Int(@helm.rudder) * Int(@helm.rudder) / (128 * 128)

@@ -44,7 +44,22 @@ pub fn Boats.new(
 
 // Whether the marks have seen the hulls' last moves.
 pub spec fn Boats.is_ready(self, chart: Chart) -> Bool {
-  @marks.is_watching(chart) and @marks.x == @hulls.x and @marks.y == @hulls.y
+  @marks.is_watching(chart)
+    and @marks.x == @hulls.x
+    and @marks.y == @hulls.y
+    and @hulls.is_seaworthy()
+}
+
+// Rows whose boats have all finished are left as they are, so these two say nothing about them.
+pub spec fn have_felt_the_wind<n>(rows: [Boats<n>]) -> Bool {
+  every boats in rows { boats.marks.racing == 0 or boats.hulls.is_ready_to_sail() }
+}
+
+// Only their hails and their shade have changed.
+pub spec fn are_as_they_were<n>(rows: [Boats<n>], before: [Boats<n>]) -> Bool {
+  rows.size == before.size and every row, boats in rows {
+    identical(boats, Boats<n> { ..before[row], hails: boats.hails, shade: boats.shade })
+  }
 }
 
 pub spec fn are_sighted<n>(rows: [Boats<n>]) -> Bool {
@@ -54,6 +69,8 @@ pub spec fn are_sighted<n>(rows: [Boats<n>]) -> Bool {
 pub spec fn are_unmoved<n>(rows: [Boats<n>], before: [Boats<n>]) -> Bool {
   rows.size == before.size and every row, boats in rows {
     identical(boats.marks, before[row].marks)
+      and boats.hulls.speed == before[row].hulls.speed
+      and boats.hulls.step == before[row].hulls.step
       and boats.hulls.x == before[row].hulls.x
       and boats.hulls.y == before[row].hulls.y
   }

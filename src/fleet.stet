@@ -4,7 +4,7 @@ part proofs/fleet
 
 import cpu/simd512
 import ./boat { Boat, Helm }
-import ./boats { Boats, are_sighted, are_unmoved }
+import ./boats { Boats, are_as_they_were, are_sighted, are_unmoved, have_felt_the_wind }
 import ./controller { Program }
 import ./course { Course }
 import ./crew { Crew }
@@ -37,7 +37,9 @@ pub type Fleet {
   }
 
 pub fn Fleet.new(course: Course, weather: Weather, programs: [Program]) -> Fleet {
-  claim result.tracks.size == programs.size and result.is_at(course, 0)
+  claim result.tracks.size == programs.size
+    and result.is_at(course, 0)
+    and result.has_felt_the_wind(0)
 
   (chart, sky) = (Chart(course), Sky(weather, course.far_corner))
   crews = List.filled_by(programs.size.ceil_div(lanes), row => {
@@ -85,14 +87,16 @@ const usual_ticks = 6000
 
 // Sails until every boat has finished, or until the last tick.
 pub simd fn Fleet.sail(edit self, course: Course, cycles: u16, last_tick: Int) {
-  proved require @is_at(course, 0) and 0 <= last_tick < 1 << 47
+  proved require @is_at(course, 0) and @has_felt_the_wind(0) and 0 <= last_tick < 1 << 47
   claim @tracks.size == old @tracks.size and @has_sailed(course, last_tick)
 
   simd512.enable()
   for edit track in @tracks { track.reserve_exact(min(last_tick, usual_ticks)) }
   prove @tracks == old @tracks
   for tick in 1..last_tick + 1 {
-    invariant @tracks.size == old @tracks.size and @is_at(course, tick - 1)
+    invariant @tracks.size == old @tracks.size
+      and @is_at(course, tick - 1)
+      and @has_felt_the_wind(0)
 
     if @rows.sum(boats => boats.marks.racing.count_ones()) <= 1 {
       if @rows.find_where(boats => boats.marks.racing != 0) is some(row) {
@@ -105,7 +109,9 @@ pub simd fn Fleet.sail(edit self, course: Course, cycles: u16, last_tick: Int) {
 
     @sky.advance()
     for row in 0..@rows.size {
-      invariant @tracks.size == old @tracks.size and @is_moving(course, row, tick)
+      invariant @tracks.size == old @tracks.size
+        and @is_moving(course, row, tick)
+        and @has_felt_the_wind(row)
 
       @move(row, course, cycles, tick)
     }
@@ -126,7 +132,7 @@ simd fn Fleet.sail_alone(
   last_tick: Int,
 ) {
   proved require @is_at(course, first_tick - 1) and 1 <= first_tick <= last_tick < 1 << 47
-  proved require is_alone(@rows, row)
+  proved require is_alone(@rows, row) and @has_felt_the_wind(0)
   claim @tracks.size == old @tracks.size and @has_sailed(course, last_tick)
 
   simd512.enable()
@@ -160,6 +166,7 @@ inline fn sail_on(
   proved require voyage.is_racing() and voyage.has_followed(course, track)
   proved require 1 <= first_tick <= last_tick < 1 << 47
   proved require track.size == first_tick and track[track.size - 1].position == start.position
+  proved require start.is_ready_to_sail()
   proved require lane < crew.size() and crew.account(lane).log.runs == track.size - 1
   claim voyage.has_followed(course, track) and 1 <= track.size <= last_tick + 1
   claim if voyage.is_racing() { track.size == last_tick + 1 }
@@ -169,6 +176,7 @@ inline fn sail_on(
   for tick in first_tick..last_tick + 1 {
     invariant voyage.is_racing() and voyage.has_followed(course, track)
     invariant track.size == tick and track[tick - 1].position == boat.position
+    invariant boat.is_ready_to_sail()
     invariant has_only_run(crew, old crew, lane, tick - 1)
 
     sky.advance()
@@ -194,6 +202,8 @@ inline fn sail_on(
 // Runs a row's controllers, and then moves its boats.
 simd fn Fleet.move(edit self, row: Size, course: Course, cycles: u16, tick: Int) {
   proved require row < @rows.size and @is_moving(course, row, tick) and 1 <= tick < 1 << 47
+  proved require @has_felt_the_wind(row)
+  claim @has_felt_the_wind(row + 1)
   claim @tracks.size == old @tracks.size and @is_moving(course, row + 1, tick)
 
   spec before = old self
@@ -247,6 +257,9 @@ simd fn Fleet.move(edit self, row: Size, course: Course, cycles: u16, tick: Int)
 // Gives each boat its wind, less the deepest shadow that it's in.
 simd fn Fleet.blow(edit self, tick: Int) {
   claim are_unmoved<lanes>(@rows, old @rows) and are_sighted<lanes>(@rows)
+  claim if every boats in old @rows { boats.hulls.is_seaworthy() } {
+    have_felt_the_wind<lanes>(@rows)
+  }
 
   simd512.enable()
   for row in 0..@rows.size {
@@ -272,7 +285,7 @@ simd fn Fleet.blow(edit self, tick: Int) {
 // Each pair is judged twice, once from each boat's side, so that no result has to change lanes.
 simd fn Fleet.watch(edit self, tick: Int) {
   proved require are_sighted<lanes>(@rows)
-  claim are_unmoved<lanes>(@rows, old @rows)
+  claim are_as_they_were<lanes>(@rows, old @rows)
 
   // Each new penalty is for a contact, and has the rule and the priority of the standing ruling.
   spec before = old self
@@ -285,7 +298,7 @@ simd fn Fleet.watch(edit self, tick: Int) {
   earlier = @penalties.size
   edit penalties = @penalties
   for row in 0..@rows.size {
-    invariant are_sighted<lanes>(@rows) and are_unmoved<lanes>(@rows, before.rows)
+    invariant are_sighted<lanes>(@rows) and are_as_they_were<lanes>(@rows, before.rows)
     invariant every pairs in @encounters {
       every one in pairs { are_encounters<lanes>(one) }
     }

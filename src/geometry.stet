@@ -64,15 +64,28 @@ pub const arctangents: List<Angle> = List.filled_by(tangent_steps + 1, step => {
 // Turns a float into a table's entry.
 pub fn rounded(number: F64) -> Int { number.round().to_int() else panic("a table isn't finite") }
 
-pub fn sine(angle: Angle) -> i16 { sines[(angle +% 32) >> 6] }
+pub fn sine(angle: Angle) -> i16 {
+  claim -unit <= result <= unit
+  claim (if angle <= half_turn { result >= 0 })
+    and (if angle >= half_turn or angle == 0 { result <= 0 })
+
+  sines[(angle +% 32) >> 6]
+}
+
+// The parts of a direction add up to no more than this, which is a little over the root of 2.
+pub const diagonal_reach = 23_200
 
 // Returns the vector of length `unit` that points along the angle.
 pub fn direction(angle: Angle) -> Vector {
+  claim result.x.abs() + result.y.abs() <= diagonal_reach
+
   Vector { x: sine(angle), y: sine(angle +% quarter_turn) }
 }
 
 // Returns the angle along which the vector points. The zero vector points north.
 pub fn Vector.bearing(self) -> Angle {
+  claim @x * direction(result).x >= 0 and @y * direction(result).y >= 0
+
   east = @x.abs()
   north = @y.abs()
   if east == 0 and north == 0 { return 0 }

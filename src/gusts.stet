@@ -1,6 +1,7 @@
 // Gusts in rows, which give a row of boats exactly the winds that `Wind.at` would.
 
 import cpu/simd512
+import ./boat { is_air }
 import ./geometry { Point, Vector, half_turn, max_coordinate, unit, unit_bits }
 import ./hulls { Airs, Hulls }
 import ./rows {
@@ -197,15 +198,25 @@ pub simd fn Sky.at(self, hulls: Hulls<lanes>, afloat: Lanes) -> Airs<lanes> {
 
 // Returns the wind at one point. It's in few gusts, so only finding those is done in lanes.
 pub inline fn Sky.at_point(self, point: Point) -> Vector {
+  claim is_air(result.x, result.y)
+
   (east, north) = (i32(point.x), i32(point.y))
   var x = 0, y = 0, total_weight = 0
   for gusts in @rows {
+    invariant 0 <= total_weight
+      and x.abs() <= 6000 * total_weight
+      and y.abs() <= 6000 * total_weight
+
     around = lanes_where<lanes>(k => {
       offset = pair(nearby(east - gusts.x[k]), nearby(north - gusts.y[k]))
       dot(offset, offset) < gusts.radius_squared[k]
     })
 
     for_each_lane(around, lane => {
+      invariant 0 <= total_weight
+        and x.abs() <= 6000 * total_weight
+        and y.abs() <= 6000 * total_weight
+
       offset = Vector { x: east - gusts.x[lane], y: north - gusts.y[lane] }
       ring = offset.length_squared() * rings / gusts.radius_squared[lane]
       weight = (Int(gusts.strength[lane]) * falloff[ring]) >> unit_bits

@@ -1,7 +1,7 @@
 // Up to 32 races of a series, sailed together. Each race is a lane, and each entry has a row.
 
 import cpu/simd512
-import ./boats { Boats, are_sighted, are_unmoved }
+import ./boats { Boats, are_as_they_were, are_sighted, are_unmoved, have_felt_the_wind }
 import ./course { Course }
 import ./gusts { Skies }
 import ./judges { Encounters, Hails, are_encounters, judge, standing_ruling, within_hail }
@@ -57,7 +57,9 @@ pub fn Heat.new(
 }
 
 pub spec fn Heat.is_ready(self, chart: Chart, entries: Int) -> Bool {
-  @rows.size == entries and every boats in @rows { boats.is_ready(chart) }
+  @rows.size == entries
+    and have_felt_the_wind<heat_size>(@rows)
+    and every boats in @rows { boats.is_ready(chart) }
 }
 
 // Each of its boats that's still racing has a controller that has had this many runs.
@@ -133,6 +135,7 @@ pub simd fn Heat.sail(
   @cast_shadows()
   for entry, edit boats in @rows {
     invariant are_unmoved<heat_size>(@rows, moved) and are_sighted<heat_size>(@rows[..entry])
+    invariant have_felt_the_wind<heat_size>(@rows[..entry])
 
     racing = boats.marks.racing
     if racing == 0 { continue }
@@ -155,7 +158,7 @@ spec fn has_moved(
 }
 
 simd fn Heat.cast_shadows(edit self) {
-  claim are_unmoved<heat_size>(@rows, old @rows)
+  claim are_as_they_were<heat_size>(@rows, old @rows)
 
   simd512.enable()
   for second in 1..@rows.size {
@@ -176,7 +179,7 @@ simd fn Heat.cast_shadows(edit self) {
 
 simd fn Heat.watch(edit self) {
   proved require are_sighted<heat_size>(@rows)
-  claim are_unmoved<heat_size>(@rows, old @rows)
+  claim are_as_they_were<heat_size>(@rows, old @rows)
 
   simd512.enable()
   edit fouls = @fouls

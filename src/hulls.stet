@@ -4,7 +4,10 @@
 
 import cpu/simd
 import cpu/simd512
-import ./boat { Boat, Helm, drives, rudder_rate, sculling_speed, turning_resistance, winch_rate }
+import ./boat {
+  Boat, Helm, drag_wins, drives, is_apparent, is_drag, is_drive, rudder_rate, sculling_speed,
+  strongest_air, top_speed, turning_resistance, winch_rate,
+}
 import ./geometry { Point, Vector, unit, unit_bits }
 import ./rows {
   Fraction, Heading, Lane, Lanes, Millimeters, Pair, direction_of, heading_of, is_among,
@@ -12,15 +15,14 @@ import ./rows {
 }
 import ./wind { ticks_per_second }
 
-// These are in millimeters a second. The strongest gust is 16 m/s, in which drag keeps a boat under
-// 6 m/s, and so the apparent wind is under 22 m/s.
-pub type Airspeed = i32 where -0x4000 <= it <= 0x4000
-type Speed = i32 where 0 <= it <= 8000
-type ApparentSpeed = i32 where 0 <= it <= 0x7fff
+// These are in millimeters a second.
+pub type Airspeed = i32 where -strongest_air <= it <= strongest_air
+type Speed = i32 where 0 <= it <= top_speed
+type ApparentSpeed = i32 where 0 <= it <= 37_400  // what the top speed allows
 
 const step_per_speed = 1000 / ticks_per_second
 
-type Step = i32 where 0 <= it <= 8000 * step_per_speed
+type Step = i32 where 0 <= it <= top_speed * step_per_speed
 type Micrometers = i32 where 0 <= it < 1000
 type Rudder = i32 where -128 <= it <= 127
 type Winch = i32 where 0 <= it <= 255
@@ -45,6 +47,15 @@ pub data Hulls<n> {
   speed: [Speed; n] = [0; n],
   bow_x: [Fraction; n] = [0; n],
   bow_y: [Fraction; n] = [0; n],
+}
+
+pub spec fn Hulls.is_seaworthy(self) -> Bool {
+  every k in 0..n { @speed[k] == @step[k] / 100 }
+}
+
+// They've felt the wind since they last moved.
+pub spec fn Hulls.is_ready_to_sail(self) -> Bool {
+  @is_seaworthy() and every k in 0..n { is_apparent(@apparent_speed[k], @speed[k]) }
 }
 
 // Puts a boat that's at rest in a lane.
@@ -83,9 +94,16 @@ pub inline fn Hulls.offsets(self, others: Hulls<n>, pick: pure fn(Lane) -> Lane)
 
 // Sets the vanes and the apparent winds from the true ones.
 pub simd fn Hulls.feel(edit self, airs: Airs<n>) {
+  claim if (old self).is_seaworthy() { @is_ready_to_sail() }
+  claim never panics
+
   simd512.enable()
   var lengths = [i32(0); n]
   for k in 0..n {
+    invariant every done in 0..k { is_apparent(lengths[done], @speed[done]) }
+
+    prove (@bow_x[k] * @speed[k] / unit).abs() <= @speed[k]
+      and (@bow_y[k] * @speed[k] / unit).abs() <= @speed[k]
     headwind = survey_near(
       @bow_x[k] * @speed[k] / unit - airs.x[k],
       @bow_y[k] * @speed[k] / unit - airs.y[k],
@@ -98,12 +116,18 @@ pub simd fn Hulls.feel(edit self, airs: Airs<n>) {
   for k in 0..n { @apparent_speed[k] = lengths[k] }
 }
 
-type Force = i32 where -unit / 2 <= it <= unit / 2
+type Force = i32 where -4600 <= it <= 4600
 
 const forces: List<Force> = drives.flatten().map(force => i32(force))
 
 // Sails for one tick in the winds that were last felt. The orders are the controllers' bytes.
 pub simd fn Hulls.sail(edit self, rudders: [u8; n], winches: [u8; n], far_corner: Point) {
+  proved require @is_ready_to_sail()
+
+  // No steering can take a boat past what a lane has room for.
+  claim @is_seaworthy()
+  claim never panics
+
   claim every k in 0..n {
     before = Helm { rudder: i8((old @rudder)[k]), winch: u8((old @winch)[k]) }
     Helm { rudder: i8(@rudder[k]), winch: u8(@winch[k]) }.follows(before, Helm {
@@ -126,12 +150,15 @@ pub simd fn Hulls.sail(edit self, rudders: [u8; n], winches: [u8; n], far_corner
   }
 
   for k in 0..n {
+    invariant every done in 0..k { 0 <= steps[done] <= top_speed * step_per_speed }
+
     turn = @rudder[k] * (@speed[k] + sculling_speed) / turning_resistance
     @heading[k] = heading_of(@heading[k] + turn)
     bow = direction_of(@heading[k])
     (@bow_x[k], @bow_y[k]) = (bow.x, bow.y)
 
     drive = scaled(@apparent_speed[k] * @apparent_speed[k], force[k])
+    proof drag_wins(@step[k], @apparent_speed[k], drive, drag(@speed[k], @rudder[k]))
     steps[k] = max(@step[k] + (drive - drag(@speed[k], @rudder[k])) / 400, 0)
   }
 
@@ -150,12 +177,15 @@ pub simd fn Hulls.sail(edit self, rudders: [u8; n], winches: [u8; n], far_corner
 
 // Returns `amount * factor / unit`.
 inline fn scaled(amount: i32, factor: Fraction) -> i32 {
-  require 0 <= amount <= 1 << 30
+  require 0 <= amount <= 37_400 * 37_400
+  claim (Int(result) * unit).abs() <= amount * Int(factor).abs()
 
   (amount >> unit_bits) * factor + (amount & (unit - 1)) * factor / unit
 }
 
 inline fn drag(speed: Speed, rudder: Rudder) -> i32 {
+  claim is_drag(result, speed)
+
   squared = u32(speed * speed)
   waves = squared / 2000 * u32(speed) + squared % 2000 * u32(speed) / 2000
   hull = squared + waves

@@ -38,12 +38,20 @@ pub fn race(
   for tick in 1..last_tick + 1 {
     invariant racers.size == programs.size
       and every racer in racers { racer.is_at(course, tick - 1) }
+    invariant every racer in racers {
+      racer.boat.is_seaworthy() and (racer.boat.is_ready_to_sail() or not racer.is_racing())
+    }
 
     if not racers.any(racer => racer.is_racing()) { break }
 
     for boat, edit racer in racers {
       invariant every at, one in racers {
         one.is_at(course, if at < boat { tick } else { tick - 1 })
+      }
+
+      invariant every at, one in racers {
+        one.boat.is_seaworthy()
+          and (at < boat or one.boat.is_ready_to_sail() or not one.is_racing())
       }
 
       if not racer.is_racing() { continue }
@@ -81,6 +89,11 @@ data Sail { position: Point, downwind: Vector }
 
 // Gives each boat its wind, less the deepest shadow that it's in. `sails` is scratch space.
 fn blow(wind: Wind, edit racers: List<Racer>, edit sails: List<Sail>) {
+  proved require every racer in racers { racer.boat.is_seaworthy() }
+  claim every racer in racers {
+    racer.boat.is_seaworthy() and (racer.boat.is_ready_to_sail() or not racer.is_racing())
+  }
+
   claim racers.size == old racers.size
   claim every at, racer in racers {
     before = (old racers)[at]

@@ -1,7 +1,7 @@
 // One entry in one race: its boat, its controller and its way around the course.
 
 import ./account { Log }
-import ./boat { Boat, Helm }
+import ./boat { Boat, Helm, is_air }
 import ./controller { Controller, Program }
 import ./course { Course }
 import ./geometry { Angle, Point, Vector }
@@ -25,6 +25,8 @@ pub type Racer {
 }
 
 pub fn Racer.new(course: Course, berth: Point, wind: Vector) -> Racer {
+  proved require is_air(wind.x, wind.y)
+  claim result.boat.is_ready_to_sail()
   claim result.is_racing() and result.track.is_empty() and result.log.runs == 0
   claim every start: Fix { result.voyage.has_followed(course, [start]) }
 
@@ -54,6 +56,8 @@ pub fn Racer.sail(
   tick: Int,
 ) {
   require @is_racing()
+  proved require @boat.is_ready_to_sail()
+  claim @boat.is_seaworthy()
   claim Controller.run.calls.size == 1 and @log.runs == old @log.runs + 1
   claim before Controller.run(_, _, given) { given == cycles }
   claim @voyage.is_after(old @voyage, course, old @boat.position, @boat.position, tick)

@@ -4,8 +4,10 @@
 // Most functions here are for one lane, and have no branches or loads that would keep a loop over a
 // row from being vectorized. They give exactly the answers that geometry.stet does.
 
+import ./boat { a_length_is_bounded }
 import ./geometry {
-  arctangents, half_turn, max_coordinate, quarter_turn, sines, tangent_steps, unit, unit_bits,
+  arctangents, diagonal_reach, half_turn, max_coordinate, quarter_turn, sines, tangent_steps, unit,
+  unit_bits,
 }
 
 // One register holds this many.
@@ -141,6 +143,8 @@ const diagonal = i32(sines[128])
 
 // Returns the direction that's this many of the sine table's steps east of north, up to 128.
 inline fn near_north(step: i32) -> Direction {
+  claim result.x >= 0 and result.y >= 0 and result.x + result.y <= diagonal_reach
+
   word = choose(step == 128, (unit - diagonal) * 0x1_0000 + diagonal, word_at(octant, step))
   Direction { x: half_of(word, false), y: unit - half_of(word, true) }
 }
@@ -168,6 +172,8 @@ const high_arctangents: Words =
 pub data Survey { bearing: Heading, length: i32 where 0 <= it <= 0x1_0000 }
 
 pub inline fn survey_near(x: Short, y: Short) -> Survey {
+  claim result.length * unit <= max(Int(x).abs(), Int(y).abs()) * diagonal_reach
+
   // A quotient that isn't whole is at least 2^-15 from being so, and an F32 is twice that exact.
   (small, large) = (min(magnitude(x), magnitude(y)), max(magnitude(x), magnitude(y)))
   tangent = F32(small * tangent_steps) / F32(max(large, 1))
@@ -206,5 +212,6 @@ inline fn survey(x: i32, y: i32, tangent: i32) -> Survey {
   rounded_step = (in_quadrant + if (x ^ y) < 0 { 31 } else { 32 }) >> 6
   along = near_north(folded(rounded_step))
   (small, large) = (nearby(min(east, north)), nearby(max(east, north)))
+  proof a_length_is_bounded(small, large, along.x, along.y, large)
   Survey { bearing, length: (small * along.x + large * along.y) >> unit_bits }
 }

@@ -3,7 +3,10 @@
 
 import math { pi }
 import random
-import ./geometry { Angle, Point, Vector, degrees, direction, half_turn, rounded, sine, unit }
+import ./boat { is_air }
+import ./geometry {
+  Angle, Point, Vector, degrees, direction, half_turn, max_coordinate, rounded, sine, unit,
+}
 
 pub const ticks_per_second = 10
 
@@ -27,6 +30,21 @@ pub data Gust {
   strength: Int,  // the fraction of its peak that it has now
 }
 
+// A gust drifts by up to half a meter in each tick of its life, which is at most a minute.
+pub spec fn Gust.is_in_range(self) -> Bool {
+  0 <= @radius <= 30_000
+    and @peak.x.abs() <= 6000
+    and @peak.y.abs() <= 6000
+    and 0 <= @age <= @lifetime
+    and 1 <= @lifetime <= 600
+    and 0 <= @strength <= unit
+    and has_drifted_to(@center.x, @center.y, @age)
+}
+
+pub spec fn has_drifted_to(x: Int, y: Int, age: Int) -> Bool {
+  -500 * age <= x <= max_coordinate + 500 * age and -500 * age <= y <= max_coordinate + 500 * age
+}
+
 // Nothing that a boat does reaches this state, so every fleet meets the same gusts for a seed.
 pub type Wind {
   weather: Weather,
@@ -35,8 +53,13 @@ pub type Wind {
   pub readonly gusts: List<Gust>,
   rng: random.Rng,
 }
+  claim @breeze.x.abs() <= 10_000 and @breeze.y.abs() <= 10_000
+  claim @gusts.size <= 255 and every gust in @gusts { gust.is_in_range() }
 
 pub fn Wind.new(weather: Weather, far_corner: Point) -> Wind {
+  claim result.gusts.size == weather.gusts
+  claim never panics
+
   breeze = direction(weather.from +% half_turn).scaled(weather.speed)
   var wind = Wind { weather, far_corner, breeze, gusts: [], rng: random.new(weather.seed) }
   for _ in 0..weather.gusts {
@@ -50,6 +73,8 @@ pub fn Wind.new(weather: Weather, far_corner: Point) -> Wind {
 }
 
 pub fn Wind.new_gust(edit self) -> Gust {
+  claim result.is_in_range() and result.age == 0
+
   toward = @weather.from +% half_turn +% degrees(@rng.between(-90, 90))
   Gust {
     center: Vector { x: @rng.between(0, @far_corner.x), y: @rng.between(0, @far_corner.y) },
@@ -67,10 +92,16 @@ fn Gust.grow_to(edit self, age: Int) {
 }
 
 // How far a gust goes in a tick, which is at half the breeze's speed.
-pub fn Wind.drift(self) -> Vector { @breeze.scaled(unit / 2 / ticks_per_second) }
+pub fn Wind.drift(self) -> Vector {
+  claim result.x.abs() <= 500 and result.y.abs() <= 500
+
+  @breeze.scaled(unit / 2 / ticks_per_second)
+}
 
 // Moves on by one tick.
 pub fn Wind.advance(edit self) {
+  claim never panics
+
   drift = @drift()
   for at in 0..@gusts.size {
     if @gusts[at].age == @gusts[at].lifetime {
@@ -95,8 +126,14 @@ fn bell(distance: F64) -> F64 { (1.0 + (min(distance, 1.0) * pi).cos()) / 2.0 }
 
 // Returns the wind at a point, as it would be with no sails nearby.
 pub fn Wind.at(self, point: Point) -> Vector {
+  claim is_air(result.x, result.y)
+  claim never panics
+
   var x = 0, y = 0, total_weight = 0
-  for gust in @gusts {
+  for at, gust in @gusts {
+    invariant 0 <= total_weight <= at * unit
+    invariant x.abs() <= 6000 * total_weight and y.abs() <= 6000 * total_weight
+
     distance_squared = Vector { x: point.x, y: point.y }.minus(gust.center).length_squared()
     radius_squared = gust.radius * gust.radius
     if distance_squared >= radius_squared { continue }
@@ -131,6 +168,8 @@ pub const shadow_reach = (cells_along + 1) * cell_size
 // Returns the fraction of the wind that a sail takes from a point at this offset from it.
 // `downwind` is the direction in which the air leaves that sail.
 pub fn shelter(offset: Vector, downwind: Vector) -> Int {
+  claim 0 <= result <= unit
+
   along = downwind.dot(offset)
   if along <= 0 { return 0 }
 

@@ -45,6 +45,12 @@ pub spec fn Fleet.is_at(self, course: Course, tick: Int) -> Bool {
   @is_moving(course, @rows.size, tick)
 }
 
+pub spec fn Fleet.has_felt_the_wind(self, first_row: Int) -> Bool {
+  every row, boats in @rows {
+    row < first_row or boats.marks.racing == 0 or boats.hulls.is_ready_to_sail()
+  }
+}
+
 pub spec fn Fleet.has_sailed(self, course: Course, last_tick: Int) -> Bool {
   @has_every_boat() and every row, boats in @rows {
     every lane in 0..boats.marks.voyages.size { @boat_is_at(course, row, lane, last_tick) }
