@@ -5,10 +5,10 @@ import ./boat { is_air }
 import ./geometry { Point, Vector, half_turn, max_coordinate, unit, unit_bits }
 import ./hulls { Airs, Hulls }
 import ./rows {
-  Lane, Lanes, choose, direction_of, dot, for_each_lane, heat_size, lanes, lanes_where, nearby,
-  offsets_of, pair, truncated,
+  Lane, Lanes, choose, direction_of, dot, for_each_lane, heat_size, is_among, lanes, lanes_where,
+  nearby, offsets_of, pair, truncated,
 }
-import ./wind { Gust, Weather, Wind, falloff, rings }
+import ./wind { Gust, Weather, Wind, falloff, has_drifted_to, rings }
 
 const max_peak = 6000  // 60% of the strongest breeze
 
@@ -31,7 +31,32 @@ data Gusts<n> {
   peak_y: [Peak; n] = [0; n],
 }
 
+spec fn Gusts.is_in_range(self, lane: Int) -> Bool {
+  require 0 <= lane < n
+
+  0 <= @radius_squared[lane] <= 30_000 * 30_000
+    and @age[lane] <= @lifetime[lane] <= 600
+    and has_drifted_to(@x[lane], @y[lane], @age[lane])
+}
+
+spec fn Gusts.are_in_range(self) -> Bool {
+  every k in 0..n { @is_in_range(k) }
+}
+
 fn Gusts.put(edit self, lane: Lane, gust: Gust) {
+  proved require lane < n and gust.is_in_range() and @are_in_range()
+  claim @are_in_range()
+  claim every k in 0..n {
+    (@age[k], @lifetime[k])
+      == if k == lane {
+        (i32(gust.age), i32(gust.lifetime))
+      } else {
+        ((old @age)[k], (old @lifetime)[k])
+      }
+  }
+
+  claim never panics
+
   (@x[lane], @y[lane]) = (i32(gust.center.x), i32(gust.center.y))
   @radius_squared[lane] = i32(gust.radius * gust.radius)
   @ring_scale[lane] = F32(rings) / F32(gust.radius * gust.radius) * 0.9999
@@ -42,10 +67,20 @@ fn Gusts.put(edit self, lane: Lane, gust: Gust) {
 
 // Moves on by one tick, and first replaces each gust that has died with the one that `renew` gives.
 inline fn Gusts.advance(edit self, drift: Vector, renew: fn(Lane) -> Gust) {
-  for_each_lane(lanes_where<n>(k => @age[k] == @lifetime[k]), lane => @put(lane, renew(lane)))
+  proved require @are_in_range() and drift.x.abs() <= 500 and drift.y.abs() <= 500
+
+  dead = lanes_where<n>(k => @age[k] == @lifetime[k])
+  for_each_lane(dead, lane => {
+    invariant @are_in_range()
+      and every k in 0..n { @age[k] < @lifetime[k] or (k >= lane and is_among(k, dead)) }
+
+    @put(lane, renew(lane))
+  })
 
   (east, north) = (i16(drift.x), i16(drift.y))
   for k in 0..n {
+    invariant @are_in_range() and every later in k..n { @age[later] < @lifetime[later] }
+
     (@x[k], @y[k], @age[k]) = (@x[k] + east, @y[k] + north, @age[k] + 1)
 
     // A quotient that isn't whole is 1/1000 or more from being so, which an F32 can tell.
@@ -87,6 +122,44 @@ inline fn Gusts.weight(self, lane: Lane, distance_squared: i32) -> Strength {
 // exactly.
 data Blend<n> { x: [F64; n] = [0.0; n], y: [F64; n] = [0.0; n], weight: [F64; n] = [0.0; n] }
 
+// The sums are of this many groups of gusts. The prover doesn't know that they're exact, so each
+// group is allowed some rounding.
+spec fn Blend.is_of(self, groups: Int) -> Bool {
+  0 <= groups <= 16 and every k in 0..n {
+    is_sum_of(groups, @x[k], @weight[k]) and is_sum_of(groups, @y[k], @weight[k])
+  }
+}
+
+spec fn is_sum_of(groups: Int, sum: F64, weight: F64) -> Bool {
+  opaque
+
+  0 <= groups <= 16
+    and 0.0 <= weight <= F64(groups) * 300_000.0
+    and sum.abs() <= 6000.0 * weight + F64(groups)
+}
+
+proof fn one_more_group(groups: Int, sum: F64, weight: F64, more: i32, more_weight: i32) {
+  require groups < 16, is_sum_of(groups, sum, weight)
+  require 0 <= more_weight <= lanes * unit, Int(more).abs() <= max_peak * Int(more_weight)
+  claim is_sum_of(groups + 1, sum + F64(more), weight + F64(more_weight))
+
+  prove 0.0 <= F64(groups) <= 15.0 and F64(groups + 1) >= F64(groups) + 0.99
+  prove 0.0 <= F64(more_weight) <= 262_144.0
+  prove F64(more).abs() <= 6000.0 * F64(more_weight) + 0.1
+}
+
+// What the gusts add to the breeze along one axis.
+inline fn blended(sum: F64, weight: F64) -> i32 {
+  proved require is_sum_of(16, sum, weight)
+  claim Int(result).abs() <= max_peak + 1
+
+  divisor = if weight > F64(unit) { weight } else { F64(unit) }
+  prove (sum / divisor).abs() <= 6000.5
+  prove (sum / divisor).trunc().abs() <= 6000.5
+  prove F32((sum / divisor).trunc()).abs() <= 6000.75
+  truncated(F32((sum / divisor).trunc()))
+}
+
 // Adds up to 16 gusts, which is few enough to sum in 32 bits. A boat's gust number `at` is in
 // `rows[row_of(at)]`, in the lane that `lane_of` gives for `at` and the boat's own lane.
 inline fn Blend.add(
@@ -97,8 +170,11 @@ inline fn Blend.add(
   rows: [Gusts<n>],
   row_of: fn(Size) -> Size,
   lane_of: fn(Lane, Lane) -> Lane,
+  groups: ProofOnly<Int>,
 ) {
   require count <= lanes
+  proved require @is_of(groups) and groups < 16
+  claim @is_of(groups + 1)
 
   var x = [i32(0); n], y = [i32(0); n], total = [i32(0); n]
   for at in 0..count {
@@ -107,6 +183,10 @@ inline fn Blend.add(
       -at * max_peak * unit <= x[k] <= at * max_peak * unit
         and -at * max_peak * unit <= y[k] <= at * max_peak * unit
         and 0 <= total[k] <= at * unit
+    }
+
+    invariant every k in 0..n {
+      Int(x[k]).abs() <= max_peak * Int(total[k]) and Int(y[k]).abs() <= max_peak * Int(total[k])
     }
 
     gusts = rows[row_of(at)]
@@ -131,6 +211,17 @@ inline fn Blend.add(
   }
 
   for k in 0..n {
+    invariant every lane in 0..n {
+      if lane < k {
+        is_sum_of(groups + 1, @x[lane], @weight[lane])
+          and is_sum_of(groups + 1, @y[lane], @weight[lane])
+      } else {
+        is_sum_of(groups, @x[lane], @weight[lane]) and is_sum_of(groups, @y[lane], @weight[lane])
+      }
+    }
+
+    proof one_more_group(groups, @x[k], @weight[k], x[k], total[k])
+    proof one_more_group(groups, @y[k], @weight[k], y[k], total[k])
     @x[k] += F64(x[k])
     @y[k] += F64(y[k])
     @weight[k] += F64(total[k])
@@ -138,12 +229,14 @@ inline fn Blend.add(
 }
 
 inline fn Blend.airs(self, breeze: Vector) -> Airs<n> {
+  proved require @is_of(16) and breeze.x.abs() <= 10_000 and breeze.y.abs() <= 10_000
+  claim never panics
+
   var x = [i32(0); n], y = [i32(0); n]
   (east, north): (Breeze, Breeze) = (i32(breeze.x), i32(breeze.y))
   for k in 0..n {
-    divisor = if @weight[k] > F64(unit) { @weight[k] } else { F64(unit) }
-    x[k] = east + truncated(F32((@x[k] / divisor).trunc()))
-    y[k] = north + truncated(F32((@y[k] / divisor).trunc()))
+    x[k] = east + blended(@x[k], @weight[k])
+    y[k] = north + blended(@y[k], @weight[k])
   }
 
   var airs = Airs<n> {}
@@ -154,6 +247,8 @@ inline fn Blend.airs(self, breeze: Vector) -> Airs<n> {
 
 // The air over one race, with a gust in each lane.
 pub type Sky { wind: Wind, rows: List<Gusts<lanes>> }
+  claim @rows.size == (@wind.gusts.size + lanes - 1) / lanes
+  claim every gusts in @rows { gusts.are_in_range() }
 
 // This fills the lanes that are left over.
 const no_gust = Gust {
@@ -166,6 +261,8 @@ const no_gust = Gust {
 }
 
 pub fn Sky.new(weather: Weather, far_corner: Point) -> Sky {
+  claim never panics
+
   wind = Wind(weather, far_corner)
   var rows = List.filled(wind.gusts.size.ceil_div(lanes), Gusts<lanes> {})
   for at in 0..rows.size * lanes {
@@ -176,6 +273,8 @@ pub fn Sky.new(weather: Weather, far_corner: Point) -> Sky {
 }
 
 pub simd fn Sky.advance(edit self) {
+  claim never panics
+
   simd512.enable()
   (drift, count) = (@wind.drift(), @wind.gusts.size)
   edit wind = @wind
@@ -186,11 +285,15 @@ pub simd fn Sky.advance(edit self) {
 
 // Returns the winds at a row of boats. Only the lanes that are afloat are right.
 pub simd fn Sky.at(self, hulls: Hulls<lanes>, afloat: Lanes) -> Airs<lanes> {
+  claim never panics
+
   simd512.enable()
   var blend = Blend<lanes> {}
   for row in 0..@rows.size {
+    invariant blend.is_of(row)
+
     count = min(@wind.gusts.size - row * lanes, lanes)
-    blend.add(hulls, afloat, count, @rows, _ => row, (at, _) => at)
+    blend.add(hulls, afloat, count, @rows, _ => row, (at, _) => at, proof_only(row))
   }
 
   blend.airs(@wind.breeze)
@@ -199,10 +302,12 @@ pub simd fn Sky.at(self, hulls: Hulls<lanes>, afloat: Lanes) -> Airs<lanes> {
 // Returns the wind at one point. It's in few gusts, so only finding those is done in lanes.
 pub inline fn Sky.at_point(self, point: Point) -> Vector {
   claim is_air(result.x, result.y)
+  claim never panics
 
   (east, north) = (i32(point.x), i32(point.y))
   var x = 0, y = 0, total_weight = 0
-  for gusts in @rows {
+  for row, gusts in @rows {
+    invariant total_weight <= row * lanes * unit
     invariant 0 <= total_weight
       and x.abs() <= 6000 * total_weight
       and y.abs() <= 6000 * total_weight
@@ -213,6 +318,7 @@ pub inline fn Sky.at_point(self, point: Point) -> Vector {
     })
 
     for_each_lane(around, lane => {
+      invariant total_weight <= (row * lanes + min(lane, lanes)) * unit
       invariant 0 <= total_weight
         and x.abs() <= 6000 * total_weight
         and y.abs() <= 6000 * total_weight
@@ -232,9 +338,12 @@ pub inline fn Sky.at_point(self, point: Point) -> Vector {
 
 // The air over a heat's races, with a race in each lane and a row for each of their gusts.
 pub type Skies { winds: List<Wind>, rows: List<Gusts<heat_size>> } where winds.size == heat_size
+  claim @rows.size <= 255 and every gusts in @rows { gusts.are_in_range() }
 
 // The first race has the weather's seed, and each of the others has the next one.
 pub fn Skies.new(weather: Weather, far_corner: Point) -> Skies {
+  claim never panics
+
   winds = List.filled_by(heat_size, lane => {
     Wind(Weather { ..weather, seed: weather.seed +% u64(lane) }, far_corner)
   })
@@ -248,6 +357,8 @@ pub fn Skies.new(weather: Weather, far_corner: Point) -> Skies {
 }
 
 pub simd fn Skies.advance(edit self) {
+  claim never panics
+
   simd512.enable()
   drift = @winds[0].drift()
   edit winds = @winds
@@ -256,10 +367,15 @@ pub simd fn Skies.advance(edit self) {
 
 // Returns the winds at one boat in each race. Only the lanes that are afloat are right.
 pub simd fn Skies.at(self, hulls: Hulls<heat_size>, afloat: Lanes) -> Airs<heat_size> {
+  claim never panics
+
   simd512.enable()
   var blend = Blend<heat_size> {}
-  for group in @rows.chunks(lanes) {
-    blend.add(hulls, afloat, group.size, group, at => at, (_, lane) => lane)
+  for number in 0..@rows.size.ceil_div(lanes) {
+    invariant blend.is_of(number)
+
+    group = @rows[number * lanes..].first_items(lanes)
+    blend.add(hulls, afloat, group.size, group, at => at, (_, lane) => lane, proof_only(number))
   }
 
   blend.airs(@winds[0].breeze)
