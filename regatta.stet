@@ -11,6 +11,7 @@ import ./src/boat
 import ./src/controller
 import ./src/course as courses
 import ./src/geometry
+import ./src/marks
 import ./src/race as racing
 import ./src/racer
 import ./src/rules
@@ -67,6 +68,10 @@ pub fn race(
   programs: [Program],
   settings: Settings = Settings {},
 ) -> Report fails CrowdedStart {
+  // Nothing can crash or stall it, short of a course with more than 2^31 buoys.
+  claim never panics except [marks.zones_of]
+  claim terminates
+
   claim fails == racing.is_crowded(course, programs.size)
   claim if succeeds { result.is_scored_fairly(programs.size, settings.penalty) }
   claim if succeeds { result.is_true_to_its_tracks(course, settings.time_limit) }

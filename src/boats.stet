@@ -8,7 +8,7 @@ import ./judges { Hails, Situations }
 import ./marks { Chart, Marks }
 import ./panel { Register, full_scale }
 import ./racer { Fix }
-import ./rows { Lane, Lanes, are_first, choose, for_each_lane, nearby, survey_far, survey_near }
+import ./rows { Lane, Lanes, are_first, choose, first_lanes, nearby, survey_far, survey_near }
 import ./shadows { Sails, Shade }
 import ./standings { Outcome }
 
@@ -22,29 +22,27 @@ pub data Boats<n> {
   heeds_hails: Bool,  // If no program in the row reads them, they aren't worked out.
 }
 
-pub fn Boats.new(
-  course: Course,
-  chart: Chart,
-  racing: Lanes,
-  heeds_hails: Bool,
-  berth: fn(Lane) -> Point,
-) -> Boats<n> {
-  proved require are_first(racing, racing.bit_width()) and racing.bit_width() <= n
-  claim result.is_ready(chart)
-  claim result.marks.racing == racing and result.marks.voyages.size == racing.bit_width()
+// There's a boat in each of the first lanes, at its berth.
+pub fn Boats.new(course: Course, chart: Chart, berths: [Point], heeds_hails: Bool) -> Boats<n> {
+  proved require berths.size <= n
+  claim result.is_ready(course, chart) and result.marks.voyages.size == berths.size
+  claim are_first(result.marks.racing, berths.size)
   claim every voyage in result.marks.voyages {
     every start: Fix { voyage.has_followed(course, [start]) }
   }
 
+  claim never panics
+
   var hulls = Hulls<n> {}
   heading = course.first_heading()
-  for_each_lane(racing, lane => hulls.launch(lane, berth(lane), heading))
-  Boats<n> { hulls, marks: Marks<n>(course, chart, hulls, racing), heeds_hails }
+  for lane, berth in berths { hulls.launch(lane, berth, heading) }
+  Boats<n> { hulls, marks: Marks<n>(course, chart, hulls, first_lanes(berths.size)), heeds_hails }
 }
 
 // Whether the marks have seen the hulls' last moves.
-pub spec fn Boats.is_ready(self, chart: Chart) -> Bool {
-  @marks.is_watching(chart)
+pub spec fn Boats.is_ready(self, course: Course, chart: Chart) -> Bool {
+  @marks.is_on(course)
+    and @marks.is_watching(chart)
     and @marks.x == @hulls.x
     and @marks.y == @hulls.y
     and @hulls.is_seaworthy()

@@ -4,7 +4,7 @@
 // A boat can't round the buoy without crossing that ray, however wide it goes.
 
 import ./boat { Side }
-import ./geometry { Angle, Point, Vector, direction, quarter_turn, turn_between }
+import ./geometry { Angle, Point, Vector, direction, max_coordinate, quarter_turn, turn_between }
 
 pub data Line { from: Point, to: Point }
 
@@ -22,9 +22,10 @@ pub type Course {
   pub readonly start: Line,
   pub readonly buoys: List<Buoy>,
   pub readonly finish: Line,
-  internal gates: List<Gate>,      // Laps share their gates, so there may be fewer than buoys.
-  internal route: List<Crossing>,  // the crossing that rounds each buoy
+  internal readonly gates: List<Gate>,  // Laps share their gates, so there may be fewer than buoys.
+  internal readonly route: List<Crossing>,  // the crossing that rounds each buoy
 }
+  claim @route.size <= @buoys.size
 
 // The numbers are positions in the list of buoys.
 pub type BadCourse =
@@ -116,6 +117,8 @@ fn gate_of(previous: Point, buoy: Buoy, next: Point) -> Gate {
 }
 
 fn Course.add_gate(edit self, gate: Gate, side: Side) fails BadCourse {
+  proved require @route.size < @buoys.size
+
   // A boat could circle the point where two gates meet, and so pass both without rounding a buoy.
   if @route.find_where(earlier => @gates[earlier.gate].meets(gate, @far_corner)) is some(other) {
     fail :tangled(other, @route.size)
@@ -146,15 +149,29 @@ fn Gate.meets(self, other: Gate, far_corner: Point) -> Bool {
   0 <= x <= far_corner.x and 0 <= y <= far_corner.y
 }
 
+// The largest pond's diagonal has room for this many.
+pub const largest_fleet = 7071
+
 // Where a boat starts. The fleet is spread evenly along the line, beginning at its `from` end.
 internal fn Course.berth(self, slot: Size, fleet_size: Size) -> Point {
-  require slot < fleet_size
+  require slot < fleet_size <= largest_fleet
+  claim never panics
 
   (done, left) = (2 * slot + 1, 2 * (fleet_size - slot) - 1)
+  prove @start.from.x * left + @start.to.x * done <= max_coordinate * (left + done)
+  prove @start.from.y * left + @start.to.y * done <= max_coordinate * (left + done)
   Point {
     x: (@start.from.x * left + @start.to.x * done) / (2 * fleet_size),
     y: (@start.from.y * left + @start.to.y * done) / (2 * fleet_size),
   }
+}
+
+internal fn Course.berths(self, fleet_size: Size) -> List<Point> {
+  require fleet_size <= largest_fleet
+  claim result.size == fleet_size
+  claim never panics
+
+  List.filled_by(fleet_size, slot => @berth(slot, fleet_size))
 }
 
 internal fn Course.first_heading(self) -> Angle { @leg_start(0).to(@leg_end(0)).bearing() }

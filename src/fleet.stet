@@ -6,16 +6,16 @@ import cpu/simd512
 import ./boat { Boat, Helm }
 import ./boats { Boats, are_as_they_were, are_sighted, are_unmoved, have_felt_the_wind }
 import ./controller { Program }
-import ./course { Course }
+import ./course { Course, largest_fleet }
 import ./crew { Crew }
 import ./gusts { Sky }
 import ./judges {
   Encounters, Hails, are_encounters, is_contact, judge, ruling_in, standing_ruling, within_hail,
 }
-import ./marks { Chart }
+import ./marks { Chart, zones_of }
 import ./panel { Register, show_readings }
 import ./racer { Fix }
-import ./rows { Lane, first_lanes, for_each_lane, is_among, lanes, lanes_where, only }
+import ./rows { Lane, for_each_lane, is_among, lanes, lanes_where, only }
 import ./shadows { Shade }
 import ./standings { Outcome }
 import ./tracks { has_earned }
@@ -37,7 +37,11 @@ pub type Fleet {
   }
 
 pub fn Fleet.new(course: Course, weather: Weather, programs: [Program]) -> Fleet {
+  proved require programs.size <= largest_fleet
+  claim never panics except [zones_of]
+  claim terminates
   claim result.tracks.size == programs.size
+    and result.penalties.is_empty()
     and result.is_at(course, 0)
     and result.has_felt_the_wind(0)
 
@@ -46,21 +50,17 @@ pub fn Fleet.new(course: Course, weather: Weather, programs: [Program]) -> Fleet
     Crew(programs[row * lanes..min((row + 1) * lanes, programs.size)])
   })
 
+  berths = course.berths(programs.size)
   rows = List.filled_by(crews.size, row => {
-    racing = first_lanes(min(programs.size - row * lanes, lanes))
-    var boats = Boats<lanes>(
-      course,
-      chart,
-      racing,
-      crews[row].heeds_hails,
-      lane => course.berth(row * lanes + lane, programs.size),
-    )
-    boats.hulls.feel(sky.at(boats.hulls, racing))
+    places = berths[row * lanes..].first_items(lanes)
+    var boats = Boats<lanes>(course, chart, places, crews[row].heeds_hails)
+    boats.hulls.feel(sky.at(boats.hulls, boats.marks.racing))
     boats
   })
 
   prove every row, boats in rows {
-    boats.is_ready(chart) and boats.marks.voyages.size == min(programs.size - row * lanes, lanes)
+    boats.is_ready(course, chart)
+      and boats.marks.voyages.size == min(programs.size - row * lanes, lanes)
   }
 
   tracks = List.filled_by(
@@ -87,14 +87,19 @@ const usual_ticks = 6000
 
 // Sails until every boat has finished, or until the last tick.
 pub simd fn Fleet.sail(edit self, course: Course, cycles: u16, last_tick: Int) {
+  proved require @penalties.is_empty()
   proved require @is_at(course, 0) and @has_felt_the_wind(0) and 0 <= last_tick < 1 << 47
   claim @tracks.size == old @tracks.size and @has_sailed(course, last_tick)
+  claim @names_its_own_boats()
+  claim never panics
+  claim terminates
 
   simd512.enable()
   for edit track in @tracks { track.reserve_exact(min(last_tick, usual_ticks)) }
   prove @tracks == old @tracks
   for tick in 1..last_tick + 1 {
     invariant @tracks.size == old @tracks.size
+      and @names_its_own_boats()
       and @is_at(course, tick - 1)
       and @has_felt_the_wind(0)
 
@@ -134,6 +139,8 @@ simd fn Fleet.sail_alone(
   proved require @is_at(course, first_tick - 1) and 1 <= first_tick <= last_tick < 1 << 47
   proved require is_alone(@rows, row) and @has_felt_the_wind(0)
   claim @tracks.size == old @tracks.size and @has_sailed(course, last_tick)
+  claim never panics
+  claim terminates
 
   simd512.enable()
   lane: Lane = @rows[row].marks.racing.trailing_zeros()
@@ -204,6 +211,8 @@ simd fn Fleet.move(edit self, row: Size, course: Course, cycles: u16, tick: Int)
   proved require row < @rows.size and @is_moving(course, row, tick) and 1 <= tick < 1 << 47
   proved require @has_felt_the_wind(row)
   claim @has_felt_the_wind(row + 1)
+  claim never panics
+  claim terminates
   claim @tracks.size == old @tracks.size and @is_moving(course, row + 1, tick)
 
   spec before = old self
@@ -256,6 +265,12 @@ simd fn Fleet.move(edit self, row: Size, course: Course, cycles: u16, tick: Int)
 
 // Gives each boat its wind, less the deepest shadow that it's in.
 simd fn Fleet.blow(edit self, tick: Int) {
+  proved require every boats in @rows {
+    boats.hulls.is_seaworthy() and boats.marks.knows_who_is_racing()
+  }
+
+  claim never panics
+  claim terminates
   claim are_unmoved<lanes>(@rows, old @rows) and are_sighted<lanes>(@rows)
   claim if every boats in old @rows { boats.hulls.is_seaworthy() } {
     have_felt_the_wind<lanes>(@rows)
@@ -284,7 +299,9 @@ simd fn Fleet.blow(edit self, tick: Int) {
 
 // Each pair is judged twice, once from each boat's side, so that no result has to change lanes.
 simd fn Fleet.watch(edit self, tick: Int) {
-  proved require are_sighted<lanes>(@rows)
+  proved require are_sighted<lanes>(@rows) and @has_every_boat()
+  claim never panics
+  claim terminates
   claim are_as_they_were<lanes>(@rows, old @rows)
 
   // Each new penalty is for a contact, and has the rule and the priority of the standing ruling.
@@ -350,7 +367,7 @@ inline fn watch_row(
     }
 
     others = rows[second / lanes]
-    other = second % lanes
+    other: Lane = second % lanes
     if not is_among(other, others.marks.racing) { continue }
 
     offsets = boats.hulls.offsets(others.hulls, _ => other)
@@ -369,6 +386,7 @@ inline fn watch_row(
           and is_upheld_by(penalties[at], rows, pairs, tick)
       }
 
+      prove is_among(own, fouls)
       first = row * lanes + own
       if first < second {
         penalties.push(penalty_for(standing_ruling(pairs[second][own]), first, second, tick))

@@ -8,7 +8,7 @@ import ./judges { Encounters, Hails, are_encounters, judge, standing_ruling, wit
 import ./marks { Chart }
 import ./panel { Register }
 import ./routine { Routine }
-import ./rows { Lane, Lanes, first_lanes, for_each_lane, heat_size, is_among, lanes_where }
+import ./rows { Lane, Lanes, for_each_lane, heat_size, is_among, lanes_where }
 import ./shadows { Shade }
 import ./squad { Half, Squad }
 import ./standings { Outcome }
@@ -33,17 +33,18 @@ pub fn Heat.new(
   first: Size,
   races: Size,
 ) -> Heat {
-  claim result.is_ready(chart, routines.size)
+  claim result.is_ready(course, chart, routines.size)
 
   entries = routines.size
   skies = Skies(Weather { ..weather, seed: weather.seed +% u64(first) }, course.far_corner)
-  racing = first_lanes(min(races, heat_size))
+  berths = course.berths(entries)
   rows = List.filled_by(entries, entry => {
-    var boats = Boats<heat_size>(course, chart, racing, routines[entry].heeds_hails(), lane => {
-      course.berth((entry - (first + lane)).floor_mod(entries), entries)
+    places = List.filled_by(min(races, heat_size), lane => {
+      berths[(entry - (first + lane)).floor_mod(entries)]
     })
 
-    boats.hulls.feel(skies.at(boats.hulls, racing))
+    var boats = Boats<heat_size>(course, chart, places, routines[entry].heeds_hails())
+    boats.hulls.feel(skies.at(boats.hulls, boats.marks.racing))
     boats
   })
 
@@ -56,10 +57,10 @@ pub fn Heat.new(
   }
 }
 
-pub spec fn Heat.is_ready(self, chart: Chart, entries: Int) -> Bool {
+pub spec fn Heat.is_ready(self, course: Course, chart: Chart, entries: Int) -> Bool {
   @rows.size == entries
     and have_felt_the_wind<heat_size>(@rows)
-    and every boats in @rows { boats.is_ready(chart) }
+    and every boats in @rows { boats.is_ready(course, chart) }
 }
 
 // Each of its boats that's still racing has a controller that has had this many runs.
@@ -99,13 +100,14 @@ pub simd fn Heat.sail(
   half: Half,
   tick: Int,
 ) {
-  proved require chart.is_of(course) and @is_ready(chart, squads.size)
+  proved require chart.is_of(course) and @is_ready(course, chart, squads.size)
+  proved require 1 <= tick < 1 << 47
 
   // No boat moves unless its controller has had exactly one run in each tick so far.
   proved require @has_had_runs(squads, half, tick)
 
   // Each boat's move reaches its voyage, and no boat comes back once it has finished.
-  claim @is_ready(chart, squads.size)
+  claim @is_ready(course, chart, squads.size)
   claim every entry, boats in @rows { has_moved(boats, (old @rows)[entry], course, tick) }
 
   simd512.enable()
@@ -113,7 +115,7 @@ pub simd fn Heat.sail(
 
   for entry, edit boats in @rows {
     invariant every at, one in @rows {
-      one.is_ready(chart)
+      one.is_ready(course, chart)
         and if at < entry {
           has_moved(one, (old @rows)[at], course, tick)
         } else {

@@ -84,6 +84,7 @@ pub inline fn Hulls.boat(self, lane: Lane) -> Boat {
 
 // Returns the offset from each boat to another, which is in the lane of `others` that `pick` gives.
 pub inline fn Hulls.offsets(self, others: Hulls<n>, pick: pure fn(Lane) -> Lane) -> [Pair; n] {
+  proved require every k in 0..n { 0 <= pick(k) < n }
   claim every k in 0..n {
     x_of(result[k]) == (others.x[pick(k)] - @x[k]).clamp(-32_500, 0x7fff)
       and y_of(result[k]) == (others.y[pick(k)] - @y[k]).clamp(-32_500, 0x7fff)

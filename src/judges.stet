@@ -48,7 +48,7 @@ pub type Situations<n> {
   buoy_y: [Millimeters; n] = [0; n],
   entered: [Int; n] = [0; n],
 }
-  claim every k in 0..n { is_among(k, @in_zone) == (@zone[k] != 0) }
+  claim every k: Lane { is_among(k, @in_zone) == (k < n and @zone[k] != 0) }
 
 pub fn Situations.new() -> Situations<n> { Situations<n> {} }
 

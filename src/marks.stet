@@ -41,12 +41,17 @@ pub fn Chart.new(course: Course) -> Chart {
   side = course.last_leg_side()
   divides.push(Divide(course.finish.from, Vector { x: finish.x * side, y: finish.y * side }))
 
+  Chart { divides, zones: zones_of(course) }
+}
+
+// Numbers the buoys' positions from 1. It panics if there are more than 2^31 of them.
+pub fn zones_of(course: Course) -> List<i32> {
   var numbers = Map<Point, i32>(), zones = List<i32>()
   for buoy in course.buoys {
     zones.push(numbers.get_or_insert(buoy.position, i32(numbers.size + 1)))
   }
 
-  Chart { divides, zones }
+  zones
 }
 
 // What each boat is sailing toward.
@@ -69,6 +74,7 @@ pub type Marks<n> {
 }
 
 pub fn Marks.new(course: Course, chart: Chart, hulls: Hulls<n>, racing: Lanes) -> Marks<n> {
+  claim result.is_on(course)
   proved require are_first(racing, racing.bit_width()) and racing.bit_width() <= n
   claim result.is_watching(chart) and result.x == hulls.x and result.y == hulls.y
   claim result.racing == racing and result.voyages.size == racing.bit_width()
@@ -91,7 +97,10 @@ pub fn Marks.new(course: Course, chart: Chart, hulls: Hulls<n>, racing: Lanes) -
 
 // Extends each track to where its boat is now.
 pub inline fn Marks.follow(edit self, course: Course, chart: Chart, hulls: Hulls<n>, tick: Int) {
-  proved require chart.is_of(course) and @is_watching(chart)
+  proved require chart.is_of(course) and @is_watching(chart) and @is_on(course)
+  proved require 1 <= tick < 1 << 47
+  claim @is_on(course)
+  claim never panics
 
   // Each voyage is as if it had been told of its boat's move, even if the move crossed no line.
   spec before = old self
@@ -152,6 +161,9 @@ fn Marks.follow_closely(
   tick: Int,
 ) {
   proved require @knows_who_is_racing() and crossed & ~@racing == 0
+  proved require @is_on(course) and 1 <= tick < 1 << 47
+  claim @is_on(course)
+  claim never panics
 
   spec before = old self
   claim @knows_who_is_racing() and @voyages.size == before.voyages.size
@@ -160,7 +172,7 @@ fn Marks.follow_closely(
 
   for_each_lane(crossed, lane => {
     invariant @knows_who_is_racing() and @voyages.size == before.voyages.size
-    invariant @racing & ~before.racing == 0
+    invariant @racing & ~before.racing == 0 and @is_on(course)
     invariant every k, voyage in @voyages {
       if is_among(k, crossed) and k < lane {
         voyage.is_after(before.voyages[k], course, before.position(k), hulls.position(k), tick)
@@ -169,6 +181,8 @@ fn Marks.follow_closely(
       }
     }
 
+    prove is_among(lane, crossed) and is_among(lane, before.racing)
+    prove before.voyages[lane].is_racing()
     @voyages[lane].follow(course, @position(lane), hulls.position(lane), tick)
     @aim(lane, course, chart)
     if not @voyages[lane].is_racing() { @racing &= ~rows.only(lane) }

@@ -7,7 +7,7 @@ import ./course { Course }
 import ./geometry { Point, Vector, unit }
 import ./race { CrowdedStart, Report, Settings, check_room, is_crowded }
 import ./racer { Fix, Racer }
-import ./standings { finishing_order }
+import ./standings { Outcome, finishing_order }
 import ./tracks { has_earned }
 import ./umpire { Umpire }
 import ./voyage { a_move_extends_a_track, tick_length }
@@ -22,21 +22,21 @@ pub fn race(
 ) -> Report fails CrowdedStart {
   // Every controller is given the same cycles, whichever boat it's in and whatever has happened.
   claim before Controller.run(_, _, cycles) { cycles == settings.cycles_per_tick }
+  claim never panics
+  claim terminates
   claim fails == is_crowded(course, programs.size)
   claim if succeeds { result.is_scored_fairly(programs.size, settings.penalty) }
   claim if succeeds { result.is_true_to_its_tracks(course, settings.time_limit) }
 
   check_room(course, programs.size)
   var wind = Wind(weather, course.far_corner), umpire = Umpire(programs.size), sails = List<Sail>()
-  var racers = List.filled_by(programs.size, boat => {
-    berth = course.berth(boat, programs.size)
-    Racer(course, berth, wind.at(berth))
-  })
+  var racers = course.berths(programs.size).map(berth => Racer(course, berth, wind.at(berth)))
 
   for edit racer in racers { racer.record_fix() }
   last_tick = settings.time_limit / tick_length
   for tick in 1..last_tick + 1 {
     invariant racers.size == programs.size
+      and umpire.size() == programs.size
       and every racer in racers { racer.is_at(course, tick - 1) }
     invariant every racer in racers {
       racer.boat.is_seaworthy() and (racer.boat.is_ready_to_sail() or not racer.is_racing())
@@ -66,19 +66,19 @@ pub fn race(
     watch(edit umpire, racers, course, tick)
   }
 
-  outcomes = List.filled_by(racers.size, boat => {
-    fouls = umpire.penalties.count(penalty => penalty.offender == boat)
-    racers[boat].voyage.outcome(course, racers[boat].boat.position, settings.penalty * fouls)
-  })
-
-  var tracks = List<List<Fix>>()
-  spec sailed = racers
-  prove every boat, racer in sailed { has_earned(course, racer.track, last_tick, outcomes[boat]) }
+  var outcomes = List<Outcome>(), tracks = List<List<Fix>>()
   for boat, edit racer in racers {
-    invariant tracks.size == boat and every at, one in sailed {
-      one.track == if at < boat { tracks[at] } else { racers[at].track }
+    invariant every later in boat..racers.size { racers[later].is_at(course, last_tick) }
+    invariant outcomes.size == boat and tracks.size == boat and every at, outcome in outcomes {
+      has_earned(course, tracks[at], last_tick, outcome)
+        and if outcome is :finished(time) {
+          time.corrected
+            == time.elapsed + settings.penalty * umpire.penalties.count(foul => foul.offender == at)
+        }
     }
 
+    fouls = umpire.penalties.count(penalty => penalty.offender == boat)
+    outcomes.push(racer.voyage.outcome(course, racer.boat.position, settings.penalty * fouls))
     tracks.push(replace(edit racer.track, []))
   }
 
@@ -86,6 +86,7 @@ pub fn race(
 }
 
 data Sail { position: Point, downwind: Vector }
+  where -unit <= downwind.x <= unit and -unit <= downwind.y <= unit
 
 // Gives each boat its wind, less the deepest shadow that it's in. `sails` is scratch space.
 fn blow(wind: Wind, edit racers: List<Racer>, edit sails: List<Sail>) {
@@ -126,6 +127,10 @@ fn blow(wind: Wind, edit racers: List<Racer>, edit sails: List<Sail>) {
 }
 
 fn watch(edit umpire: Umpire, racers: [Racer], course: Course, tick: Int) {
+  proved require umpire.size() == racers.size
+  claim umpire.size() == racers.size
+  claim never panics
+
   for boat, racer in racers {
     if racer.is_racing() {
       umpire.sight(boat, racer.sighting(course), tick)

@@ -1,9 +1,10 @@
 // Runs a fleet around a course, with boats, wind and umpire advancing together.
 
 import ./controller { Controller, Program }
-import ./course { Course }
+import ./course { Course, largest_fleet }
 import ./crew { Crew }
 import ./fleet { Fleet }
+import ./marks { zones_of }
 import ./plain
 import ./racer { Fix }
 import ./rows { lanes }
@@ -59,6 +60,8 @@ pub fn race(
   programs: [Program],
   settings: Settings = Settings {},
 ) -> Report fails CrowdedStart {
+  claim never panics except [zones_of]
+  claim terminates
   claim fails == is_crowded(course, programs.size)
   claim if succeeds { result.is_scored_fairly(programs.size, settings.penalty) }
   claim if succeeds { result.is_true_to_its_tracks(course, settings.time_limit) }
@@ -78,6 +81,8 @@ pub fn race(
 
 fn race_in_rows(course: Course, weather: Weather, programs: [Program], settings: Settings) -> Report
     fails CrowdedStart {
+  claim never panics except [zones_of]
+  claim terminates
   claim fails == is_crowded(course, programs.size)
   claim if succeeds { result.is_scored_fairly(programs.size, settings.penalty) }
   claim if succeeds { result.is_true_to_its_tracks(course, settings.time_limit) }
@@ -117,6 +122,7 @@ pub spec fn is_crowded(course: Course, boats: Int) -> Bool {
 // Boats have to start clear of each other, or some would be penalized before they could move.
 pub fn check_room(course: Course, boats: Size) fails CrowdedStart {
   claim fails == is_crowded(course, boats)
+  claim if succeeds { boats <= largest_fleet }
 
   line_length = course.start.from.to(course.start.to).length_squared().isqrt()
   room_for = max(line_length / clear_distance, 1)

@@ -57,7 +57,9 @@ pub fn Racer.sail(
 ) {
   require @is_racing()
   proved require @boat.is_ready_to_sail()
+  proved require @voyage.is_on(course) and 1 <= tick < 1 << 47
   claim @boat.is_seaworthy()
+  claim never panics
   claim Controller.run.calls.size == 1 and @log.runs == old @log.runs + 1
   claim before Controller.run(_, _, given) { given == cycles }
   claim @voyage.is_after(old @voyage, course, old @boat.position, @boat.position, tick)

@@ -86,6 +86,7 @@ pub fn Roundings.is_complete(self) -> Bool {
 // Extends the track by a straight move of any length.
 pub fn Roundings.follow(edit self, course: Course, from: Point, to: Point) {
   claim @history == old @history + crossings(course.gates, from, to) and @route == old @route
+  claim never panics
 
   var met = List<Crossing>()
   for index, gate in course.gates {
@@ -94,6 +95,7 @@ pub fn Roundings.follow(edit self, course: Course, from: Point, to: Point) {
     side = passage(gate, from, to) else continue
 
     // One move can pass several gates, and only in their true order will the way back undo them.
+    prove every other in met { other.gate < course.gates.size }
     later = met.find_where(other => is_met_first(gate, course.gates[other.gate], from, to))
     met.insert(later else met.size, Crossing { gate: index, side })
   }
@@ -121,7 +123,11 @@ fn Roundings.cross(edit self, crossing: Crossing) {
 }
 
 // This is positive for a point on the gate's left, and grows with its distance from the gate.
-fn offset(gate: Gate, point: Point) -> Int { gate.outward.cross(gate.origin.to(point)) }
+fn offset(gate: Gate, point: Point) -> Int {
+  claim result.abs() < 1 << 41
+
+  gate.outward.cross(gate.origin.to(point))
+}
 
 // If the move goes through the gate, this returns the side on which it leaves the buoy. A move over
 // the buoy's very center passes inside it.
@@ -151,6 +157,7 @@ pub proof fn going_back_undoes_a_passage(gate: Gate, from: Point, to: Point) {
 // Compares the fractions of the move at which it meets two gates.
 fn is_met_first(a: Gate, b: Gate, from: Point, to: Point) -> Bool {
   claim result == comes_first(a, b, from, to)
+  claim never panics
 
   i128(offset(a, from).abs()) * offset(b, to).abs()
     < i128(offset(b, from).abs()) * offset(a, to).abs()

@@ -119,7 +119,7 @@ fn Flight.sail(
     invariant squads.size == routines.size and heats.size <= 2
     invariant every entry, crew in squads { crew.is_ready_for(routines[entry]) }
     invariant every half, one in heats {
-      one.is_ready(chart, routines.size) and one.has_had_runs(squads, half, tick - 1)
+      one.is_ready(course, chart, routines.size) and one.has_had_runs(squads, half, tick - 1)
     }
 
     for half, one in heats { one.show_readings(edit squads, half, tick) }
@@ -147,7 +147,7 @@ fn Flight.sail(
     if is_over { break }
     for half, edit one in heats {
       invariant every at, other in heats {
-        other.is_ready(chart, routines.size) and other.has_had_runs(squads, at, tick)
+        other.is_ready(course, chart, routines.size) and other.has_had_runs(squads, at, tick)
       }
 
       one.sail(course, chart, squads, half, tick)

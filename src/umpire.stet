@@ -1,6 +1,7 @@
 // The umpire follows each pair of boats that are close, and remembers which one has priority.
 
 import ./boat { Side }
+import ./course { largest_fleet }
 import ./geometry { Angle, Point }
 import ./rules { Rule, Ruling, Situation, Zone, boat_length, right_of_way, tacking_ticks }
 import ./wind { ticks_per_second }
@@ -102,8 +103,16 @@ pub type Umpire {
   hails: List<Point?>,
   pub readonly penalties: List<Penalty> = [],
 }
+  claim @hails.size == @situations.size <= largest_fleet
+  claim @encounters.size == @situations.size * (@situations.size - 1) / 2
+  claim every seen in @situations { 0 <= (seen?.unsettled_ticks else 0) <= tacking_ticks }
+
+pub spec fn Umpire.size(self) -> Int { @situations.size }
 
 pub fn Umpire.new(fleet_size: Size) -> Umpire {
+  require fleet_size <= largest_fleet
+  claim result.size() == fleet_size
+
   Umpire {
     situations: List.filled(fleet_size, none),
     encounters: List.filled(fleet_size * (fleet_size - 1) / 2, Encounter {}),
@@ -140,11 +149,14 @@ pub fn Umpire.sight(edit self, boat: Size, seen: Sighting, tick: Int) {
 pub fn Umpire.dismiss(edit self, boat: Size) { @situations[boat] = none }
 
 pub fn Umpire.judge(edit self, tick: Int) {
+  claim never panics
+
   @hails.fill(none)
   for second in 1..@situations.size {
     b = @situations[second] else continue
     for first in 0..second {
       a = @situations[first] else continue
+      proof each_pair_has_a_place(first, second, @situations.size)
       edit encounter = @encounters[second * (second - 1) / 2 + first]
       distance_squared = a.position.to(b.position).length_squared()
       if distance_squared > hailing_distance * hailing_distance {
@@ -178,3 +190,10 @@ fn keep_nearest(edit nearest: Point?, own: Point, other: Point) {
 
 // Where the nearest boat is that this one has to keep clear of, if any is within hail.
 pub fn Umpire.hail(self, boat: Size) -> Point? { @hails[boat] }
+
+pub proof fn each_pair_has_a_place(first: Int, second: Int, boats: Int) {
+  require 0 <= first < second < boats
+  claim 0 <= second * (second - 1) / 2 + first < boats * (boats - 1) / 2
+
+  prove (second + 1) * second <= boats * (boats - 1)
+}

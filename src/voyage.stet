@@ -16,18 +16,22 @@ pub type Voyage { roundings: Roundings, finished_after: Duration? = none }
   claim if @finished_after is not none { @roundings.is_complete() }
 
 pub fn Voyage.new(course: Course) -> Voyage {
-  claim result.is_racing()
+  claim result.is_racing() and result.is_on(course)
   claim every start: Fix { result.has_followed(course, [start]) }
 
   Voyage { roundings: Roundings(course) }
 }
 
+pub spec fn Voyage.is_on(self, course: Course) -> Bool { @roundings.route == course.route }
+
 // It has been told of every move in this track, and of no others.
 pub spec fn Voyage.has_followed(self, course: Course, track: [Fix]) -> Bool {
   opaque
 
+  claim if result { @is_on(course) }
+
   track.size > 0
-    and @roundings.route == course.route
+    and @is_on(course)
     and @roundings.history == crossings_along(course, track)
     and @finished_after == finish_of(course, track)
     and not goes_on_after_finishing(course, track)

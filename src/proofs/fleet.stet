@@ -6,6 +6,8 @@ part of fleet
 spec fn Fleet.has_every_boat(self) -> Bool {
   @rows.size == (@tracks.size + lanes - 1) / lanes
     and @crews.size == @rows.size
+    and @encounters.size == @rows.size
+    and (every pairs in @encounters { pairs.size == @tracks.size })
     and every row, boats in @rows {
       boats.marks.voyages.size == min(@tracks.size - row * lanes, lanes)
         and @crews[row].size() == boats.marks.voyages.size
@@ -26,7 +28,7 @@ spec fn Fleet.boat_is_at(self, course: Course, row: Int, lane: Int, tick: Int) -
 spec fn Fleet.row_is_at(self, course: Course, row: Int, tick: Int) -> Bool {
   require @has_every_boat(), 0 <= row < @rows.size
 
-  @rows[row].is_ready(@chart) and every lane, voyage in @rows[row].marks.voyages {
+  @rows[row].is_ready(course, @chart) and every lane, voyage in @rows[row].marks.voyages {
     @boat_is_at(course, row, lane, tick)
       and if voyage.is_racing() {
         @tracks[row * lanes + lane][tick].position == @rows[row].marks.position(lane)
@@ -49,6 +51,10 @@ pub spec fn Fleet.has_felt_the_wind(self, first_row: Int) -> Bool {
   every row, boats in @rows {
     row < first_row or boats.marks.racing == 0 or boats.hulls.is_ready_to_sail()
   }
+}
+
+pub spec fn Fleet.names_its_own_boats(self) -> Bool {
+  every foul in @penalties { second_of(foul) < @tracks.size }
 }
 
 pub spec fn Fleet.has_sailed(self, course: Course, last_tick: Int) -> Bool {

@@ -30,6 +30,10 @@ spec fn are_sides<n>(
   }
 }
 
+pub spec fn Marks.is_on(self, course: Course) -> Bool {
+  every voyage in @voyages { voyage.is_on(course) }
+}
+
 pub spec fn Marks.knows_who_is_racing(self) -> Bool {
   @voyages.size <= n and every k: Lane {
     is_among(k, @racing) == (k < @voyages.size and @voyages[k].is_racing())
