@@ -11,7 +11,6 @@ import ./src/boat
 import ./src/controller
 import ./src/course as courses
 import ./src/geometry
-import ./src/marks
 import ./src/race as racing
 import ./src/racer
 import ./src/rules
@@ -68,8 +67,8 @@ pub fn race(
   programs: [Program],
   settings: Settings = Settings {},
 ) -> Report fails CrowdedStart {
-  // Nothing can crash or stall it, short of a course with more than 2^31 buoys.
-  claim never panics except [marks.zones_of]
+  // No bytes, course, weather or settings can crash or stall it.
+  claim never panics
   claim terminates
 
   claim fails == racing.is_crowded(course, programs.size)

@@ -12,7 +12,7 @@ import ./gusts { Sky }
 import ./judges {
   Encounters, Hails, are_encounters, is_contact, judge, ruling_in, standing_ruling, within_hail,
 }
-import ./marks { Chart, zones_of }
+import ./marks { Chart }
 import ./panel { Register, show_readings }
 import ./racer { Fix }
 import ./rows { Lane, for_each_lane, is_among, lanes, lanes_where, only }
@@ -38,7 +38,7 @@ pub type Fleet {
 
 pub fn Fleet.new(course: Course, weather: Weather, programs: [Program]) -> Fleet {
   proved require programs.size <= largest_fleet
-  claim never panics except [zones_of]
+  claim never panics
   claim terminates
   claim result.tracks.size == programs.size
     and result.penalties.is_empty()

@@ -2,7 +2,7 @@
 
 import cpu/simd512
 import ./boats { Boats, are_as_they_were, are_sighted, are_unmoved, have_felt_the_wind }
-import ./course { Course }
+import ./course { Course, largest_fleet }
 import ./gusts { Skies }
 import ./judges { Encounters, Hails, are_encounters, judge, standing_ruling, within_hail }
 import ./marks { Chart }
@@ -12,6 +12,7 @@ import ./rows { Lane, Lanes, for_each_lane, heat_size, is_among, lanes_where }
 import ./shadows { Shade }
 import ./squad { Half, Squad }
 import ./standings { Outcome }
+import ./umpire { each_pair_has_a_place }
 import ./wind { Weather }
 
 pub type Heat {
@@ -21,6 +22,8 @@ pub type Heat {
   encounters: List<Encounters<heat_size>>,  // for the pairs (0, 1), (0, 2), (1, 2) and so on
   fouls: List<[Int; heat_size]>,
 }
+  claim @races <= heat_size and @fouls.size == @rows.size <= largest_fleet
+  claim @encounters.size == @rows.size * (@rows.size - 1) / 2
   claim every row in @encounters { are_encounters<heat_size>(row) }
 
 // Makes the heat that starts with race number `first`, and has up to 32 of the `races` that are
@@ -33,7 +36,9 @@ pub fn Heat.new(
   first: Size,
   races: Size,
 ) -> Heat {
+  proved require routines.size <= largest_fleet
   claim result.is_ready(course, chart, routines.size)
+  claim never panics
 
   entries = routines.size
   skies = Skies(Weather { ..weather, seed: weather.seed +% u64(first) }, course.far_corner)
@@ -58,9 +63,9 @@ pub fn Heat.new(
 }
 
 pub spec fn Heat.is_ready(self, course: Course, chart: Chart, entries: Int) -> Bool {
-  @rows.size == entries
-    and have_felt_the_wind<heat_size>(@rows)
-    and every boats in @rows { boats.is_ready(course, chart) }
+  @rows.size == entries and have_felt_the_wind<heat_size>(@rows) and every boats in @rows {
+    boats.is_ready(course, chart) and boats.marks.voyages.size == @races
+  }
 }
 
 // Each of its boats that's still racing has a controller that has had this many runs.
@@ -77,6 +82,8 @@ pub fn Heat.racing(self, entry: Size) -> Lanes { @rows[entry].marks.racing }
 
 // Writes each entry's instruments to this heat's half of its squad.
 pub simd fn Heat.show_readings(self, edit squads: [Squad], half: Half, tick: Int) {
+  proved require squads.size == @rows.size
+  claim never panics
   claim every entry, one in squads { one.is_only_written_since((old squads)[entry]) }
 
   simd512.enable()
@@ -109,6 +116,8 @@ pub simd fn Heat.sail(
   // Each boat's move reaches its voyage, and no boat comes back once it has finished.
   claim @is_ready(course, chart, squads.size)
   claim every entry, boats in @rows { has_moved(boats, (old @rows)[entry], course, tick) }
+  claim never panics except [add_to_count]
+  claim terminates
 
   simd512.enable()
   if @rows.all(boats => boats.marks.racing == 0) { return }
@@ -161,6 +170,7 @@ spec fn has_moved(
 
 simd fn Heat.cast_shadows(edit self) {
   claim are_as_they_were<heat_size>(@rows, old @rows)
+  claim never panics
 
   simd512.enable()
   for second in 1..@rows.size {
@@ -182,6 +192,7 @@ simd fn Heat.cast_shadows(edit self) {
 simd fn Heat.watch(edit self) {
   proved require are_sighted<heat_size>(@rows)
   claim are_as_they_were<heat_size>(@rows, old @rows)
+  claim never panics except [add_to_count]
 
   simd512.enable()
   edit fouls = @fouls
@@ -189,6 +200,7 @@ simd fn Heat.watch(edit self) {
     if @rows[second].marks.racing == 0 { continue }
 
     for first in 0..second {
+      proof each_pair_has_a_place(first, second, @rows.size)
       edit encounters = @encounters[second * (second - 1) / 2 + first]
       @rows.edit_two(first, second, (edit a, edit b) => {
         both = a.marks.racing & b.marks.racing
@@ -200,8 +212,9 @@ simd fn Heat.watch(edit self) {
 
         broken = judge(edit encounters, near, offsets, a.situations, b.situations, lane => lane)
         for_each_lane(broken, lane => {
+          prove is_among(lane, broken)
           is_on_second = standing_ruling(encounters[lane]).priority is :first
-          fouls[if is_on_second { second } else { first }][lane] += 1
+          add_to_count(edit fouls[if is_on_second { second } else { first }][lane], 1)
         })
 
         if a.heeds_hails { a.hails.hail_own(encounters, offsets) }
@@ -211,10 +224,18 @@ simd fn Heat.watch(edit self) {
   }
 }
 
+// A count of fouls or points. Only a series that ran for centuries could make one overflow.
+pub fn add_to_count(edit count: Int, more: Int) { count += more }
+
 pub fn Heat.penalties(self, race: Lane, entry: Size) -> Int { @fouls[entry][race] }
 
 // Returns each entry's outcome in one race.
 pub fn Heat.outcomes(self, race: Lane, course: Course, penalty: Duration) -> List<Outcome> {
+  proved require every boats in @rows {
+    race < boats.marks.voyages.size and boats.marks.is_on(course)
+  }
+
+  claim never panics
   claim result.size == @rows.size
   claim every entry, outcome in result {
     if outcome is :finished(time) {

@@ -41,17 +41,13 @@ pub fn Chart.new(course: Course) -> Chart {
   side = course.last_leg_side()
   divides.push(Divide(course.finish.from, Vector { x: finish.x * side, y: finish.y * side }))
 
-  Chart { divides, zones: zones_of(course) }
-}
-
-// Numbers the buoys' positions from 1. It panics if there are more than 2^31 of them.
-pub fn zones_of(course: Course) -> List<i32> {
+  // A Map has under 2^32 keys, so even numbers that wrap are all different, and aren't 0.
   var numbers = Map<Point, i32>(), zones = List<i32>()
   for buoy in course.buoys {
-    zones.push(numbers.get_or_insert(buoy.position, i32(numbers.size + 1)))
+    zones.push(numbers.get_or_insert(buoy.position, i32.wrap(numbers.size + 1)))
   }
 
-  zones
+  Chart { divides, zones }
 }
 
 // What each boat is sailing toward.

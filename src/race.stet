@@ -4,7 +4,6 @@ import ./controller { Controller, Program }
 import ./course { Course, largest_fleet }
 import ./crew { Crew }
 import ./fleet { Fleet }
-import ./marks { zones_of }
 import ./plain
 import ./racer { Fix }
 import ./rows { lanes }
@@ -60,7 +59,7 @@ pub fn race(
   programs: [Program],
   settings: Settings = Settings {},
 ) -> Report fails CrowdedStart {
-  claim never panics except [zones_of]
+  claim never panics
   claim terminates
   claim fails == is_crowded(course, programs.size)
   claim if succeeds { result.is_scored_fairly(programs.size, settings.penalty) }
@@ -81,7 +80,7 @@ pub fn race(
 
 fn race_in_rows(course: Course, weather: Weather, programs: [Program], settings: Settings) -> Report
     fails CrowdedStart {
-  claim never panics except [zones_of]
+  claim never panics
   claim terminates
   claim fails == is_crowded(course, programs.size)
   claim if succeeds { result.is_scored_fairly(programs.size, settings.penalty) }

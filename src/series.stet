@@ -2,10 +2,10 @@
 
 import parallel
 import ./controller { Program }
-import ./course { Course }
-import ./heat { Heat }
+import ./course { Course, largest_fleet }
+import ./heat { Heat, add_to_count }
 import ./marks { Chart }
-import ./race { CrowdedStart, Settings, check_room, race }
+import ./race { CrowdedStart, Settings, check_room, is_crowded, race }
 import ./routine { Routine }
 import ./rows { Lane, heat_size, is_among, lanes }
 import ./squad { Squad, squad_size }
@@ -27,10 +27,10 @@ fn Score.of(standing: Standing, penalties: Int) -> Score {
 }
 
 fn Score.add(edit self, more: Score) {
-  @points += more.points
-  @wins += more.wins
-  @finishes += more.finishes
-  @penalties += more.penalties
+  add_to_count(edit @points, more.points)
+  add_to_count(edit @wins, more.wins)
+  add_to_count(edit @finishes, more.finishes)
+  add_to_count(edit @penalties, more.penalties)
 }
 
 // Race n uses the weather's seed plus n, and moves the first n programs to the end of the line.
@@ -42,6 +42,9 @@ pub fn series(
   races: Size,
   settings: Settings = Settings {},
 ) -> List<Score> fails CrowdedStart {
+  claim fails == (races > 0 and is_crowded(course, programs.size))
+  claim if succeeds { result.size == programs.size }
+
   if programs.is_empty() or races == 0 { return List.filled(programs.size, Score {}) }
   check_room(course, programs.size)
 
@@ -68,6 +71,12 @@ fn sail_alone(
   number: Size,
   settings: Settings,
 ) -> List<Score> fails CrowdedStart {
+  proved require programs.size > 0
+  claim fails == is_crowded(course, programs.size)
+  claim if succeeds { result.size == programs.size }
+  claim never panics
+  claim terminates
+
   shift = number % programs.size
   lineup = programs[shift..] + programs[..shift]
   report = race(course, Weather { ..weather, seed: weather.seed +% u64(number) }, lineup, settings)
@@ -87,6 +96,13 @@ data Flight { first: Size, races: Size }
 
 // Shares the heats evenly among a number of flights that four cores can share evenly in turn.
 fn flights(races: Size) -> List<Flight> {
+  require races > 0
+  claim every flight in result {
+    flight.races <= squad_size and flight.first + flight.races <= races
+  }
+
+  claim never panics
+
   heats = races.ceil_div(heat_size)
   count = min(races.ceil_div(squad_size).round_up(4), heats)
   start = List.filled_by(count + 1, at => {
@@ -104,6 +120,10 @@ fn Flight.sail(
   settings: Settings,
 ) -> List<Score> {
   require @races <= squad_size
+  proved require routines.size <= largest_fleet and @first + @races <= 1 << 56
+  claim result.size == routines.size
+  claim never panics except [add_to_count]
+  claim terminates
 
   // Each race is sailed and scored by the settings.
   claim before Squad.run(_, _, _, cycles) { cycles == settings.cycles_per_tick }
