@@ -87,5 +87,8 @@ pub fn series(
   races: Size,
   settings: Settings = Settings {},
 ) -> List<Score> fails CrowdedStart {
+  claim fails == (races > 0 and racing.is_crowded(course, programs.size))
+  claim if succeeds { result.size == programs.size }
+
   scoring.series(course, weather, programs, races, settings)
 }

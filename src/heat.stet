@@ -4,7 +4,9 @@ import cpu/simd512
 import ./boats { Boats, are_as_they_were, are_sighted, are_unmoved, have_felt_the_wind }
 import ./course { Course, largest_fleet }
 import ./gusts { Skies }
-import ./judges { Encounters, Hails, are_encounters, judge, standing_ruling, within_hail }
+import ./judges {
+  Encounters, Hails, are_encounters, judge, ruling_in, standing_ruling, within_hail,
+}
 import ./marks { Chart }
 import ./panel { Register }
 import ./routine { Routine }
@@ -211,16 +213,55 @@ simd fn Heat.watch(edit self) {
         if near | lanes_where<heat_size>(k => encounters[k] != 0) == 0 { return }
 
         broken = judge(edit encounters, near, offsets, a.situations, b.situations, lane => lane)
-        for_each_lane(broken, lane => {
-          prove is_among(lane, broken)
-          is_on_second = standing_ruling(encounters[lane]).priority is :first
-          add_to_count(edit fouls[if is_on_second { second } else { first }][lane], 1)
-        })
-
+        count_fouls(edit fouls, first, second, broken, encounters)
         if a.heeds_hails { a.hails.hail_own(encounters, offsets) }
         if b.heeds_hails { b.hails.hail_other(encounters, offsets) }
       })
     }
+  }
+}
+
+inline fn count_fouls(
+  edit fouls: [[Int; heat_size]],
+  first: Size,
+  second: Size,
+  broken: Lanes,
+  encounters: Encounters<heat_size>,
+) {
+  proved require first < second < fouls.size
+  proved require every lane: Lane {
+    if is_among(lane, broken) { ruling_in(encounters[lane]) is not none }
+  }
+
+  // Each goes to the boat that didn't have priority, and to no other.
+  claim every entry, counts in fouls {
+    every k: Lane {
+      counts[k]
+        == (old fouls)[entry][k]
+          + Int(is_among(k, broken) and is_offender(entry, first, second, encounters[k]))
+    }
+  }
+
+  for_each_lane(broken, lane => {
+    invariant every entry, counts in fouls {
+      every k: Lane {
+        counts[k]
+          == (old fouls)[entry][k] + Int(
+            k < lane and is_among(k, broken) and is_offender(entry, first, second, encounters[k])
+          )
+      }
+    }
+
+    prove is_among(lane, broken)
+    offender = if standing_ruling(encounters[lane]).priority is :first { second } else { first }
+    add_to_count(edit fouls[offender][lane], 1)
+  })
+}
+
+spec fn is_offender(entry: Int, first: Int, second: Int, encounter: i32) -> Bool {
+  ruling_in(encounter) is some(ruling) and match ruling.priority {
+    :first => entry == second
+    :second => entry == first
   }
 }
 

@@ -101,6 +101,12 @@ fn flights(races: Size) -> List<Flight> {
     flight.races <= squad_size and flight.first + flight.races <= races
   }
 
+  // Each race is in exactly one of them.
+  claim result.first()?.first == 0
+  claim every at, flight in result {
+    flight.first + flight.races == (result.get(at + 1)?.first else races)
+  }
+
   claim never panics
 
   heats = races.ceil_div(heat_size)
