@@ -126,7 +126,6 @@ fn Boat.drive(self) -> Int {
   force = drives[Int(@vane).abs() >> 8][@helm.winch >> 3]
   squared = @apparent_speed * @apparent_speed
   prove -4600 <= force <= 4600 and 0 <= squared <= 37_400 * 37_400
-  prove -squared * 4600 <= squared * force <= squared * 4600
   squared * force / unit
 }
 

@@ -158,8 +158,6 @@ internal fn Course.berth(self, slot: Size, fleet_size: Size) -> Point {
   claim never panics
 
   (done, left) = (2 * slot + 1, 2 * (fleet_size - slot) - 1)
-  prove @start.from.x * left + @start.to.x * done <= max_coordinate * (left + done)
-  prove @start.from.y * left + @start.to.y * done <= max_coordinate * (left + done)
   Point {
     x: (@start.from.x * left + @start.to.x * done) / (2 * fleet_size),
     y: (@start.from.y * left + @start.to.y * done) / (2 * fleet_size),

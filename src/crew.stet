@@ -115,11 +115,7 @@ fn Member.new(take routine: Routine) -> Member {
     starts.push(starts[at] + step.cycles)
   }
 
-  for at, table in routine.tables[1..] {
-    invariant tables.size == 256 * at
-
-    tables.extend(table)
-  }
+  for table in routine.tables[1..] { tables.extend(table) }
 
   ops = List.filled_by(routine.steps.size, at => Op(routine.steps[at], at, starts))
   Member { steps: routine.steps, ops, starts, tables }

@@ -256,11 +256,6 @@ simd fn Fleet.move(edit self, row: Size, course: Course, cycles: u16, tick: Int)
   }
 
   prove @row_is_at(course, row, tick)
-  prove every other in 0..@rows.size {
-    if other != row {
-      @row_is_at(course, other, if other < row { tick } else { tick - 1 })
-    }
-  }
 }
 
 // Gives each boat its wind, less the deepest shadow that it's in.

@@ -143,7 +143,6 @@ proof fn one_more_group(groups: Int, sum: F64, weight: F64, more: i32, more_weig
   require 0 <= more_weight <= lanes * unit, Int(more).abs() <= max_peak * Int(more_weight)
   claim is_sum_of(groups + 1, sum + F64(more), weight + F64(more_weight))
 
-  prove 0.0 <= F64(groups) <= 15.0 and F64(groups + 1) >= F64(groups) + 0.99
   prove 0.0 <= F64(more_weight) <= 262_144.0
   prove F64(more).abs() <= 6000.0 * F64(more_weight) + 0.1
 }
@@ -155,8 +154,6 @@ inline fn blended(sum: F64, weight: F64) -> i32 {
 
   divisor = if weight > F64(unit) { weight } else { F64(unit) }
   prove (sum / divisor).abs() <= 6000.5
-  prove (sum / divisor).trunc().abs() <= 6000.5
-  prove F32((sum / divisor).trunc()).abs() <= 6000.75
   truncated(F32((sum / divisor).trunc()))
 }
 

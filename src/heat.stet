@@ -14,7 +14,6 @@ import ./rows { Lane, Lanes, for_each_lane, heat_size, is_among, lanes_where }
 import ./shadows { Shade }
 import ./squad { Half, Squad }
 import ./standings { Outcome }
-import ./umpire { each_pair_has_a_place }
 import ./wind { Weather }
 
 pub type Heat {
@@ -148,7 +147,6 @@ pub simd fn Heat.sail(
   @cast_shadows()
   for entry, edit boats in @rows {
     invariant are_unmoved<heat_size>(@rows, moved) and are_sighted<heat_size>(@rows[..entry])
-    invariant have_felt_the_wind<heat_size>(@rows[..entry])
 
     racing = boats.marks.racing
     if racing == 0 { continue }
@@ -202,7 +200,6 @@ simd fn Heat.watch(edit self) {
     if @rows[second].marks.racing == 0 { continue }
 
     for first in 0..second {
-      proof each_pair_has_a_place(first, second, @rows.size)
       edit encounters = @encounters[second * (second - 1) / 2 + first]
       @rows.edit_two(first, second, (edit a, edit b) => {
         both = a.marks.racing & b.marks.racing
@@ -252,7 +249,6 @@ inline fn count_fouls(
       }
     }
 
-    prove is_among(lane, broken)
     offender = if standing_ruling(encounters[lane]).priority is :first { second } else { first }
     add_to_count(edit fouls[offender][lane], 1)
   })

@@ -151,8 +151,6 @@ pub simd fn Hulls.sail(edit self, rudders: [u8; n], winches: [u8; n], far_corner
   }
 
   for k in 0..n {
-    invariant every done in 0..k { 0 <= steps[done] <= top_speed * step_per_speed }
-
     turn = @rudder[k] * (@speed[k] + sculling_speed) / turning_resistance
     @heading[k] = heading_of(@heading[k] + turn)
     bow = direction_of(@heading[k])

@@ -152,9 +152,6 @@ inline fn Situations.rulings(
   }
 
   at_one_buoy = @in_zone & lanes_where<n>(k => @zone[k] == others.zone[pick(k)])
-  prove every k in 0..n {
-    is_among(k, at_one_buoy) == (@zone[k] != 0 and @zone[k] == others.zone[pick(k)])
-  }
 
   if at_one_buoy != 0 {
     earlier = at_one_buoy & lanes_where<n>(k => @entered[k] < others.entered[pick(k)])

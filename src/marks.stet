@@ -133,14 +133,6 @@ simd fn Marks.change_sides(edit self, chart: Chart, hulls: Hulls<n>) -> Lanes {
   simd512.enable()
   var crossed: Lanes = 0
   for at, line in chart.divides {
-    invariant every done in 0..at {
-      (@on_left[done] ^ (old @on_left)[done]) & ~crossed == 0 and every k in 0..n {
-        is_among(k, @on_left[done]) == chart.divides[done].has_on_left(hulls.x[k], hulls.y[k])
-      }
-    }
-
-    invariant every later in at..@on_left.size { @on_left[later] == (old @on_left)[later] }
-
     on_left = lanes_where<n>(k => line.has_on_left(hulls.x[k], hulls.y[k]))
     crossed |= on_left ^ replace(edit @on_left[at], on_left)
   }

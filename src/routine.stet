@@ -153,15 +153,8 @@ fn renumbered(take found: List<Step>) -> List<Step> {
 
   prove every at in 0..found.size { found[at].start >= at }
   prove every at in 0..found.size { found[found.size - 1 - at].start <= 255 - at }
-  prove if found.size == 256 {
-    every at in 0..256 { found[255 - (255 - at)].start == at }
-  }
 
-  for position, step in found {
-    invariant every at in 0..position { positions[found[at].start] == at }
-
-    positions[step.start] = u8(position)
-  }
+  for position, step in found { positions[step.start] = u8(position) }
 
   prove every at: u8 {
     if has_start(old found, at) {
@@ -208,7 +201,6 @@ inline fn fuse(program: Program, liveness: Liveness, start: u8) -> (Step, Table)
       best.is_sound() and best.is_run_of(program)
     }
 
-    invariant best.start == start and draft.step.start == start
     invariant draft.step.next == reached(program, start, draft.step.cycles)
     invariant draft.has_ended or runs_straight(program, start, draft.step.cycles)
     invariant 1 <= draft.step.lead <= max(draft.step.cycles, 1)

@@ -280,17 +280,8 @@ inline fn disperse(edit gathered: [u64], leaving: u64, targets: Bytes) -> Size {
   var left = leaving, earliest: Size = 256
   while left != 0 {
     invariant every k in 0..squad_size { has(leaving, k) or not has(left, k) }
-    invariant every at in 0..256 {
-      every k in 0..squad_size {
-        has_left = has(leaving, k) and not has(left, k)
-        has(gathered[at], k) == (has((old gathered)[at], k) or (has_left and targets[k] == at))
-      }
-    }
 
     lane = left.trailing_zeros()
-    prove every k in 0..squad_size { has(left & (left - 1), k) == (has(left, k) and k != lane) }
-    prove every k in 0..squad_size { has(u64(1) << lane, k) == (k == lane) }
-    prove has(left, lane)
     gathered[targets[lane]] |= u64(1) << lane
     earliest = min(earliest, targets[lane])
     left &= left - 1

@@ -156,7 +156,6 @@ pub fn Umpire.judge(edit self, tick: Int) {
     b = @situations[second] else continue
     for first in 0..second {
       a = @situations[first] else continue
-      proof each_pair_has_a_place(first, second, @situations.size)
       edit encounter = @encounters[second * (second - 1) / 2 + first]
       distance_squared = a.position.to(b.position).length_squared()
       if distance_squared > hailing_distance * hailing_distance {
@@ -190,10 +189,3 @@ fn keep_nearest(edit nearest: Point?, own: Point, other: Point) {
 
 // Where the nearest boat is that this one has to keep clear of, if any is within hail.
 pub fn Umpire.hail(self, boat: Size) -> Point? { @hails[boat] }
-
-pub proof fn each_pair_has_a_place(first: Int, second: Int, boats: Int) {
-  require 0 <= first < second < boats
-  claim 0 <= second * (second - 1) / 2 + first < boats * (boats - 1) / 2
-
-  prove (second + 1) * second <= boats * (boats - 1)
-}

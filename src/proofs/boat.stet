@@ -32,22 +32,18 @@ pub spec fn is_drag(drag: Int, speed: Int) -> Bool {
 pub proof fn a_length_is_bounded(x: Int, y: Int, along_x: Int, along_y: Int, limit: Int) {
   require x.abs() <= limit, y.abs() <= limit, along_x.abs() + along_y.abs() <= diagonal_reach
   claim x * along_x + y * along_y <= limit * diagonal_reach
-
-  prove x * along_x <= limit * along_x.abs()
-  prove y * along_y <= limit * along_y.abs()
-  prove limit * (along_x.abs() + along_y.abs()) <= limit * diagonal_reach
 }
 
-// The drive is under one straight line and the drag is over another, which settles it.
 pub proof fn drag_wins(step: Int, apparent: Int, drive: Int, drag: Int) {
   require 0 <= step <= 100 * top_speed, is_apparent(apparent, step / 100)
   require is_drive(drive, apparent), is_drag(drag, step / 100)
   claim step + (drive - drag) / 400 <= 100 * top_speed
 
-  speed = step / 100
+  // The square of the apparent wind, and so the drive, is under a chord of its curve.
   most = max(apparent, 23_200)
-  prove (most - 23_200) * (37_400 - most) >= 0
   prove apparent * apparent <= 60_600 * most - 23_200 * 37_400
-  prove (speed - 5900) * (speed - 5900) * (speed + 13_800) >= 0
+
+  // The drag is over its tangent at 5.9 m/s. The two lines are enough to compare.
+  speed = step / 100
   prove speed * speed * (2000 + speed) >= 128_030_000 * speed - 480_378_000_000
 }

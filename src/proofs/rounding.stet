@@ -34,9 +34,7 @@ proof fn sweep_tells_the_halves_apart(gate: Gate, from: Point, to: Point, sweep:
 
   (before, after) = (left_of(gate, from), left_of(gate, to))
   scale = gate.outward.x * gate.outward.x + gate.outward.y * gate.outward.y
-  prove scale > 0
   prove after * out_along(gate, from) - before * out_along(gate, to) == scale * sweep
-  prove (scale * sweep > 0) == (sweep > 0) and (scale * sweep < 0) == (sweep < 0)
 }
 
 // Whether a move meets one gate's line nearer to its start than it meets another's.
