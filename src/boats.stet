@@ -53,6 +53,10 @@ pub spec fn have_felt_the_wind<n>(rows: [Boats<n>]) -> Bool {
   every boats in rows { boats.marks.racing == 0 or boats.hulls.is_ready_to_sail() }
 }
 
+pub spec fn are_sighted<n>(rows: [Boats<n>]) -> Bool {
+  every boats in rows { boats.marks.racing == 0 or boats.situations.has_sighted() }
+}
+
 // Only their hails and their shade have changed.
 pub spec fn are_as_they_were<n>(rows: [Boats<n>], before: [Boats<n>]) -> Bool {
   rows.size == before.size and every row, boats in rows {
@@ -60,10 +64,7 @@ pub spec fn are_as_they_were<n>(rows: [Boats<n>], before: [Boats<n>]) -> Bool {
   }
 }
 
-pub spec fn are_sighted<n>(rows: [Boats<n>]) -> Bool {
-  every boats in rows { boats.marks.racing == 0 or boats.situations.has_sighted() }
-}
-
+// They may have felt the wind or been sighted, but they haven't sailed.
 pub spec fn are_unmoved<n>(rows: [Boats<n>], before: [Boats<n>]) -> Bool {
   rows.size == before.size and every row, boats in rows {
     identical(boats.marks, before[row].marks)

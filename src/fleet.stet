@@ -158,6 +158,7 @@ simd fn Fleet.sail_alone(
   )
 }
 
+// Sails one boat to the end of its race.
 inline fn sail_on(
   start: Boat,
   edit voyage: Voyage,

@@ -1,5 +1,7 @@
 // Up to 32 races of a series, sailed together. Each race is a lane, and each entry has a row.
 
+part proofs/heat
+
 import cpu/simd512
 import ./boats { Boats, are_as_they_were, are_sighted, are_unmoved, have_felt_the_wind }
 import ./course { Course, largest_fleet }
@@ -60,21 +62,6 @@ pub fn Heat.new(
     rows,
     encounters: List.filled(entries * (entries - 1) / 2, [0; heat_size]),
     fouls: List.filled(entries, [0; heat_size]),
-  }
-}
-
-pub spec fn Heat.is_ready(self, course: Course, chart: Chart, entries: Int) -> Bool {
-  @rows.size == entries and have_felt_the_wind<heat_size>(@rows) and every boats in @rows {
-    boats.is_ready(course, chart) and boats.marks.voyages.size == @races
-  }
-}
-
-// Each of its boats that's still racing has a controller that has had this many runs.
-pub spec fn Heat.has_had_runs(self, squads: [Squad], half: Int, runs: Int) -> Bool {
-  @rows.size == squads.size and every entry, boats in @rows {
-    every lane: Lane {
-      if is_among(lane, boats.marks.racing) { squads[entry].runs(half * heat_size + lane) == runs }
-    }
   }
 }
 
@@ -156,16 +143,6 @@ pub simd fn Heat.sail(
   }
 
   @watch()
-}
-
-spec fn has_moved(
-  boats: Boats<heat_size>,
-  before: Boats<heat_size>,
-  course: Course,
-  tick: Int,
-) -> Bool {
-  boats.marks.racing & ~before.marks.racing == 0
-    and boats.marks.has_told(before.marks, before.marks.racing, course, boats.hulls, tick)
 }
 
 simd fn Heat.cast_shadows(edit self) {
@@ -252,13 +229,6 @@ inline fn count_fouls(
     offender = if standing_ruling(encounters[lane]).priority is :first { second } else { first }
     add_to_count(edit fouls[offender][lane], 1)
   })
-}
-
-spec fn is_offender(entry: Int, first: Int, second: Int, encounter: i32) -> Bool {
-  ruling_in(encounter) is some(ruling) and match ruling.priority {
-    :first => entry == second
-    :second => entry == first
-  }
 }
 
 // A count of fouls or points. Only a series that ran for centuries could make one overflow.

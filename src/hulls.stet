@@ -65,7 +65,12 @@ pub fn Hulls.launch(edit self, lane: Lane, berth: Point, heading: u16) {
   (@bow_x[lane], @bow_y[lane]) = (bow.x, bow.y)
 }
 
-pub inline fn Hulls.position(self, lane: Lane) -> Point { Point { x: @x[lane], y: @y[lane] } }
+pub inline fn Hulls.position(self, lane: Lane) -> Point {
+  require lane < n
+  claim never panics
+
+  Point { x: @x[lane], y: @y[lane] }
+}
 
 pub inline fn Hulls.boat(self, lane: Lane) -> Boat {
   Boat {

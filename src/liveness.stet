@@ -61,6 +61,7 @@ pub fn Liveness.new(program: Program) -> Liveness {
     for at in reverse 0..program.size {
       invariant liveness.entries.sum(live => live.room()) + Int(not is_settled) <= room
 
+      // Nothing that's live is ever dropped, so this has to settle.
       live = liveness.entries[at].union(liveness.needed_by(program.instructions[at], u8(at)))
       if live != liveness.entries[at] {
         liveness.entries[at] = live

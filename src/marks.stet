@@ -177,7 +177,12 @@ fn Marks.follow_closely(
   })
 }
 
-pub fn Marks.position(self, lane: Lane) -> Point { Point { x: @x[lane], y: @y[lane] } }
+pub fn Marks.position(self, lane: Lane) -> Point {
+  require lane < n
+  claim never panics
+
+  Point { x: @x[lane], y: @y[lane] }
+}
 
 fn Marks.aim(edit self, lane: Lane, course: Course, chart: Chart) {
   target = @voyages[lane].target(course)

@@ -1,6 +1,5 @@
-// A race in its plainest form, one boat at a time. This says what a race is, and has the proofs.
-// The package sails all but the briefest races in rows, and the tests check that it gets exactly
-// these results.
+// A race in its plainest form, one boat at a time. This says what a race is. The package sails all
+// but the briefest races in rows, and the tests check that it gets exactly these results.
 
 import ./controller { Controller, Program }
 import ./course { Course }
@@ -22,6 +21,7 @@ pub fn race(
 ) -> Report fails CrowdedStart {
   // Every controller is given the same cycles, whichever boat it's in and whatever has happened.
   claim before Controller.run(_, _, cycles) { cycles == settings.cycles_per_tick }
+
   claim never panics
   claim terminates
   claim fails == is_crowded(course, programs.size)

@@ -38,6 +38,7 @@ pub type Roundings {
     }
   }
 
+  // That's as many as are found by reading the string from its start.
   claim every end in 0..=@taut.size {
     matched(@route, @taut[..end]) == @counted.count(at => at < end)
   }

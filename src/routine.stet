@@ -48,7 +48,8 @@ pub type Routine { pub readonly steps: List<Step>, pub readonly tables: List<Tab
 // It takes at least one cycle, and a wait or a computed jump is the last thing that it does.
 pub spec fn Step.is_sound(self) -> Bool {
   1 <= @lead <= @cycles
-    and if @waits() or @computes_a_jump() { (@lead == @cycles or not @waits()) and @branch is none }
+    and (if @waits() { @lead == @cycles })
+    and (if @waits() or @computes_a_jump() { @branch is none })
 }
 
 pub spec fn Step.waits(self) -> Bool { @head is some(head) and head.operation is :wait }

@@ -46,6 +46,7 @@ pub inline fn lanes_where<n>(is_in: pure fn(Lane) -> Bool) -> Lanes {
   set
 }
 
+// The lane is an Int so that the closure's invariants can name it. After the last one, it's 32.
 pub inline fn for_each_lane(set: Lanes, f: fn(Int)) {
   var left = set
   while left != 0 {

@@ -41,7 +41,8 @@ pub spec fn lists_each_once(order: [Standing], boats: Int) -> Bool {
     and every standing in order { standing.boat < boats }
 }
 
-// Whether one outcome is better than another. It's the rule in NOTES.md, apart from the code.
+// Whether one outcome is better than another. It's the rule in NOTES.md, written apart from
+// `beats`.
 pub spec fn did_better(a: Outcome, b: Outcome) -> Bool {
   match a {
     :finished(ours) => if b is :finished(theirs) { ours.corrected < theirs.corrected } else { true }

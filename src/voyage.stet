@@ -74,8 +74,10 @@ pub proof fn a_move_extends_a_track(
 
 // When a move crosses the finish line the right way, if it does.
 pub fn finishing_time(course: Course, from: Point, to: Point, tick: Int) -> Duration? {
+  claim never panics
+
   thousandths = try course.finish_crossing(from, to)
-  tick_length * (tick - 1) + tick_length * thousandths / 1000
+  tick_length * tick - tick_length + tick_length * thousandths / 1000
 }
 
 pub fn Voyage.is_racing(self) -> Bool { @finished_after is none }
