@@ -19,6 +19,7 @@ SPEC.md is a short brief, so these were decided here. The club may want them oth
 - A boat finishes by crossing the finish line between its ends, from the last leg's side, and then leaves the water. Its time is worked out within the tick.
 - Boats that run out of time are placed after the finishers, by buoys and then by distance to the next target. Their penalties don't move them.
 - Boats that tie share a place. In a series, points are the sum of places, and only a finisher can win a race.
+- A fix has the vane that the boat sailed by in that tick. The umpire judges by the wind at the tick's end, which is in the next fix.
 - Touching a buoy or the bank isn't a foul. The bank slows a boat and stops it from leaving the pond.
 - A boat never goes astern, and one that has stopped can still turn slowly.
 - A boat with priority may steer as it likes, even toward the other boat.
