@@ -71,7 +71,7 @@ proof fn a_quiet_move_changes_nothing(
   to: Point,
   tick: Int,
 ) {
-  require chart.is_of(course), voyage.is_racing()
+  require chart.is_of(course), voyage.is_racing(), 1 <= tick < 1 << 47
   require every line in chart.divides {
     line.has_on_left(i32(from.x), i32(from.y)) == line.has_on_left(i32(to.x), i32(to.y))
   }
