@@ -71,7 +71,7 @@ fn sail_alone(
   number: Size,
   settings: Settings,
 ) -> List<Score> fails CrowdedStart {
-  proved require programs.size > 0
+  require programs.size > 0
   claim fails == is_crowded(course, programs.size)
   claim if succeeds { result.size == programs.size }
   claim never panics
@@ -125,8 +125,8 @@ fn Flight.sail(
   routines: [Routine],
   settings: Settings,
 ) -> List<Score> {
-  require @races <= squad_size
-  proved require routines.size <= largest_fleet and @first + @races <= 1 << 56
+  // These are checked at run time, since an importer's proof can't follow them into parallel work.
+  require @races <= squad_size, routines.size <= largest_fleet, @first + @races <= 1 << 56
   claim result.size == routines.size
   claim never panics except [add_to_count]
   claim terminates
