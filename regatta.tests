@@ -56,6 +56,34 @@ test "boats that meet are penalized, and it's added to the offender's time" {
   expect report.order.map(standing => Int(standing.boat)) == [1, 0]
 }
 
+test "when two boats gybe in the same tick, the one that's now on port tack keeps clear" {
+  // They edge apart for 4 s, and then turn in on each other.
+  swerving = """
+    load 255
+    store winch
+    load [clock]
+    sub 40
+    jump_plus turn_in
+    load away
+    jump steer
+    turn_in: load toward
+    steer: store rudder
+    wait
+    """
+
+  west = program("away = 2\ntoward = -60\n{swerving}")
+  east = program("away = -2\ntoward = 60\n{swerving}")
+  start = Line { from: at(48, 80), to: at(52, 80) }
+  course = Course(at(100, 100), start, [], downwind().finish)
+  gale = Weather { gusts: 0, speed: 10_000 }
+  report = race(course, gale, [west, east], Settings { time_limit: 7s })
+
+  expect report.tracks[0][41].vane >= 0 and report.tracks[0][42].vane < 0
+  expect report.tracks[1][41].vane < 0 and report.tracks[1][42].vane >= 0
+  expect report.penalties.map(foul => (foul.tick, foul.rule, Int(foul.offender)))
+    == [(50, :port_tack, 0)]
+}
+
 test "a boat in another's shadow is slowed, and the one upwind isn't" {
   // The start line lies along the wind, so one boat starts 3 m directly behind the other.
   start = Line { from: at(50, 86), to: at(50, 80) }
