@@ -13,7 +13,7 @@ import ./rows {
 }
 import ./rules { Rule, Ruling, View, along, boat_length, club_ruling, tacking_ticks }
 import ./umpire {
-  Encounter, clear_distance, contact_distance, hailing_distance, response_ticks, zone_radius,
+  Encounter, Tacks, clear_distance, contact_distance, hailing_distance, response_ticks, zone_radius,
 }
 
 // A ruling is its rule's number, with `yields` if the pair's own boat has to keep clear. A dead
@@ -206,9 +206,9 @@ inline fn Situations.rulings(
 }
 
 // Takes in what the rules say now, and returns the encounter.
-inline fn reviewed(encounter: i32, latest: i32, distance_squared: i32) -> i32 {
+inline fn reviewed(encounter: i32, latest: i32, tacks: Tacks, distance_squared: i32) -> i32 {
   proved require is_encounter(encounter) and is_ruling(latest)
-  claim is_review(result, encounter, latest, distance_squared)
+  claim is_review(result, encounter, latest, tacks, distance_squared)
 
   is_clear = distance_squared > clear_distance * clear_distance
   held = choose(is_clear, encounter & ~is_penalized, encounter)
@@ -245,10 +245,11 @@ pub inline fn judge<n>(
   claim every k in 0..n {
     (x, y) = (x_of(offsets[k]), y_of(offsets[k]))
     latest = club_ruling(own.view(k), others.view(pick(k)), x, y)
+    tacks = tacks_of(own.view(k), others.view(pick(k)))
     broken = if is_among(k, result) { ruling_in(encounters[k]) } else { none }
     if is_among(k, near) {
       (encounter_in(encounters[k]), broken)
-        == encounter_in((old encounters)[k]).judged(latest, dot(offsets[k], offsets[k]))
+        == encounter_in((old encounters)[k]).judged(latest, tacks, dot(offsets[k], offsets[k]))
     } else {
       encounter_in(encounters[k]) == Encounter {}
     }
@@ -261,13 +262,19 @@ pub inline fn judge<n>(
       if lane >= k {
         encounters[lane] == was
       } else if is_among(lane, near) {
-        is_review(encounters[lane], was, latest[lane], dot(offsets[lane], offsets[lane]))
+        tacks = tacks_of(own.view(lane), others.view(pick(lane)))
+        is_review(encounters[lane], was, latest[lane], tacks, dot(offsets[lane], offsets[lane]))
       } else {
         encounters[lane] == 0
       }
     }
 
-    encounter = reviewed(encounters[k], latest[k], dot(offsets[k], offsets[k]))
+    tacks = Tacks {
+      first: own.unsettled_ticks[k] == tacking_ticks,
+      second: others.unsettled_ticks[pick(k)] == tacking_ticks,
+    }
+
+    encounter = reviewed(encounters[k], latest[k], tacks, dot(offsets[k], offsets[k]))
     encounters[k] = choose(is_among(k, near), encounter, 0)
   }
 

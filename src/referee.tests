@@ -102,8 +102,9 @@ fn calls_between(a: [Seen], b: [Seen]) -> List<Call> {
     // The call that's held has the last tick in which the rules weren't against it.
     match (held, verdict(a[at], b[at], tick)) {
       (some(standing), some(latest)) => {
-        has_had_time = latest.rule is :tacking or tick - standing.tick > 20
-        if latest.priority == standing.priority or has_had_time { held = latest }
+        holder = if standing.priority == a[at].boat { a[at] } else { b[at] }
+        is_forfeit = holder.tacked_at == tick or tick - standing.tick > 20
+        if latest.priority == standing.priority or is_forfeit { held = latest }
       }
       (some(standing), none) => held = Call { ..standing, tick }
       (none, latest) => held = latest

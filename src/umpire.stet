@@ -3,7 +3,7 @@
 import ./boat { Side }
 import ./course { largest_fleet }
 import ./geometry { Angle, Point }
-import ./rules { Rule, Ruling, Situation, Zone, boat_length, right_of_way, tacking_ticks }
+import ./rules { Party, Rule, Ruling, Situation, Zone, boat_length, right_of_way, tacking_ticks }
 import ./wind { ticks_per_second }
 
 // These distances are between the boats' centers, or from a boat's center to a buoy.
@@ -31,8 +31,17 @@ pub data Encounter {
   is_penalized: Bool = false,  // whether the contact that they're in has been dealt with
 }
 
+// Which of a pair's boats have tacked or gybed in this tick.
+pub data Tacks { first: Bool, second: Bool }
+
+fn Tacks.include(self, party: Party) -> Bool {
+  claim result == ((party is :first and @first) or (party is :second and @second))
+
+  if party is :first { @first } else { @second }
+}
+
 // Takes in what the rules say now.
-fn Encounter.review(edit self, latest: Ruling?) {
+fn Encounter.review(edit self, latest: Ruling?, tacks: Tacks) {
   // A ruling only ever comes from the rules.
   claim @standing == latest or @standing == old @standing
   claim if old @standing is none { @standing == latest }
@@ -41,8 +50,14 @@ fn Encounter.review(edit self, latest: Ruling?) {
   claim if old @standing is some(before) {
     @standing is some(after)
       and (after.priority == before.priority
-        or after.rule is :tacking
+        or tacks.include(before.priority)
         or old @contested_ticks >= 20)
+  }
+
+  // Nor does it outlast those, whichever rule it is that now tells the boats apart.
+  claim if old @standing is some(before)
+      and (tacks.include(before.priority) or old @contested_ticks >= 20) {
+    latest is none or @standing == latest
   }
 
   if latest is some(ruling)
@@ -74,9 +89,14 @@ fn Encounter.foul(edit self, distance_squared: Int) -> Ruling? {
 
 // What a tick makes of a pair that's within hail, and the ruling that it breaks, if any. The
 // judges' rows are proved to agree with this.
-pub fn Encounter.judged(self, latest: Ruling?, distance_squared: Int) -> (Encounter, Ruling?) {
+pub fn Encounter.judged(
+  self,
+  latest: Ruling?,
+  tacks: Tacks,
+  distance_squared: Int,
+) -> (Encounter, Ruling?) {
   var encounter = self
-  encounter.review(latest)
+  encounter.review(latest, tacks)
   broken = encounter.foul(distance_squared)
   (encounter, broken)
 }
@@ -163,7 +183,12 @@ pub fn Umpire.judge(edit self, tick: Int) {
         continue
       }
 
-      (now, foul) = encounter.judged(right_of_way(a, b), distance_squared)
+      tacks = Tacks {
+        first: a.unsettled_ticks == tacking_ticks,
+        second: b.unsettled_ticks == tacking_ticks,
+      }
+
+      (now, foul) = encounter.judged(right_of_way(a, b), tacks, distance_squared)
       encounter = now
       if foul is some(broken) { @penalties.push(penalty_for(broken, first, second, tick)) }
 

@@ -48,6 +48,21 @@ test "a boat that tacks loses its priority at once" {
   expect game.calls() == [(:tacking, 0, 1)]
 }
 
+test "however two boats tack, only one that's on port is penalized for it" (
+  legs: List<(Side, Side, u8)>,
+) {
+  var game = Match {}
+  for (first, second, ticks) in legs {
+    earlier = game.umpire.penalties.size
+    game.watch([seen(0, 0, first), seen(0, 3000, second)], ticks % 30)
+    game.watch([seen(0, 0, first), seen(0, 500, second)])
+    game.watch([seen(0, 0, first), seen(0, 3000, second)])
+    for foul in game.umpire.penalties[earlier..].filter(foul => foul.rule is :port_tack) {
+      expect ([first, second][foul.offender], [first, second][foul.priority]) == (:port, :starboard)
+    }
+  }
+}
+
 test "room at a buoy lasts until the boat leaves the zone" {
   buoy = Point { x: 10_000, y: 10_000 }
   var game = Match {}

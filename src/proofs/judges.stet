@@ -80,11 +80,16 @@ spec fn encounter_in(code: i32) -> Encounter {
   }
 }
 
+// A boat that has only just changed tack has all of its 2 s left.
+spec fn tacks_of(own: View, other: View) -> Tacks {
+  Tacks { first: own.unsettled_ticks == 20, second: other.unsettled_ticks == 20 }
+}
+
 // The plain umpire makes the same of the encounter, once any new contact has been marked.
-spec fn is_review(code: i32, was: i32, latest: i32, distance_squared: i32) -> Bool {
+spec fn is_review(code: i32, was: i32, latest: i32, tacks: Tacks, distance_squared: i32) -> Bool {
   opaque
 
-  (plain, broken) = encounter_in(was).judged(ruling_in(latest), distance_squared)
+  (plain, broken) = encounter_in(was).judged(ruling_in(latest), tacks, distance_squared)
   is_encounter(code)
     and if distance_squared <= contact_distance * contact_distance and is_unpenalized(code) {
       plain == encounter_in(code | is_penalized)
