@@ -212,9 +212,12 @@ inline fn reviewed(encounter: i32, latest: i32, tacks: Tacks, distance_squared: 
 
   is_clear = distance_squared > clear_distance * clear_distance
   held = choose(is_clear, encounter & ~is_penalized, encounter)
+  must_yield = encounter & yields != 0
+  holder_has_tacked = (must_yield & tacks.second) | ((not must_yield) & tacks.first)
   is_contested = (encounter != 0)
     & ((encounter ^ latest) & yields != 0)
-    & (latest & rule_bits > tacking)
+    & (latest != 0)
+    & (not holder_has_tacked)
     & (encounter < response_ticks * contested_tick)
 
   settled = choose(latest == 0, held & (contested_tick - 1), latest | (held & is_penalized))

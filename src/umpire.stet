@@ -63,7 +63,7 @@ fn Encounter.review(edit self, latest: Ruling?, tacks: Tacks) {
   if latest is some(ruling)
       and @standing is some(held)
       and ruling.priority != held.priority
-      and ruling.rule is not :tacking
+      and not tacks.include(held.priority)
       and @contested_ticks < response_ticks {
     @contested_ticks += 1
     return
