@@ -47,6 +47,18 @@ test "crossing the line doesn't finish a boat that has missed a buoy" {
   expect report.tracks[0].size == 601 and report.tracks[0][600].position.y < 45_000
 }
 
+test "a boat can pass the last buoy and then finish, in the same tick" {
+  // The finish slants, so the eastern boat meets it 10 cm after the buoy's gate.
+  finish = Line { from: Point { x: 60_000, y: 50_900 }, to: Point { x: 40_000, y: 46_900 } }
+  course = Course(at(100, 100), downwind().start, [buoy(50, 50, :starboard)], finish)
+  drifters = List.filled(2, program("load 255\nstore winch"))
+  report = race(course, Weather { gusts: 0, speed: 10_000 }, drifters, Settings { time_limit: 1m })
+
+  track = report.tracks[1]
+  expect report.order[0] is Standing { boat: 1, outcome: :finished(_), .. }
+  expect track[track.size - 2].position.y > 50_000 and track[track.size - 1].position.y < 49_900
+}
+
 test "boats that meet are penalized, and it's added to the offender's time" {
   report = race(downwind(), steady, [program(runner), program(runner)], Settings { penalty: 7s })
   [penalty] = report.penalties else panic("expected one penalty")
