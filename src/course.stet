@@ -177,11 +177,15 @@ internal fn Course.first_heading(self) -> Angle { @leg_start(0).to(@leg_end(0)).
 // This is 1 if the last leg comes from the finish line's left, and otherwise -1.
 internal fn Course.last_leg_side(self) -> Int { @finish.offset(@leg_start(@buoys.size)).sign() }
 
+// This is positive on the last leg's side of the finish line, and grows with the distance from it.
+internal fn Course.short_of_finish(self, point: Point) -> Int {
+  @finish.offset(point) * @last_leg_side()
+}
+
 // If a move reaches the finish line between its ends, coming from the side of the last leg, this
 // returns how far through the move that was, in thousandths.
 internal fn Course.finish_crossing(self, from: Point, to: Point) -> Int? {
-  course_side = @last_leg_side()
-  (before, after) = (@finish.offset(from) * course_side, @finish.offset(to) * course_side)
+  (before, after) = (@short_of_finish(from), @short_of_finish(to))
   if before <= 0 or after > 0 { return none }
 
   move = Line { from, to }

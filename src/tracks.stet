@@ -2,7 +2,7 @@
 
 import ./course { Course, Crossing }
 import ./racer { Fix }
-import ./rounding { crossings, matched, pulled_tight }
+import ./rounding { crossings, crossings_to_finish, matched, pulled_tight }
 import ./standings { Outcome }
 import ./voyage { finishing_time }
 
@@ -18,15 +18,13 @@ pub spec fn buoys_rounded(course: Course, track: [Fix]) -> Int {
   matched(course.route, pulled_tight(crossings_along(course, track)))
 }
 
-// When it finished, if its last move crosses the line with every buoy rounded at both of its ends.
+// When it finished, if its last move crosses the line and every buoy is rounded at that moment.
 pub spec fn finish_of(course: Course, track: [Fix]) -> Duration? {
-  if not 2 <= track.size <= 1 << 48
-      or buoys_rounded(course, track[..track.size - 1]) != course.route.size
-      or buoys_rounded(course, track) != course.route.size {
-    return none
-  }
+  if not 2 <= track.size <= 1 << 48 { return none }
 
   (from, to) = (track[track.size - 2].position, track[track.size - 1].position)
+  so_far = crossings_along(course, track[..track.size - 1]) + crossings_to_finish(course, from, to)
+  if matched(course.route, pulled_tight(so_far)) != course.route.size { return none }
   finishing_time(course, from, to, track.size - 1)
 }
 

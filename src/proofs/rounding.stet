@@ -67,3 +67,17 @@ pub spec fn crossings(gates: [Gate], from: Point, to: Point) -> [Crossing] {
   at = met.find_where(other => comes_first(gate, gates[other.gate], from, to)) else met.size
   met[..at] + [Crossing { gate: gates.size - 1, side }] + met[at..]
 }
+
+// Whether a move is still on its first side of a gate's line at the point where it reaches the
+// finish line. That point is a mean of the move's ends, as in `side_passed`.
+spec fn is_after_finish(course: Course, gate: Gate, from: Point, to: Point) -> Bool {
+  (short, past) = (course.short_of_finish(from), -course.short_of_finish(to))
+  (past * left_of(gate, from) + short * left_of(gate, to) > 0) == (left_of(gate, from) > 0)
+}
+
+// The crossings that a move has made by the time that it reaches the finish line.
+pub spec fn crossings_to_finish(course: Course, from: Point, to: Point) -> [Crossing] {
+  met = crossings(course.gates, from, to)
+  late = met.find_where(one => is_after_finish(course, course.gates[one.gate], from, to))
+  met[..late else met.size]
+}
