@@ -84,9 +84,9 @@ pub fn Roundings.is_complete(self) -> Bool {
   @counted.size == @route.size
 }
 
-// Extends the track by a straight move of any length.
-pub fn Roundings.follow(edit self, course: Course, from: Point, to: Point) {
-  claim @history == old @history + crossings(course.gates, from, to) and @route == old @route
+// The gates that a straight move of any length goes through, in order.
+pub fn gates_met(course: Course, from: Point, to: Point) -> List<Crossing> {
+  claim result == crossings(course.gates, from, to)
   claim never panics
 
   var met = List<Crossing>()
@@ -100,6 +100,22 @@ pub fn Roundings.follow(edit self, course: Course, from: Point, to: Point) {
     later = met.find_where(other => is_met_first(gate, course.gates[other.gate], from, to))
     met.insert(later else met.size, Crossing { gate: index, side })
   }
+
+  met
+}
+
+// How many of the gates that a move meets come before the finish line, which it has to cross.
+pub fn count_before_finish(course: Course, met: [Crossing], from: Point, to: Point) -> Size {
+  proved require met == crossings(course.gates, from, to)
+  claim result <= met.size and met[..result] == crossings_to_finish(course, from, to)
+  claim never panics
+
+  met.find_where(one => is_met_after_finish(course, course.gates[one.gate], from, to)) else met.size
+}
+
+pub fn Roundings.extend(edit self, met: [Crossing]) {
+  claim @history == old @history + met and @route == old @route
+  claim never panics
 
   for at, crossing in met {
     invariant @history == old @history + met[..at] and @route == old @route
@@ -162,4 +178,14 @@ fn is_met_first(a: Gate, b: Gate, from: Point, to: Point) -> Bool {
 
   i128(offset(a, from).abs()) * offset(b, to).abs()
     < i128(offset(b, from).abs()) * offset(a, to).abs()
+}
+
+// Whether a move has yet to change sides of a gate's line when it reaches the finish line.
+fn is_met_after_finish(course: Course, gate: Gate, from: Point, to: Point) -> Bool {
+  claim result == is_after_finish(course, gate, from, to)
+  claim never panics
+
+  (short, past) = (i128(course.short_of_finish(from)), i128(-course.short_of_finish(to)))
+  at_line = past * offset(gate, from) + short * offset(gate, to)
+  (at_line > 0) == (offset(gate, from) > 0)
 }

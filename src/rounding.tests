@@ -4,7 +4,10 @@ import ./samples { at, buoy, course_around, triangle, two_laps }
 
 fn trace_track(course: Course, track: [Point]) -> Roundings {
   var roundings = Roundings(course)
-  for step in 1..track.size { roundings.follow(course, track[step - 1], track[step]) }
+  for step in 1..track.size {
+    roundings.extend(gates_met(course, track[step - 1], track[step]))
+  }
+
   roundings
 }
 

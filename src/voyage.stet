@@ -4,7 +4,9 @@ import ./course { Course }
 import ./geometry { Point }
 import ./panel { Target }
 import ./racer { Fix }
-import ./rounding { Roundings, crossings, matched, pulled_tight }
+import ./rounding {
+  Roundings, count_before_finish, crossings, crossings_to_finish, gates_met, matched, pulled_tight,
+}
 import ./standings { Finish, Outcome, Progress }
 import ./tracks { crossings_along, finish_of, goes_on_after_finishing, has_earned }
 import ./wind { ticks_per_second }
@@ -32,7 +34,7 @@ pub spec fn Voyage.has_followed(self, course: Course, track: [Fix]) -> Bool {
 
   track.size > 0
     and @is_on(course)
-    and @roundings.history == crossings_along(course, track)
+    and (if @is_racing() { @roundings.history == crossings_along(course, track) })
     and @finished_after == finish_of(course, track)
     and not goes_on_after_finishing(course, track)
 }
@@ -46,10 +48,13 @@ pub spec fn Voyage.is_after(
   to: Point,
   tick: Int,
 ) -> Bool {
-  may_finish = before.roundings.is_complete() and @roundings.is_complete()
+  at_line = before.roundings.history + crossings_to_finish(course, from, to)
+  may_finish = matched(before.roundings.route, pulled_tight(at_line)) == before.roundings.route.size
   before.is_racing()
     and @roundings.route == before.roundings.route
-    and @roundings.history == before.roundings.history + crossings(course.gates, from, to)
+    and (if @is_racing() {
+      @roundings.history == before.roundings.history + crossings(course.gates, from, to)
+    })
     and if may_finish {
       @finished_after == finishing_time(course, from, to, tick)
     } else {
@@ -90,14 +95,13 @@ pub fn Voyage.follow(edit self, course: Course, from: Point, to: Point, tick: In
   require @finished_after is none
   claim @is_after(old self, course, from, to, tick)
 
-  had_every_buoy = @roundings.is_complete()
-  @roundings.follow(course, from, to)
+  met = gates_met(course, from, to)
+  time = finishing_time(course, from, to, tick) else return @roundings.extend(met)
 
-  // A move can cross both the last gate and the line, perhaps in the wrong order, so the buoys have
-  // to count at both of its ends.
-  if had_every_buoy and @roundings.is_complete() {
-    @finished_after = finishing_time(course, from, to, tick)
-  }
+  // A move can cross both a gate and the line, so what matters is which buoys count at the line.
+  early = count_before_finish(course, met, from, to)
+  @roundings.extend(met[..early])
+  if @roundings.is_complete() { @finished_after = time } else { @roundings.extend(met[early..]) }
 }
 
 pub fn Voyage.target(self, course: Course) -> Target {
