@@ -23,6 +23,14 @@ test "a course that can't be sailed or judged is refused" {
   expect course_around([buoy(60, 60), buoy(60, 15), buoy(60, 80)]) fails :tangled(0, 2)
 }
 
+test "a last leg from the middle of a slanting finish is refused, though that has to be rounded" {
+  line = Line { from: at(45, 30), to: Point { x: 75_001, y: 40_000 } }
+  expect Course(at(100, 100), line, [], line) fails :finish_has_no_direction
+
+  buoys = [buoy(60, 80), Buoy { position: line.middle(), side: :port }]
+  expect Course(at(100, 100), line, buoys, line) fails :finish_has_no_direction
+}
+
 test "gates only tangle if they meet on the water" {
   northeast = Gate { origin: at(10, 10), outward: direction(0x2000) }
   north = Gate { origin: at(50, 10), outward: direction(0) }
