@@ -60,6 +60,8 @@ pub fn Course.new(far_corner: Point, start: Line, buoys: [Buoy], finish: Line) -
     result.buoys == buoys and result.route.size == buoys.size and result.has_a_gate_for(buoys)
   }
 
+  claim if succeeds { result.has_a_way_to_sail() }
+
   for end in [start.from, start.to, finish.from, finish.to] {
     if end.x > far_corner.x or end.y > far_corner.y { fail :line_ashore }
   }
@@ -90,6 +92,17 @@ spec fn Course.has_a_gate_for(self, buoys: [Buoy]) -> Bool {
       and crossing.side == buoy.side
       and @gates.get(crossing.gate)?.origin == buoy.position
   }
+}
+
+// Each leg has some length, and the last comes from the side that boats have to finish from. With
+// no buoys it comes from the start's exact middle, which is the mean of its ends.
+spec fn Course.has_a_way_to_sail(self) -> Bool {
+  (every leg in 0..=@buoys.size { @leg_start(leg) != @leg_end(leg) })
+    and if @buoys.last() is some(buoy) {
+      @short_of_finish(buoy.position) > 0
+    } else {
+      @short_of_finish(@start.from) + @short_of_finish(@start.to) > 0
+    }
 }
 
 // Leg n ends at buoy n, and the last one at the finish.
