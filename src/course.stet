@@ -52,6 +52,23 @@ pub fn Line.middle(self) -> Point { Point { x: (@from.x + @to.x) / 2, y: (@from.
 // This is positive for a point on the line's left, and grows with its distance from the line.
 fn Line.offset(self, point: Point) -> Int { @from.to(@to).cross(@from.to(point)) }
 
+// Points are rounded, so this allows for half a millimeter east or west, and north or south.
+fn Line.is_in_line_with(self, point: Point) -> Bool {
+  along = @from.to(@to)
+  2 * @offset(point).abs() <= along.x.abs() + along.y.abs()
+}
+
+// That's enough to allow for rounding the middle of any line.
+proof fn a_middle_is_close(line: Line, other: Line) {
+  spec along = line.from.to(line.to)
+  claim (2 * line.offset(other.middle()) - line.offset(other.from) - line.offset(other.to)).abs()
+    <= along.x.abs() + along.y.abs()
+
+  (odd_x, odd_y) = ((other.from.x + other.to.x) % 2, (other.from.y + other.to.y) % 2)
+  prove 2 * line.offset(other.middle()) - line.offset(other.from) - line.offset(other.to)
+    == along.y * odd_x - along.x * odd_y
+}
+
 // A buoy that's rounded on each lap is listed once for each.
 pub fn Course.new(far_corner: Point, start: Line, buoys: [Buoy], finish: Line) -> Course
     fails BadCourse {
@@ -67,7 +84,9 @@ pub fn Course.new(far_corner: Point, start: Line, buoys: [Buoy], finish: Line) -
   }
 
   var course = Course { far_corner, start, buoys, finish, gates: [], route: [] }
-  if finish.offset(course.leg_start(buoys.size)) == 0 { fail :finish_has_no_direction }
+  proof a_middle_is_close(finish, start)
+  proof a_middle_is_close(finish, finish)
+  if finish.is_in_line_with(course.leg_start(buoys.size)) { fail :finish_has_no_direction }
 
   for at, buoy in buoys {
     Point { x, y } = buoy.position
