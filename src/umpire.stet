@@ -45,6 +45,7 @@ fn Encounter.review(edit self, latest: Ruling?, tacks: Tacks) {
   // A ruling only ever comes from the rules.
   claim @standing == latest or @standing == old @standing
   claim if old @standing is none { @standing == latest }
+  claim @is_penalized == old @is_penalized
 
   // Priority is never snatched away. A boat loses it by its own tack, or after time to respond.
   claim if old @standing is some(before) {
@@ -58,6 +59,13 @@ fn Encounter.review(edit self, latest: Ruling?, tacks: Tacks) {
   claim if old @standing is some(before)
       and (tacks.include(before.priority) or old @contested_ticks >= 20) {
     latest is none or @standing == latest
+  }
+
+  // That time is counted a tick at a time, and only while the rules stay against the holder.
+  claim if latest is some(ruling) and @standing?.priority != ruling.priority {
+    @contested_ticks == old @contested_ticks + 1
+  } else {
+    @contested_ticks == 0
   }
 
   if latest is some(ruling)
@@ -77,9 +85,9 @@ fn Encounter.review(edit self, latest: Ruling?, tacks: Tacks) {
 fn Encounter.foul(edit self, distance_squared: Int) -> Ruling? {
   claim result
     == if distance_squared <= 700 * 700 and not old @is_penalized { @standing } else { none }
-  claim if result is not none { @is_penalized }
-  claim if old @is_penalized and distance_squared <= 2000 * 2000 { @is_penalized }
-  claim @standing == old @standing
+  claim @is_penalized
+    == (result is not none or (old @is_penalized and distance_squared <= 2000 * 2000))
+  claim @standing == old @standing and @contested_ticks == old @contested_ticks
 
   if distance_squared > clear_distance * clear_distance { @is_penalized = false }
   if @is_penalized or distance_squared > contact_distance * contact_distance { return none }
