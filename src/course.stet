@@ -3,6 +3,8 @@
 // Each buoy has a gate: a ray that runs from it to the bank, on the outside of the course's bend.
 // A boat can't round the buoy without crossing that ray, however wide it goes.
 
+part proofs/course
+
 import ./boat { Side }
 import ./geometry { Angle, Point, Vector, direction, max_coordinate, quarter_turn, turn_between }
 
@@ -26,6 +28,7 @@ pub type Course {
   internal readonly route: List<Crossing>,  // the crossing that rounds each buoy
 }
   claim @route.size <= @buoys.size
+  claim every crossing in @route { crossing.gate < @gates.size }
 
 // The numbers are positions in the list of buoys.
 pub type BadCourse =
@@ -58,17 +61,6 @@ fn Line.is_in_line_with(self, point: Point) -> Bool {
   2 * @offset(point).abs() <= along.x.abs() + along.y.abs()
 }
 
-// That's enough to allow for rounding the middle of any line.
-proof fn a_middle_is_close(line: Line, other: Line) {
-  spec along = line.from.to(line.to)
-  claim (2 * line.offset(other.middle()) - line.offset(other.from) - line.offset(other.to)).abs()
-    <= along.x.abs() + along.y.abs()
-
-  (odd_x, odd_y) = ((other.from.x + other.to.x) % 2, (other.from.y + other.to.y) % 2)
-  prove 2 * line.offset(other.middle()) - line.offset(other.from) - line.offset(other.to)
-    == along.y * odd_x - along.x * odd_y
-}
-
 // A buoy that's rounded on each lap is listed once for each.
 pub fn Course.new(far_corner: Point, start: Line, buoys: [Buoy], finish: Line) -> Course
     fails BadCourse {
@@ -78,6 +70,12 @@ pub fn Course.new(far_corner: Point, start: Line, buoys: [Buoy], finish: Line) -
   }
 
   claim if succeeds { result.has_a_way_to_sail() }
+  claim if succeeds {
+    result.far_corner == far_corner and result.start == start and result.finish == finish
+  }
+
+  claim never panics
+  claim terminates
 
   for end in [start.from, start.to, finish.from, finish.to] {
     if end.x > far_corner.x or end.y > far_corner.y { fail :line_ashore }
@@ -103,25 +101,6 @@ pub fn Course.new(far_corner: Point, start: Line, buoys: [Buoy], finish: Line) -
   }
 
   course
-}
-
-spec fn Course.has_a_gate_for(self, buoys: [Buoy]) -> Bool {
-  every at, buoy in buoys {
-    @route.get(at) is some(crossing)
-      and crossing.side == buoy.side
-      and @gates.get(crossing.gate)?.origin == buoy.position
-  }
-}
-
-// Each leg has some length, and the last comes from the side that boats have to finish from. With
-// no buoys it comes from the start's exact middle, which is the mean of its ends.
-spec fn Course.has_a_way_to_sail(self) -> Bool {
-  (every leg in 0..=@buoys.size { @leg_start(leg) != @leg_end(leg) })
-    and if @buoys.last() is some(buoy) {
-      @short_of_finish(buoy.position) > 0
-    } else {
-      @short_of_finish(@start.from) + @short_of_finish(@start.to) > 0
-    }
 }
 
 // Leg n ends at buoy n, and the last one at the finish.
@@ -217,10 +196,18 @@ internal fn Course.short_of_finish(self, point: Point) -> Int {
 // If a move reaches the finish line between its ends, coming from the side of the last leg, this
 // returns how far through the move that was, in thousandths.
 internal fn Course.finish_crossing(self, from: Point, to: Point) -> Int? {
+  spec short = @short_of_finish(from)
+  spec past = -@short_of_finish(to)
+  claim (result is not none) == (short > 0 and past >= 0 and @finish.spans(from, to, short, past))
+  claim if result is some(part) {
+    part * (short + past) <= 1000 * short < (part + 1) * (short + past)
+  }
+
   (before, after) = (@short_of_finish(from), @short_of_finish(to))
   if before <= 0 or after > 0 { return none }
 
   move = Line { from, to }
+  proof a_move_parts_the_ends(@finish, move, @last_leg_side(), before, -after)
   if move.offset(@finish.from).sign() == move.offset(@finish.to).sign() { return none }
   before * 1000 / (before - after)
 }

@@ -1,0 +1,70 @@
+// What holds of a course that's accepted, and where a move meets its finish line.
+
+part of course
+
+spec fn Course.has_a_gate_for(self, buoys: [Buoy]) -> Bool {
+  every at, buoy in buoys {
+    @route.get(at) is some(crossing)
+      and crossing.side == buoy.side
+      and @gates.get(crossing.gate)?.origin == buoy.position
+  }
+}
+
+// Each leg has some length, and the last comes from the side that boats have to finish from. With
+// no buoys it comes from the start's exact middle, which is the mean of its ends.
+spec fn Course.has_a_way_to_sail(self) -> Bool {
+  (every leg in 0..=@buoys.size { @leg_start(leg) != @leg_end(leg) })
+    and if @buoys.last() is some(buoy) {
+      @short_of_finish(buoy.position) > 0
+    } else {
+      @short_of_finish(@start.from) + @short_of_finish(@start.to) > 0
+    }
+}
+
+// `is_in_line_with` allows enough for rounding the middle of any line.
+proof fn a_middle_is_close(line: Line, other: Line) {
+  spec along = line.from.to(line.to)
+  claim (2 * line.offset(other.middle()) - line.offset(other.from) - line.offset(other.to)).abs()
+    <= along.x.abs() + along.y.abs()
+
+  (odd_x, odd_y) = ((other.from.x + other.to.x) % 2, (other.from.y + other.to.y) % 2)
+  prove 2 * line.offset(other.middle()) - line.offset(other.from) - line.offset(other.to)
+    == along.y * odd_x - along.x * odd_y
+}
+
+// Whether a move meets this line between its ends. The meeting point is a mean of the move's ends,
+// with each weighted by the other's distance from the line.
+spec fn Line.spans(self, from: Point, to: Point, short: Int, past: Int) -> Bool {
+  (x, y) = (@to.x - @from.x, @to.y - @from.y)
+  along = past * (x * (from.x - @from.x) + y * (from.y - @from.y))
+    + short * (x * (to.x - @from.x) + y * (to.y - @from.y))
+  0 <= along <= (short + past) * (x * x + y * y)
+}
+
+// That's so just when the move doesn't have both of the line's ends on one side.
+proof fn a_move_parts_the_ends(line: Line, move: Line, side: Int, short: Int, past: Int) {
+  require side == 1 or side == -1, short > 0, past >= 0
+  require short == line.offset(move.from) * side, past == -line.offset(move.to) * side
+  claim line.spans(move.from, move.to, short, past)
+    == (move.offset(line.from).sign() != move.offset(line.to).sign())
+
+  (x, y) = (line.to.x - line.from.x, line.to.y - line.from.y)
+  (first, second) = (move.offset(line.from), move.offset(line.to))
+  near = x * (move.from.x - line.from.x) + y * (move.from.y - line.from.y)
+  far = x * (move.to.x - line.from.x) + y * (move.to.y - line.from.y)
+  (along, scale) = (past * near + short * far, x * x + y * y)
+  prove scale > 0
+  prove second - first == line.offset(move.from) - line.offset(move.to)
+  prove line.offset(move.to) * near - line.offset(move.from) * far == scale * first
+  prove line.spans(move.from, move.to, short, past) == (0 <= along <= (short + past) * scale)
+  if side == 1 {
+    zero_is_between(first, second, short + past, scale, along)
+  } else {
+    zero_is_between(-first, -second, short + past, scale, along)
+  }
+}
+
+proof fn zero_is_between(low: Int, high: Int, width: Int, scale: Int, along: Int) {
+  require scale > 0, width > 0, width == high - low, along == -low * scale
+  claim (0 <= along <= width * scale) == (low <= 0 <= high)
+}
