@@ -37,3 +37,18 @@ test "a program may fill the controller, but not overflow it" {
   expect assemble("wait\n".repeat(256)).size == 512
   expect complaint("wait\n".repeat(257)) == "line 257: only 256 instructions fit"
 }
+
+// These include spaces that `is_blank` knows and `words` doesn't.
+const vocabulary =
+  "load|wait|a|vane|5|-|0x|99999999999999999999|[|]|:|=|;| |\n|\r|\u{b}|\u{c}|\u{a0}|\u{feff}|é"
+
+test "any text is either refused at one of its lines, or is a program" (choices: List<u8>) {
+  pieces = vocabulary.split('|').list()
+  source = choices.map(choice => pieces[choice % pieces.size]).join("")
+  bytes = assemble(source) catch e {
+    expect 1 <= e.line <= source.lines().size
+    return
+  }
+
+  expect controller.Program(bytes) succeeds
+}

@@ -1,4 +1,6 @@
 import math { pi, tau }
+import random
+import ./course { Buoy, Line }
 import ./geometry { rounded }
 import ./samples { at, buoy, course_around, triangle, two_laps }
 
@@ -114,4 +116,77 @@ test "a buoy counts exactly when a closed track winds around it" (cells: List<(C
 
   turns = rounded(turned / tau) * if side is :port { 1 } else { -1 }
   expect trace_track(course_around([buoy(50, 55, side)]), track).count() == Int(turns >= 1)
+}
+
+// Up to six buoys, anywhere and on either side, of which some are rounded more than once.
+fn any_course(edit rng: random.Rng) -> Course {
+  loop {
+    var spots = List<Point>(), buoys = List<Buoy>()
+    for _ in 0..8 {
+      spots.push(Point { x: rng.between(1000, 99_000), y: rng.between(1000, 99_000) })
+    }
+
+    for _ in 0..rng.between(1, 6) {
+      buoys.push(Buoy { position: spots[rng.below(4)], side: Side.all[rng.below(2)] })
+    }
+
+    (start, finish) = (Line { from: spots[4], to: spots[5] }, Line { from: spots[6], to: spots[7] })
+    return Course(at(100, 100), start, buoys, finish) catch _ { continue }
+  }
+}
+
+// A track that hugs each buoy on the side that's given, as a string would. It knows nothing of
+// gates. A string only touches a buoy if it goes at least half of the way around it.
+fn hugging(course: Course, sides: [Side]) -> List<Point> {
+  marks = [course.start.middle()] + course.buoys.map(one => one.position) + [course.finish.middle()]
+  var track: List<Point> = [marks[0]]
+  for leg, side in sides {
+    center = marks[leg + 1]
+    (back, on) = (center.to(marks[leg]), center.to(marks[leg + 2]))
+    (first, last) = (F64(back.y).atan2(F64(back.x)), F64(on.y).atan2(F64(on.x)))
+    sense = if side is :port { 1.0 } else { -1.0 }
+    var sweep = sense * (last - first)
+    while sweep < pi { sweep += tau }
+
+    for step in 0..=24 {
+      angle = first + sense * sweep * F64(step) / 24.0
+      (x, y) = (rounded(20.0 * angle.cos()), rounded(20.0 * angle.sin()))
+      track.push(Point { x: center.x + x, y: center.y + y })
+    }
+  }
+
+  track + [marks[marks.size - 1]]
+}
+
+test "on any course, every buoy counts if each is rounded on its side, and not otherwise" (
+  seed: u32,
+) {
+  var rng = random.new(seed)
+  course = any_course(edit rng)
+  var sides = course.buoys.map(one => one.side)
+  expect trace_track(course, hugging(course, sides)).count() == sides.size
+
+  wrong = rng.below(sides.size)
+  sides[wrong] = if sides[wrong] is :port { :starboard } else { :port }
+  expect trace_track(course, hugging(course, sides)).count() < sides.size
+}
+
+// Wherever on a gate a boat crosses it, it has sailed at least as far as by way of the buoy.
+test "on any course, a gate halves the outside of its buoy's bend" (seed: u32) {
+  var rng = random.new(seed)
+  course = any_course(edit rng)
+  for leg, crossing in course.route {
+    gate = course.gates[crossing.gate]
+    previous = if leg == 0 { course.start.middle() } else { course.buoys[leg - 1].position }
+    heading = F64(gate.outward.y).atan2(F64(gate.outward.x))
+    var angles = List<F64>()
+    for mark in [previous, course.leg_end(leg + 1)] {
+      toward = gate.origin.to(mark)
+      angles.push(F64(toward.y).atan2(F64(toward.x)) - heading)
+    }
+
+    // The legs mirror each other in the gate, to within a degree, and neither runs along it.
+    expect (angles[0] + angles[1]).cos() > (1.0).to_radians().cos()
+    expect angles.all(angle => angle.cos() < 0.01)
+  }
 }
