@@ -93,10 +93,6 @@ pub fn Course.new(far_corner: Point, start: Line, buoys: [Buoy], finish: Line) -
   }
 
   for at, buoy in buoys {
-    invariant course.buoys == buoys
-      and course.route.size == at
-      and course.has_a_gate_for(buoys[..at])
-
     course.add_gate(gate_of(course.leg_start(at), buoy, course.leg_end(at + 1)), buoy.side)
   }
 

@@ -117,11 +117,7 @@ pub fn Roundings.extend(edit self, met: [Crossing]) {
   claim @history == old @history + met and @route == old @route
   claim never panics
 
-  for at, crossing in met {
-    invariant @history == old @history + met[..at] and @route == old @route
-
-    @cross(crossing)
-  }
+  for crossing in met { @cross(crossing) }
 }
 
 fn Roundings.cross(edit self, crossing: Crossing) {

@@ -26,10 +26,6 @@ proof fn a_middle_is_close(line: Line, other: Line) {
   spec along = line.from.to(line.to)
   claim (2 * line.offset(other.middle()) - line.offset(other.from) - line.offset(other.to)).abs()
     <= along.x.abs() + along.y.abs()
-
-  (odd_x, odd_y) = ((other.from.x + other.to.x) % 2, (other.from.y + other.to.y) % 2)
-  prove 2 * line.offset(other.middle()) - line.offset(other.from) - line.offset(other.to)
-    == along.y * odd_x - along.x * odd_y
 }
 
 // Whether a move meets this line between its ends. The meeting point is a mean of the move's ends,
@@ -53,10 +49,9 @@ proof fn a_move_parts_the_ends(line: Line, move: Line, side: Int, short: Int, pa
   near = x * (move.from.x - line.from.x) + y * (move.from.y - line.from.y)
   far = x * (move.to.x - line.from.x) + y * (move.to.y - line.from.y)
   (along, scale) = (past * near + short * far, x * x + y * y)
-  prove scale > 0
-  prove second - first == line.offset(move.from) - line.offset(move.to)
+
+  // So `along` is a multiple of how far the line's first end is from the move.
   prove line.offset(move.to) * near - line.offset(move.from) * far == scale * first
-  prove line.spans(move.from, move.to, short, past) == (0 <= along <= (short + past) * scale)
   if side == 1 {
     zero_is_between(first, second, short + past, scale, along)
   } else {
