@@ -79,6 +79,7 @@ pub proof fn a_move_extends_a_track(
 
 // When a move crosses the finish line the right way, if it does.
 pub fn finishing_time(course: Course, from: Point, to: Point, tick: Int) -> Duration? {
+  claim (result is none) == (course.finish_crossing(from, to) is none)
   claim never panics
 
   thousandths = try course.finish_crossing(from, to)
