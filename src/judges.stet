@@ -212,8 +212,7 @@ inline fn reviewed(encounter: i32, latest: i32, tacks: Tacks, distance_squared: 
 
   is_clear = distance_squared > clear_distance * clear_distance
   held = choose(is_clear, encounter & ~is_penalized, encounter)
-  must_yield = encounter & yields != 0
-  holder_has_tacked = (must_yield & tacks.second) | ((not must_yield) & tacks.first)
+  holder_has_tacked = if encounter & yields != 0 { tacks.second } else { tacks.first }
   is_contested = (encounter != 0)
     & ((encounter ^ latest) & yields != 0)
     & (latest != 0)
