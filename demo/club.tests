@@ -89,3 +89,24 @@ test "the skippers can sail a slalom, and two laps with the buoys to starboard" 
   report = regatta.race(layout, Weather {}, fleet()[..2])
   expect report.order.all(standing => standing.outcome is :finished(_))
 }
+
+test "the boat that reaches the second of two close buoys first has room there" {
+  club = course()
+  buoys =
+    [meters(60, 80), meters(55, 80), meters(60, 14)].map(position => Buoy { position, side: :port })
+  layout = Course(club.far_corner, club.start, buoys, club.finish)
+  report = regatta.race(layout, Weather { seed: 167 }, fleet())
+
+  arrivals = report.tracks[4..].map(track => {
+    track.find_where(
+      fix => (fix.position.x - 55_000).pow(2) + (fix.position.y - 80_000).pow(2) <= 4000 * 4000
+    )
+  })
+
+  expect arrivals == [1119, 1130]
+  fouls = report.penalties.filter(foul => foul.tick == 1171)
+  expect fouls.map(foul => (foul.rule, Int(foul.offender), Int(foul.priority)))
+    == [(:buoy_room, 5, 4)]
+  expect report.penalties.size == 8
+  expect report.order.map(standing => Int(standing.boat)) == [2, 4, 1, 5, 0, 3]
+}
