@@ -1,8 +1,8 @@
 import random
-import ./course { Line }
+import ./course { Buoy, Line }
 import ./referee { Call, calls_from_tracks }
 import ./rules { Rule }
-import ./samples { Contest, any_contest, two_laps }
+import ./samples { Contest, any_contest, at, two_laps }
 import ./voyage { Voyage }
 
 fn expect_plain_race(contest: Contest) {
@@ -68,6 +68,26 @@ test "each of the five rules is checked against some race's tracks" {
   }
 
   for rule in Rule.all { expect calls.count(call => call.rule == rule) >= 5 }
+}
+
+// Two to five buoys in a patch 6 m square, just beyond the start line.
+fn any_cluster(edit rng: random.Rng) -> Course {
+  line = Line { from: at(5, 10), to: at(25, 10) }
+  loop {
+    buoys = List.filled_by(rng.between(2, 5), _ => {
+      position = at(rng.between(12, 18), rng.between(14, 20))
+      Buoy { position, side: if rng.chance(0.5) { :port } else { :starboard } }
+    })
+
+    return Course(at(30, 30), line, buoys, line) catch _ { continue }
+  }
+}
+
+test "among close buoys, the penalties are those that the tracks call for" (seed: u32) {
+  var rng = random.new(seed)
+  contest = Contest { ..any_contest(edit rng, 6, 400), course: any_cluster(edit rng) }
+  _ = expect_true_to_its_tracks(contest)
+  expect_plain_race(contest)
 }
 
 test "any fleet that's entered backward, from the line's other end, has the same race" (seed: u32) {

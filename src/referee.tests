@@ -17,24 +17,28 @@ data Seen {
   boat: Int,
   fix: Fix,
   is_on_port: Bool,
-  tacked_at: Int?,      // the tick of its last tack, if that was in the last 2 s
-  room: (Point, Int)?,  // the buoy whose zone it's in, and the tick in which it got there
+  tacked_at: Int?,    // the tick of its last tack, if that was in the last 2 s
+  rooms: List<Room>,  // from the oldest to the newest
 }
+
+// A buoy whose zone a boat holds, and the tick in which it got there.
+data Room { buoy: Point, tick: Int }
 
 fn squared_gap(a: Point, b: Point) -> Int { (a.x - b.x).pow(2) + (a.y - b.y).pow(2) }
 
 // A fix has the vane that the boat sailed by, so the wind at the end of a tick is in the next one.
 // Item n is for tick n + 1.
 fn sightings(course: Course, boat: Int, track: [Fix]) -> List<Seen> {
-  var seen = List<Seen>(), voyage = Voyage(course), room: (Point, Int)? = none
+  var seen = List<Seen>(), voyage = Voyage(course), rooms = List<Room>()
   for tick in 1..track.size - 1 {
     position = track[tick].position
     voyage.follow(course, track[tick - 1].position, position, tick)
-    if room is some((buoy, _)) and squared_gap(position, buoy) > 4000 * 4000 { room = none }
-    if room is none
-        and course.buoys.get(voyage.buoys()) is some(buoy)
-        and squared_gap(position, buoy.position) <= 4000 * 4000 {
-      room = (buoy.position, tick)
+    rooms.retain(room => squared_gap(position, room.buoy) <= 4000 * 4000)
+    if course.buoys.get(voyage.buoys()) is some(next)
+        and squared_gap(position, next.position) <= 4000 * 4000
+        and not rooms.any(room => room.buoy == next.position) {
+      rooms.push(Room { buoy: next.position, tick })
+      if rooms.size > 2 { _ = rooms.remove(0) }
     }
 
     var tacked_at: Int? = none
@@ -47,7 +51,7 @@ fn sightings(course: Course, boat: Int, track: [Fix]) -> List<Seen> {
       fix: track[tick],
       is_on_port: track[tick + 1].vane < 0,
       tacked_at,
-      room,
+      rooms,
     })
   }
 
@@ -62,16 +66,23 @@ fn Seen.view_of(self, other: Seen) -> (Int, Int) {
   (bow.x * x + bow.y * y, if @is_on_port { -to_starboard } else { to_starboard })
 }
 
+// Whether it was the second of the two boats into the one zone that they came to share last.
+fn Seen.came_second(self, other: Seen) -> Bool {
+  entries = @rooms.filter_map(own => {
+    theirs = try other.rooms.first_where(room => room.buoy == own.buoy)
+    (own.tick, theirs.tick)
+  })
+
+  last_shared = entries.map(((own, theirs)) => max(own, theirs)).max() else return false
+  latest = entries.filter(((own, theirs)) => max(own, theirs) == last_shared)
+  latest.size == 1 and latest[0].0 > latest[0].1
+}
+
 // Each rule in its order, with whether it tells this boat to keep clear of the other.
 fn Seen.duties(self, other: Seen) -> List<(Rule, Bool)> {
-  came_second = match (@room, other.room) {
-    (some((buoy, tick)), some((theirs, their_tick))) => buoy == theirs and tick > their_tick
-    else => false
-  }
-
   [
     (:tacking, (@tacked_at else 0) > (other.tacked_at else 0)),
-    (:buoy_room, came_second),
+    (:buoy_room, @came_second(other)),
     (:port_tack, @is_on_port and not other.is_on_port),
     (:overtaking, other.view_of(self).0 < -1000 * 16_384),
     (:windward_boat, other.view_of(self).1 > @view_of(other).1),

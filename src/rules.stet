@@ -29,6 +29,11 @@ pub data Situation {
   zone: Zone? = none,
 }
 
+// The tick in which it entered a buoy's zone, if it holds that zone.
+pub spec fn Situation.entered(self, buoy: Point) -> Int? {
+  if @zone is some(zone) and zone.buoy == buoy { zone.entered } else { none }
+}
+
 pub type Party = first | second
 
 pub data Ruling { rule: Rule, priority: Party }

@@ -137,6 +137,11 @@ pub type Umpire {
 
 pub spec fn Umpire.size(self) -> Int { @situations.size }
 
+spec fn Umpire.entered(self, boat: Int, buoy: Point) -> Int? {
+  situation = try @situations.get(boat)
+  (try situation).entered(buoy)
+}
+
 pub fn Umpire.new(fleet_size: Size) -> Umpire {
   require fleet_size <= largest_fleet
   claim result.size() == fleet_size
@@ -150,6 +155,12 @@ pub fn Umpire.new(fleet_size: Size) -> Umpire {
 
 // Call this for each boat that's racing, and then `judge`.
 pub fn Umpire.sight(edit self, boat: Size, seen: Sighting, tick: Int) {
+  // Whatever other zone it's in, a boat is in its next buoy's from the tick when it comes within 4
+  // m.
+  claim if seen.next_buoy is some(buoy) and seen.position.is_within(4000, buoy) {
+    @entered(boat, buoy) == ((old self).entered(boat, buoy) else tick)
+  }
+
   var now = Situation { position: seen.position, heading: seen.heading, tack: seen.tack }
   if @situations[boat] is some(before) {
     now.unsettled_ticks = if before.tack != seen.tack {
