@@ -1,7 +1,7 @@
 # Notes
 
 ## Open questions
-- **Who has room when two buoys are less than 8 m apart?** A boat is in one buoy's zone at a time, and only enters the next once it has left the last. So the first boat to come within 4 m of the second buoy can lose its room to one that passed wide of the first. Each zone could be kept separately.
+None.
 
 ## Rules that must always hold
 1. A buoy counts only when my whole track has rounded it on the required side, and in order. If I sail back and unwind it, it stops counting.
@@ -29,7 +29,6 @@
 - A boat with priority may steer as it likes, even toward the other boat.
 - If no rule has been able to tell two boats apart, as in a dead heat, their contact isn't penalized until one can. If one has, its ruling stands through a dead heat.
 - If two boats change tack in the same tick, the later rules decide between them at once.
-- A boat that has rounded a buoy keeps its room until it's more than 4 m away.
 - A shadow lies along the sail's apparent wind for about 8 m, and takes up to half the wind. Where shadows overlap, only the deepest counts.
 - A move over a buoy's exact center passes inside it.
 - An extra loop around a buoy doesn't spoil the rounding. It only wastes time.

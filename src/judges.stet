@@ -8,10 +8,13 @@ import ./geometry { unit }
 import ./hulls { Hulls }
 import ./marks { Targets }
 import ./rows {
-  Lane, Lanes, Millimeters, Pair, choose, dot, for_each_lane, is_among, lanes_where, nearby, pair,
-  x_of, y_of,
+  Lane, Lanes, Millimeters, Pair, choose, dot, for_each_lane, is_among, lanes_where, nearby, only,
+  pair, x_of, y_of,
 }
-import ./rules { Rule, Ruling, View, along, boat_length, club_ruling, tacking_ticks }
+import ./rules {
+  Rule, Ruling, Stay, View, along, boat_length, club_ruling, last_entry, no_entry,
+  the_last_entry_keeps_clear, tacking_ticks,
+}
 import ./umpire {
   Encounter, Tacks, clear_distance, contact_distance, hailing_distance, response_ticks, zone_radius,
 }
@@ -34,6 +37,16 @@ pub type Encounters<n> = [i32; n]
 
 type Unsettled = i32 where 0 <= it <= tacking_ticks
 
+// A zone for each boat in a row that holds one: its number or else 0, and that buoy's position.
+type Zones<n> {
+  held: Lanes = 0,
+  number: [i32; n] = [0; n],
+  buoy_x: [Millimeters; n] = [0; n],
+  buoy_y: [Millimeters; n] = [0; n],
+  entered: [Int; n] = [0; n],
+}
+  claim every k: Lane { is_among(k, @held) == (k < n and @number[k] != 0) }
+
 // All that the rules need to know about each boat in a row.
 pub type Situations<n> {
   bow: [Pair; n] = [0; n],
@@ -41,14 +54,10 @@ pub type Situations<n> {
   tack: [i32; n] = [0; n],  // its ruling against a boat on the other tack, or 0 if unseen
   unsettled_ticks: [Unsettled; n] = [0; n],
 
-  // The zone that it's in, or 0, and that buoy's position.
-  in_zone: Lanes = 0,
-  zone: [i32; n] = [0; n],
-  buoy_x: [Millimeters; n] = [0; n],
-  buoy_y: [Millimeters; n] = [0; n],
-  entered: [Int; n] = [0; n],
+  // A boat holds two zones at most. It may have left either one, and still hold the other.
+  newer: Zones<n> = Zones<n> {},
+  older: Zones<n> = Zones<n> {},
 }
-  claim every k: Lane { is_among(k, @in_zone) == (k < n and @zone[k] != 0) }
 
 pub fn Situations.new() -> Situations<n> { Situations<n> {} }
 
@@ -60,6 +69,12 @@ pub simd fn Situations.sight(
   tick: Int,
 ) {
   claim @has_sighted()
+
+  // A boat that's within 4 m of its next buoy is in that zone, whatever other zone it's in.
+  spec close = within_zone(hulls, targets.x, targets.y) & racing
+  claim every k in 0..n {
+    if is_among(k, close) and targets.zone[k] != 0 { @holds(k, targets.zone[k]) }
+  }
 
   simd512.enable()
   for k in 0..n {
@@ -73,34 +88,55 @@ pub simd fn Situations.sight(
   }
 
   // A boat keeps its room until it leaves the zone, even once it has rounded the buoy.
-  left = @in_zone & ~within_zone(hulls, @buoy_x, @buoy_y)
-  spec zones = @zone
-  for_each_lane(left, lane => {
-    invariant every k in 0..n {
-      @zone[k] == if is_among(k, left) and k < lane { 0 } else { zones[k] }
-    }
+  @newer.leave(hulls)
+  @older.leave(hulls)
 
-    @zone[lane] = 0
-  })
-
-  @in_zone &= ~left
-
-  has_buoy = lanes_where<n>(k => targets.zone[k] != 0)
-  arrived = within_zone(hulls, targets.x, targets.y) & has_buoy & racing & ~@in_zone
+  is_new = lanes_where<n>(k => (targets.zone[k] != 0) & (not @holds(k, targets.zone[k])))
+  arrived = within_zone(hulls, targets.x, targets.y) & is_new & racing
   prove every k: Lane {
     if is_among(k, arrived) { k < n and targets.zone[k] != 0 }
   }
 
   for_each_lane(arrived, lane => {
     invariant every k in 0..n {
-      (@zone[k] != 0) == (is_among(k, @in_zone) or (is_among(k, arrived) and k < lane))
+      if targets.zone[k] != 0 and (not is_among(k, is_new) or (is_among(k, arrived) and k < lane)) {
+        @holds(k, targets.zone[k])
+      }
     }
 
-    (@buoy_x[lane], @buoy_y[lane]) = (targets.x[lane], targets.y[lane])
-    (@zone[lane], @entered[lane]) = (targets.zone[lane], tick)
+    @enter(lane, targets, tick)
   })
+}
 
-  @in_zone |= arrived
+inline fn Situations.holds(self, lane: Lane, zone: i32) -> Bool {
+  (@newer.number[lane] == zone) | (@older.number[lane] == zone)
+}
+
+// Puts a boat in its next buoy's zone. If it already holds two, it gives up the older.
+fn Situations.enter(edit self, lane: Lane, targets: Targets<n>, tick: Int) {
+  require lane < n and targets.zone[lane] != 0
+
+  if @newer.number[lane] != 0 {
+    (x, y) = (@newer.buoy_x[lane], @newer.buoy_y[lane])
+    @older.put(lane, @newer.number[lane], x, y, @newer.entered[lane])
+  }
+
+  @newer.put(lane, targets.zone[lane], targets.x[lane], targets.y[lane], tick)
+}
+
+fn Zones.put(edit self, lane: Lane, number: i32, x: Millimeters, y: Millimeters, entered: Int) {
+  proved require lane < n and number != 0
+
+  (@buoy_x[lane], @buoy_y[lane]) = (x, y)
+  (@number[lane], @entered[lane]) = (number, entered)
+  @held |= only(lane)
+}
+
+inline fn Zones.leave(edit self, hulls: Hulls<n>) {
+  if @held == 0 { return }
+
+  @held &= within_zone(hulls, @buoy_x, @buoy_y)
+  for k in 0..n { @number[k] = choose(is_among(k, @held), @number[k], 0) }
 }
 
 inline fn within_zone<n>(hulls: Hulls<n>, x: [Millimeters; n], y: [Millimeters; n]) -> Lanes {
@@ -113,6 +149,33 @@ inline fn within_zone<n>(hulls: Hulls<n>, x: [Millimeters; n], y: [Millimeters; 
 // Returns the lanes in which the offset is within hail.
 pub inline fn within_hail<n>(offsets: [Pair; n]) -> Lanes {
   lanes_where<n>(k => dot(offsets[k], offsets[k]) <= hailing_distance * hailing_distance)
+}
+
+// Returns the lanes whose zone the other boat holds too.
+inline fn Zones.shared_with(self, others: Situations<n>, pick: pure fn(Lane) -> Lane) -> Lanes {
+  claim every k in 0..n {
+    is_among(k, result) == (@number[k] != 0 and others.holds(pick(k), @number[k]))
+  }
+
+  if @held == 0 { return 0 }
+  @held & lanes_where<n>(k => others.holds(pick(k), @number[k]))
+}
+
+// When a boat last entered a zone that another one holds too.
+inline fn Situations.last_entry_shared_with(
+  self,
+  lane: Lane,
+  others: Situations<n>,
+  other: Lane,
+) -> Int {
+  claim result == last_entry(@view(lane), others.view(other))
+
+  max(@newer.entry_if_shared(lane, others, other), @older.entry_if_shared(lane, others, other))
+}
+
+inline fn Zones.entry_if_shared(self, lane: Lane, others: Situations<n>, other: Lane) -> Int {
+  (number, entered) = (@number[lane], @entered[lane])
+  if (number != 0) & others.holds(other, number) { entered } else { no_entry }
 }
 
 // What the rules say now. The other boat is in the lane of `others` that `pick` gives.
@@ -151,36 +214,30 @@ inline fn Situations.rulings(
       == code_in_open_water(@view(k), others.view(pick(k)), x_of(offsets[k]), y_of(offsets[k]))
   }
 
-  at_one_buoy = @in_zone & lanes_where<n>(k => @zone[k] == others.zone[pick(k)])
-
+  // As in `right_of_way`, the boat that last entered a zone which both hold has to keep clear.
+  at_one_buoy = @newer.shared_with(others, pick) | @older.shared_with(others, pick)
   if at_one_buoy != 0 {
-    earlier = at_one_buoy & lanes_where<n>(k => @entered[k] < others.entered[pick(k)])
-    later = at_one_buoy & lanes_where<n>(k => @entered[k] > others.entered[pick(k)])
-    prove every k in 0..n {
-      is_among(k, earlier) == (is_among(k, at_one_buoy) and @entered[k] < others.entered[pick(k)])
-    }
-
-    prove every k in 0..n {
-      is_among(k, later) == (is_among(k, at_one_buoy) and @entered[k] > others.entered[pick(k)])
-    }
-
     for k in 0..n {
-      rulings[k] = choose(
-        is_among(k, earlier),
-        buoy_room,
-        choose(is_among(k, later), buoy_room | yields, rulings[k]),
+      invariant every lane in 0..n {
+        rulings[lane]
+          == if lane < k {
+            code_at_buoy(@view(lane), others.view(pick(lane)), open_water[lane])
+          } else {
+            open_water[lane]
+          }
+      }
+
+      (ours, theirs) = (
+        @last_entry_shared_with(k, others, pick(k)),
+        others.last_entry_shared_with(pick(k), self, k),
       )
+      rulings[k] =
+        choose(ours < theirs, buoy_room, choose(ours > theirs, buoy_room | yields, rulings[k]))
     }
   }
 
   prove every k in 0..n {
     rulings[k] == code_at_buoy(@view(k), others.view(pick(k)), open_water[k])
-  } by {
-    prove is_among(k, at_one_buoy) == (@zone[k] != 0 and @zone[k] == others.zone[pick(k)])
-    prove @view(k).zone == @zone[k] and others.view(pick(k)).zone == others.zone[pick(k)]
-    prove @view(k).entered == @entered[k]
-      and others.view(pick(k)).entered == others.entered[pick(k)]
-    prove is_among(k, at_one_buoy) or rulings[k] == open_water[k]
   }
 
   for k in 0..n {

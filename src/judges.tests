@@ -3,11 +3,12 @@ import ./geometry { Point }
 import ./rows { first_lanes, lanes, only }
 import ./umpire { Penalty, Sighting, Umpire, penalty_for }
 
-// The first two buoys are the same one, on different laps.
+// The first two buoys are the same one, on different laps. A boat can be within 4 m of them all.
 const buoys: List<(Point, i32)> = [
   (Point { x: 3000, y: 3000 }, 1),
   (Point { x: 3000, y: 3000 }, 1),
   (Point { x: 6000, y: 4000 }, 2),
+  (Point { x: 2000, y: 6000 }, 3),
   (Point { x: 5000, y: 0 }, 0),
 ]
 

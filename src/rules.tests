@@ -29,12 +29,39 @@ test "on a run, the windward boat is the one on the side that the wind comes ove
 }
 
 test "the first boat into a buoy's zone has room there, even on port tack" {
-  early = Situation { ..sailing(10, 10, 45), zone: Zone { buoy: at(11, 12), entered: 5 } }
-  late = Situation { ..sailing(12, 10, -45), zone: Zone { buoy: at(11, 12), entered: 6 } }
+  early = Situation { ..sailing(10, 10, 45), newer_zone: Zone { buoy: at(11, 12), entered: 5 } }
+  late = Situation { ..sailing(12, 10, -45), newer_zone: Zone { buoy: at(11, 12), entered: 6 } }
   expect right_of_way(early, late) == Ruling { rule: :buoy_room, priority: :first }
 
-  elsewhere = Situation { ..late, zone: Zone { buoy: at(15, 10), entered: 6 } }
+  elsewhere = Situation { ..late, newer_zone: Zone { buoy: at(15, 10), entered: 6 } }
   expect right_of_way(early, elsewhere)?.rule == :port_tack
+}
+
+// The boat with room, if two boats entered the zones of two buoys in these ticks.
+fn room_at_two_buoys(first: (Int, Int), second: (Int, Int)) -> Party? {
+  ruling =
+    try right_of_way(in_zones(sailing(10, 10, 45), first), in_zones(sailing(12, 10, -45), second))
+  if ruling.rule is :buoy_room { ruling.priority } else { none }
+}
+
+fn in_zones(boat: Situation, entered: (Int, Int)) -> Situation {
+  zones = [
+    Zone { buoy: at(11, 12), entered: entered.0 },
+    Zone { buoy: at(11, 8), entered: entered.1 },
+  ].sorted_by(zone => zone.entered)
+  Situation { ..boat, older_zone: zones[0], newer_zone: zones[1] }
+}
+
+test "of two shared zones, only the one that the boats came to share later counts" {
+  expect room_at_two_buoys((1, 9), (2, 8)) == :second
+  expect room_at_two_buoys((2, 8), (1, 9)) == :first
+  expect room_at_two_buoys((1, 2), (9, 8)) == :first
+  expect room_at_two_buoys((1, 9), (8, 2)) == :second
+}
+
+test "nobody has room if both entered the later zone, or came to share both, in one tick" {
+  expect room_at_two_buoys((1, 9), (2, 9)) is none
+  expect room_at_two_buoys((1, 9), (9, 2)) is none
 }
 
 test "the boat that tacked last gives way, even on starboard" {

@@ -155,10 +155,17 @@ pub fn Umpire.new(fleet_size: Size) -> Umpire {
 
 // Call this for each boat that's racing, and then `judge`.
 pub fn Umpire.sight(edit self, boat: Size, seen: Sighting, tick: Int) {
-  // Whatever other zone it's in, a boat is in its next buoy's from the tick when it comes within 4
-  // m.
+  // A boat is in its next buoy's zone from when it comes within 4 m, whatever other zone it's in.
   claim if seen.next_buoy is some(buoy) and seen.position.is_within(4000, buoy) {
     @entered(boat, buoy) == ((old self).entered(boat, buoy) else tick)
+  }
+
+  // It enters no other zone, and holds none from farther away.
+  claim every buoy: Point {
+    if @entered(boat, buoy) is some(since) {
+      seen.position.is_within(4000, buoy)
+        and (buoy == seen.next_buoy or since == (old self).entered(boat, buoy))
+    }
   }
 
   var now = Situation { position: seen.position, heading: seen.heading, tack: seen.tack }
@@ -170,18 +177,22 @@ pub fn Umpire.sight(edit self, boat: Size, seen: Sighting, tick: Int) {
     }
 
     // A boat keeps its room until it leaves the zone, even once it has rounded the buoy.
-    if before.zone is some(zone) and seen.position.is_within(zone_radius, zone.buoy) {
-      now.zone = zone
-    }
+    now.newer_zone = unless_left(before.newer_zone, seen.position)
+    now.older_zone = unless_left(before.older_zone, seen.position)
   }
 
-  if now.zone is none
-      and seen.next_buoy is some(buoy)
-      and seen.position.is_within(zone_radius, buoy) {
-    now.zone = Zone { buoy, entered: tick }
+  if seen.next_buoy is some(buoy)
+      and seen.position.is_within(zone_radius, buoy)
+      and now.entered(buoy) is none {
+    if now.newer_zone is not none { now.older_zone = now.newer_zone }
+    now.newer_zone = Zone { buoy, entered: tick }
   }
 
   @situations[boat] = now
+}
+
+fn unless_left(held: Zone?, position: Point) -> Zone? {
+  if held is some(zone) and position.is_within(zone_radius, zone.buoy) { zone } else { none }
 }
 
 // A boat that has finished leaves the water.

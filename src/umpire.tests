@@ -77,6 +77,36 @@ test "room at a buoy lasts until the boat leaves the zone" {
   expect game.calls() == [(:buoy_room, 1, 0), (:port_tack, 0, 1)]
 }
 
+// Three buoys, which are 3 m west, north and east of (0, 0).
+const cluster = [
+  Point { x: 7000, y: 10_000 },
+  Point { x: 10_000, y: 13_000 },
+  Point { x: 13_000, y: 10_000 },
+]
+
+// Takes boat 0 to a place and a next buoy, and returns when it entered each of the cluster's zones.
+fn Match.visit(edit self, x: Int, y: Int, next: Int) -> List<Int?> {
+  @watch([Sighting { ..seen(x, y, :port), next_buoy: cluster[next] }])
+  boat = @umpire.situations[0] else panic("it was just seen")
+  cluster.map(buoy => boat.entered(buoy))
+}
+
+test "a boat holds two zones at most, and a third takes the place of the oldest" {
+  var game = Match {}
+  expect game.visit(0, 0, 0) == [1, none, none]
+  expect game.visit(0, 0, 1) == [1, 2, none]
+  expect game.visit(0, 0, 0) == [1, 2, none]
+  expect game.visit(0, 0, 2) == [none, 2, 4]
+  expect game.visit(0, 0, 0) == [5, none, 4]
+}
+
+test "a boat that has left its newer zone keeps the older one when it enters another" {
+  var game = Match {}
+  expect game.visit(0, 0, 0) == [1, none, none]
+  expect game.visit(0, -1000, 1) == [1, 2, none]
+  expect game.visit(0, -1001, 2) == [1, none, 3]
+}
+
 test "a pile-up is judged pair by pair" {
   var game = Match {}
   game.watch([seen(0, 0, :port), seen(0, 300, :port), seen(300, 0, :starboard)])

@@ -13,8 +13,10 @@ spec fn Situations.view(self, number: Int) -> View {
     windward_beam: (x_of(@windward_beam[lane]), y_of(@windward_beam[lane])),
     is_on_port: @tack[lane] != port_tack,
     unsettled_ticks: @unsettled_ticks[lane],
-    zone: @zone[lane],
-    entered: @entered[lane],
+    stays: [
+      Stay { zone: @newer.number[lane], entered: @newer.entered[lane] },
+      Stay { zone: @older.number[lane], entered: @older.entered[lane] },
+    ],
   }
 }
 
@@ -44,8 +46,8 @@ spec fn code_in_open_water(own: View, other: View, x: Int, y: Int) -> i32 {
 }
 
 spec fn code_at_buoy(own: View, other: View, otherwise: i32) -> i32 {
-  if own.zone == 0 or own.zone != other.zone or own.entered == other.entered { return otherwise }
-  code_of(buoy_room, own.entered > other.entered)
+  if last_entry(own, other) == last_entry(other, own) { return otherwise }
+  code_of(buoy_room, last_entry(own, other) > last_entry(other, own))
 }
 
 spec fn code_of(rule: i32, must_yield: Bool) -> i32 {
@@ -61,6 +63,8 @@ proof fn the_code_is_the_ruling(own: View, other: View, x: Int, y: Int, code: i3
     }
 
   claim is_ruling(code) and ruling_in(code) == club_ruling(own, other, x, y)
+
+  the_last_entry_keeps_clear(own, other)
 }
 
 // One with no ruling has nothing else either.
