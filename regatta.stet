@@ -10,6 +10,7 @@ import ./src/assembler
 import ./src/boat
 import ./src/controller
 import ./src/course as courses
+import ./src/draw
 import ./src/geometry
 import ./src/race as racing
 import ./src/racer
@@ -91,4 +92,12 @@ pub fn series(
   claim if succeeds { result.size == programs.size }
 
   scoring.series(course, weather, programs, races, settings)
+}
+
+// Which entry has each berth in one race of a series, from the start line's `from` end. Entries and
+// races are both counted from 0. It doesn't sail anything.
+pub fn lineup(entries: Size, number: Size) -> List<Size> {
+  claim draw.has_each_entry_once(result, entries)
+
+  draw.lineup(entries, number)
 }

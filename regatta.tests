@@ -151,10 +151,11 @@ test "a series adds up the races that could be sailed one by one" {
   (fast, slow, stuck) = (program(runner), Program([]), program("load 127\nstore rudder"))
   settings = Settings { time_limit: 45s }
   var points = [0; 3]
-  for number, lineup in [[0, 1, 2], [1, 2, 0], [2, 0, 1], [0, 1, 2]] {
-    programs = lineup.map(entry => [stuck, fast, slow][entry])
+  for number in 0..4 {
+    entries = lineup(3, number)
+    programs = entries.map(entry => [stuck, fast, slow][entry])
     report = race(downwind(), Weather { seed: u64(70 + number) }, programs, settings)
-    for standing in report.order { points[lineup[standing.boat]] += standing.place }
+    for standing in report.order { points[entries[standing.boat]] += standing.place }
   }
 
   scores = series(downwind(), Weather { seed: 70 }, [stuck, fast, slow], 4, settings)
@@ -175,4 +176,11 @@ test "a refusal says what's wrong" {
   expect "{BadCourse.tangled(0, 2)}" == "the gates of buoys 0 and 2 meet"
   expect "{CrowdedStart { boats: 11, room_for: 10 }}"
     == "the start line has room for 10 of the 11 boats"
+}
+
+test "a caller can ask who has each berth, and with no programs nobody does" {
+  expect lineup(6, 0) == [0, 1, 2, 3, 4, 5]
+  expect lineup(6, 2) == [2, 3, 4, 5, 0, 1]
+  expect lineup(0, each(0, 1, 7)) == []
+  expect lineup(1, each(0, 1, 7)) == [0]
 }

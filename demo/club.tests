@@ -110,3 +110,13 @@ test "the boat that reaches the second of two close buoys first has room there" 
   expect report.penalties.size == 8
   expect report.order.map(standing => Int(standing.boat)) == [2, 4, 1, 5, 0, 3]
 }
+
+fn coots_then_grebes() -> List<Program> {
+  entered = fleet()
+  [0, 2, 4, 1, 3, 5].map(entry => entered[entry])
+}
+
+test "the first round of a series rotates the order of entry" {
+  scores = regatta.series(course(), Weather {}, coots_then_grebes(), 6)
+  expect scores.map(score => score.points) == [11, 22, 21, 26, 25, 21]
+}

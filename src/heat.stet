@@ -5,6 +5,7 @@ part proofs/heat
 import cpu/simd512
 import ./boats { Boats, are_as_they_were, are_sighted, are_unmoved, have_felt_the_wind }
 import ./course { Course, largest_fleet }
+import ./draw { lineup }
 import ./gusts { Skies }
 import ./judges {
   Encounters, Hails, are_encounters, judge, ruling_in, standing_ruling, within_hail,
@@ -39,18 +40,16 @@ pub fn Heat.new(
   first: Size,
   races: Size,
 ) -> Heat {
-  proved require routines.size <= largest_fleet
+  proved require routines.size <= largest_fleet and first + races <= 1 << 56
   claim result.is_ready(course, chart, routines.size)
   claim never panics
 
   entries = routines.size
   skies = Skies(Weather { ..weather, seed: weather.seed +% u64(first) }, course.far_corner)
   berths = course.berths(entries)
+  lineups = List.filled_by(min(races, heat_size), lane => lineup(entries, first + lane))
   rows = List.filled_by(entries, entry => {
-    places = List.filled_by(min(races, heat_size), lane => {
-      berths[(entry - (first + lane)).floor_mod(entries)]
-    })
-
+    places = lineups.map(order => berths[order.find(entry) else panic("each entry has a berth")])
     var boats = Boats<heat_size>(course, chart, places, routines[entry].heeds_hails())
     boats.hulls.feel(skies.at(boats.hulls, boats.marks.racing))
     boats

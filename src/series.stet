@@ -3,6 +3,7 @@
 import parallel
 import ./controller { Program }
 import ./course { Course, largest_fleet }
+import ./draw { lineup }
 import ./heat { Heat, add_to_count }
 import ./marks { Chart }
 import ./race { CrowdedStart, Settings, check_room, is_crowded, race }
@@ -33,7 +34,7 @@ fn Score.add(edit self, more: Score) {
   add_to_count(edit @penalties, more.penalties)
 }
 
-// Race n uses the weather's seed plus n, and moves the first n programs to the end of the line.
+// Race n uses the weather's seed plus n, and the berths that `lineup` names for it.
 // Returns a score for each program, in the order that they were given.
 pub fn series(
   course: Course,
@@ -77,15 +78,15 @@ fn sail_alone(
   claim never panics
   claim terminates
 
-  shift = number % programs.size
-  lineup = programs[shift..] + programs[..shift]
-  report = race(course, Weather { ..weather, seed: weather.seed +% u64(number) }, lineup, settings)
+  entries = lineup(programs.size, number)
+  gusts = Weather { ..weather, seed: weather.seed +% u64(number) }
+  report = race(course, gusts, entries.map(entry => programs[entry]), settings)
 
   // The scores are in the programs' own order, and not the lineup's.
   var scores = List.filled(programs.size, Score {})
   for standing in report.order {
     penalties = report.penalties.count(penalty => penalty.offender == standing.boat)
-    scores[(standing.boat + shift) % programs.size] = Score.of(standing, penalties)
+    scores[entries[standing.boat]] = Score.of(standing, penalties)
   }
 
   scores

@@ -6,12 +6,12 @@ fn plain_series(contest: Contest, races: Size) -> List<Score> {
   Contest { course, weather, programs, settings } = contest
   var scores = List.filled(programs.size, Score {})
   for number in 0..races {
-    lineup = List.filled_by(programs.size, berth => (berth + number) % programs.size)
+    entries = lineup(programs.size, number)
     gusts = Weather { ..weather, seed: weather.seed +% u64(number) }
-    report = plain.race(course, gusts, lineup.map(entry => programs[entry]), settings)
-    for penalty in report.penalties { scores[lineup[penalty.offender]].penalties += 1 }
+    report = plain.race(course, gusts, entries.map(entry => programs[entry]), settings)
+    for penalty in report.penalties { scores[entries[penalty.offender]].penalties += 1 }
     for standing in report.order {
-      edit score = scores[lineup[standing.boat]]
+      edit score = scores[entries[standing.boat]]
       score.points += standing.place
       if standing.outcome is :finished(_) {
         score.finishes += 1

@@ -39,16 +39,16 @@ fn sprint(boats: Size) -> Course {
 fn compare(course: Course, weather: Weather, fleet: [regatta.Program], settings: Settings) {
   var scores = List.filled(fleet.size, regatta.Score {})
   for number in 0..races {
-    shift = number % fleet.size
-    (lineup, gusts) = (fleet[shift..] + fleet[..shift], Weather { ..weather, seed: u64(number) })
+    berths = regatta.lineup(fleet.size, number)
+    (lineup, gusts) = (berths.map(entry => fleet[entry]), Weather { ..weather, seed: u64(number) })
     report = plain.race(course, gusts, lineup, settings)
     if regatta.race(course, gusts, lineup, settings) != report {
       panic("race {number} isn't the plain one")
     }
 
-    for foul in report.penalties { scores[(foul.offender + shift) % fleet.size].penalties += 1 }
+    for foul in report.penalties { scores[berths[foul.offender]].penalties += 1 }
     for standing in report.order {
-      edit score = scores[(standing.boat + shift) % fleet.size]
+      edit score = scores[berths[standing.boat]]
       score.points += standing.place
       if standing.outcome is :finished(_) {
         score.finishes += 1
