@@ -19,8 +19,6 @@ None.
 - The time limit is rounded down to a whole tick.
 - Boats that run out of time are placed after the finishers, by buoys and then by distance to the next target. Their penalties don't move them.
 - Boats that tie share a place. In a series, points are the sum of places, and only a finisher can win a race.
-- With n programs, a round of a series is n races in a row, and the last may be cut short. The first round starts from the order of entry, and each later one from a fresh shuffle that favors no order. Within a round the line rotates.
-- A shuffle depends only on the series' seed, n and the round's number. A caller can ask for any race's berths without sailing it, and with no programs there are none.
 - A fix has the vane that the boat sailed by in that tick. The umpire judges by the wind at the tick's end, which is in the next fix.
 - A graze between two ticks isn't a contact, since the umpire only looks at the end of each.
 - A penalty only costs added time. Hulls pass through each other, so a foul never slows the boat that had priority.

@@ -79,8 +79,9 @@ pub fn race(
   racing.race(course, weather, programs, settings)
 }
 
-// Sails many races on all cores, and returns each program's score. Every race has new gusts, and
-// the boats move one berth along the line, so a multiple of the fleet's size is fairest.
+// Sails many races on all cores, and returns each program's score, in the order of entry. Race k
+// has the gusts of the weather's seed plus k, and the berths that `lineup` names. A round has a
+// race for each program and gives it each berth once, so whole rounds are fairest.
 pub fn series(
   course: Course,
   weather: Weather,
@@ -94,10 +95,10 @@ pub fn series(
   scoring.series(course, weather, programs, races, settings)
 }
 
-// Which entry has each berth in one race of a series, from the start line's `from` end. Entries and
-// races are both counted from 0. It doesn't sail anything.
-pub fn lineup(entries: Size, number: Size) -> List<Size> {
+// Which entry has each berth in one race of a series, from the start line's `from` end. The seed is
+// the series' own, and entries and races are both counted from 0. It doesn't sail anything.
+pub fn lineup(seed: u64, entries: Size, number: Size) -> List<Size> {
   claim draw.has_each_entry_once(result, entries)
 
-  draw.lineup(entries, number)
+  draw.lineup(seed, entries, number)
 }

@@ -140,10 +140,11 @@ test "a fleet has to fit on the start line, and may be empty" {
 
 test "a series gives each berth to each program in turn, and scores follow the program" {
   // The two runners always meet, and the one from the western berth is penalized.
+  expect List.filled_by(3, number => lineup(0, 2, number)) == [[0, 1], [1, 0], [1, 0]]
   scores = series(downwind(), steady, [program(runner), program(runner)], 3)
   expect scores == [
-    Score { points: 5, wins: 1, finishes: 3, penalties: 2 },
     Score { points: 4, wins: 2, finishes: 3, penalties: 1 },
+    Score { points: 5, wins: 1, finishes: 3, penalties: 2 },
   ]
 }
 
@@ -152,7 +153,7 @@ test "a series adds up the races that could be sailed one by one" {
   settings = Settings { time_limit: 45s }
   var points = [0; 3]
   for number in 0..4 {
-    entries = lineup(3, number)
+    entries = lineup(70, 3, number)
     programs = entries.map(entry => [stuck, fast, slow][entry])
     report = race(downwind(), Weather { seed: u64(70 + number) }, programs, settings)
     for standing in report.order { points[entries[standing.boat]] += standing.place }
@@ -179,8 +180,8 @@ test "a refusal says what's wrong" {
 }
 
 test "a caller can ask who has each berth, and with no programs nobody does" {
-  expect lineup(6, 0) == [0, 1, 2, 3, 4, 5]
-  expect lineup(6, 2) == [2, 3, 4, 5, 0, 1]
-  expect lineup(0, each(0, 1, 7)) == []
-  expect lineup(1, each(0, 1, 7)) == [0]
+  expect lineup(0, 6, 0) == [0, 1, 2, 3, 4, 5]
+  expect lineup(0, 6, 2) == [2, 3, 4, 5, 0, 1]
+  expect lineup(0, 0, each(0, 1, 7)) == []
+  expect lineup(0, 1, each(0, 1, 7)) == [0]
 }

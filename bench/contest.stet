@@ -18,7 +18,7 @@ fn main() {
     middle = Clock.monotonic()
     var digest: u64 = 0
     for number in 0..200 {
-      lineup = fleet[number % fleet.size..] + fleet[..number % fleet.size]
+      lineup = regatta.lineup(seed, fleet.size, number).map(entry => fleet[entry])
       digest = digested(digest, regatta.race(course, Weather { seed: seed + u64(number) }, lineup))
     }
 

@@ -47,7 +47,8 @@ pub fn Heat.new(
   entries = routines.size
   skies = Skies(Weather { ..weather, seed: weather.seed +% u64(first) }, course.far_corner)
   berths = course.berths(entries)
-  lineups = List.filled_by(min(races, heat_size), lane => lineup(entries, first + lane))
+  lineups =
+    List.filled_by(min(races, heat_size), lane => lineup(weather.seed, entries, first + lane))
   rows = List.filled_by(entries, entry => {
     places = lineups.map(order => berths[order.find(entry) else panic("each entry has a berth")])
     var boats = Boats<heat_size>(course, chart, places, routines[entry].heeds_hails())

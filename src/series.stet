@@ -78,7 +78,7 @@ fn sail_alone(
   claim never panics
   claim terminates
 
-  entries = lineup(programs.size, number)
+  entries = lineup(weather.seed, programs.size, number)
   gusts = Weather { ..weather, seed: weather.seed +% u64(number) }
   report = race(course, gusts, entries.map(entry => programs[entry]), settings)
 

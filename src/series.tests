@@ -6,7 +6,7 @@ fn plain_series(contest: Contest, races: Size) -> List<Score> {
   Contest { course, weather, programs, settings } = contest
   var scores = List.filled(programs.size, Score {})
   for number in 0..races {
-    entries = lineup(programs.size, number)
+    entries = lineup(weather.seed, programs.size, number)
     gusts = Weather { ..weather, seed: weather.seed +% u64(number) }
     report = plain.race(course, gusts, entries.map(entry => programs[entry]), settings)
     for penalty in report.penalties { scores[entries[penalty.offender]].penalties += 1 }

@@ -39,7 +39,7 @@ fn sprint(boats: Size) -> Course {
 fn compare(course: Course, weather: Weather, fleet: [regatta.Program], settings: Settings) {
   var scores = List.filled(fleet.size, regatta.Score {})
   for number in 0..races {
-    berths = regatta.lineup(fleet.size, number)
+    berths = regatta.lineup(weather.seed, fleet.size, number)
     (lineup, gusts) = (berths.map(entry => fleet[entry]), Weather { ..weather, seed: u64(number) })
     report = plain.race(course, gusts, lineup, settings)
     if regatta.race(course, gusts, lineup, settings) != report {

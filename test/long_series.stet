@@ -1,0 +1,19 @@
+// Sails series on the club's course that are too long for a test. A panic fails the script.
+
+import regatta { Program, Weather }
+import ../demo/club
+
+fn main() {
+  fleet = club.fleet()
+  check_twins([0, 2, 4, 1, 3, 5].map(entry => fleet[entry]))
+}
+
+// Entries with the same program have to score alike, wherever they're entered.
+fn check_twins(coots_then_grebes: [Program]) {
+  scores = regatta.series(club.course(), Weather {}, coots_then_grebes, 6000)
+  for twins in scores.chunks(3) {
+    points = twins.map(score => score.points).sorted()
+    if points[2] * 100 > points[0] * 104 { panic("the same program scores {points}") }
+    Console.print("The same program scores {points}.")
+  }
+}
