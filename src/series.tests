@@ -2,10 +2,10 @@ import random
 import ./plain
 import ./samples { Contest, any_contest }
 
-fn plain_series(contest: Contest, races: Size) -> List<Score> {
+fn plain_series(contest: Contest, races: Size, first: Size = 0) -> List<Score> {
   Contest { course, weather, programs, settings } = contest
   var scores = List.filled(programs.size, Score {})
-  for number in 0..races {
+  for number in first..first + races {
     entries = lineup(weather.seed, programs.size, number)
     gusts = Weather { ..weather, seed: weather.seed +% u64(number) }
     report = plain.race(course, gusts, entries.map(entry => programs[entry]), settings)
@@ -48,6 +48,19 @@ test "a flight of a large fleet adds up the plain races" (seed: u32) {
   flight = Flight { first: 0, races: 2 }
   expect flight.sail(course, weather, programs.map(program => Routine(program)), settings)
     == plain_series(contest, flight.races)
+}
+
+test "however late in a series, a race has its own gusts and berths" (seed: u32) {
+  var rng = random.new(seed)
+  first = rng.below(1 << rng.between(1, 55))
+  Contest { course, programs, .. } = any_contest(edit rng, 5, 0)
+  (weather, settings) = (Weather { seed: rng.next() }, Settings { time_limit: 5s })
+  contest = Contest { course, weather, programs, settings }
+
+  flight = Flight { first, races: 4 }
+  expect flight.sail(course, weather, programs.map(program => Routine(program)), settings)
+    == plain_series(contest, flight.races, first)
+  expect sail_alone(course, weather, programs, first, settings) == plain_series(contest, 1, first)
 }
 
 test "the flights have each race once, and none has more than a squad holds" (extra: u16) {

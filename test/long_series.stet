@@ -1,11 +1,12 @@
 // Sails series on the club's course that are too long for a test. A panic fails the script.
 
-import regatta { Program, Weather }
+import regatta { Program, Score, Weather }
 import ../demo/club
 
 fn main() {
   fleet = club.fleet()
   check_twins([0, 2, 4, 1, 3, 5].map(entry => fleet[entry]))
+  for races in [20, 512] { check_sum(fleet, races) }
 }
 
 // Entries with the same program have to score alike, wherever they're entered.
@@ -15,5 +16,28 @@ fn check_twins(coots_then_grebes: [Program]) {
     points = twins.map(score => score.points).sorted()
     if points[2] * 100 > points[0] * 104 { panic("the same program scores {points}") }
     Console.print("The same program scores {points}.")
+  }
+}
+
+// A series has to score the same as its races do, when each is sailed as README.md shows.
+fn check_sum(fleet: [Program], races: Size) {
+  var scores = List.filled(fleet.size, Score {})
+  for number in 0..races {
+    entries = regatta.lineup(0, fleet.size, number)
+    gusts = Weather { seed: u64(number) }
+    report = regatta.race(club.course(), gusts, entries.map(entry => fleet[entry]))
+    for foul in report.penalties { scores[entries[foul.offender]].penalties += 1 }
+    for standing in report.order {
+      edit score = scores[entries[standing.boat]]
+      score.points += standing.place
+      if standing.outcome is :finished(_) {
+        score.finishes += 1
+        score.wins += Int(standing.place == 1)
+      }
+    }
+  }
+
+  if regatta.series(club.course(), Weather {}, fleet, races) != scores {
+    panic("a series of {races} races isn't their sum")
   }
 }
