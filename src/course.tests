@@ -40,6 +40,47 @@ test "gates only tangle if they meet on the water" {
   expect not northeast.meets(south, at(100, 100)) and not south.meets(northeast, at(100, 100))
 }
 
+// The demo's pond and start line.
+fn demo_with(buoys: [Buoy], finish: Line) -> Course {
+  Course(at(110, 100), demo_line, buoys, finish)
+}
+
+const demo_line = Line { from: at(48, 30), to: at(72, 30) }
+
+test "a course is refused if a later gate runs through an earlier buoy" {
+  buoys = [buoy(60, 80), buoy(60, 14), buoy(60, 60), buoy(60, 14)]
+  expect demo_with(buoys, demo_line) fails :tangled(0, 2)
+}
+
+// The points of a gate on a pond 5 m square, a half meter apart. It points along one of the eight
+// points of the compass, so two such gates can only cross at these.
+fn walk(gate: Gate) -> List<(Int, Int)> {
+  points = List.filled_by(10, step => {
+    (
+      gate.origin.x + 500 * step * gate.outward.x.sign(),
+      gate.origin.y + 500 * step * gate.outward.y.sign(),
+    )
+  })
+
+  points.filter(((x, y)) => 0 <= x <= 5000 and 0 <= y <= 5000)
+}
+
+test "two buoys' gates meet exactly when they share a point of the pond, whichever comes first" {
+  gates = List.filled_by(4 * 4 * 8, number => {
+    Gate {
+      origin: at(1 + number % 4, 1 + number / 4 % 4),
+      outward: direction(u16(number / 16 * 0x2000)),
+    }
+  })
+
+  for one in gates {
+    for other in gates.filter(gate => gate.origin != one.origin) {
+      points = walk(other)
+      expect one.meets(other, at(5, 5)) == walk(one).any(point => points.has(point))
+    }
+  }
+}
+
 test "the fleet is spread evenly along the start, facing the first buoy" {
   course = triangle()
   expect List.filled_by(3, slot => course.berth(slot, 3)) == [at(50, 30), at(60, 30), at(70, 30)]
