@@ -74,6 +74,8 @@ pub fn Course.new(far_corner: Point, start: Line, buoys: [Buoy], finish: Line) -
     result.far_corner == far_corner and result.start == start and result.finish == finish
   }
 
+  // It's refused for a line just when the start or the finish goes beyond the pond.
+  claim (fails :line_ashore) == not (start.is_afloat(far_corner) and finish.is_afloat(far_corner))
   claim never panics
   claim terminates
 

@@ -47,6 +47,13 @@ fn demo_with(buoys: [Buoy], finish: Line) -> Course {
 
 const demo_line = Line { from: at(48, 30), to: at(72, 30) }
 
+test "a finish may reach the bank, and not a millimeter beyond" {
+  buoys = [buoy(60, 80), buoy(20, 50), buoy(60, 14)]
+  beyond = Line { from: at(48, 30), to: Point { x: 110_001, y: 30_000 } }
+  expect demo_with(buoys, beyond) fails :line_ashore
+  expect demo_with(buoys, Line { ..beyond, to: at(110, 30) }).finish.to == at(110, 30)
+}
+
 test "a course is refused if a later gate runs through an earlier buoy" {
   buoys = [buoy(60, 80), buoy(60, 14), buoy(60, 60), buoy(60, 14)]
   expect demo_with(buoys, demo_line) fails :tangled(0, 2)

@@ -63,3 +63,8 @@ proof fn zero_is_between(low: Int, high: Int, width: Int, scale: Int, along: Int
   require scale > 0, width > 0, width == high - low, along == -low * scale
   claim (0 <= along <= width * scale) == (low <= 0 <= high)
 }
+
+// All of it is on the pond, or along the bank.
+spec fn Line.is_afloat(self, far_corner: Point) -> Bool {
+  max(@from.x, @to.x) <= far_corner.x and max(@from.y, @to.y) <= far_corner.y
+}
