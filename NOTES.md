@@ -30,5 +30,4 @@ None.
 - A shadow lies along the sail's apparent wind for about 8 m, and takes up to half the wind. Where shadows overlap, only the deepest counts.
 - A move over a buoy's exact center passes inside it.
 - An extra loop around a buoy doesn't spoil the rounding. It only wastes time.
-- A buoy whose side is against the course's bend has to be looped. So does the first buoy, by a boat that's berthed beyond its gate.
 - A course is refused if two buoys' gates meet on the water, since a boat could then pass both without rounding either. So is one with a buoy on the bank, a leg of no length, a line beyond the pond, or a last leg that starts in line with the finish, to within the rounding of a millimeter.
