@@ -52,6 +52,5 @@ pub proof fn a_round_is_fair(seed: u64, entries: Size, round: Size, entry: Size,
     (lineup(seed, entries, first + other)[berth] == entry) == (other == turn)
   } by {
     prove (first + other) / entries == round and (first + other) % entries == other
-    prove lineup(seed, entries, first + other) == order[other..] + order[..other]
   }
 }
