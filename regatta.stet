@@ -99,6 +99,7 @@ pub fn series(
 // the series' own, and entries and races are both counted from 0. It doesn't sail anything.
 pub fn lineup(seed: u64, entries: Size, number: Size) -> List<Size> {
   claim draw.has_each_entry_once(result, entries)
+  claim result == draw.lineup(seed, entries, number)  // So `draw.a_round_is_fair` holds of it too.
 
   draw.lineup(seed, entries, number)
 }
