@@ -56,6 +56,10 @@ pub fn Heat.new(
     boats
   })
 
+  // The package proves without these steps, but a program that imports it needs them.
+  prove every boats in rows { boats.is_ready(course, chart) }
+  prove every boats in rows { boats.marks.voyages.size == min(races, heat_size) }
+  prove have_felt_the_wind<heat_size>(rows)
   Heat {
     races: min(races, heat_size),
     skies,
