@@ -9,12 +9,14 @@ None.
 3. Every penalty names the rule and the boat that had priority, and never goes to that boat.
 4. My controller gets the same cycles in each tick as everyone else's.
 5. No entrant's bytes can crash or stall a race.
-6. The same course, wind and programs always give the same race and the same series, and the order of the entries decides only who starts where.
+6. The same inputs always give the same race, series or contest. The order of the entries decides only who starts where, and how a contest lists entries that share a rank.
 7. In each whole round of a series, my program starts once from every berth.
 8. A series' scores are exactly the sum of its races, each sailed by itself with the berths that the package names for it.
+9. I sail exactly once in every race of a contest, and my result is exactly what my group gives when it's sailed by itself.
+10. In a contest's table, nobody ranks ahead of an entry that has fewer net points, or as many and the better tie-break.
 
 ## Other rules
-- Boats start at rest, spread evenly along the start line in the order of entry, and all head the way the first leg runs. A fleet is refused unless the line has 2 m for each boat.
+- Boats start at rest, spread evenly along the start line in the order of entry, and all head the way the first leg runs. One boat fits any line, however short, and a larger fleet needs 2 m for each boat. A race or a series refuses a fleet that doesn't fit, and a contest cuts it into groups.
 - A boat finishes by crossing the finish line between its ends, from the last leg's side, and then leaves the water. Its time, and the buoys that it has, are worked out within the tick. The umpire doesn't judge it in that tick.
 - The time limit is rounded down to a whole tick.
 - Boats that run out of time are placed after the finishers, by buoys and then by distance to the next target. Their penalties don't move them.
@@ -31,3 +33,6 @@ None.
 - A move over a buoy's exact center passes inside it.
 - An extra loop around a buoy doesn't spoil the rounding. It only wastes time.
 - A course is refused if two buoys' gates meet on the water, since a boat could then pass both without rounding either. So is one with a buoy on the bank, a leg of no length, a line beyond the pond, or a last leg that starts in line with the finish, to within the rounding of a millimeter.
+- A contest refuses a limit of 0 even in a stage that has no races, and makes both of its refusals even with no programs.
+- Asking for a race's groups is refused too if any stage has a limit of 0, whichever race is asked for. With no entries, a race has no groups.
+- Finishers that tie in a group of a contest each score the place that they share, and each has a win if it's first.
