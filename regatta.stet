@@ -16,6 +16,7 @@ import ./src/race as racing
 import ./src/racer
 import ./src/rules
 import ./src/series as scoring
+import ./src/stages as staging
 import ./src/standings
 import ./src/umpire
 import ./src/voyage
@@ -33,6 +34,7 @@ pub type Side = boat.Side
 pub type Weather = wind.Weather
 pub type WindSpeed = wind.WindSpeed
 pub type Settings = racing.Settings
+pub type Stage = staging.Stage
 
 // What comes out of it.
 pub type Report = racing.Report
@@ -52,6 +54,7 @@ pub type BadSource = assembler.BadSource
 pub type SourceProblem = assembler.SourceProblem
 pub type BadCourse = courses.BadCourse
 pub type CrowdedStart = racing.CrowdedStart
+pub type BadContest = staging.BadContest
 
 pub const tick_length: Duration = voyage.tick_length
 
@@ -102,4 +105,12 @@ pub fn lineup(seed: u64, entries: Size, number: Size) -> List<Size> {
   claim result == draw.lineup(seed, entries, number)  // So `draw.a_round_is_fair` holds of it too.
 
   draw.lineup(seed, entries, number)
+}
+
+// The entries in each group of one race of a contest, in berth order. The seed is the draw's, and
+// races count from 0, straight through the stages. A race that the contest doesn't have has no
+// groups. It doesn't sail anything.
+pub fn groups(entries: Size, stages: [Stage], number: Size, seed: u64 = 0) -> List<List<Size>>
+    fails BadContest {
+  staging.groups(entries, stages, number, seed)
 }

@@ -177,6 +177,7 @@ test "a refusal says what's wrong" {
   expect "{BadCourse.tangled(0, 2)}" == "the gates of buoys 0 and 2 meet"
   expect "{CrowdedStart { boats: 11, room_for: 10 }}"
     == "the start line has room for 10 of the 11 boats"
+  expect "{BadContest.zero_limit(1)}" == "stage 1 has a limit of 0 boats"
 }
 
 test "a caller can ask who has each berth, and with no programs nobody does" {
@@ -184,4 +185,10 @@ test "a caller can ask who has each berth, and with no programs nobody does" {
   expect lineup(0, 6, 2) == [2, 3, 4, 5, 0, 1]
   expect lineup(0, 0, each(0, 1, 7)) == []
   expect lineup(0, 1, each(0, 1, 7)) == [0]
+}
+
+test "a caller can ask for a race's groups, and the draw's seed is 0 unless it's given" {
+  stages = [Stage { course: downwind(), weather: Weather { seed: 9 }, races: 7, limit: 3 }]
+  expect groups(6, stages, 6) == [[0, 1, 3], [5, 4, 2]]
+  expect groups(6, stages, 6, seed: 7).flat_map(group => group) == lineup(7, 6, 6)
 }

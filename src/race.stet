@@ -123,7 +123,12 @@ pub fn check_room(course: Course, boats: Size) fails CrowdedStart {
   claim fails == is_crowded(course, boats)
   claim if succeeds { boats <= largest_fleet }
 
-  line_length = course.start.from.to(course.start.to).length_squared().isqrt()
-  room_for = max(line_length / clear_distance, 1)
+  room_for = room_on_line(course)
   if boats > room_for { fail CrowdedStart { boats, room_for } }
+}
+
+// The most boats that can start together. One fits any line.
+pub fn room_on_line(course: Course) -> Int {
+  line_length = course.start.from.to(course.start.to).length_squared().isqrt()
+  max(line_length / clear_distance, 1)
 }
