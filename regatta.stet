@@ -8,12 +8,14 @@ pub module
 
 import ./src/assembler
 import ./src/boat
+import ./src/contest as contests
 import ./src/controller
 import ./src/course as courses
 import ./src/draw
 import ./src/geometry
 import ./src/race as racing
 import ./src/racer
+import ./src/ranking
 import ./src/rules
 import ./src/series as scoring
 import ./src/stages as staging
@@ -47,6 +49,8 @@ pub type Rule = rules.Rule
 pub type Fix = racer.Fix
 pub type Helm = boat.Helm
 pub type Score = scoring.Score
+pub type Row = ranking.Row
+pub type RaceResult = ranking.RaceResult
 
 // Why something was refused.
 pub type BadProgram = controller.BadProgram
@@ -105,6 +109,14 @@ pub fn lineup(seed: u64, entries: Size, number: Size) -> List<Size> {
   claim result == draw.lineup(seed, entries, number)  // So `draw.a_round_is_fair` holds of it too.
 
   draw.lineup(seed, entries, number)
+}
+
+// Sails every race of the stages on all cores, and returns the table's rows in rank order. Race k
+// has the gusts of its stage's seed plus k, and is sailed in the groups that `groups` names. Each
+// entry drops its `discards` highest scores. The seed is the draw's.
+pub fn contest(programs: [Program], stages: [Stage], discards: Size = 0, seed: u64 = 0) -> List<Row>
+    fails BadContest {
+  contests.contest(programs, stages, discards, seed)
 }
 
 // The entries in each group of one race of a contest, in berth order. The seed is the draw's, and

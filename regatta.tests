@@ -178,6 +178,7 @@ test "a refusal says what's wrong" {
   expect "{CrowdedStart { boats: 11, room_for: 10 }}"
     == "the start line has room for 10 of the 11 boats"
   expect "{BadContest.zero_limit(1)}" == "stage 1 has a limit of 0 boats"
+  expect "{BadContest.too_many_discards}" == "the discards would leave no race"
 }
 
 test "a caller can ask who has each berth, and with no programs nobody does" {
@@ -191,4 +192,11 @@ test "a caller can ask for a race's groups, and the draw's seed is 0 unless it's
   stages = [Stage { course: downwind(), weather: Weather { seed: 9 }, races: 7, limit: 3 }]
   expect groups(6, stages, 6) == [[0, 1, 3], [5, 4, 2]]
   expect groups(6, stages, 6, seed: 7).flat_map(group => group) == lineup(7, 6, 6)
+}
+
+test "finishers that tie in a contest share the place, its points and the win" {
+  // They drift side by side, out of each other's wind.
+  drifters = List.filled(2, program("load 255\nstore winch"))
+  rows = contest(drifters, [Stage { course: downwind(), weather: steady, races: 1 }])
+  expect rows.map(row => (row.rank, row.net_points, row.wins)) == [(1, 1, 1), (1, 1, 1)]
 }

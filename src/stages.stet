@@ -14,12 +14,13 @@ pub data Stage {
 }
 
 // The number is a position in the list of stages.
-pub type BadContest = zero_limit(Size)
+pub type BadContest = zero_limit(Size) | too_many_discards
 
 BadContest is Shown {
   fn text(self) -> Text {
     match self {
       :zero_limit(stage) => "stage {stage} has a limit of 0 boats"
+      :too_many_discards => "the discards would leave no race"
     }
   }
 }
