@@ -20,3 +20,10 @@ pub fn course() -> Course {
     [meters(60, 80), meters(20, 50), meters(60, 14)].map(position => Buoy { position, side: :port })
   Course(meters(110, 100), line, buoys, line)
 }
+
+// The triangle without its western buoy.
+pub fn sprint() -> Course {
+  triangle = course()
+  buoys = [triangle.buoys[0], triangle.buoys[2]]
+  Course(triangle.far_corner, triangle.start, buoys, triangle.finish)
+}

@@ -1,21 +1,26 @@
-// Sails the winter contest of 600 races, and prints the table and how long it took.
+// Sails the winter contest, and prints its table.
 
-import regatta { Weather }
+import regatta { RaceResult, Settings, Stage, Weather }
 import ./club { names }
 
-const races = 600
-
 fn main() {
-  start = Clock.monotonic()
-  scores = regatta.series(club.course(), Weather {}, club.fleet(), races)
-  took = Clock.monotonic() - start
+  gale = Weather { from: regatta.degrees(270), speed: 8000, seed: 200 }
+  stages = [
+    Stage { course: club.course(), weather: Weather {}, races: 6, limit: 3 },
+    Stage { course: club.course(), weather: Weather { speed: 6000, seed: 100 }, races: 3 },
+    Stage { course: club.sprint(), weather: gale, settings: Settings { penalty: 5s }, races: 3 },
+  ]
 
-  Console.print("Boat        Points      Wins  Finishes Penalties")
-  for boat in List.filled_by(names.size, boat => boat).sorted_by(boat => scores[boat].points) {
-    score = scores[boat]
-    columns = [score.points, score.wins, score.finishes, score.penalties]
-    Console.print(names[boat].pad_end(8) + columns.map(number => "{number}".pad_start(10)).join(""))
+  Console.print("Rank Boat           Net     Total      Wins  Finishes Penalties  Scores")
+  for row in regatta.contest(club.fleet(), stages, discards: 2) {
+    boat = "{row.rank}".pad_end(5) + names[row.entry].pad_end(8)
+    columns = [row.net_points, row.total_points, row.wins, row.finishes, row.penalties]
+    totals = columns.map(number => "{number}".pad_start(10)).join("")
+    Console.print("{boat}{totals}  {row.results.map(score).join(" ")}")
   }
+}
 
-  Console.print("{races} races took {took.ms()} ms.")
+// A dropped score is in brackets.
+fn score(race: RaceResult) -> Text {
+  if race.is_dropped { "({race.points})" } else { "{race.points}" }
 }
