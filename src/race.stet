@@ -129,6 +129,9 @@ pub fn check_room(course: Course, boats: Size) fails CrowdedStart {
 
 // The most boats that can start together. One fits any line.
 pub fn room_on_line(course: Course) -> Int {
+  claim 1 <= result <= largest_fleet
+  claim every boats: Size { is_crowded(course, boats) == (boats > result) }
+
   line_length = course.start.from.to(course.start.to).length_squared().isqrt()
   max(line_length / clear_distance, 1)
 }
