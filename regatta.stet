@@ -116,6 +116,13 @@ pub fn lineup(seed: u64, entries: Size, number: Size) -> List<Size> {
 // entry drops its `discards` highest scores. The seed is the draw's.
 pub fn contest(programs: [Program], stages: [Stage], discards: Size = 0, seed: u64 = 0) -> List<Row>
     fails BadContest {
+  claim if succeeds { ranking.has_a_row_for_each(result, programs.size) }
+  claim if succeeds { ranking.is_in_rank_order(result) }
+  claim fails == contests.is_refused(stages, discards)
+
+  // So each result is its group's, as that function claims.
+  claim if succeeds { result == contests.contest(programs, stages, discards, seed) }
+
   contests.contest(programs, stages, discards, seed)
 }
 
@@ -124,5 +131,8 @@ pub fn contest(programs: [Program], stages: [Stage], discards: Size = 0, seed: u
 // groups. It doesn't sail anything.
 pub fn groups(entries: Size, stages: [Stage], number: Size, seed: u64 = 0) -> List<List<Size>>
     fails BadContest {
+  claim fails == stages.any(stage => stage.limit == 0)
+  claim if succeeds { result == staging.groups(entries, stages, number, seed) }
+
   staging.groups(entries, stages, number, seed)
 }
