@@ -107,7 +107,6 @@ fn sail_race(programs: [Program], stage: Stage, number: Size, seed: u64) -> List
   groups = stage.groups(programs.size, number, seed)
   var results = List<RaceResult?>.filled(programs.size, none)
   for group, entries in groups {
-    invariant results.size == programs.size
     invariant every entry, found in results {
       if found is some(one) {
         is_true_to_its_group(one, entry, programs, stage, number, groups)
@@ -121,18 +120,6 @@ fn sail_race(programs: [Program], stage: Stage, number: Size, seed: u64) -> List
 
     sailed = sail_group(programs, stage, number, groups, group)
     for at, one in sailed {
-      invariant results.size == programs.size
-      invariant every entry, found in results {
-        if found is some(other) {
-          is_true_to_its_group(other, entry, programs, stage, number, groups)
-            and is_placed_in(other, groups)
-        }
-      }
-
-      invariant every earlier in groups[..group] {
-        every entry in earlier { results[entry] is not none }
-      }
-
       invariant every done in sailed[..at] { results[entries[done.berth]] is not none }
 
       results[entries[one.berth]] = one

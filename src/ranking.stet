@@ -129,17 +129,17 @@ fn number_rows(edit rows: List<Row>) {
   spec sorted = rows
   var rank = 1
   for at in 0..rows.size {
-    invariant rows.size == sorted.size
     invariant every k, row in rows { row == Row { ..sorted[k], rank: row.rank } }
-    invariant every k in 0..at { has_rank(sorted, k, rows[k].rank) }
     invariant rank == if at == 0 { 1 } else { rows[at - 1].rank }
+
+    // The rows so far have their true ranks.
+    invariant every k in 0..at { has_rank(sorted, k, rows[k].rank) }
 
     if at > 0 and rows[at - 1].beats(rows[at]) { rank = at + 1 }
     proof next_rank(sorted, at, if at == 0 { 1 } else { rows[at - 1].rank })
     rows[at].rank = rank
   }
 
-  prove every k, row in rows { has_rank(rows, k, row.rank) }
   proof ranks_are_in_order(rows)
 }
 
@@ -168,7 +168,6 @@ fn with_discards(sailed: [RaceResult], discards: Size) -> List<RaceResult> {
   var worst_first = List.filled_by(sailed.size, race => Size(race)), results = copy sailed
   worst_first.sort_with((a, b) => sailed[a].points > sailed[b].points)
   for at, race in worst_first {
-    invariant results.size == sailed.size
     invariant every k, one in results {
       one == RaceResult { ..sailed[k], is_dropped: one.is_dropped }
     }

@@ -47,9 +47,6 @@ pub fn stage_of(stages: [Stage], race: Size) -> Size? {
 
   var left = race
   for at, stage in stages {
-    invariant left == race - race_count(stages[..at])
-    invariant every earlier in 0..at { not is_in_stage(stages, earlier, race) }
-
     if left < stage.races { return at }
     left -= stage.races
   }

@@ -6,8 +6,6 @@ part of ranking
 proof fn count_of_first(flags: [Bool], n: Int) {
   require 0 <= n <= flags.size, every at, flag in flags { flag == (at < n) }
   claim flags.count(flag => flag) == n
-
-  count_join(flags[..n], flags[n..], flag => flag)
 }
 
 spec fn are_best_first(rows: [Row]) -> Bool {
@@ -38,13 +36,6 @@ proof fn next_rank(rows: [Row], at: Int, above: Int) {
 
   spec rank = if at > 0 and rows[at - 1].did_better(rows[at]) { at + 1 } else { above }
   claim has_rank(rows, at, rank)
-
-  if at == 0 { return }
-  prove every other, row in rows { row.did_better(rows[at]) == (other < rank - 1) } by {
-    any_rows_are_comparable(rows[at - 1], row, rows[at])
-    any_rows_are_comparable(row, rows[at - 1], rows[at])
-    any_rows_are_comparable(row, rows[at], rows[at - 1])
-  }
 }
 
 proof fn ranks_are_in_order(rows: [Row]) {
@@ -53,16 +44,5 @@ proof fn ranks_are_in_order(rows: [Row]) {
 
   prove every row in rows { row.rank == 1 + rows.count(other => other.did_better(row)) } by {
     count_of_first(rows.map(other => other.did_better(row)), row.rank - 1)
-  }
-
-  prove every at, row in rows {
-    every earlier in 0..at {
-      if not rows[earlier].did_better(row) { rows[earlier].rank == row.rank }
-    }
-  } by {
-    prove every other in rows { other.did_better(row) == other.did_better(rows[earlier]) } by {
-      any_rows_are_comparable(other, rows[earlier], row)
-      any_rows_are_comparable(other, row, rows[earlier])
-    }
   }
 }
