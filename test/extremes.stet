@@ -1,7 +1,7 @@
 // Races at the far end of each range, with random bytes at the helm. A panic fails the script.
 
 import random
-import regatta { Buoy, Course, Line, Point, Program, Settings, Weather }
+import regatta { Buoy, Course, Line, Point, Program, Settings, Stage, Weather }
 
 const edge = 10_000_000
 
@@ -30,8 +30,19 @@ fn sail(name: Str, boats: Size, spins: Bool, settings: Settings) {
   Console.print("{name}: {Clock.monotonic() - start}")
 }
 
+// The widest line has room for 5,000, so one more entry makes two groups.
+fn sail_contest() {
+  settings = Settings { time_limit: 300ms }
+  stages = [Stage { course: widest_course(), weather: Weather {}, settings, races: 2 }]
+  rows = regatta.contest(List.filled(5001, Program([])), stages, discards: 1)
+  if rows.size != 5001 or rows.any(row => row.net_points != 2502) {
+    panic("a boat that doesn't finish has to score one more than the larger group's 2,501")
+  }
+}
+
 fn main() {
   sail("a full start line", 5000, false, Settings { time_limit: 300ms })
   sail("the most cycles", 8, true, Settings { cycles_per_tick: 65_535, time_limit: 10s })
   sail("a long race", 2, false, Settings { time_limit: 1h })
+  sail_contest()
 }
