@@ -4,7 +4,7 @@
 None.
 
 ## Rules that must always hold
-1. A buoy counts only when my whole track has rounded it on the required side, and in order. If I sail back and unwind it, it stops counting.
+1. A buoy counts only when my whole track, as I really sailed it, has rounded it on the required side, and in order. If I sail back and unwind it, it stops counting.
 2. Nobody finishes without every buoy, and nobody is placed ahead of a boat that did better.
 3. Every penalty names the rule and the boat that had priority, and never goes to that boat.
 4. My controller gets the same cycles in each tick as everyone else's.
@@ -14,6 +14,8 @@ None.
 8. A series' scores are exactly the sum of its races, each sailed by itself with the berths that the package names for it.
 9. I sail exactly once in every race of a contest, and my result is exactly what my group gives when it's sailed by itself.
 10. In a contest's table, nobody ranks ahead of an entry that has fewer net points, or as many and the better tie-break.
+11. The tolerance never changes a place, an outcome or a penalty.
+12. A replay of my track is never farther than the tolerance from where my boat really was.
 
 ## Other rules
 - Boats start at rest, spread evenly along the start line in the order of entry, and all head the way the first leg runs. One boat fits any line, however short, and a larger fleet needs 2 m for each boat. A race or a series refuses a fleet that doesn't fit, and a contest cuts it into groups.
@@ -21,7 +23,7 @@ None.
 - The time limit is rounded down to a whole tick.
 - Boats that run out of time are placed after the finishers, by buoys and then by distance to the next target. Their penalties don't move them.
 - Boats that tie share a place. In a series, points are the sum of places, and only a finisher can win a race.
-- A fix has the vane that the boat sailed by in that tick. The umpire judges by the wind at the tick's end, which is in the next fix.
+- A fix has the vane that the boat sailed by in that tick. The umpire judges by the wind at the tick's end, which is in the next tick's fix, and a tolerance may leave that one out.
 - A graze between two ticks isn't a contact, since the umpire only looks at the end of each.
 - A penalty only costs added time. Hulls pass through each other, so a foul never slows the boat that had priority.
 - Touching a buoy or the bank isn't a foul. The bank slows a boat and stops it from leaving the pond.
@@ -36,3 +38,5 @@ None.
 - A contest refuses a limit of 0 even in a stage that has no races, and makes both of its refusals even with no programs.
 - Asking for a race's groups is refused too if any stage has a limit of 0, whichever race is asked for. With no entries, a race has no groups.
 - Finishers that tie in a group of a contest each score the place that they share, and each has a win if it's first.
+- The tolerance is measured in a straight line, from the replay's exact position before any rounding. A replay may be exactly that far off.
+- The tolerance only bounds positions. A heading, a vane or a helm may have been anything between two fixes.
