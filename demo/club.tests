@@ -24,6 +24,14 @@ fn sample_race(wind_from: Int) -> Report {
   regatta.race(course(), Weather { from: regatta.degrees(wind_from), seed: 1 }, fleet())
 }
 
+test "the demo's race has a fix for each tick from 0" {
+  tracks = sample_race(0).tracks
+  expect tracks.sum(track => track.size) == 14_676
+  for boat, last_tick in [2384, 2590, 2336, 2461, 2360, 2539] {
+    expect tracks[boat].map(fix => fix.tick) == List.filled_by(last_tick + 1, tick => tick)
+  }
+}
+
 test "in any wind, every skipper finishes, on a track that goes around every buoy" {
   report = sample_race(each(0, 90, 180, 270))
   expect report.order.all(standing => standing.outcome is :finished(_))

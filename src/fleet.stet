@@ -65,14 +65,14 @@ pub fn Fleet.new(course: Course, weather: Weather, programs: [Program]) -> Fleet
 
   tracks = List.filled_by(
     programs.size,
-    boat => List.filled(1, Fix.of(rows[boat / lanes].hulls.boat(boat % lanes))),
+    boat => List.filled(1, Fix.of(rows[boat / lanes].hulls.boat(boat % lanes), 0)),
   )
   encounters = List.filled(rows.size, List<Encounters<lanes>>.filled(programs.size, [0; lanes]))
   fleet = Fleet { chart, sky, rows, crews, encounters, tracks }
   prove fleet.has_every_boat()
   prove every row, boats in fleet.rows {
     every lane, voyage in boats.marks.voyages {
-      start = Fix.of(boats.hulls.boat(lane))
+      start = Fix.of(boats.hulls.boat(lane), 0)
       fleet.tracks[row * lanes + lane] == [start]
         and voyage.has_followed(course, [start])
         and voyage.is_racing()
@@ -199,8 +199,8 @@ inline fn sail_on(
     boat.sail(Helm { rudder, winch: crew.cell(lane, Register.winch.address) }, course.far_corner)
     spec earlier = voyage
     voyage.follow(course, from, boat.position, tick)
-    proof a_move_extends_a_track(earlier, voyage, course, track, Fix.of(boat))
-    track.push(Fix.of(boat))
+    proof a_move_extends_a_track(earlier, voyage, course, track, Fix.of(boat, tick))
+    track.push(Fix.of(boat, tick))
     if not voyage.is_racing() { return }
 
     boat.feel(sky.at_point(boat.position))
@@ -235,13 +235,13 @@ simd fn Fleet.move(edit self, row: Size, course: Course, cycles: u16, tick: Int)
     invariant tracks.size == before.tracks.size and every boat, track in tracks {
       k = boat - row * lanes
       if 0 <= k < min(lane, lanes) and is_among(k, racing) {
-        track == before.tracks[boat] + [Fix.of(boats.hulls.boat(k))]
+        track == before.tracks[boat] + [Fix.of(boats.hulls.boat(k), tick)]
       } else {
         track == before.tracks[boat]
       }
     }
 
-    tracks[row * lanes + lane].push(Fix.of(boats.hulls.boat(lane)))
+    tracks[row * lanes + lane].push(Fix.of(boats.hulls.boat(lane), tick))
   })
 
   prove every lane, voyage in boats.marks.voyages {
@@ -252,7 +252,7 @@ simd fn Fleet.move(edit self, row: Size, course: Course, cycles: u16, tick: Int)
       voyage,
       course,
       before.tracks[row * lanes + lane],
-      Fix.of(boats.hulls.boat(lane)),
+      Fix.of(boats.hulls.boat(lane), tick),
     )
   }
 

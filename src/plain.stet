@@ -32,7 +32,7 @@ pub fn race(
   var wind = Wind(weather, course.far_corner), umpire = Umpire(programs.size), sails = List<Sail>()
   var racers = course.berths(programs.size).map(berth => Racer(course, berth, wind.at(berth)))
 
-  for edit racer in racers { racer.record_fix() }
+  for edit racer in racers { racer.record_fix(0) }
   last_tick = settings.time_limit / tick_length
   for tick in 1..last_tick + 1 {
     invariant racers.size == programs.size
@@ -57,8 +57,14 @@ pub fn race(
       if not racer.is_racing() { continue }
       spec before = racer.voyage
       racer.sail(programs[boat], settings.cycles_per_tick, course, umpire.hail(boat), tick)
-      proof a_move_extends_a_track(before, racer.voyage, course, racer.track, Fix.of(racer.boat))
-      racer.record_fix()
+      proof a_move_extends_a_track(
+        before,
+        racer.voyage,
+        course,
+        racer.track,
+        Fix.of(racer.boat, tick),
+      )
+      racer.record_fix(tick)
     }
 
     wind.advance()

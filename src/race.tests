@@ -36,6 +36,8 @@ fn expect_true_to_its_tracks(contest: Contest) -> List<Call> {
 
   for standing in report.order {
     track = report.tracks[standing.boat]
+    expect track.map(fix => fix.tick) == List.filled_by(track.size, tick => tick)
+
     var voyage = Voyage(course)
     for tick in 1..track.size {
       expect voyage.is_racing()

@@ -9,11 +9,11 @@ import ./panel { read_order, show_readings }
 import ./umpire { Sighting }
 import ./voyage { Voyage }
 
-// A boat at the end of a tick.
-pub data Fix { position: Point, heading: Angle, vane: i16, helm: Helm }
+// A boat at the end of a tick. Tick 0 is the start.
+pub data Fix { tick: Int, position: Point, heading: Angle, vane: i16, helm: Helm }
 
-internal inline fn Fix.of(boat: Boat) -> Fix {
-  Fix { position: boat.position, heading: boat.heading, vane: boat.vane, helm: boat.helm }
+internal inline fn Fix.of(boat: Boat, tick: Int) -> Fix {
+  Fix { tick, position: boat.position, heading: boat.heading, vane: boat.vane, helm: boat.helm }
 }
 
 pub type Racer {
@@ -73,7 +73,7 @@ pub fn Racer.sail(
   @voyage.follow(course, from, @boat.position, tick)
 }
 
-pub fn Racer.record_fix(edit self) { @track.push(Fix.of(@boat)) }
+pub fn Racer.record_fix(edit self, tick: Int) { @track.push(Fix.of(@boat, tick)) }
 
 pub fn Racer.sighting(self, course: Course) -> Sighting {
   Sighting {
