@@ -1,0 +1,38 @@
+// Checks shortened tracks by replaying them. It shares no code with what shortens them.
+
+import ./racer { Fix }
+import ./race { Report }
+
+// The farthest that a replay of a track ever is from the whole one, in millimeters.
+pub fn worst_miss(track: [Fix], whole: [Fix]) -> F64 {
+  var worst = 0.0
+  for at in 1..track.size {
+    (from, to) = (track[at - 1], track[at])
+    for real in whole[from.tick..to.tick] {
+      (done, ticks) = (real.tick - from.tick, to.tick - from.tick)
+      x = from.position.x * (ticks - done) + to.position.x * done - real.position.x * ticks
+      y = from.position.y * (ticks - done) + to.position.y * done - real.position.y * ticks
+      worst = max(worst, (F64(x) * F64(x) + F64(y) * F64(y)).sqrt() / F64(ticks))
+    }
+  }
+
+  worst
+}
+
+pub fn expect_shorter_track(track: [Fix], whole: [Fix], tolerance: Int) {
+  expect track.first() == whole.first() and track.last() == whole.last()
+  expect track.all(fix => fix == whole[fix.tick])
+  for at in 1..track.size { expect track[at - 1].tick < track[at].tick }
+  expect worst_miss(track, whole) <= F64(tolerance)
+}
+
+pub fn expect_shorter_report(report: Report, whole: Report, tolerance: Int) {
+  expect report.order == whole.order and report.penalties == whole.penalties
+  expect report.tracks.size == whole.tracks.size
+  for boat, track in report.tracks { expect_shorter_track(track, whole.tracks[boat], tolerance) }
+
+  for foul in report.penalties {
+    expect report.tracks[foul.offender].any(fix => fix.tick == foul.tick)
+    expect report.tracks[foul.priority].any(fix => fix.tick == foul.tick)
+  }
+}

@@ -1,0 +1,76 @@
+import random
+import ./boat { Helm }
+import ./geometry { Point, max_coordinate }
+import ./replay { expect_shorter_track }
+import ./rules { Ruling }
+import ./umpire { penalty_for }
+
+fn track_through(points: [(Int, Int)]) -> List<Fix> {
+  List.filled_by(points.size, tick => {
+    position = Point { x: points[tick].0, y: points[tick].1 }
+    Fix { tick, position, heading: u16.wrap(tick), vane: 0, helm: Helm { rudder: 0, winch: 0 } }
+  })
+}
+
+fn kept_ticks(points: [(Int, Int)], tolerance: Tolerance) -> List<Int> {
+  shorten_tracks([track_through(points)], [], tolerance)[0].map(fix => fix.tick)
+}
+
+test "a steady run needs only its ends, however long it is" {
+  ticks = each(1, 2, 3, 100, 4097)
+  expect kept_ticks(List.filled_by(ticks + 1, tick => (7 * tick, 3 * tick)), 1) == [0, ticks]
+  expect kept_ticks([(5, 5)], 1) == [0]
+}
+
+test "a replay may miss by exactly the tolerance, measured in a straight line" {
+  expect kept_ticks([(0, 0), (30, 40), (0, 0)], 50) == [0, 2]
+  expect kept_ticks([(0, 0), (30, 40), (0, 0)], 49) == [0, 1, 2]
+}
+
+test "a replay's position isn't rounded" {
+  // It misses by 10.5 mm.
+  expect kept_ticks([(0, 0), (each(0, 21), 0), (21, 0)], 10) == [0, 1, 2]
+}
+
+test "a boat that stops on a straight line keeps the fix where it stopped" {
+  expect kept_ticks(List.filled_by(21, tick => (100 * min(tick, 10), 0)), 1) == [0, 10, 20]
+}
+
+test "a track may cross the largest pond in a tick" {
+  far = max_coordinate
+  points = List.filled(5000, (0, 0)) + List.filled(5000, (far, far))
+  expect kept_ticks(points, 10_000) == [0, 4999, 5000, 9999]
+}
+
+test "both boats in a foul keep its fix, once, and no other boat does" {
+  tracks = List.filled(4, track_through(List.filled(11, (0, 0))))
+  ruling = Ruling { rule: :port_tack, priority: :first }
+  fouls = [
+    penalty_for(ruling, 0, 1, 1),
+    penalty_for(ruling, 0, 1, 4),
+    penalty_for(ruling, 1, 2, 4),
+    penalty_for(ruling, 0, 2, 10),
+  ]
+
+  expect shorten_tracks(tracks, fouls, 10_000).map(track => track.map(fix => fix.tick))
+    == [[0, 1, 4, 10], [0, 1, 4, 10], [0, 4, 10], [0, 10]]
+}
+
+test "any wandering track is replayed within any tolerance" (seed: u32) {
+  var rng = random.new(seed), points = List<(Int, Int)>()
+  var x = 5_000_000, y = 5_000_000, east = 0, north = 0
+  (swerve, steadiness) = (1 << rng.below(10), rng.float())
+  for _ in 0..rng.between(1, 400) {
+    if not rng.chance(steadiness) {
+      east = rng.between(-swerve, swerve)
+      north = rng.between(-swerve, swerve)
+    }
+
+    x += east
+    y += north
+    points.push((x, y))
+  }
+
+  (whole, tolerance) = (track_through(points), rng.between(1, [3, 300, 10_000][rng.below(3)]))
+  expect_shorter_track(shorten_tracks([whole], [], tolerance)[0], whole, tolerance)
+}
