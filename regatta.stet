@@ -18,6 +18,7 @@ import ./src/racer
 import ./src/ranking
 import ./src/rules
 import ./src/series as scoring
+import ./src/shortening
 import ./src/stages as staging
 import ./src/standings
 import ./src/umpire
@@ -36,6 +37,7 @@ pub type Side = boat.Side
 pub type Weather = wind.Weather
 pub type WindSpeed = wind.WindSpeed
 pub type Settings = racing.Settings
+pub type Tolerance = shortening.Tolerance
 pub type Stage = staging.Stage
 
 // What comes out of it.
@@ -69,6 +71,7 @@ pub fn degrees(count: Int) -> Angle { geometry.degrees(count) }
 pub fn assemble(source: Str) -> List<u8> fails BadSource { assembler.assemble(source) }
 
 // Sails one race, with a boat for each program. They start in that order along the start line.
+// The settings' tolerance shortens the report's tracks, and changes nothing else.
 pub fn race(
   course: Course,
   weather: Weather,
@@ -81,7 +84,11 @@ pub fn race(
 
   claim fails == racing.is_crowded(course, programs.size)
   claim if succeeds { result.is_scored_fairly(programs.size, settings.penalty) }
-  claim if succeeds { result.is_true_to_its_tracks(course, settings.time_limit) }
+  claim if succeeds {
+    whole = racing.whole_race(course, weather, programs, Settings { ..settings, tolerance: 0 })
+    whole.is_true_to_its_tracks(course, settings.time_limit)
+      and result.is_shortened_from(whole, settings.tolerance)
+  }
 
   racing.race(course, weather, programs, settings)
 }

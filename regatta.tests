@@ -37,6 +37,23 @@ test "a boat's track runs from its berth to the tick in which it crosses the lin
   expect tick_length * (track.size - 2) < elapsed < tick_length * (track.size - 1)
 }
 
+test "README.md's first race needs only a few fixes, with a tolerance of a meter" {
+  start = Line { from: at(20, 50), to: at(40, 50) }
+  course = Course(at(60, 60), start, [], Line { from: at(20, 10), to: at(40, 10) })
+  report = race(course, Weather { seed: 7 }, [program(runner)], Settings { tolerance: 1000 })
+  expect finish_of(report, 0).corrected == 35.2216s
+
+  track = report.tracks[0]
+  expect track.size <= 10
+  expect track.first() is some(Fix { tick: 0, position: Point { x: 30_000, y: 50_000 }, .. })
+  expect track.last() is some(Fix { tick: 353, position: Point { x: 30_000, y: 9906 }, .. })
+}
+
+test "a tolerance is from 0 to 10 m, and is 0 unless it's given" {
+  expect Settings {}.tolerance == 0
+  expect [-1, 0, 10_000, 10_001].map(distance => Tolerance.of(distance)) == [none, 0, 10_000, none]
+}
+
 test "crossing the line doesn't finish a boat that has missed a buoy" {
   // Neither boat steers, so they pass on opposite sides of the buoy.
   drifters = List.filled(2, program("load 255\nstore winch"))

@@ -1,5 +1,6 @@
 // A race in its plainest form, one boat at a time. This says what a race is. The package sails all
-// but the briefest races in rows, and the tests check that it gets exactly these results.
+// but the briefest races in rows, and the tests check that it gets exactly these results. Its
+// tracks are always whole, since a tolerance is applied afterward.
 
 import ./controller { Controller, Program }
 import ./course { Course }

@@ -7,6 +7,7 @@ import ./fleet { Fleet }
 import ./plain
 import ./racer { Fix }
 import ./rows { lanes }
+import ./shortening { Tolerance, shorten_tracks }
 import ./standings { Standing, finishing_order, is_ranked, lists_each_once }
 import ./tracks { has_earned }
 import ./umpire { Penalty, clear_distance }
@@ -16,14 +17,15 @@ import ./wind { Weather }
 pub data Settings {
   cycles_per_tick: u16 = 64,
   time_limit: Duration = 10m,
-  penalty: Duration = 10s,  // what each one adds to a boat's time
+  penalty: Duration = 10s,   // what each one adds to a boat's time
+  tolerance: Tolerance = 0,  // Above 0, a report's tracks leave fixes out.
 } where time_limit >= 0s and penalty >= 0s
 
 // Boats are numbered by their places in the list of programs.
 pub data Report {
   order: List<Standing>,
   penalties: List<Penalty>,
-  tracks: List<List<Fix>>,  // Fix n is from tick n, and fix 0 is the start.
+  tracks: List<List<Fix>>,  // With no tolerance, fix n is from tick n.
 }
 
 // Each boat is listed once and in its place, and only its own penalties are added to its time.
@@ -44,6 +46,13 @@ pub spec fn Report.is_true_to_its_tracks(self, course: Course, time_limit: Durat
   }
 }
 
+// It differs from the whole report only in its tracks, and with no tolerance, not at all.
+pub spec fn Report.is_shortened_from(self, whole: Report, tolerance: Int) -> Bool {
+  @order == whole.order
+    and @penalties == whole.penalties
+    and if tolerance == 0 { @tracks == whole.tracks }
+}
+
 pub data CrowdedStart { boats: Size, room_for: Int }
 
 CrowdedStart is Shown {
@@ -52,12 +61,37 @@ CrowdedStart is Shown {
   }
 }
 
-// Sails one race, until every boat has finished or time has run out.
+// Sails one race, and only then shortens its tracks.
 pub fn race(
   course: Course,
   weather: Weather,
   programs: [Program],
   settings: Settings = Settings {},
+) -> Report fails CrowdedStart {
+  claim never panics
+  claim terminates
+  claim fails == is_crowded(course, programs.size)
+  claim if succeeds { result.is_scored_fairly(programs.size, settings.penalty) }
+  claim if succeeds {
+    whole = whole_race(course, weather, programs, Settings { ..settings, tolerance: 0 })
+    whole.is_true_to_its_tracks(course, settings.time_limit)
+      and result.is_shortened_from(whole, settings.tolerance)
+  }
+
+  var report = whole_race(course, weather, programs, Settings { ..settings, tolerance: 0 })
+  if settings.tolerance > 0 {
+    report.tracks = shorten_tracks(report.tracks, report.penalties, settings.tolerance)
+  }
+
+  report
+}
+
+// Sails until every boat has finished or time has run out, with a fix for each tick.
+pub fn whole_race(
+  course: Course,
+  weather: Weather,
+  programs: [Program],
+  settings: Settings,
 ) -> Report fails CrowdedStart {
   claim never panics
   claim terminates

@@ -1,6 +1,7 @@
 import random
 import ./course { Buoy, Line }
 import ./referee { Call, calls_from_tracks }
+import ./replay { expect_shorter_report }
 import ./rules { Rule }
 import ./samples { Contest, any_contest, at, two_laps }
 import ./voyage { Voyage }
@@ -21,6 +22,16 @@ test "a fleet of several rows has the plain race" (seed: u32) {
   var rng = random.new(seed)
   boats = rng.between(15, 35)
   expect_plain_race(any_contest(edit rng, boats, 60))
+}
+
+test "a race with any tolerance is the plain one, with shorter tracks" (seed: u32) {
+  var rng = random.new(seed)
+  boats = [rng.below(7), rng.between(15, 20)][Int(rng.chance(0.2))]
+  ticks = rng.below(if boats < 7 { 300 } else { 80 })
+  Contest { course, weather, programs, settings } = any_contest(edit rng, boats, ticks)
+  tolerance = [1, 10_000, rng.between(1, 300), rng.between(1, 10_000)][rng.below(4)]
+  report = race(course, weather, programs, Settings { ..settings, tolerance })
+  expect_shorter_report(report, plain.race(course, weather, programs, settings), tolerance)
 }
 
 // Returns the race's penalties, once it has checked all that the tracks can show.

@@ -1,0 +1,47 @@
+// The demo's race with shorter tracks, as the club worked it out.
+
+import regatta { Fix, Point, Report, Settings, Weather }
+import ../src/replay { expect_shorter_report }
+import ./club
+
+fn demo_race(settings: Settings) -> Report {
+  regatta.race(club.course(), Weather { seed: 1 }, club.fleet(), settings)
+}
+
+fn ticks(track: [Fix]) -> List<Int> { track.map(fix => fix.tick) }
+
+test "with 250 mm, it's the same race in at most 500 fixes" {
+  report = demo_race(Settings { tolerance: 250 })
+  expect_shorter_report(report, demo_race(Settings { tolerance: 0 }), 250)
+  expect report.penalties.size == 7
+  expect report.tracks.sum(track => track.size) <= 500
+}
+
+test "both boats in a foul have a fix at its tick" {
+  tracks = demo_race(Settings { tolerance: 250 }).tracks
+  expect ticks(tracks[2]).has(each(510, 532, 572))
+  expect ticks(tracks[4]).has(each(528, 532, 607, 811))
+  expect tracks[2].first_where(fix => fix.tick == 532)?.position == Point { x: 38_844, y: 60_062 }
+  expect tracks[4].first_where(fix => fix.tick == 532)?.position == Point { x: 39_141, y: 60_692 }
+}
+
+test "the briefest races keep their first fix and their last" {
+  for track in demo_race(Settings { tolerance: 100, time_limit: 0s }).tracks {
+    expect ticks(track) == [0]
+  }
+
+  for track in demo_race(Settings { tolerance: 100, time_limit: 100ms }).tracks {
+    expect ticks(track) == [0, 1]
+  }
+
+  for track in demo_race(Settings { tolerance: 100, time_limit: 3s }).tracks {
+    expect track.size <= 5 and track.first()?.tick == 0 and track.last()?.tick == 30
+  }
+}
+
+test "a becalmed boat needs only a few fixes" {
+  settings = Settings { tolerance: 1, time_limit: 60s }
+  track = regatta.race(club.course(), Weather { speed: 0 }, club.fleet()[..1], settings).tracks[0]
+  expect track.size <= 10 and track.first()?.tick == 0 and track.last()?.tick == 600
+  expect track.all(fix => fix.position == Point { x: 60_000, y: 30_000 })
+}
