@@ -45,3 +45,9 @@ test "a becalmed boat needs only a few fixes" {
   expect track.size <= 10 and track.first()?.tick == 0 and track.last()?.tick == 600
   expect track.all(fix => fix.position == Point { x: 60_000, y: 30_000 })
 }
+
+test "a series has the same scores with a tolerance" {
+  settings = Settings { tolerance: each(0, 250) }
+  scores = regatta.series(club.course(), Weather { seed: 1 }, club.fleet(), 36, settings)
+  expect scores.map(score => score.points) == [90, 146, 107, 153, 110, 150]
+}

@@ -15,3 +15,12 @@ test "the winter demo prints its table" {
 
     """
 }
+
+test "the winter contest has the same table when each stage has a tolerance" {
+  tolerant = stages().map(stage => {
+    Stage { ..stage, settings: Settings { ..stage.settings, tolerance: 250 } }
+  })
+
+  expect regatta.contest(club.fleet(), tolerant, discards: 2)
+    == regatta.contest(club.fleet(), stages(), discards: 2)
+}

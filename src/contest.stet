@@ -2,7 +2,7 @@
 
 import parallel
 import ./controller { Program }
-import ./race { Report, is_crowded, race }
+import ./race { Report, Settings, is_crowded, race, whole_race }
 import ./ranking { RaceResult, Row, has_a_row_for_each, is_in_rank_order, rank_entries }
 import ./stages { BadContest, Stage, are_even, check_limits, is_in_stage, race_count, stage_of }
 import ./wind { Weather }
@@ -193,7 +193,8 @@ fn sail_alone(programs: [Program], stage: Stage, number: Size, entries: [Size]) 
   // The contest's claims call this function, so this is what ties them to `race`.
   claim if result is some(report) {
     weather = Weather { ..stage.weather, seed: stage.weather.seed +% u64(number) }
-    report == race(stage.course, weather, entries.map(entry => programs[entry]), stage.settings)
+    alone = race(stage.course, weather, entries.map(entry => programs[entry]), stage.settings)
+    report.order == alone.order and report.penalties == alone.penalties
   }
 
   claim never panics
@@ -201,5 +202,6 @@ fn sail_alone(programs: [Program], stage: Stage, number: Size, entries: [Size]) 
 
   gusts = Weather { ..stage.weather, seed: stage.weather.seed +% u64(number) }
   fleet = entries.map(entry => programs[entry])
-  race(stage.course, gusts, fleet, stage.settings) catch _ { return none }
+  settings = Settings { ..stage.settings, tolerance: 0 }  // Its tracks aren't kept.
+  whole_race(stage.course, gusts, fleet, settings) catch _ { return none }
 }

@@ -6,7 +6,7 @@ import ./course { Course, largest_fleet }
 import ./draw { lineup }
 import ./heat { Heat, add_to_count }
 import ./marks { Chart }
-import ./race { CrowdedStart, Settings, check_room, is_crowded, race }
+import ./race { CrowdedStart, Settings, check_room, is_crowded, whole_race }
 import ./routine { Routine }
 import ./rows { Lane, heat_size, is_among, lanes }
 import ./squad { Squad, squad_size }
@@ -80,7 +80,7 @@ fn sail_alone(
 
   entries = lineup(weather.seed, programs.size, number)
   gusts = Weather { ..weather, seed: weather.seed +% u64(number) }
-  report = race(course, gusts, entries.map(entry => programs[entry]), settings)
+  report = whole_race(course, gusts, entries.map(entry => programs[entry]), settings)
 
   // The scores are in the programs' own order, and not the lineup's.
   var scores = List.filled(programs.size, Score {})

@@ -28,7 +28,8 @@ test "a series adds up the plain races" (seed: u32) {
   (boats, ticks, races) = (rng.below(6), rng.below(120), rng.below(70))
   contest = any_contest(edit rng, boats, ticks)
   Contest { course, weather, programs, settings } = contest
-  expect series(course, weather, programs, races, settings) == plain_series(contest, races)
+  tolerant = Settings { ..settings, tolerance: [0, rng.between(1, 10_000)][rng.below(2)] }
+  expect series(course, weather, programs, races, tolerant) == plain_series(contest, races)
 }
 
 test "a flight of several heats adds up the plain races" (seed: u32) {
