@@ -1,14 +1,15 @@
 // Draws the tracks of one race, as an SVG picture on standard output.
 
 import markup
-import regatta { Course, Fix, Line, Point, Report, Weather }
+import regatta { Course, Fix, Line, Point, Report, Settings, Weather }
 import ./club { names }
 
 const colors: List<Text> = ["#d1495b", "#00798c", "#e08e0b", "#30638e", "#8f2d8f", "#2e933c"]
 
 fn main() {
   course = club.course()
-  Console.print(chart(course, regatta.race(course, Weather { seed: 1 }, club.fleet())).text())
+  report = regatta.race(course, Weather { seed: 1 }, club.fleet(), Settings { tolerance: 100 })
+  Console.print(chart(course, report).text())
 }
 
 data Pixel { x: Int, y: Int }
@@ -29,7 +30,9 @@ fn chart(course: Course, report: Report) -> Html {
 
   // Each foul is ringed in the offender's color.
   for foul in report.penalties {
-    at = pixel(course, report.tracks[foul.offender][foul.tick].position)
+    fix = report.tracks[foul.offender].first_where(fix => fix.tick == foul.tick)
+      else panic("a track keeps the fixes of its fouls")
+    at = pixel(course, fix.position)
     color = colors[foul.offender]
     shapes.push(
       "<circle cx='{at.x}' cy='{at.y}' r='10' fill='none' stroke='{color}' stroke-width='3'/>\n"
@@ -56,8 +59,7 @@ fn draw_line(course: Course, line: Line) -> Html {
 
 fn draw_track(course: Course, track: [Fix], color: Str) -> Html {
   var points = ""
-  for tick, fix in track {
-    if tick % 5 != 0 and tick != track.size - 1 { continue }
+  for fix in track {
     at = pixel(course, fix.position)
     points.add("{at.x},{at.y} ")
   }
