@@ -28,7 +28,9 @@ pub fn Boats.new(course: Course, chart: Chart, berths: [Point], heeds_hails: Boo
   claim result.is_ready(course, chart) and result.marks.voyages.size == berths.size
   claim are_first(result.marks.racing, berths.size)
   claim every voyage in result.marks.voyages {
-    every start: Fix { voyage.has_followed(course, [start]) }
+    every start: Fix {
+      if start.tick == 0 { voyage.has_followed(course, [start]) }
+    }
   }
 
   claim never panics

@@ -75,7 +75,9 @@ pub fn Marks.new(course: Course, chart: Chart, hulls: Hulls<n>, racing: Lanes) -
   claim result.is_watching(chart) and result.x == hulls.x and result.y == hulls.y
   claim result.racing == racing and result.voyages.size == racing.bit_width()
   claim every voyage in result.voyages {
-    every start: Fix { voyage.has_followed(course, [start]) }
+    every start: Fix {
+      if start.tick == 0 { voyage.has_followed(course, [start]) }
+    }
   }
 
   var marks = Marks<n> {

@@ -7,7 +7,7 @@ import ./fleet { Fleet }
 import ./plain
 import ./racer { Fix }
 import ./rows { lanes }
-import ./shortening { Tolerance, shorten_tracks }
+import ./shortening { Tolerance, is_shortening_of, keeps_its_fouls, shorten_tracks }
 import ./standings { Standing, finishing_order, is_ranked, lists_each_once }
 import ./tracks { has_earned }
 import ./umpire { Penalty, clear_distance }
@@ -50,7 +50,14 @@ pub spec fn Report.is_true_to_its_tracks(self, course: Course, time_limit: Durat
 pub spec fn Report.is_shortened_from(self, whole: Report, tolerance: Int) -> Bool {
   @order == whole.order
     and @penalties == whole.penalties
-    and if tolerance == 0 { @tracks == whole.tracks }
+    and if tolerance == 0 {
+      @tracks == whole.tracks
+    } else {
+      @tracks.size == whole.tracks.size and every boat, track in @tracks {
+        is_shortening_of(track, whole.tracks[boat], tolerance)
+          and keeps_its_fouls(track, whole.tracks[boat], boat, @penalties)
+      }
+    }
 }
 
 pub data CrowdedStart { boats: Size, room_for: Int }
@@ -84,6 +91,20 @@ pub fn race(
   }
 
   report
+}
+
+pub proof fn a_tolerance_changes_no_result(
+  course: Course,
+  weather: Weather,
+  programs: [Program],
+  settings: Settings,
+  tolerance: Tolerance,
+) {
+  require not is_crowded(course, programs.size)
+
+  spec one = race(course, weather, programs, settings)
+  spec other = race(course, weather, programs, Settings { ..settings, tolerance })
+  claim one.order == other.order and one.penalties == other.penalties
 }
 
 // Sails until every boat has finished or time has run out, with a fix for each tick.

@@ -28,7 +28,9 @@ pub fn Racer.new(course: Course, berth: Point, wind: Vector) -> Racer {
   proved require is_air(wind.x, wind.y)
   claim result.boat.is_ready_to_sail()
   claim result.is_racing() and result.track.is_empty() and result.log.runs == 0
-  claim every start: Fix { result.voyage.has_followed(course, [start]) }
+  claim every start: Fix {
+    if start.tick == 0 { result.voyage.has_followed(course, [start]) }
+  }
 
   var boat = Boat(berth, course.first_heading())
   boat.feel(wind)

@@ -2,18 +2,81 @@
 //
 // A replay moves a boat in a straight line, at a steady speed, from each fix to the next.
 
+import ./geometry { Point }
 import ./racer { Fix }
+import ./tracks { is_whole }
 import ./umpire { Penalty }
 
 // Millimeters that a replay may be from where its boat really was.
 pub type Tolerance = Int where 0 <= it <= 10_000
 
-// Each whole track has a fix for every tick from 0.
+// It has the whole track's first and last fixes, and only its fixes, and a replay stays close to
+// it.
+pub spec fn is_shortening_of(track: [Fix], whole: [Fix], tolerance: Int) -> Bool {
+  track.last() == whole.last() and follows(track, whole, tolerance)
+}
+
+// The same, of a track that may not have reached the end yet.
+spec fn follows(track: [Fix], whole: [Fix], tolerance: Int) -> Bool {
+  track.first() == whole.first()
+    and (every fix in track { whole.get(fix.tick) == fix })
+    and every at in 1..track.size { is_run(track[at - 1], track[at], whole, tolerance) }
+}
+
+// The two fixes are in order, and at each tick from one to the other, the replay is close enough.
+spec fn is_run(from: Fix, to: Fix, whole: [Fix], tolerance: Int) -> Bool {
+  0 <= from.tick < to.tick < whole.size and every tick in from.tick..=to.tick {
+    is_close(
+      from.position,
+      to.position,
+      tick - from.tick,
+      to.tick - tick,
+      whole[tick].position,
+      tolerance,
+    )
+  }
+}
+
+// A replay with `done` ticks behind it and `left` to go is at the mean of its ends, weighted by
+// those.
+spec fn is_close(
+  from: Point,
+  to: Point,
+  done: Int,
+  left: Int,
+  real: Point,
+  tolerance: Int,
+) -> Bool {
+  ticks = done + left
+  x = real.x * ticks - (from.x * left + to.x * done)
+  y = real.y * ticks - (from.y * left + to.y * done)
+  x * x + y * y <= (tolerance * ticks) * (tolerance * ticks)
+}
+
+// It keeps the whole track's fix for each penalty that its boat was a party to.
+pub spec fn keeps_its_fouls(track: [Fix], whole: [Fix], boat: Int, penalties: [Penalty]) -> Bool {
+  every foul in penalties {
+    if (foul.offender == boat or foul.priority == boat) and 0 <= foul.tick < whole.size {
+      track.has(whole[foul.tick])
+    }
+  }
+}
+
 pub fn shorten_tracks(
   tracks: [List<Fix>],
   penalties: [Penalty],
   tolerance: Tolerance,
 ) -> List<List<Fix>> {
+  proved require every whole in tracks { is_whole(whole) }
+  claim result.size == tracks.size
+  claim every boat, track in result {
+    is_shortening_of(track, tracks[boat], tolerance)
+      and keeps_its_fouls(track, tracks[boat], boat, penalties)
+  }
+
+  claim never panics
+  claim terminates
+
   var fouls = Set<(Size, Int)>()
   for foul in penalties {
     fouls.add((foul.offender, foul.tick))
@@ -25,11 +88,39 @@ pub fn shorten_tracks(
 
 // `fouls` has each boat that was in one, with its tick.
 fn shorten(track: [Fix], boat: Size, fouls: Set<(Size, Int)>, tolerance: Tolerance) -> List<Fix> {
+  proved require is_whole(track)
+  claim is_shortening_of(result, track, tolerance)
+  claim every tick, fix in track {
+    if fouls.has((boat, tick)) { result.has(fix) }
+  }
+
+  claim never panics
+  claim terminates
+
   var kept: List<Fix> = [track[0]], from = 0
   for stop in 1..track.size {
+    invariant 0 <= from < stop
+      and kept.size <= from + 1
+      and kept.last() == track[from]
+      and follows(kept, track, tolerance)
+    invariant stop < track.size or from == track.size - 1
+    invariant every tick in 0..stop {
+      if fouls.has((boat, tick)) { kept.has(track[tick]) }
+    }
+
     if stop < track.size - 1 and not fouls.has((boat, stop)) { continue }
 
     while from < stop {
+      invariant 0 <= from <= stop
+        and kept.size <= from + 1
+        and kept.last() == track[from]
+        and follows(kept, track, tolerance)
+      invariant every tick in 0..stop {
+        if fouls.has((boat, tick)) { kept.has(track[tick]) }
+      }
+
+      decreases stop - from
+
       from = end_of_run(track, from, stop, tolerance)
       kept.push(track[from])
     }
@@ -41,8 +132,16 @@ fn shorten(track: [Fix], boat: Size, fouls: Set<(Size, Int)>, tolerance: Toleran
 // Finds a later tick, up to `stop`, that a replay can go straight to. It doubles the run until that
 // fails, and then bisects, since trying each tick would take quadratic time on a long run.
 fn end_of_run(track: [Fix], from: Size, stop: Size, tolerance: Tolerance) -> Size {
+  proved require is_whole(track) and from < stop < track.size
+  claim from < result <= stop and is_run(track[from], track[result], track, tolerance)
+  claim never panics
+  claim terminates
+
   var good = from + 1, bad = stop + 1
   while good + 1 < bad {
+    invariant from < good < bad <= stop + 1 and is_run(track[from], track[good], track, tolerance)
+    decreases bad - good
+
     to = min(from + 2 * (good - from), (good + bad) / 2)
     if can_skip(track, from, to, tolerance) { good = to } else { bad = to }
   }
@@ -52,17 +151,49 @@ fn end_of_run(track: [Fix], from: Size, stop: Size, tolerance: Tolerance) -> Siz
 
 // Whether a replay can do without every fix between two ticks.
 fn can_skip(track: [Fix], from: Size, to: Size, tolerance: Tolerance) -> Bool {
-  // Distances are multiplied by the run's ticks, so that nothing is rounded.
-  (start, ticks) = (track[from].position, i128(to - from))
-  (run, limit) = (start.to(track[to].position), ticks * tolerance)
-  for tick in from + 1..to {
-    sailed = start.to(track[tick].position)
-    x = ticks * sailed.x - i128(tick - from) * run.x
-    y = ticks * sailed.y - i128(tick - from) * run.y
+  proved require is_whole(track) and from < to < track.size
+  claim result == is_run(track[from], track[to], track, tolerance)
+  claim never panics
 
-    // The first two tests keep the squares from overflowing.
-    if x.abs() > limit or y.abs() > limit or x * x + y * y > limit * limit { return false }
+  (start, end) = (track[from].position, track[to].position)
+  for tick in from + 1..to {
+    invariant every earlier in from..tick {
+      is_close(start, end, earlier - from, to - earlier, track[earlier].position, tolerance)
+    }
+
+    if not passes_near(start, end, tick - from, to - from, track[tick].position, tolerance) {
+      return false
+    }
   }
 
   true
+}
+
+// Whether a replay is near enough to the real position, after `done` of a run's ticks.
+fn passes_near(
+  start: Point,
+  end: Point,
+  done: Size,
+  ticks: Size,
+  real: Point,
+  tolerance: Tolerance,
+) -> Bool {
+  proved require done <= ticks <= 1 << 48
+  claim result == is_close(start, end, done, ticks - done, real, tolerance)
+  claim never panics
+
+  // Distances are multiplied by the run's ticks, so that nothing is rounded.
+  (run, sailed) = (start.to(end), start.to(real))
+  x = i128(ticks) * sailed.x - i128(done) * run.x
+  y = i128(ticks) * sailed.y - i128(done) * run.y
+  is_within(x, y, i128(ticks) * tolerance)
+}
+
+fn is_within(x: i128, y: i128, limit: i128) -> Bool {
+  proved require 0 <= limit < 1 << 62
+  claim result == (x * x + y * y <= limit * limit)
+  claim never panics
+
+  // The first two tests keep the squares from overflowing.
+  -limit <= x <= limit and -limit <= y <= limit and x * x + y * y <= limit * limit
 }

@@ -6,6 +6,11 @@ import ./rounding { crossings, crossings_to_finish, matched, pulled_tight }
 import ./standings { Outcome }
 import ./voyage { finishing_time }
 
+// It has a fix for each tick from 0.
+pub spec fn is_whole(track: [Fix]) -> Bool {
+  track.size > 0 and every tick, fix in track { fix.tick == tick }
+}
+
 // All the gates that it goes through, in order.
 pub spec fn crossings_along(course: Course, track: [Fix]) -> [Crossing] {
   if track.size < 2 { return [] }
@@ -34,7 +39,7 @@ pub spec fn goes_on_after_finishing(course: Course, track: [Fix]) -> Bool {
 
 // The track runs until the boat finishes or time runs out, and the outcome is what it has earned.
 pub spec fn has_earned(course: Course, track: [Fix], last_tick: Int, outcome: Outcome) -> Bool {
-  not goes_on_after_finishing(course, track) and match outcome {
+  is_whole(track) and not goes_on_after_finishing(course, track) and match outcome {
     :finished(time) => finish_of(course, track) == time.elapsed and track.size <= last_tick + 1
     :unfinished(progress) => finish_of(course, track) is none
       and track.size == last_tick + 1

@@ -8,7 +8,7 @@ import ./rounding {
   Roundings, count_before_finish, crossings, crossings_to_finish, gates_met, matched, pulled_tight,
 }
 import ./standings { Finish, Outcome, Progress }
-import ./tracks { crossings_along, finish_of, goes_on_after_finishing, has_earned }
+import ./tracks { crossings_along, finish_of, goes_on_after_finishing, has_earned, is_whole }
 import ./wind { ticks_per_second }
 
 pub const tick_length = 1s / ticks_per_second
@@ -19,7 +19,9 @@ pub type Voyage { roundings: Roundings, finished_after: Duration? = none }
 
 pub fn Voyage.new(course: Course) -> Voyage {
   claim result.is_racing() and result.is_on(course)
-  claim every start: Fix { result.has_followed(course, [start]) }
+  claim every start: Fix {
+    if start.tick == 0 { result.has_followed(course, [start]) }
+  }
 
   Voyage { roundings: Roundings(course) }
 }
@@ -32,7 +34,7 @@ pub spec fn Voyage.has_followed(self, course: Course, track: [Fix]) -> Bool {
 
   claim if result { @is_on(course) }
 
-  track.size > 0
+  is_whole(track)
     and @is_on(course)
     and (if @is_racing() { @roundings.history == crossings_along(course, track) })
     and @finished_after == finish_of(course, track)
@@ -69,7 +71,7 @@ pub proof fn a_move_extends_a_track(
   track: [Fix],
   fix: Fix,
 ) {
-  require before.has_followed(course, track), 0 < track.size < 1 << 48
+  require before.has_followed(course, track), 0 < track.size < 1 << 48, fix.tick == track.size
   require after.is_after(before, course, track[track.size - 1].position, fix.position, track.size)
   claim after.has_followed(course, track + [fix])
 
