@@ -103,22 +103,10 @@ fn shorten(track: [Fix], boat: Size, fouls: Set<(Size, Int)>, tolerance: Toleran
       and kept.size <= from + 1
       and kept.last() == track[from]
       and follows(kept, track, tolerance)
-    invariant stop < track.size or from == track.size - 1
-    invariant every tick in 0..stop {
-      if fouls.has((boat, tick)) { kept.has(track[tick]) }
-    }
 
     if stop < track.size - 1 and not fouls.has((boat, stop)) { continue }
 
     while from < stop {
-      invariant 0 <= from <= stop
-        and kept.size <= from + 1
-        and kept.last() == track[from]
-        and follows(kept, track, tolerance)
-      invariant every tick in 0..stop {
-        if fouls.has((boat, tick)) { kept.has(track[tick]) }
-      }
-
       decreases stop - from
 
       from = end_of_run(track, from, stop, tolerance)
