@@ -1,0 +1,57 @@
+// Shortens the longest and the most crowded races, and replays them. A panic fails the script.
+
+import regatta { Course, Fix, Line, Point, Program, Settings, Weather }
+import ../demo/club
+
+fn check(name: Str, course: Course, weather: Weather, fleet: [Program], time_limit: Duration) {
+  whole = regatta.race(course, weather, fleet, Settings { time_limit })
+  for tolerance in [1, 10_000] {
+    start = Clock.monotonic()
+    report = regatta.race(course, weather, fleet, Settings { time_limit, tolerance })
+    fixes = report.tracks.sum(track => track.size)
+    Console.print("{name}, within {tolerance} mm: {fixes} fixes in {Clock.monotonic() - start}")
+
+    if report.order != whole.order or report.penalties != whole.penalties {
+      panic("{name}: the tolerance changed the result")
+    }
+
+    for boat, track in report.tracks {
+      if track.last() != whole.tracks[boat].last() { panic("{name}: a track is cut short") }
+      if strays(track, whole.tracks[boat], tolerance) { panic("{name}: a replay strays") }
+    }
+  }
+}
+
+fn strays(track: [Fix], whole: [Fix], tolerance: Int) -> Bool {
+  for at in 1..track.size {
+    (from, to) = (track[at - 1], track[at])
+    for real in whole[from.tick..=to.tick] {
+      (done, left) = (i128(real.tick - from.tick), i128(to.tick - real.tick))
+      x = left * (from.position.x - real.position.x) + done * (to.position.x - real.position.x)
+      y = left * (from.position.y - real.position.y) + done * (to.position.y - real.position.y)
+      limit = (done + left) * tolerance
+      if x * x + y * y > limit * limit { return true }
+    }
+  }
+
+  false
+}
+
+// A run of 30 m from a full start line, on which the boats close in on each other.
+fn sprint(boats: Size) -> Course {
+  width = 2000 * boats
+  start = Line { from: Point { x: 0, y: 40_000 }, to: Point { x: width, y: 40_000 } }
+  finish = Line { from: Point { x: 0, y: 10_000 }, to: Point { x: width, y: 10_000 } }
+  Course(Point { x: width, y: 50_000 }, start, [], finish)
+}
+
+fn main() {
+  // These would take hours if shortening took quadratic time.
+  circler = Program(regatta.assemble("load 40\nstore rudder\nload 120\nstore winch\nwait"))
+  check("two days becalmed", club.course(), Weather { speed: 0 }, [circler], 48h)
+  check("two days of circles", club.course(), Weather { speed: 10_000 }, [circler], 48h)
+
+  skippers = club.fleet()
+  crowd = List.filled_by(5000, boat => skippers[boat % skippers.size])
+  check("a full start line", sprint(5000), Weather { speed: 10_000 }, crowd, 6s)
+}
