@@ -85,8 +85,15 @@ pub fn race(
       and result.is_shortened_from(whole, settings.tolerance)
   }
 
+  // Whatever the tolerance, the cycles are those that `whole_race` claims.
+  claim before Controller.run(_, _, cycles) { cycles == settings.cycles_per_tick }
+  claim before Crew.run(_, _, cycles) { cycles == settings.cycles_per_tick }
+  claim before Fleet.outcome(fleet, _, _, _) { fleet.has_had_a_run_for_each_move() }
+
   var report = whole_race(course, weather, programs, Settings { ..settings, tolerance: 0 })
   if settings.tolerance > 0 {
+    // The order lists every boat, so each track is one that it vouches for.
+    proof pigeonhole_in_range(report.order, standing => standing.boat, 0, programs.size)
     report.tracks = shorten_tracks(report.tracks, report.penalties, settings.tolerance)
   }
 
