@@ -53,5 +53,6 @@ fn main() {
 
   skippers = club.fleet()
   crowd = List.filled_by(5000, boat => skippers[boat % skippers.size])
-  check("a full start line", sprint(5000), Weather { speed: 10_000 }, crowd, 6s)
+  check("a full start line", sprint(5000), Weather { speed: 10_000 }, crowd, 500ms)
+  check("a crowd that fouls", sprint(300), Weather { speed: 10_000 }, crowd[..300], 1m)
 }
