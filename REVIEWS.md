@@ -34,3 +34,37 @@ README.md or NOTES.md gives the rule behind each of these, so they aren't bugs.
 - Programs written to be slow to fuse or to run, a contest of 2,000 entries and 500 races with no time to sail, and the largest time limit and penalty. The slowest took 3 s.
 - Grazes between ticks: 400 demo races had two, and neither was more than 2 mm deep. A boat that only circles on the start line took 217 penalties in 200 races, and caused 2.
 - The three demos.
+
+## 2027-01-09, again, of 9c52543
+The code is the same as in the review above, whose bug is still there. I found one more.
+
+### Bug: a boat that holds its course in a steady wind is penalized for changing tack
+**Input.** The pond's far corner is (60000, 60000). The start runs from (38000, 50000) to (42000, 50000), the finish from (18000, 30000) to (38000, 30000), and there are no buoys. Call `race` with `Weather { from: degrees(31), speed: 4000, gusts: 0 }`, which blows straight down the leg, and `Settings { time_limit: 5s }`. Boat 1 never touches its rudder, and boat 0 gybes and turns into it:
+
+    boat 0:  load 255         boat 1:  load 255
+             store winch               store winch
+             load 48                   wait
+             store rudder
+             wait
+             load -127
+             store rudder
+             stay: jump stay
+
+**The right answer** is a penalty for boat 0 when they touch, at tick 34. Boat 1 has one heading in every fix, and the wind's direction never changes, so it can't have changed tack. Boat 0 gybed in tick 4. Whichever tack boat 1 is on, that gives it priority for 2 s, and it keeps that for 2 s more. With the wind from 30°, boat 0 does get the penalty, at tick 34.
+
+**What it did.** It gave boat 1 a `tacking` penalty at tick 34, with priority to boat 0. Boat 1's vane reads 32753, except in fixes 6, 14, 17 and 18, where it reads -32768. So the umpire saw it gybe six times before the contact. The same fixes flicker when it sails alone, so it isn't boat 0's shadow, and neither boat changes tack in the first tick.
+
+It takes a heading that's almost exactly downwind, but a downwind start gives that to every boat. I sailed boat 1's program alone, straight down a steady wind of 3000 mm/s, from each whole degree. In 24 of the 360, it changed tack between 4 and 30 times.
+
+### For the owner to decide
+- **A boat that's hit from behind can get the penalty.** `overtaking` ends at 1 m and a contact begins at 70 cm, so a follower that closes slowly, a little to leeward, has priority when it hits. In 400 demo races, 132 of the 2,065 penalties were `windward_boat` ones for a boat that was over 60 cm ahead, on the same heading to within 20°. One is at tick 475 with seed 3.
+- **When time runs out, the boat that's nearest the finish line can lose,** since the distance is to the line's middle. On the course of README.md's first race, with no gusts and a limit of 47 s, enter two programs that only set the winch, to 255 and to 140, and then an empty one. Boat 0 ends 0.3 m from the line, and is placed behind boat 1, which is 5.2 m from it.
+- **A strong wind has almost no gusts at the windward end,** since they start on the pond and have drifted on by the time they've built. At the demo's first buoy, after the first 30 s, gusts change the wind by a tenth or more for 28% of the time at 1000 mm/s, 8% at 3000 and 0.4% at 10,000. At its last buoy, that's 33%, 34% and 13%. At 10,000, fewer than 3 of the 12 gusts are centered on the pond, on average.
+- **With many cycles, one entrant can make a series take minutes.** Replace the demo's last boat with `load [0]`, `add [wind_speed]`, `store 0`, 250 lines of `fetch [0]`, and `store rudder`. With 65,535 cycles, 32 races take 10 s and 33 take 76 s, though the 33 take 10 s by `race` on four cores. A program that I tuned for this took 155 s against 8 s. With the default cycles, neither took over a second for 1,200 races.
+- **No boat is hailed in the first tick.** Two boats that start 2 m apart both read a `hail_range` of 127 in tick 1, and one reads 20 from tick 2. Whoever fixes the earlier review's bug may want to settle this with it.
+
+### What else I tried, and found nothing
+- The package from outside: `stet add` to a new program with all five of README.md's examples, and then its `stet build`, `stet prove` (68 s) and `stet release`. Both builds print the same.
+- `race` and `series` against the plain race, for 150,000 races, half of them in a build with `--no-avx512`. They had ponds as narrow as 0 mm, lines on the bank, up to 300 boats, winds from 0 mm/s, seeds that wrap, 0 to 4,097 cycles, and the real skippers with a few bytes changed.
+- Grazes between ticks in the strongest wind: 400 demo races had two, neither more than 3 mm deep.
+- Keeping 4,000 reports, which takes about as much memory as keeping the plain race's, and README.md's counts of the demo's fixes.
