@@ -1,7 +1,7 @@
 // The demo's race with shorter tracks, as the club worked it out.
 
 import regatta { Fix, Point, Report, Settings, Weather }
-import ../src/replay { expect_shorter_report }
+import ../src/replay { expect_shorter_report, judged }
 import ./club
 
 fn demo_race(settings: Settings) -> Report {
@@ -10,11 +10,29 @@ fn demo_race(settings: Settings) -> Report {
 
 fn ticks(track: [Fix]) -> List<Int> { track.map(fix => fix.tick) }
 
-test "with 250 mm, it's the same race in at most 500 fixes" {
-  report = demo_race(Settings { tolerance: 250 })
-  expect_shorter_report(report, demo_race(Settings { tolerance: 0 }), 250)
-  expect report.penalties.size == 7
+test "with 250 mm or 5 m, it's the same race in at most 500 fixes" {
+  tolerance = each(250, 5000)
+  report = demo_race(Settings { tolerance })
+  expect_shorter_report(report, demo_race(Settings { tolerance: 0 }), tolerance)
+  expect report.order.map(standing => Int(standing.boat)) == [0, 4, 2, 1, 5, 3]
+  expect report.penalties.map(foul => foul.tick) == [510, 528, 532, 572, 579, 607, 811]
   expect report.tracks.sum(track => track.size) <= 500
+}
+
+test "each finisher's track rounds all three buoys, and finishes on its last move alone" {
+  weather = Weather { seed: each(1, 4, 146, 457) }
+  settings = Settings { tolerance: each(100, 250, 500, 5000, 10_000) }
+  report = regatta.race(club.course(), weather, club.fleet(), settings)
+  expect report.order.all(standing => standing.outcome is :finished(_))
+  for track in report.tracks { expect judged(club.course(), track) == (3, true) }
+}
+
+test "when time runs out, each track rounds just the buoys that its boat was given" {
+  report = demo_race(Settings { tolerance: 5000, time_limit: 150s })
+  for standing in report.order {
+    :unfinished(progress) = standing.outcome else panic("boat {standing.boat} finished")
+    expect judged(club.course(), report.tracks[standing.boat]) == (progress.buoys, false)
+  }
 }
 
 test "both boats in a foul have a fix at its tick" {

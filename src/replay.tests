@@ -1,7 +1,9 @@
 // Checks shortened tracks by replaying them. It shares no code with what shortens them.
 
+import ./course { Course }
 import ./racer { Fix }
 import ./race { Report }
+import ./voyage { Voyage }
 
 // The farthest that a replay of a track ever is from the whole one, in millimeters.
 pub fn worst_miss(track: [Fix], whole: [Fix]) -> F64 {
@@ -17,6 +19,18 @@ pub fn worst_miss(track: [Fix], whole: [Fix]) -> F64 {
   }
 
   worst
+}
+
+// Judges a track as straight moves between its fixes, and expects no move after it has finished.
+// Returns its buoys, and whether it finishes.
+pub fn judged(course: Course, track: [Fix]) -> (Int, Bool) {
+  var voyage = Voyage(course)
+  for at in 1..track.size {
+    expect voyage.is_racing()
+    voyage.follow(course, track[at - 1].position, track[at].position, track[at].tick)
+  }
+
+  (voyage.buoys(), not voyage.is_racing())
 }
 
 pub fn expect_shorter_track(track: [Fix], whole: [Fix], tolerance: Int) {
