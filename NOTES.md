@@ -4,7 +4,7 @@
 None.
 
 ## Rules that must always hold
-1. A buoy counts only when my whole track, as I really sailed it, has rounded it on the required side, and in order. If I sail back and unwind it, it stops counting.
+1. A buoy counts only when my whole track has rounded it on the required side, and in order. If I sail back and unwind it, it stops counting. That holds of my track in the report, at any tolerance, which finishes on its last move if I finished, and otherwise never.
 2. Nobody finishes without every buoy, and nobody is placed ahead of a boat that did better.
 3. Every penalty names the rule and the boat that had priority, and never goes to that boat.
 4. My controller gets the same cycles in each tick as everyone else's.

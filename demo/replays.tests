@@ -13,7 +13,7 @@ fn ticks(track: [Fix]) -> List<Int> { track.map(fix => fix.tick) }
 test "with 250 mm or 5 m, it's the same race in at most 500 fixes" {
   tolerance = each(250, 5000)
   report = demo_race(Settings { tolerance })
-  expect_shorter_report(report, demo_race(Settings { tolerance: 0 }), tolerance)
+  expect_shorter_report(club.course(), report, demo_race(Settings { tolerance: 0 }), tolerance)
   expect report.order.map(standing => Int(standing.boat)) == [0, 4, 2, 1, 5, 3]
   expect report.penalties.map(foul => foul.tick) == [510, 528, 532, 572, 579, 607, 811]
   expect report.tracks.sum(track => track.size) <= 500

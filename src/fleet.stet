@@ -18,7 +18,7 @@ import ./racer { Fix }
 import ./rows { Lane, for_each_lane, is_among, lanes, lanes_where, only }
 import ./shadows { Shade }
 import ./standings { Outcome }
-import ./tracks { has_earned }
+import ./tracks { has_earned, is_whole }
 import ./umpire { Penalty, penalty_for }
 import ./voyage { Voyage, a_move_extends_a_track }
 import ./wind { Weather }
@@ -404,7 +404,9 @@ pub spec fn Fleet.has_had_a_run_for_each_move(self) -> Bool {
 pub fn Fleet.outcome(self, boat: Size, course: Course, time_added: Duration) -> Outcome {
   claim if result is :finished(time) { time.corrected == time.elapsed + time_added }
   claim every last_tick: Int {
-    if @has_sailed(course, last_tick) { has_earned(course, @tracks[boat], last_tick, result) }
+    if @has_sailed(course, last_tick) {
+      is_whole(@tracks[boat]) and has_earned(course, @tracks[boat], last_tick, result)
+    }
   }
 
   fix = @tracks[boat].last() else panic("a track starts at its berth")

@@ -8,7 +8,7 @@ import ./geometry { Point, Vector, unit }
 import ./race { CrowdedStart, Report, Settings, check_room, is_crowded }
 import ./racer { Fix, Racer }
 import ./standings { Outcome, finishing_order }
-import ./tracks { has_earned }
+import ./tracks { has_earned, is_whole }
 import ./umpire { Umpire }
 import ./voyage { a_move_extends_a_track, tick_length }
 import ./wind { Weather, Wind, shadow_reach, shelter }
@@ -28,6 +28,7 @@ pub fn race(
   claim fails == is_crowded(course, programs.size)
   claim if succeeds { result.is_scored_fairly(programs.size, settings.penalty) }
   claim if succeeds { result.is_true_to_its_tracks(course, settings.time_limit) }
+  claim if succeeds { result.has_whole_tracks() }
 
   check_room(course, programs.size)
   var wind = Wind(weather, course.far_corner), umpire = Umpire(programs.size), sails = List<Sail>()
@@ -77,7 +78,8 @@ pub fn race(
   for boat, edit racer in racers {
     invariant every later in boat..racers.size { racers[later].is_at(course, last_tick) }
     invariant outcomes.size == boat and tracks.size == boat and every at, outcome in outcomes {
-      has_earned(course, tracks[at], last_tick, outcome)
+      is_whole(tracks[at])
+        and has_earned(course, tracks[at], last_tick, outcome)
         and if outcome is :finished(time) {
           time.corrected
             == time.elapsed + settings.penalty * umpire.penalties.count(foul => foul.offender == at)

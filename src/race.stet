@@ -9,7 +9,7 @@ import ./racer { Fix }
 import ./rows { lanes }
 import ./shortening { Tolerance, is_shortening_of, keeps_its_fouls, shorten_tracks }
 import ./standings { Standing, finishing_order, is_ranked, lists_each_once }
-import ./tracks { has_earned }
+import ./tracks { has_earned, is_whole }
 import ./umpire { Penalty, clear_distance }
 import ./voyage { tick_length }
 import ./wind { Weather }
@@ -38,11 +38,17 @@ pub spec fn Report.is_scored_fairly(self, boats: Int, penalty: Duration) -> Bool
   }
 }
 
-// Each boat's outcome is the one that its whole track has earned.
+// Each boat's outcome is the one that its track in the report has earned.
 pub spec fn Report.is_true_to_its_tracks(self, course: Course, time_limit: Duration) -> Bool {
   @tracks.size == @order.size and every standing in @order {
     standing.boat < @tracks.size
       and has_earned(course, @tracks[standing.boat], time_limit / tick_length, standing.outcome)
+  }
+}
+
+pub spec fn Report.has_whole_tracks(self) -> Bool {
+  every standing in @order {
+    standing.boat < @tracks.size and is_whole(@tracks[standing.boat])
   }
 }
 
@@ -79,9 +85,11 @@ pub fn race(
   claim terminates
   claim fails == is_crowded(course, programs.size)
   claim if succeeds { result.is_scored_fairly(programs.size, settings.penalty) }
+  claim if succeeds { result.is_true_to_its_tracks(course, settings.time_limit) }
   claim if succeeds {
     whole = whole_race(course, weather, programs, Settings { ..settings, tolerance: 0 })
     whole.is_true_to_its_tracks(course, settings.time_limit)
+      and whole.has_whole_tracks()
       and result.is_shortened_from(whole, settings.tolerance)
   }
 
@@ -126,6 +134,7 @@ pub fn whole_race(
   claim fails == is_crowded(course, programs.size)
   claim if succeeds { result.is_scored_fairly(programs.size, settings.penalty) }
   claim if succeeds { result.is_true_to_its_tracks(course, settings.time_limit) }
+  claim if succeeds { result.has_whole_tracks() }
 
   // Every run of a controller is given the same cycles, and each boat has had one for each move.
   claim before Controller.run(_, _, cycles) { cycles == settings.cycles_per_tick }
@@ -147,6 +156,7 @@ fn race_in_rows(course: Course, weather: Weather, programs: [Program], settings:
   claim fails == is_crowded(course, programs.size)
   claim if succeeds { result.is_scored_fairly(programs.size, settings.penalty) }
   claim if succeeds { result.is_true_to_its_tracks(course, settings.time_limit) }
+  claim if succeeds { result.has_whole_tracks() }
 
   check_room(course, programs.size)
   var fleet = Fleet(course, weather, programs)

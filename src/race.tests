@@ -31,7 +31,8 @@ test "a race with any tolerance is the plain one, with shorter tracks" (seed: u3
   Contest { course, weather, programs, settings } = any_contest(edit rng, boats, ticks)
   tolerance = [1, 10_000, rng.between(1, 300), rng.between(1, 10_000)][rng.below(4)]
   report = race(course, weather, programs, Settings { ..settings, tolerance })
-  expect_shorter_report(report, plain.race(course, weather, programs, settings), tolerance)
+  whole = plain.race(course, weather, programs, settings)
+  expect_shorter_report(course, report, whole, tolerance)
 }
 
 // Returns the race's penalties, once it has checked all that the tracks can show.

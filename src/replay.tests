@@ -33,17 +33,20 @@ pub fn judged(course: Course, track: [Fix]) -> (Int, Bool) {
   (voyage.buoys(), not voyage.is_racing())
 }
 
-pub fn expect_shorter_track(track: [Fix], whole: [Fix], tolerance: Int) {
+pub fn expect_shorter_track(course: Course, track: [Fix], whole: [Fix], tolerance: Int) {
   expect track.first() == whole.first() and track.last() == whole.last()
   expect track.all(fix => fix == whole[fix.tick])
   for at in 1..track.size { expect track[at - 1].tick < track[at].tick }
   expect worst_miss(track, whole) <= F64(tolerance)
+  expect judged(course, track) == judged(course, whole)
 }
 
-pub fn expect_shorter_report(report: Report, whole: Report, tolerance: Int) {
+pub fn expect_shorter_report(course: Course, report: Report, whole: Report, tolerance: Int) {
   expect report.order == whole.order and report.penalties == whole.penalties
   expect report.tracks.size == whole.tracks.size
-  for boat, track in report.tracks { expect_shorter_track(track, whole.tracks[boat], tolerance) }
+  for boat, track in report.tracks {
+    expect_shorter_track(course, track, whole.tracks[boat], tolerance)
+  }
 
   for foul in report.penalties {
     expect report.tracks[foul.offender].any(fix => fix.tick == foul.tick)

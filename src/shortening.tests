@@ -1,15 +1,24 @@
 import random
-import ./boat { Helm }
+import ./boat { Helm, Side }
+import ./course { Buoy, Course, Line }
 import ./geometry { Point, max_coordinate }
 import ./replay { expect_shorter_track }
 import ./rules { Ruling }
+import ./samples { at, buoy }
 import ./umpire { penalty_for }
+import ./voyage { Voyage }
 
 fn track_through(points: [(Int, Int)]) -> List<Fix> {
   List.filled_by(points.size, tick => {
     position = Point { x: points[tick].0, y: points[tick].1 }
     Fix { tick, position, heading: u16.wrap(tick), vane: 0, helm: Helm { rudder: 0, winch: 0 } }
   })
+}
+
+// Its lines are in a corner that these tests' tracks keep away from, and it has no buoys.
+fn open_water() -> Course {
+  start = Line { from: at(9000, 20), to: at(9010, 20) }
+  Course(at(10_000, 10_000), start, [], Line { from: at(9000, 10), to: at(9010, 10) })
 }
 
 fn kept_ticks(points: [(Int, Int)], tolerance: Tolerance) -> List<Int> {
@@ -72,5 +81,30 @@ test "any wandering track is replayed within any tolerance" (seed: u32) {
   }
 
   (whole, tolerance) = (track_through(points), rng.between(1, [3, 300, 10_000][rng.below(3)]))
-  expect_shorter_track(shorten_tracks([whole], [], tolerance)[0], whole, tolerance)
+  expect_shorter_track(open_water(), shorten_tracks([whole], [], tolerance)[0], whole, tolerance)
+}
+
+// It steps about on a grid, so it often runs over a buoy, along a gate or past the line's end.
+test "any track among close buoys earns as much when it's shortened" (seed: u32) {
+  var rng = random.new(seed)
+  line = Line { from: at(3, 3), to: at(6, 3) }
+  (top, bottom) = (buoy(4, 5), buoy(4, 1, Side.all[rng.below(2)]))
+  layouts: List<List<Buoy>> = [[], [top], [top, bottom, top]]
+  course = Course(at(8, 8), Line { from: at(3, 4), to: at(5, 4) }, layouts[rng.below(3)], line)
+
+  var voyage = Voyage(course), position = at(4, 4), points: List<(Int, Int)> = [(4000, 4000)]
+  for tick in 1..rng.between(2, 400) {
+    next = Point {
+      x: (position.x + 500 * rng.between(-2, 2)).clamp(0, 8000),
+      y: (position.y + 500 * rng.between(-2, 2)).clamp(0, 8000),
+    }
+
+    voyage.follow(course, position, next, tick)
+    points.push((next.x, next.y))
+    position = next
+    if not voyage.is_racing() { break }
+  }
+
+  (whole, tolerance) = (track_through(points), rng.between(500, 10_000))
+  expect_shorter_track(course, shorten_tracks([whole], [], tolerance)[0], whole, tolerance)
 }

@@ -1,4 +1,5 @@
-// What a whole track has achieved, by the club's rules. Only claims use these.
+// What a track has achieved by the club's rules, as straight moves between its fixes. Only claims
+// use these.
 
 import ./course { Course, Crossing }
 import ./racer { Fix }
@@ -30,7 +31,7 @@ pub spec fn finish_of(course: Course, track: [Fix]) -> Duration? {
   (from, to) = (track[track.size - 2].position, track[track.size - 1].position)
   so_far = crossings_along(course, track[..track.size - 1]) + crossings_to_finish(course, from, to)
   if matched(course.route, pulled_tight(so_far)) != course.route.size { return none }
-  finishing_time(course, from, to, track.size - 1)
+  finishing_time(course, from, to, track[track.size - 1].tick)
 }
 
 pub spec fn goes_on_after_finishing(course: Course, track: [Fix]) -> Bool {
@@ -39,10 +40,10 @@ pub spec fn goes_on_after_finishing(course: Course, track: [Fix]) -> Bool {
 
 // The track runs until the boat finishes or time runs out, and the outcome is what it has earned.
 pub spec fn has_earned(course: Course, track: [Fix], last_tick: Int, outcome: Outcome) -> Bool {
-  is_whole(track) and not goes_on_after_finishing(course, track) and match outcome {
-    :finished(time) => finish_of(course, track) == time.elapsed and track.size <= last_tick + 1
+  track.last() is some(last) and not goes_on_after_finishing(course, track) and match outcome {
+    :finished(time) => finish_of(course, track) == time.elapsed and last.tick <= last_tick
     :unfinished(progress) => finish_of(course, track) is none
-      and track.size == last_tick + 1
+      and last.tick == last_tick
       and progress.buoys == buoys_rounded(course, track)
   }
 }

@@ -117,7 +117,7 @@ pub fn Voyage.outcome(self, course: Course, position: Point, time_added: Duratio
     every last_tick: Int {
       if @has_followed(course, track)
           and (track.size == last_tick + 1 or (track.size <= last_tick and not @is_racing())) {
-        has_earned(course, track, last_tick, result)
+        is_whole(track) and has_earned(course, track, last_tick, result)
       }
     }
   }
