@@ -102,7 +102,7 @@ pub fn race(
   if settings.tolerance > 0 {
     // The order lists every boat, so each track is one that it vouches for.
     proof pigeonhole_in_range(report.order, standing => standing.boat, 0, programs.size)
-    report.tracks = shorten_tracks(report.tracks, report.penalties, settings.tolerance)
+    report.tracks = shorten_tracks(course, report.tracks, report.penalties, settings.tolerance)
   }
 
   report

@@ -1,10 +1,16 @@
 // Leaves out the fixes that a replay doesn't need.
 //
-// A replay moves a boat in a straight line, at a steady speed, from each fix to the next.
+// A replay moves a boat in a straight line, at a steady speed, from each fix to the next. So
+// that it earns what its boat did, it makes each move that went through a gate or crossed the
+// finish, and none of its shortcuts does either.
 
+part proofs/shortening
+
+import ./course { Course }
 import ./geometry { Point }
 import ./racer { Fix }
-import ./tracks { is_whole }
+import ./rounding { crossings, gates_met }
+import ./tracks { crossings_along, finish_of, goes_on_after_finishing, is_whole }
 import ./umpire { Penalty }
 
 // Millimeters that a replay may be from where its boat really was.
@@ -63,6 +69,7 @@ pub spec fn keeps_its_fouls(track: [Fix], whole: [Fix], boat: Int, penalties: [P
 }
 
 pub fn shorten_tracks(
+  course: Course,
   tracks: [List<Fix>],
   penalties: [Penalty],
   tolerance: Tolerance,
@@ -72,6 +79,7 @@ pub fn shorten_tracks(
   claim every boat, track in result {
     is_shortening_of(track, tracks[boat], tolerance)
       and keeps_its_fouls(track, tracks[boat], boat, penalties)
+      and earns_the_same(course, track, tracks[boat])
   }
 
   claim never panics
@@ -83,13 +91,19 @@ pub fn shorten_tracks(
     fouls.add((foul.priority, foul.tick))
   }
 
-  List.filled_by(tracks.size, boat => shorten(tracks[boat], boat, fouls, tolerance))
+  List.filled_by(tracks.size, boat => shorten(course, tracks[boat], boat, fouls, tolerance))
 }
 
 // `fouls` has each boat that was in one, with its tick.
-fn shorten(track: [Fix], boat: Size, fouls: Set<(Size, Int)>, tolerance: Tolerance) -> List<Fix> {
+fn shorten(
+  course: Course,
+  track: [Fix],
+  boat: Size,
+  fouls: Set<(Size, Int)>,
+  tolerance: Tolerance,
+) -> List<Fix> {
   proved require is_whole(track)
-  claim is_shortening_of(result, track, tolerance)
+  claim is_shortening_of(result, track, tolerance) and earns_the_same(course, result, track)
   claim every tick, fix in track {
     if fouls.has((boat, tick)) { result.has(fix) }
   }
@@ -97,47 +111,72 @@ fn shorten(track: [Fix], boat: Size, fouls: Set<(Size, Int)>, tolerance: Toleran
   claim never panics
   claim terminates
 
+  // Whether the move that starts at each tick is a quiet one.
+  quiet = List.filled_by(track.size - 1, tick => is_quiet(course, track[tick], track[tick + 1]))
+
   var kept: List<Fix> = [track[0]], from = 0
   for stop in 1..track.size {
     invariant 0 <= from < stop
       and kept.size <= from + 1
       and kept.last() == track[from]
       and follows(kept, track, tolerance)
+    invariant earns_the_same(course, kept, track[..from + 1])
+    invariant from + 1 == stop or every tick in from..stop { tick < quiet.size and quiet[tick] }
 
-    if stop < track.size - 1 and not fouls.has((boat, stop)) { continue }
+    if stop < quiet.size and quiet[stop - 1] and quiet[stop] and not fouls.has((boat, stop)) {
+      continue
+    }
 
     while from < stop {
+      invariant earns_the_same(course, kept, track[..from + 1])
       decreases stop - from
 
-      from = end_of_run(track, from, stop, tolerance)
-      kept.push(track[from])
+      to = end_of_run(course, track, from, stop, tolerance)
+      proof a_run_earns_the_same(course, kept, track, from, to)
+      kept.push(track[to])
+      from = to
     }
   }
 
   kept
 }
 
+// Whether a straight move goes through no gate, and doesn't cross the finish.
+fn is_quiet(course: Course, from: Fix, to: Fix) -> Bool {
+  claim result == changes_nothing(course, from, to)
+  claim never panics
+
+  gates_met(course, from.position, to.position).is_empty()
+    and course.finish_crossing(from.position, to.position) is none
+}
+
 // Finds a later tick, up to `stop`, that a replay can go straight to. It doubles the run until that
 // fails, and then bisects, since trying each tick would take quadratic time on a long run.
-fn end_of_run(track: [Fix], from: Size, stop: Size, tolerance: Tolerance) -> Size {
+fn end_of_run(course: Course, track: [Fix], from: Size, stop: Size, tolerance: Tolerance) -> Size {
   proved require is_whole(track) and from < stop < track.size
   claim from < result <= stop and is_run(track[from], track[result], track, tolerance)
+  claim result == from + 1 or changes_nothing(course, track[from], track[result])
   claim never panics
   claim terminates
 
   var good = from + 1, bad = stop + 1
   while good + 1 < bad {
     invariant from < good < bad <= stop + 1 and is_run(track[from], track[good], track, tolerance)
+    invariant good == from + 1 or changes_nothing(course, track[from], track[good])
     decreases bad - good
 
     to = min(from + 2 * (good - from), (good + bad) / 2)
-    if can_skip(track, from, to, tolerance) { good = to } else { bad = to }
+    if can_skip(track, from, to, tolerance) and is_quiet(course, track[from], track[to]) {
+      good = to
+    } else {
+      bad = to
+    }
   }
 
   good
 }
 
-// Whether a replay can do without every fix between two ticks.
+// Whether a replay stays close enough without any of the fixes between two ticks.
 fn can_skip(track: [Fix], from: Size, to: Size, tolerance: Tolerance) -> Bool {
   proved require is_whole(track) and from < to < track.size
   claim result == is_run(track[from], track[to], track, tolerance)

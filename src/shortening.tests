@@ -22,7 +22,7 @@ fn open_water() -> Course {
 }
 
 fn kept_ticks(points: [(Int, Int)], tolerance: Tolerance) -> List<Int> {
-  shorten_tracks([track_through(points)], [], tolerance)[0].map(fix => fix.tick)
+  shorten_tracks(open_water(), [track_through(points)], [], tolerance)[0].map(fix => fix.tick)
 }
 
 test "a steady run needs only its ends, however long it is" {
@@ -61,7 +61,8 @@ test "both boats in a foul keep its fix, once, and no other boat does" {
     penalty_for(ruling, 0, 2, 10),
   ]
 
-  expect shorten_tracks(tracks, fouls, 10_000).map(track => track.map(fix => fix.tick))
+  expect shorten_tracks(open_water(), tracks, fouls, 10_000)
+      .map(track => track.map(fix => fix.tick))
     == [[0, 1, 4, 10], [0, 1, 4, 10], [0, 4, 10], [0, 10]]
 }
 
@@ -81,7 +82,12 @@ test "any wandering track is replayed within any tolerance" (seed: u32) {
   }
 
   (whole, tolerance) = (track_through(points), rng.between(1, [3, 300, 10_000][rng.below(3)]))
-  expect_shorter_track(open_water(), shorten_tracks([whole], [], tolerance)[0], whole, tolerance)
+  expect_shorter_track(
+    open_water(),
+    shorten_tracks(open_water(), [whole], [], tolerance)[0],
+    whole,
+    tolerance,
+  )
 }
 
 // It steps about on a grid, so it often runs over a buoy, along a gate or past the line's end.
@@ -106,5 +112,12 @@ test "any track among close buoys earns as much when it's shortened" (seed: u32)
   }
 
   (whole, tolerance) = (track_through(points), rng.between(500, 10_000))
-  expect_shorter_track(course, shorten_tracks([whole], [], tolerance)[0], whole, tolerance)
+  expect_shorter_track(course, shorten_tracks(course, [whole], [], tolerance)[0], whole, tolerance)
+}
+
+test "a shortcut doesn't cross a finish line that its boat sailed around" {
+  line = Line { from: at(4, 3), to: at(6, 3) }
+  course = Course(at(10, 10), Line { from: at(4, 6), to: at(6, 6) }, [], line)
+  whole = track_through([(5000, 6000), (7000, 4000), (7000, 2000), (5000, 0)])
+  expect shorten_tracks(course, [whole], [], 10_000)[0].map(fix => fix.tick) == [0, 2, 3]
 }
