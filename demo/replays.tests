@@ -35,12 +35,22 @@ test "when time runs out, each track rounds just the buoys that its boat was giv
   }
 }
 
-test "both boats in a foul have a fix at its tick" {
+test "both boats in a foul have fixes at its tick and the next" {
   tracks = demo_race(Settings { tolerance: 250 }).tracks
-  expect ticks(tracks[2]).has(each(510, 532, 572))
-  expect ticks(tracks[4]).has(each(528, 532, 607, 811))
+  expect ticks(tracks[2]).has(each(510, 511, 532, 533, 572, 573))
+  expect ticks(tracks[4]).has(each(528, 529, 532, 533, 607, 608, 811, 812))
   expect tracks[2].first_where(fix => fix.tick == 532)?.position == Point { x: 38_844, y: 60_062 }
   expect tracks[4].first_where(fix => fix.tick == 532)?.position == Point { x: 39_141, y: 60_692 }
+}
+
+test "a protest can see the tack that the umpire judged by" {
+  settings = Settings { tolerance: 100 }
+  report = regatta.race(club.course(), Weather { seed: 2 }, club.fleet(), settings)
+  fouls = report.penalties.filter(foul => foul.tick == 386)
+  expect fouls.map(foul => (foul.rule, Int(foul.offender))) == [(:tacking, 1)]
+
+  fixes = report.tracks[1].filter(fix => fix.tick is 386 | 387)
+  expect ticks(fixes) == [386, 387] and (fixes[0].vane < 0) != (fixes[1].vane < 0)
 }
 
 test "the briefest races keep their first fix and their last" {
