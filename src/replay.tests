@@ -49,7 +49,9 @@ pub fn expect_shorter_report(course: Course, report: Report, whole: Report, tole
   }
 
   for foul in report.penalties {
-    expect report.tracks[foul.offender].any(fix => fix.tick == foul.tick)
-    expect report.tracks[foul.priority].any(fix => fix.tick == foul.tick)
+    for boat in [foul.offender, foul.priority] {
+      expect report.tracks[boat].any(fix => fix.tick == foul.tick)
+      expect whole.tracks[boat][foul.tick..].first_items(2).all(fix => report.tracks[boat].has(fix))
+    }
   }
 }

@@ -59,11 +59,14 @@ spec fn is_close(
   x * x + y * y <= (tolerance * ticks) * (tolerance * ticks)
 }
 
-// It keeps the whole track's fix for each penalty that its boat was a party to.
+// For each penalty that its boat was a party to, it keeps all that the umpire judged by. The
+// position is in that tick's fix, and the wind is in the next one.
 pub spec fn keeps_its_fouls(track: [Fix], whole: [Fix], boat: Int, penalties: [Penalty]) -> Bool {
   every foul in penalties {
-    if (foul.offender == boat or foul.priority == boat) and 0 <= foul.tick < whole.size {
-      track.has(whole[foul.tick])
+    every tick, fix in whole {
+      if (foul.offender == boat or foul.priority == boat) and foul.tick <= tick <= foul.tick + 1 {
+        track.has(fix)
+      }
     }
   }
 }
