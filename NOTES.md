@@ -23,7 +23,7 @@ None.
 - The time limit is rounded down to a whole tick.
 - Boats that run out of time are placed after the finishers, by buoys and then by distance to the next target. Their penalties don't move them.
 - Boats that tie share a place. In a series, points are the sum of places, and only a finisher can win a race.
-- A fix has the vane that the boat sailed by in that tick. The umpire judges by the wind at the tick's end, which is in the next tick's fix, and a tolerance may leave that one out.
+- A fix has the vane that the boat sailed by in that tick. The umpire judges by the wind at the tick's end, which is in the next tick's fix.
 - A graze between two ticks isn't a contact, since the umpire only looks at the end of each.
 - A penalty only costs added time. Hulls pass through each other, so a foul never slows the boat that had priority.
 - Touching a buoy or the bank isn't a foul. The bank slows a boat and stops it from leaving the pond.

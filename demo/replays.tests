@@ -37,8 +37,8 @@ test "when time runs out, each track rounds just the buoys that its boat was giv
 
 test "both boats in a foul have fixes at its tick and the next" {
   tracks = demo_race(Settings { tolerance: 250 }).tracks
-  expect ticks(tracks[2]).has(each(510, 511, 532, 533, 572, 573))
-  expect ticks(tracks[4]).has(each(528, 529, 532, 533, 607, 608, 811, 812))
+  expect Set.of(ticks(tracks[2])).has_all(Set.of([510, 511, 532, 533, 572, 573]))
+  expect Set.of(ticks(tracks[4])).has_all(Set.of([528, 529, 532, 533, 607, 608, 811, 812]))
   expect tracks[2].first_where(fix => fix.tick == 532)?.position == Point { x: 38_844, y: 60_062 }
   expect tracks[4].first_where(fix => fix.tick == 532)?.position == Point { x: 39_141, y: 60_692 }
 }

@@ -108,7 +108,7 @@ fn shorten(
   proved require is_whole(track)
   claim is_shortening_of(result, track, tolerance) and earns_the_same(course, result, track)
   claim every tick, fix in track {
-    if fouls.has((boat, tick)) { result.has(fix) }
+    if fouls.has((boat, tick)) or fouls.has((boat, tick - 1)) { result.has(fix) }
   }
 
   claim never panics
@@ -126,9 +126,8 @@ fn shorten(
     invariant earns_the_same(course, kept, track[..from + 1])
     invariant from + 1 == stop or every tick in from..stop { tick < quiet.size and quiet[tick] }
 
-    if stop < quiet.size and quiet[stop - 1] and quiet[stop] and not fouls.has((boat, stop)) {
-      continue
-    }
+    shows_a_foul = fouls.has((boat, stop)) or fouls.has((boat, stop - 1))
+    if stop < quiet.size and quiet[stop - 1] and quiet[stop] and not shows_a_foul { continue }
 
     while from < stop {
       invariant earns_the_same(course, kept, track[..from + 1])

@@ -51,7 +51,7 @@ test "a track may cross the largest pond in a tick" {
   expect kept_ticks(points, 10_000) == [0, 4999, 5000, 9999]
 }
 
-test "both boats in a foul keep its fix, once, and no other boat does" {
+test "both boats in a foul keep its fix and the next, once, and no other boat does" {
   tracks = List.filled(4, track_through(List.filled(11, (0, 0))))
   ruling = Ruling { rule: :port_tack, priority: :first }
   fouls = [
@@ -63,7 +63,7 @@ test "both boats in a foul keep its fix, once, and no other boat does" {
 
   expect shorten_tracks(open_water(), tracks, fouls, 10_000)
       .map(track => track.map(fix => fix.tick))
-    == [[0, 1, 4, 10], [0, 1, 4, 10], [0, 4, 10], [0, 10]]
+    == [[0, 1, 2, 4, 5, 10], [0, 1, 2, 4, 5, 10], [0, 4, 5, 10], [0, 10]]
 }
 
 test "any wandering track is replayed within any tolerance" (seed: u32) {
