@@ -14,6 +14,7 @@ const runner = """
   """
 
 const steady = Weather { gusts: 0 }
+const steady_gale = Weather { gusts: 0, speed: 10_000 }
 
 // A run of 30 m in a north wind.
 fn downwind(buoys: [Buoy] = []) -> Course {
@@ -104,13 +105,53 @@ test "when two boats gybe in the same tick, the one that's now on port tack keep
   east = program("away = -2\ntoward = 60\n{swerving}")
   start = Line { from: at(48, 80), to: at(52, 80) }
   course = Course(at(100, 100), start, [], downwind().finish)
-  gale = Weather { gusts: 0, speed: 10_000 }
-  report = race(course, gale, [west, east], Settings { time_limit: 7s })
+  report = race(course, steady_gale, [west, east], Settings { time_limit: 7s })
 
   expect report.tracks[0][41].vane >= 0 and report.tracks[0][42].vane < 0
   expect report.tracks[1][41].vane < 0 and report.tracks[1][42].vane >= 0
   expect report.penalties.map(foul => (foul.tick, foul.rule, Int(foul.offender)))
     == [(50, :port_tack, 0)]
+}
+
+fn calls(report: Report) -> List<(Int, Rule, Int, Int)> {
+  report.penalties.map(foul => (foul.tick, foul.rule, Int(foul.offender), Int(foul.priority)))
+}
+
+// A run of 40 m in a north wind, from a start line of this many meters.
+fn long_run(width: Int) -> Course {
+  start = Line { from: at(30 - width / 2, 50), to: at(30 + width / 2, 50) }
+  Course(at(60, 60), start, [], Line { from: at(20, 10), to: at(40, 10) })
+}
+
+// They turn toward each other at once. Both start on port tack, and the second gybes.
+fn turners() -> List<Program> {
+  [-127, 127].map(rudder => program("load {rudder}\nstore rudder\nwait"))
+}
+
+test "a gybe in the first tick counts" {
+  report = race(long_run(4), steady_gale, turners(), Settings { time_limit: each(3s, 5s) })
+  expect calls(report) == [(17, :tacking, 1, 0)]
+}
+
+test "a gybe in the first tick counts in a series" {
+  scores = series(long_run(4), steady_gale, turners(), 36, Settings { time_limit: 5s })
+  expect scores.map(score => score.penalties) == [0, 18]
+}
+
+test "a penalty in the last tick has no next fix to keep" {
+  report = race(long_run(4), steady_gale, turners(), Settings { time_limit: 1.7s, tolerance: 250 })
+  expect report.penalties.map(foul => foul.tick) == [17]
+  expect report.tracks.all(track => track.last()?.tick == 17)
+}
+
+test "nobody is hailed until the first tick ends" {
+  // Each boat turns for as long as it's hailed.
+  listener = program("load [hail_range]\nsub 127\nstore rudder\nwait")
+  start = Line { from: at(50, 84), to: at(50, 80) }
+  course = Course(at(100, 100), start, [], downwind().finish)
+  tracks = race(course, steady, [listener, listener], Settings { time_limit: each(1s, 5s) }).tracks
+  expect tracks.map(track => Int(track[1].helm.rudder)) == [0, 0]
+  expect tracks.map(track => Int(track[2].helm.rudder)) == [-48, 0]
 }
 
 test "a boat in another's shadow is slowed, and the one upwind isn't" {
