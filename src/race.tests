@@ -3,7 +3,7 @@ import ./course { Buoy, Line }
 import ./referee { Call, calls_from_tracks }
 import ./replay { expect_shorter_report }
 import ./rules { Rule }
-import ./samples { Contest, any_contest, at, two_laps }
+import ./samples { Contest, any_contest, at, helmsman, two_laps }
 import ./voyage { Voyage }
 
 fn expect_plain_race(contest: Contest) {
@@ -71,6 +71,16 @@ test "a race's penalties and outcomes are those that its tracks call for" (seed:
   boats = [rng.below(7), rng.between(15, 20)][Int(rng.chance(0.2))]
   ticks = rng.below(if boats < 7 { 300 } else { 80 })
   _ = expect_true_to_its_tracks(any_contest(edit rng, boats, ticks))
+}
+
+// The boats start head to wind or with it dead astern, and each steers hard from the first tick.
+test "at a crowded start, the penalties are those that the tracks call for" (seed: u32) {
+  var rng = random.new(seed)
+  (boats, ticks) = (rng.between(2, 20), rng.between(20, 70))
+  contest = any_contest(edit rng, boats, ticks)
+  programs = List.filled_by(boats, _ => helmsman(rng.between(-127, 127)))
+  weather = Weather { ..contest.weather, from: 0, speed: 10_000 }
+  _ = expect_true_to_its_tracks(Contest { ..contest, weather, programs })
 }
 
 test "each of the five rules is checked against some race's tracks" {

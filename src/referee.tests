@@ -27,7 +27,7 @@ data Room { buoy: Point, tick: Int }
 fn squared_gap(a: Point, b: Point) -> Int { (a.x - b.x).pow(2) + (a.y - b.y).pow(2) }
 
 // A fix has the vane that the boat sailed by, so the wind at the end of a tick is in the next one.
-// Item n is for tick n + 1.
+// Fix 1 has the vane that it started with. Item n is for tick n + 1.
 fn sightings(course: Course, boat: Int, track: [Fix]) -> List<Seen> {
   var seen = List<Seen>(), voyage = Voyage(course), rooms = List<Room>()
   for tick in 1..track.size - 1 {
@@ -42,7 +42,7 @@ fn sightings(course: Course, boat: Int, track: [Fix]) -> List<Seen> {
     }
 
     var tacked_at: Int? = none
-    for earlier in max(tick - 19, 2)..=tick {
+    for earlier in max(tick - 19, 1)..=tick {
       if (track[earlier].vane < 0) != (track[earlier + 1].vane < 0) { tacked_at = earlier }
     }
 

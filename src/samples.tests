@@ -54,6 +54,11 @@ pub fn any_program(edit rng: random.Rng) -> Program {
   Program(bytes)
 }
 
+// It lets the sail out, and holds the rudder in one place.
+pub fn helmsman(rudder: Int) -> Program {
+  Program(assemble("load 255\nstore winch\nload {rudder}\nstore rudder\nwait"))
+}
+
 pub fn any_cycles(edit rng: random.Rng) -> u16 {
   if rng.chance(0.1) { return u16(rng.between(300, 600)) }
   u16([rng.below(4), rng.below(20), 64, rng.below(300)][rng.below(4)])
