@@ -3,7 +3,7 @@
 
 import ./course { Course }
 import ./geometry { Point }
-import ./hulls { Hulls }
+import ./hulls { Airs, Hulls }
 import ./judges { Hails, Situations }
 import ./marks { Chart, Marks }
 import ./panel { Register, full_scale }
@@ -17,16 +17,22 @@ pub data Boats<n> {
   sails: Sails<n> = Sails<n>(),
   shade: Shade<n> = Shade<n>(),
   hails: Hails<n> = Hails<n>(),
-  situations: Situations<n> = Situations<n>(),
+  situations: Situations<n>,
   marks: Marks<n>,
   heeds_hails: Bool,  // If no program in the row reads them, they aren't worked out.
 }
 
-// There's a boat in each of the first lanes, at its berth.
-pub fn Boats.new(course: Course, chart: Chart, berths: [Point], heeds_hails: Bool) -> Boats<n> {
+// There's a boat in each of the first lanes, at its berth, and it has felt the wind there.
+pub fn Boats.new(
+  course: Course,
+  chart: Chart,
+  berths: [Point],
+  heeds_hails: Bool,
+  winds: fn(Hulls<n>, Lanes) -> Airs<n>,
+) -> Boats<n> {
   proved require berths.size <= n
   claim result.is_ready(course, chart) and result.marks.voyages.size == berths.size
-  claim are_first(result.marks.racing, berths.size)
+  claim are_first(result.marks.racing, berths.size) and result.hulls.is_ready_to_sail()
   claim every voyage in result.marks.voyages {
     every start: Fix {
       if start.tick == 0 { voyage.has_followed(course, [start]) }
@@ -38,7 +44,10 @@ pub fn Boats.new(course: Course, chart: Chart, berths: [Point], heeds_hails: Boo
   var hulls = Hulls<n> {}
   heading = course.first_heading()
   for lane, berth in berths { hulls.launch(lane, berth, heading) }
-  Boats<n> { hulls, marks: Marks<n>(course, chart, hulls, first_lanes(berths.size)), heeds_hails }
+  racing = first_lanes(berths.size)
+  hulls.feel(winds(hulls, racing))
+  marks = Marks<n>(course, chart, hulls, racing)
+  Boats<n> { hulls, situations: Situations<n>(hulls), marks, heeds_hails }
 }
 
 // Whether the marks have seen the hulls' last moves.
@@ -50,13 +59,9 @@ pub spec fn Boats.is_ready(self, course: Course, chart: Chart) -> Bool {
     and @hulls.is_seaworthy()
 }
 
-// Rows whose boats have all finished are left as they are, so these two say nothing about them.
+// Rows whose boats have all finished are left as they are, so this says nothing about them.
 pub spec fn have_felt_the_wind<n>(rows: [Boats<n>]) -> Bool {
   every boats in rows { boats.marks.racing == 0 or boats.hulls.is_ready_to_sail() }
-}
-
-pub spec fn are_sighted<n>(rows: [Boats<n>]) -> Bool {
-  every boats in rows { boats.marks.racing == 0 or boats.situations.has_sighted() }
 }
 
 // Only their hails and their shade have changed.

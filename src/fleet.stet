@@ -4,7 +4,7 @@ part proofs/fleet
 
 import cpu/simd512
 import ./boat { Boat, Helm }
-import ./boats { Boats, are_as_they_were, are_sighted, are_unmoved, have_felt_the_wind }
+import ./boats { Boats, are_as_they_were, are_unmoved, have_felt_the_wind }
 import ./controller { Program }
 import ./course { Course, largest_fleet }
 import ./crew { Crew }
@@ -53,9 +53,13 @@ pub fn Fleet.new(course: Course, weather: Weather, programs: [Program]) -> Fleet
   berths = course.berths(programs.size)
   rows = List.filled_by(crews.size, row => {
     places = berths[row * lanes..].first_items(lanes)
-    var boats = Boats<lanes>(course, chart, places, crews[row].heeds_hails)
-    boats.hulls.feel(sky.at(boats.hulls, boats.marks.racing))
-    boats
+    Boats<lanes>(
+      course,
+      chart,
+      places,
+      crews[row].heeds_hails,
+      (hulls, racing) => sky.at(hulls, racing),
+    )
   })
 
   prove every row, boats in rows {
@@ -267,7 +271,7 @@ simd fn Fleet.blow(edit self, tick: Int) {
 
   claim never panics
   claim terminates
-  claim are_unmoved<lanes>(@rows, old @rows) and are_sighted<lanes>(@rows)
+  claim are_unmoved<lanes>(@rows, old @rows)
   claim if every boats in old @rows { boats.hulls.is_seaworthy() } {
     have_felt_the_wind<lanes>(@rows)
   }
@@ -295,7 +299,7 @@ simd fn Fleet.blow(edit self, tick: Int) {
 
 // Each pair is judged twice, once from each boat's side, so that no result has to change lanes.
 simd fn Fleet.watch(edit self, tick: Int) {
-  proved require are_sighted<lanes>(@rows) and @has_every_boat()
+  proved require @has_every_boat()
   claim never panics
   claim terminates
   claim are_as_they_were<lanes>(@rows, old @rows)
@@ -311,7 +315,7 @@ simd fn Fleet.watch(edit self, tick: Int) {
   earlier = @penalties.size
   edit penalties = @penalties
   for row in 0..@rows.size {
-    invariant are_sighted<lanes>(@rows) and are_as_they_were<lanes>(@rows, before.rows)
+    invariant are_as_they_were<lanes>(@rows, before.rows)
     invariant every pairs in @encounters {
       every one in pairs { are_encounters<lanes>(one) }
     }
@@ -343,7 +347,7 @@ inline fn watch_row(
   edit penalties: List<Penalty>,
   tick: Int,
 ) -> Hails<lanes> {
-  proved require row < rows.size and rows[row].marks.racing != 0 and are_sighted<lanes>(rows)
+  proved require row < rows.size and rows[row].marks.racing != 0
   proved require every one in pairs { are_encounters<lanes>(one) }
   claim every one in pairs { are_encounters<lanes>(one) }
   claim (old penalties).is_prefix_of(penalties)

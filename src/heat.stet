@@ -3,7 +3,7 @@
 part proofs/heat
 
 import cpu/simd512
-import ./boats { Boats, are_as_they_were, are_sighted, are_unmoved, have_felt_the_wind }
+import ./boats { Boats, are_as_they_were, are_unmoved, have_felt_the_wind }
 import ./course { Course, largest_fleet }
 import ./draw { lineup }
 import ./gusts { Skies }
@@ -51,9 +51,8 @@ pub fn Heat.new(
     List.filled_by(min(races, heat_size), lane => lineup(weather.seed, entries, first + lane))
   rows = List.filled_by(entries, entry => {
     places = lineups.map(order => berths[order.find(entry) else panic("each entry has a berth")])
-    var boats = Boats<heat_size>(course, chart, places, routines[entry].heeds_hails())
-    boats.hulls.feel(skies.at(boats.hulls, boats.marks.racing))
-    boats
+    heeds_hails = routines[entry].heeds_hails()
+    Boats<heat_size>(course, chart, places, heeds_hails, (hulls, racing) => skies.at(hulls, racing))
   })
 
   // The package proves without these steps, but a program that imports it needs them.
@@ -137,7 +136,7 @@ pub simd fn Heat.sail(
   @skies.advance()
   @cast_shadows()
   for entry, edit boats in @rows {
-    invariant are_unmoved<heat_size>(@rows, moved) and are_sighted<heat_size>(@rows[..entry])
+    invariant are_unmoved<heat_size>(@rows, moved)
 
     racing = boats.marks.racing
     if racing == 0 { continue }
@@ -171,7 +170,6 @@ simd fn Heat.cast_shadows(edit self) {
 }
 
 simd fn Heat.watch(edit self) {
-  proved require are_sighted<heat_size>(@rows)
   claim are_as_they_were<heat_size>(@rows, old @rows)
   claim never panics except [add_to_count]
 

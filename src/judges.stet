@@ -3,6 +3,7 @@
 
 part proofs/judges
 
+import arrays
 import cpu/simd512
 import ./geometry { unit }
 import ./hulls { Hulls }
@@ -35,6 +36,13 @@ const contested_tick = 32
 
 pub type Encounters<n> = [i32; n]
 
+// A boat's tack is kept as its ruling against a boat on the other one.
+type TackRuling = i32 where it == port_tack or it == port_tack | yields
+
+inline fn tack_ruling(is_on_port: Bool) -> TackRuling {
+  choose(is_on_port, port_tack | yields, port_tack)
+}
+
 type Unsettled = i32 where 0 <= it <= tacking_ticks
 
 // A zone for each boat in a row that holds one: its number or else 0, and that buoy's position.
@@ -51,7 +59,7 @@ type Zones<n> {
 pub type Situations<n> {
   bow: [Pair; n] = [0; n],
   windward_beam: [Pair; n] = [0; n],
-  tack: [i32; n] = [0; n],  // its ruling against a boat on the other tack, or 0 if unseen
+  tack: [TackRuling; n],
   unsettled_ticks: [Unsettled; n] = [0; n],
 
   // A boat holds two zones at most. It may have left either one, and still hold the other.
@@ -59,7 +67,10 @@ pub type Situations<n> {
   older: Zones<n> = Zones<n> {},
 }
 
-pub fn Situations.new() -> Situations<n> { Situations<n> {} }
+// Each boat starts on the tack that its vane shows.
+pub fn Situations.new(hulls: Hulls<n>) -> Situations<n> {
+  Situations<n> { tack: arrays.map(hulls.vane, vane => tack_ruling(vane < 0)) }
+}
 
 pub simd fn Situations.sight(
   edit self,
@@ -68,8 +79,6 @@ pub simd fn Situations.sight(
   racing: Lanes,
   tick: Int,
 ) {
-  claim @has_sighted()
-
   // A boat that's within 4 m of its next buoy is in that zone, whatever other zone it's in.
   spec close = within_zone(hulls, targets.x, targets.y) & racing
   claim every k in 0..n {
@@ -79,8 +88,8 @@ pub simd fn Situations.sight(
   simd512.enable()
   for k in 0..n {
     (x, y, is_on_port) = (hulls.bow_x[k], hulls.bow_y[k], hulls.vane[k] < 0)
-    tack = choose(is_on_port, port_tack | yields, port_tack)
-    has_tacked = tack ^ @tack[k] == yields
+    tack = tack_ruling(is_on_port)
+    has_tacked = tack != @tack[k]
     @unsettled_ticks[k] = choose(has_tacked, tacking_ticks, max(@unsettled_ticks[k] - 1, 0))
     @tack[k] = tack
     @bow[k] = pair(x, y)
@@ -185,7 +194,6 @@ inline fn Situations.rulings(
   others: Situations<n>,
   pick: pure fn(Lane) -> Lane,
 ) -> [i32; n] {
-  proved require @has_sighted() and others.has_sighted()
   proved require every k in 0..n { 0 <= pick(k) < n }
   claim every k in 0..n {
     is_ruling(result[k])
@@ -290,7 +298,6 @@ pub inline fn judge<n>(
   others: Situations<n>,
   pick: pure fn(Lane) -> Lane,
 ) -> Lanes {
-  proved require own.has_sighted() and others.has_sighted()
   proved require every k in 0..n { 0 <= pick(k) < n }
   proved require are_encounters<n>(encounters)
   claim are_encounters<n>(encounters)

@@ -45,14 +45,15 @@ test "a row's penalties and hails are the plain umpire's" (seed: u32) {
   var rng = random.new(seed)
   var hulls = Hulls<lanes> {}
   var targets = Targets<lanes> {}
-  var situations = Situations<lanes>()
   var encounters = List<Encounters<lanes>>.filled(lanes, [0; lanes]), penalties = List<Penalty>()
-  var plain = Umpire(lanes)
   spacing = [100, 350, 1000, 2000][rng.below(4)]
+  for lane in 0..lanes { hop(edit hulls, edit targets, lane, spacing, edit rng) }
 
+  var situations = Situations<lanes>(hulls)
+  var plain = Umpire(List.filled_by(lanes, lane => sighting(hulls, targets, lane)))
   for tick in 1..=80 {
     for lane in 0..lanes {
-      if tick == 1 or rng.chance(0.05) { hop(edit hulls, edit targets, lane, spacing, edit rng) }
+      if rng.chance(0.05) { hop(edit hulls, edit targets, lane, spacing, edit rng) }
       plain.sight(lane, sighting(hulls, targets, lane), tick)
     }
 

@@ -31,8 +31,9 @@ pub fn race(
   claim if succeeds { result.has_whole_tracks() }
 
   check_room(course, programs.size)
-  var wind = Wind(weather, course.far_corner), umpire = Umpire(programs.size), sails = List<Sail>()
+  var wind = Wind(weather, course.far_corner), sails = List<Sail>()
   var racers = course.berths(programs.size).map(berth => Racer(course, berth, wind.at(berth)))
+  var umpire = Umpire(racers.map(racer => racer.sighting(course)))
 
   for edit racer in racers { racer.record_fix(0) }
   last_tick = settings.time_limit / tick_length

@@ -125,6 +125,10 @@ pub fn penalty_for(broken: Ruling, first: Size, second: Size, tick: Int) -> Pena
 // What the umpire sees of a boat in one tick.
 pub data Sighting { position: Point, heading: Angle, tack: Side, next_buoy: Point? = none }
 
+fn Sighting.situation(self) -> Situation {
+  Situation { position: @position, heading: @heading, tack: @tack }
+}
+
 pub type Umpire {
   situations: List<Situation?>,  // It's none for a boat that isn't racing.
   encounters: List<Encounter>,   // for the pairs (0, 1), (0, 2), (1, 2), (0, 3) and so on
@@ -142,14 +146,15 @@ spec fn Umpire.entered(self, boat: Int, buoy: Point) -> Int? {
   (try situation).entered(buoy)
 }
 
-pub fn Umpire.new(fleet_size: Size) -> Umpire {
-  require fleet_size <= largest_fleet
-  claim result.size() == fleet_size
+// It notes the tack that each boat starts on. Zones and priority wait for the first tick's end.
+pub fn Umpire.new(starts: [Sighting]) -> Umpire {
+  require starts.size <= largest_fleet
+  claim result.size() == starts.size
 
   Umpire {
-    situations: List.filled(fleet_size, none),
-    encounters: List.filled(fleet_size * (fleet_size - 1) / 2, Encounter {}),
-    hails: List.filled(fleet_size, none),
+    situations: starts.map(seen => some(seen.situation())),
+    encounters: List.filled(starts.size * (starts.size - 1) / 2, Encounter {}),
+    hails: List.filled(starts.size, none),
   }
 }
 
@@ -168,7 +173,7 @@ pub fn Umpire.sight(edit self, boat: Size, seen: Sighting, tick: Int) {
     }
   }
 
-  var now = Situation { position: seen.position, heading: seen.heading, tack: seen.tack }
+  var now = seen.situation()
   if @situations[boat] is some(before) {
     now.unsettled_ticks = if before.tack != seen.tack {
       tacking_ticks

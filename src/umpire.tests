@@ -6,9 +6,11 @@ fn seen(x: Int, y: Int, tack: Side) -> Sighting {
   Sighting { position: Point { x: 10_000 + x, y: 10_000 + y }, heading, tack }
 }
 
-data Match { umpire: Umpire = Umpire(3), tick: Int = 0 }
+data Match { umpire: Umpire = Umpire([]), tick: Int = 0 }
 
+// The boats start as they're first seen.
 fn Match.watch(edit self, fleet: [Sighting], ticks: Int = 1) {
+  if @tick == 0 { @umpire = Umpire(fleet) }
   for _ in 0..ticks {
     @tick += 1
     for boat, sighting in fleet { @umpire.sight(boat, sighting, @tick) }
@@ -67,7 +69,7 @@ test "room at a buoy lasts until the boat leaves the zone" {
   buoy = Point { x: 10_000, y: 10_000 }
   var game = Match {}
   late = Sighting { ..seen(3000, 0, :starboard), next_buoy: buoy }
-  game.watch([Sighting { ..seen(-3000, 0, :port), next_buoy: buoy }])
+  game.watch([Sighting { ..seen(-3000, 0, :port), next_buoy: buoy }, seen(9000, 0, :starboard)])
   game.watch([seen(1000, 0, :port), late], 30)
   game.watch([seen(2500, 0, :port), late])
   expect game.calls() == [(:buoy_room, 1, 0)]

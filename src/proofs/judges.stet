@@ -2,10 +2,6 @@
 
 part of judges
 
-pub spec fn Situations.has_sighted(self) -> Bool {
-  every tack in @tack { tack == port_tack or tack == port_tack | yields }
-}
-
 spec fn Situations.view(self, number: Int) -> View {
   lane = number.clamp(0, n - 1)
   View {
