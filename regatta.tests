@@ -144,6 +144,39 @@ test "a penalty in the last tick has no next fix to keep" {
   expect report.tracks.all(track => track.last()?.tick == 17)
 }
 
+// A run toward the south-southwest. The first boat gybes and turns into the second, which never
+// steers.
+fn slanting_run() -> (Course, List<Program>) {
+  start = Line { from: at(38, 50), to: at(42, 50) }
+  course = Course(at(60, 60), start, [], Line { from: at(18, 30), to: at(38, 30) })
+  swerver = """
+    load 255
+    store winch
+    load 48
+    store rudder
+    wait
+    load -127
+    store rudder
+    stay: jump stay
+    """
+
+  (course, [program(swerver), program("load 255\nstore winch\nwait")])
+}
+
+test "a boat that holds its heading straight downwind doesn't gybe" {
+  (course, fleet) = slanting_run()
+  weather = Weather { from: degrees(each(30, 31)), speed: 4000, gusts: 0 }
+  report = race(course, weather, fleet, Settings { time_limit: each(4s, 5s) })
+  expect calls(report) == [(34, :port_tack, 0, 1)]
+}
+
+test "a boat that holds its heading straight downwind doesn't gybe in a series" {
+  (course, fleet) = slanting_run()
+  weather = Weather { from: degrees(31), speed: 4000, gusts: 0 }
+  scores = series(course, weather, fleet, 36, Settings { time_limit: 5s })
+  expect scores.map(score => score.penalties) == [18, 0]
+}
+
 test "nobody is hailed until the first tick ends" {
   // Each boat turns for as long as it's hailed.
   listener = program("load [hail_range]\nsub 127\nstore rudder\nwait")

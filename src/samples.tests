@@ -5,7 +5,7 @@ import ./assembler { assemble }
 import ./boat { Side }
 import ./controller { Program }
 import ./course { Buoy, Course, Line }
-import ./geometry { Point }
+import ./geometry { Point, rounded }
 import ./race { Settings }
 import ./wind { Weather }
 
@@ -23,6 +23,26 @@ pub fn triangle() -> Course { course_around([buoy(60, 80), buoy(25, 50), buoy(60
 
 pub fn two_laps() -> Course {
   course_around([buoy(60, 80), buoy(60, 15), buoy(60, 80), buoy(60, 15)])
+}
+
+// The point that's this many meters from the middle of a pond 4 km square, on a bearing in degrees.
+fn from_middle(bearing: F64, meters: Int) -> Point {
+  (angle, distance) = (bearing.to_radians(), F64(1000 * meters))
+  Point {
+    x: 2_000_000 + rounded(distance * angle.sin()),
+    y: 2_000_000 + rounded(distance * angle.cos()),
+  }
+}
+
+// One long leg on a bearing, for up to `boats`. Its start line runs along `line_bearing`.
+pub fn straight_course(bearing: F64, line_bearing: F64, boats: Size) -> Course {
+  start = Line {
+    from: from_middle(line_bearing, boats + 1),
+    to: from_middle(line_bearing, -boats - 1),
+  }
+
+  finish = Line { from: from_middle(bearing - 1.0, 1500), to: from_middle(bearing + 1.0, 1500) }
+  Course(at(4000, 4000), start, [], finish)
 }
 
 // Random bytes seldom use the same address twice, or give an order. These programs keep to a few
