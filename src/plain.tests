@@ -1,6 +1,8 @@
+import math { tau }
+import random
 import ./boat { Side }
 import ./geometry { Angle, degrees }
-import ./samples { helmsman, straight_course }
+import ./samples { Contest, any_straight_start, helmsman, straight_course }
 
 data Glimpse { heading: Angle, tack: Side }
 
@@ -39,4 +41,25 @@ test "a boat that runs straight down a steady wind for two minutes never changes
   })
 
   expect changeable == []
+}
+
+// The sine of the angle by which a wind is on a heading's starboard side.
+fn to_starboard(wind: Vector, heading: Angle) -> F64 {
+  (F64(-wind.x).atan2(F64(-wind.y)) - F64(heading) * tau / 65_536.0).sin()
+}
+
+test "in a steady wind, a boat changes tack just when it steers across the wind" (seed: u32) {
+  var rng = random.new(seed)
+  Contest { course, weather, programs, .. } = any_straight_start(edit rng, 8, 0)
+  (breeze, half_a_degree) = (Wind(weather, course.far_corner).breeze, (0.5).to_radians().sin())
+  for seen in glimpses(course, weather, programs, 600) {
+    for tick in 1..seen.size {
+      (before, now) = (seen[tick - 1], seen[tick])
+      (was, lean) = (to_starboard(breeze, before.heading), to_starboard(breeze, now.heading))
+      if lean.abs() > half_a_degree { expect (now.tack is :starboard) == (lean > 0.0) }
+      if now.tack != before.tack {
+        expect if now.tack is :starboard { lean > was } else { lean < was }
+      }
+    }
+  }
 }

@@ -3,7 +3,7 @@ import ./course { Buoy, Line }
 import ./referee { Call, calls_from_tracks }
 import ./replay { expect_shorter_report }
 import ./rules { Rule }
-import ./samples { Contest, any_contest, at, helmsman, two_laps }
+import ./samples { Contest, any_contest, any_straight_start, at, helmsman, two_laps }
 import ./voyage { Voyage }
 
 fn expect_plain_race(contest: Contest) {
@@ -81,6 +81,20 @@ test "at a crowded start, the penalties are those that the tracks call for" (see
   programs = List.filled_by(boats, _ => helmsman(rng.between(-127, 127)))
   weather = Weather { ..contest.weather, from: 0, speed: 10_000 }
   _ = expect_true_to_its_tracks(Contest { ..contest, weather, programs })
+}
+
+test "in a steady wind, a boat that never steers is never penalized for tacking" (seed: u32) {
+  var rng = random.new(seed)
+  boats = rng.between(2, 20)
+  contest = any_straight_start(edit rng, boats, 200)
+  report = race(contest.course, contest.weather, contest.programs, contest.settings)
+  for foul in report.penalties.filter(foul => foul.rule is :tacking) {
+    track = report.tracks[foul.offender]
+    expect track[..=foul.tick].any(fix => fix.heading != track[0].heading)
+  }
+
+  _ = expect_true_to_its_tracks(contest)
+  expect_plain_race(contest)
 }
 
 test "each of the five rules is checked against some race's tracks" {

@@ -87,6 +87,27 @@ pub fn any_cycles(edit rng: random.Rng) -> u16 {
 const coot: Str = embed "../demo/skippers/coot.asm"
 const grebe: Str = embed "../demo/skippers/grebe.asm"
 
+// It holds its heading for a while, steers for a while, and then holds its new one.
+fn any_swerver(edit rng: random.Rng) -> Program {
+  rudder = [0, rng.between(-2, 2), rng.between(-20, 20), rng.between(-127, 127)][rng.below(4)]
+  source = """
+    load 255
+    store winch
+    load [clock]
+    sub {rng.below(30)}
+    jump_minus hold
+    sub {rng.below(60)}
+    jump_plus hold
+    load {rudder}
+    jump steer
+    hold: load 0
+    steer: store rudder
+    wait
+    """
+
+  Program(assemble(source))
+}
+
 pub data Contest { course: Course, weather: Weather, programs: List<Program>, settings: Settings }
 
 // A course so small that within seconds the boats are rounding, fouling, scraping and finishing. It
@@ -118,4 +139,17 @@ pub fn any_contest(edit rng: random.Rng, boats: Size, ticks: Int) -> Contest {
   penalty = [0s, 10s, 1ms * rng.below(1000), 1h][rng.below(4)]
   settings = Settings { cycles_per_tick, time_limit: 100ms * ticks, penalty }
   Contest { course, weather, programs, settings }
+}
+
+// A fleet that starts with the wind almost dead astern or dead ahead, in any strength but with no
+// gusts. The boats may be side by side, or in each other's shadows.
+pub fn any_straight_start(edit rng: random.Rng, boats: Size, ticks: Int) -> Contest {
+  from = u16(rng.below(0x1_0000))
+  upwind = F64(from) * 360.0 / 65_536.0
+  bearing = upwind + [0.0, 180.0, 180.0][rng.below(3)] + (rng.float() - 0.5) * F64(rng.below(3))
+  course = straight_course(bearing, upwind + [0.0, 20.0, 90.0][rng.below(3)], boats)
+  speed = [rng.between(2, 300), rng.between(300, 10_000), 10_000][rng.below(3)]
+  programs = List.filled_by(boats, _ => any_swerver(edit rng))
+  settings = Settings { time_limit: 100ms * ticks }
+  Contest { course, weather: Weather { from, speed, gusts: 0 }, programs, settings }
 }

@@ -1,6 +1,6 @@
 import random
 import ./plain
-import ./samples { Contest, any_contest }
+import ./samples { Contest, any_contest, any_straight_start }
 
 fn plain_series(contest: Contest, races: Size, first: Size = 0) -> List<Score> {
   Contest { course, weather, programs, settings } = contest
@@ -30,6 +30,13 @@ test "a series adds up the plain races" (seed: u32) {
   Contest { course, weather, programs, settings } = contest
   tolerant = Settings { ..settings, tolerance: [0, rng.between(1, 10_000)][rng.below(2)] }
   expect series(course, weather, programs, races, tolerant) == plain_series(contest, races)
+}
+
+test "a series that starts along the wind adds up the plain races" (seed: u32) {
+  var rng = random.new(seed)
+  contest = any_straight_start(edit rng, 6, 120)
+  Contest { course, weather, programs, settings } = contest
+  expect series(course, weather, programs, 33, settings) == plain_series(contest, 33)
 }
 
 test "a flight of several heats adds up the plain races" (seed: u32) {
