@@ -16,6 +16,7 @@ None.
 10. In a contest's table, nobody ranks ahead of an entry that has fewer net points, or as many and the better tie-break.
 11. The tolerance never changes a place, an outcome or a penalty.
 12. A replay of my track is never farther than the tolerance from where my boat really was.
+13. Every tack or gybe of mine counts, and none that I didn't make.
 
 ## Other rules
 - Boats start at rest, spread evenly along the start line in the order of entry, and all head the way the first leg runs. One boat fits any line, however short, and a larger fleet needs 2 m for each boat. A race or a series refuses a fleet that doesn't fit, and a contest cuts it into groups.
@@ -30,6 +31,8 @@ None.
 - A boat never goes astern, and one that has stopped can still turn slowly.
 - A boat with priority may steer as it likes, even toward the other boat.
 - If no rule has been able to tell two boats apart, as in a dead heat, their contact isn't penalized until one can. If one has, its ruling stands through a dead heat.
+- A wind is in whole millimeters a second, east and north. So even a gust that blows along the breeze can turn it a little, and change the tack of a boat that's exactly in line with it. A dead calm counts as a north wind.
+- In a very light wind or a deep shadow, the vane can be on one side of the centerline while the boat is on the other tack.
 - If two boats change tack in the same tick, the later rules decide between them at once.
 - A shadow lies along the sail's apparent wind for about 8 m, and takes up to half the wind. Where shadows overlap, only the deepest counts.
 - A move over a buoy's exact center passes inside it.

@@ -51,10 +51,6 @@ pub fn Boat.new(position: Point, heading: Angle) -> Boat {
 // Millimeters a second.
 pub fn Boat.speed(self) -> Int { @step * ticks_per_second / 1000 }
 
-pub fn Boat.tack(self) -> Side {
-  if @vane < 0 { :port } else { :starboard }
-}
-
 // The direction in which the air leaves the sail, and so the one in which its shadow lies.
 pub fn Boat.downwind(self) -> Vector { direction(@heading +% u16.wrap(@vane) +% half_turn) }
 

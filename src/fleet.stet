@@ -293,7 +293,7 @@ simd fn Fleet.blow(edit self, tick: Int) {
 
     edit own = @rows[row]
     own.hulls.feel(shade.sheltered(airs))
-    own.situations.sight(own.hulls, own.marks.targets, racing, tick)
+    own.situations.sight(own.hulls, airs, own.marks.targets, racing, tick)
   }
 }
 

@@ -141,8 +141,9 @@ pub simd fn Heat.sail(
     racing = boats.marks.racing
     if racing == 0 { continue }
 
-    boats.hulls.feel(boats.shade.sheltered(@skies.at(boats.hulls, racing)))
-    boats.situations.sight(boats.hulls, boats.marks.targets, racing, tick)
+    airs = @skies.at(boats.hulls, racing)
+    boats.hulls.feel(boats.shade.sheltered(airs))
+    boats.situations.sight(boats.hulls, airs, boats.marks.targets, racing, tick)
   }
 
   @watch()

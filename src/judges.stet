@@ -5,17 +5,18 @@ part proofs/judges
 
 import arrays
 import cpu/simd512
-import ./geometry { unit }
-import ./hulls { Hulls }
+import ./geometry { half_turn, quarter_turn, unit }
+import ./hulls { Airs, Hulls }
 import ./marks { Targets }
 import ./rows {
-  Lane, Lanes, Millimeters, Pair, choose, dot, for_each_lane, is_among, lanes_where, nearby, only,
-  pair, x_of, y_of,
+  Lane, Lanes, Millimeters, Pair, choose, dot, for_each_lane, is_among, lanes_where, magnitude,
+  nearby, only, pair, survey_near, x_of, y_of,
 }
 import ./rules {
   Rule, Ruling, Stay, View, along, boat_length, club_ruling, last_entry, no_entry,
   the_last_entry_keeps_clear, tacking_ticks,
 }
+import ./tack { tack_margin }
 import ./umpire {
   Encounter, Tacks, clear_distance, contact_distance, hailing_distance, response_ticks, zone_radius,
 }
@@ -43,6 +44,14 @@ inline fn tack_ruling(is_on_port: Bool) -> TackRuling {
   choose(is_on_port, port_tack | yields, port_tack)
 }
 
+type Lean = i32 where -i32(quarter_turn) <= it <= quarter_turn
+
+inline fn lean_of(from_bow: i32) -> Lean {
+  angle = i32(i16.wrap(from_bow))
+  lean = min(magnitude(angle), half_turn - magnitude(angle))
+  choose(angle < 0, -lean, lean)
+}
+
 type Unsettled = i32 where 0 <= it <= tacking_ticks
 
 // A zone for each boat in a row that holds one: its number or else 0, and that buoy's position.
@@ -60,25 +69,41 @@ pub type Situations<n> {
   bow: [Pair; n] = [0; n],
   windward_beam: [Pair; n] = [0; n],
   tack: [TackRuling; n],
+  lean: [Lean; n],  // as a Tack has it
   unsettled_ticks: [Unsettled; n] = [0; n],
 
   // A boat holds two zones at most. It may have left either one, and still hold the other.
   newer: Zones<n> = Zones<n> {},
   older: Zones<n> = Zones<n> {},
 }
+  claim every k, lean in @lean {
+    lean.abs() <= tack_margin or @tack[k] == tack_ruling(lean < 0)
+  }
 
 // Each boat starts on the tack that its vane shows.
 pub fn Situations.new(hulls: Hulls<n>) -> Situations<n> {
-  Situations<n> { tack: arrays.map(hulls.vane, vane => tack_ruling(vane < 0)) }
+  Situations<n> {
+    tack: arrays.map(hulls.vane, vane => tack_ruling(vane < 0)),
+    lean: arrays.map(hulls.vane, vane => lean_of(vane)),
+  }
 }
 
 pub simd fn Situations.sight(
   edit self,
   hulls: Hulls<n>,
+  open_winds: Airs<n>,
   targets: Targets<n>,
   racing: Lanes,
   tick: Int,
 ) {
+  // A boat only changes tack as the open wind moves to its new side, and only that unsettles it.
+  claim every k in 0..n {
+    has_tacked = @tack[k] != (old @tack)[k]
+    swing = @lean[k] - (old @lean)[k]
+    has_tacked == (@unsettled_ticks[k] == tacking_ticks)
+      and if has_tacked { swing != 0 and @tack[k] == tack_ruling(swing < 0) }
+  }
+
   // A boat that's within 4 m of its next buoy is in that zone, whatever other zone it's in.
   spec close = within_zone(hulls, targets.x, targets.y) & racing
   claim every k in 0..n {
@@ -87,11 +112,17 @@ pub simd fn Situations.sight(
 
   simd512.enable()
   for k in 0..n {
-    (x, y, is_on_port) = (hulls.bow_x[k], hulls.bow_y[k], hulls.vane[k] < 0)
-    tack = tack_ruling(is_on_port)
+    lean = lean_of(survey_near(-open_winds.x[k], -open_winds.y[k]).bearing - hulls.heading[k])
+    (swing, shows_port) = (lean - @lean[k], hulls.vane[k] < 0)
+    is_borne_out = (choose(shows_port, -swing, swing) > 0)
+      & (choose(shows_port, -lean - swing, lean + swing) >= 0)
+    in_margin = choose(is_borne_out, tack_ruling(shows_port), @tack[k])
+    tack = choose(magnitude(lean) > tack_margin, tack_ruling(lean < 0), in_margin)
+
+    (x, y, is_on_port) = (hulls.bow_x[k], hulls.bow_y[k], tack != port_tack)
     has_tacked = tack != @tack[k]
     @unsettled_ticks[k] = choose(has_tacked, tacking_ticks, max(@unsettled_ticks[k] - 1, 0))
-    @tack[k] = tack
+    (@tack[k], @lean[k]) = (tack, lean)
     @bow[k] = pair(x, y)
     @windward_beam[k] = choose(is_on_port, pair(-y, x), pair(y, -x))
   }

@@ -1,6 +1,7 @@
 import random
-import ./geometry { Point }
+import ./geometry { Point, Vector, direction, half_turn }
 import ./rows { first_lanes, lanes, only }
+import ./tack { Tack, lean_in }
 import ./umpire { Penalty, Sighting, Umpire, penalty_for }
 
 // The first two buoys are the same one, on different laps. A boat can be within 4 m of them all.
@@ -28,11 +29,18 @@ fn hop(
   (targets.x[lane], targets.y[lane], targets.zone[lane]) = (i32(buoy.x), i32(buoy.y), zone)
 }
 
-fn sighting(hulls: Hulls<lanes>, targets: Targets<lanes>, lane: Lane) -> Sighting {
+// Puts the wind near a boat's centerline, or just about anywhere.
+fn shift(edit airs: Airs<lanes>, lane: Lane, heading: i32, edit rng: random.Rng) {
+  angle = rng.below(2) * half_turn + [rng.between(-100, 100), rng.below(0x1_0000)][rng.below(2)]
+  air = direction(u16.wrap(heading + angle)).scaled([0, 100, 16_000][rng.below(3)])
+  (airs.x[lane], airs.y[lane]) = (i32(air.x), i32(air.y))
+}
+
+fn sighting(hulls: Hulls<lanes>, targets: Targets<lanes>, lane: Lane, tack: Tack) -> Sighting {
   boat = hulls.boat(lane)
   buoy = Point { x: targets.x[lane], y: targets.y[lane] }
   next_buoy = if targets.zone[lane] == 0 { none } else { buoy }
-  Sighting { position: boat.position, heading: boat.heading, tack: boat.tack(), next_buoy }
+  Sighting { position: boat.position, heading: boat.heading, tack: tack.side, next_buoy }
 }
 
 fn Hails.position(self, hulls: Hulls<lanes>, lane: Lane) -> Point? {
@@ -50,15 +58,19 @@ test "a row's penalties and hails are the plain umpire's" (seed: u32) {
   for lane in 0..lanes { hop(edit hulls, edit targets, lane, spacing, edit rng) }
 
   var situations = Situations<lanes>(hulls)
-  var plain = Umpire(List.filled_by(lanes, lane => sighting(hulls, targets, lane)))
+  var airs = Airs<lanes> {}, tacks = hulls.vane.map(vane => Tack(i16(vane)))
+  var plain = Umpire(List.filled_by(lanes, lane => sighting(hulls, targets, lane, tacks[lane])))
   for tick in 1..=80 {
     for lane in 0..lanes {
       if rng.chance(0.05) { hop(edit hulls, edit targets, lane, spacing, edit rng) }
-      plain.sight(lane, sighting(hulls, targets, lane), tick)
+      if rng.chance(0.05) { shift(edit airs, lane, hulls.heading[lane], edit rng) }
+      lean = lean_in(Vector { x: airs.x[lane], y: airs.y[lane] }, u16(hulls.heading[lane]))
+      tacks[lane] = tacks[lane].after(lean, i16(hulls.vane[lane]))
+      plain.sight(lane, sighting(hulls, targets, lane, tacks[lane]), tick)
     }
 
     plain.judge(tick)
-    situations.sight(hulls, targets, first_lanes(lanes), tick)
+    situations.sight(hulls, airs, targets, first_lanes(lanes), tick)
     var hails = Hails<lanes>()
     for other, edit row in encounters {
       offsets = hulls.offsets(hulls, _ => other)

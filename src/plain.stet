@@ -8,6 +8,7 @@ import ./geometry { Point, Vector, unit }
 import ./race { CrowdedStart, Report, Settings, check_room, is_crowded }
 import ./racer { Fix, Racer }
 import ./standings { Outcome, finishing_order }
+import ./tack { lean_in }
 import ./tracks { has_earned, is_whole }
 import ./umpire { Umpire }
 import ./voyage { a_move_extends_a_track, tick_length }
@@ -98,7 +99,8 @@ pub fn race(
 data Sail { position: Point, downwind: Vector }
   where -unit <= downwind.x <= unit and -unit <= downwind.y <= unit
 
-// Gives each boat its wind, less the deepest shadow that it's in. `sails` is scratch space.
+// Gives each boat its wind, less the deepest shadow that it's in, and its tack. `sails` is scratch
+// space.
 fn blow(wind: Wind, edit racers: List<Racer>, edit sails: List<Sail>) {
   proved require every racer in racers { racer.boat.is_seaworthy() }
   claim every racer in racers {
@@ -132,7 +134,9 @@ fn blow(wind: Wind, edit racers: List<Racer>, edit sails: List<Sail>) {
       }
     }
 
-    racer.boat.feel(wind.at(position).scaled(unit - taken))
+    open_wind = wind.at(position)
+    racer.boat.feel(open_wind.scaled(unit - taken))
+    racer.tack = racer.tack.after(lean_in(open_wind, racer.boat.heading), racer.boat.vane)
   }
 }
 

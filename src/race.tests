@@ -44,7 +44,7 @@ fn expect_true_to_its_tracks(contest: Contest) -> List<Call> {
   })
 
   last_tick = settings.time_limit / 100ms
-  expect calls.filter(call => call.tick < last_tick) == calls_from_tracks(course, report)
+  expect calls.filter(call => call.tick < last_tick) == calls_from_tracks(course, weather, report)
 
   for standing in report.order {
     track = report.tracks[standing.boat]

@@ -6,6 +6,7 @@ import ./controller { Controller, Program }
 import ./course { Course }
 import ./geometry { Angle, Point, Vector }
 import ./panel { read_order, show_readings }
+import ./tack { Tack, lean_in }
 import ./umpire { Sighting }
 import ./voyage { Voyage }
 
@@ -18,6 +19,7 @@ internal inline fn Fix.of(boat: Boat, tick: Int) -> Fix {
 
 pub type Racer {
   pub boat: Boat,
+  pub tack: Tack,
   pub track: List<Fix> = [],
   pub readonly voyage: Voyage,
   controller: Controller = Controller(),
@@ -26,7 +28,7 @@ pub type Racer {
 
 pub fn Racer.new(course: Course, berth: Point, wind: Vector) -> Racer {
   proved require is_air(wind.x, wind.y)
-  claim result.boat.is_ready_to_sail()
+  claim result.boat.is_ready_to_sail() and result.tack.lean == lean_in(wind, result.boat.heading)
   claim result.is_racing() and result.track.is_empty() and result.log.runs == 0
   claim every start: Fix {
     if start.tick == 0 { result.voyage.has_followed(course, [start]) }
@@ -34,7 +36,7 @@ pub fn Racer.new(course: Course, berth: Point, wind: Vector) -> Racer {
 
   var boat = Boat(berth, course.first_heading())
   boat.feel(wind)
-  Racer { boat, voyage: Voyage(course) }
+  Racer { boat, tack: Tack(boat.vane), voyage: Voyage(course) }
 }
 
 // Its voyage has followed its track, which runs up to this tick unless it has finished. Its
@@ -81,7 +83,7 @@ pub fn Racer.sighting(self, course: Course) -> Sighting {
   Sighting {
     position: @boat.position,
     heading: @boat.heading,
-    tack: @boat.tack(),
+    tack: @tack.side,
     next_buoy: course.buoys.get(@voyage.buoys())?.position,
   }
 }

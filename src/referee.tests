@@ -1,14 +1,17 @@
-// A second opinion on a race, which is worked out from README.md's rules and the tracks alone.
+// A second opinion on a race, which is worked out from README.md's rules, the weather and the
+// tracks.
 //
 // It shares no code with the umpire or the rules, and looks back over each track where they keep a
-// running state. It does take the directions from `geometry`, and the roundings from a Voyage.
+// running state. It does take the directions from `geometry`, the roundings from a Voyage and the
+// gusts from a Wind.
 
 import ./course { Course }
-import ./geometry { Point, direction }
+import ./geometry { Point, direction, half_turn }
 import ./race { Report }
 import ./racer { Fix }
 import ./rules { Rule }
 import ./voyage { Voyage }
+import ./wind { Weather, Wind }
 
 pub data Call { tick: Int, rule: Rule, offender: Int, priority: Int }
 
@@ -26,9 +29,41 @@ data Room { buoy: Point, tick: Int }
 
 fn squared_gap(a: Point, b: Point) -> Int { (a.x - b.x).pow(2) + (a.y - b.y).pow(2) }
 
-// A fix has the vane that the boat sailed by, so the wind at the end of a tick is in the next one.
-// Fix 1 has the vane that it started with. Item n is for tick n + 1.
-fn sightings(course: Course, boat: Int, track: [Fix]) -> List<Seen> {
+// How far the open wind is to starboard of the boat's centerline, at each fix.
+fn leans(course: Course, weather: Weather, track: [Fix]) -> List<Int> {
+  var wind = Wind(weather, course.far_corner), found = List<Int>()
+  for fix in track {
+    angle = Int(wind.at(fix.position).scaled(-16_384).bearing() -% fix.heading)
+    from_line = min(angle % half_turn, half_turn - angle % half_turn)
+    found.push(if angle < half_turn { from_line } else { -from_line })
+    wind.advance()
+  }
+
+  found
+}
+
+// Whether the boat is on port tack at each fix but the last. A fix has the vane that the boat
+// sailed by, so the vane at the end of a tick is in the next one.
+fn port_tacks(course: Course, weather: Weather, track: [Fix]) -> List<Bool> {
+  lean = leans(course, weather, track)
+  var found: List<Bool> = [track[0].vane < 0]
+  for tick in 1..track.size - 1 {
+    // Both angles are toward the side that it wasn't on.
+    was_port = found[tick - 1]
+    sense = if was_port { 1 } else { -1 }
+    (over, toward) = (sense * lean[tick], sense * (lean[tick] - lean[tick - 1]))
+    vane_is_over = (track[tick + 1].vane < 0) != was_port
+    found.push(
+      was_port != (over > 45 or (over >= max(-45, -toward) and toward > 0 and vane_is_over))
+    )
+  }
+
+  found
+}
+
+// Item n is for tick n + 1.
+fn sightings(course: Course, weather: Weather, boat: Int, track: [Fix]) -> List<Seen> {
+  is_on_port = port_tacks(course, weather, track)
   var seen = List<Seen>(), voyage = Voyage(course), rooms = List<Room>()
   for tick in 1..track.size - 1 {
     position = track[tick].position
@@ -43,16 +78,10 @@ fn sightings(course: Course, boat: Int, track: [Fix]) -> List<Seen> {
 
     var tacked_at: Int? = none
     for earlier in max(tick - 19, 1)..=tick {
-      if (track[earlier].vane < 0) != (track[earlier + 1].vane < 0) { tacked_at = earlier }
+      if is_on_port[earlier - 1] != is_on_port[earlier] { tacked_at = earlier }
     }
 
-    seen.push(Seen {
-      boat,
-      fix: track[tick],
-      is_on_port: track[tick + 1].vane < 0,
-      tacked_at,
-      rooms,
-    })
+    seen.push(Seen { boat, fix: track[tick], is_on_port: is_on_port[tick], tacked_at, rooms })
   }
 
   seen
@@ -132,8 +161,11 @@ fn calls_between(a: [Seen], b: [Seen]) -> List<Call> {
 
 // The penalties that a race's tracks call for, in order. They can't show the tacks at the time
 // limit, so that tick is left out.
-pub fn calls_from_tracks(course: Course, report: Report) -> List<Call> {
-  seen = List.filled_by(report.tracks.size, boat => sightings(course, boat, report.tracks[boat]))
+pub fn calls_from_tracks(course: Course, weather: Weather, report: Report) -> List<Call> {
+  seen = List.filled_by(
+    report.tracks.size,
+    boat => sightings(course, weather, boat, report.tracks[boat]),
+  )
   var calls = List<Call>()
   for second in 0..seen.size {
     for first in 0..second { calls.append(calls_between(seen[first], seen[second])) }

@@ -165,6 +165,11 @@ pub fn Umpire.sight(edit self, boat: Size, seen: Sighting, tick: Int) {
     @entered(boat, buoy) == ((old self).entered(boat, buoy) else tick)
   }
 
+  // It has just changed tack if it's seen on the other one, in whichever tick.
+  claim if (old @situations)[boat] is some(before) {
+    (@situations[boat]?.unsettled_ticks == tacking_ticks) == (seen.tack != before.tack)
+  }
+
   // It enters no other zone, and holds none from farther away.
   claim every buoy: Point {
     if @entered(boat, buoy) is some(since) {
