@@ -177,6 +177,37 @@ test "a boat that holds its heading straight downwind doesn't gybe in a series" 
   expect scores.map(score => score.penalties) == [18, 0]
 }
 
+fn distances_left(report: Report) -> List<(Int, Int)> {
+  report.order.map(standing => {
+    :unfinished(progress) = standing.outcome else panic("boat {standing.boat} finished")
+    (Int(standing.boat), progress.distance_left)
+  })
+}
+
+fn three_speeds() -> List<Program> {
+  [program("load 255\nstore winch"), program("load 140\nstore winch"), Program([])]
+}
+
+test "when time runs out, the boat that's nearest the finish line is first" {
+  report = race(long_run(20), steady, three_speeds(), Settings { time_limit: 47s })
+  expect distances_left(report) == [(0, 319), (1, 5206), (2, 24_084)]
+}
+
+test "a series and a contest place boats by their distances from the finish line too" {
+  (course, settings) = (long_run(20), Settings { time_limit: 47s })
+  scores = series(course, steady, three_speeds(), 36, settings)
+  expect scores.map(score => score.points) == [36, 72, 108]
+
+  rows = contest(three_speeds(), [Stage { course, weather: steady, races: 1, settings }])
+  expect rows.map(row => (Int(row.entry), row.results[0].place)) == [(0, 1), (1, 2), (2, 3)]
+}
+
+test "a boat that's beyond the finish line's end is measured to that end" {
+  course = Course(at(60, 60), long_run(20).start, [], Line { from: at(10, 10), to: at(42, 34) })
+  report = race(course, steady, List.filled(4, Program([])), Settings { time_limit: 0s })
+  expect distances_left(report) == [(3, 16_620), (2, 18_607), (1, 21_500), (0, 24_500)]
+}
+
 test "nobody is hailed until the first tick ends" {
   // Each boat turns for as long as it's hailed.
   listener = program("load [hail_range]\nsub 127\nstore rudder\nwait")
