@@ -17,6 +17,7 @@ None.
 11. The tolerance never changes a place, an outcome or a penalty.
 12. A replay of my track is never farther than the tolerance from where my boat really was.
 13. Every tack or gybe of mine counts, and none that I didn't make.
+14. When time runs out, I'm never placed behind a boat that has the same buoys and farther to go.
 
 ## Other rules
 - Boats start at rest, spread evenly along the start line in the order of entry, and all head the way the first leg runs. One boat fits any line, however short, and a larger fleet needs 2 m for each boat. A race or a series refuses a fleet that doesn't fit, and a contest cuts it into groups.

@@ -2,9 +2,10 @@
 // use these.
 
 import ./course { Course, Crossing }
+import ./geometry { Point }
 import ./racer { Fix }
 import ./rounding { crossings, crossings_to_finish, matched, pulled_tight }
-import ./standings { Outcome }
+import ./standings { Outcome, Progress }
 import ./voyage { finishing_time }
 
 // It has a fix for each tick from 0.
@@ -38,6 +39,16 @@ pub spec fn goes_on_after_finishing(course: Course, track: [Fix]) -> Bool {
   any end in 0..track.size { finish_of(course, track[..end]) is not none }
 }
 
+// The distance left is to the next buoy, or after the last one to the finish line, rounded down.
+pub spec fn is_measured_from(course: Course, position: Point, progress: Progress) -> Bool {
+  opaque
+
+  left = progress.distance_left
+  buoy = course.buoys.get(progress.buoys) else return course.finish.is_at_distance(position, left)
+  (x, y) = (buoy.position.x - position.x, buoy.position.y - position.y)
+  left >= 0 and left * left <= x * x + y * y < (left + 1) * (left + 1)
+}
+
 // The track runs until the boat finishes or time runs out, and the outcome is what it has earned.
 pub spec fn has_earned(course: Course, track: [Fix], last_tick: Int, outcome: Outcome) -> Bool {
   track.last() is some(last) and not goes_on_after_finishing(course, track) and match outcome {
@@ -45,5 +56,6 @@ pub spec fn has_earned(course: Course, track: [Fix], last_tick: Int, outcome: Ou
     :unfinished(progress) => finish_of(course, track) is none
       and last.tick == last_tick
       and progress.buoys == buoys_rounded(course, track)
+      and is_measured_from(course, last.position, progress)
   }
 }

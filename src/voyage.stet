@@ -8,7 +8,9 @@ import ./rounding {
   Roundings, count_before_finish, crossings, crossings_to_finish, gates_met, matched, pulled_tight,
 }
 import ./standings { Finish, Outcome, Progress }
-import ./tracks { crossings_along, finish_of, goes_on_after_finishing, has_earned, is_whole }
+import ./tracks {
+  crossings_along, finish_of, goes_on_after_finishing, has_earned, is_measured_from, is_whole,
+}
 import ./wind { ticks_per_second }
 
 pub const tick_length = 1s / ticks_per_second
@@ -116,6 +118,7 @@ pub fn Voyage.outcome(self, course: Course, position: Point, time_added: Duratio
   claim every track: List<Fix> {
     every last_tick: Int {
       if @has_followed(course, track)
+          and track.last()?.position == position
           and (track.size == last_tick + 1 or (track.size <= last_tick and not @is_racing())) {
         is_whole(track) and has_earned(course, track, last_tick, result)
       }
@@ -126,7 +129,8 @@ pub fn Voyage.outcome(self, course: Course, position: Point, time_added: Duratio
   claim match result {
     :finished(time) =>
       @finished_after == time.elapsed and time.corrected == time.elapsed + time_added
-    :unfinished(progress) => @is_racing() and progress.buoys == @buoys()
+    :unfinished(progress) =>
+      @is_racing() and progress.buoys == @buoys() and is_measured_from(course, position, progress)
   }
 
   if @finished_after is some(elapsed) {

@@ -1,3 +1,4 @@
+import random
 import ./boat { Side }
 import ./course { Line }
 import ./samples { at, buoy }
@@ -31,4 +32,33 @@ test "whether a track finishes doesn't depend on where its ticks fall" (cells: L
 
   waypoints = [at(50, 90)] + cells.map(((x, y)) => at(10 * x, 10 * y))
   expect finishing_leg(course, waypoints, 1) == finishing_leg(course, waypoints, 100)
+}
+
+// It closes in on the nearest point by thirds, in floats.
+fn distance_by_search(line: Line, point: Point) -> F64 {
+  var low = 0.0, high = 1.0, nearest = 0.0
+  for _ in 0..100 {
+    parts = [(2.0 * low + high) / 3.0, (low + 2.0 * high) / 3.0]
+    gaps = parts.map(part => {
+      x = F64(line.from.x - point.x) + part * F64(line.to.x - line.from.x)
+      y = F64(line.from.y - point.y) + part * F64(line.to.y - line.from.y)
+      (x * x + y * y).sqrt()
+    })
+
+    if gaps[0] < gaps[1] { high = parts[1] } else { low = parts[0] }
+    nearest = min(gaps[0], gaps[1])
+  }
+
+  nearest
+}
+
+test "with every buoy, the distance left is to the nearest point of any finish line" (seed: u32) {
+  var rng = random.new(seed)
+  size = [10, 60_000, 10_000_000][rng.below(3)]
+  spots = List.filled_by(4, _ => Point { x: rng.between(0, size), y: rng.between(0, size) })
+  (start, finish) = (Line { from: spots[0], to: spots[0] }, Line { from: spots[1], to: spots[2] })
+  course = Course(Point { x: size, y: size }, start, [], finish) catch _ { return }
+
+  :unfinished(progress) = Voyage(course).outcome(course, spots[3], 0s) else panic("it hasn't moved")
+  expect -0.000_001 < distance_by_search(finish, spots[3]) - F64(progress.distance_left) < 1.0
 }

@@ -68,3 +68,19 @@ proof fn zero_is_between(low: Int, high: Int, width: Int, scale: Int, along: Int
 spec fn Line.is_afloat(self, far_corner: Point) -> Bool {
   max(@from.x, @to.x) <= far_corner.x and max(@from.y, @to.y) <= far_corner.y
 }
+
+// The distance from a point to the nearest part of this line, ends included, rounded down. Each
+// part is a mean of the ends, with some weights.
+pub spec fn Line.is_at_distance(self, point: Point, distance: Int) -> Bool {
+  opaque
+
+  distance >= 0
+    and (every a: Size { every b: Size { not @is_nearer_than(distance, point, a, b) } })
+    and any a: Size { any b: Size { @is_nearer_than(distance + 1, point, a, b) } }
+}
+
+spec fn Line.is_nearer_than(self, distance: Int, point: Point, a: Int, b: Int) -> Bool {
+  x = a * (point.x - @from.x) + b * (point.x - @to.x)
+  y = a * (point.y - @from.y) + b * (point.y - @to.y)
+  x * x + y * y < (distance * (a + b)) * (distance * (a + b))
+}
