@@ -23,7 +23,7 @@ None.
 - Boats start at rest, spread evenly along the start line in the order of entry, and all head the way the first leg runs. One boat fits any line, however short, and a larger fleet needs 2 m for each boat. A race or a series refuses a fleet that doesn't fit, and a contest cuts it into groups.
 - A boat finishes by crossing the finish line between its ends, from the last leg's side, and then leaves the water. Its time, and the buoys that it has, are worked out within the tick. The umpire doesn't judge it in that tick.
 - The time limit is rounded down to a whole tick.
-- Boats that run out of time are placed after the finishers, by buoys and then by distance to the next target. Their penalties don't move them.
+- Boats that run out of time are placed after the finishers, by buoys and then by the distance left. Their penalties don't move them.
 - Boats that tie share a place. In a series, points are the sum of places, and only a finisher can win a race.
 - A fix has the vane that the boat sailed by in that tick. The umpire judges by the wind at the tick's end, which is in the next tick's fix.
 - A graze between two ticks isn't a contact, since the umpire only looks at the end of each.

@@ -55,6 +55,28 @@ pub fn Line.middle(self) -> Point { Point { x: (@from.x + @to.x) / 2, y: (@from.
 // This is positive for a point on the line's left, and grows with its distance from the line.
 fn Line.offset(self, point: Point) -> Int { @from.to(@to).cross(@from.to(point)) }
 
+// The distance from a point to the nearest part of the line, ends included, rounded down.
+internal fn Line.distance_to(self, point: Point) -> Int {
+  claim @is_at_distance(point, result)
+  claim never panics
+
+  run = @from.to(@to)
+  (along, scale) = (run.dot(@from.to(point)), run.length_squared())
+  if along <= 0 or along >= scale {
+    (near, far) = if along <= 0 { (@from, @to) } else { (@to, @from) }
+    distance = near.to(point).length_squared().isqrt()
+    proof an_end_is_nearest(Line { from: near, to: far }, point, distance)
+    return distance
+  }
+
+  across = i128(@offset(point))
+  proof a_gap_has_two_sides(self, point, 1, 0)
+  proof a_side_is_no_longer(@from.to(point).length_squared(), scale, along, @offset(point))
+  distance = Int(across * across / scale).isqrt()
+  proof across_is_nearest(self, point, distance)
+  distance
+}
+
 // Points are rounded, so this allows for half a millimeter east or west, and north or south.
 fn Line.is_in_line_with(self, point: Point) -> Bool {
   along = @from.to(@to)

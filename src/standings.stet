@@ -3,7 +3,8 @@
 // The corrected time includes the boat's penalties.
 pub data Finish { elapsed: Duration, corrected: Duration }
 
-// How far a boat had got when time ran out. The distance is in millimeters, to its next target.
+// How far a boat had got when time ran out. The distance is in millimeters, to its next buoy, or if
+// it has them all, to the nearest point of the finish line.
 pub data Progress { buoys: Size, distance_left: Int }
 
 pub type Outcome = finished(Finish) | unfinished(Progress)

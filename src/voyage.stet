@@ -137,6 +137,10 @@ pub fn Voyage.outcome(self, course: Course, position: Point, time_added: Duratio
     return :finished(Finish { elapsed, corrected: elapsed + time_added })
   }
 
-  distance_left = position.to(@target(course).position).length_squared().isqrt()
+  distance_left = match course.buoys.get(@buoys()) {
+    some(buoy) => position.to(buoy.position).length_squared().isqrt()
+    none => course.finish.distance_to(position)
+  }
+
   :unfinished(Progress { buoys: @roundings.count(), distance_left })
 }

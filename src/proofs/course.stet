@@ -74,13 +74,164 @@ spec fn Line.is_afloat(self, far_corner: Point) -> Bool {
 pub spec fn Line.is_at_distance(self, point: Point, distance: Int) -> Bool {
   opaque
 
-  distance >= 0
-    and (every a: Size { every b: Size { not @is_nearer_than(distance, point, a, b) } })
-    and any a: Size { any b: Size { @is_nearer_than(distance + 1, point, a, b) } }
+  distance >= 0 and @is_no_nearer_than(point, distance) and any a: Size {
+    any b: Size {
+      @gap_squared(point, a, b) < squared((distance + 1) * (a + b))
+    }
+  }
 }
 
-spec fn Line.is_nearer_than(self, distance: Int, point: Point, a: Int, b: Int) -> Bool {
-  x = a * (point.x - @from.x) + b * (point.x - @to.x)
-  y = a * (point.y - @from.y) + b * (point.y - @to.y)
-  x * x + y * y < (distance * (a + b)) * (distance * (a + b))
+spec fn Line.is_no_nearer_than(self, point: Point, distance: Int) -> Bool {
+  every a: Size {
+    every b: Size { @gap_squared(point, a, b) >= squared(distance * (a + b)) }
+  }
+}
+
+// The gap is from a point to one part of the line, and is multiplied by the sum of the weights.
+spec fn Line.gap_squared(self, point: Point, a: Int, b: Int) -> Int {
+  squared(a * (point.x - @from.x) + b * (point.x - @to.x))
+    + squared(a * (point.y - @from.y) + b * (point.y - @to.y))
+}
+
+spec fn squared(n: Int) -> Int { n * n }
+
+// From beyond the line's first end, that end is the nearest part. The same goes for the other.
+proof fn an_end_is_nearest(line: Line, point: Point, distance: Int) {
+  spec run = line.from.to(line.to)
+  spec offset = line.from.to(point)
+
+  require distance >= 0, run.dot(offset) <= 0
+  require squared(distance) <= offset.length_squared() < squared(distance + 1)
+
+  claim line.is_at_distance(point, distance)
+  claim Line { from: line.to, to: line.from }.is_at_distance(point, distance)
+
+  prove every a: Size {
+    every b: Size { line.gap_squared(point, a, b) >= squared(distance * (a + b)) }
+  } by {
+    prove line.gap_squared(point, a, b)
+      == squared(a + b) * offset.length_squared()
+        - 2 * (a + b) * b * run.dot(offset)
+        + b * b * run.length_squared()
+    the_gap_grows(
+      line.gap_squared(point, a, b),
+      offset.length_squared(),
+      run.dot(offset),
+      run.length_squared(),
+      a + b,
+      b,
+      distance,
+    )
+  }
+
+  reversed = Line { from: line.to, to: line.from }
+  prove every a: Size {
+    every b: Size {
+      reversed.gap_squared(point, a, b) == line.gap_squared(point, b, a)
+    }
+  }
+
+  prove line.gap_squared(point, 1, 0) < squared((distance + 1) * (1 + 0))
+  prove reversed.gap_squared(point, 0, 1) < squared((distance + 1) * (0 + 1))
+}
+
+proof fn the_gap_grows(
+  gap: Int,
+  first: Int,
+  along: Int,
+  scale: Int,
+  sum: Int,
+  b: Int,
+  distance: Int,
+) {
+  require sum >= 0, b >= 0, along <= 0, scale >= 0, squared(distance) <= first
+  require gap == squared(sum) * first - 2 * sum * b * along + b * b * scale
+  claim gap >= squared(distance * sum)
+}
+
+// From between the ends, the nearest part is the one that's straight across.
+proof fn across_is_nearest(line: Line, point: Point, distance: Int) {
+  spec scale = line.from.to(line.to).length_squared()
+  spec along = line.from.to(line.to).dot(line.from.to(point))
+  spec across = line.offset(point)
+
+  require distance >= 0, 0 < along < scale
+  require squared(distance) <= squared(across) / scale < squared(distance + 1)
+
+  claim line.is_at_distance(point, distance)
+
+  a_quotient_is_between(squared(distance), across, scale, squared(distance + 1))
+  prove every a: Size {
+    every b: Size { line.gap_squared(point, a, b) >= squared(distance * (a + b)) }
+  } by {
+    a_gap_has_two_sides(line, point, a, b)
+    a_gap_is_compared(
+      line.gap_squared(point, a, b),
+      scale,
+      (a + b) * along - b * scale,
+      across,
+      a + b,
+      distance,
+    )
+  }
+
+  (a, b) = (scale - along, along)
+  a_gap_has_two_sides(line, point, a, b)
+  a_gap_is_compared(line.gap_squared(point, a, b), scale, 0, across, a + b, distance + 1)
+  prove line.gap_squared(point, a, b) < squared((distance + 1) * (a + b))
+}
+
+// A gap is made up of how far the point is along the line, and how far across it.
+proof fn a_gap_has_two_sides(line: Line, point: Point, a: Int, b: Int) {
+  spec run = line.from.to(line.to)
+  spec along = (a + b) * run.dot(line.from.to(point)) - b * run.length_squared()
+  spec across = (a + b) * line.offset(point)
+  claim line.gap_squared(point, a, b) * run.length_squared() == squared(along) + squared(across)
+
+  x = a * (point.x - line.from.x) + b * (point.x - line.to.x)
+  y = a * (point.y - line.from.y) + b * (point.y - line.to.y)
+  pythagoras(run.x, run.y, x, y, line.gap_squared(point, a, b), run.length_squared(), along, across)
+}
+
+proof fn pythagoras(
+  run_x: Int,
+  run_y: Int,
+  x: Int,
+  y: Int,
+  gap: Int,
+  scale: Int,
+  along: Int,
+  across: Int,
+) {
+  require gap == x * x + y * y, scale == run_x * run_x + run_y * run_y
+  require along == run_x * x + run_y * y, across == run_x * y - run_y * x
+  claim gap * scale == squared(along) + squared(across)
+}
+
+proof fn a_gap_is_compared(gap: Int, scale: Int, along: Int, across: Int, sum: Int, distance: Int) {
+  require scale > 0, gap * scale == squared(along) + squared(sum * across)
+  claim if squared(distance) * scale <= squared(across) { gap >= squared(distance * sum) }
+  claim if squared(distance) * scale > squared(across) and along == 0 and sum > 0 {
+    gap < squared(distance * sum)
+  }
+
+  excess = squared(across) - squared(distance) * scale
+  prove (gap - squared(distance * sum)) * scale == squared(along) + squared(sum) * excess
+  a_product_has_its_sign(squared(sum), excess)
+  a_product_has_its_sign(scale, gap - squared(distance * sum))
+}
+
+proof fn a_product_has_its_sign(factor: Int, n: Int) {
+  require factor >= 0
+  claim (factor * n < 0) == (factor > 0 and n < 0)
+}
+
+proof fn a_side_is_no_longer(gap: Int, scale: Int, along: Int, across: Int) {
+  require scale > 0, gap * scale == squared(along) + squared(across)
+  claim 0 <= across * across / scale <= gap
+}
+
+proof fn a_quotient_is_between(low: Int, n: Int, divisor: Int, high: Int) {
+  require divisor > 0, low <= squared(n) / divisor < high
+  claim low * divisor <= squared(n) < high * divisor
 }
