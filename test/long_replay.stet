@@ -1,7 +1,8 @@
 // Shortens the longest and the most crowded races, and replays them. A panic fails the script.
 
-import regatta { Course, Fix, Line, Point, Program, Settings, Weather }
+import regatta { Course, Fix, Line, Outcome, Point, Program, Settings, Weather }
 import ../demo/club
+import ../src/voyage { Voyage }
 
 fn check(name: Str, course: Course, weather: Weather, fleet: [Program], time_limit: Duration) {
   whole = regatta.race(course, weather, fleet, Settings { time_limit })
@@ -19,6 +20,25 @@ fn check(name: Str, course: Course, weather: Weather, fleet: [Program], time_lim
       if track.last() != whole.tracks[boat].last() { panic("{name}: a track is cut short") }
       if strays(track, whole.tracks[boat], tolerance) { panic("{name}: a replay strays") }
     }
+
+    for standing in report.order {
+      if not has_earned(course, report.tracks[standing.boat], standing.outcome) {
+        panic("{name}: a track hasn't earned its outcome")
+      }
+    }
+  }
+}
+
+fn has_earned(course: Course, track: [Fix], outcome: Outcome) -> Bool {
+  var voyage = Voyage(course)
+  for at in 1..track.size {
+    if not voyage.is_racing() { return false }
+    voyage.follow(course, track[at - 1].position, track[at].position, track[at].tick)
+  }
+
+  match outcome {
+    :finished(_) => not voyage.is_racing()
+    :unfinished(progress) => voyage.is_racing() and voyage.buoys() == progress.buoys
   }
 }
 
