@@ -4,7 +4,7 @@
 // to side as the boat's speed or its shadow changes. Neither of those can really put the wind on
 // the other side, so a tack goes by the open wind, which is the true one with no sails nearby.
 
-import ./boat { Side }
+import ./boat { Side, is_air }
 import ./geometry { Angle, Vector, half_turn, quarter_turn, turn_between }
 
 // A quarter of a degree.
@@ -19,6 +19,9 @@ fn lean_of(from_bow: i16) -> Lean {
 }
 
 pub fn lean_in(open_wind: Vector, heading: Angle) -> Lean {
+  proved require is_air(open_wind.x, open_wind.y)
+  claim never panics
+
   lean_of(turn_between(heading, Vector { x: -open_wind.x, y: -open_wind.y }.bearing()))
 }
 
