@@ -69,8 +69,8 @@ internal fn Line.distance_to(self, point: Point) -> Int {
     return distance
   }
 
+  // The offset is the distance across, times the line's length.
   across = i128(@offset(point))
-  proof a_gap_has_two_sides(self, point, 1, 0)
   proof a_side_is_no_longer(@from.to(point).length_squared(), scale, along, @offset(point))
   distance = Int(across * across / scale).isqrt()
   proof across_is_nearest(self, point, distance)

@@ -164,6 +164,8 @@ fn end_of_run(course: Course, track: [Fix], from: Size, stop: Size, tolerance: T
   var good = from + 1, bad = stop + 1
   while good + 1 < bad {
     invariant from < good < bad <= stop + 1 and is_run(track[from], track[good], track, tolerance)
+
+    // The next tick will always do, since that's the move that the boat made.
     invariant good == from + 1 or changes_nothing(course, track[from], track[good])
     decreases bad - good
 

@@ -109,10 +109,6 @@ proof fn an_end_is_nearest(line: Line, point: Point, distance: Int) {
   prove every a: Size {
     every b: Size { line.gap_squared(point, a, b) >= squared(distance * (a + b)) }
   } by {
-    prove line.gap_squared(point, a, b)
-      == squared(a + b) * offset.length_squared()
-        - 2 * (a + b) * b * run.dot(offset)
-        + b * b * run.length_squared()
     the_gap_grows(
       line.gap_squared(point, a, b),
       offset.length_squared(),
@@ -131,7 +127,6 @@ proof fn an_end_is_nearest(line: Line, point: Point, distance: Int) {
     }
   }
 
-  prove line.gap_squared(point, 1, 0) < squared((distance + 1) * (1 + 0))
   prove reversed.gap_squared(point, 0, 1) < squared((distance + 1) * (0 + 1))
 }
 
@@ -176,7 +171,6 @@ proof fn across_is_nearest(line: Line, point: Point, distance: Int) {
   }
 
   (a, b) = (scale - along, along)
-  a_gap_has_two_sides(line, point, a, b)
   a_gap_is_compared(line.gap_squared(point, a, b), scale, 0, across, a + b, distance + 1)
   prove line.gap_squared(point, a, b) < squared((distance + 1) * (a + b))
 }
@@ -217,13 +211,6 @@ proof fn a_gap_is_compared(gap: Int, scale: Int, along: Int, across: Int, sum: I
 
   excess = squared(across) - squared(distance) * scale
   prove (gap - squared(distance * sum)) * scale == squared(along) + squared(sum) * excess
-  a_product_has_its_sign(squared(sum), excess)
-  a_product_has_its_sign(scale, gap - squared(distance * sum))
-}
-
-proof fn a_product_has_its_sign(factor: Int, n: Int) {
-  require factor >= 0
-  claim (factor * n < 0) == (factor > 0 and n < 0)
 }
 
 proof fn a_side_is_no_longer(gap: Int, scale: Int, along: Int, across: Int) {

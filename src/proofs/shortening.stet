@@ -41,8 +41,5 @@ proof fn quiet_moves_cross_nothing(course: Course, whole: [Fix], from: Int, to: 
   claim crossings_along(course, whole[..to + 1]) == crossings_along(course, whole[..from + 1])
   decreases to - from
 
-  if to > from {
-    quiet_moves_cross_nothing(course, whole, from, to - 1)
-    prove whole[..to + 1][..to] == whole[..to]
-  }
+  if to > from { quiet_moves_cross_nothing(course, whole, from, to - 1) }
 }
