@@ -3,7 +3,6 @@
 
 part proofs/judges
 
-import arrays
 import cpu/simd512
 import ./geometry { half_turn, quarter_turn, unit }
 import ./hulls { Airs, Hulls }
@@ -82,10 +81,9 @@ pub type Situations<n> {
 
 // Each boat starts on the tack that its vane shows.
 pub fn Situations.new(hulls: Hulls<n>) -> Situations<n> {
-  Situations<n> {
-    tack: arrays.map(hulls.vane, vane => tack_ruling(vane < 0)),
-    lean: arrays.map(hulls.vane, vane => lean_of(vane)),
-  }
+  var tack: [TackRuling; n] = [port_tack; n], lean: [Lean; n] = [0; n]
+  for k, vane in hulls.vane { (tack[k], lean[k]) = (tack_ruling(vane < 0), lean_of(vane)) }
+  Situations<n> { tack, lean }
 }
 
 pub simd fn Situations.sight(
