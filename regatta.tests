@@ -1,5 +1,9 @@
+// The package as a caller sees it. The helpers come first, and then the tests, by subject.
+
 import random
 import ./src/samples { at, buoy, triangle }
+
+// ---- Programs
 
 fn program(source: Str) -> Program { Program(assemble(source)) }
 
@@ -13,6 +17,17 @@ const runner = """
   wait
   """
 
+// They turn toward each other at once. Both start on port tack, and the second gybes.
+fn turners() -> List<Program> {
+  [-127, 127].map(rudder => program("load {rudder}\nstore rudder\nwait"))
+}
+
+fn three_speeds() -> List<Program> {
+  [program("load 255\nstore winch"), program("load 140\nstore winch"), Program([])]
+}
+
+// ---- Courses and weather
+
 const steady = Weather { gusts: 0 }
 const steady_gale = Weather { gusts: 0, speed: 10_000 }
 
@@ -22,12 +37,98 @@ fn downwind(buoys: [Buoy] = []) -> Course {
   Course(at(100, 100), start, buoys, Line { from: at(40, 50), to: at(60, 50) })
 }
 
+// A run of 40 m in a north wind, from a start line of this many meters.
+fn long_run(width: Int) -> Course {
+  start = Line { from: at(30 - width / 2, 50), to: at(30 + width / 2, 50) }
+  Course(at(60, 60), start, [], Line { from: at(20, 10), to: at(40, 10) })
+}
+
+// A run toward the south-southwest. The first boat gybes and turns into the second, which never
+// steers.
+fn slanting_run() -> (Course, List<Program>) {
+  start = Line { from: at(38, 50), to: at(42, 50) }
+  course = Course(at(60, 60), start, [], Line { from: at(18, 30), to: at(38, 30) })
+  swerver = """
+    load 255
+    store winch
+    load 48
+    store rudder
+    wait
+    load -127
+    store rudder
+    stay: jump stay
+    """
+
+  (course, [program(swerver), program("load 255\nstore winch\nwait")])
+}
+
+// ---- Reading a report
+
 fn finish_of(report: Report, number: Int) -> Finish {
   standing =
     report.order.first_where(standing => standing.boat == number) else panic("no such boat")
   :finished(finish) = standing.outcome else panic("boat {number} didn't finish")
   finish
 }
+
+fn calls(report: Report) -> List<(Int, Rule, Int, Int)> {
+  report.penalties.map(foul => (foul.tick, foul.rule, Int(foul.offender), Int(foul.priority)))
+}
+
+fn distances_left(report: Report) -> List<(Int, Int)> {
+  report.order.map(standing => {
+    :unfinished(progress) = standing.outcome else panic("boat {standing.boat} finished")
+    (Int(standing.boat), progress.distance_left)
+  })
+}
+
+fn run_made(track: [Fix]) -> Int { track[0].position.y - track[track.size - 1].position.y }
+
+// ---- Entries and their controllers
+
+test "every boat's controller gets the same cycles in every tick" {
+  // It never waits, and lets the winch out a step in every three cycles.
+  counter = program("add 1\nstore winch")
+  settings = Settings { cycles_per_tick: 9, time_limit: 5s }
+  for track in race(triangle(), steady, List.filled(5, counter), settings).tracks {
+    expect track.map(fix => Int(fix.helm.winch)) == List.filled_by(51, tick => 3 * tick)
+  }
+}
+
+test "random bytes can race in any weather" (seed: u32, weather: Weather) {
+  var rng = random.new(seed), programs = List<Program>()
+  for _ in 0..6 { programs.push(Program(rng.bytes(2 * rng.below(257)))) }
+  report = race(triangle(), weather, programs, Settings { time_limit: 10s })
+  expect report.order.size == 6 and report.tracks.all(track => track.size == 101)
+}
+
+test "a fleet has to fit on the start line, and may be empty" {
+  idle = Program([])
+  instant = Settings { time_limit: 0s }
+  expect race(downwind(), steady, List.filled(10, idle), instant).order.size == 10
+  expect race(downwind(), steady, List.filled(11, idle)) fails CrowdedStart {
+    boats: 11,
+    room_for: 10,
+  }
+
+  expect race(downwind(), steady, []).order.is_empty()
+}
+
+// ---- Wind
+
+test "a boat in another's shadow is slowed, and the one upwind isn't" {
+  // The start line lies along the wind, so one boat starts 3 m directly behind the other.
+  start = Line { from: at(50, 86), to: at(50, 80) }
+  course = Course(at(100, 100), start, [], Line { from: at(40, 10), to: at(60, 10) })
+  brief = Settings { time_limit: 5s }
+  alone = race(course, steady, [program(runner)], brief).tracks[0]
+  pair = race(course, steady, [program(runner), program(runner)], brief).tracks
+
+  expect run_made(pair[0]) == run_made(alone)
+  expect run_made(pair[1]) < run_made(alone) * 3 / 4
+}
+
+// ---- Buoys and the finish
 
 test "a boat's track runs from its berth to the tick in which it crosses the line" {
   report = race(downwind(), steady, [program(runner)])
@@ -36,23 +137,6 @@ test "a boat's track runs from its berth to the tick in which it crosses the lin
   expect track[0].position == at(50, 80)
   expect track[track.size - 2].position.y > 50_000 >= track[track.size - 1].position.y
   expect tick_length * (track.size - 2) < elapsed < tick_length * (track.size - 1)
-}
-
-test "README.md's first race needs only a few fixes, with a tolerance of a meter" {
-  start = Line { from: at(20, 50), to: at(40, 50) }
-  course = Course(at(60, 60), start, [], Line { from: at(20, 10), to: at(40, 10) })
-  report = race(course, Weather { seed: 7 }, [program(runner)], Settings { tolerance: 1000 })
-  expect finish_of(report, 0).corrected == 35.2216s
-
-  track = report.tracks[0]
-  expect track.size <= 10
-  expect track.first() is some(Fix { tick: 0, position: Point { x: 30_000, y: 50_000 }, .. })
-  expect track.last() is some(Fix { tick: 353, position: Point { x: 30_000, y: 9906 }, .. })
-}
-
-test "a tolerance is from 0 to 10 m, and is 0 unless it's given" {
-  expect Settings {}.tolerance == 0
-  expect [-1, 0, 10_000, 10_001].map(distance => Tolerance.of(distance)) == [none, 0, 10_000, none]
 }
 
 test "crossing the line doesn't finish a boat that has missed a buoy" {
@@ -77,6 +161,30 @@ test "a boat can pass the last buoy and then finish, in the same tick" {
   expect track[track.size - 2].position.y > 50_000 and track[track.size - 1].position.y < 49_900
 }
 
+// ---- Running out of time
+
+test "when time runs out, the boat that's nearest the finish line is first" {
+  report = race(long_run(20), steady, three_speeds(), Settings { time_limit: 47s })
+  expect distances_left(report) == [(0, 319), (1, 5206), (2, 24_084)]
+}
+
+test "a boat that's beyond the finish line's end is measured to that end" {
+  course = Course(at(60, 60), long_run(20).start, [], Line { from: at(10, 10), to: at(42, 34) })
+  report = race(course, steady, List.filled(4, Program([])), Settings { time_limit: 0s })
+  expect distances_left(report) == [(3, 16_620), (2, 18_607), (1, 21_500), (0, 24_500)]
+}
+
+test "a series and a contest place boats by their distances from the finish line too" {
+  (course, settings) = (long_run(20), Settings { time_limit: 47s })
+  scores = series(course, steady, three_speeds(), 36, settings)
+  expect scores.map(score => score.points) == [36, 72, 108]
+
+  rows = contest(three_speeds(), [Stage { course, weather: steady, races: 1, settings }])
+  expect rows.map(row => (Int(row.entry), row.results[0].place)) == [(0, 1), (1, 2), (2, 3)]
+}
+
+// ---- Right of way
+
 test "boats that meet are penalized, and it's added to the offender's time" {
   report = race(downwind(), steady, [program(runner), program(runner)], Settings { penalty: 7s })
   [penalty] = report.penalties else panic("expected one penalty")
@@ -84,6 +192,16 @@ test "boats that meet are penalized, and it's added to the offender's time" {
   expect finish_of(report, 0).corrected == finish_of(report, 0).elapsed + 7s
   expect finish_of(report, 1).corrected == finish_of(report, 1).elapsed
   expect report.order.map(standing => Int(standing.boat)) == [1, 0]
+}
+
+test "nobody is hailed until the first tick ends" {
+  // Each boat turns for as long as it's hailed.
+  listener = program("load [hail_range]\nsub 127\nstore rudder\nwait")
+  start = Line { from: at(50, 84), to: at(50, 80) }
+  course = Course(at(100, 100), start, [], downwind().finish)
+  tracks = race(course, steady, [listener, listener], Settings { time_limit: each(1s, 5s) }).tracks
+  expect tracks.map(track => Int(track[1].helm.rudder)) == [0, 0]
+  expect tracks.map(track => Int(track[2].helm.rudder)) == [-48, 0]
 }
 
 test "when two boats gybe in the same tick, the one that's now on port tack keeps clear" {
@@ -113,21 +231,6 @@ test "when two boats gybe in the same tick, the one that's now on port tack keep
     == [(50, :port_tack, 0)]
 }
 
-fn calls(report: Report) -> List<(Int, Rule, Int, Int)> {
-  report.penalties.map(foul => (foul.tick, foul.rule, Int(foul.offender), Int(foul.priority)))
-}
-
-// A run of 40 m in a north wind, from a start line of this many meters.
-fn long_run(width: Int) -> Course {
-  start = Line { from: at(30 - width / 2, 50), to: at(30 + width / 2, 50) }
-  Course(at(60, 60), start, [], Line { from: at(20, 10), to: at(40, 10) })
-}
-
-// They turn toward each other at once. Both start on port tack, and the second gybes.
-fn turners() -> List<Program> {
-  [-127, 127].map(rudder => program("load {rudder}\nstore rudder\nwait"))
-}
-
 test "a gybe in the first tick counts" {
   report = race(long_run(4), steady_gale, turners(), Settings { time_limit: each(3s, 5s) })
   expect calls(report) == [(17, :tacking, 1, 0)]
@@ -136,31 +239,6 @@ test "a gybe in the first tick counts" {
 test "a gybe in the first tick counts in a series" {
   scores = series(long_run(4), steady_gale, turners(), 36, Settings { time_limit: 5s })
   expect scores.map(score => score.penalties) == [0, 18]
-}
-
-test "a penalty in the last tick has no next fix to keep" {
-  report = race(long_run(4), steady_gale, turners(), Settings { time_limit: 1.7s, tolerance: 250 })
-  expect report.penalties.map(foul => foul.tick) == [17]
-  expect report.tracks.all(track => track.last()?.tick == 17)
-}
-
-// A run toward the south-southwest. The first boat gybes and turns into the second, which never
-// steers.
-fn slanting_run() -> (Course, List<Program>) {
-  start = Line { from: at(38, 50), to: at(42, 50) }
-  course = Course(at(60, 60), start, [], Line { from: at(18, 30), to: at(38, 30) })
-  swerver = """
-    load 255
-    store winch
-    load 48
-    store rudder
-    wait
-    load -127
-    store rudder
-    stay: jump stay
-    """
-
-  (course, [program(swerver), program("load 255\nstore winch\nwait")])
 }
 
 test "a boat that holds its heading straight downwind doesn't gybe" {
@@ -177,87 +255,38 @@ test "a boat that holds its heading straight downwind doesn't gybe in a series" 
   expect scores.map(score => score.penalties) == [18, 0]
 }
 
-fn distances_left(report: Report) -> List<(Int, Int)> {
-  report.order.map(standing => {
-    :unfinished(progress) = standing.outcome else panic("boat {standing.boat} finished")
-    (Int(standing.boat), progress.distance_left)
-  })
+// ---- Shorter tracks
+
+test "a tolerance is from 0 to 10 m, and is 0 unless it's given" {
+  expect Settings {}.tolerance == 0
+  expect [-1, 0, 10_000, 10_001].map(distance => Tolerance.of(distance)) == [none, 0, 10_000, none]
 }
 
-fn three_speeds() -> List<Program> {
-  [program("load 255\nstore winch"), program("load 140\nstore winch"), Program([])]
+test "README.md's first race needs only a few fixes, with a tolerance of a meter" {
+  start = Line { from: at(20, 50), to: at(40, 50) }
+  course = Course(at(60, 60), start, [], Line { from: at(20, 10), to: at(40, 10) })
+  report = race(course, Weather { seed: 7 }, [program(runner)], Settings { tolerance: 1000 })
+  expect finish_of(report, 0).corrected == 35.2216s
+
+  track = report.tracks[0]
+  expect track.size <= 10
+  expect track.first() is some(Fix { tick: 0, position: Point { x: 30_000, y: 50_000 }, .. })
+  expect track.last() is some(Fix { tick: 353, position: Point { x: 30_000, y: 9906 }, .. })
 }
 
-test "when time runs out, the boat that's nearest the finish line is first" {
-  report = race(long_run(20), steady, three_speeds(), Settings { time_limit: 47s })
-  expect distances_left(report) == [(0, 319), (1, 5206), (2, 24_084)]
+test "a penalty in the last tick has no next fix to keep" {
+  report = race(long_run(4), steady_gale, turners(), Settings { time_limit: 1.7s, tolerance: 250 })
+  expect report.penalties.map(foul => foul.tick) == [17]
+  expect report.tracks.all(track => track.last()?.tick == 17)
 }
 
-test "a series and a contest place boats by their distances from the finish line too" {
-  (course, settings) = (long_run(20), Settings { time_limit: 47s })
-  scores = series(course, steady, three_speeds(), 36, settings)
-  expect scores.map(score => score.points) == [36, 72, 108]
+// ---- Series
 
-  rows = contest(three_speeds(), [Stage { course, weather: steady, races: 1, settings }])
-  expect rows.map(row => (Int(row.entry), row.results[0].place)) == [(0, 1), (1, 2), (2, 3)]
-}
-
-test "a boat that's beyond the finish line's end is measured to that end" {
-  course = Course(at(60, 60), long_run(20).start, [], Line { from: at(10, 10), to: at(42, 34) })
-  report = race(course, steady, List.filled(4, Program([])), Settings { time_limit: 0s })
-  expect distances_left(report) == [(3, 16_620), (2, 18_607), (1, 21_500), (0, 24_500)]
-}
-
-test "nobody is hailed until the first tick ends" {
-  // Each boat turns for as long as it's hailed.
-  listener = program("load [hail_range]\nsub 127\nstore rudder\nwait")
-  start = Line { from: at(50, 84), to: at(50, 80) }
-  course = Course(at(100, 100), start, [], downwind().finish)
-  tracks = race(course, steady, [listener, listener], Settings { time_limit: each(1s, 5s) }).tracks
-  expect tracks.map(track => Int(track[1].helm.rudder)) == [0, 0]
-  expect tracks.map(track => Int(track[2].helm.rudder)) == [-48, 0]
-}
-
-test "a boat in another's shadow is slowed, and the one upwind isn't" {
-  // The start line lies along the wind, so one boat starts 3 m directly behind the other.
-  start = Line { from: at(50, 86), to: at(50, 80) }
-  course = Course(at(100, 100), start, [], Line { from: at(40, 10), to: at(60, 10) })
-  brief = Settings { time_limit: 5s }
-  alone = race(course, steady, [program(runner)], brief).tracks[0]
-  pair = race(course, steady, [program(runner), program(runner)], brief).tracks
-
-  expect run_made(pair[0]) == run_made(alone)
-  expect run_made(pair[1]) < run_made(alone) * 3 / 4
-}
-
-fn run_made(track: [Fix]) -> Int { track[0].position.y - track[track.size - 1].position.y }
-
-test "every boat's controller gets the same cycles in every tick" {
-  // It never waits, and lets the winch out a step in every three cycles.
-  counter = program("add 1\nstore winch")
-  settings = Settings { cycles_per_tick: 9, time_limit: 5s }
-  for track in race(triangle(), steady, List.filled(5, counter), settings).tracks {
-    expect track.map(fix => Int(fix.helm.winch)) == List.filled_by(51, tick => 3 * tick)
-  }
-}
-
-test "random bytes can race in any weather" (seed: u32, weather: Weather) {
-  var rng = random.new(seed), programs = List<Program>()
-  for _ in 0..6 { programs.push(Program(rng.bytes(2 * rng.below(257)))) }
-  report = race(triangle(), weather, programs, Settings { time_limit: 10s })
-  expect report.order.size == 6 and report.tracks.all(track => track.size == 101)
-}
-
-test "a fleet has to fit on the start line, and may be empty" {
-  idle = Program([])
-  instant = Settings { time_limit: 0s }
-  expect race(downwind(), steady, List.filled(10, idle), instant).order.size == 10
-  expect race(downwind(), steady, List.filled(11, idle)) fails CrowdedStart {
-    boats: 11,
-    room_for: 10,
-  }
-
-  expect race(downwind(), steady, []).order.is_empty()
+test "a caller can ask who has each berth, and with no programs nobody does" {
+  expect lineup(0, 6, 0) == [0, 1, 2, 3, 4, 5]
+  expect lineup(0, 6, 2) == [2, 3, 4, 5, 0, 1]
+  expect lineup(0, 0, each(0, 1, 7)) == []
+  expect lineup(0, 1, each(0, 1, 7)) == [0]
 }
 
 test "a series gives each berth to each program in turn, and scores follow the program" {
@@ -294,21 +323,7 @@ test "nobody wins a race that nobody finishes, and a series may be empty" {
   expect series(downwind(), steady, List.filled(11, idle), 2) fails CrowdedStart { .. }
 }
 
-test "a refusal says what's wrong" {
-  expect "{BadProgram.too_long(600)}" == "the program has 600 bytes, and only 512 fit"
-  expect "{BadCourse.tangled(0, 2)}" == "the gates of buoys 0 and 2 meet"
-  expect "{CrowdedStart { boats: 11, room_for: 10 }}"
-    == "the start line has room for 10 of the 11 boats"
-  expect "{BadContest.zero_limit(1)}" == "stage 1 has a limit of 0 boats"
-  expect "{BadContest.too_many_discards}" == "the discards would leave no race"
-}
-
-test "a caller can ask who has each berth, and with no programs nobody does" {
-  expect lineup(0, 6, 0) == [0, 1, 2, 3, 4, 5]
-  expect lineup(0, 6, 2) == [2, 3, 4, 5, 0, 1]
-  expect lineup(0, 0, each(0, 1, 7)) == []
-  expect lineup(0, 1, each(0, 1, 7)) == [0]
-}
+// ---- Contests
 
 test "a caller can ask for a race's groups, and the draw's seed is 0 unless it's given" {
   stages = [Stage { course: downwind(), weather: Weather { seed: 9 }, races: 7, limit: 3 }]
@@ -321,4 +336,15 @@ test "finishers that tie in a contest share the place, its points and the win" {
   drifters = List.filled(2, program("load 255\nstore winch"))
   rows = contest(drifters, [Stage { course: downwind(), weather: steady, races: 1 }])
   expect rows.map(row => (row.rank, row.net_points, row.wins)) == [(1, 1, 1), (1, 1, 1)]
+}
+
+// ---- Refusals
+
+test "a refusal says what's wrong" {
+  expect "{BadProgram.too_long(600)}" == "the program has 600 bytes, and only 512 fit"
+  expect "{BadCourse.tangled(0, 2)}" == "the gates of buoys 0 and 2 meet"
+  expect "{CrowdedStart { boats: 11, room_for: 10 }}"
+    == "the start line has room for 10 of the 11 boats"
+  expect "{BadContest.zero_limit(1)}" == "stage 1 has a limit of 0 boats"
+  expect "{BadContest.too_many_discards}" == "the discards would leave no race"
 }
