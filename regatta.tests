@@ -17,14 +17,15 @@ const runner = """
   wait
   """
 
+// It lets the sail out, and never steers.
+fn drifter() -> Program { program("load 255\nstore winch") }
+
 // They turn toward each other at once. Both start on port tack, and the second gybes.
 fn turners() -> List<Program> {
   [-127, 127].map(rudder => program("load {rudder}\nstore rudder\nwait"))
 }
 
-fn three_speeds() -> List<Program> {
-  [program("load 255\nstore winch"), program("load 140\nstore winch"), Program([])]
-}
+fn three_speeds() -> List<Program> { [drifter(), program("load 140\nstore winch"), Program([])] }
 
 // ---- Courses and weather
 
@@ -95,6 +96,21 @@ test "every boat's controller gets the same cycles in every tick" {
   }
 }
 
+test "only a program that fills the controller starts again for free" {
+  (pairs, expected) = each((128, [127, 128, 200]), (127, [127, 127, 199]))
+  counter = program("add 1\nstore winch\n".repeat(pairs))
+  settings = Settings { cycles_per_tick: 2, time_limit: 20s }
+  track = race(long_run(20), steady, [counter], settings).tracks[0]
+  expect [127, 128, 200].map(tick => Int(track[tick].helm.winch)) == expected
+}
+
+test "a program's text may end in a label or have CR LF, but not capitals or early names" {
+  expect assemble("jump end\nend:") == [12, 1]
+  expect assemble("load [-1]\r\nwait\r\n") == [17, 255, 0, 0]
+  expect assemble("x = y\ny = 1") fails BadSource { line: 1, problem: :bad_value(_) }
+  expect assemble("LOAD 1") fails BadSource { line: 1, problem: :unknown_operation(_) }
+}
+
 test "random bytes can race in any weather" (seed: u32, weather: Weather) {
   var rng = random.new(seed), programs = List<Program>()
   for _ in 0..6 { programs.push(Program(rng.bytes(2 * rng.below(257)))) }
@@ -128,6 +144,17 @@ test "a boat in another's shadow is slowed, and the one upwind isn't" {
   expect run_made(pair[1]) < run_made(alone) * 3 / 4
 }
 
+test "a dead calm counts as a north wind, and a stopped boat can turn" {
+  start = Line { from: at(10, 20), to: at(10, 40) }
+  course = Course(at(60, 60), start, [], Line { from: at(50, 20), to: at(50, 40) })
+  calm = Weather { from: degrees(each(0, 90, 200)), speed: 0, gusts: 0 }
+  spinner = program("load 127\nstore rudder")
+  track = race(course, calm, [spinner], Settings { time_limit: 10s }).tracks[0]
+  (first, last) = (track[0], track[track.size - 1])
+  expect first.heading == 16_384 and first.vane == -16_384 and last.heading == 33_534
+  expect first.position == at(10, 30) and last.position == at(10, 30)
+}
+
 // ---- Buoys and the finish
 
 test "a boat's track runs from its berth to the tick in which it crosses the line" {
@@ -141,7 +168,7 @@ test "a boat's track runs from its berth to the tick in which it crosses the lin
 
 test "crossing the line doesn't finish a boat that has missed a buoy" {
   // Neither boat steers, so they pass on opposite sides of the buoy.
-  drifters = List.filled(2, program("load 255\nstore winch"))
+  drifters = List.filled(2, drifter())
   report = race(downwind([buoy(50, 65, :starboard)]), steady, drifters, Settings { time_limit: 1m })
   expect report.order[0] is Standing { boat: 1, outcome: :finished(_), .. }
   expect report.order[1]
@@ -153,7 +180,7 @@ test "a boat can pass the last buoy and then finish, in the same tick" {
   // The finish slants, so the eastern boat meets it 10 cm after the buoy's gate.
   finish = Line { from: Point { x: 60_000, y: 50_900 }, to: Point { x: 40_000, y: 46_900 } }
   course = Course(at(100, 100), downwind().start, [buoy(50, 50, :starboard)], finish)
-  drifters = List.filled(2, program("load 255\nstore winch"))
+  drifters = List.filled(2, drifter())
   report = race(course, Weather { gusts: 0, speed: 10_000 }, drifters, Settings { time_limit: 1m })
 
   track = report.tracks[1]
@@ -162,6 +189,20 @@ test "a boat can pass the last buoy and then finish, in the same tick" {
 }
 
 // ---- Running out of time
+
+test "the time limit is rounded down to a tick" {
+  (time_limit, last_tick) = each((99ms, 0), (1699ms, 16), (1799ms, 17))
+  report = race(long_run(4), steady_gale, turners(), Settings { time_limit })
+  expect report.tracks.map(track => track.size - 1) == [last_tick, last_tick]
+  expect calls(report) == if last_tick == 17 { [(17, :tacking, 1, 0)] } else { [] }
+}
+
+test "a penalty doesn't move a boat that runs out of time" {
+  report = race(long_run(4), steady_gale, turners(), Settings { time_limit: 5s, penalty: 1h })
+  expect report.penalties.map(foul => Int(foul.offender)) == [1]
+  expect report.order.map(standing => standing.place) == [1, 1]
+  expect distances_left(report) == [(0, 40_687), (1, 40_687)]
+}
 
 test "when time runs out, the boat that's nearest the finish line is first" {
   report = race(long_run(20), steady, three_speeds(), Settings { time_limit: 47s })
@@ -172,6 +213,21 @@ test "a boat that's beyond the finish line's end is measured to that end" {
   course = Course(at(60, 60), long_run(20).start, [], Line { from: at(10, 10), to: at(42, 34) })
   report = race(course, steady, List.filled(4, Program([])), Settings { time_limit: 0s })
   expect distances_left(report) == [(3, 16_620), (2, 18_607), (1, 21_500), (0, 24_500)]
+}
+
+test "boats that pass outside the finish line are measured back to it" {
+  course = Course(at(60, 60), long_run(20).start, [], Line { from: at(28, 10), to: at(32, 10) })
+  (drifters, settings) = (List.filled(2, drifter()), Settings { time_limit: 90s })
+  report = race(course, steady, drifters, settings)
+  expect report.tracks.map(track => track[track.size - 1].position) == [at(25, 0), at(35, 0)]
+  expect report.order.map(standing => standing.place) == [1, 1]
+  expect distances_left(report) == [(0, 10_440), (1, 10_440)]
+
+  scores = series(course, steady, drifters, 36, settings)
+  expect scores.map(score => (score.points, score.wins)) == [(36, 0), (36, 0)]
+
+  rows = contest(drifters, [Stage { course, weather: steady, races: 1, settings }])
+  expect rows.map(row => (row.rank, row.net_points, row.wins)) == [(1, 3, 0), (1, 3, 0)]
 }
 
 test "a series and a contest place boats by their distances from the finish line too" {
@@ -255,6 +311,15 @@ test "a boat that holds its heading straight downwind doesn't gybe in a series" 
   expect scores.map(score => score.penalties) == [18, 0]
 }
 
+test "a gust can gybe a boat that doesn't steer" {
+  fleet = [program("load 255\nstore winch\nload -4\nstore rudder"), drifter()]
+  minute = Settings { time_limit: 60s }
+  gusty = race(long_run(4), Weather { gusts: 12, seed: 4 }, fleet, minute)
+  expect calls(gusty) == [(124, :tacking, 1, 0)]
+  expect gusty.tracks[1].all(fix => fix.heading == 32_768)
+  expect calls(race(long_run(4), steady, fleet, minute)) == [(133, :windward_boat, 1, 0)]
+}
+
 // ---- Shorter tracks
 
 test "a tolerance is from 0 to 10 m, and is 0 unless it's given" {
@@ -333,7 +398,7 @@ test "a caller can ask for a race's groups, and the draw's seed is 0 unless it's
 
 test "finishers that tie in a contest share the place, its points and the win" {
   // They drift side by side, out of each other's wind.
-  drifters = List.filled(2, program("load 255\nstore winch"))
+  drifters = List.filled(2, drifter())
   rows = contest(drifters, [Stage { course: downwind(), weather: steady, races: 1 }])
   expect rows.map(row => (row.rank, row.net_points, row.wins)) == [(1, 1, 1), (1, 1, 1)]
 }

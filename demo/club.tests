@@ -128,3 +128,18 @@ test "the first round of a series rotates the order of entry" {
   scores = regatta.series(course(), Weather {}, coots_then_grebes(), 6)
   expect scores.map(score => score.points) == [11, 22, 21, 26, 25, 21]
 }
+
+test "a series' seed wraps, so the race after the largest has the gusts of seed 0" {
+  seed = u64.max_value()
+  scores = regatta.series(course(), Weather { seed }, fleet(), 2)
+  expect scores.map(score => score.points) == [7, 10, 3, 9, 7, 6]
+
+  var points = List.filled(6, 0)
+  for number, gusts in [seed, 0] {
+    entries = regatta.lineup(seed, 6, number)
+    report = regatta.race(course(), Weather { seed: gusts }, entries.map(entry => fleet()[entry]))
+    for standing in report.order { points[entries[standing.boat]] += standing.place }
+  }
+
+  expect points == [7, 10, 3, 9, 7, 6]
+}

@@ -51,7 +51,8 @@ pub fn Boat.new(position: Point, heading: Angle) -> Boat {
 // Millimeters a second.
 pub fn Boat.speed(self) -> Int { @step * ticks_per_second / 1000 }
 
-// The direction in which the air leaves the sail, and so the one in which its shadow lies.
+// The direction in which its shadow lies. After a move, that's from the new heading, with the vane
+// that it sailed by.
 pub fn Boat.downwind(self) -> Vector { direction(@heading +% u16.wrap(@vane) +% half_turn) }
 
 // Sets the vane and the apparent wind from the true wind at the boat.

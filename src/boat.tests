@@ -72,3 +72,12 @@ test "speed stays under 5 m/s in the strongest gust" (heading: Angle, orders: Li
     expect boat.speed() < 5000
   }
 }
+
+test "a shadow swings with the tick's turn, since it's cast with the vane that was sailed by" {
+  var boat = Boat(middle, degrees(90))
+  boat.feel(northerly)
+  (heading, vane) = (boat.heading, boat.vane)
+  boat.sail(Helm { rudder: 127 }, corner)
+  expect boat.heading != heading
+  expect boat.downwind() == direction(boat.heading +% u16.wrap(vane) +% half_turn)
+}
