@@ -16,11 +16,14 @@ import ./src/geometry
 import ./src/race as racing
 import ./src/racer
 import ./src/ranking
+import ./src/report
 import ./src/rules
 import ./src/series as scoring
+import ./src/settings as options
 import ./src/shortening
 import ./src/stages as staging
 import ./src/standings
+import ./src/start_line
 import ./src/umpire
 import ./src/voyage
 import ./src/wind
@@ -36,12 +39,12 @@ pub type Angle = geometry.Angle
 pub type Side = boat.Side
 pub type Weather = wind.Weather
 pub type WindSpeed = wind.WindSpeed
-pub type Settings = racing.Settings
+pub type Settings = options.Settings
 pub type Tolerance = shortening.Tolerance
 pub type Stage = staging.Stage
 
 // What comes out of it.
-pub type Report = racing.Report
+pub type Report = report.Report
 pub type Standing = standings.Standing
 pub type Outcome = standings.Outcome
 pub type Finish = standings.Finish
@@ -59,7 +62,7 @@ pub type BadProgram = controller.BadProgram
 pub type BadSource = assembler.BadSource
 pub type SourceProblem = assembler.SourceProblem
 pub type BadCourse = courses.BadCourse
-pub type CrowdedStart = racing.CrowdedStart
+pub type CrowdedStart = start_line.CrowdedStart
 pub type BadContest = staging.BadContest
 
 pub const tick_length: Duration = voyage.tick_length
@@ -82,7 +85,7 @@ pub fn race(
   claim never panics
   claim terminates
 
-  claim fails == racing.is_crowded(course, programs.size)
+  claim fails == start_line.is_crowded(course, programs.size)
   claim if succeeds { result.is_scored_fairly(programs.size, settings.penalty) }
   claim if succeeds { result.is_true_to_its_tracks(course, settings.time_limit) }
   claim if succeeds {
@@ -105,7 +108,7 @@ pub fn series(
   races: Size,
   settings: Settings = Settings {},
 ) -> List<Score> fails CrowdedStart {
-  claim fails == (races > 0 and racing.is_crowded(course, programs.size))
+  claim fails == (races > 0 and start_line.is_crowded(course, programs.size))
   claim if succeeds { result.size == programs.size }
 
   scoring.series(course, weather, programs, races, settings)

@@ -2,9 +2,12 @@
 
 import parallel
 import ./controller { Program }
-import ./race { Report, Settings, is_crowded, race, whole_race }
+import ./race { race, whole_race }
 import ./ranking { RaceResult, Row, has_a_row_for_each, is_in_rank_order, rank_entries }
+import ./report { Report }
+import ./settings { Settings }
 import ./stages { BadContest, Stage, are_even, check_limits, is_in_stage, race_count, stage_of }
+import ./start_line { is_crowded }
 import ./wind { Weather }
 
 pub spec fn is_refused(stages: [Stage], discards: Int) -> Bool {

@@ -2,8 +2,8 @@ import random
 import ./course { Course, Line }
 import ./geometry { Point }
 import ./plain
-import ./race { Settings }
 import ./samples { any_contest, at, triangle }
+import ./settings { Settings }
 import ./stages { groups }
 
 fn brief(races: Size, limit: Size? = none) -> Stage {

@@ -5,9 +5,11 @@
 import ./controller { Controller, Program }
 import ./course { Course }
 import ./geometry { Point, Vector, unit }
-import ./race { CrowdedStart, Report, Settings, check_room, is_crowded }
 import ./racer { Fix, Racer }
+import ./report { Report }
+import ./settings { Settings }
 import ./standings { Outcome, finishing_order }
+import ./start_line { CrowdedStart, check_room, is_crowded }
 import ./tack { lean_in }
 import ./tracks { has_earned, is_whole }
 import ./umpire { Umpire }

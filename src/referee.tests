@@ -7,8 +7,8 @@
 
 import ./course { Course }
 import ./geometry { Point, direction, half_turn }
-import ./race { Report }
 import ./racer { Fix }
+import ./report { Report }
 import ./rules { Rule }
 import ./voyage { Voyage }
 import ./wind { Weather, Wind }

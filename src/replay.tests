@@ -2,7 +2,7 @@
 
 import ./course { Course }
 import ./racer { Fix }
-import ./race { Report }
+import ./report { Report }
 import ./voyage { Voyage }
 
 // The farthest that a replay of a track ever is from the whole one, in millimeters.

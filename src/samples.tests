@@ -6,7 +6,7 @@ import ./boat { Side }
 import ./controller { Program }
 import ./course { Buoy, Course, Line }
 import ./geometry { Point, rounded }
-import ./race { Settings }
+import ./settings { Settings }
 import ./wind { Weather }
 
 pub fn at(x: Int, y: Int) -> Point { Point { x: x * 1000, y: y * 1000 } }

@@ -6,11 +6,13 @@ import ./course { Course, largest_fleet }
 import ./draw { lineup }
 import ./heat { Heat, add_to_count }
 import ./marks { Chart }
-import ./race { CrowdedStart, Settings, check_room, is_crowded, whole_race }
+import ./race { whole_race }
 import ./routine { Routine }
 import ./rows { Lane, heat_size, is_among, lanes }
+import ./settings { Settings }
 import ./squad { Squad, squad_size }
 import ./standings { Standing, finishing_order }
+import ./start_line { CrowdedStart, check_room, is_crowded }
 import ./voyage { tick_length }
 import ./wind { Weather }
 

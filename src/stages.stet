@@ -2,7 +2,8 @@
 
 import ./course { Course }
 import ./draw { has_each_entry_once, lineup }
-import ./race { Settings, is_crowded, room_on_line }
+import ./settings { Settings }
+import ./start_line { is_crowded, room_on_line }
 import ./wind { Weather }
 
 pub data Stage {
