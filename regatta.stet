@@ -9,12 +9,11 @@ pub module
 import ./src/assembler
 import ./src/boat
 import ./src/contest as contests
-import ./src/controller
 import ./src/course as courses
 import ./src/draw
 import ./src/geometry
+import ./src/program
 import ./src/race as racing
-import ./src/racer
 import ./src/ranking
 import ./src/report
 import ./src/rules
@@ -24,12 +23,13 @@ import ./src/shortening
 import ./src/stages as staging
 import ./src/standings
 import ./src/start_line
+import ./src/tracks
 import ./src/umpire
 import ./src/voyage
 import ./src/wind
 
 // What goes into a race.
-pub type Program = controller.Program
+pub type Program = program.Program
 pub type Course = courses.Course
 pub type Buoy = courses.Buoy
 pub type Line = courses.Line
@@ -51,14 +51,14 @@ pub type Finish = standings.Finish
 pub type Progress = standings.Progress
 pub type Penalty = umpire.Penalty
 pub type Rule = rules.Rule
-pub type Fix = racer.Fix
+pub type Fix = tracks.Fix
 pub type Helm = boat.Helm
 pub type Score = scoring.Score
 pub type Row = ranking.Row
 pub type RaceResult = ranking.RaceResult
 
 // Why something was refused.
-pub type BadProgram = controller.BadProgram
+pub type BadProgram = program.BadProgram
 pub type BadSource = assembler.BadSource
 pub type SourceProblem = assembler.SourceProblem
 pub type BadCourse = courses.BadCourse

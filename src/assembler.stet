@@ -8,8 +8,8 @@
 //     wait
 //     jump again
 
-import ./controller { Operation, max_instructions, memory_flag }
 import ./panel { Register }
+import ./program { Operation, max_instructions, memory_flag }
 
 pub data BadSource { line: Int, problem: SourceProblem }
 

@@ -1,3 +1,5 @@
+import ./program { Program }
+
 test "every kind of line, worked by hand" {
   source = """
     ; A comment may hold = and : too.
@@ -50,5 +52,5 @@ test "any text is either refused at one of its lines, or is a program" (choices:
     return
   }
 
-  expect controller.Program(bytes) succeeds
+  expect Program(bytes) succeeds
 }

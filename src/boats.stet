@@ -7,10 +7,10 @@ import ./hulls { Airs, Hulls }
 import ./judges { Hails, Situations }
 import ./marks { Chart, Marks }
 import ./panel { Register, full_scale }
-import ./racer { Fix }
 import ./rows { Lane, Lanes, are_first, choose, first_lanes, nearby, survey_far, survey_near }
 import ./shadows { Sails, Shade }
 import ./standings { Outcome }
+import ./tracks { Fix }
 
 pub data Boats<n> {
   hulls: Hulls<n>,

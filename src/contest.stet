@@ -1,7 +1,7 @@
 // Sails every race of a contest in its groups, and scores them.
 
 import parallel
-import ./controller { Program }
+import ./program { Program }
 import ./race { race, whole_race }
 import ./ranking { RaceResult, Row, has_a_row_for_each, is_in_rank_order, rank_entries }
 import ./report { Report }

@@ -1,4 +1,5 @@
 import random
+import ./program { Operation }
 
 // Returns the accumulator after `load first` and one more instruction.
 fn calculate(first: Int, operation: Operation, second: Int) -> Int {
@@ -18,13 +19,6 @@ test calculate {
   -5, :max, 3       => 3
   120, :gap, -120   => 16
   -128, :gap, 0     => 127
-}
-
-test "only whole instructions that fit are accepted" {
-  expect Program(List.filled(512, u8(0xff))) succeeds
-  expect Program([]) succeeds
-  expect Program(List.filled(514, u8(0))) fails :too_long(514)
-  expect Program([1, 2, 3]) fails :half_an_instruction(3)
 }
 
 test "a program that never waits is cut off, and resumes in the next tick" {

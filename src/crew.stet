@@ -6,8 +6,8 @@
 part proofs/crew
 
 import ./account { Account, Log }
-import ./controller { Program }
 import ./operations { Condition, calculate, condition_of }
+import ./program { Program }
 import ./routine { Branch, Routine, Step }
 import ./rows { Lane, Lanes, for_each_lane, is_among, lanes }
 

@@ -5,7 +5,6 @@ part proofs/fleet
 import cpu/simd512
 import ./boat { Boat, Helm }
 import ./boats { Boats, are_as_they_were, are_unmoved, have_felt_the_wind }
-import ./controller { Program }
 import ./course { Course, largest_fleet }
 import ./crew { Crew }
 import ./gusts { Sky }
@@ -14,11 +13,11 @@ import ./judges {
 }
 import ./marks { Chart }
 import ./panel { Register, show_readings }
-import ./racer { Fix }
+import ./program { Program }
 import ./rows { Lane, for_each_lane, is_among, lanes, lanes_where, only }
 import ./shadows { Shade }
 import ./standings { Outcome }
-import ./tracks { has_earned, is_whole }
+import ./tracks { Fix, has_earned, is_whole }
 import ./umpire { Penalty, penalty_for }
 import ./voyage { Voyage, a_move_extends_a_track }
 import ./wind { Weather }

@@ -3,8 +3,8 @@
 // A value is live if it can affect the rudder, the winch or a jump. An instruction that only makes
 // a value that isn't live still takes its cycle, but nothing else about it can be seen in a race.
 
-import ./controller { Instruction, Program }
 import ./panel { Register }
+import ./program { Instruction, Program }
 
 // The values that are live at some point in a program.
 pub type Live { pub readonly accumulator: Bool = false, cells: [u64; 4] = [0; 4] }

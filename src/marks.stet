@@ -10,9 +10,9 @@ import cpu/simd512
 import ./course { Course }
 import ./geometry { Point, Vector }
 import ./hulls { Hulls }
-import ./racer { Fix }
 import ./rounding { crossings, left_of }
 import ./rows { Lane, Lanes, Millimeters, are_first, for_each_lane, is_among, lanes_where }
+import ./tracks { Fix }
 import ./voyage { Voyage }
 
 // The line of a gate or of the finish.

@@ -1,6 +1,6 @@
 // The controller's arithmetic and conditions, in forms that suit vector code.
 
-import ./controller { Operation }
+import ./program { Operation }
 
 // Returns the accumulator after an arithmetic operation or a load.
 pub inline fn calculate(operation: Operation, a: u8, value: u8) -> u8 {

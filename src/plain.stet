@@ -2,16 +2,17 @@
 // but the briefest races in rows, and the tests check that it gets exactly these results. Its
 // tracks are always whole, since a tolerance is applied afterward.
 
-import ./controller { Controller, Program }
+import ./controller { Controller }
 import ./course { Course }
 import ./geometry { Point, Vector, unit }
-import ./racer { Fix, Racer }
+import ./program { Program }
+import ./racer { Racer }
 import ./report { Report }
 import ./settings { Settings }
 import ./standings { Outcome, finishing_order }
 import ./start_line { CrowdedStart, check_room, is_crowded }
 import ./tack { lean_in }
-import ./tracks { has_earned, is_whole }
+import ./tracks { Fix, has_earned, is_whole }
 import ./umpire { Umpire }
 import ./voyage { a_move_extends_a_track, tick_length }
 import ./wind { Weather, Wind, shadow_reach, shelter }
@@ -114,7 +115,7 @@ fn blow(wind: Wind, edit racers: List<Racer>, edit sails: List<Sail>) {
     before = (old racers)[at]
     racer.boat.position == before.boat.position
       and racer.track == before.track
-      and racer.log == before.log
+      and racer.runs == before.runs
       and identical(racer.voyage, before.voyage)
   }
 

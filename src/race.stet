@@ -1,10 +1,11 @@
 // Runs a fleet around a course, with boats, wind and umpire advancing together.
 
-import ./controller { Controller, Program }
+import ./controller { Controller }
 import ./course { Course }
 import ./crew { Crew }
 import ./fleet { Fleet }
 import ./plain
+import ./program { Program }
 import ./report { Report }
 import ./rows { lanes }
 import ./settings { Settings }

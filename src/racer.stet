@@ -1,21 +1,15 @@
 // One entry in one race: its boat, its controller and its way around the course.
 
-import ./account { Log }
-import ./boat { Boat, Helm, is_air }
-import ./controller { Controller, Program }
+import ./boat { Boat, is_air }
+import ./controller { Controller }
 import ./course { Course }
-import ./geometry { Angle, Point, Vector }
+import ./geometry { Point, Vector }
 import ./panel { read_order, show_readings }
+import ./program { Program }
 import ./tack { Tack, lean_in }
+import ./tracks { Fix }
 import ./umpire { Sighting }
 import ./voyage { Voyage }
-
-// A boat at the end of a tick. Tick 0 is the start.
-pub data Fix { tick: Int, position: Point, heading: Angle, vane: i16, helm: Helm }
-
-internal inline fn Fix.of(boat: Boat, tick: Int) -> Fix {
-  Fix { tick, position: boat.position, heading: boat.heading, vane: boat.vane, helm: boat.helm }
-}
 
 pub type Racer {
   pub boat: Boat,
@@ -23,13 +17,13 @@ pub type Racer {
   pub track: List<Fix> = [],
   pub readonly voyage: Voyage,
   controller: Controller = Controller(),
-  pub readonly log: ProofOnly<Log> = proof_only(Log {}),  // Only its runs are counted.
+  pub readonly runs: ProofOnly<Int> = proof_only(0),  // how many its controller has had
 }
 
 pub fn Racer.new(course: Course, berth: Point, wind: Vector) -> Racer {
   proved require is_air(wind.x, wind.y)
   claim result.boat.is_ready_to_sail() and result.tack.lean == lean_in(wind, result.boat.heading)
-  claim result.is_racing() and result.track.is_empty() and result.log.runs == 0
+  claim result.is_racing() and result.track.is_empty() and result.runs == 0
   claim every start: Fix {
     if start.tick == 0 { result.voyage.has_followed(course, [start]) }
   }
@@ -43,7 +37,7 @@ pub fn Racer.new(course: Course, berth: Point, wind: Vector) -> Racer {
 // controller has had one run for each move.
 pub spec fn Racer.is_at(self, course: Course, tick: Int) -> Bool {
   @voyage.has_followed(course, @track)
-    and @log.runs == @track.size - 1
+    and @runs == @track.size - 1
     and @track.last()?.position == @boat.position
     and if @is_racing() { @track.size == tick + 1 } else { @track.size <= tick + 1 }
 }
@@ -64,13 +58,13 @@ pub fn Racer.sail(
   proved require @voyage.is_on(course) and 1 <= tick < 1 << 47
   claim @boat.is_seaworthy()
   claim never panics
-  claim Controller.run.calls.size == 1 and @log.runs == old @log.runs + 1
+  claim Controller.run.calls.size == 1 and @runs == old @runs + 1
   claim before Controller.run(_, _, given) { given == cycles }
   claim @voyage.is_after(old @voyage, course, old @boat.position, @boat.position, tick)
 
   show_readings(edit @controller.memory, @boat, @voyage.target(course), hail, tick)
   @controller.run(program, cycles)
-  @log = proof_only(Log { runs: @log.runs + 1 })
+  @runs = proof_only(@runs + 1)
 
   from = @boat.position
   @boat.sail(read_order(@controller.memory), course.far_corner)

@@ -7,9 +7,9 @@
 
 import ./course { Course }
 import ./geometry { Point, direction, half_turn }
-import ./racer { Fix }
 import ./report { Report }
 import ./rules { Rule }
+import ./tracks { Fix }
 import ./voyage { Voyage }
 import ./wind { Weather, Wind }
 

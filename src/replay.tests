@@ -1,8 +1,8 @@
 // Checks shortened tracks by replaying them. It shares no code with what shortens them.
 
 import ./course { Course }
-import ./racer { Fix }
 import ./report { Report }
+import ./tracks { Fix }
 import ./voyage { Voyage }
 
 // The farthest that a replay of a track ever is from the whole one, in millimeters.

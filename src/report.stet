@@ -1,10 +1,9 @@
 // What a race returns, and the terms in which that's claimed to be right.
 
 import ./course { Course }
-import ./racer { Fix }
 import ./shortening { is_shortening_of, keeps_its_fouls }
 import ./standings { Standing, is_ranked, lists_each_once }
-import ./tracks { has_earned, is_whole }
+import ./tracks { Fix, has_earned, is_whole }
 import ./umpire { Penalty }
 import ./voyage { tick_length }
 

@@ -10,10 +10,10 @@
 
 part proofs/routine
 
-import ./controller { Instruction, Operation, Program }
 import ./liveness { Liveness }
 import ./operations { Condition, calculate_row, condition_of, is_jump }
 import ./panel { Register, is_instrument, is_order }
+import ./program { Instruction, Operation, Program }
 
 pub type Table = [u8; 256]
 

@@ -3,9 +3,9 @@
 import random
 import ./assembler { assemble }
 import ./boat { Side }
-import ./controller { Program }
 import ./course { Buoy, Course, Line }
 import ./geometry { Point, rounded }
+import ./program { Program }
 import ./settings { Settings }
 import ./wind { Weather }
 

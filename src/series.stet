@@ -1,11 +1,11 @@
 // Many races between the same programs, scored by low points.
 
 import parallel
-import ./controller { Program }
 import ./course { Course, largest_fleet }
 import ./draw { lineup }
 import ./heat { Heat, add_to_count }
 import ./marks { Chart }
+import ./program { Program }
 import ./race { whole_race }
 import ./routine { Routine }
 import ./rows { Lane, heat_size, is_among, lanes }

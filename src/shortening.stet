@@ -8,9 +8,8 @@ part proofs/shortening
 
 import ./course { Course }
 import ./geometry { Point }
-import ./racer { Fix }
 import ./rounding { crossings, gates_met }
-import ./tracks { crossings_along, finish_of, goes_on_after_finishing, is_whole }
+import ./tracks { Fix, crossings_along, finish_of, goes_on_after_finishing, is_whole }
 import ./umpire { Penalty }
 
 // Millimeters that a replay may be from where its boat really was.

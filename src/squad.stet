@@ -9,8 +9,8 @@ part proofs/squad
 import masks
 import cpu/simd512
 import ./account { Account, Log }
-import ./controller { Instruction }
 import ./operations { calculate_row, condition_of }
+import ./program { Instruction }
 import ./routine { Routine, Table, longest_step }
 import ./rows { heat_size }
 

@@ -1,12 +1,18 @@
-// What a track has achieved by the club's rules, as straight moves between its fixes. Only claims
-// use these.
+// A track's fixes, and what it has achieved by the club's rules, as straight moves between them.
 
+import ./boat { Boat, Helm }
 import ./course { Course, Crossing }
-import ./geometry { Point }
-import ./racer { Fix }
+import ./geometry { Angle, Point }
 import ./rounding { crossings, crossings_to_finish, matched, pulled_tight }
 import ./standings { Outcome, Progress }
 import ./voyage { finishing_time }
+
+// A boat at the end of a tick. Tick 0 is the start.
+pub data Fix { tick: Int, position: Point, heading: Angle, vane: i16, helm: Helm }
+
+internal inline fn Fix.of(boat: Boat, tick: Int) -> Fix {
+  Fix { tick, position: boat.position, heading: boat.heading, vane: boat.vane, helm: boat.helm }
+}
 
 // It has a fix for each tick from 0.
 pub spec fn is_whole(track: [Fix]) -> Bool {

@@ -3,13 +3,12 @@
 import ./course { Course }
 import ./geometry { Point }
 import ./panel { Target }
-import ./racer { Fix }
 import ./rounding {
   Roundings, count_before_finish, crossings, crossings_to_finish, gates_met, matched, pulled_tight,
 }
 import ./standings { Finish, Outcome, Progress }
 import ./tracks {
-  crossings_along, finish_of, goes_on_after_finishing, has_earned, is_measured_from, is_whole,
+  Fix, crossings_along, finish_of, goes_on_after_finishing, has_earned, is_measured_from, is_whole,
 }
 import ./wind { ticks_per_second }
 
