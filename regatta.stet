@@ -17,6 +17,7 @@ import ./src/race as racing
 import ./src/ranking
 import ./src/report
 import ./src/rules
+import ./src/score
 import ./src/series as scoring
 import ./src/settings as options
 import ./src/shortening
@@ -53,7 +54,7 @@ pub type Penalty = umpire.Penalty
 pub type Rule = rules.Rule
 pub type Fix = tracks.Fix
 pub type Helm = boat.Helm
-pub type Score = scoring.Score
+pub type Score = score.Score
 pub type Row = ranking.Row
 pub type RaceResult = ranking.RaceResult
 

@@ -14,6 +14,7 @@ import ./marks { Chart }
 import ./panel { Register }
 import ./routine { Routine }
 import ./rows { Lane, Lanes, for_each_lane, heat_size, is_among, lanes_where }
+import ./score { add_to_count }
 import ./shadows { Shade }
 import ./squad { Half, Squad }
 import ./standings { Outcome }
@@ -233,9 +234,6 @@ inline fn count_fouls(
     add_to_count(edit fouls[offender][lane], 1)
   })
 }
-
-// A count of fouls or points. Only a series that ran for centuries could make one overflow.
-pub fn add_to_count(edit count: Int, more: Int) { count += more }
 
 pub fn Heat.penalties(self, race: Lane, entry: Size) -> Int { @fouls[entry][race] }
 

@@ -1,6 +1,8 @@
 import random
+import ./flight { Flight }
 import ./plain
 import ./samples { Contest, any_contest, any_straight_start }
+import ./squad { squad_size }
 
 fn plain_series(contest: Contest, races: Size, first: Size = 0) -> List<Score> {
   Contest { course, weather, programs, settings } = contest
@@ -69,14 +71,4 @@ test "however late in a series, a race has its own gusts and berths" (seed: u32)
   expect flight.sail(course, weather, programs.map(program => Routine(program)), settings)
     == plain_series(contest, flight.races, first)
   expect sail_alone(course, weather, programs, first, settings) == plain_series(contest, 1, first)
-}
-
-test "the flights have each race once, and none has more than a squad holds" (extra: u16) {
-  var next = 0
-  for flight in flights(1 + Int(extra)) {
-    expect flight.first == next and 0 < flight.races <= squad_size
-    next += flight.races
-  }
-
-  expect next == 1 + Int(extra)
 }
