@@ -7,16 +7,19 @@
 pub module
 
 import ./src/assembler
-import ./src/boat
 import ./src/contest as contests
 import ./src/course as courses
 import ./src/draw
 import ./src/geometry
+import ./src/plain/boat
+import ./src/plain/rules
+import ./src/plain/umpire
+import ./src/plain/voyage
+import ./src/plain/wind
 import ./src/program
 import ./src/race as racing
 import ./src/ranking
 import ./src/report
-import ./src/rules
 import ./src/score
 import ./src/series as scoring
 import ./src/settings as options
@@ -25,9 +28,6 @@ import ./src/stages as staging
 import ./src/standings
 import ./src/start_line
 import ./src/tracks
-import ./src/umpire
-import ./src/voyage
-import ./src/wind
 
 // What goes into a race.
 pub type Program = program.Program

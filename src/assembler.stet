@@ -8,7 +8,7 @@
 //     wait
 //     jump again
 
-import ./panel { Register }
+import ./plain/panel { Register }
 import ./program { Operation, max_instructions, memory_flag }
 
 pub data BadSource { line: Int, problem: SourceProblem }

@@ -1,6 +1,7 @@
 // Sails every race of a contest in its groups, and scores them.
 
 import parallel
+import ./plain/wind { Weather }
 import ./program { Program }
 import ./race { race, whole_race }
 import ./ranking { RaceResult, Row, has_a_row_for_each, is_in_rank_order, rank_entries }
@@ -8,7 +9,6 @@ import ./report { Report }
 import ./settings { Settings }
 import ./stages { BadContest, Stage, are_even, check_limits, is_in_stage, race_count, stage_of }
 import ./start_line { is_crowded }
-import ./wind { Weather }
 
 pub spec fn is_refused(stages: [Stage], discards: Int) -> Bool {
   stages.any(stage => stage.limit == 0) or (discards > 0 and discards >= race_count(stages))

@@ -1,7 +1,7 @@
 import random
 import ./course { Course, Line }
 import ./geometry { Point }
-import ./plain
+import ./plain/race as plain
 import ./samples { any_contest, at, triangle }
 import ./settings { Settings }
 import ./stages { groups }

@@ -5,8 +5,8 @@
 
 part proofs/course
 
-import ./boat { Side }
 import ./geometry { Angle, Point, Vector, direction, max_coordinate, quarter_turn, turn_between }
+import ./plain/boat { Side }
 
 pub data Line { from: Point, to: Point }
 

@@ -1,19 +1,19 @@
 // Runs a fleet around a course, with boats, wind and umpire advancing together.
 
-import ./controller { Controller }
 import ./course { Course }
-import ./crew { Crew }
-import ./fleet { Fleet }
-import ./plain
+import ./fast/crew { Crew }
+import ./fast/fleet { Fleet }
+import ./fast/rows { lanes }
+import ./plain/controller { Controller }
+import ./plain/race as plain
+import ./plain/voyage { tick_length }
+import ./plain/wind { Weather }
 import ./program { Program }
 import ./report { Report }
-import ./rows { lanes }
 import ./settings { Settings }
 import ./shortening { Tolerance, shorten_tracks }
 import ./standings { finishing_order }
 import ./start_line { CrowdedStart, check_room, is_crowded }
-import ./voyage { tick_length }
-import ./wind { Weather }
 
 // Sails one race, and only then shortens its tracks.
 pub fn race(

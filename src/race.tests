@@ -1,10 +1,10 @@
 import random
 import ./course { Buoy, Line }
+import ./plain/rules { Rule }
+import ./plain/voyage { Voyage }
 import ./referee { Call, calls_from_tracks }
 import ./replay { expect_shorter_report }
-import ./rules { Rule }
 import ./samples { Contest, any_contest, any_straight_start, at, helmsman, two_laps }
-import ./voyage { Voyage }
 
 fn expect_plain_race(contest: Contest) {
   Contest { course, weather, programs, settings } = contest

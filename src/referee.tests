@@ -7,11 +7,11 @@
 
 import ./course { Course }
 import ./geometry { Point, direction, half_turn }
+import ./plain/rules { Rule }
+import ./plain/voyage { Voyage }
+import ./plain/wind { Weather, Wind }
 import ./report { Report }
-import ./rules { Rule }
 import ./tracks { Fix }
-import ./voyage { Voyage }
-import ./wind { Weather, Wind }
 
 pub data Call { tick: Int, rule: Rule, offender: Int, priority: Int }
 

@@ -1,9 +1,9 @@
 // Checks shortened tracks by replaying them. It shares no code with what shortens them.
 
 import ./course { Course }
+import ./plain/voyage { Voyage }
 import ./report { Report }
 import ./tracks { Fix }
-import ./voyage { Voyage }
 
 // The farthest that a replay of a track ever is from the whole one, in millimeters.
 pub fn worst_miss(track: [Fix], whole: [Fix]) -> F64 {

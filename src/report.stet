@@ -1,11 +1,11 @@
 // What a race returns, and the terms in which that's claimed to be right.
 
 import ./course { Course }
+import ./plain/umpire { Penalty }
+import ./plain/voyage { tick_length }
 import ./shortening { is_shortening_of, keeps_its_fouls }
 import ./standings { Standing, is_ranked, lists_each_once }
 import ./tracks { Fix, has_earned, is_whole }
-import ./umpire { Penalty }
-import ./voyage { tick_length }
 
 // Boats are numbered by their places in the list of programs.
 pub data Report {

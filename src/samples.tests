@@ -2,12 +2,12 @@
 
 import random
 import ./assembler { assemble }
-import ./boat { Side }
 import ./course { Buoy, Course, Line }
 import ./geometry { Point, rounded }
+import ./plain/boat { Side }
+import ./plain/wind { Weather }
 import ./program { Program }
 import ./settings { Settings }
-import ./wind { Weather }
 
 pub fn at(x: Int, y: Int) -> Point { Point { x: x * 1000, y: y * 1000 } }
 

@@ -3,15 +3,15 @@
 import parallel
 import ./course { Course }
 import ./draw { lineup }
-import ./flight { flights }
+import ./fast/flight { flights }
+import ./fast/routine { Routine }
+import ./fast/rows { heat_size, lanes }
+import ./plain/wind { Weather }
 import ./program { Program }
 import ./race { whole_race }
-import ./routine { Routine }
-import ./rows { heat_size, lanes }
 import ./score { Score }
 import ./settings { Settings }
 import ./start_line { CrowdedStart, check_room, is_crowded }
-import ./wind { Weather }
 
 // Race n uses the weather's seed plus n, and the berths that `lineup` names for it.
 // Returns a score for each program, in the order that they were given.

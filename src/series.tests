@@ -1,8 +1,8 @@
 import random
-import ./flight { Flight }
-import ./plain
+import ./fast/flight { Flight }
+import ./fast/squad { squad_size }
+import ./plain/race as plain
 import ./samples { Contest, any_contest, any_straight_start }
-import ./squad { squad_size }
 
 fn plain_series(contest: Contest, races: Size, first: Size = 0) -> List<Score> {
   Contest { course, weather, programs, settings } = contest

@@ -8,9 +8,9 @@ part proofs/shortening
 
 import ./course { Course }
 import ./geometry { Point }
-import ./rounding { crossings, gates_met }
+import ./plain/rounding { crossings, gates_met }
+import ./plain/umpire { Penalty }
 import ./tracks { Fix, crossings_along, finish_of, goes_on_after_finishing, is_whole }
-import ./umpire { Penalty }
 
 // Millimeters that a replay may be from where its boat really was.
 pub type Tolerance = Int where 0 <= it <= 10_000

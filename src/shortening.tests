@@ -1,12 +1,12 @@
 import random
-import ./boat { Helm, Side }
 import ./course { Buoy, Course, Line }
 import ./geometry { Point, max_coordinate }
+import ./plain/boat { Helm, Side }
+import ./plain/rules { Ruling }
+import ./plain/umpire { penalty_for }
+import ./plain/voyage { Voyage }
 import ./replay { expect_shorter_track }
-import ./rules { Ruling }
 import ./samples { at, buoy }
-import ./umpire { penalty_for }
-import ./voyage { Voyage }
 
 fn track_through(points: [(Int, Int)]) -> List<Fix> {
   List.filled_by(points.size, tick => {

@@ -2,9 +2,9 @@
 
 import ./course { Course }
 import ./draw { has_each_entry_once, lineup }
+import ./plain/wind { Weather }
 import ./settings { Settings }
 import ./start_line { is_crowded, room_on_line }
-import ./wind { Weather }
 
 pub data Stage {
   course: Course,

@@ -1,7 +1,7 @@
 // How many boats the start line has room for.
 
 import ./course { Course, largest_fleet }
-import ./umpire { clear_distance }
+import ./plain/umpire { clear_distance }
 
 pub data CrowdedStart { boats: Size, room_for: Int }
 

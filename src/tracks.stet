@@ -1,11 +1,11 @@
 // A track's fixes, and what it has achieved by the club's rules, as straight moves between them.
 
-import ./boat { Boat, Helm }
 import ./course { Course, Crossing }
 import ./geometry { Angle, Point }
-import ./rounding { crossings, crossings_to_finish, matched, pulled_tight }
+import ./plain/boat { Boat, Helm }
+import ./plain/rounding { crossings, crossings_to_finish, matched, pulled_tight }
+import ./plain/voyage { finishing_time }
 import ./standings { Outcome, Progress }
-import ./voyage { finishing_time }
 
 // A boat at the end of a tick. Tick 0 is the start.
 pub data Fix { tick: Int, position: Point, heading: Angle, vane: i16, helm: Helm }

@@ -3,7 +3,7 @@
 
 import regatta { Course, Line, Point, Settings, Weather }
 import ../bench/entries
-import ../src/plain
+import ../src/plain/race as plain
 
 const races = 70
 

@@ -2,7 +2,7 @@
 
 import regatta { Course, Fix, Line, Outcome, Point, Program, Settings, Weather }
 import ../demo/club
-import ../src/voyage { Voyage }
+import ../src/plain/voyage { Voyage }
 
 fn check(name: Str, course: Course, weather: Weather, fleet: [Program], time_limit: Duration) {
   whole = regatta.race(course, weather, fleet, Settings { time_limit })
