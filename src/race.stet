@@ -1,19 +1,18 @@
-// Runs a fleet around a course, with boats, wind and umpire advancing together.
+// One race, by the plain code or the fast, with its tracks shortened afterward.
 
 import ./course { Course }
 import ./fast/crew { Crew }
 import ./fast/fleet { Fleet }
+import ./fast/race as fast
 import ./fast/rows { lanes }
 import ./plain/controller { Controller }
 import ./plain/race as plain
-import ./plain/voyage { tick_length }
 import ./plain/wind { Weather }
 import ./program { Program }
 import ./report { Report }
 import ./settings { Settings }
 import ./shortening { Tolerance, shorten_tracks }
-import ./standings { finishing_order }
-import ./start_line { CrowdedStart, check_room, is_crowded }
+import ./start_line { CrowdedStart, is_crowded }
 
 // Sails one race, and only then shortens its tracks.
 pub fn race(
@@ -86,40 +85,6 @@ pub fn whole_race(
   if settings.time_limit < 5s and programs.size <= lanes {
     plain.race(course, weather, programs, settings)
   } else {
-    race_in_rows(course, weather, programs, settings)
-  }
-}
-
-fn race_in_rows(course: Course, weather: Weather, programs: [Program], settings: Settings) -> Report
-    fails CrowdedStart {
-  claim never panics
-  claim terminates
-  claim fails == is_crowded(course, programs.size)
-  claim if succeeds { result.is_scored_fairly(programs.size, settings.penalty) }
-  claim if succeeds { result.is_true_to_its_tracks(course, settings.time_limit) }
-  claim if succeeds { result.has_whole_tracks() }
-
-  check_room(course, programs.size)
-  var fleet = Fleet(course, weather, programs)
-  fleet.sail(course, settings.cycles_per_tick, settings.time_limit / tick_length)
-
-  var fouls = List.filled(programs.size, 0)
-  for at, penalty in fleet.penalties {
-    invariant every boat, count in fouls {
-      count == fleet.penalties[..at].count(foul => foul.offender == boat)
-    }
-
-    fouls[penalty.offender] += 1
-  }
-
-  outcomes = List.filled_by(
-    programs.size,
-    boat => fleet.outcome(boat, course, settings.penalty * fouls[boat]),
-  )
-
-  Report {
-    order: finishing_order(outcomes),
-    penalties: take fleet.penalties,
-    tracks: take fleet.tracks,
+    fast.race(course, weather, programs, settings)
   }
 }

@@ -8,7 +8,7 @@ import ./samples { Contest, any_contest, any_straight_start, at, helmsman, two_l
 
 fn expect_plain_race(contest: Contest) {
   Contest { course, weather, programs, settings } = contest
-  expect race_in_rows(course, weather, programs, settings)
+  expect fast.race(course, weather, programs, settings)
     == plain.race(course, weather, programs, settings)
 }
 

@@ -1,5 +1,6 @@
-// A row of boats with all that a race keeps for each, apart from its controller. In one race
-// they're 16 of the fleet, and in a series they're the same entry in each of a heat's races.
+// The fast twin of plain/racer.stet and plain/panel.stet: a row of boats with all that a race keeps
+// for each, apart from its controller. In one race they're 16 of the fleet, and in a series they're
+// the same entry in each of a heat's races.
 
 import ../course { Course }
 import ../geometry { Point }

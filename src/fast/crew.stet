@@ -1,4 +1,5 @@
-// Runs the controllers of up to 16 boats in one race, each with a program of its own.
+// The fast twin of plain/controller.stet for one race. It runs the controllers of up to 16 boats,
+// each with a program of its own.
 //
 // Most of a race's time is spent in this loop. So each common kind of step has code of its own, and
 // steps that follow each other need no count of cycles.

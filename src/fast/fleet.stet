@@ -1,4 +1,4 @@
-// Sails one race, with 16 of its boats in each row.
+// The fast twin of the ticks in plain/race.stet for one race, with 16 of its boats in each row.
 
 part proofs/fleet
 

@@ -1,4 +1,5 @@
-// Gusts in rows, which give a row of boats exactly the winds that `Wind.at` would.
+// The fast twin of the gusts in plain/wind.stet. It gives a row of boats exactly the winds that
+// `Wind.at` would.
 
 part proofs/gusts
 

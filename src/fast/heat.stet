@@ -1,4 +1,5 @@
-// Up to 32 races of a series, sailed together. Each race is a lane, and each entry has a row.
+// The fast twin of the ticks in plain/race.stet for up to 32 races of a series, which are sailed
+// together. Each race is a lane, and each entry has a row.
 
 part proofs/heat
 

@@ -1,4 +1,4 @@
-// A row of boats, which sail exactly as a Boat does.
+// The fast twin of plain/boat.stet: a row of boats, which sail exactly as a Boat does.
 //
 // Everything is kept in 32 bits. Where a Boat's product needs more, one factor is split in two.
 

@@ -1,5 +1,6 @@
-// The umpire's work for a row of pairs of boats at once. Each pair is judged from one boat's side,
-// which is called its own, and gets exactly the rulings that an Umpire would give.
+// The fast twin of plain/umpire.stet, plain/rules.stet and plain/tack.stet, for a row of pairs of
+// boats at once. Each pair is judged from one boat's side, which is called its own, and gets
+// exactly the rulings that an Umpire would give.
 
 part proofs/judges
 

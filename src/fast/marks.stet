@@ -1,4 +1,4 @@
-// Follows a row of boats around the course.
+// The fast way to use plain/voyage.stet, which follows a row of boats around the course.
 //
 // Nothing can happen to a boat's roundings unless it crosses the line of a gate or of the finish.
 // So the rows only watch which side of each line their boats are on, and leave the rest to a

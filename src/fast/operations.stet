@@ -1,4 +1,5 @@
-// The controller's arithmetic and conditions, in forms that suit vector code.
+// The fast twin of the arithmetic and the conditions in plain/controller.stet, in forms that suit
+// vector code.
 
 import ../program { Operation }
 

@@ -1,5 +1,5 @@
-// Geometry for many boats at once. A row is an array that's kept in vector registers, and has a
-// number in each lane.
+// The fast twin of geometry.stet, for many boats at once. A row is an array that's kept in vector
+// registers, and has a number in each lane.
 //
 // Most functions here are for one lane, and have no branches or loads that would keep a loop over a
 // row from being vectorized. They give exactly the answers that geometry.stet does.

@@ -1,4 +1,4 @@
-// The shadows of a row of sails, which take exactly what `shelter` says.
+// The fast twin of the shadows in plain/wind.stet. A row of sails takes just what `shelter` says.
 
 import cpu/simd512
 import ../geometry { half_turn, unit }

@@ -1,5 +1,5 @@
-// Runs one program's controllers in up to 64 races at once, with a race in each lane of a row of
-// bytes.
+// The fast twin of plain/controller.stet for a series. It runs one program's controllers in up to
+// 64 races at once, with a race in each lane of a row of bytes.
 //
 // The controllers may be at different steps. The squad sweeps down the program, and does each step
 // for those that are there, so the ones that took different branches soon come together again.

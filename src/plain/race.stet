@@ -1,6 +1,7 @@
-// A race in its plainest form, one boat at a time. This says what a race is. The package sails all
-// but the briefest races in rows, and the tests check that it gets exactly these results. Its
-// tracks are always whole, since a tolerance is applied afterward.
+// A race in its plainest form, one boat at a time. This folder says what a race is, and uses
+// nothing from src/fast. The package sails all but the briefest races there, and the tests check
+// that it gets exactly these results. Tracks are always whole, since a tolerance is applied
+// afterward.
 
 import ../course { Course }
 import ../geometry { Point, Vector, unit }
