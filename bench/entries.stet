@@ -1,4 +1,4 @@
-// Twelve entries for a winter contest, and three courses to sail them on.
+// Twelve entries for the benchmarks, and three courses to sail them on.
 
 import regatta { Buoy, Course, Line, Point, Program }
 

@@ -1,4 +1,4 @@
-// Loads that are unlike the contest, to see that tuning for it hasn't slowed them. The answers go
+// Loads that are unlike usual.stet's, to see that tuning for it hasn't slowed them. The answers go
 // to standard output, and the times go to the log.
 
 import random

@@ -28,7 +28,7 @@ pub spec fn is_true_to_its_group(
   entries = groups.get(one.group) else return false
   entries.get(one.berth) == entry
     and entries.all(other => other < programs.size)
-    and sail_alone(programs, stage, number, entries) is some(report)
+    and group_report(programs, stage, number, entries) is some(report)
     and is_reported(one, report)
     and has_its_points(one, groups)
 }
@@ -171,7 +171,7 @@ fn sail_group(
   claim never panics
   claim terminates
 
-  report = sail_alone(programs, stage, number, groups[group]) else panic("each group fits")
+  report = group_report(programs, stage, number, groups[group]) else panic("each group fits")
   proof pigeonhole_in_range(report.order, standing => standing.boat, 0, groups[group].size)
 
   largest = groups[0].size
@@ -186,7 +186,7 @@ fn sail_group(
 }
 
 // Sails some entries as a race by themselves. Returns none if they don't fit on the line.
-fn sail_alone(programs: [Program], stage: Stage, number: Size, entries: [Size]) -> Report? {
+fn group_report(programs: [Program], stage: Stage, number: Size, entries: [Size]) -> Report? {
   require every entry in entries { entry < programs.size }
   claim (result is none) == is_crowded(stage.course, entries.size)
   claim if result is some(report) {

@@ -2,7 +2,7 @@ import random
 import ./course { Course, Line }
 import ./geometry { Point }
 import ./plain/race as plain
-import ./samples { any_contest, at, triangle }
+import ./samples { any_race, at, triangle }
 import ./settings { Settings }
 import ./stages { groups }
 
@@ -46,10 +46,10 @@ test "a start line that's too short for two has each entry in a group of its own
 
 test "each result is what its group gives in a plain race" (seed: u32) {
   var rng = random.new(seed), stages = List<Stage>()
-  programs = any_contest(edit rng, rng.between(1, 12), 0).programs
+  programs = any_race(edit rng, rng.between(1, 12), 0).programs
   for _ in 0..rng.between(1, 3) {
     ticks = rng.below(120)
-    sample = any_contest(edit rng, rng.below(8), ticks)
+    sample = any_race(edit rng, rng.below(8), ticks)
     stages.push(Stage {
       course: sample.course,
       weather: sample.weather,

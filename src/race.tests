@@ -4,10 +4,10 @@ import ./plain/rules { Rule }
 import ./plain/voyage { Voyage }
 import ./referee { Call, calls_from_tracks }
 import ./replay { expect_shorter_report }
-import ./samples { Contest, any_contest, any_straight_start, at, helmsman, two_laps }
+import ./samples { RaceInputs, any_race, any_straight_start, at, helmsman, two_laps }
 
-fn expect_plain_race(contest: Contest) {
-  Contest { course, weather, programs, settings } = contest
+fn expect_plain_race(inputs: RaceInputs) {
+  RaceInputs { course, weather, programs, settings } = inputs
   expect fast.race(course, weather, programs, settings)
     == plain.race(course, weather, programs, settings)
 }
@@ -15,20 +15,20 @@ fn expect_plain_race(contest: Contest) {
 test "a small fleet's race is the plain one" (seed: u32) {
   var rng = random.new(seed)
   (boats, ticks) = (rng.below(7), rng.below(300))
-  expect_plain_race(any_contest(edit rng, boats, ticks))
+  expect_plain_race(any_race(edit rng, boats, ticks))
 }
 
 test "a fleet of several rows has the plain race" (seed: u32) {
   var rng = random.new(seed)
   boats = rng.between(15, 35)
-  expect_plain_race(any_contest(edit rng, boats, 60))
+  expect_plain_race(any_race(edit rng, boats, 60))
 }
 
 test "a race with any tolerance is the plain one, with shorter tracks" (seed: u32) {
   var rng = random.new(seed)
   boats = [rng.below(7), rng.between(15, 20)][Int(rng.chance(0.2))]
   ticks = rng.below(if boats < 7 { 300 } else { 80 })
-  Contest { course, weather, programs, settings } = any_contest(edit rng, boats, ticks)
+  RaceInputs { course, weather, programs, settings } = any_race(edit rng, boats, ticks)
   tolerance = [1, 10_000, rng.between(1, 300), rng.between(1, 10_000)][rng.below(4)]
   report = race(course, weather, programs, Settings { ..settings, tolerance })
   whole = plain.race(course, weather, programs, settings)
@@ -36,8 +36,8 @@ test "a race with any tolerance is the plain one, with shorter tracks" (seed: u3
 }
 
 // Returns the race's penalties, once it has checked all that the tracks can show.
-fn expect_true_to_its_tracks(contest: Contest) -> List<Call> {
-  Contest { course, weather, programs, settings } = contest
+fn expect_true_to_its_tracks(inputs: RaceInputs) -> List<Call> {
+  RaceInputs { course, weather, programs, settings } = inputs
   report = race(course, weather, programs, settings)
   calls = report.penalties.map(foul => {
     Call { tick: foul.tick, rule: foul.rule, offender: foul.offender, priority: foul.priority }
@@ -70,39 +70,39 @@ test "a race's penalties and outcomes are those that its tracks call for" (seed:
   var rng = random.new(seed)
   boats = [rng.below(7), rng.between(15, 20)][Int(rng.chance(0.2))]
   ticks = rng.below(if boats < 7 { 300 } else { 80 })
-  _ = expect_true_to_its_tracks(any_contest(edit rng, boats, ticks))
+  _ = expect_true_to_its_tracks(any_race(edit rng, boats, ticks))
 }
 
 // The boats start head to wind or with it dead astern, and each steers hard from the first tick.
 test "at a crowded start, the penalties are those that the tracks call for" (seed: u32) {
   var rng = random.new(seed)
   (boats, ticks) = (rng.between(2, 20), rng.between(20, 70))
-  contest = any_contest(edit rng, boats, ticks)
+  inputs = any_race(edit rng, boats, ticks)
   programs = List.filled_by(boats, _ => helmsman(rng.between(-127, 127)))
-  weather = Weather { ..contest.weather, from: 0, speed: 10_000 }
-  _ = expect_true_to_its_tracks(Contest { ..contest, weather, programs })
+  weather = Weather { ..inputs.weather, from: 0, speed: 10_000 }
+  _ = expect_true_to_its_tracks(RaceInputs { ..inputs, weather, programs })
 }
 
 test "in a steady wind, a boat that never steers is never penalized for tacking" (seed: u32) {
   var rng = random.new(seed)
   boats = rng.between(2, 20)
-  contest = any_straight_start(edit rng, boats, 200)
-  report = race(contest.course, contest.weather, contest.programs, contest.settings)
+  inputs = any_straight_start(edit rng, boats, 200)
+  report = race(inputs.course, inputs.weather, inputs.programs, inputs.settings)
   for foul in report.penalties.filter(foul => foul.rule is :tacking) {
     track = report.tracks[foul.offender]
     expect track[..=foul.tick].any(fix => fix.heading != track[0].heading)
   }
 
-  _ = expect_true_to_its_tracks(contest)
-  expect_plain_race(contest)
+  _ = expect_true_to_its_tracks(inputs)
+  expect_plain_race(inputs)
 }
 
 test "each of the five rules is checked against some race's tracks" {
   var rng = random.new(1), calls = List<Call>()
   for _ in 0..24 {
     // Boats need a longer course to overtake each other.
-    contest = Contest { ..any_contest(edit rng, 15, 1200), course: two_laps() }
-    calls.append(expect_true_to_its_tracks(contest))
+    inputs = RaceInputs { ..any_race(edit rng, 15, 1200), course: two_laps() }
+    calls.append(expect_true_to_its_tracks(inputs))
   }
 
   for rule in Rule.all { expect calls.count(call => call.rule == rule) >= 5 }
@@ -123,15 +123,15 @@ fn any_cluster(edit rng: random.Rng) -> Course {
 
 test "among close buoys, the penalties are those that the tracks call for" (seed: u32) {
   var rng = random.new(seed)
-  contest = Contest { ..any_contest(edit rng, 6, 400), course: any_cluster(edit rng) }
-  _ = expect_true_to_its_tracks(contest)
-  expect_plain_race(contest)
+  inputs = RaceInputs { ..any_race(edit rng, 6, 400), course: any_cluster(edit rng) }
+  _ = expect_true_to_its_tracks(inputs)
+  expect_plain_race(inputs)
 }
 
 test "any fleet that's entered backward, from the line's other end, has the same race" (seed: u32) {
   var rng = random.new(seed)
   boats = rng.between(1, 20)
-  Contest { course, weather, programs, settings } = any_contest(edit rng, boats, rng.below(120))
+  RaceInputs { course, weather, programs, settings } = any_race(edit rng, boats, rng.below(120))
   start = Line { from: course.start.to, to: course.start.from }
   backward = Course(course.far_corner, start, course.buoys, course.finish)
   first = race(course, weather, programs, settings)

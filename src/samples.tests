@@ -1,4 +1,4 @@
-// Courses for the tests, laid out in meters, and programs.
+// Courses for the tests, laid out in meters, and programs, and the inputs of whole races.
 
 import random
 import ./assembler { assemble }
@@ -108,11 +108,16 @@ fn any_swerver(edit rng: random.Rng) -> Program {
   Program(assemble(source))
 }
 
-pub data Contest { course: Course, weather: Weather, programs: List<Program>, settings: Settings }
+pub data RaceInputs {
+  course: Course,
+  weather: Weather,
+  programs: List<Program>,
+  settings: Settings,
+}
 
 // A course so small that within seconds the boats are rounding, fouling, scraping and finishing. It
 // may be in the far corner of the largest pond.
-pub fn any_contest(edit rng: random.Rng, boats: Size, ticks: Int) -> Contest {
+pub fn any_race(edit rng: random.Rng, boats: Size, ticks: Int) -> RaceInputs {
   side = 2 * max(boats, 5)
   corner = [0, 10_000 - side][rng.below(2)]
   start = Line { from: at(corner, corner + 5), to: at(corner + side, corner + 5) }
@@ -138,12 +143,12 @@ pub fn any_contest(edit rng: random.Rng, boats: Size, ticks: Int) -> Contest {
   cycles_per_tick = if rng.chance(0.7) { 64 } else { any_cycles(edit rng) }
   penalty = [0s, 10s, 1ms * rng.below(1000), 1h][rng.below(4)]
   settings = Settings { cycles_per_tick, time_limit: 100ms * ticks, penalty }
-  Contest { course, weather, programs, settings }
+  RaceInputs { course, weather, programs, settings }
 }
 
 // A fleet that starts with the wind almost dead astern or dead ahead, in any strength but with no
 // gusts. The boats may be side by side, or in each other's shadows.
-pub fn any_straight_start(edit rng: random.Rng, boats: Size, ticks: Int) -> Contest {
+pub fn any_straight_start(edit rng: random.Rng, boats: Size, ticks: Int) -> RaceInputs {
   from = u16(rng.below(0x1_0000))
   upwind = F64(from) * 360.0 / 65_536.0
   bearing = upwind + [0.0, 180.0, 180.0][rng.below(3)] + (rng.float() - 0.5) * F64(rng.below(3))
@@ -151,5 +156,5 @@ pub fn any_straight_start(edit rng: random.Rng, boats: Size, ticks: Int) -> Cont
   speed = [rng.between(2, 300), rng.between(300, 10_000), 10_000][rng.below(3)]
   programs = List.filled_by(boats, _ => any_swerver(edit rng))
   settings = Settings { time_limit: 100ms * ticks }
-  Contest { course, weather: Weather { from, speed, gusts: 0 }, programs, settings }
+  RaceInputs { course, weather: Weather { from, speed, gusts: 0 }, programs, settings }
 }

@@ -30,7 +30,7 @@ pub fn series(
 
   // A single heat would leave all but one core idle, and a large fleet fills rows by itself.
   parts = if races <= heat_size or programs.size > 4 * lanes {
-    parallel.filled_by(races, number => sail_alone(course, weather, programs, number, settings))
+    parallel.filled_by(races, number => score_race(course, weather, programs, number, settings))
   } else {
     routines = programs.map(program => Routine(program))
     parallel.map(flights(races), flight => flight.sail(course, weather, routines, settings))
@@ -44,7 +44,8 @@ pub fn series(
   totals
 }
 
-fn sail_alone(
+// Sails one of the races by itself, and returns each entry's score in it.
+fn score_race(
   course: Course,
   weather: Weather,
   programs: [Program],

@@ -2,10 +2,10 @@ import random
 import ./fast/flight { Flight }
 import ./fast/squad { squad_size }
 import ./plain/race as plain
-import ./samples { Contest, any_contest, any_straight_start }
+import ./samples { RaceInputs, any_race, any_straight_start }
 
-fn plain_series(contest: Contest, races: Size, first: Size = 0) -> List<Score> {
-  Contest { course, weather, programs, settings } = contest
+fn plain_series(inputs: RaceInputs, races: Size, first: Size = 0) -> List<Score> {
+  RaceInputs { course, weather, programs, settings } = inputs
   var scores = List.filled(programs.size, Score {})
   for number in first..first + races {
     entries = lineup(weather.seed, programs.size, number)
@@ -28,47 +28,47 @@ fn plain_series(contest: Contest, races: Size, first: Size = 0) -> List<Score> {
 test "a series adds up the plain races" (seed: u32) {
   var rng = random.new(seed)
   (boats, ticks, races) = (rng.below(6), rng.below(120), rng.below(70))
-  contest = any_contest(edit rng, boats, ticks)
-  Contest { course, weather, programs, settings } = contest
+  inputs = any_race(edit rng, boats, ticks)
+  RaceInputs { course, weather, programs, settings } = inputs
   tolerant = Settings { ..settings, tolerance: [0, rng.between(1, 10_000)][rng.below(2)] }
-  expect series(course, weather, programs, races, tolerant) == plain_series(contest, races)
+  expect series(course, weather, programs, races, tolerant) == plain_series(inputs, races)
 }
 
 test "a series that starts along the wind adds up the plain races" (seed: u32) {
   var rng = random.new(seed)
-  contest = any_straight_start(edit rng, 6, 120)
-  Contest { course, weather, programs, settings } = contest
-  expect series(course, weather, programs, 33, settings) == plain_series(contest, 33)
+  inputs = any_straight_start(edit rng, 6, 120)
+  RaceInputs { course, weather, programs, settings } = inputs
+  expect series(course, weather, programs, 33, settings) == plain_series(inputs, 33)
 }
 
 test "a flight of several heats adds up the plain races" (seed: u32) {
   var rng = random.new(seed)
-  contest = any_contest(edit rng, 3, 60)
-  Contest { course, weather, programs, settings } = contest
+  inputs = any_race(edit rng, 3, 60)
+  RaceInputs { course, weather, programs, settings } = inputs
   flight = Flight { first: 0, races: rng.between(40, squad_size) }
   expect flight.sail(course, weather, programs.map(program => Routine(program)), settings)
-    == plain_series(contest, flight.races)
+    == plain_series(inputs, flight.races)
 }
 
 test "a flight of a large fleet adds up the plain races" (seed: u32) {
   var rng = random.new(seed)
   boats = rng.between(13, 20)
-  contest = any_contest(edit rng, boats, 40)
-  Contest { course, weather, programs, settings } = contest
+  inputs = any_race(edit rng, boats, 40)
+  RaceInputs { course, weather, programs, settings } = inputs
   flight = Flight { first: 0, races: 2 }
   expect flight.sail(course, weather, programs.map(program => Routine(program)), settings)
-    == plain_series(contest, flight.races)
+    == plain_series(inputs, flight.races)
 }
 
 test "however late in a series, a race has its own gusts and berths" (seed: u32) {
   var rng = random.new(seed)
   first = rng.below(1 << rng.between(1, 55))
-  Contest { course, programs, .. } = any_contest(edit rng, 5, 0)
+  RaceInputs { course, programs, .. } = any_race(edit rng, 5, 0)
   (weather, settings) = (Weather { seed: rng.next() }, Settings { time_limit: 5s })
-  contest = Contest { course, weather, programs, settings }
+  inputs = RaceInputs { course, weather, programs, settings }
 
   flight = Flight { first, races: 4 }
   expect flight.sail(course, weather, programs.map(program => Routine(program)), settings)
-    == plain_series(contest, flight.races, first)
-  expect sail_alone(course, weather, programs, first, settings) == plain_series(contest, 1, first)
+    == plain_series(inputs, flight.races, first)
+  expect score_race(course, weather, programs, first, settings) == plain_series(inputs, 1, first)
 }

@@ -109,7 +109,7 @@ pub simd fn Fleet.sail(edit self, course: Course, cycles: u16, last_tick: Int) {
     if @rows.sum(boats => boats.marks.racing.count_ones()) <= 1 {
       if @rows.find_where(boats => boats.marks.racing != 0) is some(row) {
         proof only_one_is_racing(@rows, row)
-        @sail_alone(row, course, cycles, tick, last_tick)
+        @sail_last_boat(row, course, cycles, tick, last_tick)
       }
 
       return
@@ -131,7 +131,7 @@ pub simd fn Fleet.sail(edit self, course: Course, cycles: u16, last_tick: Int) {
 
 // Sails the last boat on the water. With no shadows and no umpire, plain numbers are faster than
 // rows.
-simd fn Fleet.sail_alone(
+simd fn Fleet.sail_last_boat(
   edit self,
   row: Size,
   course: Course,

@@ -64,7 +64,7 @@ pub fn Flight.sail(
 
   for tick in 1..settings.time_limit / tick_length + 1 {
     invariant squads.size == routines.size and heats.size <= 2
-    invariant every entry, crew in squads { crew.is_ready_for(routines[entry]) }
+    invariant every entry, squad in squads { squad.is_ready_for(routines[entry]) }
     invariant every half, one in heats {
       one.is_ready(course, chart, routines.size) and one.has_had_runs(squads, half, tick - 1)
     }
@@ -72,7 +72,7 @@ pub fn Flight.sail(
     for half, one in heats { one.show_readings(edit squads, half, tick) }
 
     var is_over = true
-    for entry, edit crew in squads {
+    for entry, edit squad in squads {
       invariant every at, one in squads { one.is_ready_for(routines[at]) }
       invariant every half, one in heats {
         every at in 0..squads.size {
@@ -87,7 +87,7 @@ pub fn Flight.sail(
       racing = still_racing(heats, entry)
       if racing == 0 { continue }
 
-      crew.run(routines[entry], racing, settings.cycles_per_tick)
+      squad.run(routines[entry], racing, settings.cycles_per_tick)
       is_over = false
     }
 

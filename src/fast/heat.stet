@@ -83,10 +83,10 @@ pub simd fn Heat.show_readings(self, edit squads: [Squad], half: Half, tick: Int
   for entry, boats in @rows {
     if boats.marks.racing == 0 { continue }
 
-    edit crew = squads[entry]
+    edit squad = squads[entry]
     boats.read_instruments(
       tick,
-      (register, readings) => crew.write(register.address, half, readings),
+      (register, readings) => squad.write(register.address, half, readings),
     )
   }
 }

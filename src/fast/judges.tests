@@ -13,7 +13,7 @@ const buoys: List<(Point, i32)> = [
   (Point { x: 5000, y: 0 }, 0),
 ]
 
-// Boats<lanes> hop about on a coarse grid, so that there are many contacts, ties and dead heats.
+// Boats hop about on a coarse grid, so that there are many contacts, ties and dead heats.
 fn hop(
   edit hulls: Hulls<lanes>,
   edit targets: Targets<lanes>,

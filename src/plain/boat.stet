@@ -27,7 +27,8 @@ pub const top_speed = 10_000
 // A positive rudder turns to starboard. The winch goes from 0, hauled in, to 255, all the way out.
 pub data Helm { rudder: i8 = 0, winch: u8 = 0 }
 
-// The side that the wind comes over.
+// One side of a boat. For a tack, it's the side that the wind comes over, and for a buoy, the side
+// on which the boat leaves it.
 pub type Side = port | starboard
 
 pub data Boat {

@@ -1,7 +1,7 @@
 import math { tau }
 import random
 import ../geometry { Angle, degrees }
-import ../samples { Contest, any_straight_start, helmsman, straight_course }
+import ../samples { RaceInputs, any_straight_start, helmsman, straight_course }
 import ./boat { Side }
 
 data Glimpse { heading: Angle, tack: Side }
@@ -50,7 +50,7 @@ fn to_starboard(wind: Vector, heading: Angle) -> F64 {
 
 test "in a steady wind, a boat changes tack just when it steers across the wind" (seed: u32) {
   var rng = random.new(seed)
-  Contest { course, weather, programs, .. } = any_straight_start(edit rng, 8, 0)
+  RaceInputs { course, weather, programs, .. } = any_straight_start(edit rng, 8, 0)
   (breeze, half_a_degree) = (Wind(weather, course.far_corner).breeze, (0.5).to_radians().sin())
   for seen in glimpses(course, weather, programs, 600) {
     for tick in 1..seen.size {
