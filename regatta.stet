@@ -90,7 +90,7 @@ pub fn race(
   claim if succeeds { result.is_scored_fairly(programs.size, settings.penalty) }
   claim if succeeds { result.is_true_to_its_tracks(course, settings.time_limit) }
   claim if succeeds {
-    whole = racing.whole_race(course, weather, programs, Settings { ..settings, tolerance: 0 })
+    whole = racing.whole_race(course, weather, programs, options.SailingSettings(settings))
     whole.is_true_to_its_tracks(course, settings.time_limit)
       and whole.has_whole_tracks()
       and result.is_shortened_from(whole, settings.tolerance)

@@ -1,12 +1,12 @@
 // Sails every race of a contest in its groups, and scores them.
 
 import parallel
-import ./plain/wind { Weather }
+import ./plain/wind { Weather, weather_of_race }
 import ./program { Program }
 import ./race { race, whole_race }
 import ./ranking { RaceResult, Row, has_a_row_for_each, is_in_rank_order, rank_entries }
-import ./report { Report }
-import ./settings { Settings }
+import ./report { Report, are_within_fleet, penalty_counts }
+import ./settings { SailingSettings }
 import ./stages { BadContest, Stage, are_even, check_limits, is_in_stage, race_count, stage_of }
 import ./start_line { is_crowded }
 
@@ -174,13 +174,13 @@ fn sail_group(
   report = group_report(programs, stage, number, groups[group]) else panic("each group fits")
   proof pigeonhole_in_range(report.order, standing => standing.boat, 0, groups[group].size)
 
-  largest = groups[0].size
+  (largest, fouls) = (groups[0].size, penalty_counts(report.penalties, groups[group].size))
   report.order.map(standing => RaceResult {
     group,
     berth: standing.boat,
     place: standing.place,
     outcome: standing.outcome,
-    penalties: report.penalties.count(foul => foul.offender == standing.boat),
+    penalties: fouls[standing.boat],
     points: if standing.outcome is :finished(_) { standing.place } else { largest + 1 },
   })
 }
@@ -191,6 +191,7 @@ fn group_report(programs: [Program], stage: Stage, number: Size, entries: [Size]
   claim (result is none) == is_crowded(stage.course, entries.size)
   claim if result is some(report) {
     report.is_scored_fairly(entries.size, stage.settings.penalty)
+      and are_within_fleet(report.penalties, entries.size)
   }
 
   // The contest's claims call this function, so this is what ties them to `race`.
@@ -203,8 +204,7 @@ fn group_report(programs: [Program], stage: Stage, number: Size, entries: [Size]
   claim never panics
   claim terminates
 
-  gusts = Weather { ..stage.weather, seed: stage.weather.seed +% u64(number) }
+  gusts = weather_of_race(stage.weather, number)
   fleet = entries.map(entry => programs[entry])
-  settings = Settings { ..stage.settings, tolerance: 0 }  // Its tracks aren't kept.
-  whole_race(stage.course, gusts, fleet, settings) catch _ { return none }
+  whole_race(stage.course, gusts, fleet, SailingSettings(stage.settings)) catch _ { return none }
 }

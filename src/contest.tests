@@ -67,7 +67,7 @@ test "each result is what its group gives in a plain race" (seed: u32) {
     largest = drawn.map(entries => entries.size).max() else panic("there's an entry")
     for group, entries in drawn {
       fleet = entries.map(entry => programs[entry])
-      report = plain.race(stage.course, gusts, fleet, stage.settings)
+      report = plain.race(stage.course, gusts, fleet, SailingSettings(stage.settings))
       for standing in report.order {
         expect rows[entries[standing.boat]].results[number] == RaceResult {
           group,

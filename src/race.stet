@@ -9,8 +9,8 @@ import ./plain/controller { Controller }
 import ./plain/race as plain
 import ./plain/wind { Weather }
 import ./program { Program }
-import ./report { Report }
-import ./settings { Settings }
+import ./report { Report, are_within_fleet }
+import ./settings { SailingSettings, Settings }
 import ./shortening { Tolerance, shorten_tracks }
 import ./start_line { CrowdedStart, is_crowded }
 
@@ -27,7 +27,7 @@ pub fn race(
   claim if succeeds { result.is_scored_fairly(programs.size, settings.penalty) }
   claim if succeeds { result.is_true_to_its_tracks(course, settings.time_limit) }
   claim if succeeds {
-    whole = whole_race(course, weather, programs, Settings { ..settings, tolerance: 0 })
+    whole = whole_race(course, weather, programs, SailingSettings(settings))
     whole.is_true_to_its_tracks(course, settings.time_limit)
       and whole.has_whole_tracks()
       and result.is_shortened_from(whole, settings.tolerance)
@@ -38,7 +38,7 @@ pub fn race(
   claim before Crew.run(_, _, cycles) { cycles == settings.cycles_per_tick }
   claim before Fleet.outcome(fleet, _, _, _) { fleet.has_had_a_run_for_each_move() }
 
-  var report = whole_race(course, weather, programs, Settings { ..settings, tolerance: 0 })
+  var report = whole_race(course, weather, programs, SailingSettings(settings))
   if settings.tolerance > 0 {
     // The order lists every boat, so each track is one that it vouches for.
     proof pigeonhole_in_range(report.order, standing => standing.boat, 0, programs.size)
@@ -67,7 +67,7 @@ pub fn whole_race(
   course: Course,
   weather: Weather,
   programs: [Program],
-  settings: Settings,
+  settings: SailingSettings,
 ) -> Report fails CrowdedStart {
   claim never panics
   claim terminates
@@ -75,6 +75,7 @@ pub fn whole_race(
   claim if succeeds { result.is_scored_fairly(programs.size, settings.penalty) }
   claim if succeeds { result.is_true_to_its_tracks(course, settings.time_limit) }
   claim if succeeds { result.has_whole_tracks() }
+  claim if succeeds { are_within_fleet(result.penalties, programs.size) }
 
   // Every run of a controller is given the same cycles, and each boat has had one for each move.
   claim before Controller.run(_, _, cycles) { cycles == settings.cycles_per_tick }

@@ -8,8 +8,8 @@ import ./samples { RaceInputs, any_race, any_straight_start, at, helmsman, two_l
 
 fn expect_plain_race(inputs: RaceInputs) {
   RaceInputs { course, weather, programs, settings } = inputs
-  expect fast.race(course, weather, programs, settings)
-    == plain.race(course, weather, programs, settings)
+  expect fast.race(course, weather, programs, SailingSettings(settings))
+    == plain.race(course, weather, programs, SailingSettings(settings))
 }
 
 test "a small fleet's race is the plain one" (seed: u32) {
@@ -31,7 +31,7 @@ test "a race with any tolerance is the plain one, with shorter tracks" (seed: u3
   RaceInputs { course, weather, programs, settings } = any_race(edit rng, boats, ticks)
   tolerance = [1, 10_000, rng.between(1, 300), rng.between(1, 10_000)][rng.below(4)]
   report = race(course, weather, programs, Settings { ..settings, tolerance })
-  whole = plain.race(course, weather, programs, settings)
+  whole = plain.race(course, weather, programs, SailingSettings(settings))
   expect_shorter_report(course, report, whole, tolerance)
 }
 

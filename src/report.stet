@@ -51,3 +51,26 @@ pub spec fn Report.is_shortened_from(self, whole: Report, tolerance: Int) -> Boo
       }
     }
 }
+
+pub spec fn are_within_fleet(penalties: [Penalty], boats: Int) -> Bool {
+  every foul in penalties { foul.offender < boats }
+}
+
+// How many of a race's penalties each boat has.
+pub fn penalty_counts(penalties: [Penalty], boats: Size) -> List<Int> {
+  proved require are_within_fleet(penalties, boats)
+  claim result.size == boats
+  claim every boat, count in result { count == penalties.count(foul => foul.offender == boat) }
+  claim never panics
+
+  var counts = List.filled(boats, 0)
+  for at, penalty in penalties {
+    invariant every boat, count in counts {
+      count == penalties[..at].count(foul => foul.offender == boat)
+    }
+
+    counts[penalty.offender] += 1
+  }
+
+  counts
+}

@@ -1,4 +1,5 @@
 import random
+import ../test/support/sums { sum_of_races }
 import ./fast/flight { Flight }
 import ./fast/squad { squad_size }
 import ./plain/race as plain
@@ -6,23 +7,15 @@ import ./samples { RaceInputs, any_race, any_straight_start }
 
 fn plain_series(inputs: RaceInputs, races: Size, first: Size = 0) -> List<Score> {
   RaceInputs { course, weather, programs, settings } = inputs
-  var scores = List.filled(programs.size, Score {})
-  for number in first..first + races {
-    entries = lineup(weather.seed, programs.size, number)
-    gusts = Weather { ..weather, seed: weather.seed +% u64(number) }
-    report = plain.race(course, gusts, entries.map(entry => programs[entry]), settings)
-    for penalty in report.penalties { scores[entries[penalty.offender]].penalties += 1 }
-    for standing in report.order {
-      edit score = scores[entries[standing.boat]]
-      score.points += standing.place
-      if standing.outcome is :finished(_) {
-        score.finishes += 1
-        if standing.place == 1 { score.wins += 1 }
-      }
-    }
-  }
+  sum_of_races(weather, programs, first, races, (gusts, fleet) => {
+    plain.race(course, gusts, fleet, SailingSettings(settings))
+  })
+}
 
-  scores
+fn expect_plain_flight(inputs: RaceInputs, flight: Flight) {
+  routines = inputs.programs.map(program => Routine(program))
+  expect flight.sail(inputs.course, inputs.weather, routines, SailingSettings(inputs.settings))
+    == plain_series(inputs, flight.races, flight.first)
 }
 
 test "a series adds up the plain races" (seed: u32) {
@@ -44,20 +37,14 @@ test "a series that starts along the wind adds up the plain races" (seed: u32) {
 test "a flight of several heats adds up the plain races" (seed: u32) {
   var rng = random.new(seed)
   inputs = any_race(edit rng, 3, 60)
-  RaceInputs { course, weather, programs, settings } = inputs
-  flight = Flight { first: 0, races: rng.between(40, squad_size) }
-  expect flight.sail(course, weather, programs.map(program => Routine(program)), settings)
-    == plain_series(inputs, flight.races)
+  expect_plain_flight(inputs, Flight { first: 0, races: rng.between(40, squad_size) })
 }
 
 test "a flight of a large fleet adds up the plain races" (seed: u32) {
   var rng = random.new(seed)
   boats = rng.between(13, 20)
   inputs = any_race(edit rng, boats, 40)
-  RaceInputs { course, weather, programs, settings } = inputs
-  flight = Flight { first: 0, races: 2 }
-  expect flight.sail(course, weather, programs.map(program => Routine(program)), settings)
-    == plain_series(inputs, flight.races)
+  expect_plain_flight(inputs, Flight { first: 0, races: 2 })
 }
 
 test "however late in a series, a race has its own gusts and berths" (seed: u32) {
@@ -67,8 +54,7 @@ test "however late in a series, a race has its own gusts and berths" (seed: u32)
   (weather, settings) = (Weather { seed: rng.next() }, Settings { time_limit: 5s })
   inputs = RaceInputs { course, weather, programs, settings }
 
-  flight = Flight { first, races: 4 }
-  expect flight.sail(course, weather, programs.map(program => Routine(program)), settings)
-    == plain_series(inputs, flight.races, first)
-  expect score_race(course, weather, programs, first, settings) == plain_series(inputs, 1, first)
+  expect_plain_flight(inputs, Flight { first, races: 4 })
+  expect score_race(course, weather, programs, first, SailingSettings(settings))
+    == plain_series(inputs, 1, first)
 }

@@ -4,6 +4,8 @@
 import regatta { Course, Line, Point, Settings, Weather }
 import ../bench/entries
 import ../src/plain/race as plain
+import ../src/settings { SailingSettings }
+import ./support/sums { sum_of_races }
 
 const races = 70
 
@@ -37,25 +39,14 @@ fn sprint(boats: Size) -> Course {
 }
 
 fn compare(course: Course, weather: Weather, fleet: [regatta.Program], settings: Settings) {
-  var scores = List.filled(fleet.size, regatta.Score {})
-  for number in 0..races {
-    berths = regatta.lineup(weather.seed, fleet.size, number)
-    (lineup, gusts) = (berths.map(entry => fleet[entry]), Weather { ..weather, seed: u64(number) })
-    report = plain.race(course, gusts, lineup, settings)
+  scores = sum_of_races(weather, fleet, 0, races, (gusts, lineup) => {
+    report = plain.race(course, gusts, lineup, SailingSettings(settings))
     if regatta.race(course, gusts, lineup, settings) != report {
-      panic("race {number} isn't the plain one")
+      panic("the race with seed {gusts.seed} isn't the plain one")
     }
 
-    for foul in report.penalties { scores[berths[foul.offender]].penalties += 1 }
-    for standing in report.order {
-      edit score = scores[berths[standing.boat]]
-      score.points += standing.place
-      if standing.outcome is :finished(_) {
-        score.finishes += 1
-        score.wins += Int(standing.place == 1)
-      }
-    }
-  }
+    report
+  })
 
   if scores.sum(score => score.finishes) == 0 or scores.sum(score => score.penalties) == 0 {
     panic("these races don't try the scoring")

@@ -1,7 +1,8 @@
 // Sails series on the club's course that are too long for a test. A panic fails the script.
 
-import regatta { Program, Score, Weather }
+import regatta { Program, Weather }
 import ../demo/club
+import ./support/sums { sum_of_races }
 
 fn main() {
   fleet = club.fleet()
@@ -21,23 +22,10 @@ fn check_twins(coots_then_grebes: [Program]) {
 
 // A series has to score the same as its races do, when each is sailed as README.md shows.
 fn check_sum(fleet: [Program], races: Size) {
-  var scores = List.filled(fleet.size, Score {})
-  for number in 0..races {
-    entries = regatta.lineup(0, fleet.size, number)
-    gusts = Weather { seed: u64(number) }
-    report = regatta.race(club.course(), gusts, entries.map(entry => fleet[entry]))
-    for foul in report.penalties { scores[entries[foul.offender]].penalties += 1 }
-    for standing in report.order {
-      edit score = scores[entries[standing.boat]]
-      score.points += standing.place
-      if standing.outcome is :finished(_) {
-        score.finishes += 1
-        score.wins += Int(standing.place == 1)
-      }
-    }
-  }
-
-  if regatta.series(club.course(), Weather {}, fleet, races) != scores {
+  (course, weather) = (club.course(), Weather {})
+  scores =
+    sum_of_races(weather, fleet, 0, races, (gusts, boats) => regatta.race(course, gusts, boats))
+  if regatta.series(course, weather, fleet, races) != scores {
     panic("a series of {races} races isn't their sum")
   }
 }

@@ -4,7 +4,7 @@ import ../course { Course, largest_fleet }
 import ../plain/voyage { tick_length }
 import ../plain/wind { Weather }
 import ../score { Score, add_to_count }
-import ../settings { Settings }
+import ../settings { SailingSettings }
 import ../standings { finishing_order }
 import ./heat { Heat }
 import ./marks { Chart }
@@ -44,7 +44,7 @@ pub fn Flight.sail(
   course: Course,
   weather: Weather,
   routines: [Routine],
-  settings: Settings,
+  settings: SailingSettings,
 ) -> List<Score> {
   // These are checked at run time, since an importer's proof can't follow them into parallel work.
   require @races <= squad_size, routines.size <= largest_fleet, @first + @races <= 1 << 56

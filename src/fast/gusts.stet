@@ -6,7 +6,7 @@ part proofs/gusts
 import cpu/simd512
 import ../geometry { Point, Vector, half_turn, max_coordinate, unit, unit_bits }
 import ../plain/boat { is_air }
-import ../plain/wind { Gust, Weather, Wind, falloff, has_drifted_to, rings }
+import ../plain/wind { Gust, Weather, Wind, falloff, has_drifted_to, rings, weather_of_race }
 import ./hulls { Airs, Hulls }
 import ./rows {
   Lane, Lanes, choose, direction_of, dot, for_each_lane, heat_size, is_among, lanes, lanes_where,
@@ -307,10 +307,7 @@ pub type Skies { winds: List<Wind>, rows: List<Gusts<heat_size>> } where winds.s
 pub fn Skies.new(weather: Weather, far_corner: Point) -> Skies {
   claim never panics
 
-  winds = List.filled_by(heat_size, lane => {
-    Wind(Weather { ..weather, seed: weather.seed +% u64(lane) }, far_corner)
-  })
-
+  winds = List.filled_by(heat_size, lane => Wind(weather_of_race(weather, lane), far_corner))
   var rows = List.filled(weather.gusts, Gusts<heat_size> {})
   for lane, race in winds {
     for at, gust in race.gusts { rows[at].put(lane, gust) }

@@ -7,7 +7,7 @@ import cpu/simd512
 import ../course { Course, largest_fleet }
 import ../draw { lineup }
 import ../plain/panel { Register }
-import ../plain/wind { Weather }
+import ../plain/wind { Weather, weather_of_race }
 import ../score { add_to_count }
 import ../standings { Outcome }
 import ./boats { Boats, are_as_they_were, are_unmoved, have_felt_the_wind }
@@ -47,7 +47,7 @@ pub fn Heat.new(
   claim never panics
 
   entries = routines.size
-  skies = Skies(Weather { ..weather, seed: weather.seed +% u64(first) }, course.far_corner)
+  skies = Skies(weather_of_race(weather, first), course.far_corner)
   berths = course.berths(entries)
   lineups =
     List.filled_by(min(races, heat_size), lane => lineup(weather.seed, entries, first + lane))

@@ -6,8 +6,8 @@
 import ../course { Course }
 import ../geometry { Point, Vector, unit }
 import ../program { Program }
-import ../report { Report }
-import ../settings { Settings }
+import ../report { Report, are_within_fleet }
+import ../settings { SailingSettings }
 import ../standings { Outcome, finishing_order }
 import ../start_line { CrowdedStart, check_room, is_crowded }
 import ../tracks { Fix, has_earned, is_whole }
@@ -23,7 +23,7 @@ pub fn race(
   course: Course,
   weather: Weather,
   programs: [Program],
-  settings: Settings = Settings {},
+  settings: SailingSettings,
 ) -> Report fails CrowdedStart {
   // Every controller is given the same cycles, whichever boat it's in and whatever has happened.
   claim before Controller.run(_, _, cycles) { cycles == settings.cycles_per_tick }
@@ -34,6 +34,7 @@ pub fn race(
   claim if succeeds { result.is_scored_fairly(programs.size, settings.penalty) }
   claim if succeeds { result.is_true_to_its_tracks(course, settings.time_limit) }
   claim if succeeds { result.has_whole_tracks() }
+  claim if succeeds { are_within_fleet(result.penalties, programs.size) }
 
   check_room(course, programs.size)
   var wind = Wind(weather, course.far_corner), sails = List<Sail>()

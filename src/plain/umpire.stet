@@ -137,6 +137,7 @@ pub type Umpire {
 }
   claim @hails.size == @situations.size <= largest_fleet
   claim @encounters.size == @situations.size * (@situations.size - 1) / 2
+  claim every foul in @penalties { foul.offender < @situations.size }
   claim every seen in @situations { 0 <= (seen?.unsettled_ticks else 0) <= tacking_ticks }
 
 pub spec fn Umpire.size(self) -> Int { @situations.size }

@@ -20,6 +20,11 @@ pub data Weather {
   seed: u64 = 0,
 }
 
+// The weather in one race of a series or a contest, counted from 0. The seed wraps.
+pub fn weather_of_race(weather: Weather, number: Size) -> Weather {
+  Weather { ..weather, seed: weather.seed +% u64(number) }
+}
+
 // A round patch of stronger or weaker air, which builds and then dies away.
 pub data Gust {
   center: Vector,
