@@ -1,7 +1,8 @@
 // The demo's race with shorter tracks, as the club worked it out.
 
 import regatta { Fix, Point, Report, Settings, Weather }
-import ../src/replay { expect_shorter_report, judged }
+import ../src/replay { expect_shorter_report }
+import ../test/support/replaying { judged }
 import ./club
 
 fn demo_race(settings: Settings) -> Report {

@@ -1,8 +1,8 @@
 // Shortens the longest and the most crowded races, and replays them. A panic fails the script.
 
-import regatta { Course, Fix, Line, Outcome, Point, Program, Settings, Weather }
+import regatta { Course, Line, Point, Program, Settings, Weather }
 import ../demo/club
-import ../src/plain/voyage { Voyage }
+import ./support/replaying { judged, strays }
 
 fn check(name: Str, course: Course, weather: Weather, fleet: [Program], time_limit: Duration) {
   whole = regatta.race(course, weather, fleet, Settings { time_limit })
@@ -22,39 +22,16 @@ fn check(name: Str, course: Course, weather: Weather, fleet: [Program], time_lim
     }
 
     for standing in report.order {
-      if not has_earned(course, report.tracks[standing.boat], standing.outcome) {
+      earned = match standing.outcome {
+        :finished(_) => (course.buoys.size, true)
+        :unfinished(progress) => (progress.buoys, false)
+      }
+
+      if judged(course, report.tracks[standing.boat]) != earned {
         panic("{name}: a track hasn't earned its outcome")
       }
     }
   }
-}
-
-fn has_earned(course: Course, track: [Fix], outcome: Outcome) -> Bool {
-  var voyage = Voyage(course)
-  for at in 1..track.size {
-    if not voyage.is_racing() { return false }
-    voyage.follow(course, track[at - 1].position, track[at].position, track[at].tick)
-  }
-
-  match outcome {
-    :finished(_) => not voyage.is_racing()
-    :unfinished(progress) => voyage.is_racing() and voyage.buoys() == progress.buoys
-  }
-}
-
-fn strays(track: [Fix], whole: [Fix], tolerance: Int) -> Bool {
-  for at in 1..track.size {
-    (from, to) = (track[at - 1], track[at])
-    for real in whole[from.tick..=to.tick] {
-      (done, left) = (i128(real.tick - from.tick), i128(to.tick - real.tick))
-      x = left * (from.position.x - real.position.x) + done * (to.position.x - real.position.x)
-      y = left * (from.position.y - real.position.y) + done * (to.position.y - real.position.y)
-      limit = (done + left) * tolerance
-      if x * x + y * y > limit * limit { return true }
-    }
-  }
-
-  false
 }
 
 // A run of 30 m from a full start line, on which the boats close in on each other.
