@@ -1,6 +1,7 @@
 // Whole races between the club's skippers, checked through the package's public face.
 
 import regatta { Fix, Report, Weather }
+import ../test/support/fixtures { coots_then_grebes }
 
 fn distance_squared(a: Fix, b: Fix) -> Int {
   (a.position.x - b.position.x).pow(2) + (a.position.y - b.position.y).pow(2)
@@ -117,11 +118,6 @@ test "the boat that reaches the second of two close buoys first has room there" 
     == [(:buoy_room, 5, 4)]
   expect report.penalties.size == 8
   expect report.order.map(standing => Int(standing.boat)) == [2, 4, 1, 5, 0, 3]
-}
-
-fn coots_then_grebes() -> List<Program> {
-  entered = fleet()
-  [0, 2, 4, 1, 3, 5].map(entry => entered[entry])
 }
 
 test "the first round of a series rotates the order of entry" {

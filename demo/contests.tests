@@ -1,11 +1,11 @@
 // Contests between the club's skippers, with the tables that the club worked out.
 
 import regatta { Finish, Program, Row, Stage, Weather }
+import ../test/support/fixtures { coots_then_grebes }
 import ./club
 
 fn coot() -> Program { club.fleet()[0] }
 fn grebe() -> Program { club.fleet()[1] }
-fn coots_then_grebes() -> List<Program> { List.filled(3, coot()) + List.filled(3, grebe()) }
 
 fn stage(races: Size, limit: Size? = none, weather: Weather = Weather {}) -> Stage {
   Stage { course: club.course(), weather, races, limit }

@@ -1,10 +1,11 @@
 // Compares whole races and series with the plain race. Unlike a test, a script runs the processor's
 // vector instructions. A panic fails it.
 
-import regatta { Course, Line, Point, Settings, Weather }
+import regatta { Course, Settings, Weather }
 import ../bench/entries
 import ../src/plain/race as plain
 import ../src/settings { SailingSettings }
+import ./support/fixtures { crowded_run }
 import ./support/sums { sum_of_races }
 
 const races = 70
@@ -26,16 +27,8 @@ fn main() {
     (65, Settings { time_limit: 30s, penalty: 1h }),
   ] {
     crowd = List.filled_by(boats, boat => fleet[boat % fleet.size])
-    compare(sprint(boats), Weather { speed: 8000 }, crowd, settings)
+    compare(crowded_run(boats), Weather { speed: 8000 }, crowd, settings)
   }
-}
-
-// A run of 30 m from a full start line, on which the boats close in on each other.
-fn sprint(boats: Size) -> Course {
-  width = 2000 * boats
-  start = Line { from: Point { x: 0, y: 40_000 }, to: Point { x: width, y: 40_000 } }
-  finish = Line { from: Point { x: 0, y: 10_000 }, to: Point { x: width, y: 10_000 } }
-  Course(Point { x: width, y: 50_000 }, start, [], finish)
 }
 
 fn compare(course: Course, weather: Weather, fleet: [regatta.Program], settings: Settings) {

@@ -1,7 +1,8 @@
 // Shortens the longest and the most crowded races, and replays them. A panic fails the script.
 
-import regatta { Course, Line, Point, Program, Settings, Weather }
+import regatta { Course, Program, Settings, Weather }
 import ../demo/club
+import ./support/fixtures { crowded_run }
 import ./support/replaying { judged, strays }
 
 fn check(name: Str, course: Course, weather: Weather, fleet: [Program], time_limit: Duration) {
@@ -34,14 +35,6 @@ fn check(name: Str, course: Course, weather: Weather, fleet: [Program], time_lim
   }
 }
 
-// A run of 30 m from a full start line, on which the boats close in on each other.
-fn sprint(boats: Size) -> Course {
-  width = 2000 * boats
-  start = Line { from: Point { x: 0, y: 40_000 }, to: Point { x: width, y: 40_000 } }
-  finish = Line { from: Point { x: 0, y: 10_000 }, to: Point { x: width, y: 10_000 } }
-  Course(Point { x: width, y: 50_000 }, start, [], finish)
-}
-
 fn main() {
   // These would take hours if shortening took quadratic time.
   circler = Program(regatta.assemble("load 40\nstore rudder\nload 120\nstore winch\nwait"))
@@ -50,6 +43,6 @@ fn main() {
 
   skippers = club.fleet()
   crowd = List.filled_by(5000, boat => skippers[boat % skippers.size])
-  check("a full start line", sprint(5000), Weather { speed: 10_000 }, crowd, 500ms)
-  check("a crowd that fouls", sprint(300), Weather { speed: 10_000 }, crowd[..300], 1m)
+  check("a full start line", crowded_run(5000), Weather { speed: 10_000 }, crowd, 500ms)
+  check("a crowd that fouls", crowded_run(300), Weather { speed: 10_000 }, crowd[..300], 1m)
 }

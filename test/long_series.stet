@@ -2,17 +2,17 @@
 
 import regatta { Program, Weather }
 import ../demo/club
+import ./support/fixtures { coots_then_grebes }
 import ./support/sums { sum_of_races }
 
 fn main() {
-  fleet = club.fleet()
-  check_twins([0, 2, 4, 1, 3, 5].map(entry => fleet[entry]))
-  for races in [20, 512] { check_sum(fleet, races) }
+  check_twins()
+  for races in [20, 512] { check_sum(club.fleet(), races) }
 }
 
 // Entries with the same program have to score alike, wherever they're entered.
-fn check_twins(coots_then_grebes: [Program]) {
-  scores = regatta.series(club.course(), Weather {}, coots_then_grebes, 6000)
+fn check_twins() {
+  scores = regatta.series(club.course(), Weather {}, coots_then_grebes(), 6000)
   for twins in scores.chunks(3) {
     points = twins.map(score => score.points).sorted()
     if points[2] * 100 > points[0] * 104 { panic("the same program scores {points}") }
