@@ -7,8 +7,9 @@ import ../geometry { Point }
 import ../plain/panel { Register, full_scale }
 import ../standings { Outcome }
 import ../tracks { Fix }
+import ./hails { Hails }
 import ./hulls { Airs, Hulls }
-import ./judges { Hails, Situations }
+import ./judges { Situations }
 import ./marks { Chart, Marks }
 import ./rows { Lane, Lanes, are_first, choose, first_lanes, nearby, survey_far, survey_near }
 import ./shadows { Sails, Shade }

@@ -15,8 +15,9 @@ import ../tracks { Fix, has_earned, is_whole }
 import ./boats { Boats, are_as_they_were, are_unmoved, have_felt_the_wind }
 import ./crew { Crew }
 import ./gusts { Sky }
+import ./hails { Hails }
 import ./judges {
-  Encounters, Hails, are_encounters, is_contact, judge, ruling_in, standing_ruling, within_hail,
+  Encounters, are_encounters, is_contact, judge, ruling_in, standing_ruling, within_hail,
 }
 import ./marks { Chart }
 import ./rows { Lane, for_each_lane, is_among, lanes, lanes_where, only }

@@ -12,9 +12,8 @@ import ../score { add_to_count }
 import ../standings { Outcome }
 import ./boats { Boats, are_as_they_were, are_unmoved, have_felt_the_wind }
 import ./gusts { Skies }
-import ./judges {
-  Encounters, Hails, are_encounters, judge, ruling_in, standing_ruling, within_hail,
-}
+import ./hails { Hails }
+import ./judges { Encounters, are_encounters, judge, ruling_in, standing_ruling, within_hail }
 import ./marks { Chart }
 import ./routine { Routine }
 import ./rows { Lane, Lanes, for_each_lane, heat_size, is_among, lanes_where }

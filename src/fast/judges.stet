@@ -397,46 +397,10 @@ pub inline fn standing_ruling(encounter: i32) -> Ruling {
   }
 }
 
-// For each boat, the nearest one that it has to keep clear of.
-pub type Hails<n> {
-  distance_squared: [i32; n] = [i32.max_value(); n],
+// Whether a pair's own boat has to keep clear, and whether the other does. In a dead heat, neither
+// has to.
+pub inline fn own_keeps_clear(encounter: i32) -> Bool { encounter & yields != 0 }
 
-  // Its offset, with y's sign bit flipped, so that these are in order of x and then of y.
-  key: [i32; n] = [y_sign; n],
-}
-
-const y_sign = 0x8000
-
-pub fn Hails.new() -> Hails<n> { Hails<n> {} }
-
-pub inline fn Hails.is_hailed(self, lane: Lane) -> Bool {
-  @distance_squared[lane] != i32.max_value()
-}
-
-pub inline fn Hails.offset(self, lane: Lane) -> (i32, i32) {
-  (@key[lane] >> 16, (@key[lane] & 0xffff) - y_sign)
-}
-
-// Hails each pair's own boat, if it has to keep clear.
-pub inline fn Hails.hail_own(edit self, encounters: Encounters<n>, offsets: [Pair; n]) {
-  for k in 0..n {
-    @keep_nearest(k, encounters[k] & yields != 0, dot(offsets[k], offsets[k]), offsets[k] ^ y_sign)
-  }
-}
-
-// Hails each pair's other boat, which has to be in the same lane, if it has to keep clear.
-pub inline fn Hails.hail_other(edit self, encounters: Encounters<n>, offsets: [Pair; n]) {
-  for k in 0..n {
-    // Negating a key negates both of its halves, and moves the result by a constant.
-    key = 0x1_0000 - (offsets[k] ^ y_sign)
-    must_yield = (encounters[k] != 0) & (encounters[k] & yields == 0)
-    @keep_nearest(k, must_yield, dot(offsets[k], offsets[k]), key)
-  }
-}
-
-inline fn Hails.keep_nearest(edit self, lane: Lane, must_yield: Bool, squared: i32, key: i32) {
-  known = @distance_squared[lane]
-  is_nearer = must_yield & ((squared < known) | ((squared == known) & (key < @key[lane])))
-  @distance_squared[lane] = choose(is_nearer, squared, known)
-  @key[lane] = choose(is_nearer, key, @key[lane])
+pub inline fn other_keeps_clear(encounter: i32) -> Bool {
+  (encounter != 0) & (encounter & yields == 0)
 }

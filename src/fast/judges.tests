@@ -2,6 +2,7 @@ import random
 import ../geometry { Point, Vector, direction, half_turn }
 import ../plain/tack { Tack, lean_in }
 import ../plain/umpire { Penalty, Sighting, Umpire, penalty_for }
+import ./hails { Hails }
 import ./rows { first_lanes, lanes, only }
 
 // The first two buoys are the same one, on different laps. A boat can be within 4 m of them all.
