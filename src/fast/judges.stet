@@ -44,12 +44,27 @@ inline fn tack_ruling(is_on_port: Bool) -> TackRuling {
   choose(is_on_port, port_tack | yields, port_tack)
 }
 
+// The angle between a wind and a boat's centerline, as in plain/tack.stet.
 type Lean = i32 where -i32(quarter_turn) <= it <= quarter_turn
 
 inline fn lean_of(from_bow: i32) -> Lean {
   angle = i32(i16.wrap(from_bow))
   lean = min(magnitude(angle), half_turn - magnitude(angle))
   choose(angle < 0, -lean, lean)
+}
+
+// This mirrors `Tack.after` in plain/tack.stet, without its branches, so change the two together.
+inline fn tack_after(before: TackRuling, last_lean: Lean, lean: Lean, vane: i32) -> TackRuling {
+  // Within the margin, a boat takes the side that its vane shows, if the open wind bears that out.
+  // It has to be swinging that way, and be across by the next tick at this rate. A lean is positive
+  // to starboard, so for port both tests have their signs flipped.
+  (swing, shows_port) = (lean - last_lean, vane < 0)
+  is_swinging_there = choose(shows_port, -swing, swing) > 0
+  will_be_across = choose(shows_port, -lean - swing, lean + swing) >= 0
+  in_margin = choose(is_swinging_there & will_be_across, tack_ruling(shows_port), before)
+
+  // Past the margin, the open wind decides alone.
+  choose(magnitude(lean) > tack_margin, tack_ruling(lean < 0), in_margin)
 }
 
 type Unsettled = i32 where 0 <= it <= tacking_ticks
@@ -87,6 +102,7 @@ pub fn Situations.new(hulls: Hulls<n>) -> Situations<n> {
   Situations<n> { tack, lean }
 }
 
+// Takes in the end of a tick, once the boats have felt the wind. It mirrors `Umpire.sight`.
 pub simd fn Situations.sight(
   edit self,
   hulls: Hulls<n>,
@@ -110,22 +126,38 @@ pub simd fn Situations.sight(
   }
 
   simd512.enable()
+  @settle_tacks(hulls, open_winds)
+  @note_bows(hulls)
+  @note_zones(hulls, targets, racing, tick)
+}
+
+// Gives each boat its tack, and starts or counts down the time for which a change is against it.
+inline fn Situations.settle_tacks(edit self, hulls: Hulls<n>, open_winds: Airs<n>) {
   for k in 0..n {
     lean = lean_of(survey_near(-open_winds.x[k], -open_winds.y[k]).bearing - hulls.heading[k])
-    (swing, shows_port) = (lean - @lean[k], hulls.vane[k] < 0)
-    is_borne_out = (choose(shows_port, -swing, swing) > 0)
-      & (choose(shows_port, -lean - swing, lean + swing) >= 0)
-    in_margin = choose(is_borne_out, tack_ruling(shows_port), @tack[k])
-    tack = choose(magnitude(lean) > tack_margin, tack_ruling(lean < 0), in_margin)
-
-    (x, y, is_on_port) = (hulls.bow_x[k], hulls.bow_y[k], tack != port_tack)
+    tack = tack_after(@tack[k], @lean[k], lean, hulls.vane[k])
     has_tacked = tack != @tack[k]
     @unsettled_ticks[k] = choose(has_tacked, tacking_ticks, max(@unsettled_ticks[k] - 1, 0))
     (@tack[k], @lean[k]) = (tack, lean)
+  }
+}
+
+// The windward beam goes by the tack, so that has to be settled first.
+inline fn Situations.note_bows(edit self, hulls: Hulls<n>) {
+  for k in 0..n {
+    (x, y, is_on_port) = (hulls.bow_x[k], hulls.bow_y[k], @tack[k] != port_tack)
     @bow[k] = pair(x, y)
     @windward_beam[k] = choose(is_on_port, pair(-y, x), pair(y, -x))
   }
+}
 
+inline fn Situations.note_zones(
+  edit self,
+  hulls: Hulls<n>,
+  targets: Targets<n>,
+  racing: Lanes,
+  tick: Int,
+) {
   // A boat keeps its room until it leaves the zone, even once it has rounded the buoy.
   @newer.leave(hulls)
   @older.leave(hulls)

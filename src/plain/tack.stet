@@ -36,7 +36,7 @@ pub fn Tack.new(vane: i16) -> Tack {
   Tack { side: if vane < 0 { :port } else { :starboard }, lean: lean_of(vane) }
 }
 
-// The tack at the end of the next tick.
+// The tack at the end of the next tick. `tack_after` in fast/judges.stet mirrors this.
 pub fn Tack.after(self, lean: Lean, vane: i16) -> Tack {
   claim result.lean == lean
 
