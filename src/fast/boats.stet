@@ -16,6 +16,7 @@ import ./shadows { Sails, Shade }
 
 pub data Boats<n> {
   hulls: Hulls<n>,
+  open_winds: Airs<n> = Airs<n> {},  // before any shadow, at the end of the last tick
   sails: Sails<n> = Sails<n>(),
   shade: Shade<n> = Shade<n>(),
   hails: Hails<n> = Hails<n>(),
@@ -82,6 +83,11 @@ pub spec fn are_unmoved<n>(rows: [Boats<n>], before: [Boats<n>]) -> Bool {
       and boats.hulls.x == before[row].hulls.x
       and boats.hulls.y == before[row].hulls.y
   }
+}
+
+// Shows the umpire the end of a tick, once the boats have felt the wind.
+pub inline fn Boats.sight(edit self, tick: Int) {
+  @situations.sight(@hulls, @open_winds, @marks.targets, @marks.racing, tick)
 }
 
 pub fn Boats.outcome(self, lane: Lane, course: Course, time_added: Duration) -> Outcome {

@@ -125,7 +125,8 @@ pub simd fn Fleet.sail(edit self, course: Course, cycles: u16, last_tick: Int) {
       @move(row, course, cycles, tick)
     }
 
-    @blow(tick)
+    @blow()
+    @sight(tick)
     @watch(tick)
   }
 }
@@ -264,7 +265,7 @@ simd fn Fleet.move(edit self, row: Size, course: Course, cycles: u16, tick: Int)
 }
 
 // Gives each boat its wind, less the deepest shadow that it's in.
-simd fn Fleet.blow(edit self, tick: Int) {
+simd fn Fleet.blow(edit self) {
   proved require every boats in @rows {
     boats.hulls.is_seaworthy() and boats.marks.knows_who_is_racing()
   }
@@ -283,7 +284,6 @@ simd fn Fleet.blow(edit self, tick: Int) {
     if racing == 0 { continue }
 
     var shade = Shade<lanes>()
-    airs = @sky.at(boats.hulls, racing)
     for others in @rows {
       for_each_lane(others.marks.racing, other => {
         offsets = boats.hulls.offsets(others.hulls, _ => other)
@@ -292,8 +292,21 @@ simd fn Fleet.blow(edit self, tick: Int) {
     }
 
     edit own = @rows[row]
-    own.hulls.feel(shade.sheltered(airs))
-    own.situations.sight(own.hulls, airs, own.marks.targets, racing, tick)
+    own.open_winds = @sky.at(own.hulls, racing)
+    own.hulls.feel(shade.sheltered(own.open_winds))
+  }
+}
+
+// Shows the umpire each boat's tack, bow and zones.
+simd fn Fleet.sight(edit self, tick: Int) {
+  claim never panics
+  claim terminates
+  claim are_unmoved<lanes>(@rows, old @rows)
+  claim if have_felt_the_wind<lanes>(old @rows) { have_felt_the_wind<lanes>(@rows) }
+
+  simd512.enable()
+  for edit boats in @rows {
+    if boats.marks.racing != 0 { boats.sight(tick) }
   }
 }
 

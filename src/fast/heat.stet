@@ -142,9 +142,9 @@ pub simd fn Heat.sail(
     racing = boats.marks.racing
     if racing == 0 { continue }
 
-    airs = @skies.at(boats.hulls, racing)
-    boats.hulls.feel(boats.shade.sheltered(airs))
-    boats.situations.sight(boats.hulls, airs, boats.marks.targets, racing, tick)
+    boats.open_winds = @skies.at(boats.hulls, racing)
+    boats.hulls.feel(boats.shade.sheltered(boats.open_winds))
+    boats.sight(tick)
   }
 
   @watch()
