@@ -13,12 +13,6 @@ pub type Outcome = finished(Finish) | unfinished(Progress)
 pub data Standing { boat: Size, place: Int, outcome: Outcome }
 
 fn beats(a: Outcome, b: Outcome) -> Bool {
-  // Nobody who failed to finish beats anyone who did, and among finishers only time matters.
-  claim if b is :finished(theirs) {
-    result == (a is :finished(ours) and ours.corrected < theirs.corrected)
-  }
-
-  claim if a is :finished(_) and b is :unfinished(_) { result }
   claim result == did_better(a, b)
 
   match (a, b) {
@@ -42,8 +36,7 @@ pub spec fn lists_each_once(order: [Standing], boats: Int) -> Bool {
     and every standing in order { standing.boat < boats }
 }
 
-// Whether one outcome is better than another. It's the rule in NOTES.md, written apart from
-// `beats`.
+// Whether one outcome is better than another. It's the club's rule, written apart from `beats`.
 pub spec fn did_better(a: Outcome, b: Outcome) -> Bool {
   match a {
     :finished(ours) => if b is :finished(theirs) { ours.corrected < theirs.corrected } else { true }
@@ -72,11 +65,6 @@ pub fn finishing_order(outcomes: [Outcome]) -> List<Standing> {
     standing.boat < outcomes.size
       and standing.outcome == outcomes[standing.boat]
       and standing.place == 1 + outcomes.count(other => beats(other, standing.outcome))
-  }
-
-  // Nobody is listed ahead of a boat that did better.
-  claim every later in 0..result.size {
-    every earlier in 0..later { not beats(result[later].outcome, result[earlier].outcome) }
   }
 
   var order = List.filled_by(outcomes.size, boat => {

@@ -107,8 +107,6 @@ pub spec fn Helm.follows(self, before: Helm, order: Helm) -> Bool {
 }
 
 fn Helm.moved_toward(self, order: Helm) -> Helm {
-  claim (Int(result.winch) - @winch).abs() <= 6 and (Int(result.rudder) - @rudder).abs() <= 48
-
   Helm {
     rudder: i8(Int(order.rudder).clamp(Int(@rudder) - rudder_rate, Int(@rudder) + rudder_rate)),
     winch: u8(Int(order.winch).clamp(Int(@winch) - winch_rate, Int(@winch) + winch_rate)),

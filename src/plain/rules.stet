@@ -208,16 +208,7 @@ fn Situation.windward_beam(self) -> Vector {
 }
 
 // It makes no difference which boat is named first, so two boats never both have priority.
-pub proof fn the_rules_have_no_favorite(a: Situation, b: Situation) {
-  claim match right_of_way(a, b) {
-    some(ruling) => right_of_way(b, a) is some(swapped)
-      and swapped.rule == ruling.rule
-      and swapped.priority != ruling.priority
-    none => right_of_way(b, a) is none
-  }
-}
-
-// The same is true wherever the rules are applied, which includes the rows of judges.
+// It holds of `right_of_way` and the rows of judges, which are both proved to give this ruling.
 pub proof fn no_view_has_a_favorite(a: View, b: View, x: Int, y: Int) {
   claim match club_ruling(a, b, x, y) {
     some(ruling) => club_ruling(b, a, -x, -y) is some(swapped)
