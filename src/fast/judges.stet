@@ -158,6 +158,11 @@ inline fn Situations.note_zones(
   racing: Lanes,
   tick: Int,
 ) {
+  spec close = within_zone(hulls, targets.x, targets.y) & racing
+  claim every k in 0..n {
+    if is_among(k, close) and targets.zone[k] != 0 { @holds(k, targets.zone[k]) }
+  }
+
   // A boat keeps its room until it leaves the zone, even once it has rounded the buoy.
   @newer.leave(hulls)
   @older.leave(hulls)

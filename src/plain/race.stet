@@ -117,7 +117,7 @@ fn blow(wind: Wind, edit racers: List<Racer>, edit sails: List<Sail>) {
     before = (old racers)[at]
     racer.boat.position == before.boat.position
       and racer.track == before.track
-      and racer.runs == before.runs
+      and racer.log == before.log
       and identical(racer.voyage, before.voyage)
   }
 

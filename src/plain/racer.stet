@@ -11,19 +11,22 @@ import ./tack { Tack, lean_in }
 import ./umpire { Sighting }
 import ./voyage { Voyage }
 
+// How many runs a controller has had. Only claims use it, and its count can't overflow.
+pub spec data RunLog { runs: Int = 0 }
+
 pub type Racer {
   pub boat: Boat,
   pub tack: Tack,
   pub track: List<Fix> = [],
   pub readonly voyage: Voyage,
   controller: Controller = Controller(),
-  pub readonly runs: ProofOnly<Int> = proof_only(0),  // how many its controller has had
+  pub readonly log: ProofOnly<RunLog> = proof_only(RunLog {}),
 }
 
 pub fn Racer.new(course: Course, berth: Point, wind: Vector) -> Racer {
   proved require is_air(wind.x, wind.y)
   claim result.boat.is_ready_to_sail() and result.tack.lean == lean_in(wind, result.boat.heading)
-  claim result.is_racing() and result.track.is_empty() and result.runs == 0
+  claim result.is_racing() and result.track.is_empty() and result.log.runs == 0
   claim every start: Fix {
     if start.tick == 0 { result.voyage.has_followed(course, [start]) }
   }
@@ -37,7 +40,7 @@ pub fn Racer.new(course: Course, berth: Point, wind: Vector) -> Racer {
 // controller has had one run for each move.
 pub spec fn Racer.is_at(self, course: Course, tick: Int) -> Bool {
   @voyage.has_followed(course, @track)
-    and @runs == @track.size - 1
+    and @log.runs == @track.size - 1
     and @track.last()?.position == @boat.position
     and if @is_racing() { @track.size == tick + 1 } else { @track.size <= tick + 1 }
 }
@@ -58,13 +61,13 @@ pub fn Racer.sail(
   proved require @voyage.is_on(course) and 1 <= tick < 1 << 47
   claim @boat.is_seaworthy()
   claim never panics
-  claim Controller.run.calls.size == 1 and @runs == old @runs + 1
+  claim Controller.run.calls.size == 1 and @log.runs == old @log.runs + 1
   claim before Controller.run(_, _, given) { given == cycles }
   claim @voyage.is_after(old @voyage, course, old @boat.position, @boat.position, tick)
 
   show_readings(edit @controller.memory, @boat, @voyage.target(course), hail, tick)
   @controller.run(program, cycles)
-  @runs = proof_only(@runs + 1)
+  @log = proof_only(RunLog { runs: @log.runs + 1 })
 
   from = @boat.position
   @boat.sail(read_order(@controller.memory), course.far_corner)
