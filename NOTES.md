@@ -17,11 +17,11 @@ None.
 11. Every tack or gybe of mine counts, and none that I didn't make.
 
 ## Other rules
-- Boats start at rest, spread evenly along the start line in the order of entry, and all head the way the first leg runs. A series refuses a fleet that doesn't fit the line, as a race does, unless it has no races.
+- Boats start at rest, spread evenly along the start line in the order of entry, and all head the way the first leg runs.
+- A series with no races accepts a fleet that doesn't fit the line.
 - A finisher's time, and the buoys that it has, are worked out within the tick. It then leaves the water, and the umpire doesn't judge it in that tick.
 - The time limit is rounded down to a whole tick.
 - Boats that run out of time are placed after the finishers, and their penalties don't move them.
-- In a series, points are the sum of places, and only a finisher can win a race.
 - A fix has the vane that the boat sailed by in that tick, while the umpire judges by the wind at the tick's end. In a very light wind or a deep shadow, the vane can also be on one side of the centerline while the boat is on the other tack.
 - A graze between two ticks isn't a contact, since the umpire only looks at the end of each.
 - A penalty only costs added time. Hulls pass through each other, so a foul never slows the boat that had priority.
@@ -37,5 +37,4 @@ None.
 - A course is refused if two buoys' gates meet on the water, since a boat could then pass both without rounding either. So is one with a buoy on the bank, a leg of no length, a line beyond the pond, or a last leg that starts in line with the finish, to within the rounding of a millimeter.
 - A contest refuses a limit of 0 even in a stage that has no races, and makes both of its refusals even with no programs. `groups` refuses that limit whichever race is asked for.
 - With no entries, a race of a contest has no groups.
-- Finishers that tie in a group of a contest each score the place that they share, and each has a win if it's first.
 - The tolerance only bounds positions. It's measured in a straight line, from the replay's exact position before any rounding, and a replay may be exactly that far off. A heading, a vane or a helm may have been anything between two fixes.

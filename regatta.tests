@@ -327,7 +327,7 @@ test "a tolerance is from 0 to 10 m, and is 0 unless it's given" {
   expect [-1, 0, 10_000, 10_001].map(distance => Tolerance.of(distance)) == [none, 0, 10_000, none]
 }
 
-test "README.md's first race needs only a few fixes, with a tolerance of a meter" {
+test "a run of 40 m needs only a few fixes, with a tolerance of a meter" {
   start = Line { from: at(20, 50), to: at(40, 50) }
   course = Course(at(60, 60), start, [], Line { from: at(20, 10), to: at(40, 10) })
   report = race(course, Weather { seed: 7 }, [program(runner)], Settings { tolerance: 1000 })
