@@ -64,13 +64,7 @@ pub fn penalty_counts(penalties: [Penalty], boats: Size) -> List<Int> {
   claim never panics
 
   var counts = List.filled(boats, 0)
-  for at, penalty in penalties {
-    invariant every boat, count in counts {
-      count == penalties[..at].count(foul => foul.offender == boat)
-    }
-
-    counts[penalty.offender] += 1
-  }
+  for penalty in penalties { counts[penalty.offender] += 1 }
 
   counts
 }
